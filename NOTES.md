@@ -1,0 +1,47 @@
+# Notes
+
+## Open questions
+The brief is silent on these. Each says what the app does until the owner decides.
+
+- **How much more does a higher floor pay?** For elevator work, a ground-floor apartment pays one part, a first-floor one two, and so on up. Some buildings let the ground floor off altogether, and this one doesn't. Any other work is divided equally.
+- **Does an offer count as money?** No. A repair is funded when the treasurer has received its price, and only extra that was really paid comes back.
+- **Are piastres needed?** Every amount is in whole pounds, since much of it changes hands as cash.
+- **How much may the totals give away?** Everyone sees what's still needed, and what each floor pays. So a resident who watches that figure move can guess the floor that a payment came from, and in a very small building, the apartment. Nothing else points to who hasn't paid, not even a count.
+
+## Rules that must always hold
+### Who may see and do what
+- A **visitor** sees only the sign-in form.
+- A **newcomer** has an account and no apartment. They can tell the treasurer where they live, and see nothing of the building.
+- A **resident** is someone whom the treasurer has given an apartment. They see each repair, what each floor pays, the building's totals, and their own apartment's account. They can offer extra for that apartment, and take the offer back.
+- A **treasurer** sets up the building, lets people in, enters repairs and records money.
+- Only a treasurer sees which apartments haven't paid. A resident never sees another apartment's payments, offer or repayments.
+- Only a treasurer can change the building, a repair or any record of money.
+
+### Dividing a repair
+- The shares add up to the price exactly.
+- For elevator work, a higher floor never pays less than a lower one.
+- Once any money has been recorded for a repair, its price and its shares don't change.
+
+### Money coming in
+- An apartment's money goes to its own share first, and anything beyond that is its extra.
+- An apartment can always pay what's left of its share, however late, unless the repair was canceled.
+- Extra is only taken while it's needed, and never takes a repair past its price.
+- What's still needed is the price less the money received.
+
+### Money going back
+- Nobody is repaid until the repair is fully funded.
+- After that, late payments go to those who paid extra, in proportion to their extra.
+- Nobody gets back more than their extra, and once everyone has paid, each has all of it back.
+- The money that goes back is never more than the late money that came in.
+- A new payment never lowers what someone is due.
+- If a repair is canceled, each apartment gets back what it paid instead, and no more.
+
+### The record
+- Nothing is recorded twice because of a second press, a lost reply or a screen that's out of date.
+- An entry is never edited or removed. A wrong one is voided, with a reason, and stays in view.
+- Each apartment's account equals its entries that aren't voided.
+
+## Other rules that a user would notice
+- When a price doesn't divide evenly, the odd pounds go to the top apartments, one each.
+- A repayment is rounded down to a pound. The odd pounds wait with the treasurer for the next late payment.
+- An account belongs to an apartment. Everyone who is given that apartment shares it, and one person may be given several.
