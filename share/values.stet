@@ -1,0 +1,12 @@
+// The values that people type. A form shows the message that follows each `where`.
+
+pub type Name = Text
+  where not it.is_blank() and it.char_count() <= 100, "Enter a name of up to 100 characters."
+
+pub type Note = Text where it.char_count() <= 1_000, "Keep this to 1,000 characters."
+
+pub type ApartmentNumber = Text
+  where not it.is_blank() and it.char_count() <= 8, "Enter a number of up to 8 characters."
+
+// The ground floor is 0.
+pub type Floor = Int where 0 <= it <= 60, "Enter a floor from 0 (the ground floor) to 60."
