@@ -10,3 +10,9 @@ pub type ApartmentNumber = Text
 
 // The ground floor is 0.
 pub type Floor = Int where 0 <= it <= 60, "Enter a floor from 0 (the ground floor) to 60."
+
+pub type OptionalName = Text where it.char_count() <= 100, "Keep this to 100 characters."
+
+pub type Phone = Text where it.char_count() <= 25, "Keep this to 25 characters."
+
+pub type ApartmentsPerFloor = Int where 1 <= it <= 20, "Enter from 1 to 20 apartments."

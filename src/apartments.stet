@@ -1,11 +1,121 @@
-// The building's apartments, which the treasurer sets up.
-import server/backend { Staff }
+// The building and its apartments, which the treasurer sets up.
+import calls { Edit, Seen }
+import fields
+import unicode
+import server/backend { Staff, Tx }
+import ../share/values {
+  ApartmentNumber, ApartmentsPerFloor, Floor, Name, Note, OptionalName, Phone,
+}
 import ./access
-import ./state { State }
+import ./state { Apartment, Building, State }
 
-pub data Listed { key id: Text, number: Text, floor: Int }
+const max_apartments = 500
+
+pub data Details {
+  number: ApartmentNumber,
+  floor: Floor,
+  owner: OptionalName = "",
+  phone: Phone = "",
+  is_abroad: Bool = false,
+}
+
+pub Details is fields.Fields
+
+fn Details.new(saved: Apartment) -> Details {
+  Apartment { number, floor, owner, phone, is_abroad } = saved
+  Details { number, floor, owner, phone, is_abroad }
+}
+
+fn Details.to_save(self) -> Apartment {
+  Apartment { number: @number, floor: @floor, owner: @owner, phone: @phone, is_abroad: @is_abroad }
+}
+
+pub data Listed { key id: Text, details: Details }
+
+pub Listed is fields.Fields
 
 export query list(treasurer: Staff, db: State) -> List<Listed> {
-  access.apartments(db, treasurer)
-    .map(((id, it)) => Listed { id, number: it.number, floor: it.floor })
+  access.apartments(db, treasurer).map(((id, saved)) => Listed { id, details: Details(saved) })
+}
+
+pub data BuildingDetails { name: Name, how_to_pay: Note }
+
+fn BuildingDetails.new(saved: Building) -> BuildingDetails {
+  BuildingDetails { name: saved.name, how_to_pay: saved.how_to_pay }
+}
+
+export query building(_: Staff, db: State) -> BuildingDetails { BuildingDetails(db.building) }
+
+export mutation update_building(
+  _: Staff,
+  edit db: State,
+  change: Edit<BuildingDetails>,
+) -> BuildingDetails {
+  edited = change.over(BuildingDetails(db.building))
+  db.building = Building { name: edited.name, how_to_pay: edited.how_to_pay }
+  edited
+}
+
+export mutation add(_: Staff, edit db: State, edit tx: Tx, details: Details) {
+  check_number_is_free(db, details.number)
+  insert(edit db, edit tx, details.to_save())
+}
+
+// Numbers the apartments G1, G2 on the ground floor, and 101, 102, 201 and so on above it.
+export mutation add_floors(
+  _: Staff,
+  edit db: State,
+  edit tx: Tx,
+  lowest: Floor,
+  highest: Floor,
+  per_floor: ApartmentsPerFloor,
+) {
+  if highest < lowest {
+    fail calls.invalid("The highest floor can't be below the lowest.", field: "highest")
+  }
+
+  for floor in lowest..=highest {
+    for door in 1..=per_floor {
+      number = if floor == 0 { "G{door}" } else { "{floor}{door.zero_pad(2)}" }
+      check_number_is_free(db, number, field: "lowest")
+      insert(edit db, edit tx, Apartment { number, floor })
+    }
+  }
+}
+
+export mutation update(
+  treasurer: Staff,
+  edit db: State,
+  id: Text,
+  change: Edit<Details>,
+) -> Details {
+  saved = access.apartment(db, treasurer, id)
+  edited = change.over(Details(saved))
+  if unicode.name_key(edited.number) != unicode.name_key(saved.number) {
+    check_number_is_free(db, edited.number)
+  }
+
+  db.apartments.put(id, edited.to_save())
+  edited
+}
+
+export mutation remove(treasurer: Staff, edit db: State, seen: Seen<Listed>) {
+  id = seen.value.id
+  seen.check_unchanged(Listed { id, details: Details(access.apartment(db, treasurer, id)) })
+  db.apartments.remove(id)
+}
+
+fn check_number_is_free(db: State, number: Str, field: Str = "number") {
+  if db.apartments.find(it => it.number, unicode.name_key(number)) is not none {
+    fail calls.invalid(`There's already an apartment {number}.`, field: field)
+      .with_value("number", number)
+  }
+}
+
+fn insert(edit db: State, edit tx: Tx, apartment: Apartment) {
+  if db.apartments.size() >= max_apartments {
+    fail calls.invalid("A building can have up to 500 apartments.")
+  }
+
+  db.apartments.insert(tx.new_id(), apartment)
 }

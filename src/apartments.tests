@@ -1,12 +1,69 @@
-import server/scenarios
+import server/scenarios { TestClient }
 import ./account { joined, signed_in }
 import ./main { play }
 
 with scenarios
 
+pub fn listed(treasurer: TestClient, number: Str) -> Listed {
+  all = treasurer.send(Server.apartments.list())
+  copy (all.first_where(it => it.details.number == number) else panic("no such apartment"))
+}
+
+fn numbers(treasurer: TestClient) -> List<Text> {
+  treasurer.send(Server.apartments.list()).map(it => Text(it.details.number))
+}
+
 test "a new building has no apartments, and only a treasurer can ask" {
   play(() => {
-    expect signed_in("hoda").send(Server.apartments.list()).is_empty()
+    expect numbers(signed_in("hoda")).is_empty()
     expect joined("amr").send(Server.apartments.list()) fails e and e.kind is :forbidden
+  })
+}
+
+test "whole floors are numbered, and listed from the ground up" {
+  play(() => {
+    hoda = signed_in("hoda")
+    hoda.send(Server.apartments.add_floors(9, 10, 1))
+    hoda.send(Server.apartments.add_floors(0, 1, 2))
+    expect numbers(hoda) == ["G1", "G2", "101", "102", "901", "1001"]
+  })
+}
+
+test "floors that can't all be added aren't added at all" {
+  play(() => {
+    hoda = signed_in("hoda")
+    hoda.send(Server.apartments.add_floors(2, 2, 1))
+    expect hoda.send(Server.apartments.add_floors(0, 3, 1)) fails e and e.kind is :invalid
+    expect hoda.send(Server.apartments.add_floors(5, 4, 1)) fails e and e.kind is :invalid
+    expect hoda.send(Server.apartments.add_floors(3, 27, 20)) fails e
+      and e.message == "A building can have up to 500 apartments."
+    expect numbers(hoda) == ["201"]
+  })
+}
+
+test "two apartments can't have the same number, in any case" {
+  play(() => {
+    hoda = signed_in("hoda")
+    hoda.send(Server.apartments.add_floors(0, 0, 2))
+    expect hoda.send(Server.apartments.add(Details { number: " g1", floor: 3 })) fails e
+      and e.kind is :invalid
+
+    Listed { id, details } = listed(hoda, "G2")
+    renamed = Edit.of(details, Details { ..details, number: "G1" })
+    expect hoda.send(Server.apartments.update(id, renamed)) fails e and e.kind is :invalid
+  })
+}
+
+test "an apartment isn't removed from a screen that's out of date" {
+  play(() => {
+    hoda = signed_in("hoda")
+    hoda.send(Server.apartments.add_floors(1, 1, 1))
+    seen = listed(hoda, "101")
+    sold = Edit.of(seen.details, Details { ..seen.details, owner: "Mona" })
+    _ = hoda.send(Server.apartments.update(seen.id, sold))
+    expect hoda.send(Server.apartments.remove(Seen.of(seen))) fails e
+      and e.code == "changed_elsewhere"
+    hoda.send(Server.apartments.remove(Seen.of(listed(hoda, "101"))))
+    expect numbers(hoda).is_empty()
   })
 }

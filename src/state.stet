@@ -1,16 +1,35 @@
 // What the server saves, and the rules that it follows. Rows are held in memory, and each change is
 // synced to a log on disk before the reply is sent.
+import unicode
 import server/members
 import server/saved_state
 import server/store
-import ../share/values { ApartmentNumber, Floor, Name }
+import ../share/values { ApartmentNumber, Floor, Name, Note, OptionalName, Phone }
 import ./roles { Role }
 
-pub data Apartment { number: ApartmentNumber, floor: Floor }
+pub data Building { name: Name = "Our Tower", how_to_pay: Note = "" }
+
+// The owner needn't have an account, so the treasurer keeps their name and phone here.
+pub data Apartment {
+  number: ApartmentNumber,
+  floor: Floor,
+  owner: OptionalName = "",
+  phone: Phone = "",
+  is_abroad: Bool = false,
+}
+
+pub data ApartmentIndexes { number: store.Index<Text> }
+
+pub ApartmentIndexes is store.Indexes<Text, Apartment> {
+  fn add_keys(edit self, _id: Text, apartment: Apartment) {
+    @number.add_unique(unicode.name_key(apartment.number))
+  }
+}
 
 pub type State {
-  pub names: store.Table<Text, Name> = store.Table(),            // by user id
-  pub apartments: store.Table<Text, Apartment> = store.Table(),  // by id
+  pub names: store.Table<Text, Name> = store.Table(),  // by user id
+  pub building: Building = Building {},
+  pub apartments: store.Table<Text, Apartment, store.InMemory, ApartmentIndexes> = store.Table(),
 }
 
 pub State is store.Tables
@@ -34,13 +53,14 @@ pub State is saved_state.Stored {
   // This runs after every change, whichever mutation, job or sign-up made it. If a rule is broken,
   // nothing is saved.
   fn rules(before: State, after: State, edit tx: saved_state.Tx) {
-    State { names, apartments } = after
+    State { names, building, apartments } = after
     is_treasurer = tx.role >= Role.treasurer.rank()
 
     only_own_name = names.all_changes(before.names, (user_id, _, _) => user_id == tx.user_id)
     tx.guard_rule("only a treasurer can set someone else's name", is_treasurer or only_own_name)
 
-    same_building = apartments.all_changes(before.apartments, (_, _, _) => false)
+    same_building =
+      building == before.building and apartments.all_changes(before.apartments, (_, _, _) => false)
     kept_building =
       tx.keeps_rule("only a treasurer can change the building", is_treasurer or same_building)
     proved require kept_building

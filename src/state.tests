@@ -28,4 +28,5 @@ test "only a treasurer can set someone else's name" {
 
 test "only a treasurer can change the building" {
   expect is_only_for_treasurers(db => db.apartments.remove("101"))
+  expect is_only_for_treasurers(db => { db.building.how_to_pay = "Pay Amr" })
 }
