@@ -40,7 +40,7 @@ fn set_up_users(name: Str) -> Customer {
     people: [user],
     staff: [copy hoda],
     staff_only: ["/_calls/people/*", "/_calls/apartments/*"],
-    refused: [(signed_out, "/_calls/account/my_name")],
+    refused: [(signed_out, "/_calls/account/me")],
     leavers: [(leaver, hoda.new_call(Server.people.set_disabled(leaver_id, true)))],
   }
 }

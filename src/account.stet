@@ -9,9 +9,15 @@ import ./state { database, State }
 
 pub fn name_of(db: State, user_id: Str) -> Text { db.names.get(user_id) else "" }
 
-export query my_name(user: User, db: State) -> Text { name_of(db, user.id) }
+pub data Me { name: Text, building: Text, is_treasurer: Bool }
 
-export query is_treasurer(user: User) -> Bool { roles.is_treasurer(user.role) }
+export query me(user: User, db: State) -> Me {
+  Me {
+    name: name_of(db, user.id),
+    building: db.building.name,
+    is_treasurer: roles.is_treasurer(user.role),
+  }
+}
 
 // The page calls this twice: the first call mails a code, and the second brings it. Without that, a
 // stranger could take someone's address, and be given their records by a treasurer who goes by it.

@@ -1,3 +1,4 @@
+import test_tabs { css }
 import server/scenarios { TestClient }
 import ./account { joined, signed_in }
 import ./main { play }
@@ -65,5 +66,36 @@ test "an apartment isn't removed from a screen that's out of date" {
       and e.code == "changed_elsewhere"
     hoda.send(Server.apartments.remove(Seen.of(listed(hoda, "101"))))
     expect numbers(hoda).is_empty()
+  })
+}
+
+test "the treasurer sets up the building on its screen" with test_tabs {
+  play(() => {
+    tab = signed_in("hoda").open_tab("/building")
+    expect tab.is_visible("No apartments yet")
+    tab.click("Add floors")
+    tab.type("Highest floor", "1")
+    tab.click("Add apartments")
+    tab.click("Add one apartment")
+    tab.type("Number", "G1")
+    tab.type("Floor (0 is the ground)", "2")
+    tab.click("Save")
+    expect tab.is_visible("There's already an apartment G1.")
+    tab.type("Number", "Roof")
+    tab.click("Save")
+
+    tab.click("Edit Apartment 101")
+    tab.type("Owner's name", "Mona Zaki")
+    tab.click("The owner lives abroad")
+    tab.click("Save")
+    tab.click("Edit Apartment G2")
+    tab.click("Remove apartment")
+    tab.click("Remove")
+    expect tab.texts(css("td strong")) == ["G1", "101", "102", "Roof"]
+    expect tab.texts(css("tbody tr", showing: "Abroad")) == ["101 Floor 1 Mona Zaki Abroad"]
+
+    tab.type("Building's name", "Nile View")
+    tab.click("Save details")
+    expect tab.texts(css(".brand")) == ["Nile View"]
   })
 }

@@ -1,44 +1,42 @@
-// A user's own account.
+// Where someone changes their password.
+import messages { translate }
 import ../../src/account
-import ./layout { Field, Layout }
+import ./layout { Field }
+import ./shell { Shell }
 
-view AccountScreen() at "/account" in Layout {
-  live is_treasurer = await Server.account.is_treasurer()
+view AccountScreen() at "/account" in Shell {
   var is_changed = false
 
-  <title>"Your account"</title>
-  <nav class="row">
-    <a href="/">"Back"</a>
-    if @is_treasurer { <a href="/people">"People"</a> }
-  </nav>
-  <h1>"Your account"</h1>
-  <button on.click={Server.sign_out("/")}>"Sign out"</button>
-  <form
-    class="card"
-    on.submit={
-      @is_changed = false
-      await Server.account.change_password(form)
-      form.reset()
-      @is_changed = true
-    }
-  >
-    <Field
-      label="Current password"
-      name="old_password"
-      type="password"
-      required
-      autocomplete="current-password"
-    />
-    <Field
-      label="New password"
-      name="new_password"
-      type="password"
-      required
-      autocomplete="new-password"
-    />
-    <button class="primary">"Change password"</button>
-    <p role="status">
-      if @is_changed { "Your password has been changed." }
-    </p>
-  </form>
+  <title>{translate("Your password")}</title>
+  <main class="flow narrow">
+    <h1>{translate("Your password")}</h1>
+    <form
+      class="card"
+      on.submit={
+        @is_changed = false
+        await Server.account.change_password(form)
+        form.reset()
+        @is_changed = true
+      }
+    >
+      <Field
+        label={translate("Current password")}
+        name="old_password"
+        type="password"
+        required
+        autocomplete="current-password"
+      />
+      <Field
+        label={translate("New password")}
+        name="new_password"
+        type="password"
+        required
+        autocomplete="new-password"
+      />
+      <button class="primary">{translate("Change password")}</button>
+      <p role="status">
+        if @is_changed { {translate("Your password has been changed.")} }
+      </p>
+    </form>
+  </main>
 }

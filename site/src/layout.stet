@@ -1,20 +1,66 @@
-// What the screens share.
+// What every screen shares, whether or not anyone is signed in.
+import icons { Icon }
+import messages { translate }
+import widgets/dialog
+import widgets/toasts
 import ./sign_in { SignInAgain }
 
-// Goes around every screen.
 pub view Layout(children: view()) {
-  <title>"Our Tower"</title>
+  <title>{translate("Our Tower")}</title>
   if Server.session_ended { <SignInAgain/> }
 
-  // Put any header in here too. An invisible screen keeps its typing and its scroll position.
-  <div class.signed-out={Server.session_ended}>
-    <main class="flow narrow">children()</main>
-  </div>
+  // An invisible screen keeps its typing and its scroll position.
+  <div class.signed-out={Server.session_ended}>children()</div>
+  <dialog.ConfirmDialog/>
+  <toasts.ToastList/>
 
   // The last title wins, and the screen's may be private.
-  if Server.session_ended { <title>"Sign in again"</title> }
+  if Server.session_ended { <title>{translate("Sign in again")}</title> }
+}
+
+// Goes around a screen that has no navigation.
+pub view Bare(children: view()) in Layout {
+  <main class="flow narrow">children()</main>
 }
 
 // An input and its label. If what's typed is refused, Stet puts the reason after the label, inside
 // the div.
-pub view Field(label: Str, ...input) {<div><label>{label} <input .../></label></div>}
+pub view Field(label: Str, hint: Str = "", ...input) {
+  <div>
+    <label>{label} <input .../></label>
+    if not hint.is_empty() { <small class="muted">{hint}</small> }
+  </div>
+}
+
+// A screen's title and the line under it. Its children are the screen's buttons.
+pub view Heading(title: Str, subtitle: Str, children: view()) {
+  <title>{title}</title>
+  <header>
+    <hgroup><h1>{title}</h1><p>{subtitle}</p></hgroup>
+    children()
+  </header>
+}
+
+pub view Empty(icon: icons.Drawing, title: Str, children: view()) {
+  <div class="empty">
+    <Icon name={icon}/>
+    <h3>{title}</h3>
+    children()
+  </div>
+}
+
+// A dialog that holds one form.
+pub view FormDialog(title: Str, on.close, children: view()) {
+  <dialog.Dialog aria-label={title} class="form-dialog" on.close={on.close()}>
+    <h2>{title}</h2>
+    children()
+  </dialog.Dialog>
+}
+
+pub view FormButtons(save: Str, on.cancel, children: view()) {
+  <footer>
+    <button class="primary">{save}</button>
+    <button type="button" on.click={on.cancel()}>{translate("Cancel")}</button>
+    children()
+  </footer>
+}

@@ -1,0 +1,54 @@
+// The frame around the screens that need an account.
+import avatar { Avatar }
+import icons { Icon }
+import messages { translate }
+import router
+import widgets/menus
+import ../../src/account
+import ./layout { Layout }
+
+pub view Shell(children: view()) in Layout {
+  live me = await Server.account.me()
+
+  // The figures change whenever the treasurer records money, so every screen follows along.
+  task live { await Server.follow_changes() }
+
+  <div class="shell">
+    <header>
+      <a class="brand" href="/"><Icon name={icons.building}/><bdi>{@me.building}</bdi></a>
+      <nav>
+        if @me.is_treasurer {
+          <NavLink
+            to="/building"
+            section="building"
+            icon={icons.door_closed}
+            label={translate("Building")}
+          />
+          <NavLink to="/people" section="people" icon={icons.users} label={translate("People")}/>
+        }
+      </nav>
+      <div class="row">
+        <UserMenu name={@me.name}/>
+      </div>
+    </header>
+    children()
+  </div>
+}
+
+view NavLink(to: Href, section: Str, icon: icons.Drawing, label: Str) {
+  <a href={to} aria-current={if (router.segments().first() else "repairs") == section { "page" }}>
+    <Icon name={icon}/>
+    {label}
+  </a>
+}
+
+view UserMenu(name: Str) {
+  <menus.Menu class="ghost" aria-label={translate("Your menu")}>
+    view label() {
+      <Avatar name={name}/>
+      <bdi class="wide-only">{name}</bdi>
+    }
+    <menus.MenuLink href="/account">{translate("Change password")}</menus.MenuLink>
+    <menus.MenuItem on.click={Server.sign_out("/")}>{translate("Sign out")}</menus.MenuItem>
+  </menus.Menu>
+}
