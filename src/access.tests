@@ -1,7 +1,10 @@
+import calls { Seen }
 import server/access_test { Customer }
 import server/scenarios { anonymous }
 import server/two_worlds
 import ./account { joined, signed_in }
+import ./apartments { Details, listed }
+import ./homes { resident }
 import ./main { play }
 import ./people { invited }
 
@@ -30,17 +33,26 @@ test "only a treasurer can tell what a member's email address is" with scenarios
   })
 }
 
+// What they may use comes after `except`, so that a route that's added later is refused too.
+const not_for_newcomers = """
+  /_calls/* except /_calls/account/join /_calls/account/sign_in /_calls/account/change_password
+  /_calls/reset/* /_calls/homes/request /_calls/homes/my_request /_calls/session /_calls/sign_out
+  """
+
 // This is called for each of two users, on one server. If the test can't make an export work, it
 // prints a line to add here, and a release waits for that.
 fn set_up_users(name: Str) -> Customer {
-  (user, signed_out, hoda) = (joined(name), joined("old-{name}"), signed_in("hoda"))
+  (signed_out, newcomer, hoda) = (joined("old-{name}"), joined("new-{name}"), signed_in("hoda"))
+  hoda.send(Server.apartments.add(Details { number: name, floor: 1, owner: name }))
+  user = resident(name, [name])
   expect signed_out.post("/_calls/sign_out", "").status() == 204
   (leaver, leaver_id) = invited("left-{name}", :treasurer)
+  hoda.send(Server.homes.assign(leaver_id, Seen.of([]), [listed(hoda, name).id]))
   Customer {
     people: [user],
     staff: [copy hoda],
-    staff_only: ["/_calls/people/*", "/_calls/apartments/*"],
-    refused: [(signed_out, "/_calls/account/me")],
+    staff_only: ["/_calls/people/*", "/_calls/apartments/*", "/_calls/homes/assign"],
+    refused: [(signed_out, "/_calls/account/me"), (newcomer, not_for_newcomers)],
     leavers: [(leaver, hoda.new_call(Server.people.set_disabled(leaver_id, true)))],
   }
 }

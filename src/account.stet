@@ -3,19 +3,21 @@ import calls
 import server/backend { Password, Session, User }
 import ../share/joining { anyone_may_join }
 import ../share/values { Name }
+import ./access
 import ./account_mail
-import ./roles
 import ./state { database, State }
 
 pub fn name_of(db: State, user_id: Str) -> Text { db.names.get(user_id) else "" }
 
-pub data Me { name: Text, building: Text, is_treasurer: Bool }
+pub data Me { name: Text, building: Text, is_treasurer: Bool, has_apartment: Bool }
 
 export query me(user: User, db: State) -> Me {
+  viewer = access.viewer(db, user)
   Me {
     name: name_of(db, user.id),
     building: db.building.name,
-    is_treasurer: roles.is_treasurer(user.role),
+    is_treasurer: viewer.is_treasurer,
+    has_apartment: not viewer.apartment_ids.is_empty(),
   }
 }
 

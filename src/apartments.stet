@@ -102,6 +102,12 @@ export mutation update(
 export mutation remove(treasurer: Staff, edit db: State, seen: Seen<Listed>) {
   id = seen.value.id
   seen.check_unchanged(Listed { id, details: Details(access.apartment(db, treasurer, id)) })
+  if db.homes.all().values().any(ids => ids.has(id)) {
+    fail calls.invalid(
+      "Someone has this apartment. Take it off their account on the People screen first."
+    )
+  }
+
   db.apartments.remove(id)
 }
 

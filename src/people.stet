@@ -9,6 +9,7 @@ import server/password_reset
 import ./account
 import ../share/values { Name }
 import ./account_mail
+import ./homes
 import ./roles
 import ./roles { Role }
 import ./state { database, State }
@@ -30,6 +31,8 @@ pub data Person {
   name: Text,
   email: Text,
   role: Role,
+  apartment_ids: List<Text>,
+  request: Text?,
   is_invited: Bool,
   is_disabled: Bool,
   may_change: Bool,
@@ -41,6 +44,8 @@ export query list(staff: Staff) -> List<Person> {
     name: account.name_of(database.state(), member.id),
     email: member.name,
     role: roles.with_rank(member.role),
+    apartment_ids: database.state().homes.get(member.id) else [],
+    request: database.state().requests.get(member.id),
     is_invited: member.invited,
     is_disabled: member.disabled,
     may_change: member.id != staff.id,
@@ -50,18 +55,25 @@ export query list(staff: Staff) -> List<Person> {
 // Adds a member, and mails them a link. Until they've used it, inviting them again sends a new one.
 // Checking the mail settings needs a port, which a transaction can't use. So this returns `After`,
 // and Invitation's `save` is the transaction.
-export mutation invite(_: Staff, name: Name, email: Text, role: Role) -> After<Invitation, ()> {
+export mutation invite(
+  _: Staff,
+  name: Name,
+  email: Text,
+  role: Role,
+  apartment_ids: List<Text> = [],
+) -> After<Invitation, ()> {
   account_mail.check_can_send()
-  After(Invitation { name, email, role })
+  After(Invitation { name, email, role, apartment_ids })
 }
 
-data Invitation { name: Name, email: Text, role: Role }
+data Invitation { name: Name, email: Text, role: Role, apartment_ids: List<Text> }
 
 Invitation is backend.Change {
   fn save(self, staff: Staff, edit db: State, edit tx: Tx) {
     member = password_reset.invite(edit tx, @email, members.as_staff(staff), database)
     members.set_role(edit tx, member.id, @role.rank(), members.as_staff(staff), database)
     db.names.put(member.id, @name)
+    homes.set(edit db, staff, member.id, @apartment_ids)
   }
 }
 
@@ -69,6 +81,7 @@ Invitation is backend.Change {
 export mutation withdraw(staff: Staff, edit db: State, edit tx: Tx, id: Text) {
   members.withdraw_invitation(edit tx, id, members.as_staff(staff), database)
   db.names.remove(id)
+  db.homes.remove(id)
 }
 
 export mutation set_role(staff: Staff, edit _db: State, edit tx: Tx, id: Text, role: Role) {

@@ -14,8 +14,8 @@ pub fn invited(name: Str, role: Role = :resident) -> (TestClient, Text) {
   (signed_in(name), id_of(hoda, name))
 }
 
-fn id_of(staff: TestClient, name: Str) -> Text {
-  everyone = staff.send(Server.people.list())
+pub fn id_of(treasurer: TestClient, name: Str) -> Text {
+  everyone = treasurer.send(Server.people.list())
   copy (everyone.first_where(it => it.email == "{name}@example.com") else panic("not listed")).id
 }
 
@@ -23,17 +23,22 @@ test "a treasurer invites another, demotes them, and disables them" with scenari
   play(() => {
     (office, since) = (signed_in("hoda").open_tab("/account"), checkpoint())
     office.click("People")
+    office.click("Invite someone")
     office.type("Their name", "ann")
     office.type("Their email", "ann@example.com")
-    office.type("Their role", "treasurer")
-    office.click("Invite")
+    office.click("Send invitation")
     anonymous().send(Server.reset.set_password(mailed_code("ann", since), "a-password"))
 
     ann = signed_in("ann")
+    office.click("More for ann")
+    office.click("Make treasurer")
+    office.click("Hand them the books")
     expect ann.send(Server.people.list()).size == 2
-    office.click("Make ann@example.com resident")
+    office.click("More for ann")
+    office.click("Remove as treasurer")
     expect ann.send(Server.people.list()) fails e and e.kind is :forbidden
-    office.click("Disable ann@example.com")
+    office.click("More for ann")
+    office.click("Disable account")
     expect ann.send(Server.people.list()) fails e and e.kind is :signed_out
   })
 }

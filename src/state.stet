@@ -30,6 +30,10 @@ pub type State {
   pub names: store.Table<Text, Name> = store.Table(),  // by user id
   pub building: Building = Building {},
   pub apartments: store.Table<Text, Apartment, store.InMemory, ApartmentIndexes> = store.Table(),
+
+  // By user id: the ids of their apartments, and where a newcomer says that they live.
+  pub homes: store.Table<Text, List<Text>> = store.Table(),
+  pub requests: store.Table<Text, Name> = store.Table(),
 }
 
 pub State is store.Tables
@@ -53,16 +57,23 @@ pub State is saved_state.Stored {
   // This runs after every change, whichever mutation, job or sign-up made it. If a rule is broken,
   // nothing is saved.
   fn rules(before: State, after: State, edit tx: saved_state.Tx) {
-    State { names, building, apartments } = after
+    State { names, building, apartments, homes, requests } = after
     is_treasurer = tx.role >= Role.treasurer.rank()
 
     only_own_name = names.all_changes(before.names, (user_id, _, _) => user_id == tx.user_id)
-    tx.guard_rule("only a treasurer can set someone else's name", is_treasurer or only_own_name)
+      and requests.all_changes(before.requests, (user_id, _, _) => user_id == tx.user_id)
+    tx.guard_rule(
+      "only a treasurer can set someone else's name or request",
+      is_treasurer or only_own_name,
+    )
 
-    same_building =
-      building == before.building and apartments.all_changes(before.apartments, (_, _, _) => false)
-    kept_building =
-      tx.keeps_rule("only a treasurer can change the building", is_treasurer or same_building)
+    same_building = building == before.building
+      and apartments.all_changes(before.apartments, (_, _, _) => false)
+      and homes.all_changes(before.homes, (_, _, _) => false)
+    kept_building = tx.keeps_rule(
+      "only a treasurer can change the building, or who lives where",
+      is_treasurer or same_building,
+    )
     proved require kept_building
   }
 }

@@ -21,12 +21,15 @@ fn is_only_for_treasurers(make_edit: fn(edit State)) -> Bool {
   is_allowed("hoda", make_edit) and not is_allowed("amr", make_edit)
 }
 
-test "only a treasurer can set someone else's name" {
+test "only a treasurer can set someone else's name or request" {
   expect is_allowed("amr", db => db.names.put("amr", "Amr"))
   expect is_only_for_treasurers(db => db.names.put("mona", "Mona"))
+  expect is_allowed("amr", db => db.requests.put("amr", "101"))
+  expect is_only_for_treasurers(db => db.requests.put("mona", "101"))
 }
 
-test "only a treasurer can change the building" {
+test "only a treasurer can change the building, or who lives where" {
   expect is_only_for_treasurers(db => db.apartments.remove("101"))
   expect is_only_for_treasurers(db => { db.building.how_to_pay = "Pay Amr" })
+  expect is_only_for_treasurers(db => db.homes.put("amr", ["101"]))
 }

@@ -3,6 +3,7 @@
 import calls { CallError }
 import messages { translate }
 import site
+import ../../share/joining { not_let_in }
 import ./layout { Bare }
 import ./account_screen
 import ./building_screen
@@ -10,6 +11,7 @@ import ./home_screen
 import ./people_screen
 import ./reset_screens
 import ./sign_in { SignInForm }
+import ./waiting { Waiting }
 
 // The page's settings, which an ordinary app leaves as they are.
 const config = site.Config {}
@@ -20,6 +22,8 @@ view ErrorPage(error: CallError) at else in Bare {
   // If a session has just ended, the layout is already offering a sign-in.
   if error.kind is :signed_out and not Server.session_ended {
     <SignInForm/>
+  } else if error.code == not_let_in {
+    <Waiting/>
   } else {
     <h1>{error.message}</h1>
     <a href="/">{translate("Go to the repairs")}</a>

@@ -1,0 +1,61 @@
+import test_tabs { css }
+import server/scenarios { TestClient, becomes_true }
+import ./account { joined, signed_in }
+import ./apartments { listed }
+import ./main { play }
+import ./people { id_of, invited }
+
+with scenarios
+
+// Returns someone whom the treasurer has given these apartments.
+pub fn resident(name: Str, numbers: [Str]) -> TestClient {
+  (hoda, (client, id)) = (signed_in("hoda"), invited(name))
+  hoda.send(Server.homes.assign(id, Seen.of([]), numbers.map(it => listed(hoda, it).id)))
+  client
+}
+
+test "a newcomer sees nothing of the building until they're given an apartment" with test_tabs {
+  play(() => {
+    hoda = signed_in("hoda")
+    hoda.send(Server.apartments.add_floors(1, 1, 2))
+    tab = joined("amr").open_tab("/")
+    tab.type("Your apartment", "102, by the stairs")
+    tab.click("Tell the treasurer")
+    expect tab.has_text(css("[role=status]", showing: "treasurer"), "“102, by the stairs”")
+
+    office = hoda.open_tab("/people")
+    expect office.is_visible("Says: “102, by the stairs”")
+    office.click("Let amr in")
+    office.type("Their apartments", "102")
+    office.click(css("[role=option]"))
+    office.click("Save")
+    expect office.has_text(css("li", showing: "amr"), "Apartment 102")
+    expect not office.is_visible("Waiting to be let in")
+    expect becomes_true(15s, () => tab.is_visible("Your menu"))
+  })
+}
+
+test "nobody gives themselves an apartment" {
+  play(() => {
+    (hoda, amr) = (signed_in("hoda"), joined("amr"))
+    hoda.send(Server.apartments.add_floors(1, 1, 1))
+    moving_in = Server.homes.assign(id_of(hoda, "amr"), Seen.of([]), [listed(hoda, "101").id])
+    expect amr.send(moving_in) fails e and e.kind is :forbidden
+    expect amr.send(Server.account.me()) fails e and e.kind is :forbidden
+  })
+}
+
+test "an apartment isn't removed while someone has it, and they lose access when they leave" {
+  play(() => {
+    hoda = signed_in("hoda")
+    hoda.send(Server.apartments.add_floors(1, 1, 1))
+    (amr, home) = (resident("amr", ["101"]), listed(hoda, "101"))
+    expect hoda.send(Server.apartments.remove(Seen.of(home))) fails e and e.kind is :invalid
+
+    expect hoda.send(Server.homes.assign(id_of(hoda, "amr"), Seen.of([]), [])) fails e
+      and e.code == "changed_elsewhere"
+    hoda.send(Server.homes.assign(id_of(hoda, "amr"), Seen.of([home.id]), []))
+    expect amr.send(Server.account.me()) fails e and e.kind is :forbidden
+    hoda.send(Server.apartments.remove(Seen.of(home)))
+  })
+}
