@@ -16,3 +16,12 @@ pub type OptionalName = Text where it.char_count() <= 100, "Keep this to 100 cha
 pub type Phone = Text where it.char_count() <= 25, "Keep this to 25 characters."
 
 pub type ApartmentsPerFloor = Int where 1 <= it <= 20, "Enter from 1 to 20 apartments."
+
+// Money is in whole Egyptian pounds. With these two limits, no sum or share can overflow.
+pub const max_price = 50_000_000
+pub const max_apartments = 500
+
+pub type Pounds = Int where 0 <= it <= max_price
+
+pub type Amount = Int
+  where 1 <= it <= max_price, "Enter a whole number of pounds, from 1 to 50,000,000."

@@ -4,12 +4,10 @@ import fields
 import unicode
 import server/backend { Staff, Tx }
 import ../share/values {
-  ApartmentNumber, ApartmentsPerFloor, Floor, Name, Note, OptionalName, Phone,
+  ApartmentNumber, ApartmentsPerFloor, Floor, Name, Note, OptionalName, Phone, max_apartments,
 }
 import ./access
 import ./state { Apartment, Building, State }
-
-const max_apartments = 500
 
 pub data Details {
   number: ApartmentNumber,

@@ -12,6 +12,7 @@ pub view Invite(listed: List<Listed>, on.close) {
   var chosen: List<Text> = []
 
   <FormDialog title={translate("Invite someone")} on.close={on.close()}>
+    // allow(unchecked-edit): an invitation starts blank, and the list only offers apartments.
     <form
       on.submit={
         await Server.people.invite(form)
