@@ -1,0 +1,63 @@
+// What a Fund promises the neighbors, proved for every fund and every payment.
+part of fund
+
+// Nobody is repaid before the repair is fully funded, and nobody gets more than their extra.
+pub proof fn repaid_late_and_never_beyond(fund: Fund, at: Size) {
+  require at < fund.stakes.size and not fund.is_canceled
+
+  spec stake = fund.stakes[at]
+  claim 0 <= stake.returned <= fund.due(stake) <= max(0, stake.paid - stake.share)
+  claim if fund.stakes.sum(it => it.paid) <= fund.price { fund.due(stake) == 0 }
+
+  late_is_within_extra(fund.stakes)
+}
+
+// Each apartment is due its exact fraction of the late money, less any part of a pound.
+pub proof fn repaid_in_proportion(fund: Fund, at: Size) {
+  require at < fund.stakes.size and not fund.is_canceled
+
+  spec stake = fund.stakes[at]
+  spec late = max(0, fund.stakes.sum(it => it.paid) - fund.price)
+  spec all_extra = fund.stakes.sum(it => max(0, it.paid - it.share))
+  claim if stake.paid > stake.share {
+    fund.due(stake) * all_extra
+      <= late * (stake.paid - stake.share)
+      < (fund.due(stake) + 1) * all_extra
+  }
+}
+
+// Once every share is paid, everyone is due all of their extra.
+pub proof fn repaid_in_full(fund: Fund, at: Size) {
+  require at < fund.stakes.size and not fund.is_canceled
+  require fund.stakes.all(it => it.paid >= it.share)
+
+  claim fund.due(fund.stakes[at]) == fund.stakes[at].paid - fund.stakes[at].share
+
+  late_is_within_extra(fund.stakes)
+}
+
+// Repayments never eat into the money for the repair itself.
+pub proof fn price_is_never_spent_on_repayments(fund: Fund) {
+  require not fund.is_canceled
+
+  claim fund.stakes.sum(it => it.returned) <= max(0, fund.stakes.sum(it => it.paid) - fund.price)
+
+  handed_back_within(fund.stakes, fund.extra(), fund.late())
+}
+
+// ## Lemmas
+
+// What has been paid is the shares, less what's unpaid, plus the extra.
+proof fn late_is_within_extra(stakes: [Stake]) {
+  claim stakes.sum(it => it.paid) - stakes.sum(it => it.share) <= stakes.sum(it => it.extra())
+  claim if stakes.all(it => it.paid >= it.share) {
+    stakes.sum(it => it.paid) - stakes.sum(it => it.share) == stakes.sum(it => it.extra())
+  }
+}
+
+proof fn handed_back_within(stakes: [Stake], all_extra: Int, late: Int) {
+  require all_extra >= 0 and late >= 0
+  require every stake in stakes { stake.returned * all_extra <= late * stake.extra() }
+
+  claim stakes.sum(it => it.returned) * all_extra <= late * stakes.sum(it => it.extra())
+}
