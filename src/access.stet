@@ -3,9 +3,11 @@
 import calls
 import extra/text_order
 import server/backend { Staff, User }
+import server/private_rows
 import ../share/joining { not_let_in }
+import ./books { Account, Books, Share, Totals }
 import ./roles
-import ./state { Apartment, State }
+import ./state { Apartment, Repair, State, treasury }
 
 // Someone who has been let in. Only this module can make one, so a query can't skip the test.
 pub check Viewer { pub readonly apartment_ids: List<Text>, pub readonly is_treasurer: Bool }
@@ -34,4 +36,33 @@ pub fn apartments(db: State, _treasurer: Staff) -> List<(Text, Apartment)> {
 
 pub fn apartment(db: State, _treasurer: Staff, id: Str) -> Apartment {
   db.apartments.get(id) else fail calls.not_found("That apartment has been removed.")
+}
+
+// ## Repairs
+
+pub fn repair(db: State, id: Str) -> Repair {
+  db.repairs.get(id) else fail calls.not_found("That repair has been deleted.")
+}
+
+// All that a resident may know of a repair's money.
+pub data Summary { totals: Totals, shares: List<Share>, own: List<Account> }
+
+pub fn summary(db: State, viewer: Viewer, repair_id: Str) -> Summary {
+  claim if succeeds {
+    result.own.all(account => viewer.apartment_ids.has(account.apartment_id))
+  }
+
+  all = open_books(db, repair_id)
+  own_stakes = all.fund.stakes.filter(stake => viewer.apartment_ids.has(stake.apartment_id))
+  Summary { totals: all.totals(), shares: all.shares(), own: own_stakes.map(it => all.account(it)) }
+}
+
+// Every apartment's account, which only a treasurer may see.
+pub fn books_of(db: State, _treasurer: Staff, repair_id: Str) -> Books { open_books(db, repair_id) }
+
+fn open_books(db: State, repair_id: Str) -> Books {
+  stored = db.funds.get(repair_id) else fail calls.not_found("That repair has been deleted.")
+  fund = stored.read(private_rows.read_as(treasury)) else panic("the treasury owns every fund")
+  numbers = Map.of(db.apartments.all().to_list(), ((id, it)) => (id, Text(it.number)))
+  Books { repair_id, fund, numbers }
 }

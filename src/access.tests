@@ -7,6 +7,7 @@ import ./apartments { Details, listed }
 import ./homes { resident }
 import ./main { play }
 import ./people { invited }
+import ./repairs { add_motor }
 
 // This fails if a user can see or change what's another's, or use what's only for treasurers. It
 // finds each export by itself.
@@ -15,6 +16,8 @@ test "each route keeps users apart" with scenarios {
   access_test.run(play, set_up_users, [
     :shared("/_calls/account/join"),
     :shared("/_calls/reset/*"),
+    :shared("/_calls/repairs/list"),
+    :shared("/_calls/repairs/one"),
   ])
 }
 
@@ -48,10 +51,13 @@ fn set_up_users(name: Str) -> Customer {
   expect signed_out.post("/_calls/sign_out", "").status() == 204
   (leaver, leaver_id) = invited("left-{name}", :treasurer)
   hoda.send(Server.homes.assign(leaver_id, Seen.of([]), [listed(hoda, name).id]))
+  _ = add_motor(hoda)
   Customer {
     people: [user],
     staff: [copy hoda],
-    staff_only: ["/_calls/people/*", "/_calls/apartments/*", "/_calls/homes/assign"],
+    staff_only: [
+      "/_calls/people/*", "/_calls/apartments/*", "/_calls/homes/assign", "/_calls/repairs/add",
+    ],
     refused: [(signed_out, "/_calls/account/me"), (newcomer, not_for_newcomers)],
     leavers: [(leaver, hoda.new_call(Server.people.set_disabled(leaver_id, true)))],
   }

@@ -15,17 +15,25 @@ pub data Details {
   owner: OptionalName = "",
   phone: Phone = "",
   is_abroad: Bool = false,
+  is_left_out: Bool = false,
 }
 
 pub Details is fields.Fields
 
 fn Details.new(saved: Apartment) -> Details {
-  Apartment { number, floor, owner, phone, is_abroad } = saved
-  Details { number, floor, owner, phone, is_abroad }
+  Apartment { number, floor, owner, phone, is_abroad, is_left_out } = saved
+  Details { number, floor, owner, phone, is_abroad, is_left_out }
 }
 
 fn Details.to_save(self) -> Apartment {
-  Apartment { number: @number, floor: @floor, owner: @owner, phone: @phone, is_abroad: @is_abroad }
+  Apartment {
+    number: @number,
+    floor: @floor,
+    owner: @owner,
+    phone: @phone,
+    is_abroad: @is_abroad,
+    is_left_out: @is_left_out,
+  }
 }
 
 pub data Listed { key id: Text, details: Details }
@@ -104,6 +112,14 @@ export mutation remove(treasurer: Staff, edit db: State, seen: Seen<Listed>) {
     fail calls.invalid(
       "Someone has this apartment. Take it off their account on the People screen first."
     )
+  }
+
+  for repair_id in db.repairs.all().keys() {
+    if access.books_of(db, treasurer, repair_id).fund.stakes.any(it => it.apartment_id == id) {
+      fail calls.invalid(
+        "This apartment has a share in a repair. You can leave it out of new ones instead."
+      )
+    }
   }
 
   db.apartments.remove(id)

@@ -2,6 +2,7 @@
 // apartment's running totals, so the order in which payments came in makes no difference.
 part fund_promises
 
+import server/store
 import ../share/values { Amount, Floor, Pounds, max_apartments }
 
 // One apartment's part in a repair. `returned` is what the treasurer has handed back to it.
@@ -27,6 +28,8 @@ pub type Fund {
 
   // Nobody has been handed back more than they're due.
   claim is_within_dues(@price, @stakes, @is_canceled)
+
+pub Fund is store.Row
 
 pub type Refusal =
   | canceled

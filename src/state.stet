@@ -1,10 +1,14 @@
 // What the server saves, and the rules that it follows. Rows are held in memory, and each change is
 // synced to a log on disk before the reply is sent.
+import time
 import unicode
 import server/members
+import server/private_rows { Private }
 import server/saved_state
 import server/store
+import ../share/shares { Work }
 import ../share/values { ApartmentNumber, Floor, Name, Note, OptionalName, Phone }
+import ./fund { Fund }
 import ./roles { Role }
 
 pub data Building { name: Name = "Our Tower", how_to_pay: Note = "" }
@@ -16,6 +20,7 @@ pub data Apartment {
   owner: OptionalName = "",
   phone: Phone = "",
   is_abroad: Bool = false,
+  is_left_out: Bool = false,  // of new repairs, as the doorman's room may be
 }
 
 pub data ApartmentIndexes { number: store.Index<Text> }
@@ -26,6 +31,16 @@ pub ApartmentIndexes is store.Indexes<Text, Apartment> {
   }
 }
 
+// What every resident may know of a repair. Its money is in a Fund.
+pub data Repair {
+  title: Name,
+  description: Note,
+  work: Work,
+  pay_by: time.Date?,
+  opened_at: Moment,
+  is_fixed: Bool = false,
+}
+
 pub type State {
   pub names: store.Table<Text, Name> = store.Table(),  // by user id
   pub building: Building = Building {},
@@ -34,9 +49,20 @@ pub type State {
   // By user id: the ids of their apartments, and where a newcomer says that they live.
   pub homes: store.Table<Text, List<Text>> = store.Table(),
   pub requests: store.Table<Text, Name> = store.Table(),
+
+  // Both are by the repair's id.
+  pub repairs: store.Table<Text, Repair> = store.Table(),
+  pub funds: store.Table<Text, Private<Fund>> = store.Table(),
 }
 
 pub State is store.Tables
+
+// A fund shows who hasn't paid, so it belongs to no apartment.
+pub const treasury = "treasury"
+
+pub fn State.put_fund(edit self, repair_id: Str, take fund: Fund) {
+  @funds.put(repair_id, Private(treasury, fund))
+}
 
 pub const database = saved_state.Database<State>.new()
 
@@ -57,7 +83,7 @@ pub State is saved_state.Stored {
   // This runs after every change, whichever mutation, job or sign-up made it. If a rule is broken,
   // nothing is saved.
   fn rules(before: State, after: State, edit tx: saved_state.Tx) {
-    State { names, building, apartments, homes, requests } = after
+    State { names, building, apartments, homes, requests, repairs, funds } = after
     is_treasurer = tx.role >= Role.treasurer.rank()
 
     only_own_name = names.all_changes(before.names, (user_id, _, _) => user_id == tx.user_id)
@@ -75,5 +101,11 @@ pub State is saved_state.Stored {
       is_treasurer or same_building,
     )
     proved require kept_building
+
+    same_books = repairs.all_changes(before.repairs, (_, _, _) => false)
+      and funds.all_changes(before.funds, (_, _, _) => false)
+    kept_books =
+      tx.keeps_rule("only a treasurer can change a repair or its money", is_treasurer or same_books)
+    proved require kept_books
   }
 }

@@ -1,9 +1,23 @@
 // These tests break each rule in `State.rules` on purpose. The mutations never do, so nothing else
 // would notice if a rule were weakened or removed.
+import ./fund { Stake }
+
+fn fund_for(price: Int) -> Fund {
+  Fund(price, [Stake { apartment_id: "101", floor: 1, share: price }])
+}
 
 fn sample_state() -> State {
   var sample = State {}
   sample.apartments.insert("101", Apartment { number: "101", floor: 1 })
+  sample.repairs.insert("motor", Repair {
+    title: "Motor",
+    description: "",
+    work: :elevator,
+    pay_by: none,
+    opened_at: Moment.epoch(),
+  })
+
+  sample.put_fund("motor", fund_for(100))
   sample
 }
 
@@ -32,4 +46,12 @@ test "only a treasurer can change the building, or who lives where" {
   expect is_only_for_treasurers(db => db.apartments.remove("101"))
   expect is_only_for_treasurers(db => { db.building.how_to_pay = "Pay Amr" })
   expect is_only_for_treasurers(db => db.homes.put("amr", ["101"]))
+}
+
+test "only a treasurer can change a repair or its money" {
+  expect is_only_for_treasurers(db => {
+    _ = db.repairs.update("motor", it => { it.is_fixed = true })
+  })
+
+  expect is_only_for_treasurers(db => db.put_fund("motor", fund_for(50)))
 }

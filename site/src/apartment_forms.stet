@@ -108,4 +108,8 @@ view ApartmentFields(edit draft: Draft<Details>) {
     <input type="checkbox" checked={edit @draft.is_abroad}/>
     {translate("The owner lives abroad")}
   </label>
+  <label>
+    <input type="checkbox" checked={edit @draft.is_left_out}/>
+    {translate("Leave this apartment out of new repairs")}
+  </label>
 }

@@ -73,7 +73,13 @@ view ApartmentTable(listed: List<Listed>, on.edit: Text) {
     <data_table.Table table={@table} label={translate("Apartments")}>
       view cell(row, field) {
         match field {
-          "details.number" => <strong>{row.details.number}</strong>
+          "details.number" => {
+            <strong>{row.details.number}</strong>
+            if row.details.is_left_out {
+              " "
+              <span class="badge">{translate("Left out")}</span>
+            }
+          }
           "details.floor" => "{floor_name(row.details.floor)}"
           "details.owner" => <Owner name={row.details.owner} is_abroad={row.details.is_abroad}/>
           "details.phone" => <bdi dir="ltr">{row.details.phone}</bdi>

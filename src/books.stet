@@ -1,0 +1,81 @@
+// The figures that screens show for one repair. Only access.stet opens a repair's books.
+import fields
+import ./fund { Fund, Stake }
+
+// `numbers` has each apartment's number, by its id.
+pub data Books { repair_id: Text, fund: Fund, numbers: Map<Text, Text> }
+
+// The building's totals, which every resident may see.
+pub data Totals {
+  price: Int,
+  received: Int,
+  needed: Int,
+  extra: Int,
+  late: Int,
+  returned: Int,
+  is_canceled: Bool,
+}
+
+// What an apartment is asked for, which says nothing of whether it has paid.
+pub data Share { key number: Text, floor: Int, amount: Int }
+
+// One apartment's account for one repair. `ready` is what it's due and hasn't been handed yet, and
+// `awaited` is the part of its extra that depends on latecomers.
+pub data Account {
+  repair_id: Text,
+  key apartment_id: Text,
+  number: Text,
+  floor: Int,
+  share: Int,
+  paid: Int,
+  unpaid: Int,
+  extra: Int,
+  returned: Int,
+  ready: Int,
+  awaited: Int,
+}
+
+pub Account is fields.Fields
+
+pub fn Books.totals(self) -> Totals {
+  Totals {
+    price: @fund.price,
+    received: @fund.received(),
+    needed: if @fund.is_canceled { 0 } else { @fund.needed() },
+    extra: @fund.extra(),
+    late: @fund.late(),
+    returned: @fund.returned(),
+    is_canceled: @fund.is_canceled,
+  }
+}
+
+pub fn Books.shares(self) -> List<Share> {
+  @fund.stakes.map(stake => Share {
+    number: @number_of(stake),
+    floor: stake.floor,
+    amount: stake.share,
+  })
+}
+
+pub fn Books.accounts(self) -> List<Account> { @fund.stakes.map(stake => @account(stake)) }
+
+pub fn Books.account(self, stake: Stake) -> Account {
+  due = @fund.due(stake)
+  Account {
+    repair_id: @repair_id,
+    apartment_id: stake.apartment_id,
+    number: @number_of(stake),
+    floor: stake.floor,
+    share: stake.share,
+    paid: stake.paid,
+    unpaid: if @fund.is_canceled { 0 } else { stake.unpaid() },
+    extra: stake.extra(),
+    returned: stake.returned,
+    ready: due - stake.returned,
+    awaited: if @fund.is_canceled { 0 } else { stake.extra() - due },
+  }
+}
+
+fn Books.number_of(self, stake: Stake) -> Text {
+  @numbers.get(stake.apartment_id) else panic("an apartment that has a share isn't removed")
+}
