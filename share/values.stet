@@ -5,6 +5,9 @@ pub type Name = Text
 
 pub type Note = Text where it.char_count() <= 1_000, "Keep this to 1,000 characters."
 
+pub type Reason = Text
+  where not it.is_blank() and it.char_count() <= 200, "Say why, in up to 200 characters."
+
 pub type ApartmentNumber = Text
   where not it.is_blank() and it.char_count() <= 8, "Enter a number of up to 8 characters."
 

@@ -4,10 +4,11 @@ import calls
 import extra/text_order
 import server/backend { Staff, User }
 import server/private_rows
+import server/private_rows { Private }
 import ../share/joining { not_let_in }
 import ./books { Account, Books, Share, Totals }
 import ./roles
-import ./state { Apartment, Repair, State, treasury }
+import ./state { Apartment, Entry, Repair, State, treasury }
 
 // Someone who has been let in. Only this module can make one, so a query can't skip the test.
 pub check Viewer { pub readonly apartment_ids: List<Text>, pub readonly is_treasurer: Bool }
@@ -65,4 +66,31 @@ fn open_books(db: State, repair_id: Str) -> Books {
   fund = stored.read(private_rows.read_as(treasury)) else panic("the treasury owns every fund")
   numbers = Map.of(db.apartments.all().to_list(), ((id, it)) => (id, Text(it.number)))
   Books { repair_id, fund, numbers }
+}
+
+// ## Entries
+
+pub data FoundEntry { repair_id: Text, id: Text, apartment_id: Text, entry: Entry }
+
+// Oldest first.
+pub fn entries(db: State, _treasurer: Staff, repair_id: Str) -> List<FoundEntry> {
+  db.entries.all().under(repair_id).to_list().map(((key, row)) => open_entry(key, row))
+}
+
+pub fn own_entries(db: State, viewer: Viewer) -> List<FoundEntry> {
+  claim result.all(found => viewer.apartment_ids.has(found.apartment_id))
+
+  var found = List<FoundEntry>()
+  for apartment_id in viewer.apartment_ids {
+    for (key, row) in db.entries.all_with_key(it => it.apartment, apartment_id).to_list() {
+      found.push(open_entry(key, row))
+    }
+  }
+
+  found
+}
+
+fn open_entry(key: (Text, Text), row: Private<Entry>) -> FoundEntry {
+  entry = row.read(private_rows.read_as(row.owner)) else panic("its owner can read it")
+  FoundEntry { repair_id: key.0, id: key.1, apartment_id: row.owner, entry }
 }

@@ -5,6 +5,7 @@ import server/two_worlds
 import ./account { joined, signed_in }
 import ./apartments { Details, listed }
 import ./homes { resident }
+import ./ledger { pay }
 import ./main { play }
 import ./people { invited }
 import ./repairs { add_motor }
@@ -36,6 +37,11 @@ test "only a treasurer can tell what a member's email address is" with scenarios
   })
 }
 
+const only_for_treasurers = """
+  /_calls/people/* /_calls/apartments/* /_calls/homes/assign /_calls/repairs/add
+  /_calls/ledger/accounts /_calls/ledger/of_repair /_calls/ledger/record /_calls/ledger/void
+  """
+
 // What they may use comes after `except`, so that a route that's added later is refused too.
 const not_for_newcomers = """
   /_calls/* except /_calls/account/join /_calls/account/sign_in /_calls/account/change_password
@@ -51,13 +57,11 @@ fn set_up_users(name: Str) -> Customer {
   expect signed_out.post("/_calls/sign_out", "").status() == 204
   (leaver, leaver_id) = invited("left-{name}", :treasurer)
   hoda.send(Server.homes.assign(leaver_id, Seen.of([]), [listed(hoda, name).id]))
-  _ = add_motor(hoda)
+  pay(hoda, add_motor(hoda), name, 100)
   Customer {
     people: [user],
     staff: [copy hoda],
-    staff_only: [
-      "/_calls/people/*", "/_calls/apartments/*", "/_calls/homes/assign", "/_calls/repairs/add",
-    ],
+    staff_only: only_for_treasurers.words().list().map(route => Text(route)),
     refused: [(signed_out, "/_calls/account/me"), (newcomer, not_for_newcomers)],
     leavers: [(leaver, hoda.new_call(Server.people.set_disabled(leaver_id, true)))],
   }

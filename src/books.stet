@@ -1,4 +1,5 @@
 // The figures that screens show for one repair. Only access.stet opens a repair's books.
+import calls
 import fields
 import ./fund { Fund, Stake }
 
@@ -74,6 +75,12 @@ pub fn Books.account(self, stake: Stake) -> Account {
     ready: due - stake.returned,
     awaited: if @fund.is_canceled { 0 } else { stake.extra() - due },
   }
+}
+
+// Where an apartment's stake is among the fund's.
+pub fn Books.position_of(self, apartment_id: Str) -> Size {
+  @fund.stakes.find_where(stake => stake.apartment_id == apartment_id)
+    else fail calls.not_found("That apartment has no share in this repair.")
 }
 
 fn Books.number_of(self, stake: Stake) -> Text {

@@ -17,8 +17,16 @@ import ./people
 import ./routes
 import ./state { database }
 
-// Only these can look inside a private row. Each is for treasurers, or says whose rows it returns.
-claim never uses private_rows.read_as except [access.summary, access.books_of]
+// Only these can look inside a private row. Each is for treasurers, says whose rows it returns, or
+// returns nothing.
+claim never uses private_rows.read_as except [
+  access.summary,
+  access.books_of,
+  access.own_entries,
+  access.entries,
+  state.State.rules,
+  state.State.invariants,
+]
 
 fn main() {
   system.private_file_modes()  // so that this machine's other users can't read what it saves

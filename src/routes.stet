@@ -5,6 +5,7 @@ import ./account
 import ./account_mail
 import ./apartments
 import ./homes
+import ./ledger
 import ./people
 import ./repairs
 import ./reset
@@ -22,6 +23,7 @@ pub fn add(edit router: backend.Router) {
   account.add_routes(edit router)
   apartments.add_routes(edit router)
   homes.add_routes(edit router)
+  ledger.add_routes(edit router)
   people.add_routes(edit router)
   repairs.add_routes(edit router)
   reset.add_routes(edit router)

@@ -1,13 +1,16 @@
 // What the server saves, and the rules that it follows. Rows are held in memory, and each change is
 // synced to a log on disk before the reply is sent.
+part money_rules
+
 import time
 import unicode
 import server/members
+import server/private_rows
 import server/private_rows { Private }
 import server/saved_state
 import server/store
 import ../share/shares { Work }
-import ../share/values { ApartmentNumber, Floor, Name, Note, OptionalName, Phone }
+import ../share/values { Amount, ApartmentNumber, Floor, Name, Note, OptionalName, Phone, Reason }
 import ./fund { Fund }
 import ./roles { Role }
 
@@ -41,6 +44,28 @@ pub data Repair {
   is_fixed: Bool = false,
 }
 
+pub type Direction = received | handed_back
+pub type Method = cash | instapay | wallet | bank
+
+pub data Voiding { reason: Reason, voided_at: Moment, voided_by: Text }
+
+// Money that passed between the treasurer and an apartment.
+pub data Entry {
+  direction: Direction,
+  amount: Amount,
+  method: Method,
+  note: Note,
+  recorded_at: Moment,
+  recorded_by: Text,
+  voiding: Voiding? = none,
+}
+
+pub data EntryIndexes { apartment: store.Index<Text> }
+
+pub EntryIndexes is store.Indexes<(Text, Text), Private<Entry>> {
+  fn add_keys(edit self, _key: (Text, Text), entry: Private<Entry>) { @apartment.add(entry.owner) }
+}
+
 pub type State {
   pub names: store.Table<Text, Name> = store.Table(),  // by user id
   pub building: Building = Building {},
@@ -53,6 +78,10 @@ pub type State {
   // Both are by the repair's id.
   pub repairs: store.Table<Text, Repair> = store.Table(),
   pub funds: store.Table<Text, Private<Fund>> = store.Table(),
+
+  // By the repair's id and the entry's. Each belongs to its apartment.
+  pub entries: store.Table<(Text, Text), Private<Entry>, store.InMemory, EntryIndexes> =
+    store.Table(),
 }
 
 pub State is store.Tables
@@ -62,6 +91,10 @@ pub const treasury = "treasury"
 
 pub fn State.put_fund(edit self, repair_id: Str, take fund: Fund) {
   @funds.put(repair_id, Private(treasury, fund))
+}
+
+pub fn State.put_entry(edit self, repair_id: Str, id: Str, apartment_id: Str, take entry: Entry) {
+  @entries.put((repair_id, id), Private(apartment_id, entry))
 }
 
 pub const database = saved_state.Database<State>.new()
@@ -83,7 +116,7 @@ pub State is saved_state.Stored {
   // This runs after every change, whichever mutation, job or sign-up made it. If a rule is broken,
   // nothing is saved.
   fn rules(before: State, after: State, edit tx: saved_state.Tx) {
-    State { names, building, apartments, homes, requests, repairs, funds } = after
+    State { names, building, apartments, homes, requests, repairs, funds, entries } = after
     is_treasurer = tx.role >= Role.treasurer.rank()
 
     only_own_name = names.all_changes(before.names, (user_id, _, _) => user_id == tx.user_id)
@@ -104,8 +137,26 @@ pub State is saved_state.Stored {
 
     same_books = repairs.all_changes(before.repairs, (_, _, _) => false)
       and funds.all_changes(before.funds, (_, _, _) => false)
+      and entries.all_changes(before.entries, (_, _, _) => false)
     kept_books =
       tx.keeps_rule("only a treasurer can change a repair or its money", is_treasurer or same_books)
     proved require kept_books
+
+    only_voided = entries.all_changes(before.entries, (_, was, now) => is_added_or_voided(was, now))
+    tx.guard_rule("an entry is never edited or removed, only voided", only_voided)
+
+    same_shares = funds.all_changes(before.funds, (_, was, now) => keeps_shares(was, now))
+    tx.guard_rule("a repair's shares don't change while it holds money", same_shares)
+  }
+
+  // A release also tests this on the rows that it starts with.
+  fn invariants(before: State, after: State, edit checks: saved_state.Checks) {
+    // An entry's repair needn't be added up again if the first line has done that.
+    adds_up = after.funds.all_changes(before.funds, (id, _, _) => matches_entries(after, id))
+      and after.entries.all_changes(before.entries, ((id, _), _, _) => {
+        after.funds.get(id) != before.funds.get(id) or matches_entries(after, id)
+      })
+
+    checks.guard_rule("each account equals its entries that aren't voided", adds_up)
   }
 }

@@ -18,6 +18,8 @@ fn sample_state() -> State {
   })
 
   sample.put_fund("motor", fund_for(100))
+  put_pump(edit sample, 100, 40)
+  sample.put_entry("pump", "1", "101", cash(40))
   sample
 }
 
@@ -54,4 +56,59 @@ test "only a treasurer can change a repair or its money" {
   })
 
   expect is_only_for_treasurers(db => db.put_fund("motor", fund_for(50)))
+}
+
+fn cash(amount: Int) -> Entry {
+  Entry {
+    direction: :received,
+    amount,
+    method: :cash,
+    note: "",
+    recorded_at: Moment.epoch(),
+    recorded_by: "hoda",
+  }
+}
+
+// Saves the pump's fund as if 101 had paid this much of this price.
+fn put_pump(edit db: State, price: Int, paid: Int) {
+  var fund = fund_for(price)
+  if paid > 0 {
+    fund.receive(0, paid) catch _ { panic("that's within its share") }
+  }
+
+  db.put_fund("pump", fund)
+}
+
+test "an entry is never edited or removed, only voided" {
+  voiding = Voiding { reason: "A slip", voided_at: Moment.epoch(), voided_by: "hoda" }
+  expect is_only_for_treasurers(db => {
+    db.put_entry("pump", "1", "101", Entry { ..cash(40), voiding })
+    put_pump(edit db, 100, 0)
+  })
+
+  expect not is_allowed("hoda", db => db.put_entry("pump", "1", "101", Entry {
+    ..cash(40),
+    note: "Edited",
+  }))
+
+  expect not is_allowed("hoda", db => {
+    db.entries.remove(("pump", "1"))
+    put_pump(edit db, 100, 0)
+  })
+}
+
+test "a repair's shares don't change while it holds money" {
+  expect not is_allowed("hoda", db => put_pump(edit db, 200, 40))
+}
+
+test "each account equals its entries that aren't voided" {
+  expect not is_allowed("hoda", db => put_pump(edit db, 100, 50))
+  expect not is_allowed(
+    "hoda",
+    db => db.put_entry(each("pump", "motor", "gone"), "2", each("101", "102"), cash(10)),
+  )
+  expect is_allowed("hoda", db => {
+    db.put_entry("pump", "2", "101", cash(10))
+    put_pump(edit db, 100, 50)
+  })
 }

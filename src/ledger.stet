@@ -1,0 +1,174 @@
+// The record of money that the treasurer has received or handed back.
+import calls { CallError, Seen }
+import fields
+import server/backend { Staff, Tx, User }
+import ../share/values { Amount, Note, Reason }
+import ./access
+import ./account
+import ./books { Account }
+import ./fund { Refusal }
+import ./state { Direction, Entry, Method, State, Voiding }
+
+// ## Reading
+
+// An apartment's account, with whom to ask about it.
+pub data Debtor { account: Account, owner: Text, phone: Text, is_abroad: Bool }
+
+pub Debtor is fields.Fields
+
+export query accounts(treasurer: Staff, db: State, repair_id: Text) -> List<Debtor> {
+  access.books_of(db, treasurer, repair_id).accounts().map(it => with_owner(db, treasurer, it))
+}
+
+fn with_owner(db: State, treasurer: Staff, account: Account) -> Debtor {
+  apartment = access.apartment(db, treasurer, account.apartment_id)
+  Debtor { account, owner: apartment.owner, phone: apartment.phone, is_abroad: apartment.is_abroad }
+}
+
+pub data Line {
+  key id: Text,
+  repair_id: Text,
+  repair: Text,
+  number: Text,
+  direction: Direction,
+  amount: Int,
+  method: Method,
+  note: Text,
+  recorded_at: Moment,
+  recorded_by: Text,
+  voided_because: Text?,
+}
+
+pub Line is fields.Fields
+
+// Newest first.
+export query of_repair(treasurer: Staff, db: State, repair_id: Text) -> List<Line> {
+  access.entries(db, treasurer, repair_id).reversed().map(it => line_for(db, it))
+}
+
+// The entries of the user's own apartments, newest first.
+export query own(user: User, db: State) -> List<Line> {
+  found = access.own_entries(db, access.viewer(db, user))
+  found.sorted_by(it => Text(it.id)).reversed().map(it => line_for(db, it))
+}
+
+fn line_for(db: State, found: access.FoundEntry) -> Line {
+  entry = found.entry
+  Line {
+    id: found.id,
+    repair_id: found.repair_id,
+    repair: access.repair(db, found.repair_id).title,
+    number: db.apartments.get(found.apartment_id)?.number else "",
+    direction: entry.direction,
+    amount: entry.amount,
+    method: entry.method,
+    note: entry.note,
+    recorded_at: entry.recorded_at,
+    recorded_by: account.name_of(db, entry.recorded_by),
+    voided_because: entry.voiding.map(it => Text(it.reason)),
+  }
+}
+
+// ## Recording
+
+// An account as the treasurer saw it. If a second treasurer or a second tab has recorded the same
+// money meanwhile, this no longer matches. Other apartments' payments don't disturb it.
+pub data Balance { repair_id: Text, apartment_id: Text, share: Int, paid: Int, returned: Int }
+
+pub data Money { amount: Amount, method: Method = :cash, note: Note = "" }
+
+export mutation record(
+  treasurer: Staff,
+  edit db: State,
+  edit tx: Tx,
+  seen: Seen<Balance>,
+  direction: Direction,
+  money: Money,
+) {
+  Balance { repair_id, apartment_id, .. } = seen.value
+  opened = access.books_of(db, treasurer, repair_id)
+  stake = opened.fund.stakes[opened.position_of(apartment_id)]
+  seen.check_unchanged(
+    Balance {
+      repair_id,
+      apartment_id,
+      share: stake.share,
+      paid: stake.paid,
+      returned: stake.returned,
+    },
+    message: "This apartment's account has just changed. Check that this money isn't recorded already.",
+  )
+
+  Money { amount, method, note } = money
+  entry = Entry { direction, amount, method, note, recorded_at: tx.now, recorded_by: tx.user_id }
+  post(edit db, edit tx, treasurer, repair_id, apartment_id, entry)
+}
+
+// Saves an entry together with its effect on the fund.
+pub fn post(
+  edit db: State,
+  edit tx: Tx,
+  treasurer: Staff,
+  repair_id: Str,
+  apartment_id: Str,
+  entry: Entry,
+) {
+  var opened = access.books_of(db, treasurer, repair_id)
+  at = opened.position_of(apartment_id)
+  match entry.direction {
+    :received => opened.fund.receive(at, entry.amount) catch why { fail explain(why, :received) }
+    :handed_back => opened.fund.hand_back(at, entry.amount) catch why {
+      fail explain(why, :handed_back)
+    }
+  }
+
+  db.put_fund(repair_id, opened.fund)
+  db.put_entry(repair_id, tx.new_id(), apartment_id, entry)
+}
+
+// An entry never changes, so its id says all that the treasurer saw.
+export mutation void(
+  treasurer: Staff,
+  edit db: State,
+  edit tx: Tx,
+  repair_id: Text,
+  entry_id: Text,
+  reason: Reason,
+) {
+  found = access.entries(db, treasurer, repair_id).first_where(it => it.id == entry_id)
+    else fail calls.not_found()
+  entry = found.entry
+  if entry.voiding is not none { fail calls.invalid("That entry has already been voided.") }
+
+  var opened = access.books_of(db, treasurer, repair_id)
+  at = opened.position_of(found.apartment_id)
+  match entry.direction {
+    :received => opened.fund.undo_receipt(at, entry.amount) catch why {
+      fail explain(why, :received)
+    }
+    :handed_back => opened.fund.undo_hand_back(at, entry.amount)
+  }
+
+  voiding = Voiding { reason, voided_at: tx.now, voided_by: tx.user_id }
+  db.put_fund(repair_id, opened.fund)
+  db.put_entry(repair_id, entry_id, found.apartment_id, Entry { ..entry, voiding })
+}
+
+fn explain(refusal: Refusal, direction: Direction) -> CallError {
+  match (refusal, direction) {
+    (:canceled, _) => calls.invalid("This repair was canceled, so it takes no more money.")
+    (:already_handed_back, _) => calls.invalid(
+      "Neighbors have already been repaid from this money. Void those repayments first."
+    )
+    (:too_much(0), :received) =>
+      calls.invalid("This apartment has paid its share, and the repair needs no more extra.")
+    (:too_much(most), :received) => calls.invalid(
+      `At most EGP {most} can be taken from this apartment. Give the rest back.`,
+      field: "amount",
+    ).with_value("most", most.with_commas())
+    (:too_much(most), :handed_back) => calls.invalid(
+      `This apartment is only due EGP {most} so far.`,
+      field: "amount",
+    ).with_value("most", most.with_commas())
+  }
+}

@@ -1,0 +1,41 @@
+// The tests behind the rules about money in `State.rules` and `State.invariants`.
+part of state
+
+fn opened<T: Copy + Owned>(row: Private<T>) -> T {
+  row.read(private_rows.read_as(row.owner)) else panic("its owner can read it")
+}
+
+fn is_added_or_voided(was: Private<Entry>?, now: Private<Entry>?) -> Bool {
+  earlier = was else return true
+  later = now else return false
+  earlier.owner == later.owner and opened(earlier) == Entry { ..opened(later), voiding: none }
+}
+
+fn keeps_shares(was: Private<Fund>?, now: Private<Fund>?) -> Bool {
+  earlier = opened(was else return true)
+  earlier.received() == 0 or (now is some(later) and shares_in(opened(later)) == shares_in(earlier))
+}
+
+fn shares_in(fund: Fund) -> List<(Text, Int)> {
+  fund.stakes.map(stake => (stake.apartment_id, Int(stake.share)))
+}
+
+// Whether each apartment's totals in a repair's fund are the sums of its entries.
+fn matches_entries(db: State, repair_id: Str) -> Bool {
+  var sums = Map<(Text, Direction), Int>()
+  for row in db.entries.all().under(repair_id).values() {
+    entry = opened(row)
+    if entry.voiding is none {
+      sums.get_or_insert((row.owner, entry.direction), 0) += entry.amount
+    }
+  }
+
+  fund = opened(db.funds.get(repair_id) else return sums.size == 0)
+  for stake in fund.stakes {
+    paid = sums.swap_remove((stake.apartment_id, :received)) else 0
+    returned = sums.swap_remove((stake.apartment_id, :handed_back)) else 0
+    if (paid, returned) != (stake.paid, stake.returned) { return false }
+  }
+
+  sums.size == 0
+}
