@@ -45,3 +45,7 @@ The brief is silent on these. Each says what the app does until the owner decide
 - When a price doesn't divide evenly, the odd pounds go to the top apartments, one each.
 - A repayment is rounded down to a pound. The odd pounds wait with the treasurer for the next late payment.
 - An account belongs to an apartment. Everyone who is given that apartment shares it, and one person may be given several.
+- An offer can't be more than is still needed after the apartment's own share and the neighbors' offers. It can always be lowered or taken back, and a treasurer can clear it. It lapses while the repair is fully funded.
+- A payment can't be voided while that would leave someone holding more than they're due. Their repayments have to be voided first.
+- Changing an apartment's floor, adding an apartment or leaving one out only affects later repairs.
+- A date to pay by can't be in the past, by Cairo's calendar. Once it passes, payments are marked overdue and are still taken.

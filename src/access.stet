@@ -8,7 +8,7 @@ import server/private_rows { Private }
 import ../share/joining { not_let_in }
 import ./books { Account, Books, Share, Totals }
 import ./roles
-import ./state { Apartment, Entry, Repair, State, treasury }
+import ./state { Apartment, Entry, Repair, State, opened }
 
 // Someone who has been let in. Only this module can make one, so a query can't skip the test.
 pub check Viewer { pub readonly apartment_ids: List<Text>, pub readonly is_treasurer: Bool }
@@ -58,14 +58,29 @@ pub fn summary(db: State, viewer: Viewer, repair_id: Str) -> Summary {
   Summary { totals: all.totals(), shares: all.shares(), own: own_stakes.map(it => all.account(it)) }
 }
 
+// One account, for someone who has that apartment or is a treasurer.
+pub fn account(db: State, viewer: Viewer, repair_id: Str, apartment_id: Str) -> Account {
+  claim if succeeds {
+    viewer.is_treasurer or viewer.apartment_ids.has(result.apartment_id)
+  }
+
+  if not viewer.is_treasurer and not viewer.apartment_ids.has(apartment_id) {
+    fail calls.forbidden("That isn't your apartment.")
+  }
+
+  all = open_books(db, repair_id)
+  all.account(all.fund.stakes[all.position_of(apartment_id)])
+}
+
 // Every apartment's account, which only a treasurer may see.
 pub fn books_of(db: State, _treasurer: Staff, repair_id: Str) -> Books { open_books(db, repair_id) }
 
 fn open_books(db: State, repair_id: Str) -> Books {
   stored = db.funds.get(repair_id) else fail calls.not_found("That repair has been deleted.")
-  fund = stored.read(private_rows.read_as(treasury)) else panic("the treasury owns every fund")
+  fund = opened(stored)
   numbers = Map.of(db.apartments.all().to_list(), ((id, it)) => (id, Text(it.number)))
-  Books { repair_id, fund, numbers }
+  promised = Map.of(db.offers.all().under(repair_id).values(), row => (row.owner, Int(opened(row))))
+  Books { repair_id, fund, numbers, promised }
 }
 
 // ## Entries
@@ -91,6 +106,5 @@ pub fn own_entries(db: State, viewer: Viewer) -> List<FoundEntry> {
 }
 
 fn open_entry(key: (Text, Text), row: Private<Entry>) -> FoundEntry {
-  entry = row.read(private_rows.read_as(row.owner)) else panic("its owner can read it")
-  FoundEntry { repair_id: key.0, id: key.1, apartment_id: row.owner, entry }
+  FoundEntry { repair_id: key.0, id: key.1, apartment_id: row.owner, entry: opened(row) }
 }

@@ -7,6 +7,7 @@ import ./apartments { Details, listed }
 import ./homes { resident }
 import ./ledger { pay }
 import ./main { play }
+import ./offers { offering, open_offer }
 import ./people { invited }
 import ./repairs { add_motor }
 
@@ -53,11 +54,16 @@ const not_for_newcomers = """
 fn set_up_users(name: Str) -> Customer {
   (signed_out, newcomer, hoda) = (joined("old-{name}"), joined("new-{name}"), signed_in("hoda"))
   hoda.send(Server.apartments.add(Details { number: name, floor: 1, owner: name }))
+  hoda.send(Server.apartments.add(Details { number: "{name}2", floor: 2 }))
   user = resident(name, [name])
   expect signed_out.post("/_calls/sign_out", "").status() == 204
   (leaver, leaver_id) = invited("left-{name}", :treasurer)
   hoda.send(Server.homes.assign(leaver_id, Seen.of([]), [listed(hoda, name).id]))
-  pay(hoda, add_motor(hoda), name, 100)
+  motor = add_motor(hoda)
+  pay(hoda, motor, name, 100)
+  user.send(offering(user, motor, 10))
+  user.send(Server.offers.withdraw(open_offer(user, motor)))
+  user.send(offering(user, motor, 10))
   Customer {
     people: [user],
     staff: [copy hoda],

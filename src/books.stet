@@ -3,14 +3,15 @@ import calls
 import fields
 import ./fund { Fund, Stake }
 
-// `numbers` has each apartment's number, by its id.
-pub data Books { repair_id: Text, fund: Fund, numbers: Map<Text, Text> }
+// By an apartment's id, `numbers` has its number, and `promised` all the extra that it has offered.
+pub data Books { repair_id: Text, fund: Fund, numbers: Map<Text, Text>, promised: Map<Text, Int> }
 
 // The building's totals, which every resident may see.
 pub data Totals {
   price: Int,
   received: Int,
   needed: Int,
+  offered: Int,
   extra: Int,
   late: Int,
   returned: Int,
@@ -34,6 +35,8 @@ pub data Account {
   returned: Int,
   ready: Int,
   awaited: Int,
+  offered: Int,
+  room_to_offer: Int,
 }
 
 pub Account is fields.Fields
@@ -43,6 +46,7 @@ pub fn Books.totals(self) -> Totals {
     price: @fund.price,
     received: @fund.received(),
     needed: if @fund.is_canceled { 0 } else { @fund.needed() },
+    offered: @all_offered(),
     extra: @fund.extra(),
     late: @fund.late(),
     returned: @fund.returned(),
@@ -62,6 +66,7 @@ pub fn Books.accounts(self) -> List<Account> { @fund.stakes.map(stake => @accoun
 
 pub fn Books.account(self, stake: Stake) -> Account {
   due = @fund.due(stake)
+  offered = if @is_collecting() { @unpaid_offer(stake) } else { 0 }
   Account {
     repair_id: @repair_id,
     apartment_id: stake.apartment_id,
@@ -74,7 +79,24 @@ pub fn Books.account(self, stake: Stake) -> Account {
     returned: stake.returned,
     ready: due - stake.returned,
     awaited: if @fund.is_canceled { 0 } else { stake.extra() - due },
+    offered,
+    room_to_offer: if @is_collecting() {
+      max(0, @fund.needed() - stake.unpaid() - (@all_offered() - offered))
+    } else {
+      0
+    },
   }
+}
+
+fn Books.is_collecting(self) -> Bool { not @fund.is_canceled and @fund.needed() > 0 }
+
+fn Books.unpaid_offer(self, stake: Stake) -> Int {
+  max(0, (@promised.get(stake.apartment_id) else 0) - stake.extra())
+}
+
+// Offers lapse once they aren't needed.
+fn Books.all_offered(self) -> Int {
+  if @is_collecting() { @fund.stakes.sum(stake => @unpaid_offer(stake)) } else { 0 }
 }
 
 // Where an apartment's stake is among the fund's.

@@ -21,6 +21,7 @@ import ./state { database }
 // returns nothing.
 claim never uses private_rows.read_as except [
   access.summary,
+  access.account,
   access.books_of,
   access.own_entries,
   access.entries,

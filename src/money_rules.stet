@@ -1,7 +1,8 @@
 // The tests behind the rules about money in `State.rules` and `State.invariants`.
 part of state
 
-fn opened<T: Copy + Owned>(row: Private<T>) -> T {
+// main.stet lists the few functions that may reach this.
+pub fn opened<T: Copy + Owned>(row: Private<T>) -> T {
   row.read(private_rows.read_as(row.owner)) else panic("its owner can read it")
 }
 

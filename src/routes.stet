@@ -6,6 +6,7 @@ import ./account_mail
 import ./apartments
 import ./homes
 import ./ledger
+import ./offers
 import ./people
 import ./repairs
 import ./reset
@@ -24,6 +25,7 @@ pub fn add(edit router: backend.Router) {
   apartments.add_routes(edit router)
   homes.add_routes(edit router)
   ledger.add_routes(edit router)
+  offers.add_routes(edit router)
   people.add_routes(edit router)
   repairs.add_routes(edit router)
   reset.add_routes(edit router)

@@ -82,6 +82,10 @@ pub type State {
   // By the repair's id and the entry's. Each belongs to its apartment.
   pub entries: store.Table<(Text, Text), Private<Entry>, store.InMemory, EntryIndexes> =
     store.Table(),
+
+  // By the repair's id and the apartment's. The amount includes any extra that has been paid, so a
+  // payment needn't change it, and voiding that payment opens the offer again.
+  pub offers: store.Table<(Text, Text), Private<Amount>> = store.Table(),
 }
 
 pub State is store.Tables
@@ -116,7 +120,7 @@ pub State is saved_state.Stored {
   // This runs after every change, whichever mutation, job or sign-up made it. If a rule is broken,
   // nothing is saved.
   fn rules(before: State, after: State, edit tx: saved_state.Tx) {
-    State { names, building, apartments, homes, requests, repairs, funds, entries } = after
+    State { names, building, apartments, homes, requests, repairs, funds, entries, offers } = after
     is_treasurer = tx.role >= Role.treasurer.rank()
 
     only_own_name = names.all_changes(before.names, (user_id, _, _) => user_id == tx.user_id)
@@ -141,6 +145,14 @@ pub State is saved_state.Stored {
     kept_books =
       tx.keeps_rule("only a treasurer can change a repair or its money", is_treasurer or same_books)
     proved require kept_books
+
+    own_offers = offers.all_changes(before.offers, ((_, apartment_id), _, offer) => {
+      (before.homes.get(tx.user_id) is some(ids) and ids.has(apartment_id))
+        or (is_treasurer and offer is none)
+    })
+
+    kept_offers = tx.keeps_rule("nobody makes an offer in another apartment's name", own_offers)
+    proved require kept_offers
 
     only_voided = entries.all_changes(before.entries, (_, was, now) => is_added_or_voided(was, now))
     tx.guard_rule("an entry is never edited or removed, only voided", only_voided)

@@ -18,6 +18,8 @@ fn sample_state() -> State {
   })
 
   sample.put_fund("motor", fund_for(100))
+  sample.homes.insert("laila", ["101"])
+  sample.offers.insert(("motor", "101"), Private("101", 30))
   put_pump(edit sample, 100, 40)
   sample.put_entry("pump", "1", "101", cash(40))
   sample
@@ -111,4 +113,14 @@ test "each account equals its entries that aren't voided" {
     db.put_entry("pump", "2", "101", cash(10))
     put_pump(edit db, 100, 50)
   })
+}
+
+test "nobody makes an offer in another apartment's name" {
+  expect is_allowed("laila", db => db.offers.put(("motor", "101"), Private("101", 50)))
+  expect not is_allowed("laila", db => db.offers.put(("motor", "102"), Private("102", 50)))
+  expect not is_allowed(
+    each("amr", "hoda"),
+    db => db.offers.put(("motor", "101"), Private("101", 50)),
+  )
+  expect is_only_for_treasurers(db => db.offers.remove(("motor", "101")))
 }

@@ -1,0 +1,49 @@
+// Offers of extra. An offer is a promise, and only counts as money once the treasurer records it.
+import calls { Seen }
+import server/backend { User }
+import server/private_rows { Private }
+import ../share/values { Amount }
+import ./access
+import ./state { State }
+
+// An apartment's open offer as someone saw it, which is 0 if it had none.
+pub data Offer { repair_id: Text, apartment_id: Text, amount: Int }
+
+// Makes an offer, in place of any that the apartment has open.
+export mutation make(user: User, edit db: State, seen: Seen<Offer>, amount: Amount) {
+  Offer { repair_id, apartment_id, .. } = seen.value
+  summary = access.summary(db, access.viewer(db, user), repair_id)
+  account = summary.own.first_where(it => it.apartment_id == apartment_id)
+    else fail calls.forbidden("You can only offer extra for your own apartment.")
+
+  if summary.totals.is_canceled { fail calls.invalid("This repair was canceled.") }
+  if summary.totals.needed == 0 {
+    fail calls.invalid("This repair is already fully funded. Thank you all the same.")
+  }
+
+  seen.check_unchanged(Offer { repair_id, apartment_id, amount: account.offered })
+  check_is_needed(amount, max(account.room_to_offer, account.offered))
+  db.offers.put((repair_id, apartment_id), Private(apartment_id, account.extra + amount))
+}
+
+fn check_is_needed(amount: Int, most: Int) {
+  if most == 0 {
+    fail calls.invalid("Your share and your neighbors' offers already cover what's needed.")
+  }
+
+  if amount > most {
+    fail calls.invalid(
+      `Only EGP {most} more is needed beyond your share and your neighbors' offers.`,
+      field: "amount",
+    ).with_value("most", most.with_commas())
+  }
+}
+
+// A treasurer may do this too, so that an offer that's never paid doesn't keep others from
+// offering.
+export mutation withdraw(user: User, edit db: State, seen: Seen<Offer>) {
+  Offer { repair_id, apartment_id, .. } = seen.value
+  account = access.account(db, access.viewer(db, user), repair_id, apartment_id)
+  seen.check_unchanged(Offer { repair_id, apartment_id, amount: account.offered })
+  db.offers.remove((repair_id, apartment_id))
+}
