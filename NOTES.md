@@ -20,7 +20,7 @@ The brief is silent on these. Each says what the app does until the owner decide
 ### Dividing a repair
 - The shares add up to the price exactly.
 - For elevator work, a higher floor never pays less than a lower one.
-- Once any money has been recorded for a repair, its price and its shares don't change.
+- Once a repair has received money, its price and its shares don't change, unless all of that is voided.
 
 ### Money coming in
 - An apartment's money goes to its own share first, and anything beyond that is its extra.
@@ -49,3 +49,5 @@ The brief is silent on these. Each says what the app does until the owner decide
 - A payment can't be voided while that would leave someone holding more than they're due. Their repayments have to be voided first.
 - Changing an apartment's floor, adding an apartment or leaving one out only affects later repairs.
 - A date to pay by can't be in the past, by Cairo's calendar. Once it passes, payments are marked overdue and are still taken.
+- Correcting a repair's price or kind of work divides it afresh, and clears its offers.
+- A repair can be marked fixed once it's funded, and late payments go on after that. One that isn't fixed can be canceled, which is final. One with no entries can be deleted.

@@ -1,5 +1,5 @@
 // The repairs, which the treasurer enters and everyone follows.
-import calls
+import calls { Edit, Seen }
 import time
 import tzdata
 import server/backend { Now, Staff, Tx, User }
@@ -74,6 +74,85 @@ export mutation add(treasurer: Staff, edit db: State, edit tx: Tx, details: Deta
   db.repairs.insert(id, Repair { title, description, work, pay_by, opened_at: tx.now })
   db.put_fund(id, new_fund(db, treasurer, price, work))
   id
+}
+
+export mutation update(
+  treasurer: Staff,
+  edit db: State,
+  edit tx: Tx,
+  id: Text,
+  change: Edit<Details>,
+) -> Details {
+  (repair, saved_fund) = (access.repair(db, id), access.books_of(db, treasurer, id).fund)
+  if saved_fund.is_canceled { fail calls.invalid("This repair was canceled.") }
+  edited = change.over(details_of(repair, saved_fund.price))
+  Details { title, description, work, price, pay_by } = edited
+  if pay_by != repair.pay_by { check_not_past(pay_by, tx.now) }
+
+  if (price, work) != (saved_fund.price, repair.work) {
+    if saved_fund.received() > 0 {
+      fail calls.invalid(
+        "Money has come in, so the shares can't change. Enter any further cost as a new repair."
+      )
+    }
+
+    db.put_fund(id, new_fund(db, treasurer, price, work))
+    remove_offers(edit db, id)
+  }
+
+  db.repairs.put(id, Repair { ..repair, title, description, work, pay_by })
+  edited
+}
+
+export mutation set_fixed(treasurer: Staff, edit db: State, id: Text, is_fixed: Bool) {
+  totals = access.books_of(db, treasurer, id).totals()
+  if totals.is_canceled { fail calls.invalid("This repair was canceled.") }
+  if is_fixed and totals.needed > 0 {
+    fail calls.invalid("A repair can only be marked as fixed once it's fully funded.")
+  }
+
+  db.repairs.put(id, Repair { ..access.repair(db, id), is_fixed })
+}
+
+// What the treasurer saw when they chose to cancel or delete a repair.
+pub data Closing { id: Text, stage: Stage, received: Int }
+
+// Everyone is then due all that they've paid. This can't be undone.
+export mutation cancel(treasurer: Staff, edit db: State, seen: Seen<Closing>) {
+  (id, stage) = (seen.value.id, checked_stage(db, treasurer, seen))
+  if stage is :fixed {
+    fail calls.invalid("A repair that has been fixed can't be canceled.")
+  }
+
+  var canceled = access.books_of(db, treasurer, id).fund
+  canceled.cancel()
+  db.put_fund(id, canceled)
+}
+
+export mutation delete(treasurer: Staff, edit db: State, seen: Seen<Closing>) {
+  _ = checked_stage(db, treasurer, seen)
+  id = seen.value.id
+  if db.entries.count_under(id) > 0 {
+    fail calls.invalid(
+      "Money has been recorded for this repair, so it has to stay. You can cancel it instead."
+    )
+  }
+
+  db.repairs.remove(id)
+  db.funds.remove(id)
+  remove_offers(edit db, id)
+}
+
+fn checked_stage(db: State, treasurer: Staff, seen: Seen<Closing>) -> Stage {
+  id = seen.value.id
+  totals = access.books_of(db, treasurer, id).totals()
+  stage = stage_of(totals.is_canceled, totals.needed == 0, access.repair(db, id).is_fixed)
+  seen.check_unchanged(Closing { id, stage, received: totals.received })
+  stage
+}
+
+fn remove_offers(edit db: State, repair_id: Str) {
+  for key in db.offers.all().under(repair_id).keys() { db.offers.remove(key) }
 }
 
 // Divides a price among the apartments that the building has now.

@@ -5,7 +5,9 @@ import ./account { joined, signed_in }
 import ./apartments
 import ./apartments { listed }
 import ./homes { resident }
+import ./ledger { account_of, covered_motor, pay, repay }
 import ./main { play }
+import ./offers { offering }
 
 with scenarios
 
@@ -78,5 +80,91 @@ test "a date passes at midnight in Cairo, and one that has passed is refused" {
     wait(20m)
     expect hoda.send(Server.repairs.one(pump)).is_overdue
     expect hoda.send(adding) fails e and e.message == "That date has already passed."
+  })
+}
+
+fn change(treasurer: TestClient, id: Str, make_edit: fn(edit Details)) {
+  seen = treasurer.send(Server.repairs.one(id)).details
+  var edited = copy seen
+  make_edit(edit edited)
+  _ = treasurer.send(Server.repairs.update(id, Edit.of(seen, edited)))
+}
+
+fn closing(client: TestClient, id: Str) -> Seen<Closing> {
+  repair = client.send(Server.repairs.one(id))
+  Seen.of(Closing { id, stage: repair.stage, received: repair.summary.totals.received })
+}
+
+test "the price can be corrected until money comes in, and the words at any time" {
+  play(() => {
+    hoda = small_tower()
+    (motor, amr) = (add_motor(hoda), resident("amr", ["101"]))
+    amr.send(offering(amr, motor, 800))
+    change(hoda, motor, it => { it.price = 500 })
+    expect share_amounts(hoda, motor) == [50, 100, 150, 200]
+    expect account_of(hoda, motor, "101").offered == 0
+
+    pay(hoda, motor, "G1", 1)
+    expect change(hoda, motor, it => { it.price = 600 }) fails e
+      and e.message.starts_with("Money has")
+    expect change(hoda, motor, it => { it.work = :water }) fails e
+      and e.message.starts_with("Money has")
+    change(hoda, motor, it => { it.title = "Rewound motor" })
+    expect amr.send(Server.repairs.one(motor)).details.title == "Rewound motor"
+  })
+}
+
+test "an overdue repair can still be edited and paid" {
+  play(() => {
+    hoda = small_tower()
+    motor = add_motor(hoda)
+    change(hoda, motor, it => { it.pay_by = march(2) })
+    wait(72h)
+    change(hoda, motor, it => { it.description = "Please hurry" })
+    expect change(hoda, motor, it => { it.pay_by = march(3) }) fails e and e.kind is :invalid
+    pay(hoda, motor, "301", 400)
+  })
+}
+
+test "a repair is only marked fixed once it's funded, and late money still goes back" {
+  play(() => {
+    hoda = small_tower()
+    expect hoda.send(Server.repairs.set_fixed(add_motor(hoda), true)) fails e and e.kind is :invalid
+    motor = covered_motor(hoda)
+    hoda.send(Server.repairs.set_fixed(motor, true))
+    expect hoda.send(Server.repairs.cancel(closing(hoda, motor))) fails e and e.kind is :invalid
+    pay(hoda, motor, "301", 400)
+    expect account_of(hoda, motor, "G1").ready == 300
+  })
+}
+
+test "canceling owes everyone what they paid, less what they've had back" {
+  play(() => {
+    hoda = small_tower()
+    motor = covered_motor(hoda)
+    stale = closing(hoda, motor)
+    pay(hoda, motor, "301", 200)
+    repay(hoda, motor, "G1", 150)
+    expect hoda.send(Server.repairs.cancel(stale)) fails e and e.code == "changed_elsewhere"
+    hoda.send(Server.repairs.cancel(closing(hoda, motor)))
+    accounts =
+      hoda.send(Server.ledger.accounts(motor)).map(it => (it.account.ready, it.account.unpaid))
+    expect accounts == [(250, 0), (300, 0), (300, 0), (200, 0)]
+    expect pay(hoda, motor, "301", 200) fails e and e.message.contains("was canceled")
+    expect change(hoda, motor, it => { it.title = "Back on" }) fails e and e.kind is :invalid
+  })
+}
+
+test "only a repair with no money on record can be deleted, and only by a treasurer" {
+  play(() => {
+    hoda = small_tower()
+    (mistake, motor, amr) = (add_motor(hoda), covered_motor(hoda), resident("amr", ["101"]))
+    expect amr.send(Server.repairs.delete(closing(amr, mistake))) fails e and e.kind is :forbidden
+    expect amr.send(Server.repairs.cancel(closing(amr, motor))) fails e and e.kind is :forbidden
+    expect amr.send(Server.repairs.set_fixed(motor, true)) fails e and e.kind is :forbidden
+    expect change(amr, mistake, it => { it.price = 1 }) fails e and e.kind is :forbidden
+    expect hoda.send(Server.repairs.delete(closing(hoda, motor))) fails e and e.kind is :invalid
+    hoda.send(Server.repairs.delete(closing(hoda, mistake)))
+    expect amr.send(Server.repairs.list()).map(it => it.id) == [motor]
   })
 }
