@@ -5,6 +5,8 @@
 
 :root {
   --radius: 10px;
+  --lit: #ffcf5c;
+  --covered: #e0a024;
   --font-heading: Georgia, "Noto Naskh Arabic", "Liberation Serif", serif;
 }
 
@@ -16,6 +18,40 @@
 .form-dialog { width: 28rem }
 .form-dialog > h2 { margin-block-end: 1rem }
 
+.sections { --gap: 1.5rem }
+.sections > * { --gap: 1rem }
+.description { white-space: pre-line; overflow-wrap: anywhere; padding-block-start: 1rem; border-block-start: 1px solid var(--border) }
+.division > p { font-size: .875rem }
+
+/* Repairs */
+.repair-title { display: flex; gap: .875rem; align-items: center; min-width: 0; overflow-wrap: anywhere }
+.repair-title .row { --gap: .625rem; margin-block-start: .25rem; font-size: .875rem }
+.work-tile { display: grid; flex: none; place-items: center; width: 2.75rem; height: 2.75rem; border-radius: var(--radius); color: var(--primary-text); background: color-mix(in srgb, var(--primary) 12%, transparent) }
+.work-tile svg { width: 1.375rem; height: 1.375rem }
+.repair-cards { display: grid; gap: 1.25rem; grid-template-columns: repeat(auto-fill, minmax(min(100%, 21rem), 1fr)) }
+.repair-card { position: relative }
+.repair-card:hover { border-color: var(--primary) }
+.repair-card h2 a { color: inherit; text-decoration: none }
+.repair-card h2 a::after { content: ""; position: absolute; inset: 0 }
+.your-part { display: flex; flex-wrap: wrap; gap: .25rem 1rem; font-weight: 500 }
+.repair-card .your-part { padding-block-start: .875rem; border-block-start: 1px solid var(--border) }
+
+/* The bar of money, and the figures that explain it */
+.progress { display: grid; gap: .5rem }
+.headline { color: var(--muted-foreground) }
+.headline strong { font-size: 1.75rem; letter-spacing: -.02em; color: var(--foreground) }
+.meter { display: flex; height: .75rem; overflow: hidden; border-radius: 1rem; background: var(--muted) }
+.meter > span { transition: width .6s }
+.meter-caption { display: flex; flex-wrap: wrap; justify-content: space-between; gap: 0 1rem; font-size: .8125rem; color: var(--muted-foreground) }
+.swatch { display: inline-block; width: .625rem; height: .625rem; margin-inline-end: .375rem; border-radius: 3px }
+:is(.meter > *, .swatch).shares { background: var(--primary) }
+:is(.meter > *, .swatch).covered { background: var(--covered) }
+:is(.meter > *, .swatch).offered { background: repeating-linear-gradient(-45deg, var(--covered) 0 2px, transparent 2px 5px) }
+.figures { display: grid; gap: 1rem; margin: 0; grid-template-columns: repeat(auto-fit, minmax(8.5rem, 1fr)) }
+.figures dt { font-size: .8125rem; font-weight: 400; color: var(--muted-foreground) }
+.figures dd { margin: 0; font-size: 1.125rem; font-weight: 600; font-variant-numeric: tabular-nums }
+
+/* Signing in */
 .sign-in { width: 100%; max-width: 24rem; margin-inline: auto }
 .signed-out { visibility: hidden }
 .sign-in-again { width: 26rem; border: 0; background: none; box-shadow: none }

@@ -17,6 +17,7 @@ pub view Shell(children: view()) in Layout {
     <header>
       <a class="brand" href="/"><Icon name={icons.building}/><bdi>{@me.building}</bdi></a>
       <nav>
+        <NavLink to="/" section="repairs" icon={icons.wrench} label={translate("Repairs")}/>
         if @me.is_treasurer {
           <NavLink
             to="/building"

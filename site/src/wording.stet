@@ -1,5 +1,8 @@
-// How amounts, floors and apartments are written on every screen.
-import messages
+// How amounts, floors, apartments and kinds of work are written on every screen.
+import icons
+import locale
+import messages { translate }
+import ../../share/shares { Work }
 
 table Say                 | text: Literal? {
   apartment(number: Text) | `Apartment {number}`
@@ -10,3 +13,32 @@ Say is translated
 
 pub fn apartment_name(number: Str) -> Text { say(:apartment(number)) }
 pub fn floor_name(floor: Int) -> Text { say(:floor(floor)) }
+pub fn pounds(amount: Int) -> Text { locale.money(amount, "EGP", decimals: 0) }
+
+pub fn work_name(work: Work) -> Text {
+  match work {
+    :elevator => translate("Elevator")
+    :water => translate("Water")
+    :electricity => translate("Electricity")
+    :structure => translate("Stairs, roof or walls")
+    :other => translate("Other")
+  }
+}
+
+pub table work_icon(work: Work) -> icons.Drawing {
+  :elevator    => icons.arrow_up_down
+  :water       => icons.droplets
+  :electricity => icons.zap
+  :structure   => icons.brick_wall
+  :other       => icons.wrench
+}
+
+pub fn how_divided(work: Work) -> Text {
+  if work is :elevator {
+    translate(
+      "Higher floors pay more: one part on the ground floor, two on the first, and so on up."
+    )
+  } else {
+    translate("Every apartment pays the same, to the nearest pound.")
+  }
+}
