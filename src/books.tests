@@ -11,7 +11,7 @@ import ./repairs { Details, add_motor, small_tower }
 with scenarios, test_tabs
 
 // The text of each match, with a plain space after each "EGP".
-pub fn shown(tab: BrowserTab, selector: Str) -> List<Text> {
+pub fn on_screen(tab: BrowserTab, selector: Str) -> List<Text> {
   tab.texts(css(selector)).map(text => text.replace("\u{a0}", " "))
 }
 
@@ -20,15 +20,19 @@ test "everyone sees what's still needed, and it follows the treasurer's entries"
     hoda = small_tower()
     (motor, amr, mona) = (add_motor(hoda), resident("amr", ["101"]), resident("mona", ["301"]))
     tab = mona.open_tab("/repairs/{motor}")
-    expect shown(tab, ".headline") == ["EGP 1,000 still needed"]
-    expect shown(tab, ".floors li") == ["3 301 400", "2 201 300", "1 101 200", "G G1 100"]
-    expect shown(tab, ".window.own") == ["301"]
+    expect on_screen(tab, ".headline") == ["EGP 1,000 still needed"]
+    expect on_screen(tab, ".floors li") == ["3 301 400", "2 201 300", "1 101 200", "G G1 100"]
+    expect on_screen(tab, ".window.own") == ["301"]
 
     pay(hoda, motor, "G1", 350)
     amr.send(offering(amr, motor, 120))
-    expect becomes_true(15s, () => shown(tab, ".totals dd") == ["EGP 100", "EGP 250", "EGP 120"])
-    expect shown(tab, ".headline") == ["EGP 650 still needed"] and shown(tab, ".car") == ["35%"]
-    expect shown(tab, ".meter-caption span")
+    expect becomes_true(
+      15s,
+      () => on_screen(tab, ".totals dd") == ["EGP 100", "EGP 250", "EGP 120"],
+    )
+    expect on_screen(tab, ".headline") == ["EGP 650 still needed"]
+      and on_screen(tab, ".car") == ["35%"]
+    expect on_screen(tab, ".meter-caption span")
       == ["EGP 350 received of EGP 1,000", "EGP 120 more offered"]
     for (part, width) in [("shares", "10%"), ("covered", "25%"), ("offered", "12%")] {
       expect tab.attribute(css(".meter .{part}"), "style")?.contains(width) == true
@@ -43,9 +47,9 @@ test "a funded repair shows how much of the extra has been made up" {
     pay(hoda, motor, "301", 120)
     repay(hoda, motor, "G1", 90)
     tab = resident("amr", ["201"]).open_tab("/repairs/{motor}")
-    expect shown(tab, ".headline") == ["Fully funded"] and shown(tab, ".car") == ["100%"]
-    expect shown(tab, ".totals dd") == ["EGP 720", "EGP 280", "EGP 90"]
-    expect shown(tab, ".repaying")
+    expect on_screen(tab, ".headline") == ["Fully funded"] and on_screen(tab, ".car") == ["100%"]
+    expect on_screen(tab, ".totals dd") == ["EGP 720", "EGP 280", "EGP 90"]
+    expect on_screen(tab, ".repaying")
       == ["Neighbors covered EGP 400 for others. Late payments have made up EGP 120 of it."]
   })
 }
@@ -63,10 +67,10 @@ test "the first screen puts repairs that need money first, with the resident's p
     for number in ["G1", "101", "201", "301"] { pay(hoda, lamp, number, 1) }
     hoda.send(Server.repairs.set_fixed(lamp, true))
     tab.reload()
-    expect shown(tab, "hgroup p") == ["The building still needs EGP 560."]
-    expect shown(tab, ".repair-card h2") == ["Pump", "New motor"]
-    expect shown(tab, ".your-part")
+    expect on_screen(tab, "hgroup p") == ["The building still needs EGP 560."]
+    expect on_screen(tab, ".repair-card h2") == ["Pump", "New motor"]
+    expect on_screen(tab, ".your-part")
       == ["You owe EGP 110", "EGP 100 is coming back to you", "You're settled"]
-    expect shown(tab, ".past a") == ["Lamp"]
+    expect on_screen(tab, ".past a") == ["Lamp"]
   })
 }

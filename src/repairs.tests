@@ -1,9 +1,11 @@
 import calls { Edit, Seen }
+import test_tabs { css }
 import time
 import server/scenarios { TestClient, anonymous, wait }
 import ./account { joined, signed_in }
 import ./apartments
 import ./apartments { listed }
+import ./books { on_screen }
 import ./homes { resident }
 import ./ledger { account_of, covered_motor, pay, repay }
 import ./main { play }
@@ -166,5 +168,70 @@ test "only a repair with no money on record can be deleted, and only by a treasu
     expect hoda.send(Server.repairs.delete(closing(hoda, motor))) fails e and e.kind is :invalid
     hoda.send(Server.repairs.delete(closing(hoda, mistake)))
     expect amr.send(Server.repairs.list()).map(it => it.id) == [motor]
+  })
+}
+
+// ## Through the page
+
+test "the treasurer sees the shares as they type, and gets the same ones when they save"
+    with test_tabs {
+  play(() => {
+    tab = small_tower().open_tab("/")
+    tab.click("New repair")
+    tab.type("What needs fixing?", "New cables")
+    tab.type("Price in pounds", "12.50")
+    tab.click("Divide it and save")
+    expect tab.address() == "/repairs/new" and tab.count(css(".field-error")) == 1
+    tab.type("Price in pounds", "12001")
+    tab.type("Kind of work", "Water")
+    expect on_screen(tab, ".amount") == ["3,001", "3,000", "3,000", "3,000"]
+    tab.type("Kind of work", "Elevator")
+    expect on_screen(tab, ".amount") == ["4,801", "3,600", "2,400", "1,200"]
+
+    tab.type("Pay by (optional)", "2027-02-28")
+    tab.click("Divide it and save")
+    expect tab.is_visible("That date has already passed.")
+    tab.type("Pay by (optional)", "2027-03-02")
+    tab.click("Divide it and save")
+    expect on_screen(tab, ".amount") == ["4,801", "3,600", "2,400", "1,200"]
+    expect on_screen(tab, ".deadline") == ["Pay by Mar 2, 2027"]
+    wait(48h)
+    tab.reload()
+    expect on_screen(tab, ".deadline") == ["Was due Mar 2, 2027"]
+  })
+}
+
+test "the treasurer corrects a price, and then deletes the repair" with test_tabs {
+  play(() => {
+    hoda = small_tower()
+    tab = hoda.open_tab("/repairs/{add_motor(hoda)}")
+    tab.click("Manage")
+    tab.click("Edit repair")
+    tab.type("Price in pounds", "2000")
+    tab.click("Save")
+    expect on_screen(tab, ".headline") == ["EGP 2,000 still needed"]
+    tab.click("Manage")
+    tab.click("Delete repair")
+    tab.click("Delete")
+    expect tab.address() == "/" and tab.is_visible("No repairs yet")
+  })
+}
+
+test "the treasurer marks a repair fixed, takes that back, and calls it off" with test_tabs {
+  play(() => {
+    hoda = small_tower()
+    motor = covered_motor(hoda)
+    expect not resident("amr", ["101"]).open_tab("/repairs/{motor}").is_visible("Manage")
+    tab = hoda.open_tab("/repairs/{motor}/edit")
+    expect tab.is_disabled("Price in pounds")
+    tab.click("Cancel")
+    tab.click("Mark as fixed")
+    expect on_screen(tab, ".headline") == ["Paid for and fixed"]
+    for step in ["Manage", "It isn't fixed yet", "Manage", "Call off repair", "Call it off"] {
+      tab.click(step)
+    }
+
+    expect on_screen(tab, ".headline") == ["Called off"]
+    expect on_screen(tab, ".totals dd") == ["EGP 1,000", "EGP 0"]
   })
 }

@@ -9,6 +9,7 @@ import ./account_screen
 import ./building_screen
 import ./home_screen
 import ./people_screen
+import ./repair_forms
 import ./repair_screen
 import ./reset_screens
 import ./sign_in { SignInForm }

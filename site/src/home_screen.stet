@@ -34,7 +34,13 @@ view HomeScreen() at "/" in Shell {
           translate("Nothing is waiting for money.")
         }
       }
-    />
+    >
+      if @me.is_treasurer {
+        <a class="button primary" href="/repairs/new">
+          <Icon name={icons.plus}/>{translate("New repair")}
+        </a>
+      }
+    </Heading>
     if @all.is_empty() { <NoRepairs is_treasurer={@me.is_treasurer}/> }
     if not @current.is_empty() {
       <div class="repair-cards">

@@ -1,19 +1,23 @@
 // One repair: what's still needed, and how it's divided.
 import locale
 import messages { translate }
+import ../../src/account
 import ../../src/repairs { Shown }
 import ./funding { BuildingTotals, Deadline, Progress, StageBadge, WorkTile, percent_of }
+import ./repair_actions { RepairActions }
 import ./shell { Shell }
 import ./tower { Light, Tower }
 import ./wording { how_divided, work_name }
 
 view RepairScreen(id: Text) at "/repairs/{id}" in Shell {
+  live me = await Server.account.me()
   live repair = await Server.repairs.one(id)
 
   <title>{@repair.details.title}</title>
   <main class="flow">
     <header>
       <Title repair={@repair}/>
+      if @me.is_treasurer { <RepairActions repair={@repair}/> }
     </header>
     <div class="main-and-side">
       <div class="stack sections">
