@@ -47,9 +47,20 @@
 :is(.meter > *, .swatch).shares { background: var(--primary) }
 :is(.meter > *, .swatch).covered { background: var(--covered) }
 :is(.meter > *, .swatch).offered { background: repeating-linear-gradient(-45deg, var(--covered) 0 2px, transparent 2px 5px) }
+:is(.meter > *, .swatch).returned { background: var(--success) }
+.swatch.awaited { background: var(--muted); outline: 1px solid var(--border) }
 .figures { display: grid; gap: 1rem; margin: 0; grid-template-columns: repeat(auto-fit, minmax(8.5rem, 1fr)) }
 .figures dt { font-size: .8125rem; font-weight: 400; color: var(--muted-foreground) }
 .figures dd { margin: 0; font-size: 1.125rem; font-weight: 600; font-variant-numeric: tabular-nums }
+
+/* A resident's own account */
+.owing dd { color: var(--destructive) }
+.part { --gap: .625rem; padding-block-start: 1rem; border-block-start: 1px solid var(--border) }
+.how-to-pay { display: flex; gap: .75rem; padding: .875rem 1rem; border-radius: var(--radius); background: var(--muted) }
+.how-to-pay svg { flex: none; margin-block-start: .2rem; color: var(--primary-text) }
+.how-to-pay p { white-space: pre-line; overflow-wrap: anywhere }
+.offer-form { display: flex; flex-flow: row wrap; gap: .5rem; align-items: start }
+.offer-form > button { margin-block-start: 1.65rem }
 
 /* Signing in */
 .sign-in { width: 100%; max-width: 24rem; margin-inline: auto }

@@ -9,13 +9,20 @@ import ./state { database, State }
 
 pub fn name_of(db: State, user_id: Str) -> Text { db.names.get(user_id) else "" }
 
-pub data Me { name: Text, building: Text, is_treasurer: Bool, has_apartment: Bool }
+pub data Me {
+  name: Text,
+  building: Text,
+  how_to_pay: Text,
+  is_treasurer: Bool,
+  has_apartment: Bool,
+}
 
 export query me(user: User, db: State) -> Me {
   viewer = access.viewer(db, user)
   Me {
     name: name_of(db, user.id),
     building: db.building.name,
+    how_to_pay: db.building.how_to_pay,
     is_treasurer: viewer.is_treasurer,
     has_apartment: not viewer.apartment_ids.is_empty(),
   }

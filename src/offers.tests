@@ -1,8 +1,10 @@
 import calls { ExportCall }
 import tasks
-import server/scenarios { TestClient }
+import test_tabs { css }
+import server/scenarios { TestClient, wait }
+import ./books { on_screen }
 import ./homes { resident }
-import ./ledger { account_of, needed, pay }
+import ./ledger { account_of, covered_motor, needed, pay, repay }
 import ./main { play }
 import ./repairs { add_motor, small_tower }
 
@@ -96,5 +98,49 @@ test "two people in one apartment don't overwrite each other's offer unseen" {
     amr.send(offering(amr, motor, 300))
     expect laila.send(offer) fails e and e.code == "changed_elsewhere"
     expect laila.send(withdrawal) fails e and e.code == "changed_elsewhere"
+  })
+}
+
+// ## Through the page
+
+test "a resident offers too much, then less, changes it and takes it back" with test_tabs {
+  play(() => {
+    motor = add_motor(small_tower())
+    tab = resident("amr", ["101"]).open_tab("/repairs/{motor}")
+    expect on_screen(tab, ".own-share dd") == ["EGP 200", "EGP 0", "EGP 200"]
+    expect on_screen(tab, ".offer small") == ["Up to EGP 800, on top of your share."]
+    tab.type("Extra, in pounds", "900")
+    tab.click("Offer extra")
+    expect tab.has_text(css(".field-error"), "Only EGP 800 more is needed")
+    tab.type("Extra, in pounds", "300")
+    tab.click("Offer extra")
+    expect on_screen(tab, ".offer h3") == ["You've offered EGP 300 extra"]
+    tab.click("Change offer")
+    tab.type("Extra, in pounds", "250")
+    tab.click("Offer extra")
+    expect on_screen(tab, ".totals dd") == ["EGP 0", "EGP 0", "EGP 250"]
+    tab.click("Take it back")
+    expect on_screen(tab, ".totals dd") == ["EGP 0", "EGP 0", "EGP 0"]
+  })
+}
+
+test "someone who paid extra watches it come back as a latecomer pays" with test_tabs {
+  play(() => {
+    hoda = small_tower()
+    motor = covered_motor(hoda)
+    (amr, late) = (
+      resident("amr", ["G1"]).open_tab("/repairs/{motor}"),
+      resident("mona", ["301"]).open_tab("/repairs/{motor}"),
+    )
+    expect on_screen(amr, ".coming-back h3") == ["You covered EGP 300 for your neighbors"]
+    expect on_screen(amr, ".coming-back dd") == ["EGP 0", "EGP 0", "EGP 300"]
+    expect late.has_text(css(".own-account"), "Your neighbors covered your share")
+    expect not late.is_visible("Offer extra")
+
+    pay(hoda, motor, "301", 150)
+    repay(hoda, motor, "G1", 100)
+    wait(15s)
+    expect on_screen(amr, ".coming-back dd") == ["EGP 100", "EGP 12", "EGP 188"]
+    expect on_screen(late, ".own-share dd") == ["EGP 400", "EGP 150", "EGP 250"]
   })
 }

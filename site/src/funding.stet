@@ -70,9 +70,9 @@ view Meter(totals: Totals) {
   live offered = min(totals.offered, totals.needed)
 
   <div class="meter" aria-hidden="true">
-    <span class="shares" style.width="{width(@from_shares, totals.price)}%"></span>
-    <span class="covered" style.width="{width(@covered, totals.price)}%"></span>
-    <span class="offered" style.width="{width(@offered, totals.price)}%"></span>
+    <Segment kind="shares" part={@from_shares} whole={totals.price}/>
+    <Segment kind="covered" part={@covered} whole={totals.price}/>
+    <Segment kind="offered" part={@offered} whole={totals.price}/>
   </div>
   <p class="meter-caption">
     <span>
@@ -82,7 +82,9 @@ view Meter(totals: Totals) {
   </p>
 }
 
-fn width(part: Int, whole: Int) -> F64 { F64(part * 10_000 / whole) / 100.0 }
+pub view Segment(kind: Literal, part: Int, whole: Int) {
+  <span class={kind} style.width="{F64(part * 10_000 / whole) / 100.0}%"></span>
+}
 
 pub view BuildingTotals(totals: Totals) {
   <dl class="figures totals">

@@ -4,6 +4,7 @@ import messages { translate }
 import ../../src/account
 import ../../src/repairs { Shown }
 import ./funding { BuildingTotals, Deadline, Progress, StageBadge, WorkTile, percent_of }
+import ./own_account { OwnAccount }
 import ./repair_actions { RepairActions }
 import ./shell { Shell }
 import ./tower { Light, Tower }
@@ -28,6 +29,9 @@ view RepairScreen(id: Text) at "/repairs/{id}" in Shell {
             <p class="description" dir="auto">{@repair.details.description}</p>
           }
         </div>
+        for account in @repair.summary.own {
+          <OwnAccount account={account} stage={@repair.stage} how_to_pay={@me.how_to_pay}/>
+        }
       </div>
       <Division repair={@repair}/>
     </div>
