@@ -62,6 +62,16 @@
 .offer-form { display: flex; flex-flow: row wrap; gap: .5rem; align-items: start }
 .offer-form > button { margin-block-start: 1.65rem }
 
+/* Tables */
+.table-tools > :first-child { flex: 1 1 10rem }
+.two-lines { display: inline-grid; line-height: 1.35 }
+.two-lines small:not(.danger) { color: var(--muted-foreground); font-weight: 400 }
+.badges { display: inline-flex; flex-wrap: wrap; gap: .25rem }
+.badges button { min-height: 0; padding: 0; line-height: 0 }
+.abroad { color: var(--primary-text); font-size: .8125rem; white-space: nowrap }
+.abroad svg, .books hgroup svg { display: inline; width: 1em; height: 1em; margin-inline-end: .2rem; vertical-align: -.125em }
+.so-far { grid-template-columns: repeat(3, auto); padding: .75rem 1rem; border-radius: var(--radius); background: var(--muted) }
+
 /* Signing in */
 .sign-in { width: 100%; max-width: 24rem; margin-inline: auto }
 .signed-out { visibility: hidden }

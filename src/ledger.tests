@@ -1,8 +1,11 @@
 import calls { ExportCall }
 import tasks
-import server/scenarios { TestClient, kill, start }
+import test_tabs { css }
+import server/scenarios { TestClient, kill, start, wait }
+import ./books { on_screen }
 import ./homes { resident }
 import ./main { play }
+import ./offers { offering }
 import ./people { invited }
 import ./repairs { add_motor, small_tower }
 
@@ -152,5 +155,93 @@ test "a payment that neighbors were repaid from is only voided after their repay
     hoda.send(voiding(hoda, motor, 0))
     hoda.send(voiding(hoda, motor, 1))
     expect account_of(hoda, motor, "G1").awaited == 300
+  })
+}
+
+// ## Through the page
+
+test "the treasurer collects, with an offer, and sees each apartment's standing" with test_tabs {
+  play(() => {
+    hoda = small_tower()
+    (motor, amr) = (add_motor(hoda), resident("amr", ["101"]))
+    amr.send(offering(amr, motor, 250))
+    tab = hoda.open_tab("/repairs/{motor}")
+    tab.click("Receive from Apartment 101")
+    expect tab.value("Amount in pounds") == "450"
+    tab.type("Amount in pounds", "1001")
+    tab.click("Record it")
+    expect tab.has_text(css(".field-error"), "At most EGP 1,000 can be taken")
+    tab.type("Amount in pounds", "380")
+    expect on_screen(tab, ".extra-hint")[0].starts_with("EGP 180 of this is extra")
+    tab.click("Record it")
+    tab.click("Receive from Apartment 301")
+    tab.type("Amount in pounds", "150")
+    tab.click("Record it")
+
+    expect on_screen(tab, ".accounts tbody tr") == [
+      "G1 EGP 100 EGP 0 Owes EGP 100 Receive",
+      "101 EGP 200 EGP 380 Covering EGP 180 Offers EGP 70 Receive",
+      "201 EGP 300 EGP 0 Owes EGP 300 Receive",
+      "301 EGP 400 EGP 150 Owes EGP 250 Receive",
+    ]
+    expect on_screen(tab, ".books hgroup p")[0].contains("3 apartments haven't paid in full.")
+    expect on_screen(tab, ".window.paid") == ["101"] and on_screen(tab, ".part_paid") == ["301"]
+    expect on_screen(tab, ".window.unpaid") == ["201", "G1"]
+    tab.click("Clear the offer from Apartment 101")
+    expect account_of(hoda, motor, "101").offered == 0
+
+    expect not amr.open_tab("/repairs/{motor}").is_visible("The treasurer's books")
+  })
+}
+
+test "the treasurer repays a neighbor, and voids that from the record" with test_tabs {
+  play(() => {
+    hoda = small_tower()
+    motor = covered_motor(hoda)
+    pay(hoda, motor, "301", 200)
+    tab = hoda.open_tab("/repairs/{motor}")
+    expect on_screen(tab, ".badges")
+      == ["Hand back EGP 150", "Hand back EGP 50", "Settled", "Owes EGP 200"]
+    tab.click("Repay Apartment G1")
+    tab.type("Paid by", "InstaPay")
+    tab.click("Record it")
+    expect on_screen(tab, ".badges")[0] == "Covering EGP 150"
+
+    tab.click("Money recorded")
+    tab.click(css(".entries tbody tr:first-child button"))
+    tab.type("What was wrong?", "It bounced")
+    tab.click("Void it")
+    expect on_screen(tab, ".entries tbody tr")[..2] == [
+      "G1 Mar 1, 2027 by Treasurer Handed back · InstaPay Voided: It bounced EGP 150",
+      "301 Mar 1, 2027 by Treasurer Paid in · Cash EGP 200 Void",
+    ]
+    expect account_of(hoda, motor, "G1").ready == 150
+  })
+}
+
+test "a payment is recorded once, whatever the network does" with test_tabs {
+  play(() => {
+    hoda = small_tower()
+    motor = add_motor(hoda)
+    tab = hoda.open_tab("/repairs/{motor}")
+    tab.click("Receive from Apartment 101")
+    tab.set_network(each(:lost_request(1), :lost_reply(1), :repeat(5s)))
+    tab.click("Record it")
+    wait(45s)
+    expect needed(hoda, motor) == 800 and not tab.is_visible("Record it")
+  })
+}
+
+test "a form that was open while someone else recorded the same cash is stopped" with test_tabs {
+  play(() => {
+    hoda = small_tower()
+    motor = add_motor(hoda)
+    tab = hoda.open_tab("/repairs/{motor}")
+    tab.click("Receive from Apartment 101")
+    pay(invited("sami", :treasurer).0, motor, "101", 200)
+    wait(15s)
+    tab.click("Record it")
+    expect tab.has_text(css("dialog"), "changed") and needed(hoda, motor) == 800
+    expect on_screen(tab, ".so-far dd") == ["EGP 200", "EGP 200"]
   })
 }

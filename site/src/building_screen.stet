@@ -7,6 +7,7 @@ import widgets/toasts
 import ../../src/apartments { BuildingDetails, Listed }
 import ./apartment_forms { AddApartment, AddFloors, EditApartment }
 import ./layout { Empty, Field, Heading }
+import ./owner { Owner }
 import ./shell { Shell }
 import ./wording { apartment_name, floor_name }
 
@@ -95,14 +96,6 @@ view ApartmentTable(listed: List<Listed>, on.edit: Text) {
     </data_table.Table>
     <data_table.Footer table={@table}/>
   </div>
-}
-
-pub view Owner(name: Str, is_abroad: Bool) {
-  <bdi>{name}</bdi>
-  if is_abroad {
-    " "
-    <span class="badge"><Icon name={icons.plane}/>{translate("Abroad")}</span>
-  }
 }
 
 view BuildingForm(building: BuildingDetails) {

@@ -2,10 +2,13 @@
 import locale
 import messages { translate }
 import ../../src/account
+import ../../src/books { Account }
+import ../../src/ledger
 import ../../src/repairs { Shown }
 import ./funding { BuildingTotals, Deadline, Progress, StageBadge, WorkTile, percent_of }
 import ./own_account { OwnAccount }
 import ./repair_actions { RepairActions }
+import ./repair_books { RepairBooks }
 import ./shell { Shell }
 import ./tower { Light, Tower }
 import ./wording { how_divided, work_name }
@@ -20,22 +23,63 @@ view RepairScreen(id: Text) at "/repairs/{id}" in Shell {
       <Title repair={@repair}/>
       if @me.is_treasurer { <RepairActions repair={@repair}/> }
     </header>
-    <div class="main-and-side">
-      <div class="stack sections">
-        <div class="card stack">
-          <Progress repair={@repair}/>
-          <BuildingTotals totals={@repair.summary.totals}/>
-          if not @repair.details.description.is_blank() {
-            <p class="description" dir="auto">{@repair.details.description}</p>
-          }
-        </div>
-        for account in @repair.summary.own {
-          <OwnAccount account={account} stage={@repair.stage} how_to_pay={@me.how_to_pay}/>
-        }
-      </div>
-      <Division repair={@repair}/>
-    </div>
+    if @me.is_treasurer {
+      <ForTreasurer repair={@repair} how_to_pay={@me.how_to_pay}/>
+    } else {
+      <ForResident repair={@repair} how_to_pay={@me.how_to_pay}/>
+    }
   </main>
+}
+
+view ForResident(repair: Shown, how_to_pay: Str) {
+  live lights = Map.of(repair.summary.own, account => (account.number, Light.own))
+
+  <div class="main-and-side">
+    <div class="stack sections">
+      <Overview repair={repair}/>
+      <OwnAccounts repair={repair} how_to_pay={how_to_pay}/>
+    </div>
+    <Division repair={repair} lights={@lights}>
+      if not @lights.is_empty() { {translate("The lit window is yours.")} }
+    </Division>
+  </div>
+}
+
+view ForTreasurer(repair: Shown, how_to_pay: Str) {
+  live debtors = Server.ledger.accounts(repair.id)
+  live lights = Map.of(@debtors else [], it => (it.account.number, light_for(it.account)))
+
+  <div class="main-and-side">
+    <div class="stack sections">
+      <Overview repair={repair}/>
+      if @debtors is some(loaded) { <RepairBooks repair={repair} debtors={loaded}/> }
+      <OwnAccounts repair={repair} how_to_pay={how_to_pay}/>
+    </div>
+    <Division repair={repair} lights={@lights}>
+      {translate("A window lights up when its share is paid. Only you see that.")}
+    </Division>
+  </div>
+}
+
+fn light_for(account: Account) -> Light {
+  if account.paid >= account.share { return :paid }
+  if account.paid > 0 { :part_paid } else { :unpaid }
+}
+
+view Overview(repair: Shown) {
+  <div class="card stack">
+    <Progress repair={repair}/>
+    <BuildingTotals totals={repair.summary.totals}/>
+    if not repair.details.description.is_blank() {
+      <p class="description" dir="auto">{repair.details.description}</p>
+    }
+  </div>
+}
+
+view OwnAccounts(repair: Shown, how_to_pay: Str) {
+  for account in repair.summary.own {
+    <OwnAccount account={account} stage={repair.stage} how_to_pay={how_to_pay}/>
+  }
 }
 
 view Title(repair: Shown) {
@@ -52,18 +96,16 @@ view Title(repair: Shown) {
   </div>
 }
 
-view Division(repair: Shown) {
+// The tower and its caption. The children say what a lit window means.
+view Division(repair: Shown, lights: Map<Text, Light>, children: view()) {
   live totals = repair.summary.totals
-  live lights = Map.of(repair.summary.own, account => (account.number, Light.own))
+  live percent = if @totals.is_canceled { 0 } else { percent_of(@totals.received, @totals.price) }
 
   <aside class="stack division">
-    <Tower
-      shares={repair.summary.shares}
-      lights={@lights}
-      percent={if @totals.is_canceled { 0 } else { percent_of(@totals.received, @totals.price) }}
-    />
+    <Tower shares={repair.summary.shares} lights={lights} percent={@percent}/>
     <p class="muted">
-      "{translate("Each apartment's share, in pounds.")} {how_divided(repair.details.work)}"
+      "{translate("Each apartment's share, in pounds.")} {how_divided(repair.details.work)} "
+      children()
     </p>
   </aside>
 }

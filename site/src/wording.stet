@@ -3,6 +3,7 @@ import icons
 import locale
 import messages { translate }
 import ../../share/shares { Work }
+import ../../src/state { Method }
 
 table Say                 | text: Literal? {
   apartment(number: Text) | `Apartment {number}`
@@ -31,6 +32,15 @@ pub table work_icon(work: Work) -> icons.Drawing {
   :electricity => icons.zap
   :structure   => icons.brick_wall
   :other       => icons.wrench
+}
+
+pub fn method_name(method: Method) -> Text {
+  match method {
+    :cash => translate("Cash")
+    :instapay => translate("InstaPay")
+    :wallet => translate("Mobile wallet")
+    :bank => translate("Bank transfer")
+  }
 }
 
 pub fn how_divided(work: Work) -> Text {

@@ -1,0 +1,146 @@
+// The treasurer's table of every apartment's account for one repair.
+import calls
+import fields
+import icons { Icon }
+import messages { translate }
+import extra/data_table { FilterOption }
+import ../../src/books { Account }
+import ../../src/ledger { Debtor }
+import ../../src/offers { Offer }
+import ../../src/repairs { Shown }
+import ../../src/state { Direction }
+import ./money_forms { RecordMoney }
+import ./owner { ApartmentAndOwner }
+import ./wording { apartment_name, pounds }
+
+table Say                       | text: Literal? {
+  owes(amount: Text)            | `Owes {amount}`
+  hand_back(amount: Text)       | `Hand back {amount}`
+  covering(amount: Text)        | `Covering {amount}`
+  offers(amount: Text)          | `Offers {amount}`
+  clear_offer(apartment: Text)  | `Clear the offer from {apartment}`
+  receive_from(apartment: Text) | `Receive from {apartment}`
+  repay(apartment: Text)        | `Repay {apartment}`
+}
+
+Say is translated
+
+type Standing = owing | to_repay | covering | settled
+
+data Row { debtor: Debtor, standing: Standing }
+
+Row is fields.Fields
+
+fn standing_of(account: Account) -> Standing {
+  if account.unpaid > 0 { return :owing }
+  if account.ready > 0 { return :to_repay }
+  if account.awaited > 0 { :covering } else { :settled }
+}
+
+fn columns() -> List<data_table.Column> {
+  standings = [
+    FilterOption { value: "owing", label: translate("Unpaid") },
+    FilterOption { value: "to_repay", label: translate("To hand back") },
+    FilterOption { value: "covering", label: translate("Covering others") },
+    FilterOption { value: "settled", label: translate("Settled") },
+  ]
+
+  [
+    data_table.column("debtor.account.number", translate("Apartment"), also_shows: [
+      "debtor.owner",
+    ]),
+    data_table.column("debtor.account.share", translate("Share"), searchable: false),
+    data_table.column("debtor.account.paid", translate("Paid"), searchable: false),
+    data_table.column("standing", translate("Status"), options: standings),
+    data_table.actions_column(translate("Record"), width: 110),
+  ]
+}
+
+pub view AccountsTable(repair: Shown, debtors: List<Debtor>) {
+  live rows = debtors.map(debtor => Row { debtor, standing: standing_of(debtor.account) })
+  live table = data_table.table(@rows, row => row.debtor.account.apartment_id, columns())
+  live needed = repair.summary.totals.needed
+  var recording: (Text, Direction)? = none
+
+  <div class="row table-tools">
+    <data_table.Search table={@table}/>
+    <data_table.Filter table={@table} field="standing"/>
+  </div>
+  <data_table.Table table={@table} label={translate("Apartments")} class="accounts">
+    view cell(row, field) {
+      account = row.debtor.account
+      match field {
+        "debtor.account.number" => <ApartmentAndOwner debtor={row.debtor}/>
+        "debtor.account.share" => "{pounds(account.share)}"
+        "debtor.account.paid" => "{pounds(account.paid)}"
+        "standing" => <Status account={account}/>
+        else => <RecordButton
+          account={account}
+          needed={@needed}
+          on.choose={@recording = (account.apartment_id, value)}
+        />
+      }
+    }
+  </data_table.Table>
+  <data_table.Footer table={@table}/>
+
+  if @recording is some((id, direction))
+      and debtors.first_where(it => it.account.apartment_id == id) is some(found) {
+    <RecordMoney
+      key={id}
+      account={found.account}
+      direction={direction}
+      needed={@needed}
+      repair={repair.details.title}
+      on.close={@recording = none}
+    />
+  }
+}
+
+view Status(account: Account) {
+  live decision = calls.deciding_on(Offer {
+    repair_id: account.repair_id,
+    apartment_id: account.apartment_id,
+    amount: account.offered,
+  })
+
+  <span class="badges">
+    match standing_of(account) {
+      :owing => <span class="badge danger">{say(:owes(pounds(account.unpaid)))}</span>
+      :to_repay => <span class="badge warning">{say(:hand_back(pounds(account.ready)))}</span>
+      :covering => <span class="badge primary">{say(:covering(pounds(account.awaited)))}</span>
+      :settled => <span class="badge success">{translate("Settled")}</span>
+    }
+    if account.offered > 0 {
+      <span class="badge">
+        {say(:offers(pounds(account.offered)))}
+        <button
+          class="plain"
+          aria-label={say(:clear_offer(apartment_name(account.number)))}
+          on.click={await Server.offers.withdraw(@decision.seen)}
+        >
+          <Icon name={icons.x}/>
+        </button>
+      </span>
+    }
+  </span>
+}
+
+view RecordButton(account: Account, needed: Int, on.choose: Direction) {
+  live apartment = apartment_name(account.number)
+
+  if account.ready > 0 {
+    <button class="small" aria-label={say(:repay(@apartment))} on.click={on.choose(:handed_back)}>
+      {translate("Repay")}
+    </button>
+  } else if account.unpaid > 0 or needed > 0 {
+    <button
+      class="small"
+      class.ghost={account.unpaid + account.offered == 0}
+      aria-label={say(:receive_from(@apartment))}
+      on.click={on.choose(:received)}
+    >
+      {translate("Receive")}
+    </button>
+  }
+}

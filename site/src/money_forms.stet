@@ -1,0 +1,128 @@
+// The dialogs in which the treasurer records money, or voids a mistake.
+import calls
+import messages { translate }
+import widgets/toasts
+import ../../src/books { Account }
+import ../../src/ledger { Balance, Line }
+import ../../src/state { Direction, Method }
+import ./funding { Figure }
+import ./layout { Field, FormButtons, FormDialog }
+import ./wording { apartment_name, method_name, pounds }
+
+table Say                                | text: Literal? {
+  receive_from(apartment: Text)          | `Money from {apartment}`
+  hand_back_to(apartment: Text)          | `Repayment to {apartment}`
+  includes_extra(amount: Text)           | `{amount} of this is extra, which comes back as latecomers pay.`
+  voiding(amount: Text, apartment: Text) | `Void {amount} for {apartment}?`
+}
+
+Say is translated
+
+// `needed` is what the whole repair still needs.
+pub view RecordMoney(account: Account, direction: Direction, needed: Int, repair: Str, on.close) {
+  live decision = calls.deciding_on(balance_of(account))
+  live apartment = apartment_name(account.number)
+  var suggested = suggestion(account, direction, needed)
+  var typed: Int? = none
+  live extra = (@typed else @suggested) - account.unpaid
+
+  <FormDialog
+    title={
+      if direction is :received {
+        say(:receive_from(@apartment))
+      } else {
+        say(:hand_back_to(@apartment))
+      }
+    }
+    on.close={on.close()}
+  >
+    // allow(unchecked-edit): this adds an entry, and `seen` has the account that it's added to.
+    <form
+      on.submit={
+        await Server.ledger.record(@decision.seen, direction, form)
+        toasts.show(translate("Recorded."), kind: :success)
+        on.close()
+      }
+    >
+      <p class="muted"><bdi>{repair}</bdi></p>
+      <AccountSoFar account={account} direction={direction}/>
+      <div class="pair">
+        <Field
+          label={translate("Amount in pounds")}
+          name="amount"
+          inputmode="numeric"
+          autocomplete="off"
+          value={if @suggested > 0 { "{@suggested}" } else { "" }}
+          on.input={@typed = value.trim().to_int() else 0}
+          required
+        />
+        <label>
+          {translate("Paid by")}
+          <select name="method">
+            for method in Method.all {
+              <option value={method.name}>{method_name(method)}</option>
+            }
+          </select>
+        </label>
+      </div>
+      if direction is :received and @extra > 0 and @extra + account.unpaid <= needed {
+        <p class="alert extra-hint">{say(:includes_extra(pounds(@extra)))}</p>
+      }
+      <Field
+        label={translate("Note (optional)")}
+        hint={translate("The apartment's residents see this too.")}
+        name="note"
+        dir="auto"
+      />
+      <FormButtons save={translate("Record it")} on.cancel={on.close()}/>
+    </form>
+  </FormDialog>
+}
+
+fn balance_of(account: Account) -> Balance {
+  Account { repair_id, apartment_id, share, paid, returned, .. } = account
+  Balance { repair_id, apartment_id, share, paid, returned }
+}
+
+// All that's due to an apartment, or else its share and as much of its offer as is still needed.
+fn suggestion(account: Account, direction: Direction, needed: Int) -> Int {
+  if direction is :handed_back { return account.ready }
+  max(account.unpaid, min(account.unpaid + account.offered, needed))
+}
+
+view AccountSoFar(account: Account, direction: Direction) {
+  <dl class="figures so-far">
+    if direction is :received {
+      <Figure label={translate("Share")} amount={account.share}/>
+      <Figure label={translate("Paid")} amount={account.paid}/>
+      if account.offered > 0 {
+        <Figure label={translate("Offered extra")} amount={account.offered}/>
+      }
+    } else {
+      <Figure label={translate("Handed back")} amount={account.returned}/>
+      <Figure label={translate("Due now")} amount={account.ready}/>
+    }
+  </dl>
+}
+
+pub view VoidEntry(line: Line, on.close) {
+  <FormDialog
+    title={say(:voiding(pounds(line.amount), apartment_name(line.number)))}
+    on.close={on.close()}
+  >
+    <form
+      on.submit={
+        await Server.ledger.void(line.repair_id, line.id, form)
+        on.close()
+      }
+    >
+      <p class="muted">
+        {translate(
+          "It stops counting, but stays on the record with your reason, which the apartment sees too."
+        )}
+      </p>
+      <Field label={translate("What was wrong?")} name="reason" dir="auto" required/>
+      <FormButtons save={translate("Void it")} on.cancel={on.close()}/>
+    </form>
+  </FormDialog>
+}

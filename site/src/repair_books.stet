@@ -1,0 +1,48 @@
+// The part of a repair's screen that only the treasurer gets.
+import icons { Icon }
+import messages { translate }
+import widgets/tabs
+import ../../src/ledger { Debtor }
+import ../../src/repairs { Shown }
+import ./accounts_table { AccountsTable }
+import ./entries_table { EntriesTable }
+
+type Tab = apartments | record
+
+table Say        | text: Literal? {
+  unpaid(n: Int) | `{n, plural, =0 {No apartment owes anything.} one {# apartment hasn't paid in full.} other {# apartments haven't paid in full.}}`
+}
+
+Say is translated
+
+pub view RepairBooks(repair: Shown, debtors: List<Debtor>) {
+  live lines = Server.ledger.of_repair(repair.id)
+  var tab = Tab.apartments
+
+  <div class="stack books">
+    <hgroup>
+      <h2>{translate("The treasurer's books")}</h2>
+      <p>
+        <Icon name={icons.lock}/>
+        " {say(:unpaid(debtors.count(it => it.account.unpaid > 0)))} {translate("Residents can't see this.")}"
+      </p>
+    </hgroup>
+    <tabs.Tabs
+      id="books"
+      aria-label={translate("The treasurer's books")}
+      items={Tab.all}
+      selected={@tab}
+      on.select={@tab = value}
+    >
+      view label(item) {
+        if item is :apartments { {translate("Apartments")} } else { {translate("Money recorded")} }
+      }
+    </tabs.Tabs>
+    <tabs.Panel id="books" class="stack">
+      match @tab {
+        :apartments => <AccountsTable repair={repair} debtors={debtors}/>
+        :record => if @lines is some(loaded) { <EntriesTable lines={loaded} purpose={:record}/> }
+      }
+    </tabs.Panel>
+  </div>
+}
