@@ -74,3 +74,28 @@ test "the first screen puts repairs that need money first, with the resident's p
     expect on_screen(tab, ".past a") == ["Lamp"]
   })
 }
+
+test "a statement adds up an owner's apartments across repairs, and lists only their receipts" {
+  play(() => {
+    hoda = small_tower()
+    tab = resident("amr", ["G1", "301"]).open_tab("/statement")
+    expect on_screen(tab, ".own-totals dd") == ["EGP 0", "EGP 0", "EGP 0"]
+    expect tab.is_visible("No money has been recorded yet.")
+
+    motor = covered_motor(hoda)
+    pay(hoda, motor, "301", 120)
+    repay(hoda, motor, "G1", 70)
+    _ = hoda.send(Server.repairs.add(Details { title: "Pump", work: :water, price: 600 }))
+    tab.reload()
+    expect on_screen(tab, ".own-totals dd") == ["EGP 580", "EGP 20", "EGP 210"]
+    expect on_screen(tab, ".shares-table tbody tr") == [
+      "Pump Apartment G1 EGP 150 – EGP 150 – –",
+      "Pump Apartment 301 EGP 150 – EGP 150 – –",
+      "New motor Apartment G1 EGP 100 EGP 400 – EGP 70 EGP 230",
+      "New motor Apartment 301 EGP 400 EGP 120 EGP 280 – –",
+    ]
+    expect on_screen(tab, ".entries tbody td:last-child") == ["EGP 70", "EGP 120", "EGP 400"]
+    tab.click("Repairs")
+    expect on_screen(tab, ".own-totals dd") == ["EGP 580", "EGP 20", "EGP 210"]
+  })
+}

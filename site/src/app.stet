@@ -12,6 +12,7 @@ import ./people_screen
 import ./repair_forms
 import ./repair_screen
 import ./reset_screens
+import ./statement_screen
 import ./sign_in { SignInForm }
 import ./waiting { Waiting }
 

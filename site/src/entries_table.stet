@@ -76,7 +76,7 @@ pub view EntriesTable(lines: List<Line>, purpose: Purpose) {
       }
     }
   </data_table.Table>
-  if not lines.is_empty() { <data_table.Footer table={@table}/> }
+  if @table.page_count > 1 { <data_table.Footer table={@table}/> }
   if lines.first_where(line => line.id == @voiding) is some(line) {
     <VoidEntry line={line} on.close={@voiding = none}/>
   }

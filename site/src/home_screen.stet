@@ -7,6 +7,7 @@ import ../../src/repairs { Shown }
 import ./funding { Deadline, Progress, StageBadge, WorkTile }
 import ./layout { Empty, Heading }
 import ./shell { Shell }
+import ./statement_screen { OwnTotals }
 import ./wording { pounds }
 
 table Say                   | text: Literal? {
@@ -41,6 +42,9 @@ view HomeScreen() at "/" in Shell {
         </a>
       }
     </Heading>
+    if @me.has_apartment and not @all.is_empty() {
+      <OwnTotals accounts={@all.flat_map(it => it.summary.own)}/>
+    }
     if @all.is_empty() { <NoRepairs is_treasurer={@me.is_treasurer}/> }
     if not @current.is_empty() {
       <div class="repair-cards">

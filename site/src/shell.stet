@@ -18,6 +18,14 @@ pub view Shell(children: view()) in Layout {
       <a class="brand" href="/"><Icon name={icons.building}/><bdi>{@me.building}</bdi></a>
       <nav>
         <NavLink to="/" section="repairs" icon={icons.wrench} label={translate("Repairs")}/>
+        if @me.has_apartment {
+          <NavLink
+            to="/statement"
+            section="statement"
+            icon={icons.receipt_text}
+            label={translate("My account")}
+          />
+        }
         if @me.is_treasurer {
           <NavLink
             to="/building"
