@@ -66,6 +66,7 @@
 .table-tools > :first-child { flex: 1 1 10rem }
 .two-lines { display: inline-grid; line-height: 1.35 }
 .two-lines small:not(.danger) { color: var(--muted-foreground); font-weight: 400 }
+.items { gap: .25rem }
 .badges { display: inline-flex; flex-wrap: wrap; gap: .25rem }
 .badges button { min-height: 0; padding: 0; line-height: 0 }
 .abroad { color: var(--primary-text); font-size: .8125rem; white-space: nowrap }

@@ -39,7 +39,7 @@ test "only a treasurer can tell what a member's email address is" with scenarios
 }
 
 const only_for_treasurers = """
-  /_calls/people/* /_calls/apartments/* /_calls/homes/assign /_calls/repairs/add
+  /_calls/people/* /_calls/apartments/* /_calls/unpaid/* /_calls/homes/assign /_calls/repairs/add
   /_calls/repairs/update /_calls/repairs/set_fixed /_calls/repairs/cancel /_calls/repairs/delete
   /_calls/ledger/accounts /_calls/ledger/of_repair /_calls/ledger/record /_calls/ledger/void
   """

@@ -49,7 +49,7 @@ fn shown(db: State, viewer: Viewer, id: Str, now: Moment) -> Shown {
     details: details_of(repair, totals.price),
     opened_at: repair.opened_at,
     stage: stage_of(totals.is_canceled, totals.needed == 0, repair.is_fixed),
-    is_overdue: repair.pay_by is some(day) and day < today(now),
+    is_overdue: is_overdue(repair, now),
     summary,
   }
 }
@@ -171,6 +171,10 @@ fn new_fund(db: State, treasurer: Staff, price: Amount, work: Work) -> Fund {
   Fund(price, stakes)
 }
 
+pub fn is_overdue(repair: Repair, now: Moment) -> Bool {
+  repair.pay_by is some(day) and day < today(now)
+}
+
 fn check_not_past(pay_by: time.Date?, now: Moment) {
   if pay_by is some(day) and day < today(now) {
     fail calls.invalid("That date has already passed.", field: "pay_by")
@@ -178,7 +182,7 @@ fn check_not_past(pay_by: time.Date?, now: Moment) {
 }
 
 // The building's own date, wherever the server or an owner is.
-pub fn today(now: Moment) -> time.Date {
+fn today(now: Moment) -> time.Date {
   cairo = tzdata.load("Africa/Cairo") else panic("the database has Cairo")
   cairo.to_local(now).date
 }

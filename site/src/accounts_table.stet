@@ -70,7 +70,11 @@ pub view AccountsTable(repair: Shown, debtors: List<Debtor>) {
     view cell(row, field) {
       account = row.debtor.account
       match field {
-        "debtor.account.number" => <ApartmentAndOwner debtor={row.debtor}/>
+        "debtor.account.number" => <ApartmentAndOwner
+          number={account.number}
+          owner={row.debtor.owner}
+          is_abroad={row.debtor.is_abroad}
+        />
         "debtor.account.share" => "{pounds(account.share)}"
         "debtor.account.paid" => "{pounds(account.paid)}"
         "standing" => <Status account={account}/>

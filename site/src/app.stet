@@ -14,6 +14,7 @@ import ./repair_screen
 import ./reset_screens
 import ./statement_screen
 import ./sign_in { SignInForm }
+import ./unpaid_screen
 import ./waiting { Waiting }
 
 // The page's settings, which an ordinary app leaves as they are.

@@ -1,7 +1,6 @@
 // How the treasurer's tables name an apartment's owner.
 import icons { Icon }
 import messages { translate }
-import ../../src/ledger { Debtor }
 
 pub view Owner(name: Str, is_abroad: Bool) {
   <bdi>{name}</bdi>
@@ -11,9 +10,9 @@ pub view Owner(name: Str, is_abroad: Bool) {
   }
 }
 
-pub view ApartmentAndOwner(debtor: Debtor) {
+pub view ApartmentAndOwner(number: Str, owner: Str, is_abroad: Bool) {
   <span class="two-lines">
-    <strong>{debtor.account.number}</strong>
-    <small><Owner name={debtor.owner} is_abroad={debtor.is_abroad}/></small>
+    <strong>{number}</strong>
+    <small><Owner name={owner} is_abroad={is_abroad}/></small>
   </span>
 }

@@ -28,6 +28,12 @@ pub view Shell(children: view()) in Layout {
         }
         if @me.is_treasurer {
           <NavLink
+            to="/unpaid"
+            section="unpaid"
+            icon={icons.hand_coins}
+            label={translate("Unpaid")}
+          />
+          <NavLink
             to="/building"
             section="building"
             icon={icons.door_closed}

@@ -1,0 +1,57 @@
+import test_tabs { css }
+import server/scenarios { wait }
+import ./books { on_screen }
+import ./homes { resident }
+import ./ledger { covered_motor, pay, repay }
+import ./main { play }
+import ./repairs { Details, march, small_tower }
+
+with scenarios, test_tabs
+
+test "the treasurer sees who owes and who is owed, across repairs, and copies a reminder" {
+  play(() => {
+    hoda = small_tower()
+    tab = hoda.open_tab("/unpaid")
+    expect tab.is_visible("Everyone has paid.")
+
+    motor = covered_motor(hoda)
+    pay(hoda, motor, "301", 120)
+    repay(hoda, motor, "101", 30)
+    pump = hoda.send(Server.repairs.add(Details {
+      title: "Pump",
+      work: :water,
+      price: 600,
+      pay_by: march(1),
+    }))
+
+    for (number, amount) in [("G1", 150), ("101", 100), ("201", 150)] {
+      pay(hoda, pump, number, amount)
+    }
+
+    wait(24h)
+    tab.reload()
+    expect on_screen(tab, ".stats dd") == ["2", "EGP 480", "EGP 90"]
+    expect on_screen(tab, ".to-repay tbody tr") == ["G1 New motor EGP 90 EGP 90"]
+    expect on_screen(tab, ".to-collect tbody tr") == [
+      "301 New motor EGP 280 Pump EGP 150 Overdue EGP 430 Remind",
+      "101 Pump EGP 50 Overdue EGP 50 Remind",
+    ]
+
+    tab.click("Remind Apartment 101")
+    tab.click("Copy the message")
+    expect tab.copied()?.ends_with("Apartment 101:\n• Pump: EGP\u{a0}50") == true
+  })
+}
+
+test "a resident isn't offered the list, and is refused it" {
+  play(() => {
+    _ = covered_motor(small_tower())
+    amr = resident("amr", ["101"])
+    expect amr.send(Server.unpaid.list()) fails e and e.kind is :forbidden
+    tab = amr.open_tab("/")
+    expect on_screen(tab, "nav a") == ["Repairs", "My account"]
+    tab.visit("/unpaid")
+    expect tab.is_visible("You don't have permission to do that.")
+    expect not tab.has_text(css("body"), "301")
+  })
+}
