@@ -10,6 +10,9 @@
   --font-heading: Georgia, "Noto Naskh Arabic", "Liberation Serif", serif;
 }
 
+.stats dd { font-family: var(--font-sans); font-weight: 600 }
+:is(.card, form, .stack) > p, .progress p { margin-block: 0; max-width: none }
+
 .main-and-side { display: grid; gap: 1.5rem; align-items: start; grid-template-columns: minmax(0, 1fr) }
 @media (min-width: 56rem) { .main-and-side { grid-template-columns: minmax(0, 1fr) 22rem } }
 
@@ -24,22 +27,25 @@
 .division > p { font-size: .875rem }
 
 /* Repairs */
-.repair-title { display: flex; gap: .875rem; align-items: center; min-width: 0; overflow-wrap: anywhere }
-.repair-title .row { --gap: .625rem; margin-block-start: .25rem; font-size: .875rem }
+.repair-title { display: flex; flex: 1 1 18rem; gap: .875rem; align-items: center; min-width: 0; overflow-wrap: anywhere }
+.repair-title .row { --gap: .25rem .875rem; margin-block-start: .25rem; font-size: .875rem }
 .work-tile { display: grid; flex: none; place-items: center; width: 2.75rem; height: 2.75rem; border-radius: var(--radius); color: var(--primary-text); background: color-mix(in srgb, var(--primary) 12%, transparent) }
 .work-tile svg { width: 1.375rem; height: 1.375rem }
-.repair-cards { display: grid; gap: 1.25rem; grid-template-columns: repeat(auto-fill, minmax(min(100%, 21rem), 1fr)) }
-.repair-card { position: relative }
+.repair-cards { display: grid; gap: 1.25rem; grid-template-columns: repeat(auto-fit, minmax(min(100%, 21rem), 1fr)); margin-block-start: 2rem }
+.repair-card { position: relative; display: flex; flex-direction: column; margin: 0 }
+.repair-card .repair-title { flex: none }
 .repair-card:hover { border-color: var(--primary) }
 .repair-card h2 a { color: inherit; text-decoration: none }
 .repair-card h2 a::after { content: ""; position: absolute; inset: 0 }
 .your-part { display: flex; flex-wrap: wrap; gap: .25rem 1rem; font-weight: 500 }
-.repair-card .your-part { padding-block-start: .875rem; border-block-start: 1px solid var(--border) }
+.past li { align-items: center }
+.past .your-part { flex: none; margin: 0 }
+.repair-card .your-part { margin-block-start: auto; padding-block-start: .875rem; border-block-start: 1px solid var(--border) }
 
 /* The bar of money, and the figures that explain it */
 .progress { display: grid; gap: .5rem }
 .headline { color: var(--muted-foreground) }
-.headline strong { font-size: 1.75rem; letter-spacing: -.02em; color: var(--foreground) }
+.headline strong { margin-inline-end: .2rem; font-size: 1.75rem; letter-spacing: -.02em; color: var(--foreground) }
 .meter { display: flex; height: .75rem; overflow: hidden; border-radius: 1rem; background: var(--muted) }
 .meter > span { transition: width .6s }
 .meter-caption { display: flex; flex-wrap: wrap; justify-content: space-between; gap: 0 1rem; font-size: .8125rem; color: var(--muted-foreground) }
@@ -66,14 +72,21 @@
 .table-tools > :first-child { flex: 1 1 10rem }
 .two-lines { display: inline-grid; line-height: 1.35 }
 .two-lines small:not(.danger) { color: var(--muted-foreground); font-weight: 400 }
-.items { gap: .25rem }
-.badges { display: inline-flex; flex-wrap: wrap; gap: .25rem }
+.items { gap: .25rem; padding-block: .375rem }
+.accounts button.ghost { color: var(--muted-foreground) }
+.badges { display: inline-flex; flex-wrap: wrap; gap: .25rem; padding-block: .25rem }
 .badges button { min-height: 0; padding: 0; line-height: 0 }
 .abroad { color: var(--primary-text); font-size: .8125rem; white-space: nowrap }
 .abroad svg, .books hgroup svg { display: inline; width: 1em; height: 1em; margin-inline-end: .2rem; vertical-align: -.125em }
 .so-far { grid-template-columns: repeat(3, auto); padding: .75rem 1rem; border-radius: var(--radius); background: var(--muted) }
 
 /* Signing in */
+.bare { max-width: 56rem; min-height: 100dvh; align-content: center }
+.bare > h1 { text-align: center }
+.welcome { display: grid; gap: 3rem; align-items: center }
+.welcome h1 { font-size: 2.125rem; line-height: 1.15 }
+.welcome .sign-in { max-width: none }
+@media (min-width: 48rem) { .welcome { grid-template-columns: 1fr 1fr } }
 .sign-in { width: 100%; max-width: 24rem; margin-inline: auto }
 .signed-out { visibility: hidden }
 .sign-in-again { width: 26rem; border: 0; background: none; box-shadow: none }

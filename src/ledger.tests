@@ -216,6 +216,11 @@ test "the treasurer repays a neighbor, and voids that from the record" with test
       "301 Mar 1, 2027 by Treasurer Paid in · Cash EGP 200 Void",
     ]
     expect account_of(hoda, motor, "G1").ready == 150
+
+    expect on_screen(tab, ".odd-pounds").is_empty()
+    pay(hoda, motor, "301", 2)
+    tab.reload()
+    expect on_screen(tab, ".odd-pounds")[0].starts_with("Rounding leaves EGP 1 ")
   })
 }
 

@@ -13,9 +13,9 @@ import ./repair_forms
 import ./repair_screen
 import ./reset_screens
 import ./statement_screen
-import ./sign_in { SignInForm }
 import ./unpaid_screen
 import ./waiting { Waiting }
+import ./welcome { Welcome }
 
 // The page's settings, which an ordinary app leaves as they are.
 const config = site.Config {}
@@ -25,11 +25,13 @@ const config = site.Config {}
 view ErrorPage(error: CallError) at else in Bare {
   // If a session has just ended, the layout is already offering a sign-in.
   if error.kind is :signed_out and not Server.session_ended {
-    <SignInForm/>
+    <Welcome/>
   } else if error.code == not_let_in {
     <Waiting/>
   } else {
-    <h1>{error.message}</h1>
-    <a href="/">{translate("Go to the repairs")}</a>
+    <div class="card stack sign-in">
+      <h1>{error.message}</h1>
+      <a href="/">{translate("Go to the repairs")}</a>
+    </div>
   }
 }

@@ -20,7 +20,7 @@ pub view Layout(children: view()) {
 
 // Goes around a screen that has no navigation.
 pub view Bare(children: view()) in Layout {
-  <main class="flow narrow">children()</main>
+  <main class="flow bare">children()</main>
 }
 
 // An input and its label. If what's typed is refused, Stet puts the reason after the label, inside

@@ -42,9 +42,10 @@ pub view OwnAccount(account: Account, stage: Stage, how_to_pay: Str) {
           )}
         </p>
       }
-      if account.unpaid + account.offered > 0 { <HowToPay words={how_to_pay}/> }
+      if account.unpaid > 0 { <HowToPay words={how_to_pay}/> }
       if account.extra > 0 { <ComingBack account={account} stage={stage}/> }
       if stage is :collecting { <OfferPanel account={account}/> }
+      if account.unpaid == 0 and account.offered > 0 { <HowToPay words={how_to_pay}/> }
     }
   </div>
 }

@@ -6,17 +6,21 @@ import ../../src/ledger { Debtor }
 import ../../src/repairs { Shown }
 import ./accounts_table { AccountsTable }
 import ./entries_table { EntriesTable }
+import ./wording { pounds }
 
 type Tab = apartments | record
 
-table Say        | text: Literal? {
-  unpaid(n: Int) | `{n, plural, =0 {No apartment owes anything.} one {# apartment hasn't paid in full.} other {# apartments haven't paid in full.}}`
+table Say                  | text: Literal? {
+  unpaid(n: Int)           | `{n, plural, =0 {No apartment owes anything.} one {# apartment hasn't paid in full.} other {# apartments haven't paid in full.}}`
+  odd_pounds(amount: Text) | `Rounding leaves {amount} of late money with you, until the next payment.`
 }
 
 Say is translated
 
 pub view RepairBooks(repair: Shown, debtors: List<Debtor>) {
   live lines = Server.ledger.of_repair(repair.id)
+  live totals = repair.summary.totals
+  live odd_pounds = @totals.late - @totals.returned - debtors.sum(it => it.account.ready)
   var tab = Tab.apartments
 
   <div class="stack books">
@@ -27,6 +31,9 @@ pub view RepairBooks(repair: Shown, debtors: List<Debtor>) {
         " {say(:unpaid(debtors.count(it => it.account.unpaid > 0)))} {translate("Residents can't see this.")}"
       </p>
     </hgroup>
+    if @odd_pounds > 0 {
+      <p class="muted odd-pounds">{say(:odd_pounds(pounds(@odd_pounds)))}</p>
+    }
     <tabs.Tabs
       id="books"
       aria-label={translate("The treasurer's books")}

@@ -5,15 +5,15 @@
   --shaft-width: 2.75rem;
   position: relative;
   overflow: hidden;
-  padding: 1.25rem 1.25rem 0;
+  padding: 1.25rem .75rem 0;
   border-block-end: 6px solid #2b2440;
   border-radius: var(--radius);
   background: linear-gradient(#16304f, #45507e 55%, #d98a63);
   print-color-adjust: exact;
 }
 
-.horizon { position: absolute; inset: auto 0 0; width: 100%; height: 4.5rem; fill: #2b2440; opacity: .7 }
-.tower { position: relative; max-width: 17rem; margin-inline: auto }
+.horizon { position: absolute; inset: auto 0 0; width: 100%; height: 5rem; fill: #2b2440; opacity: .7 }
+.tower { position: relative; max-width: 15.5rem; margin-inline: auto }
 .roof { display: block; width: 100%; height: 2rem; fill: #bda67c }
 
 .floors {
