@@ -16,6 +16,9 @@
 .main-and-side { display: grid; gap: 1.5rem; align-items: start; grid-template-columns: minmax(0, 1fr) }
 @media (min-width: 56rem) { .main-and-side { grid-template-columns: minmax(0, 1fr) 22rem } }
 
+nav a:has(.count) { position: relative }
+@media (max-width: 40rem) { nav .count { position: absolute; inset-block-start: 0; inset-inline-start: 58% } }
+
 .large-icon { width: 2.5rem; height: 2.5rem; color: var(--primary-text) }
 .pair { display: grid; grid-template-columns: repeat(2, minmax(0, 1fr)); gap: 1rem }
 .form-dialog { width: 28rem }

@@ -30,6 +30,10 @@ pub fn viewer(db: State, user: User) -> Viewer {
   Viewer { apartment_ids, is_treasurer }
 }
 
+pub fn is_newcomer(db: State, user: User) -> Bool {
+  not db.homes.has(user.id) and not roles.is_treasurer(user.role)
+}
+
 // By id, from the ground floor up. Only a treasurer sees the whole building.
 pub fn apartments(db: State, _treasurer: Staff) -> List<(Text, Apartment)> {
   db.apartments.all().to_list().sorted_by(((_, it)) => (it.floor, text_order.sort_key(it.number)))

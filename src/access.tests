@@ -47,7 +47,7 @@ const only_for_treasurers = """
 // What they may use comes after `except`, so that a route that's added later is refused too.
 const not_for_newcomers = """
   /_calls/* except /_calls/account/join /_calls/account/sign_in /_calls/account/change_password
-  /_calls/reset/* /_calls/homes/request /_calls/homes/my_request /_calls/session /_calls/sign_out
+  /_calls/reset/* /_calls/account/rename /_calls/homes/request /_calls/homes/my_request /_calls/session /_calls/sign_out
   """
 
 // This is called for each of two users, on one server. If the test can't make an export work, it

@@ -1,5 +1,5 @@
 // Joining, signing in, and a user's own account.
-import calls
+import calls { Edit }
 import server/backend { Password, Session, User }
 import ../share/joining { anyone_may_join }
 import ../share/values { Name }
@@ -9,23 +9,36 @@ import ./state { database, State }
 
 pub fn name_of(db: State, user_id: Str) -> Text { db.names.get(user_id) else "" }
 
+fn own_name(db: State, user: User) -> Name {
+  db.names.get(user.id) else panic("every account has a name")
+}
+
+// `newcomers` is how many people have asked a treasurer to be let in.
 pub data Me {
-  name: Text,
+  name: Name,
   building: Text,
   how_to_pay: Text,
   is_treasurer: Bool,
   has_apartment: Bool,
+  newcomers: Int,
 }
 
 export query me(user: User, db: State) -> Me {
   viewer = access.viewer(db, user)
   Me {
-    name: name_of(db, user.id),
+    name: own_name(db, user),
     building: db.building.name,
     how_to_pay: db.building.how_to_pay,
+    newcomers: if viewer.is_treasurer { db.requests.size() } else { 0 },
     is_treasurer: viewer.is_treasurer,
     has_apartment: not viewer.apartment_ids.is_empty(),
   }
+}
+
+export mutation rename(user: User, edit db: State, name: Edit<Name>) -> Name {
+  edited = name.over(own_name(db, user))
+  db.names.put(user.id, edited)
+  edited
 }
 
 // The page calls this twice: the first call mails a code, and the second brings it. Without that, a

@@ -10,6 +10,7 @@ export query my_request(user: User, db: State) -> Text? { db.requests.get(user.i
 // The words are only a hint for the treasurer. Nothing checks them against the building, since a
 // stranger could then find out its apartments.
 export mutation request(user: User, edit db: State, apartment: Name) {
+  if not access.is_newcomer(db, user) { fail calls.invalid("You've already been let in.") }
   db.requests.put(user.id, apartment)
 }
 

@@ -25,12 +25,13 @@ test "a newcomer sees nothing of the building until they're given an apartment" 
 
     office = hoda.open_tab("/people")
     expect office.is_visible("Says: “102, by the stairs”")
+    expect office.texts(css("nav .count")) == ["1"]
     office.click("Let amr in")
     office.type("Their apartments", "102")
     office.click(css("[role=option]"))
     office.click("Save")
     expect office.has_text(css("li", showing: "amr"), "Apartment 102")
-    expect not office.is_visible("Waiting to be let in")
+    expect not office.is_visible("Waiting to be let in") and office.count(css("nav .count")) == 0
     expect becomes_true(15s, () => tab.is_visible("Your menu"))
   })
 }

@@ -1,15 +1,20 @@
-// Where someone changes their password.
+// Where someone changes their name or their password.
+import editing { Draft }
 import messages { translate }
+import widgets/toasts
+import ../../share/values { Name }
 import ../../src/account
 import ./layout { Field }
 import ./shell { Shell }
 
 view AccountScreen() at "/account" in Shell {
+  live me = await Server.account.me()
   var is_changed = false
 
-  <title>{translate("Your password")}</title>
+  <title>{translate("Name and password")}</title>
   <main class="flow narrow">
-    <h1>{translate("Your password")}</h1>
+    <h1>{translate("Name and password")}</h1>
+    <NameForm name={@me.name}/>
     <form
       class="card"
       on.submit={
@@ -39,4 +44,21 @@ view AccountScreen() at "/account" in Shell {
       </p>
     </form>
   </main>
+}
+
+view NameForm(name: Name) {
+  var draft = Draft.of(name)
+
+  <form
+    class="card"
+    edits={edit @draft}
+    key={1}
+    on.submit={
+      await Server.account.rename(form)
+      toasts.show(translate("Saved."), kind: :success)
+    }
+  >
+    <Field label={translate("Name")} value={edit @draft} dir="auto" autocomplete="name" required/>
+    <button>{translate("Change name")}</button>
+  </form>
 }

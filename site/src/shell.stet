@@ -1,6 +1,7 @@
 // The frame around the screens that need an account.
 import avatar { Avatar }
 import icons { Icon }
+import locale
 import messages { translate }
 import router
 import widgets/menus
@@ -39,7 +40,13 @@ pub view Shell(children: view()) in Layout {
             icon={icons.door_closed}
             label={translate("Building")}
           />
-          <NavLink to="/people" section="people" icon={icons.users} label={translate("People")}/>
+          <NavLink
+            to="/people"
+            section="people"
+            icon={icons.users}
+            label={translate("People")}
+            count={@me.newcomers}
+          />
         }
       </nav>
       <div class="row">
@@ -50,10 +57,13 @@ pub view Shell(children: view()) in Layout {
   </div>
 }
 
-view NavLink(to: Href, section: Str, icon: icons.Drawing, label: Str) {
+view NavLink(to: Href, section: Str, icon: icons.Drawing, label: Str, count: Int = 0) {
   <a href={to} aria-current={if (router.segments().first() else "repairs") == section { "page" }}>
     <Icon name={icon}/>
     {label}
+    if count > 0 {
+      <span class="badge warning count">{locale.number(count)}</span>
+    }
   </a>
 }
 
@@ -63,7 +73,7 @@ view UserMenu(name: Str) {
       <Avatar name={name}/>
       <bdi class="wide-only">{name}</bdi>
     }
-    <menus.MenuLink href="/account">{translate("Change password")}</menus.MenuLink>
+    <menus.MenuLink href="/account">{translate("Name and password")}</menus.MenuLink>
     <menus.MenuItem on.click={Server.sign_out("/")}>{translate("Sign out")}</menus.MenuItem>
   </menus.Menu>
 }
