@@ -171,7 +171,7 @@ test "the treasurer collects, with an offer, and sees each apartment's standing"
     tab.type("Amount in pounds", "1001")
     tab.click("Record it")
     expect tab.has_text(css(".field-error"), "At most EGP 1,000 can be taken")
-    tab.type("Amount in pounds", "380")
+    tab.type("Amount in pounds", "٣٨٠")  // 380, from an Arabic keyboard
     expect on_screen(tab, ".extra-hint")[0].starts_with("EGP 180 of this is extra")
     tab.click("Record it")
     tab.click("Receive from Apartment 301")

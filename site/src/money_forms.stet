@@ -1,9 +1,11 @@
 // The dialogs in which the treasurer records money, or voids a mistake.
 import calls
+import editing { Draft }
 import messages { translate }
 import widgets/toasts
+import ../../share/values { Amount }
 import ../../src/books { Account }
-import ../../src/ledger { Balance, Line }
+import ../../src/ledger { Balance, Line, Money }
 import ../../src/state { Direction, Method }
 import ./funding { Figure }
 import ./layout { Field, FormButtons, FormDialog }
@@ -22,9 +24,12 @@ Say is translated
 pub view RecordMoney(account: Account, direction: Direction, needed: Int, repair: Str, on.close) {
   live decision = calls.deciding_on(balance_of(account))
   live apartment = apartment_name(account.number)
-  var suggested = suggestion(account, direction, needed)
-  var typed: Int? = none
-  live extra = (@typed else @suggested) - account.unpaid
+
+  // This is a var so that the amount never changes while the treasurer is looking at it.
+  var suggested = Amount.of(suggestion(account, direction, needed))
+  var draft = Draft<Money>.blank()
+    .preset((edit new) => if @suggested is some(amount) { new.amount.set(amount) })
+  live extra = (@draft.amount.value() else 0) - account.unpaid
 
   <FormDialog
     title={
@@ -36,8 +41,9 @@ pub view RecordMoney(account: Account, direction: Direction, needed: Int, repair
     }
     on.close={on.close()}
   >
-    // allow(unchecked-edit): this adds an entry, and `seen` has the account that it's added to.
     <form
+      edits={edit @draft}
+      key={account.apartment_id}
       on.submit={
         await Server.ledger.record(@decision.seen, direction, form)
         toasts.show(translate("Recorded."), kind: :success)
@@ -49,16 +55,14 @@ pub view RecordMoney(account: Account, direction: Direction, needed: Int, repair
       <div class="pair">
         <Field
           label={translate("Amount in pounds")}
-          name="amount"
+          value={edit @draft.amount}
           inputmode="numeric"
           autocomplete="off"
-          value={if @suggested > 0 { "{@suggested}" } else { "" }}
-          on.input={@typed = value.trim().to_int() else 0}
           required
         />
         <label>
           {translate("Paid by")}
-          <select name="method">
+          <select value={edit @draft.method}>
             for method in Method.all {
               <option value={method.name}>{method_name(method)}</option>
             }
@@ -71,7 +75,7 @@ pub view RecordMoney(account: Account, direction: Direction, needed: Int, repair
       <Field
         label={translate("Note (optional)")}
         hint={translate("The apartment's residents see this too.")}
-        name="note"
+        value={edit @draft.note}
         dir="auto"
       />
       <FormButtons save={translate("Record it")} on.cancel={on.close()}/>
