@@ -1,13 +1,13 @@
-import calls { Seen }
+import calls { Edit, Seen }
 import server/access_test { Customer }
-import server/scenarios { anonymous }
+import server/scenarios { Reply, TestClient, anonymous }
 import server/two_worlds
 import ./account { joined, signed_in }
 import ./apartments { Details, listed }
 import ./homes { resident }
-import ./ledger { pay }
+import ./ledger { Balance, Money, pay, recording, repay }
 import ./main { play }
-import ./offers { offering, open_offer }
+import ./offers { Offer, offering, open_offer }
 import ./people { invited }
 import ./repairs { add_motor }
 
@@ -38,6 +38,67 @@ test "only a treasurer can tell what a member's email address is" with scenarios
   })
 }
 
+// 201 and 202 have the same share, so the totals are the same whichever of them the money is from.
+test "a resident can't tell which neighbor paid, covered or was repaid" with scenarios {
+  set_time_limit(5m)
+  two_worlds.run(play, worlds => {
+    hoda = signed_in("hoda")
+    hoda.send(Server.apartments.add_floors(1, 2, 2))
+    (motor, amr) = (add_motor(hoda), resident("amr", ["101"]))
+    pay(hoda, motor, "101", 300)
+    _ = worlds.secretly_either(
+      owner: hoda,
+      outsiders: [copy amr, joined("mal"), anonymous()],
+      () => cover_and_repay(hoda, motor, "201"),
+      () => cover_and_repay(hoda, motor, "202"),
+    )
+
+    for number in ["201", "202"] { probe(amr, motor, listed(hoda, number).id) }
+  })
+}
+
+fn cover_and_repay(hoda: TestClient, motor: Str, number: Str) -> Reply {
+  pay(hoda, motor, number, 700)
+  pay(hoda, motor, "102", 100)
+  hoda.post_call(recording(hoda, motor, number, 10, direction: :handed_back))
+}
+
+test "a resident can't tell which neighbor has offered extra" with scenarios {
+  set_time_limit(5m)
+  two_worlds.run(play, worlds => {
+    hoda = signed_in("hoda")
+    hoda.send(Server.apartments.add_floors(1, 2, 2))
+    motor = add_motor(hoda)
+    (amr, mona, sami) =
+      (resident("amr", ["101"]), resident("mona", ["201"]), resident("sami", ["202"]))
+    (from_201, from_202) = (offering(mona, motor, 50), offering(sami, motor, 50))
+    _ = worlds.secretly_either(
+      owner: hoda,
+      outsiders: [copy amr],
+      () => mona.post_call(from_201),
+      () => sami.post_call(from_202),
+    )
+
+    for number in ["201", "202"] { probe(amr, motor, listed(hoda, number).id) }
+  })
+}
+
+// Guesses at another apartment's figures, in the calls that compare what was seen.
+fn probe(outsider: TestClient, repair_id: Str, apartment_id: Str) {
+  for amount in [0, 50] {
+    offer = Seen.of(Offer { repair_id, apartment_id, amount })
+    expect outsider.send(Server.offers.make(offer, 1)) fails e and e.kind is :forbidden
+    expect outsider.send(Server.offers.withdraw(offer)) fails e and e.kind is :forbidden
+  }
+
+  balance = Seen.of(Balance { repair_id, apartment_id, share: 300, paid: 0, returned: 0 })
+  expect outsider.send(Server.ledger.record(balance, :received, Money { amount: 1 })) fails e
+    and e.kind is :forbidden
+  expect outsider.send(Server.homes.request("201")) fails e and e.kind is :invalid
+  _ = outsider.post_call(offering(outsider, repair_id, 5_000))
+  expect add_motor(outsider) fails e and e.kind is :forbidden
+}
+
 const only_for_treasurers = """
   /_calls/people/* /_calls/apartments/* /_calls/unpaid/* /_calls/homes/assign /_calls/repairs/add
   /_calls/repairs/update /_calls/repairs/set_fixed /_calls/repairs/cancel /_calls/repairs/delete
@@ -63,8 +124,14 @@ fn set_up_users(name: Str) -> Customer {
   motor = add_motor(hoda)
   pay(hoda, motor, name, 100)
   user.send(offering(user, motor, 10))
+  _ = user.send(Server.account.rename(Edit.of(name, "{name} again")))
   user.send(Server.offers.withdraw(open_offer(user, motor)))
   user.send(offering(user, motor, 10))
+  covered = add_motor(hoda)
+  pay(hoda, covered, name, 1_000)
+  pay(hoda, covered, "{name}2", 100)
+  repay(hoda, covered, name, 10)
+  newcomer.send(Server.homes.request("{name}2"))
   Customer {
     people: [user],
     staff: [copy hoda],

@@ -66,3 +66,63 @@ test "the largest sums don't overflow" {
   for at in 1..500 { fund.receive(at, 100_000) }
   expect fund.due(fund.stakes[0]) == 49_900_000
 }
+
+// ## Against a plain model
+
+type Step =
+  | pay(at: u8, amount: u8)
+  | hand_back(at: u8, amount: u8)
+  | undo_payment(at: u8, amount: u8)
+
+// Takes a payment a pound at a time. Each has to be for the apartment's own share, or else be
+// needed.
+fn model_takes(shares: [Int], paid: [Int], at: Int, amount: Int) -> Bool {
+  for pound in 0..amount {
+    if paid[at] + pound >= shares[at] and paid.sum() + pound >= shares.sum() { return false }
+  }
+
+  true
+}
+
+// The largest whole amount that isn't more than this apartment's fraction of the late money.
+fn model_due(shares: [Int], paid: [Int], at: Int) -> Int {
+  extras = List.filled_by(shares.size, i => max(0, paid[i] - shares[i]))
+  var due = 0
+  while due < extras[at] and (due + 1) * extras.sum() <= (paid.sum() - shares.sum()) * extras[at] {
+    due += 1
+  }
+
+  due
+}
+
+test "any run of payments, repayments and corrections matches the model" (steps: List<Step>) {
+  shares: List<Int> = [0, 17, 40, 40, 93]
+  var fund = fund_of([0, 17, 40, 40, 93]), paid = List.filled(5, 0), returned = List.filled(5, 0)
+  for step in steps {
+    match step {
+      :pay(which, size) => {
+        (at, amount) = (Int(which) % 5, Int(size) % 60 + 1)
+        is_taken = model_takes(shares, paid, at, amount)
+        expect is_taken != (fund.receive(at, amount) fails _)
+        if is_taken { paid[at] += amount }
+      }
+      :hand_back(which, size) => {
+        (at, amount) = (Int(which) % 5, Int(size) % 8 + 1)
+        is_due = returned[at] + amount <= model_due(shares, paid, at)
+        expect is_due != (fund.hand_back(at, amount) fails _)
+        if is_due { returned[at] += amount }
+      }
+      :undo_payment(which, size) => {
+        (at, amount) = (Int(which) % 5, Int(size) % 20 + 1)
+        if amount > paid[at] { continue }
+        paid[at] -= amount
+        is_safe = List.filled_by(5, i => returned[i] <= model_due(shares, paid, i)).all(it => it)
+        expect is_safe != (fund.undo_receipt(at, amount) fails _)
+        if not is_safe { paid[at] += amount }
+      }
+    }
+
+    expect dues(fund) == List.filled_by(5, at => model_due(shares, paid, at))
+    expect fund.needed() == max(0, 190 - paid.sum())
+  }
+}
