@@ -19,6 +19,9 @@
 nav a:has(.count) { position: relative }
 @media (max-width: 40rem) { nav .count { position: absolute; inset-block-start: 0; inset-inline-start: 58% } }
 
+/* Spacing out Arabic would break the joins between its letters. */
+:lang(ar) { letter-spacing: 0 }
+
 .large-icon { width: 2.5rem; height: 2.5rem; color: var(--primary-text) }
 .pair { display: grid; grid-template-columns: repeat(2, minmax(0, 1fr)); gap: 1rem }
 .form-dialog { width: 28rem }
@@ -84,7 +87,8 @@ nav a:has(.count) { position: relative }
 .so-far { grid-template-columns: repeat(3, auto); padding: .75rem 1rem; border-radius: var(--radius); background: var(--muted) }
 
 /* Signing in */
-.bare { max-width: 56rem; min-height: 100dvh; align-content: center }
+.corner { position: absolute; inset-block-start: .5rem; inset-inline-end: .5rem }
+.bare { padding-block-start: 3.5rem; max-width: 56rem; min-height: 100dvh; align-content: center }
 .bare > h1 { text-align: center }
 .welcome { display: grid; gap: 3rem; align-items: center }
 .welcome h1 { font-size: 2.125rem; line-height: 1.15 }

@@ -99,3 +99,17 @@ test "a statement adds up an owner's apartments across repairs, and lists only t
     expect on_screen(tab, ".own-totals dd") == ["EGP 580", "EGP 20", "EGP 210"]
   })
 }
+
+test "a resident switches to Arabic, and is refused in Arabic too" {
+  play(() => {
+    motor = add_motor(small_tower())
+    tab = resident("amr", ["101"]).open_tab("/repairs/{motor}")
+    tab.click("العربية")
+    expect on_screen(tab, ".own-share dt") == ["حصتك", "دفعت", "المتبقي عليك"]
+    tab.type("الزيادة بالجنيه", "٩٠٠")
+    tab.click("اعرض الزيادة")
+    expect tab.is_visible("المطلوب 800 جنيه فقط فوق حصتك وعروض جيرانك.")
+    tab.click("English")
+    expect tab.is_visible("Your share")
+  })
+}

@@ -217,7 +217,7 @@ test "the treasurer corrects a price, and then deletes the repair" with test_tab
   })
 }
 
-test "the treasurer marks a repair fixed, takes that back, and calls it off" with test_tabs {
+test "the treasurer marks a repair fixed, takes that back, and cancels it" with test_tabs {
   play(() => {
     hoda = small_tower()
     motor = covered_motor(hoda)
@@ -227,11 +227,11 @@ test "the treasurer marks a repair fixed, takes that back, and calls it off" wit
     tab.click("Cancel")
     tab.click("Mark as fixed")
     expect on_screen(tab, ".headline") == ["Paid for and fixed"]
-    for step in ["Manage", "It isn't fixed yet", "Manage", "Call off repair", "Call it off"] {
+    for step in ["Manage", "It isn't fixed yet", "Manage", "Cancel repair", "Yes, cancel it"] {
       tab.click(step)
     }
 
-    expect on_screen(tab, ".headline") == ["Called off"]
+    expect on_screen(tab, ".headline") == ["This repair is off"]
     expect on_screen(tab, ".totals dd") == ["EGP 1,000", "EGP 0"]
   })
 }

@@ -56,7 +56,7 @@ pub view Progress(repair: Shown) {
         }
         :funded => <strong>{translate("Fully funded")}</strong>
         :fixed => <strong>{translate("Paid for and fixed")}</strong>
-        :canceled => <strong>{translate("Called off")}</strong>
+        :canceled => <strong>{translate("This repair is off")}</strong>
       }
     </p>
     if repair.stage is not :canceled { <Meter totals={@totals}/> }

@@ -1,5 +1,6 @@
 // What every screen shares, whether or not anyone is signed in.
 import icons { Icon }
+import locale
 import messages { translate }
 import widgets/dialog
 import widgets/toasts
@@ -20,6 +21,7 @@ pub view Layout(children: view()) {
 
 // Goes around a screen that has no navigation.
 pub view Bare(children: view()) in Layout {
+  <div class="corner"><LanguageLink/></div>
   <main class="flow bare">children()</main>
 }
 
@@ -63,4 +65,13 @@ pub view FormButtons(save: Str, on.cancel, children: view()) {
     <button type="button" on.click={on.cancel()}>{translate("Cancel")}</button>
     children()
   </footer>
+}
+
+// Each language is named in itself, so that someone who can't read the page can find theirs.
+pub view LanguageLink() {
+  if locale.language() == "ar" {
+    <a class="button ghost" href="?lang=en" lang="en">"English"</a>
+  } else {
+    <a class="button ghost" href="?lang=ar" lang="ar">"العربية"</a>
+  }
 }

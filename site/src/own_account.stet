@@ -66,7 +66,7 @@ view Refund(account: Account) {
     <Figure label={translate("Ready to collect")} amount={account.ready}/>
   </dl>
   <p class="muted">
-    {translate("The repair was called off, so all that you paid comes back to you.")}
+    {translate("The repair was canceled, so all that you paid comes back to you.")}
   </p>
 }
 

@@ -23,9 +23,9 @@ pub view RepairActions(repair: Shown) {
     skip if running
 
     is_sure = await dialog.confirm(
-      translate("Call off this repair?"),
+      translate("Cancel this repair?"),
       detail: say(:refunds(pounds(@totals.received - @totals.returned))),
-      accept: translate("Call it off"),
+      accept: translate("Yes, cancel it"),
       decline: translate("Keep it"),
       is_destructive: true,
     )
@@ -66,7 +66,7 @@ pub view RepairActions(repair: Shown) {
           </menus.MenuItem>
         }
         if repair.stage is :collecting | :funded {
-          <menus.MenuItem on.click={cancel()}>{translate("Call off repair")}</menus.MenuItem>
+          <menus.MenuItem on.click={cancel()}>{translate("Cancel repair")}</menus.MenuItem>
         }
         if @totals.received == 0 {
           <menus.MenuItem on.click={delete()}>{translate("Delete repair")}</menus.MenuItem>

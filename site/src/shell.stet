@@ -6,7 +6,7 @@ import messages { translate }
 import router
 import widgets/menus
 import ../../src/account
-import ./layout { Layout }
+import ./layout { LanguageLink, Layout }
 
 pub view Shell(children: view()) in Layout {
   live me = await Server.account.me()
@@ -50,6 +50,7 @@ pub view Shell(children: view()) in Layout {
         }
       </nav>
       <div class="row">
+        <LanguageLink/>
         <UserMenu name={@me.name}/>
       </div>
     </header>
