@@ -1,5 +1,6 @@
 // These read back the figures on the screens. In the small tower, the motor's shares are 100, 200,
 // 300 and 400.
+import test_tabs
 import test_tabs { BrowserTab, css }
 import server/scenarios { becomes_true }
 import ./homes { resident }
@@ -109,6 +110,7 @@ test "a resident switches to Arabic, and is refused in Arabic too" {
     tab.type("الزيادة بالجنيه", "٩٠٠")
     tab.click("اعرض الزيادة")
     expect tab.is_visible("المطلوب 800 جنيه فقط فوق حصتك وعروض جيرانك.")
+    expect test_tabs.open_tab("/", browser: "visitor").is_visible("العربية")
     tab.click("English")
     expect tab.is_visible("Your share")
   })

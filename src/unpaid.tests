@@ -40,6 +40,8 @@ test "the treasurer sees who owes and who is owed, across repairs, and copies a 
     tab.click("Remind Apartment 101")
     tab.click("Copy the message")
     expect tab.copied()?.ends_with("Apartment 101:\n• Pump: EGP\u{a0}50") == true
+    tab.visit("/")
+    expect on_screen(tab, ".treasurer-totals dd") == ["2", "EGP 480", "EGP 90"]
   })
 }
 

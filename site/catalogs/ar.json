@@ -341,7 +341,7 @@
   "text: Receipts": "الإيصالات",
   "text: Still to come back": "سيعود إليك",
   "text: What each apartment pays, by floor": "ما تدفعه كل شقة، حسب الدور",
-  "text: G": "أ",
+  "text: G": "أرضي",
   "text: Only a treasurer sees this screen.": "لا يرى هذه الصفحة إلا أمين الصندوق.",
   "text: Apartments that owe": "شقق عليها متأخرات",
   "text: Unpaid shares": "حصص غير مدفوعة",
@@ -430,5 +430,7 @@
   "text: You've already been let in.": "سبق قبولك.",
   "text: Your account has been created. Please sign in.": "أُنشئ حسابك. سجّل الدخول من فضلك.",
   "text: You don't have permission to do that.": "ليست لديك صلاحية لذلك.",
-  "text: This apartment's account has just changed. Check that this money isn't recorded already.": "تغيّر حساب هذه الشقة للتو. تأكد أن هذا المبلغ لم يُسجَّل من قبل."
+  "text: This apartment's account has just changed. Check that this money isn't recorded already.": "تغيّر حساب هذه الشقة للتو. تأكد أن هذا المبلغ لم يُسجَّل من قبل.",
+  "site/src/funding.Say.price: Price: {amount}": "التكلفة: {amount}",
+  "text: Still covered by neighbors": "ما زال يغطيه الجيران"
 }

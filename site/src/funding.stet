@@ -12,6 +12,7 @@ table Say                                  | text: Literal? {
   pay_by(day: Text)                        | `Pay by {day}`
   was_due(day: Text)                       | `Was due {day}`
   repaying(late: Text, extra: Text)        | `Neighbors covered {extra} for others. Late payments have made up {late} of it.`
+  price(amount: Text)                      | `Price: {amount}`
 }
 
 Say is translated
@@ -76,7 +77,11 @@ view Meter(totals: Totals) {
   </div>
   <p class="meter-caption">
     <span>
-      {say(:received_of(pounds(min(totals.received, totals.price)), pounds(totals.price)))}
+      if totals.needed > 0 {
+        {say(:received_of(pounds(totals.received), pounds(totals.price)))}
+      } else {
+        {say(:price(pounds(totals.price)))}
+      }
     </span>
     if @offered > 0 { <span>{say(:offered(pounds(@offered)))}</span> }
   </p>
@@ -98,7 +103,13 @@ pub view BuildingTotals(totals: Totals) {
         swatch="shares"
       />
       <Figure
-        label={translate("Covered by neighbors")}
+        label={
+          if totals.late > 0 {
+            translate("Still covered by neighbors")
+          } else {
+            translate("Covered by neighbors")
+          }
+        }
         amount={totals.extra - totals.late}
         swatch="covered"
       />

@@ -4,10 +4,12 @@ import locale
 import messages { translate }
 import ../../src/account
 import ../../src/repairs { Shown }
+import ../../src/unpaid
 import ./funding { Deadline, Progress, StageBadge, WorkTile }
 import ./layout { Empty, Heading }
 import ./shell { Shell }
 import ./statement_screen { OwnTotals }
+import ./unpaid_screen { TreasurerTotals }
 import ./wording { pounds }
 
 table Say                   | text: Literal? {
@@ -42,10 +44,13 @@ view HomeScreen() at "/" in Shell {
         </a>
       }
     </Heading>
-    if @me.has_apartment and not @all.is_empty() {
+    if @all.is_empty() {
+      <NoRepairs is_treasurer={@me.is_treasurer}/>
+    } else if @me.is_treasurer {
+      <WhatIsOutstanding/>
+    } else {
       <OwnTotals accounts={@all.flat_map(it => it.summary.own)}/>
     }
-    if @all.is_empty() { <NoRepairs is_treasurer={@me.is_treasurer}/> }
     if not @current.is_empty() {
       <div class="repair-cards">
         for repair in @current { <RepairCard repair={repair}/> }
@@ -60,6 +65,12 @@ view HomeScreen() at "/" in Shell {
       </section>
     }
   </main>
+}
+
+view WhatIsOutstanding() {
+  live outstanding = Server.unpaid.list()
+
+  if @outstanding is some(loaded) { <TreasurerTotals outstanding={loaded}/> }
 }
 
 view NoRepairs(is_treasurer: Bool) {

@@ -20,7 +20,7 @@ pub view Layout(children: view()) {
 }
 
 // Goes around a screen that has no navigation.
-pub view Bare(children: view()) in Layout {
+pub view Bare(children: view()) {
   <div class="corner"><LanguageLink/></div>
   <main class="flow bare">children()</main>
 }

@@ -2,9 +2,11 @@
 import messages { translate }
 import router
 import ../../src/reset
-import ./layout { Field, Bare }
+import ./layout { Bare, Field, Layout }
 
-view ForgotPassword() at "/forgot-password" in Bare {
+view PasswordLayout(children: view()) in Layout { <Bare>children()</Bare> }
+
+view ForgotPassword() at "/forgot-password" in PasswordLayout {
   var is_sent = false
 
   <title>{translate("Forgot your password?")}</title>
@@ -40,7 +42,7 @@ view ForgotPassword() at "/forgot-password" in Bare {
 }
 
 // The mailed link is /reset#CODE. Opening a second one in the same tab changes only the code.
-view ChoosePassword() at "/reset" in Bare {
+view ChoosePassword() at "/reset" in PasswordLayout {
   var is_set = false
 
   <title>{translate("Choose a password")}</title>

@@ -63,7 +63,7 @@ view NavLink(to: Href, section: Str, icon: icons.Drawing, label: Str, count: Int
     <Icon name={icon}/>
     {label}
     if count > 0 {
-      <span class="badge warning count">{locale.number(count)}</span>
+      <span class="badge count">{locale.number(count)}</span>
     }
   </a>
 }

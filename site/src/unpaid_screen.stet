@@ -3,7 +3,7 @@ import locale
 import messages { translate }
 import extra/data_table
 import ../../src/account { Me }
-import ../../src/unpaid { Household }
+import ../../src/unpaid { Household, Outstanding }
 import ./layout { Heading }
 import ./owner { ApartmentAndOwner }
 import ./reminder { Remind }
@@ -19,19 +19,7 @@ view UnpaidScreen() at "/unpaid" in Shell {
       title={translate("Unpaid")}
       subtitle={translate("Only a treasurer sees this screen.")}
     />
-    <dl class="stats">
-      <div>
-        <dt>{translate("Apartments that owe")}</dt><dd>{locale.number(@outstanding.owing.size)}</dd>
-      </div>
-      <div>
-        <dt>{translate("Unpaid shares")}</dt>
-        <dd>{pounds(@outstanding.owing.sum(it => it.total))}</dd>
-      </div>
-      <div>
-        <dt>{translate("To hand back")}</dt>
-        <dd>{pounds(@outstanding.to_repay.sum(it => it.total))}</dd>
-      </div>
-    </dl>
+    <TreasurerTotals outstanding={@outstanding}/>
     if not @outstanding.to_repay.is_empty() {
       <section class="to-repay">
         <h2>{translate("To hand back")}</h2>
@@ -47,6 +35,21 @@ view UnpaidScreen() at "/unpaid" in Shell {
       <Households rows={@outstanding.owing} label={translate("To collect")} reminder_from={@me}/>
     </section>
   </main>
+}
+
+pub view TreasurerTotals(outstanding: Outstanding) {
+  <dl class="stats treasurer-totals">
+    <div>
+      <dt>{translate("Apartments that owe")}</dt><dd>{locale.number(outstanding.owing.size)}</dd>
+    </div>
+    <div>
+      <dt>{translate("Unpaid shares")}</dt><dd>{pounds(outstanding.owing.sum(it => it.total))}</dd>
+    </div>
+    <div>
+      <dt>{translate("To hand back")}</dt>
+      <dd>{pounds(outstanding.to_repay.sum(it => it.total))}</dd>
+    </div>
+  </dl>
 }
 
 fn columns(has_reminders: Bool) -> List<data_table.Column> {
