@@ -51,3 +51,5 @@ The brief is silent on these. Each says what the app does until the owner decide
 - A date to pay by can't be in the past, by Cairo's calendar. Once it passes, payments are marked overdue and are still taken.
 - Correcting a repair's price or kind of work divides it afresh, and clears its offers.
 - A repair can be marked fixed once it's funded, and late payments go on after that. One that isn't fixed can be canceled, which is final. One with no entries can be deleted.
+- A void that leaves a repair short sends it back to collecting, even if it was marked fixed.
+- To record a voided extra again after late money has come, the late payments have to be voided first and recorded after it, since extra is only taken while it's needed.

@@ -7,7 +7,7 @@ import ./access
 import ./account
 import ./books { Account }
 import ./fund { Refusal }
-import ./state { Direction, Entry, Method, State, Voiding }
+import ./state { Direction, Entry, Method, Repair, State, Voiding }
 
 // ## Reading
 
@@ -151,6 +151,12 @@ export mutation void(
 
   voiding = Voiding { reason, voided_at: tx.now, voided_by: tx.user_id }
   db.put_fund(repair_id, opened.fund)
+
+  // Only a funded repair counts as fixed.
+  if opened.fund.needed() > 0 {
+    db.repairs.put(repair_id, Repair { ..access.repair(db, repair_id), is_fixed: false })
+  }
+
   db.put_entry(repair_id, entry_id, found.apartment_id, Entry { ..entry, voiding })
 }
 

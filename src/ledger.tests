@@ -158,6 +158,17 @@ test "a payment that neighbors were repaid from is only voided after their repay
   })
 }
 
+test "a void that leaves a fixed repair short takes away its mark" {
+  play(() => {
+    hoda = small_tower()
+    motor = covered_motor(hoda)
+    hoda.send(Server.repairs.set_fixed(motor, true))
+    hoda.send(voiding(hoda, motor, 0))
+    pay(hoda, motor, "201", 300)
+    expect hoda.send(Server.repairs.one(motor)).stage is :funded
+  })
+}
+
 // ## Through the page
 
 test "the treasurer collects, with an offer, and sees each apartment's standing" with test_tabs {
