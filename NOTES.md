@@ -6,11 +6,11 @@ The brief is silent on these. Each says what the app does until the owner decide
 - **How much more does a higher floor pay?** For elevator work, a ground-floor apartment pays one part, a first-floor one two, and so on up. Some buildings let the ground floor off altogether, and this one doesn't. Any other work is divided equally.
 - **Does an offer count as money?** No. A repair is funded when the treasurer has received its price, and only extra that was really paid comes back.
 - **Are piastres needed?** Every amount is in whole pounds, since much of it changes hands as cash.
-- **How much may the totals give away?** Everyone sees what's still needed, and what each floor pays. So a resident who watches that figure move can guess the floor that a payment came from, and in a very small building, the apartment. Nothing else points to who hasn't paid, not even a count.
+- **How much may the totals give away?** Everyone sees what's still needed, and what each floor pays. So a resident who watches that figure move can guess the floor that a payment came from, and in a very small building, the apartment. Residents aren't shown how many apartments have paid, which would narrow it further.
 
 ## Rules that must always hold
 ### Who may see and do what
-- A **visitor** sees only the sign-in form.
+- A **visitor** sees nothing of the building.
 - A **newcomer** has an account and no apartment. They can tell the treasurer where they live, and see nothing of the building.
 - A **resident** is someone whom the treasurer has given an apartment. They see each repair, what each floor pays, the building's totals, and their own apartment's account. They can offer extra for that apartment, and take the offer back.
 - A **treasurer** sets up the building, lets people in, enters repairs and records money.

@@ -4,8 +4,16 @@ import ./values { Amount, Floor, Pounds, max_apartments }
 pub type Work = elevator | water | electricity | structure | other
 
 // How many parts of the price an apartment pays.
-pub fn parts(work: Work, floor: Floor) -> Int {
+fn parts(work: Work, floor: Floor) -> Int {
   if work is :elevator { floor + 1 } else { 1 }
+}
+
+// The rule as NOTES.md gives it. The claims use this, so that a slip in `parts` can't pass them.
+spec fn agreed_parts(work: Work, floor: Floor) -> Int {
+  match work {
+    :elevator => 1 + floor
+    :water | :electricity | :structure | :other => 1
+  }
 }
 
 // Returns each apartment's share, given their floors from the ground up.
@@ -17,8 +25,8 @@ pub fn divide(price: Amount, work: Work, floors: [Floor]) -> List<Pounds> {
 
   // Each share is within a pound of its exact fraction of the price.
   claim every i, share in result {
-    whole = floors.sum(floor => parts(work, floor))
-    (share - 1) * whole <= price * parts(work, floors[i]) < (share + 1) * whole
+    whole = floors.sum(floor => agreed_parts(work, floor))
+    (share - 1) * whole <= price * agreed_parts(work, floors[i]) < (share + 1) * whole
   }
 
   // A higher floor never pays less than a lower one.
@@ -28,7 +36,10 @@ pub fn divide(price: Amount, work: Work, floors: [Floor]) -> List<Pounds> {
     }
   }
 
-  var shares = rounded_down(price, floors.map(floor => parts(work, floor)))
+  weights = floors.map(floor => parts(work, floor))
+  prove weights.sum() == floors.sum(floor => agreed_parts(work, floor))
+  prove every i, floor in floors { weights[i] == agreed_parts(work, floor) }
+  var shares = rounded_down(price, weights)
   odd_pounds = price - shares.sum()
   spec rounded = shares
   first = shares.size - odd_pounds

@@ -51,7 +51,14 @@ fn extra_from(stakes: Stakes) -> Int { stakes.sum(stake => stake.extra()) }
 pub fn Fund.received(self) -> Int { received_from(@stakes) }
 pub fn Fund.extra(self) -> Int { extra_from(@stakes) }
 pub fn Fund.returned(self) -> Int { @stakes.sum(stake => stake.returned) }
-pub fn Fund.needed(self) -> Int { max(0, @price - @received()) }
+
+pub fn Fund.needed(self) -> Int {
+  // It's exactly what would bring the payments up to the price, and nothing once they're there.
+  spec paid = @stakes.sum(stake => stake.paid)
+  claim if paid < @price { paid + result == @price } else { result == 0 }
+
+  max(0, @price - @received())
+}
 
 // The money that has come in since the repair was fully funded.
 pub fn Fund.late(self) -> Int { max(0, @received() - @price) }
@@ -74,7 +81,7 @@ fn is_within_dues(price: Amount, stakes: Stakes, is_canceled: Bool) -> Bool {
 }
 
 // The most that can be taken from an apartment: the rest of its share, or all that's still needed.
-pub fn Fund.most_payable(self, stake: Stake) -> Int {
+fn Fund.most_payable(self, stake: Stake) -> Int {
   if @is_canceled { 0 } else { max(stake.unpaid(), @needed()) }
 }
 
@@ -87,7 +94,7 @@ pub fn Fund.receive(edit self, at: Size, amount: Amount) fails Refusal {
   spec was = (old @stakes)[at]
   claim succeeds
     == (not old @is_canceled
-      and (was.paid + amount <= was.share or old @received() + amount <= @price))
+      and (was.paid + amount <= was.share or (old @stakes).sum(it => it.paid) + amount <= @price))
   claim if succeeds {
     @stakes == (old @stakes).with_item_at(at, Stake { ..was, paid: was.paid + amount })
   }
