@@ -6,7 +6,7 @@ import ../share/values { Amount, Note, Reason }
 import ./access
 import ./account
 import ./books { Account }
-import ./fund { Refusal }
+import ./fund { Fund, Refusal, Stake }
 import ./state { Direction, Entry, Method, Repair, State, Voiding }
 
 // ## Reading
@@ -86,44 +86,31 @@ export mutation record(
   money: Money,
 ) {
   Balance { repair_id, apartment_id, .. } = seen.value
-  opened = access.books_of(db, treasurer, repair_id)
-  stake = opened.fund.stakes[opened.position_of(apartment_id)]
+  var opened = access.books_of(db, treasurer, repair_id)
+  at = opened.position_of(apartment_id)
+  Stake { share, paid, returned, .. } = opened.fund.stakes[at]
   seen.check_unchanged(
-    Balance {
-      repair_id,
-      apartment_id,
-      share: stake.share,
-      paid: stake.paid,
-      returned: stake.returned,
-    },
+    Balance { repair_id, apartment_id, share, paid, returned },
     message: "This apartment's account has just changed. Check that this money isn't recorded already.",
   )
 
   Money { amount, method, note } = money
+  apply(edit opened.fund, at, direction, amount) catch why { fail explain(why, direction) }
   entry = Entry { direction, amount, method, note, recorded_at: tx.now, recorded_by: tx.user_id }
-  post(edit db, edit tx, treasurer, repair_id, apartment_id, entry)
+  db.put_entry(repair_id, tx.new_id(), apartment_id, entry)
+  db.put_fund(repair_id, opened.fund)
 }
 
-// Saves an entry together with its effect on the fund.
-pub fn post(
-  edit db: State,
-  edit tx: Tx,
-  treasurer: Staff,
-  repair_id: Str,
-  apartment_id: Str,
-  entry: Entry,
-) {
-  var opened = access.books_of(db, treasurer, repair_id)
-  at = opened.position_of(apartment_id)
-  match entry.direction {
-    :received => opened.fund.receive(at, entry.amount) catch why { fail explain(why, :received) }
-    :handed_back => opened.fund.hand_back(at, entry.amount) catch why {
-      fail explain(why, :handed_back)
-    }
-  }
+fn apply(edit money: Fund, at: Size, direction: Direction, amount: Amount) {
+  if direction is :received { money.receive(at, amount) } else { money.hand_back(at, amount) }
+}
 
-  db.put_fund(repair_id, opened.fund)
-  db.put_entry(repair_id, tx.new_id(), apartment_id, entry)
+fn undo(edit money: Fund, at: Size, direction: Direction, amount: Amount) {
+  if direction is :received {
+    money.undo_receipt(at, amount)
+  } else {
+    money.undo_hand_back(at, amount)
+  }
 }
 
 // An entry never changes, so its id says all that the treasurer saw.
@@ -142,22 +129,18 @@ export mutation void(
 
   var opened = access.books_of(db, treasurer, repair_id)
   at = opened.position_of(found.apartment_id)
-  match entry.direction {
-    :received => opened.fund.undo_receipt(at, entry.amount) catch why {
-      fail explain(why, :received)
-    }
-    :handed_back => opened.fund.undo_hand_back(at, entry.amount)
+  undo(edit opened.fund, at, entry.direction, entry.amount) catch why {
+    fail explain(why, entry.direction)
   }
 
   voiding = Voiding { reason, voided_at: tx.now, voided_by: tx.user_id }
+  db.put_entry(repair_id, entry_id, found.apartment_id, Entry { ..entry, voiding })
   db.put_fund(repair_id, opened.fund)
 
   // Only a funded repair counts as fixed.
   if opened.fund.needed() > 0 {
     db.repairs.put(repair_id, Repair { ..access.repair(db, repair_id), is_fixed: false })
   }
-
-  db.put_entry(repair_id, entry_id, found.apartment_id, Entry { ..entry, voiding })
 }
 
 fn explain(refusal: Refusal, direction: Direction) -> CallError {
