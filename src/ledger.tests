@@ -1,6 +1,6 @@
 import calls { ExportCall }
 import tasks
-import test_tabs { css }
+import test_tabs { css, role }
 import server/scenarios { TestClient, kill, start, wait }
 import ./books { on_screen }
 import ./homes { resident }
@@ -200,6 +200,9 @@ test "the treasurer collects, with an offer, and sees each apartment's standing"
     expect on_screen(tab, ".window.unpaid") == ["201", "G1"]
     tab.click("Clear the offer from Apartment 101")
     expect account_of(hoda, motor, "101").offered == 0
+    tab.click("Filter by Status")
+    tab.click(role(:checkbox, "Unpaid"))
+    expect on_screen(tab, ".accounts tbody strong") == ["G1", "201", "301"]
 
     expect not amr.open_tab("/repairs/{motor}").is_visible("The treasurer's books")
   })

@@ -6,7 +6,7 @@ import ./books { on_screen }
 import ./homes { resident }
 import ./ledger { account_of, covered_motor, needed, pay, repay }
 import ./main { play }
-import ./repairs { add_motor, small_tower }
+import ./repairs { add_motor, closing, small_tower }
 
 with scenarios
 
@@ -121,6 +121,18 @@ test "a resident offers too much, then less, changes it and takes it back" with 
     expect on_screen(tab, ".totals dd") == ["EGP 0", "EGP 0", "EGP 250"]
     tab.click("Take it back")
     expect on_screen(tab, ".totals dd") == ["EGP 0", "EGP 0", "EGP 0"]
+  })
+}
+
+test "a canceled repair shows each resident their refund, and takes no offers" with test_tabs {
+  play(() => {
+    hoda = small_tower()
+    (motor, amr) = (covered_motor(hoda), resident("amr", ["G1"]))
+    hoda.send(Server.repairs.cancel(closing(hoda, motor)))
+    repay(hoda, motor, "G1", 150)
+    tab = amr.open_tab("/repairs/{motor}")
+    expect on_screen(tab, ".own-share dd") == ["EGP 400", "EGP 150", "EGP 250"]
+    expect amr.send(offering(amr, motor, 1)) fails e and e.message == "This repair was canceled."
   })
 }
 

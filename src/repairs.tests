@@ -92,7 +92,7 @@ fn change(treasurer: TestClient, id: Str, make_edit: fn(edit Details)) {
   _ = treasurer.send(Server.repairs.update(id, Edit.of(seen, edited)))
 }
 
-fn closing(client: TestClient, id: Str) -> Seen<Closing> {
+pub fn closing(client: TestClient, id: Str) -> Seen<Closing> {
   repair = client.send(Server.repairs.one(id))
   Seen.of(Closing { id, stage: repair.stage, received: repair.summary.totals.received })
 }

@@ -1,5 +1,7 @@
+import calls { Edit }
 import test_tabs { css }
 import server/scenarios { wait }
+import ./apartments
 import ./books { on_screen }
 import ./homes { resident }
 import ./ledger { covered_motor, pay, repay }
@@ -14,6 +16,9 @@ test "the treasurer sees who owes and who is owed, across repairs, and copies a 
     tab = hoda.open_tab("/unpaid")
     expect tab.is_visible("Everyone has paid.")
 
+    home = apartments.listed(hoda, "101")
+    with_phone = apartments.Details { ..home.details, phone: "010 0123 4567" }
+    _ = hoda.send(Server.apartments.update(home.id, Edit.of(home.details, with_phone)))
     motor = covered_motor(hoda)
     pay(hoda, motor, "301", 120)
     repay(hoda, motor, "101", 30)
@@ -38,6 +43,8 @@ test "the treasurer sees who owes and who is owed, across repairs, and copies a 
     ]
 
     tab.click("Remind Apartment 101")
+    link = tab.attribute("Open in WhatsApp", "href") else ""
+    expect link.starts_with("https://wa.me/201001234567?text=Hello%20from%20Our%20Tower")
     tab.click("Copy the message")
     expect tab.copied()?.ends_with("Apartment 101:\n• Pump: EGP\u{a0}50") == true
     tab.visit("/")
