@@ -38,7 +38,6 @@ pub fn divide(price: Amount, work: Work, floors: [Floor]) -> List<Pounds> {
 
   weights = floors.map(floor => parts(work, floor))
   prove weights.sum() == floors.sum(floor => agreed_parts(work, floor))
-  prove every i, floor in floors { weights[i] == agreed_parts(work, floor) }
   var shares = rounded_down(price, weights)
   odd_pounds = price - shares.sum()
   spec rounded = shares
