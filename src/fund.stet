@@ -105,7 +105,16 @@ pub fn Fund.receive(edit self, at: Size, amount: Amount) fails Refusal {
   if @is_canceled { fail Refusal.canceled }
   most = @most_payable(@stakes[at])
   if amount > most { fail Refusal.too_much(most) }
+  spec earlier = @stakes
   @stakes[at].paid += amount
+
+  // Before the repair is funded nobody is due anything, and afterward the extras stay as they are.
+  prove received_from(@stakes) == received_from(earlier) + amount
+  prove if received_from(earlier) >= @price { extra_from(@stakes) == extra_from(earlier) }
+  prove every i, stake in @stakes {
+    repayment(stake.extra(), extra_from(@stakes), max(0, received_from(@stakes) - @price))
+      >= repayment(earlier[i].extra(), extra_from(earlier), max(0, received_from(earlier) - @price))
+  }
 }
 
 pub fn Fund.hand_back(edit self, at: Size, amount: Amount) fails Refusal {
