@@ -50,6 +50,7 @@ test "a funded repair shows how much of the extra has been made up" {
     tab = resident("amr", ["201"]).open_tab("/repairs/{motor}")
     expect on_screen(tab, ".headline") == ["Fully funded"] and on_screen(tab, ".car") == ["100%"]
     expect on_screen(tab, ".totals dd") == ["EGP 720", "EGP 280", "EGP 90"]
+    expect tab.attribute(css(".meter .covered"), "style")?.contains("28%") == true
     expect on_screen(tab, ".repaying")
       == ["Neighbors covered EGP 400 for others. Late payments have made up EGP 120 of it."]
   })
@@ -63,7 +64,7 @@ test "the first screen puts repairs that need money first, with the resident's p
 
     pump = hoda.send(Server.repairs.add(Details { title: "Pump", work: :water, price: 600 }))
     pay(hoda, pump, "101", 40)
-    _ = covered_motor(hoda)
+    pay(hoda, covered_motor(hoda), "301", 120)
     lamp = hoda.send(Server.repairs.add(Details { title: "Lamp", work: :other, price: 4 }))
     for number in ["G1", "101", "201", "301"] { pay(hoda, lamp, number, 1) }
     hoda.send(Server.repairs.set_fixed(lamp, true))

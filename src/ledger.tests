@@ -264,3 +264,16 @@ test "a form that was open while someone else recorded the same cash is stopped"
     expect on_screen(tab, ".so-far dd") == ["EGP 200", "EGP 200"]
   })
 }
+
+test "the amount that's suggested leaves out any of an offer that's no longer needed"
+    with test_tabs {
+  play(() => {
+    hoda = small_tower()
+    (motor, amr) = (add_motor(hoda), resident("amr", ["101"]))
+    amr.send(offering(amr, motor, 800))
+    pay(hoda, motor, "301", 400)
+    tab = hoda.open_tab("/repairs/{motor}")
+    tab.click("Receive from Apartment 101")
+    expect tab.value("Amount in pounds") == "600"
+  })
+}

@@ -54,7 +54,8 @@ test "an offer can't be more than is needed, but can always be lowered" {
     hoda = small_tower()
     (motor, amr, mona) = (add_motor(hoda), resident("amr", ["101"]), resident("mona", ["201"]))
     expect amr.send(offering(amr, motor, 801)) fails e and e.message.starts_with("Only EGP 800 ")
-    amr.send(offering(amr, motor, 800))
+    amr.send(offering(amr, motor, 500))
+    amr.send(offering(amr, motor, 800))  // Their own offer doesn't count against them.
     expect mona.send(offering(mona, motor, 1)) fails e and e.message.contains("already cover")
     pay(hoda, motor, "301", 400)
     amr.send(offering(amr, motor, 700))

@@ -235,3 +235,32 @@ test "the treasurer marks a repair fixed, takes that back, and cancels it" with 
     expect on_screen(tab, ".totals dd") == ["EGP 1,000", "EGP 0"]
   })
 }
+
+test "the preview leaves out what the server will, and shows a floor's odd pound" with test_tabs {
+  play(() => {
+    hoda = signed_in("hoda")
+    hoda.send(Server.apartments.add(apartments.Details {
+      number: "Doorman",
+      floor: 0,
+      is_left_out: true,
+    }))
+
+    hoda.send(Server.apartments.add_floors(1, 1, 2))
+    tab = hoda.open_tab("/repairs/new")
+    tab.type("Price in pounds", "101")
+    expect on_screen(tab, ".window") == ["101", "102"] and on_screen(tab, ".amount") == ["50–51"]
+  })
+}
+
+test "before canceling, the treasurer is told how much they'll owe" with test_tabs {
+  play(() => {
+    hoda = small_tower()
+    motor = covered_motor(hoda)
+    pay(hoda, motor, "301", 200)
+    repay(hoda, motor, "G1", 150)
+    tab = hoda.open_tab("/repairs/{motor}")
+    tab.click("Manage")
+    tab.click("Cancel repair")
+    expect on_screen(tab, "dialog")[0].contains("You'll owe residents the EGP 1,050 ")
+  })
+}
