@@ -191,6 +191,8 @@
 .bare > h1 { text-align: center }
 .welcome { display: grid; gap: 3rem; align-items: center }
 .welcome h1 { font-size: 2.125rem; line-height: 1.15 }
+/* Numbers on the made-up tower could be taken for a list of neighbors who haven't paid. */
+.welcome .skyline .floors .windows .window { color: transparent }
 .welcome .sign-in { max-width: none }
 @media (min-width: 48rem) { .welcome { grid-template-columns: 1fr 1fr } }
 .sign-in { width: 100%; max-width: 24rem; margin-inline: auto }
