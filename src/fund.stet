@@ -40,6 +40,8 @@ pub fn Fund.new(price: Amount, take stakes: Stakes) -> Fund {
   require stakes.sum(stake => stake.share) == price
   require stakes.all(stake => stake.paid == 0 and stake.returned == 0)
 
+  claim result.price == price and result.stakes == stakes and not result.is_canceled
+
   Fund { price, stakes }
 }
 
@@ -96,7 +98,9 @@ pub fn Fund.receive(edit self, at: Size, amount: Amount) fails Refusal {
     == (not old @is_canceled
       and (was.paid + amount <= was.share or (old @stakes).sum(it => it.paid) + amount <= @price))
   claim if succeeds {
-    @stakes == (old @stakes).with_item_at(at, Stake { ..was, paid: was.paid + amount })
+    @differs_only_at(old self, at, Stake { ..was, paid: was.paid + amount })
+  } else {
+    self == old self
   }
 
   // A payment never lowers what anyone is due.
@@ -123,7 +127,9 @@ pub fn Fund.hand_back(edit self, at: Size, amount: Amount) fails Refusal {
   spec was = (old @stakes)[at]
   claim succeeds == (was.returned + amount <= (old self).due(was))
   claim if succeeds {
-    @stakes == (old @stakes).with_item_at(at, Stake { ..was, returned: was.returned + amount })
+    @differs_only_at(old self, at, Stake { ..was, returned: was.returned + amount })
+  } else {
+    self == old self
   }
 
   most = @due(@stakes[at]) - @stakes[at].returned
@@ -135,16 +141,33 @@ pub fn Fund.hand_back(edit self, at: Size, amount: Amount) fails Refusal {
 pub fn Fund.undo_receipt(edit self, at: Size, amount: Amount) fails Refusal {
   require at < @stakes.size and amount <= @stakes[at].paid
 
+  // It's refused only if someone would then be holding more than they're due.
+  spec was = (old @stakes)[at]
+  spec undone = Stake { ..was, paid: was.paid - amount }
+  claim succeeds
+    == nobody_holds_too_much(@price, (old @stakes).with_item_at(at, undone), @is_canceled)
+  claim if succeeds { @differs_only_at(old self, at, undone) } else { self == old self }
+
   var corrected = copy @stakes
   corrected[at].paid -= amount
+  proof dues_follow_the_rule(@price, corrected, @is_canceled)
   if not is_within_dues(@price, corrected, @is_canceled) { fail Refusal.already_handed_back }
   @stakes = corrected
 }
 
-pub fn Fund.undo_hand_back(edit self, at: Size, amount: Amount) {
+// Takes back a repayment that was recorded by mistake, which is never refused.
+pub fn Fund.undo_hand_back(edit self, at: Size, amount: Amount) fails nothing {
   require at < @stakes.size and amount <= @stakes[at].returned
+
+  spec was = (old @stakes)[at]
+  claim @differs_only_at(old self, at, Stake { ..was, returned: was.returned - amount })
 
   @stakes[at].returned -= amount
 }
 
-pub fn Fund.cancel(edit self) { @is_canceled = true }
+// This is never refused, and leaves the record of who paid and who was repaid as it is.
+pub fn Fund.cancel(edit self) fails nothing {
+  claim @is_canceled and @price == old @price and @stakes == old @stakes
+
+  @is_canceled = true
+}

@@ -73,56 +73,98 @@ type Step =
   | pay(at: u8, amount: u8)
   | hand_back(at: u8, amount: u8)
   | undo_payment(at: u8, amount: u8)
+  | undo_hand_back(at: u8, amount: u8)
+
+data Model { shares: List<Int>, paid: List<Int>, returned: List<Int>, is_canceled: Bool = false }
 
 // Takes a payment a pound at a time. Each has to be for the apartment's own share, or else be
 // needed.
-fn model_takes(shares: [Int], paid: [Int], at: Int, amount: Int) -> Bool {
+fn Model.takes(self, at: Int, amount: Int) -> Bool {
   for pound in 0..amount {
-    if paid[at] + pound >= shares[at] and paid.sum() + pound >= shares.sum() { return false }
+    if @paid[at] + pound >= @shares[at] and @paid.sum() + pound >= @shares.sum() { return false }
   }
 
-  true
+  not @is_canceled
 }
 
 // The largest whole amount that isn't more than this apartment's fraction of the late money.
-fn model_due(shares: [Int], paid: [Int], at: Int) -> Int {
-  extras = List.filled_by(shares.size, i => max(0, paid[i] - shares[i]))
+fn Model.due(self, at: Int) -> Int {
+  if @is_canceled { return @paid[at] }
+  extras = List.filled_by(@shares.size, i => max(0, @paid[i] - @shares[i]))
+  late = @paid.sum() - @shares.sum()
   var due = 0
-  while due < extras[at] and (due + 1) * extras.sum() <= (paid.sum() - shares.sum()) * extras[at] {
-    due += 1
-  }
-
+  while due < extras[at] and (due + 1) * extras.sum() <= late * extras[at] { due += 1 }
   due
 }
 
-test "any run of payments, repayments and corrections matches the model" (steps: List<Step>) {
-  shares: List<Int> = [0, 17, 40, 40, 93]
-  var fund = fund_of([0, 17, 40, 40, 93]), paid = List.filled(5, 0), returned = List.filled(5, 0)
-  for step in steps {
-    match step {
-      :pay(which, size) => {
-        (at, amount) = (Int(which) % 5, Int(size) % 60 + 1)
-        is_taken = model_takes(shares, paid, at, amount)
-        expect is_taken != (fund.receive(at, amount) fails _)
-        if is_taken { paid[at] += amount }
-      }
-      :hand_back(which, size) => {
-        (at, amount) = (Int(which) % 5, Int(size) % 8 + 1)
-        is_due = returned[at] + amount <= model_due(shares, paid, at)
-        expect is_due != (fund.hand_back(at, amount) fails _)
-        if is_due { returned[at] += amount }
-      }
-      :undo_payment(which, size) => {
-        (at, amount) = (Int(which) % 5, Int(size) % 20 + 1)
-        if amount > paid[at] { continue }
-        paid[at] -= amount
-        is_safe = List.filled_by(5, i => returned[i] <= model_due(shares, paid, i)).all(it => it)
-        expect is_safe != (fund.undo_receipt(at, amount) fails _)
-        if not is_safe { paid[at] += amount }
-      }
+fn take_step(edit fund: Fund, edit model: Model, step: Step) {
+  match step {
+    :pay(which, size) => {
+      (at, amount) = (Int(which) % 5, Int(size) % 60 + 1)
+      is_taken = model.takes(at, amount)
+      expect is_taken != (fund.receive(at, amount) fails _)
+      if is_taken { model.paid[at] += amount }
     }
-
-    expect dues(fund) == List.filled_by(5, at => model_due(shares, paid, at))
-    expect fund.needed() == max(0, 190 - paid.sum())
+    :hand_back(which, size) => {
+      (at, amount) = (Int(which) % 5, Int(size) % 8 + 1)
+      is_due = model.returned[at] + amount <= model.due(at)
+      expect is_due != (fund.hand_back(at, amount) fails _)
+      if is_due { model.returned[at] += amount }
+    }
+    :undo_payment(which, size) => {
+      (at, amount) = (Int(which) % 5, Int(size) % 20 + 1)
+      if amount > model.paid[at] { return }
+      model.paid[at] -= amount
+      is_safe = List.filled_by(5, i => model.returned[i] <= model.due(i)).all(it => it)
+      expect is_safe != (fund.undo_receipt(at, amount) fails _)
+      if not is_safe { model.paid[at] += amount }
+    }
+    :undo_hand_back(which, size) => {
+      (at, amount) = (Int(which) % 5, Int(size) % 8 + 1)
+      if amount > model.returned[at] { return }
+      fund.undo_hand_back(at, amount)
+      model.returned[at] -= amount
+    }
   }
+
+  expect_agreement(fund, model)
+}
+
+fn expect_agreement(fund: Fund, model: Model) {
+  expect fund.stakes.map(it => Int(it.paid)) == model.paid
+  expect fund.stakes.map(it => Int(it.returned)) == model.returned
+  expect dues(fund) == List.filled_by(5, at => model.due(at))
+  expect fund.needed() == max(0, 190 - model.paid.sum())
+}
+
+// Drawn payments seldom get as far as a repayment, so a run may begin after these. The first three
+// apartments cover 30, 40 and 23, the last pays 60 late, and the three are handed 8 each.
+const up_to_repayments: List<Step> = [
+  :pay(0, 29), :pay(1, 56), :pay(2, 39), :pay(2, 22), :pay(3, 39), :pay(4, 59),
+  :hand_back(0, 7), :hand_back(1, 7), :hand_back(2, 7),
+]
+
+// Canceling is final, so it comes once, between two runs of the other steps.
+test "any run of payments, repayments and corrections matches the model, and after canceling too" (
+  has_head_start: Bool,
+  before: List<Step>,
+  after: List<Step>,
+) {
+  var fund = fund_of([0, 17, 40, 40, 93])
+  var model = Model {
+    shares: [0, 17, 40, 40, 93],
+    paid: List.filled(5, 0),
+    returned: List.filled(5, 0),
+  }
+
+  if has_head_start {
+    for step in up_to_repayments { take_step(edit fund, edit model, step) }
+    expect fund.returned() == 24
+  }
+
+  for step in before { take_step(edit fund, edit model, step) }
+  fund.cancel()
+  model.is_canceled = true
+  expect_agreement(fund, model)
+  for step in after { take_step(edit fund, edit model, step) }
 }

@@ -45,6 +45,39 @@ pub proof fn price_is_never_spent_on_repayments(fund: Fund) {
   handed_back_within(fund.stakes, fund.extra(), fund.late())
 }
 
+// After canceling, each apartment is due just what it paid, and is never handed more.
+pub proof fn refunded_what_was_paid(fund: Fund, at: Size) {
+  require at < fund.stakes.size and fund.is_canceled
+
+  spec stake = fund.stakes[at]
+  claim fund.due(stake) == stake.paid and stake.returned <= stake.paid
+}
+
+// ## Terms for the claims in fund.stet
+
+// Whether this is `earlier` with one stake replaced, and nothing else changed.
+pub spec fn Fund.differs_only_at(self, earlier: Fund, at: Size, stake: Stake) -> Bool {
+  at < earlier.stakes.size
+    and @stakes == earlier.stakes.with_item_at(at, stake)
+    and @price == earlier.price
+    and @is_canceled == earlier.is_canceled
+}
+
+// The rule as NOTES.md gives it, with none of the code's helpers.
+spec fn nobody_holds_too_much(price: Int, stakes: [Stake], is_canceled: Bool) -> Bool {
+  late = max(0, stakes.sum(it => it.paid) - price)
+  all_extra = stakes.sum(it => max(0, it.paid - it.share))
+  every stake in stakes {
+    if is_canceled {
+      stake.returned <= stake.paid
+    } else if stake.paid <= stake.share {
+      stake.returned == 0
+    } else {
+      stake.returned * all_extra <= late * (stake.paid - stake.share)
+    }
+  }
+}
+
 // ## Lemmas
 
 // What has been paid is the shares, less what's unpaid, plus the extra.
@@ -60,4 +93,23 @@ proof fn handed_back_within(stakes: [Stake], all_extra: Int, late: Int) {
   require every stake in stakes { stake.returned * all_extra <= late * stake.extra() }
 
   claim stakes.sum(it => it.returned) * all_extra <= late * stakes.sum(it => it.extra())
+}
+
+proof fn dues_follow_the_rule(price: Amount, stakes: Stakes, is_canceled: Bool) {
+  claim is_within_dues(price, stakes, is_canceled)
+    == nobody_holds_too_much(price, stakes, is_canceled)
+
+  spec late = max(0, stakes.sum(it => it.paid) - price)
+  spec all_extra = stakes.sum(it => max(0, it.paid - it.share))
+  prove extra_from(stakes) == all_extra
+  prove every stake in stakes { stake.extra() <= all_extra }
+  prove every stake in stakes {
+    (stake.returned
+        <= repayment(stake.extra(), extra_from(stakes), max(0, received_from(stakes) - price)))
+      == if stake.paid <= stake.share {
+        stake.returned == 0
+      } else {
+        stake.returned * all_extra <= late * (stake.paid - stake.share)
+      }
+  }
 }
