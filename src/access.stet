@@ -96,6 +96,10 @@ pub fn entries(db: State, _treasurer: Staff, repair_id: Str) -> List<FoundEntry>
   db.entries.all().under(repair_id).to_list().map(((key, row)) => open_entry(key, row))
 }
 
+pub fn entry(db: State, _treasurer: Staff, repair_id: Str, id: Str) -> FoundEntry {
+  open_entry((repair_id, id), db.entries.get((repair_id, id)) else fail calls.not_found())
+}
+
 pub fn own_entries(db: State, viewer: Viewer) -> List<FoundEntry> {
   claim result.all(found => viewer.apartment_ids.has(found.apartment_id))
 

@@ -97,7 +97,7 @@ export mutation record(
   Money { amount, method, note } = money
   apply(edit opened.fund, at, direction, amount) catch why { fail explain(why, direction) }
   entry = Entry { direction, amount, method, note, recorded_at: tx.now, recorded_by: tx.user_id }
-  db.put_entry(repair_id, tx.new_id(), apartment_id, entry)
+  db.add_entry(repair_id, tx.new_id(), apartment_id, entry)
   db.put_fund(repair_id, opened.fund)
 }
 
@@ -122,8 +122,7 @@ export mutation void(
   entry_id: Text,
   reason: Reason,
 ) {
-  found = access.entries(db, treasurer, repair_id).first_where(it => it.id == entry_id)
-    else fail calls.not_found()
+  found = access.entry(db, treasurer, repair_id, entry_id)
   entry = found.entry
   if entry.voiding is not none { fail calls.invalid("That entry has already been voided.") }
 

@@ -169,6 +169,23 @@ test "a void that leaves a fixed repair short takes away its mark" {
   })
 }
 
+test "a void that leaves a fixed repair funded, even to the pound, leaves its mark" {
+  play(() => {
+    hoda = small_tower()
+    motor = covered_motor(hoda)
+    hoda.send(Server.repairs.set_fixed(motor, true))
+    pay(hoda, motor, "301", 100)
+    pay(hoda, motor, "301", 200)
+    repay(hoda, motor, "G1", 50)
+    for newest in 0..3 {
+      hoda.send(voiding(hoda, motor, newest))
+      expect hoda.send(Server.repairs.one(motor)).stage is :fixed
+    }
+
+    expect hoda.send(Server.repairs.one(motor)).summary.totals.received == 1_000
+  })
+}
+
 // ## Through the page
 
 test "the treasurer collects, with an offer, and sees each apartment's standing" with test_tabs {

@@ -25,6 +25,7 @@ claim never uses private_rows.read_as except [
   access.books_of,
   access.own_entries,
   access.entries,
+  access.entry,
   state.State.rules,
   state.State.invariants,
 ]

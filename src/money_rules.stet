@@ -21,6 +21,30 @@ fn shares_in(fund: Fund) -> List<(Text, Int)> {
   fund.stakes.map(stake => (stake.apartment_id, Int(stake.share)))
 }
 
+// A canceled repair that has no entries may still be deleted.
+fn stays_canceled(was: Private<Fund>?, now: Private<Fund>?) -> Bool {
+  not opened(was else return true).is_canceled or opened(now else return true).is_canceled
+}
+
+fn is_marked_fixed(db: State, repair_id: Str) -> Bool {
+  db.repairs.get(repair_id) is some(repair) and repair.is_fixed
+}
+
+fn is_paid_for(db: State, repair_id: Str) -> Bool {
+  fund = opened(db.funds.get(repair_id) else return false)
+  not fund.is_canceled and fund.stakes.sum(stake => stake.paid) >= fund.price
+}
+
+// A proof starts from any rows at all, so this only asks that a right mark stays right. At a start
+// `before` is empty, and then every mark has to be right.
+fn keeps_mark_right(before: State, after: State, repair_id: Str) -> Bool {
+  is_rightly_marked(after, repair_id) or not is_rightly_marked(before, repair_id)
+}
+
+fn is_rightly_marked(db: State, repair_id: Str) -> Bool {
+  not is_marked_fixed(db, repair_id) or is_paid_for(db, repair_id)
+}
+
 // Whether each apartment's totals in a repair's fund are the sums of its entries.
 fn matches_entries(db: State, repair_id: Str) -> Bool {
   var sums = Map<(Text, Direction), Int>()

@@ -72,7 +72,7 @@ export mutation add(treasurer: Staff, edit db: State, edit tx: Tx, details: Deta
   Details { title, description, work, price, pay_by } = details
   id = tx.new_id()
   db.repairs.insert(id, Repair { title, description, work, pay_by, opened_at: tx.now })
-  db.put_fund(id, new_fund(db, treasurer, price, work))
+  db.add_fund(id, new_fund(db, treasurer, price, work))
   id
 }
 
@@ -132,7 +132,7 @@ export mutation cancel(treasurer: Staff, edit db: State, seen: Seen<Closing>) {
 export mutation delete(treasurer: Staff, edit db: State, seen: Seen<Closing>) {
   _ = checked_stage(db, treasurer, seen)
   id = seen.value.id
-  if db.entries.count_under(id) > 0 {
+  if db.entries.count_under(id) > 0 or access.books_of(db, treasurer, id).fund.received() > 0 {
     fail calls.invalid(
       "Money has been recorded for this repair, so it has to stay. You can cancel it instead."
     )

@@ -93,8 +93,16 @@ pub State is store.Tables
 // A fund shows who hasn't paid, so it belongs to no apartment.
 pub const treasury = "treasury"
 
+pub fn State.add_fund(edit self, repair_id: Str, take fund: Fund) {
+  @funds.insert(repair_id, Private(treasury, fund))
+}
+
 pub fn State.put_fund(edit self, repair_id: Str, take fund: Fund) {
   @funds.put(repair_id, Private(treasury, fund))
+}
+
+pub fn State.add_entry(edit self, repair_id: Str, id: Str, apartment_id: Str, take entry: Entry) {
+  @entries.insert((repair_id, id), Private(apartment_id, entry))
 }
 
 pub fn State.put_entry(edit self, repair_id: Str, id: Str, apartment_id: Str, take entry: Entry) {
@@ -125,10 +133,11 @@ pub State is saved_state.Stored {
 
     only_own_name = names.all_changes(before.names, (user_id, _, _) => user_id == tx.user_id)
       and requests.all_changes(before.requests, (user_id, _, _) => user_id == tx.user_id)
-    tx.guard_rule(
+    kept_names = tx.keeps_rule(
       "only a treasurer can set someone else's name or request",
       is_treasurer or only_own_name,
     )
+    proved require kept_names
 
     same_building = building == before.building
       and apartments.all_changes(before.apartments, (_, _, _) => false)
@@ -147,18 +156,37 @@ pub State is saved_state.Stored {
     proved require kept_books
 
     own_offers = offers.all_changes(before.offers, ((_, apartment_id), _, offer) => {
-      (before.homes.get(tx.user_id) is some(ids) and ids.has(apartment_id))
-        or (is_treasurer and offer is none)
+      is_own = before.homes.get(tx.user_id) is some(ids) and ids.has(apartment_id)
+
+      // The books go by an offer's owner, and not by its key.
+      if offer is some(made) {
+        is_own and made.owner == apartment_id
+      } else {
+        is_own or is_treasurer
+      }
     })
 
     kept_offers = tx.keeps_rule("nobody makes an offer in another apartment's name", own_offers)
     proved require kept_offers
 
     only_voided = entries.all_changes(before.entries, (_, was, now) => is_added_or_voided(was, now))
-    tx.guard_rule("an entry is never edited or removed, only voided", only_voided)
+    kept_entries = tx.keeps_rule("an entry is never edited or removed, only voided", only_voided)
+    proved require kept_entries
 
     same_shares = funds.all_changes(before.funds, (_, was, now) => keeps_shares(was, now))
-    tx.guard_rule("a repair's shares don't change while it holds money", same_shares)
+    kept_shares = tx.keeps_rule("a repair's shares don't change while it holds money", same_shares)
+    proved require kept_shares
+
+    stays_off = funds.all_changes(before.funds, (_, was, now) => stays_canceled(was, now))
+    kept_canceled = tx.keeps_rule("canceling a repair is final", stays_off)
+    proved require kept_canceled
+
+    same_mark = funds.all_changes(before.funds, (id, _, _) => {
+      not is_paid_for(after, id) or is_marked_fixed(after, id) == is_marked_fixed(before, id)
+    })
+
+    kept_mark = tx.keeps_rule("money that leaves a repair funded leaves its mark alone", same_mark)
+    proved require kept_mark
   }
 
   // A release also tests this on the rows that it starts with.
@@ -170,5 +198,14 @@ pub State is saved_state.Stored {
       })
 
     checks.guard_rule("each account equals its entries that aren't voided", adds_up)
+
+    // A mark can be put wrong by a change to its repair, or by one to its money.
+    only_funded = after.repairs.all_changes(
+      before.repairs,
+      (id, _, _) => keeps_mark_right(before, after, id),
+    ) and after.funds.all_changes(before.funds, (id, _, _) => keeps_mark_right(before, after, id))
+    kept_funded =
+      checks.keeps_rule("a repair that's marked fixed is funded, and isn't canceled", only_funded)
+    proved require kept_funded
   }
 }

@@ -27,7 +27,10 @@ fn sample_state() -> State {
 
 // Returns whether the rules let someone make this edit. Only "hoda" is a treasurer.
 fn is_allowed(user_id: Str, make_edit: fn(edit State)) -> Bool {
-  before = sample_state()
+  is_allowed_from(sample_state(), user_id, make_edit)
+}
+
+fn is_allowed_from(before: State, user_id: Str, make_edit: fn(edit State)) -> Bool {
   role = if user_id == "hoda" { Role.treasurer } else { Role.resident }
   var after = copy before, tx = saved_state.fake_tx(user_id, Moment.epoch(), role.rank())
   make_edit(edit after)
@@ -54,7 +57,7 @@ test "only a treasurer can change the building, or who lives where" {
 
 test "only a treasurer can change a repair or its money" {
   expect is_only_for_treasurers(db => {
-    _ = db.repairs.update("motor", it => { it.is_fixed = true })
+    _ = db.repairs.update("motor", it => { it.title = "Cables" })
   })
 
   expect is_only_for_treasurers(db => db.put_fund("motor", fund_for(50)))
@@ -101,6 +104,11 @@ test "an entry is never edited or removed, only voided" {
 
 test "a repair's shares don't change while it holds money" {
   expect not is_allowed("hoda", db => put_pump(edit db, 200, 40))
+  expect not is_allowed_from(
+    with_lamp([40, 60]),
+    "hoda",
+    db => put_lamp(edit db, [50, 50], [40, 60]),
+  )
 }
 
 test "each account equals its entries that aren't voided" {
@@ -118,9 +126,85 @@ test "each account equals its entries that aren't voided" {
 test "nobody makes an offer in another apartment's name" {
   expect is_allowed("laila", db => db.offers.put(("motor", "101"), Private("101", 50)))
   expect not is_allowed("laila", db => db.offers.put(("motor", "102"), Private("102", 50)))
+  expect not is_allowed("laila", db => db.offers.put(("motor", "101"), Private("102", 50)))
   expect not is_allowed(
     each("amr", "hoda"),
     db => db.offers.put(("motor", "101"), Private("101", 50)),
   )
   expect is_only_for_treasurers(db => db.offers.remove(("motor", "101")))
+}
+
+// ## The lamp, which costs 100, and is shared by two apartments
+
+fn put_lamp(edit db: State, shares: [Int], paid: [Int], is_canceled: Bool = false) {
+  var fund = Fund(100, [
+    Stake { apartment_id: "0", floor: 0, share: shares[0] },
+    Stake { apartment_id: "1", floor: 1, share: shares[1] },
+  ])
+
+  for at, amount in paid {
+    if amount > 0 {
+      fund.receive(at, amount) catch _ { panic("that can be taken") }
+    }
+  }
+
+  if is_canceled { fund.cancel() }
+  db.put_fund("lamp", fund)
+}
+
+// Its shares are 40 and 60.
+fn with_lamp(paid: [Int], is_fixed: Bool = false, is_canceled: Bool = false) -> State {
+  var sample = sample_state()
+  motor = sample.repairs.get("motor") else panic("the sample has it")
+  sample.repairs.insert("lamp", Repair { ..motor, is_fixed })
+  put_lamp(edit sample, [40, 60], paid, is_canceled: is_canceled)
+  for at, amount in paid {
+    if amount > 0 { sample.add_entry("lamp", "{at}", "{at}", cash(amount)) }
+  }
+
+  sample
+}
+
+fn mark_lamp(edit db: State, is_fixed: Bool) {
+  _ = db.repairs.update("lamp", it => { it.is_fixed = is_fixed })
+}
+
+// Voids the 60 that the second apartment paid, and leaves the lamp with this mark.
+fn void_second(edit db: State, first_paid: Int, is_fixed: Bool) {
+  voiding = Voiding { reason: "A slip", voided_at: Moment.epoch(), voided_by: "hoda" }
+  db.put_entry("lamp", "1", "1", Entry { ..cash(60), voiding })
+  put_lamp(edit db, [40, 60], [first_paid, 0])
+  mark_lamp(edit db, is_fixed)
+}
+
+test "canceling a repair is final" {
+  canceled = with_lamp([0, 0], is_canceled: true)
+  expect not is_allowed_from(canceled, "hoda", db => put_lamp(edit db, [40, 60], [0, 0]))
+  expect is_allowed_from(canceled, "hoda", db => {
+    db.repairs.remove("lamp")
+    db.funds.remove("lamp")
+  })
+}
+
+test "a repair that's marked fixed is funded, and isn't canceled" {
+  expect is_allowed_from(with_lamp([40, 60]), "hoda", db => mark_lamp(edit db, true))
+  for unready in [with_lamp([40, 59]), with_lamp([40, 60], is_canceled: true)] {
+    expect not is_allowed_from(unready, "hoda", db => mark_lamp(edit db, true))
+  }
+
+  fixed = with_lamp([40, 60], is_fixed: true)
+  expect is_allowed_from(fixed, "hoda", db => void_second(edit db, 40, false))
+  expect not is_allowed_from(fixed, "hoda", db => void_second(edit db, 40, true))
+  expect not is_allowed_from(
+    fixed,
+    "hoda",
+    db => put_lamp(edit db, [40, 60], [40, 60], is_canceled: true),
+  )
+}
+
+test "money that leaves a repair funded leaves its mark alone" {
+  is_fixed = each(false, true)
+  covered = with_lamp([100, 60], is_fixed: is_fixed)
+  expect is_allowed_from(covered, "hoda", db => void_second(edit db, 100, is_fixed))
+  expect not is_allowed_from(covered, "hoda", db => void_second(edit db, 100, not is_fixed))
 }
