@@ -57,6 +57,17 @@ pub fn summary(db: State, viewer: Viewer, repair_id: Str) -> Summary {
     result.own.all(account => viewer.apartment_ids.has(account.apartment_id))
   }
 
+  // It has the right figures, and an account for each of their apartments that has a share.
+  claim if succeeds {
+    any saved: Books {
+      theirs = saved.fund.stakes.filter(stake => viewer.apartment_ids.has(stake.apartment_id))
+      are_books_of(db, repair_id, saved)
+        and saved.has_totals(result.totals)
+        and saved.has_shares(result.shares)
+        and saved.has_accounts(theirs, result.own)
+    }
+  }
+
   all = open_books(db, repair_id)
   own_stakes = all.fund.stakes.filter(stake => viewer.apartment_ids.has(stake.apartment_id))
   Summary { totals: all.totals(), shares: all.shares(), own: own_stakes.map(it => all.account(it)) }
@@ -77,13 +88,34 @@ pub fn account(db: State, viewer: Viewer, repair_id: Str, apartment_id: Str) -> 
 }
 
 // Every apartment's account, which only a treasurer may see.
-pub fn books_of(db: State, _treasurer: Staff, repair_id: Str) -> Books { open_books(db, repair_id) }
+pub fn books_of(db: State, _treasurer: Staff, repair_id: Str) -> Books {
+  claim if succeeds { are_books_of(db, repair_id, result) }
+
+  open_books(db, repair_id)
+}
+
+// Whether these are a repair's books as they're saved.
+pub spec fn are_books_of(db: State, repair_id: Str, all: Books) -> Bool {
+  all.repair_id == repair_id
+    and (db.funds.row(repair_id) is some(stored) and all.fund == opened(stored))
+    and (every id: Text { all.numbers.get(id) == db.apartments.row(id)?.number })
+    and every id: Text {
+      (all.promised.get(id) else 0) == promised_by(db, repair_id, id)
+    }
+}
+
+pub spec fn promised_by(db: State, repair_id: Str, apartment_id: Str) -> Int {
+  if db.offers.row((repair_id, apartment_id)) is some(offer) { opened(offer) } else { 0 }
+}
 
 fn open_books(db: State, repair_id: Str) -> Books {
+  claim if succeeds { are_books_of(db, repair_id, result) }
+
   stored = db.funds.get(repair_id) else fail calls.not_found("That repair has been deleted.")
   fund = opened(stored)
   numbers = Map.of(db.apartments.all().to_list(), ((id, it)) => (id, Text(it.number)))
-  promised = Map.of(db.offers.all().under(repair_id).values(), row => (row.owner, Int(opened(row))))
+  offers = db.offers.all().under(repair_id).to_list()
+  promised = Map.of(offers, ((key, row)) => (key.1, Int(opened(row))))
   Books { repair_id, fund, numbers, promised }
 }
 

@@ -1,4 +1,6 @@
 // The figures that screens show for one repair. Only access.stet opens a repair's books.
+part books_promises
+
 import calls
 import fields
 import ./fund { Fund, Stake }
@@ -42,6 +44,8 @@ pub data Account {
 pub Account is fields.Fields
 
 pub fn Books.totals(self) -> Totals {
+  claim @has_totals(result)
+
   Totals {
     price: @fund.price,
     received: @fund.received(),
@@ -55,6 +59,8 @@ pub fn Books.totals(self) -> Totals {
 }
 
 pub fn Books.shares(self) -> List<Share> {
+  claim @has_shares(result)
+
   @fund.stakes.map(stake => Share {
     number: @number_of(stake),
     floor: stake.floor,
@@ -62,9 +68,15 @@ pub fn Books.shares(self) -> List<Share> {
   })
 }
 
-pub fn Books.accounts(self) -> List<Account> { @fund.stakes.map(stake => @account(stake)) }
+pub fn Books.accounts(self) -> List<Account> {
+  claim @has_accounts(@fund.stakes, result)
+
+  @fund.stakes.map(stake => @account(stake))
+}
 
 pub fn Books.account(self, stake: Stake) -> Account {
+  claim @has_account(stake, result)
+
   due = @fund.due(stake)
   offered = if @is_collecting() { @unpaid_offer(stake) } else { 0 }
   Account {

@@ -158,7 +158,6 @@ pub State is saved_state.Stored {
     own_offers = offers.all_changes(before.offers, ((_, apartment_id), _, offer) => {
       is_own = before.homes.get(tx.user_id) is some(ids) and ids.has(apartment_id)
 
-      // The books go by an offer's owner, and not by its key.
       if offer is some(made) {
         is_own and made.owner == apartment_id
       } else {
