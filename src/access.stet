@@ -45,28 +45,34 @@ pub fn apartment(db: State, _treasurer: Staff, id: Str) -> Apartment {
 
 // ## Repairs
 
-pub fn repair(db: State, id: Str) -> Repair {
-  db.repairs.get(id) else fail calls.not_found("That repair has been deleted.")
-}
+pub fn repair(db: State, id: Str) -> Repair { db.repairs.get(id) else fail deleted_repair() }
+
+pub fn deleted_repair() -> calls.CallError { calls.not_found("That repair has been deleted.") }
 
 // All that a resident may know of a repair's money.
 pub data Summary { totals: Totals, shares: List<Share>, own: List<Account> }
+
+// It has the right figures, and an account for each of these apartments that has a share.
+pub spec fn is_summary_of(db: State, repair_id: Str, own: [Text], shown: Summary) -> Bool {
+  any saved: Books {
+    are_books_of(db, repair_id, saved) and summarizes(saved, own, shown)
+  }
+}
+
+pub spec fn summarizes(saved: Books, own: [Text], shown: Summary) -> Bool {
+  saved.has_totals(shown.totals)
+    and saved.has_shares(shown.shares)
+    and saved.has_accounts(saved.fund.stakes.filter(it => own.has(it.apartment_id)), shown.own)
+}
 
 pub fn summary(db: State, viewer: Viewer, repair_id: Str) -> Summary {
   claim if succeeds {
     result.own.all(account => viewer.apartment_ids.has(account.apartment_id))
   }
 
-  // It has the right figures, and an account for each of their apartments that has a share.
-  claim if succeeds {
-    any saved: Books {
-      theirs = saved.fund.stakes.filter(stake => viewer.apartment_ids.has(stake.apartment_id))
-      are_books_of(db, repair_id, saved)
-        and saved.has_totals(result.totals)
-        and saved.has_shares(result.shares)
-        and saved.has_accounts(theirs, result.own)
-    }
-  }
+  claim succeeds == db.funds.has(repair_id)
+  claim if succeeds { is_summary_of(db, repair_id, viewer.apartment_ids, result) }
+  claim if fails refusal { identical(refusal, deleted_repair()) }
 
   all = open_books(db, repair_id)
   own_stakes = all.fund.stakes.filter(stake => viewer.apartment_ids.has(stake.apartment_id))
@@ -109,9 +115,11 @@ pub spec fn promised_by(db: State, repair_id: Str, apartment_id: Str) -> Int {
 }
 
 fn open_books(db: State, repair_id: Str) -> Books {
+  claim succeeds == db.funds.has(repair_id)
   claim if succeeds { are_books_of(db, repair_id, result) }
+  claim if fails refusal { identical(refusal, deleted_repair()) }
 
-  stored = db.funds.get(repair_id) else fail calls.not_found("That repair has been deleted.")
+  stored = db.funds.get(repair_id) else fail deleted_repair()
   fund = opened(stored)
   numbers = Map.of(db.apartments.all().to_list(), ((id, it)) => (id, Text(it.number)))
   offers = db.offers.all().under(repair_id).to_list()
@@ -135,14 +143,14 @@ pub fn entry(db: State, _treasurer: Staff, repair_id: Str, id: Str) -> FoundEntr
 pub fn own_entries(db: State, viewer: Viewer) -> List<FoundEntry> {
   claim result.all(found => viewer.apartment_ids.has(found.apartment_id))
 
-  var found = List<FoundEntry>()
-  for apartment_id in viewer.apartment_ids {
-    for (key, row) in db.entries.all_with_key(it => it.apartment, apartment_id).to_list() {
-      found.push(open_entry(key, row))
-    }
-  }
+  rows_of(db, viewer.apartment_ids).map(((key, row)) => open_entry(key, row))
+}
 
-  found
+// These apartments' entries, unopened.
+pub fn rows_of(db: State, apartment_ids: [Text]) -> List<((Text, Text), Private<Entry>)> {
+  claim result.all(((key, row)) => apartment_ids.has(row.owner) and db.entries.row(key) == row)
+
+  apartment_ids.flat_map(id => db.entries.all_with_key(it => it.apartment, id).to_list())
 }
 
 fn open_entry(key: (Text, Text), row: Private<Entry>) -> FoundEntry {

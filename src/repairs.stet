@@ -33,6 +33,21 @@ pub data Shown {
 
 // Newest first.
 export query list(user: User, db: State, now: Now) -> List<Shown> {
+  spec ids = db.repairs.all().reversed().keys()
+  spec own = db.homes.row(user.id) else []
+  claim if access.viewer(db, user) succeeds { succeeds == ids.all(id => db.funds.has(id)) }
+  claim if fails {
+    fails calls.CallError(refusal)
+      and identical(
+        refusal,
+        if access.viewer(db, user) fails why { why } else { access.deleted_repair() },
+      )
+  }
+
+  claim if succeeds {
+    result.size == ids.size and every i, id in ids { is_shown(db, own, id, now, result[i]) }
+  }
+
   viewer = access.viewer(db, user)
   db.repairs.all().reversed().keys().map(id => shown(db, viewer, id, now))
 }
@@ -41,7 +56,33 @@ export query one(user: User, db: State, now: Now, id: Text) -> Shown {
   shown(db, access.viewer(db, user), id, now)
 }
 
+// Every part of what someone who has these apartments is sent.
+pub spec fn is_shown(db: State, own: [Text], id: Str, now: Moment, sent: Shown) -> Bool {
+  Repair { title, description, work, pay_by, opened_at, is_fixed } =
+    db.repairs.row(id) else return false
+  totals = sent.summary.totals
+  sent.id == id
+    and access.is_summary_of(db, id, own, sent.summary)
+    and sent.details.title == title
+    and sent.details.description == description
+    and sent.details.work == work
+    and sent.details.price == totals.price
+    and sent.details.pay_by == pay_by
+    and sent.opened_at == opened_at
+    and sent.is_overdue == (pay_by is some(day) and day < today(now))
+    and match sent.stage {
+      :canceled => totals.is_canceled
+      :collecting => not totals.is_canceled and totals.received < totals.price
+      :funded => not totals.is_canceled and totals.received >= totals.price and not is_fixed
+      :fixed => not totals.is_canceled and totals.received >= totals.price and is_fixed
+    }
+}
+
 fn shown(db: State, viewer: Viewer, id: Str, now: Moment) -> Shown {
+  claim succeeds == (db.repairs.has(id) and db.funds.has(id))
+  claim if succeeds { is_shown(db, viewer.apartment_ids, id, now, result) }
+  claim if fails refusal { identical(refusal, access.deleted_repair()) }
+
   (repair, summary) = (access.repair(db, id), access.summary(db, viewer, id))
   totals = summary.totals
   Shown {
