@@ -95,6 +95,7 @@ pub fn account(db: State, viewer: Viewer, repair_id: Str, apartment_id: Str) -> 
 
 // Every apartment's account, which only a treasurer may see.
 pub fn books_of(db: State, _treasurer: Staff, repair_id: Str) -> Books {
+  claim succeeds == db.funds.has(repair_id)
   claim if succeeds { are_books_of(db, repair_id, result) }
 
   open_books(db, repair_id)

@@ -64,7 +64,7 @@ pub spec fn Fund.differs_only_at(self, earlier: Fund, at: Size, stake: Stake) ->
 }
 
 // The rule as NOTES.md gives it, with none of the code's helpers.
-spec fn nobody_holds_too_much(price: Int, stakes: [Stake], is_canceled: Bool) -> Bool {
+pub spec fn nobody_holds_too_much(price: Int, stakes: [Stake], is_canceled: Bool) -> Bool {
   late = max(0, stakes.sum(it => it.paid) - price)
   all_extra = stakes.sum(it => max(0, it.paid - it.share))
   every stake in stakes {

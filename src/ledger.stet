@@ -1,4 +1,6 @@
 // The record of money that the treasurer has received or handed back.
+part ledger_promises
+
 import calls { CallError, Seen }
 import fields
 import server/backend { Staff, Tx, User }
@@ -6,8 +8,8 @@ import ../share/values { Amount, Note, Reason }
 import ./access
 import ./account
 import ./books { Account }
-import ./fund { Fund, Refusal, Stake }
-import ./state { Direction, Entry, Method, Repair, State, Voiding }
+import ./fund { Fund, Refusal, Stake, nobody_holds_too_much }
+import ./state { Direction, Entry, Method, Repair, State, Voiding, opened }
 
 // ## Reading
 
@@ -85,20 +87,42 @@ export mutation record(
   direction: Direction,
   money: Money,
 ) {
+  spec whose = seen.value
+  claim succeeds == may_record(old db, whose, direction, money.amount)
+  claim if succeeds {
+    moves_just(old db, db, whose.repair_id, whose.apartment_id, direction, money.amount)
+      and identical(db, State { ..old db, funds: db.funds, entries: db.entries })
+  }
+
+  // It adds one entry, with what was typed, in the name of whoever called.
+  claim if succeeds {
+    any id: Text {
+      not (old db).entries.has((whose.repair_id, id))
+        and saves_just(old db, db, (whose.repair_id, id), whose.apartment_id, Entry {
+          direction,
+          amount: money.amount,
+          method: money.method,
+          note: money.note,
+          recorded_at: tx.now,
+          recorded_by: tx.user_id,
+        })
+    }
+  }
+
   Balance { repair_id, apartment_id, .. } = seen.value
-  var opened = access.books_of(db, treasurer, repair_id)
-  at = opened.position_of(apartment_id)
-  Stake { share, paid, returned, .. } = opened.fund.stakes[at]
+  var all = access.books_of(db, treasurer, repair_id)
+  at = all.position_of(apartment_id)
+  Stake { share, paid, returned, .. } = all.fund.stakes[at]
   seen.check_unchanged(
     Balance { repair_id, apartment_id, share, paid, returned },
     message: "This apartment's account has just changed. Check that this money isn't recorded already.",
   )
 
   Money { amount, method, note } = money
-  apply(edit opened.fund, at, direction, amount) catch why { fail explain(why, direction) }
+  apply(edit all.fund, at, direction, amount) catch why { fail explain(why, direction) }
   entry = Entry { direction, amount, method, note, recorded_at: tx.now, recorded_by: tx.user_id }
   db.add_entry(repair_id, tx.new_id(), apartment_id, entry)
-  db.put_fund(repair_id, opened.fund)
+  db.put_fund(repair_id, all.fund)
 }
 
 fn apply(edit money: Fund, at: Size, direction: Direction, amount: Amount) {
@@ -122,22 +146,45 @@ export mutation void(
   entry_id: Text,
   reason: Reason,
 ) {
+  claim if (old db).repairs.has(repair_id) { succeeds == may_void(old db, repair_id, entry_id) }
+  claim if succeeds and (old db).entries.row((repair_id, entry_id)) is some(row) {
+    was = opened(row)
+    mark = Voiding { reason, voided_at: tx.now, voided_by: tx.user_id }
+    moves_just(old db, db, repair_id, row.owner, was.direction, -was.amount)
+      and saves_just(old db, db, (repair_id, entry_id), row.owner, Entry { ..was, voiding: mark })
+      and identical(db, State {
+        ..old db,
+        funds: db.funds,
+        entries: db.entries,
+        repairs: db.repairs,
+      })
+  }
+
+  // The repair loses its mark just if it's left short.
+  claim if succeeds
+      and (old db).repairs.row(repair_id) is some(was)
+      and fund_in(db, repair_id) is some(left) {
+    is_funded = left.stakes.sum(it => it.paid) >= left.price
+    db.repairs.differs_only_at((old db).repairs, repair_id)
+      and db.repairs.row(repair_id) == Repair { ..was, is_fixed: was.is_fixed and is_funded }
+  }
+
   found = access.entry(db, treasurer, repair_id, entry_id)
   entry = found.entry
   if entry.voiding is not none { fail calls.invalid("That entry has already been voided.") }
 
-  var opened = access.books_of(db, treasurer, repair_id)
-  at = opened.position_of(found.apartment_id)
-  undo(edit opened.fund, at, entry.direction, entry.amount) catch why {
+  var all = access.books_of(db, treasurer, repair_id)
+  at = all.position_of(found.apartment_id)
+  undo(edit all.fund, at, entry.direction, entry.amount) catch why {
     fail explain(why, entry.direction)
   }
 
   voiding = Voiding { reason, voided_at: tx.now, voided_by: tx.user_id }
   db.put_entry(repair_id, entry_id, found.apartment_id, Entry { ..entry, voiding })
-  db.put_fund(repair_id, opened.fund)
+  db.put_fund(repair_id, all.fund)
 
   // Only a funded repair counts as fixed.
-  if opened.fund.needed() > 0 {
+  if all.fund.needed() > 0 {
     db.repairs.put(repair_id, Repair { ..access.repair(db, repair_id), is_fixed: false })
   }
 }

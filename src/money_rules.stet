@@ -35,8 +35,13 @@ fn is_paid_for(db: State, repair_id: Str) -> Bool {
   not fund.is_canceled and fund.stakes.sum(stake => stake.paid) >= fund.price
 }
 
-// A proof starts from any rows at all, so this only asks that a right mark stays right. At a start
-// `before` is empty, and then every mark has to be right.
+// A proof starts from any rows at all, so these two only ask that what was right stays right. At a
+// start `before` is empty, and then every repair has to pass.
+fn keeps_pair(before: State, after: State, repair_id: Str) -> Bool {
+  after.repairs.has(repair_id) == after.funds.has(repair_id)
+    or before.repairs.has(repair_id) != before.funds.has(repair_id)
+}
+
 fn keeps_mark_right(before: State, after: State, repair_id: Str) -> Bool {
   is_rightly_marked(after, repair_id) or not is_rightly_marked(before, repair_id)
 }

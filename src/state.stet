@@ -198,6 +198,11 @@ pub State is saved_state.Stored {
 
     checks.guard_rule("each account equals its entries that aren't voided", adds_up)
 
+    paired = after.repairs.all_changes(before.repairs, (id, _, _) => keeps_pair(before, after, id))
+      and after.funds.all_changes(before.funds, (id, _, _) => keeps_pair(before, after, id))
+    kept_paired = checks.keeps_rule("each repair has a fund, and each fund has a repair", paired)
+    proved require kept_paired
+
     // A mark can be put wrong by a change to its repair, or by one to its money.
     only_funded = after.repairs.all_changes(
       before.repairs,

@@ -17,6 +17,7 @@ fn sample_state() -> State {
     opened_at: Moment.epoch(),
   })
 
+  sample.repairs.insert("pump", sample.repairs.get("motor") else panic("it was just added"))
   sample.put_fund("motor", fund_for(100))
   sample.homes.insert("laila", ["101"])
   sample.offers.insert(("motor", "101"), Private("101", 30))
@@ -121,6 +122,12 @@ test "each account equals its entries that aren't voided" {
     db.put_entry("pump", "2", "101", cash(10))
     put_pump(edit db, 100, 50)
   })
+}
+
+test "each repair has a fund, and each fund has a repair" {
+  expect not is_allowed("hoda", db => db.repairs.remove("motor"))
+  expect not is_allowed("hoda", db => db.funds.remove("motor"))
+  expect not is_allowed("hoda", db => db.add_fund("gate", fund_for(100)))
 }
 
 test "nobody makes an offer in another apartment's name" {
