@@ -74,6 +74,16 @@ pub fn summary(db: State, viewer: Viewer, repair_id: Str) -> Summary {
   claim if succeeds { is_summary_of(db, repair_id, viewer.apartment_ids, result) }
   claim if fails refusal { identical(refusal, deleted_repair()) }
 
+  // This follows from `is_summary_of`, and is what the proof of `offers.make` needs of it.
+  claim if succeeds {
+    Totals { needed, offered, is_canceled, .. } = result.totals
+    needed >= 0
+      and (needed == 0 or not is_canceled)
+      and result.own.all(
+        it => it.room_to_offer == max(0, needed - it.unpaid - (offered - it.offered))
+      )
+  }
+
   all = open_books(db, repair_id)
   own_stakes = all.fund.stakes.filter(stake => viewer.apartment_ids.has(stake.apartment_id))
   Summary { totals: all.totals(), shares: all.shares(), own: own_stakes.map(it => all.account(it)) }

@@ -4,6 +4,7 @@ import server/backend { User }
 import server/private_rows { Private }
 import ../share/values { Amount }
 import ./access
+import ./books { Account, Totals }
 import ./state { State }
 
 // An apartment's open offer as someone saw it, which is 0 if it had none.
@@ -11,6 +12,23 @@ pub data Offer { repair_id: Text, apartment_id: Text, amount: Int }
 
 // Makes an offer, in place of any that the apartment has open.
 export mutation make(user: User, edit db: State, seen: Seen<Offer>, amount: Amount) {
+  spec key = (seen.value.repair_id, seen.value.apartment_id)
+  claim if succeeds {
+    identical(db, State { ..old db, offers: db.offers })
+      and db.offers.differs_only_at((old db).offers, key)
+  }
+
+  // What's saved includes the extra that they've paid.
+  claim if access.viewer(old db, user) returns viewer
+      and access.summary(old db, viewer, key.0) returns shown {
+    if shown.own.first_where(it => it.apartment_id == key.1) is some(own) {
+      succeeds == may_offer(shown.totals, own, seen.value.amount, amount)
+        and (fails or access.promised_by(db, key.0, key.1) == own.extra + amount)
+    } else {
+      fails
+    }
+  }
+
   Offer { repair_id, apartment_id, .. } = seen.value
   summary = access.summary(db, access.viewer(db, user), repair_id)
   account = summary.own.first_where(it => it.apartment_id == apartment_id)
@@ -24,6 +42,14 @@ export mutation make(user: User, edit db: State, seen: Seen<Offer>, amount: Amou
   seen.check_unchanged(Offer { repair_id, apartment_id, amount: account.offered })
   check_is_needed(amount, max(account.room_to_offer, account.offered))
   db.offers.put((repair_id, apartment_id), Private(apartment_id, account.extra + amount))
+}
+
+// An offer can be lowered, or else has to be needed beyond their share and their neighbors' offers.
+spec fn may_offer(totals: Totals, own: Account, seen: Int, amount: Int) -> Bool {
+  neighbors_offers = totals.offered - own.offered
+  totals.needed > 0
+    and seen == own.offered
+    and (amount <= own.offered or amount + own.unpaid + neighbors_offers <= totals.needed)
 }
 
 fn check_is_needed(amount: Int, most: Int) {
@@ -42,6 +68,13 @@ fn check_is_needed(amount: Int, most: Int) {
 // A treasurer may do this too, so that an offer that's never paid doesn't keep others from
 // offering.
 export mutation withdraw(user: User, edit db: State, seen: Seen<Offer>) {
+  spec key = (seen.value.repair_id, seen.value.apartment_id)
+  claim if succeeds {
+    identical(db, State { ..old db, offers: db.offers })
+      and db.offers.differs_only_at((old db).offers, key)
+      and not db.offers.has(key)
+  }
+
   Offer { repair_id, apartment_id, .. } = seen.value
   account = access.account(db, access.viewer(db, user), repair_id, apartment_id)
   seen.check_unchanged(Offer { repair_id, apartment_id, amount: account.offered })

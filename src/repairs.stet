@@ -198,6 +198,35 @@ fn remove_offers(edit db: State, repair_id: Str) {
 
 // Divides a price among the apartments that the building has now.
 fn new_fund(db: State, treasurer: Staff, price: Amount, work: Work) -> Fund {
+  claim if succeeds {
+    result.price == price and result.stakes.all(it => it.paid == 0)
+  }
+
+  // Every apartment that isn't left out has a share, by its own floor, and no other does.
+  claim if succeeds {
+    every stake in result.stakes {
+      db.apartments.row(stake.apartment_id) is some(it)
+        and it.floor == stake.floor
+        and not it.is_left_out
+    }
+  }
+
+  claim if succeeds {
+    every id: Text {
+      if db.apartments.row(id) is some(it) and not it.is_left_out {
+        result.stakes.any(stake => stake.apartment_id == id)
+      }
+    }
+  }
+
+  claim if succeeds {
+    every low in result.stakes {
+      every high in result.stakes {
+        if low.floor < high.floor { low.share <= high.share }
+      }
+    }
+  }
+
   paying = access.apartments(db, treasurer).filter(((_, it)) => not it.is_left_out)
   if paying.is_empty() {
     fail calls.invalid("There's nobody to share this yet. Add the apartments first.")
