@@ -1,0 +1,256 @@
+// Drawn histories of two repairs go through the real server. After each step, everything that the
+// treasurer and two residents are sent is compared with model.tests.
+import calls { Edit, ExportCall, Seen }
+import random
+import server/scenarios { TestClient, kill, start }
+import ../share/shares { Work }
+import ./apartments { listed }
+import ./books { Account, Totals }
+import ./homes { resident }
+import ./ledger { Balance, Line, Money }
+import ./main { play }
+import ./model { Model, floors }
+import ./offers { Offer }
+import ./repairs { Closing, Details, Shown, Stage, small_tower }
+import ./state { Direction }
+import ./unpaid { Household }
+
+with scenarios
+
+// Canceling is rare, since it's final.
+table Step | weight: Int {
+  pay      | 14
+  repay    | 8
+  void     | 8
+  offer    | 6
+  withdraw | 2
+  correct  | 4
+  mark     | 4
+  cancel   | 2
+  delete   | 1
+  restart  | 1
+}
+
+const numbers: List<Text> = ["G1", "101", "201", "301"]
+
+// Amr has the even floors, and Mona the odd ones.
+data Tower {
+  hoda: TestClient,
+  residents: List<TestClient>,
+  apartment_ids: List<Text>,
+  repairs: List<Model>,  // oldest first
+}
+
+// A step that was tried, with the repair's stage before and after it.
+data Tried { step: Step, is_taken: Bool, before: Stage, after: Stage }
+
+test "any history of two repairs matches the model" (seed: u32) { _ = play_history(seed) }
+
+// This fails if a change to the weights or the amounts leaves the histories shallow.
+test "the first few histories reach the cases that matter" {
+  set_time_limit(3m)
+  var all = List<Tried>()
+  for seed in 0..12 { all.append(play_history(seed)) }
+  for step in Step.all {
+    expect all.any(it => it.step == step and it.is_taken)
+    expect all.any(it => it.step == step and not it.is_taken) or step is :withdraw | :restart
+  }
+
+  taken = all.filter(it => it.is_taken).map(it => (it.step, it.before, it.after))
+  expect taken.has((:void, :fixed, :fixed)) and taken.has((:void, :fixed, :collecting))
+  expect taken.has((:repay, :canceled, :canceled)) and taken.has((:void, :canceled, :canceled))
+  expect taken.has((:repay, :fixed, :fixed)) and taken.has((:cancel, :funded, :canceled))
+}
+
+fn play_history(seed: Int) -> List<Tried> {
+  var tried = List<Tried>(), rng = random.new(seed)
+  play(() => {
+    hoda = small_tower()
+    var tower = Tower {
+      hoda,
+      residents: [resident("amr", ["G1", "201"]), resident("mona", ["101", "301"])],
+      apartment_ids: numbers.map(it => listed(hoda, it).id),
+      repairs: [new_repair(hoda), new_repair(hoda)],
+    }
+
+    weighted = Step.all.flat_map(step => List.filled(step.weight, step))
+    for _ in 0..60 {
+      step = weighted[rng.below(weighted.size)]
+      tried.push(tower.take_step(step, edit rng) else continue)
+      tower.expect_agreement()
+    }
+  })
+
+  tried
+}
+
+fn new_repair(hoda: TestClient) -> Model {
+  id = hoda.send(Server.repairs.add(Details { title: "Motor", price: 103 }))
+  Model { id, price: 103, work: :elevator }
+}
+
+// ## Steps
+
+// Returns none if there's nothing to try it on.
+fn Tower.take_step(edit self, step: Step, edit rng: random.Rng) -> Tried? {
+  // Most steps go to one repair, so that it gets far.
+  (which, floor) = (rng.below(4) / 3, rng.below(4))
+  var model = copy @repairs[which]
+  (id, apartment_id, neighbor) = (model.id, @apartment_ids[floor], @residents[floor % 2])
+  offer = Seen.of(Offer { repair_id: id, apartment_id, amount: model.offered(floor) })
+  closing = Seen.of(Closing { id, stage: model.stage(), received: model.received() })
+  is_taken = match step {
+    :pay =>
+      @record(edit model, floor, :received, near(edit rng, [model.unpaid(floor), model.needed()]))
+    :repay => {
+      owed = floors.first_where(it => it >= floor and model.ready(it) > 0) else floor
+      @record(edit model, owed, :handed_back, near(edit rng, [model.ready(owed)]))
+    }
+    :void => {
+      lines = @hoda.send(Server.ledger.of_repair(id)).reversed()
+      if lines.is_empty() { return none }
+      at = max(rng.below(lines.size), rng.below(lines.size))
+      agree(@hoda, Server.ledger.void(id, lines[at].id, "A slip"), model.void(at))
+    }
+    :offer => {
+      amount = near(edit rng, [model.room_to_offer(floor), model.offered(floor)])
+      agree(neighbor, Server.offers.make(offer, amount), model.offer(floor, amount))
+    }
+    :withdraw => {
+      model.promised[floor] = 0
+      agree(if rng.below(2) == 0 { neighbor } else { @hoda }, Server.offers.withdraw(offer), true)
+    }
+    :correct => {
+      price = [model.price, model.price, 3, 103, 250][rng.below(5)]
+      work: Work = if rng.below(3) == 0 { :water } else { :elevator }
+      change = Edit.of(
+        Details { title: "Motor", price: model.price, work: model.work },
+        Details { title: "Motor", price, work },
+      )
+      agree(@hoda, Server.repairs.update(id, change), model.correct(price, work))
+    }
+    :mark => {
+      is_fixed = rng.below(4) > 0
+      agree(@hoda, Server.repairs.set_fixed(id, is_fixed), model.mark(is_fixed))
+    }
+    :cancel => agree(@hoda, Server.repairs.cancel(closing), model.cancel())
+    :delete => agree(@hoda, Server.repairs.delete(closing), model.receipts.is_empty())
+    :restart => {
+      kill()
+      start([])
+      true
+    }
+  }
+
+  tried = Tried { step, is_taken, before: @repairs[which].stage(), after: model.stage() }
+  @repairs[which] = model
+  if step is :delete and is_taken {
+    @repairs.remove(which)
+    @repairs.push(new_repair(@hoda))
+  }
+
+  tried
+}
+
+// One of these limits, a pound over it, or some part of it.
+fn near(edit rng: random.Rng, limits: [Int]) -> Int {
+  limit = limits[rng.below(limits.size)]
+  max(1, [limit, limit, limit + 1, rng.below(limit + 1), rng.below(limit + 1)][rng.below(5)])
+}
+
+fn Tower.record(self, edit model: Model, floor: Int, direction: Direction, amount: Int) -> Bool {
+  seen = Seen.of(Balance {
+    repair_id: model.id,
+    apartment_id: @apartment_ids[floor],
+    share: model.share(floor),
+    paid: model.paid(floor),
+    returned: model.returned(floor),
+  })
+
+  call = Server.ledger.record(seen, direction, Money { amount })
+  agree(@hoda, call, model.record(floor, direction, amount))
+}
+
+// A refusal has to be a polite one, and not a broken rule or a panic.
+fn agree<T: Owned>(client: TestClient, call: ExportCall<T>, is_taken: Bool) -> Bool {
+  if is_taken {
+    _ = client.send(call)
+  } else {
+    expect client.send(call) fails e and e.kind is :invalid
+  }
+
+  is_taken
+}
+
+// ## What everyone is sent
+
+fn Tower.expect_agreement(self) {
+  for model in @repairs {
+    accounts = @hoda.send(Server.ledger.accounts(model.id)).map(it => it.account)
+    expect accounts == floors.map(floor => @account(model, floor))
+    expect_lines(@hoda.send(Server.ledger.of_repair(model.id)), model, floors)
+  }
+
+  outstanding = @hoda.send(Server.unpaid.list())
+  @expect_households(outstanding.owing, (model, floor) => model.unpaid(floor))
+  @expect_households(outstanding.to_repay, (model, floor) => model.ready(floor))
+
+  for lowest, neighbor in @residents {
+    (shown, lines) =
+      (neighbor.send(Server.repairs.list()).reversed(), neighbor.send(Server.ledger.own()))
+    expect shown.map(it => it.id) == @repairs.map(it => it.id)
+    for at, model in @repairs {
+      @expect_shown(shown[at], model, [lowest, lowest + 2])
+      expect_lines(lines.filter(it => it.repair_id == model.id), model, [lowest, lowest + 2])
+    }
+  }
+}
+
+fn Tower.expect_shown(self, shown: Shown, model: Model, own: [Int]) {
+  expect (shown.stage, shown.details.price, shown.details.work)
+    == (model.stage(), model.price, model.work)
+  expect shown.summary.shares.map(it => it.amount) == floors.map(it => model.share(it))
+  expect shown.summary.own == own.map(floor => @account(model, floor))
+  expect shown.summary.totals == Totals {
+    price: model.price,
+    received: model.received(),
+    needed: model.needed(),
+    offered: floors.sum(it => model.offered(it)),
+    extra: floors.sum(it => model.extra(it)),
+    late: model.late(),
+    returned: floors.sum(it => model.returned(it)),
+    is_canceled: model.is_canceled,
+  }
+}
+
+fn Tower.account(self, model: Model, floor: Int) -> Account {
+  Account {
+    repair_id: model.id,
+    apartment_id: @apartment_ids[floor],
+    number: numbers[floor],
+    floor,
+    share: model.share(floor),
+    paid: model.paid(floor),
+    unpaid: model.unpaid(floor),
+    extra: model.extra(floor),
+    returned: model.returned(floor),
+    ready: model.ready(floor),
+    awaited: if model.is_canceled { 0 } else { model.extra(floor) - model.due(floor) },
+    offered: model.offered(floor),
+    room_to_offer: model.room_to_offer(floor),
+  }
+}
+
+fn expect_lines(newest_first: [Line], model: Model, own: [Int]) {
+  sent = newest_first.reversed()
+    .map(it => (it.number, it.direction, it.amount, it.voided_because is not none))
+  expect sent == model.receipts
+    .filter(it => own.has(it.floor))
+    .map(it => (numbers[it.floor], it.direction, it.amount, it.is_voided))
+}
+
+fn Tower.expect_households(self, sent: [Household], amount_of: fn(Model, Int) -> Int) {
+  totals = floors.map(floor => (numbers[floor], @repairs.sum(it => amount_of(it, floor))))
+  expect sent.map(it => (it.number, it.total))
+    == totals.filter(it => it.1 > 0).sorted_by(it => -it.1)
+}

@@ -1,0 +1,120 @@
+// A slow, plain model of one repair, written from NOTES.md for history.tests. It keeps the entries,
+// works out every figure from them afresh, and calls none of the server's code. An apartment is its
+// floor in the small tower, from 0 to 3.
+import ../share/shares { Work }
+import ./repairs { Stage }
+import ./state { Direction }
+
+pub data Receipt { floor: Int, direction: Direction, amount: Int, is_voided: Bool = false }
+
+pub data Model {
+  id: Text,
+  price: Int,
+  work: Work,
+  receipts: List<Receipt> = [],
+  promised: List<Int> = [0, 0, 0, 0],  // all the extra that each has said it will pay
+  is_fixed: Bool = false,
+  is_canceled: Bool = false,
+}
+
+pub const floors: List<Int> = [0, 1, 2, 3]
+
+// ## Figures
+
+pub fn Model.share(self, floor: Int) -> Int {
+  parts: List<Int> = if @work is :elevator { [1, 2, 3, 4] } else { [1, 1, 1, 1] }
+  rounded = parts.map(it => @price * it / parts.sum())
+  odd_pounds = @price - rounded.sum()
+  rounded[floor] + if 3 - floor < odd_pounds { 1 } else { 0 }
+}
+
+fn Model.total(self, floor: Int, direction: Direction) -> Int {
+  @receipts.filter(it => it.floor == floor and it.direction == direction and not it.is_voided)
+    .sum(it => it.amount)
+}
+
+pub fn Model.paid(self, floor: Int) -> Int { @total(floor, :received) }
+pub fn Model.returned(self, floor: Int) -> Int { @total(floor, :handed_back) }
+pub fn Model.extra(self, floor: Int) -> Int { max(0, @paid(floor) - @share(floor)) }
+pub fn Model.received(self) -> Int { floors.sum(it => @paid(it)) }
+pub fn Model.late(self) -> Int { max(0, @received() - @price) }
+
+pub fn Model.unpaid(self, floor: Int) -> Int {
+  if @is_canceled { 0 } else { max(0, @share(floor) - @paid(floor)) }
+}
+
+pub fn Model.needed(self) -> Int {
+  if @is_canceled { 0 } else { max(0, @price - @received()) }
+}
+
+pub fn Model.due(self, floor: Int) -> Int {
+  if @is_canceled { return @paid(floor) }
+  if @extra(floor) == 0 { 0 } else { @late() * @extra(floor) / floors.sum(it => @extra(it)) }
+}
+
+pub fn Model.ready(self, floor: Int) -> Int { @due(floor) - @returned(floor) }
+
+pub fn Model.offered(self, floor: Int) -> Int {
+  if @needed() == 0 { 0 } else { max(0, @promised[floor] - @extra(floor)) }
+}
+
+pub fn Model.room_to_offer(self, floor: Int) -> Int {
+  neighbors = floors.filter(it => it != floor)
+  max(0, @needed() - @unpaid(floor) - neighbors.sum(it => @offered(it)))
+}
+
+pub fn Model.stage(self) -> Stage {
+  if @is_canceled { return :canceled }
+  if @is_fixed { return :fixed }
+  if @needed() > 0 { :collecting } else { :funded }
+}
+
+// ## Changes
+// Each returns false, and changes nothing, if the server should refuse it.
+
+pub fn Model.record(edit self, floor: Int, direction: Direction, amount: Int) -> Bool {
+  fits = match direction {
+    :received => amount <= @unpaid(floor) or amount <= @needed()
+    :handed_back => amount <= @ready(floor)
+  }
+
+  if fits { @receipts.push(Receipt { floor, direction, amount }) }
+  fits
+}
+
+pub fn Model.void(edit self, at: Int) -> Bool {
+  if @receipts[at].is_voided { return false }
+  @receipts[at].is_voided = true
+  if floors.any(it => @ready(it) < 0) {
+    @receipts[at].is_voided = false
+    return false
+  }
+
+  if @needed() > 0 { @is_fixed = false }
+  true
+}
+
+pub fn Model.offer(edit self, floor: Int, amount: Int) -> Bool {
+  fits = amount <= @offered(floor) or amount <= @room_to_offer(floor)
+  if fits { @promised[floor] = @extra(floor) + amount }
+  fits
+}
+
+pub fn Model.correct(edit self, price: Int, work: Work) -> Bool {
+  if @is_canceled { return false }
+  if price == @price and work == @work { return true }
+  if @received() > 0 { return false }
+  (@price, @work, @promised) = (price, work, [0, 0, 0, 0])
+  true
+}
+
+pub fn Model.mark(edit self, is_fixed: Bool) -> Bool {
+  if @is_canceled or (is_fixed and @needed() > 0) { return false }
+  @is_fixed = is_fixed
+  true
+}
+
+pub fn Model.cancel(edit self) -> Bool {
+  if not @is_fixed { @is_canceled = true }
+  not @is_fixed
+}
