@@ -29,7 +29,8 @@ pub fn Model.share(self, floor: Int) -> Int {
 }
 
 fn Model.total(self, floor: Int, direction: Direction) -> Int {
-  @receipts.filter(it => it.floor == floor and it.direction == direction and not it.is_voided)
+  @receipts
+    .filter(it => it.floor == floor and it.direction == direction and not it.is_voided)
     .sum(it => it.amount)
 }
 

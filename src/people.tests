@@ -7,9 +7,13 @@ import ./reset
 import ./roles { Role }
 
 // Returns someone whom the treasurer has invited, and their account's id.
-pub fn invited(name: Str, role: Role = :resident) -> (TestClient, Text) {
+pub fn invited(
+  name: Str,
+  role: Role = :resident,
+  apartment_ids: [Text] = [],
+) -> (TestClient, Text) {
   (hoda, since) = (signed_in("hoda"), checkpoint())
-  hoda.send(Server.people.invite(name, "{name}@example.com", role))
+  hoda.send(Server.people.invite(name, "{name}@example.com", role, apartment_ids: apartment_ids))
   anonymous().send(Server.reset.set_password(mailed_code(name, since), "a-password"))
   (signed_in(name), id_of(hoda, name))
 }
