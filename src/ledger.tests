@@ -100,25 +100,39 @@ test "a resident can't record, void or list anyone's money" {
 }
 
 test "two treasurers who record the same cash at once record it once" {
-  play(() => simulate(only: [], () => {
+  play(() => {
     treasurers = [small_tower(), invited("sami", :treasurer).0]
     motor = add_motor(treasurers[0])
     call = recording(treasurers[0], motor, "101", 200)
-    replies = tasks.map_index(2, i => treasurers[i].post_call(call))
+    replies = simulate(only: [], () => tasks.map_index(2, i => treasurers[i].post_call(call)))
     expect replies.count(reply => reply.status() == 200) == 1
     expect needed(treasurers[0], motor) == 800
-  }))
+  })
 }
 
 test "of two extras that would each close the gap at once, one is taken" {
-  play(() => simulate(only: [], () => {
+  play(() => {
     hoda = small_tower()
     motor = add_motor(hoda)
     both = ["G1", "101"].map(number => recording(hoda, motor, number, 1_000))
-    replies = tasks.map_index(2, i => hoda.post_call(both[i]))
+    replies = simulate(only: [], () => tasks.map_index(2, i => hoda.post_call(both[i])))
     expect replies.count(reply => reply.status() == 200) == 1
     expect hoda.send(Server.repairs.one(motor)).summary.totals.received == 1_000
-  }))
+  })
+}
+
+test "of a repayment and a void of the late money that it comes from, at once, one is taken" {
+  play(() => {
+    hoda = small_tower()
+    motor = covered_motor(hoda)
+    pay(hoda, motor, "301", 400)
+    both = [recording(hoda, motor, "G1", 300, direction: :handed_back), voiding(hoda, motor, 0)]
+    replies = simulate(only: [], () => tasks.map_index(2, i => hoda.post_call(both[i])))
+    expect replies.map(reply => reply.status()).sorted() == [200, 400]
+    totals = copy hoda.send(Server.repairs.one(motor)).summary.totals
+    expect (totals.late, totals.returned)
+      == if replies[0].status() == 200 { (400, 300) } else { (0, 0) }
+  })
 }
 
 test "a payment is saved once, even if the server crashes or its disk fails" {

@@ -63,13 +63,13 @@ test "an offer can't be more than is needed, but can always be lowered" {
 }
 
 test "of two neighbors who offer to close the gap at once, one is told that it's covered" {
-  play(() => simulate(only: [], () => {
+  play(() => {
     motor = add_motor(small_tower())
     both = [resident("amr", ["101"]), resident("mona", ["201"])]
     offers = both.map(it => offering(it, motor, 700))
-    replies = tasks.map_index(2, i => both[i].post_call(offers[i]))
+    replies = simulate(only: [], () => tasks.map_index(2, i => both[i].post_call(offers[i])))
     expect replies.count(reply => reply.status() == 200) == 1 and offered(both[0], motor) == 700
-  }))
+  })
 }
 
 test "only its apartment makes an offer, and only they or a treasurer withdraw it" {
