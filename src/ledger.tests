@@ -51,7 +51,7 @@ pub fn needed(client: TestClient, repair_id: Str) -> Int {
   client.send(Server.repairs.one(repair_id)).summary.totals.needed
 }
 
-fn voiding(treasurer: TestClient, repair_id: Str, newest: Int) -> ExportCall<()> {
+pub fn voiding(treasurer: TestClient, repair_id: Str, newest: Int) -> ExportCall<()> {
   Server.ledger.void(
     repair_id,
     treasurer.send(Server.ledger.of_repair(repair_id))[newest].id,

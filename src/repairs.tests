@@ -7,7 +7,7 @@ import ./apartments
 import ./apartments { listed }
 import ./books { on_screen }
 import ./homes { resident }
-import ./ledger { account_of, covered_motor, pay, repay }
+import ./ledger { account_of, covered_motor, pay, repay, voiding }
 import ./main { play }
 import ./offers { offering }
 
@@ -113,6 +113,26 @@ test "the price can be corrected until money comes in, and the words at any time
       and e.message.starts_with("Money has")
     change(hoda, motor, it => { it.title = "Rewound motor" })
     expect amr.send(Server.repairs.one(motor)).details.title == "Rewound motor"
+  })
+}
+
+test "an apartment isn't removed while a voided entry names it, even if it has no share now" {
+  play(() => {
+    hoda = small_tower()
+    motor = add_motor(hoda)
+    pay(hoda, motor, "G1", 100)
+    hoda.send(voiding(hoda, motor, 0))
+    for home in ["G1", "101"].map(number => listed(hoda, number)) {
+      left_out = apartments.Details { ..home.details, is_left_out: true }
+      _ = hoda.send(Server.apartments.update(home.id, Edit.of(home.details, left_out)))
+    }
+
+    change(hoda, motor, it => { it.price = 700 })
+    expect share_amounts(hoda, motor) == [300, 400]
+    hoda.send(Server.apartments.remove(Seen.of(listed(hoda, "101"))))
+    removal = hoda.post_call(Server.apartments.remove(Seen.of(listed(hoda, "G1"))))
+    expect hoda.send(Server.ledger.of_repair(motor)).map(it => it.number) == ["G1"]
+    expect removal.status() == 400 and removal.contains("Money has been recorded")
   })
 }
 

@@ -172,6 +172,13 @@ pub State is saved_state.Stored {
     kept_entries = tx.keeps_rule("an entry is never edited or removed, only voided", only_voided)
     proved require kept_entries
 
+    still_named = apartments.all_changes(before.apartments, (id, _, now) => {
+      now is not none or entries.count_by(it => it.apartment, id) == 0
+    })
+
+    kept_named = tx.keeps_rule("an apartment that has entries isn't removed", still_named)
+    proved require kept_named
+
     same_shares = funds.all_changes(before.funds, (_, was, now) => keeps_shares(was, now))
     kept_shares = tx.keeps_rule("a repair's shares don't change while it holds money", same_shares)
     proved require kept_shares

@@ -9,6 +9,7 @@ fn fund_for(price: Int) -> Fund {
 fn sample_state() -> State {
   var sample = State {}
   sample.apartments.insert("101", Apartment { number: "101", floor: 1 })
+  sample.apartments.insert("roof", Apartment { number: "Roof", floor: 2 })
   sample.repairs.insert("motor", Repair {
     title: "Motor",
     description: "",
@@ -51,7 +52,7 @@ test "only a treasurer can set someone else's name or request" {
 }
 
 test "only a treasurer can change the building, or who lives where" {
-  expect is_only_for_treasurers(db => db.apartments.remove("101"))
+  expect is_only_for_treasurers(db => db.apartments.remove("roof"))
   expect is_only_for_treasurers(db => { db.building.how_to_pay = "Pay Amr" })
   expect is_only_for_treasurers(db => db.homes.put("amr", ["101"]))
 }
@@ -101,6 +102,10 @@ test "an entry is never edited or removed, only voided" {
     db.entries.remove(("pump", "1"))
     put_pump(edit db, 100, 0)
   })
+}
+
+test "an apartment that has entries isn't removed" {
+  expect not is_allowed("hoda", db => db.apartments.remove("101"))
 }
 
 test "a repair's shares don't change while it holds money" {

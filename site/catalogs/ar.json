@@ -380,6 +380,7 @@
   "text: A repair that has been fixed can't be canceled.": "لا يمكن إلغاء إصلاح قد تم.",
   "text: A service that this site needs isn't available. Please try again.": "خدمة يحتاجها الموقع غير متاحة. حاول مرة أخرى.",
   "text: At most EGP {most} can be taken from this apartment. Give the rest back.": "أقصى ما يؤخذ من هذه الشقة {most} جنيه. أعد الباقي.",
+  "text: Money has been recorded for this apartment, so it has to stay. You can leave it out of new repairs instead.": "سُجّلت مبالغ لهذه الشقة فلا يمكن حذفها. يمكنك استبعادها من الإصلاحات الجديدة.",
   "text: Money has been recorded for this repair, so it has to stay. You can cancel it instead.": "سُجّلت مبالغ لهذا الإصلاح فلا يمكن حذفه. يمكنك إلغاؤه.",
   "text: Neighbors have already been repaid from this money. Void those repayments first.": "رُدّت مبالغ للجيران من هذا المال. ألغِ قيود الردّ أولًا.",
   "text: Only EGP {most} more is needed beyond your share and your neighbors' offers.": "المطلوب {most} جنيه فقط فوق حصتك وعروض جيرانك.",
