@@ -14,7 +14,8 @@ import ./state { Apartment, Entry, Repair, State, opened }
 pub check Viewer { pub readonly apartment_ids: List<Text>, pub readonly is_treasurer: Bool }
 
 pub fn viewer(db: State, user: User) -> Viewer {
-  // A newcomer is refused, and anyone else has just the apartments that a treasurer gave them.
+  // Only a newcomer is refused, and anyone else has just the apartments that a treasurer gave them.
+  claim fails == (user.role < roles.Role.treasurer.rank() and (db.homes.row(user.id) else []).size == 0)
   claim if succeeds {
     result.apartment_ids == (db.homes.row(user.id) else [])
       and result.is_treasurer == (user.role >= roles.Role.treasurer.rank())

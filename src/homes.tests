@@ -2,8 +2,10 @@ import test_tabs { css }
 import server/scenarios { TestClient, becomes_true }
 import ./account { joined, signed_in }
 import ./apartments { listed }
+import ./ledger { pay }
 import ./main { play }
 import ./people { id_of, invited }
+import ./repairs { add_motor, small_tower }
 
 with scenarios
 
@@ -57,6 +59,30 @@ test "an apartment isn't removed while someone has it, and they lose access when
       and e.code == "changed_elsewhere"
     hoda.send(Server.homes.assign(id_of(hoda, "amr"), Seen.of([home.id]), []))
     expect amr.send(Server.account.me()) fails e and e.kind is :forbidden
+    hoda.send(Server.apartments.remove(Seen.of(home)))
+  })
+}
+
+test "an apartment that's given twice counts once, and one that doesn't exist is refused" {
+  play(() => {
+    hoda = small_tower()
+    pay(hoda, add_motor(hoda), "101", 200)
+    expect resident("amr", ["101", "101"]).send(Server.ledger.own()).size == 1
+
+    (mal, id) = invited("mal")
+    expect hoda.send(Server.homes.assign(id, Seen.of([]), ["gone"])) fails e
+      and e.kind is :not_found
+    expect mal.send(Server.repairs.list()) fails e and e.kind is :forbidden
+  })
+}
+
+test "withdrawing an invitation frees the apartment that came with it" {
+  play(() => {
+    hoda = small_tower()
+    home = listed(hoda, "101")
+    hoda.send(Server.people.invite("amr", "amr@example.com", :resident, apartment_ids: [home.id]))
+    expect hoda.send(Server.apartments.remove(Seen.of(home))) fails e and e.kind is :invalid
+    hoda.send(Server.people.withdraw(id_of(hoda, "amr")))
     hoda.send(Server.apartments.remove(Seen.of(home)))
   })
 }

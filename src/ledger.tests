@@ -159,6 +159,30 @@ test "a voided payment stays on the record, and stops counting" {
   })
 }
 
+test "a receipt keeps what was typed, and who recorded it, after someone else voids it" {
+  play(() => {
+    hoda = small_tower()
+    (motor, amr, (sami, _)) =
+      (add_motor(hoda), resident("amr", ["101"]), invited("sami", :treasurer))
+    apartment_id = account_of(hoda, motor, "101").apartment_id
+    seen = Seen.of(Balance { repair_id: motor, apartment_id, share: 200, paid: 0, returned: 0 })
+    sami.send(Server.ledger.record(seen, :received, Money {
+      amount: 70,
+      method: :bank,
+      note: "From Dubai",
+    }))
+
+    wait(1h)
+    hoda.send(voiding(hoda, motor, 0))
+    [line] = amr.send(Server.ledger.own()) else panic("there's one receipt")
+    expect (line.repair, line.amount, line.method, line.note)
+      == ("New motor", 70, :bank, "From Dubai")
+    expect (line.recorded_by, line.voided_because) == ("sami", some("A slip"))
+    expect line.recorded_at - amr.send(Server.repairs.one(motor)).opened_at < 1m
+    expect hoda.send(Server.ledger.of_repair(motor)) == [line]
+  })
+}
+
 test "a payment that neighbors were repaid from is only voided after their repayments" {
   play(() => {
     hoda = small_tower()

@@ -116,6 +116,44 @@ test "the price can be corrected until money comes in, and the words at any time
   })
 }
 
+test "correcting or deleting a repair leaves the other repairs' offers" {
+  play(() => {
+    hoda = small_tower()
+    (all, amr) = (List.filled_by(3, _ => add_motor(hoda)), resident("amr", ["101"]))
+    for id in all { amr.send(offering(amr, id, 50)) }
+    change(hoda, all[1], it => { it.work = :water })
+    expect all.map(id => account_of(hoda, id, "101").offered) == [50, 0, 50]
+    hoda.send(Server.repairs.delete(closing(hoda, all[1])))
+    expect [all[0], all[2]].map(id => account_of(hoda, id, "101").offered) == [50, 50]
+  })
+}
+
+test "an edit is saved whole, and a screen from before it can't edit or delete the repair" {
+  play(() => {
+    hoda = small_tower()
+    motor = add_motor(hoda)
+    (stale, collecting) = (hoda.send(Server.repairs.one(motor)).details, closing(hoda, motor))
+    edited = Details {
+      title: "Pump",
+      description: "It leaks",
+      work: :water,
+      price: 80,
+      pay_by: march(9),
+    }
+
+    change(hoda, motor, it => { it = copy edited })
+    change(hoda, motor, it => { it.description = "It has burst" })
+    late_edit = Edit.of(stale, Details { ..stale, title: "Cables" })
+    expect hoda.send(Server.repairs.update(motor, late_edit)) fails e
+      and e.code == "changed_elsewhere"
+    expect hoda.send(Server.repairs.one(motor)).details
+      == Details { ..edited, description: "It has burst" }
+
+    hoda.send(Server.repairs.cancel(closing(hoda, motor)))
+    expect hoda.send(Server.repairs.delete(collecting)) fails e and e.code == "changed_elsewhere"
+  })
+}
+
 test "an apartment isn't removed while a voided entry names it, even if it has no share now" {
   play(() => {
     hoda = small_tower()

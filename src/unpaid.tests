@@ -52,6 +52,19 @@ test "the treasurer sees who owes and who is owed, across repairs, and copies a 
   })
 }
 
+test "once a date has passed, what's owed is overdue, and what's coming back isn't" {
+  play(() => {
+    hoda = small_tower()
+    pump = hoda.send(Server.repairs.add(Details { title: "Pump", price: 1_000, pay_by: march(1) }))
+    pay(hoda, pump, "301", 1_000)
+    pay(hoda, pump, "201", 300)
+    wait(24h)
+    Outstanding { owing, to_repay } = hoda.send(Server.unpaid.list())
+    expect owing.map(it => it.items[0].is_overdue) == [true, true]
+    expect to_repay.map(it => it.items[0].is_overdue) == [false]
+  })
+}
+
 test "a resident isn't offered the list, and is refused it" {
   play(() => {
     _ = covered_motor(small_tower())
