@@ -6,7 +6,8 @@ The brief is silent on these. Each says what the app does until the owner decide
 - **How much more does a higher floor pay?** For elevator work, a ground-floor apartment pays one part, a first-floor one two, and so on up. Some buildings let the ground floor off altogether, and this one doesn't. Any other work is divided equally.
 - **Does an offer count as money?** No. A repair is funded when the treasurer has received its price, and only extra that was really paid comes back.
 - **Are piastres needed?** Every amount is in whole pounds, since much of it changes hands as cash.
-- **How much may the totals give away?** Everyone sees what's still needed, and what each floor pays. So a resident who watches that figure move can guess the floor that a payment came from, and in a very small building, the apartment. Residents aren't shown how many apartments have paid, which would narrow it further.
+- **How much may the totals give away?** Everyone sees what's still needed, and what each floor pays. So a resident who watches that figure move can guess the floor that a payment came from, and in a very small building, the apartment. One look can be enough when few have paid or few still owe, since only some floors' shares add up to the total. Residents aren't shown how many apartments have paid, which would narrow it further.
+- **Should a void raise an offer?** If an apartment has made an offer, extra of theirs that's voided is added to it, even extra from before the offer. That's right for a transfer that bounced. If the money was put on the wrong apartment, it shows them offering more than they typed, until they or a treasurer change it.
 
 ## Rules that must always hold
 ### Who may see and do what
@@ -14,7 +15,7 @@ The brief is silent on these. Each says what the app does until the owner decide
 - A **newcomer** has an account and no apartment. They can tell the treasurer where they live, and see nothing of the building.
 - A **resident** is someone whom the treasurer has given an apartment. They see each repair, what each floor pays, the building's totals, and their own apartment's account. They can offer extra for that apartment, and take the offer back.
 - A **treasurer** sets up the building, lets people in, enters repairs and records money.
-- Only a treasurer sees which apartments haven't paid. A resident never sees another apartment's payments, offer or repayments.
+- Only a treasurer sees which apartments haven't paid. A resident never sees another apartment's payments, offer or repayments, and is told nothing of them but the totals received, paid as extra, handed back and offered.
 - Only a treasurer can change the building, a repair or any record of money.
 
 ### Dividing a repair
@@ -39,6 +40,7 @@ The brief is silent on these. Each says what the app does until the owner decide
 ### The record
 - Nothing is recorded twice because of a second press, a lost reply or a screen that's out of date.
 - An entry is never edited or removed. A wrong one is voided, with a reason, and stays in view.
+- An apartment that has an entry, even a voided one, can't be removed.
 - Each apartment's account equals its entries that aren't voided.
 
 ## Other rules that a user would notice
@@ -51,5 +53,5 @@ The brief is silent on these. Each says what the app does until the owner decide
 - A date to pay by can't be in the past, by Cairo's calendar. Once it passes, payments are marked overdue and are still taken.
 - Correcting a repair's price or kind of work divides it afresh, and clears its offers.
 - A repair can be marked fixed once it's funded, and late payments go on after that. One that isn't fixed can be canceled, which is final. One with no entries can be deleted.
-- A void that leaves a repair short sends it back to collecting, even if it was marked fixed.
+- A void that leaves a repair short sends it back to collecting, even if it was marked fixed. Any other void leaves the mark as it is.
 - To record a voided extra again after late money has come, the late payments have to be voided first and recorded after it, since extra is only taken while it's needed.

@@ -12,28 +12,43 @@ Open http://127.0.0.1:8081 and sign in with those, as the treasurer. Add the flo
     stet test --scripts     # runs the tests, and tries the built server
 
 ## What's proved
-For every price, building and run of payments (share/shares.stet, src/fund.stet and src/fund_promises.stet):
+The proofs are about calls that don't panic, and they trust Stet's store and sign-in.
+
+**The money,** for every price, building and run of payments (share/shares.stet, src/fund.stet and src/fund_promises.stet):
 - The shares add up to the price, each is within a pound of its exact fraction, and a higher floor never pays less than a lower one.
 - A payment is accepted exactly when the repair isn't canceled, and the payment fits in the apartment's share or in what's still needed. What's still needed is the price less the payments.
-- Unless the repair is canceled, nobody is due anything before it's fully funded. After that, each is due their fraction of the late money, rounded down to a pound. That's never more than their extra, and is all of it once every share is paid.
+- Unless the repair is canceled, nobody is due anything before it's fully funded. After that, each is due their fraction of the late money, rounded down to a pound. That's never more than their extra, and is all of it once every share is paid. If it's canceled, each is due just what they paid.
 - Nobody is handed more than they're due, even after a correction, and a payment never lowers what anyone is due. Unless the repair is canceled, repayments never add up to more than the late money.
 
-For every call to the server (src/state.stet and src/access.stet):
-- Only a treasurer changes the building, who lives where, a repair or its money. Only someone who has an apartment makes an offer for it.
-- Funds, entries and offers can only be opened by the rules and by five functions. Two take a treasurer, and three are proved to give a resident only their own apartments' accounts and entries.
+**What the treasurer and the residents do** (src/ledger.stet, src/offers.stet and src/repairs.stet):
+- Money is recorded exactly when those rules allow it, and the account is as the treasurer saw it. That adds one entry with what was typed, moves that apartment's total by its amount, and changes nothing else.
+- An entry is voided exactly when it hasn't been already, and nobody would be left holding more than they're due. That takes back just its amount, and takes away the repair's "fixed" mark just if it's left short.
+- A resident's offer is taken exactly when the repair needs money, their offer is as they saw it, and the new one is no higher or is needed beyond their share and their neighbors' offers. Making or withdrawing one changes nothing else.
+- Dividing a repair gives a share to each apartment that isn't left out, and to no other. That it's divided for the kind of work that was typed is only tested.
 
-## What's checked on every change
-An entry is only ever voided, shares don't change while a repair holds money, and each account equals its entries. A change that would break one of these isn't saved.
+**Every change to what's saved,** including by code that's added later (src/state.stet). These are also checked as each change is saved.
+- Only a treasurer changes the building, who lives where, a repair, its money, or someone else's name or request. Only someone who has an apartment makes an offer for it, and only they or a treasurer withdraw it.
+- An entry is never edited or removed, only voided, and its apartment isn't removed. Shares don't change while a repair holds money.
+- Canceling is final. A repair that's marked fixed is funded and isn't canceled, and money that leaves it funded leaves its mark alone.
+
+**What people are sent** (src/books.stet, src/access.stet and src/privacy.stet):
+- Each figure in a repair's totals and shares, and in a resident's own accounts, is what the saved fund and offers make it. So is its stage. A resident gets the accounts of all their apartments, and no other's account or receipts.
+- A resident gets the same reply, or the same refusal, whichever neighbors have paid, offered or been repaid, and however many have. That's as long as four totals are the same: the money received, the extra, the money handed back and the open offers. It covers each of the nine calls that src/privacy.stet lists, which are all that a resident may use apart from signing in and passwords.
+- That proof doesn't cover a call that's added later, how long a reply takes, or when a screen refreshes. And the totals themselves can give a floor away (NOTES.md).
+- Funds, entries and offers can only be opened by the rules and by six functions. Three take a treasurer, and three give a resident only the above.
+
+## What's only checked on every change
+Each account equals its entries that aren't voided. A change that would break this isn't saved.
 
 ## What's only tested
-- That the server passes the right apartments and amounts to the proved functions, and makes the right figures and receipts from their answers.
-- That nothing else tells a resident which neighbor paid or offered. Two tests swap neighbors who have the same share, and compare every reply. The totals themselves can hint at a floor (NOTES.md).
-- The limits on offers, refunds after canceling, dates and accounts.
-- That money is recorded once, through lost replies, crashes and two treasurers at once.
+- Correcting a price, marking a repair fixed, canceling and deleting: when each is allowed beyond the rules above, and which offers it clears. Also the treasurer's lists, what a receipt says and that none is left out, and where the odd pounds go. src/history.tests plays drawn histories of all these through the server, with payments, repayments, voids, offers and restarts, and compares them with a plain model.
+- That visitors, newcomers and residents are refused what isn't for them, and that no route tells a resident about their neighbors. src/access.tests finds each route by itself, so it covers new ones. It compares every reply in worlds that differ in which neighbors paid, on which floors, and how many.
+- Dates, and people's accounts.
+- That money is recorded once, through lost replies, crashes and two treasurers at once. The gate tries only 6 to 8 orders of each race, and `stet test --for 5m` tries more.
 - Everything on the page. Of the Arabic, one screen is tested, and no native speaker has read it. Mail is in English only.
 
 ## Reading the code
-Start with src/fund.stet, which has the money, then src/state.stet for what's saved and src/access.stet for who sees it. The other files in src/ export what the screens in site/src/ call, and the .tests files beside them play each screen as several people. After changing any words, run `stet build`, and add what it lists to site/catalogs/ar.json.
+Start with src/fund.stet, which has the money, then src/state.stet for what's saved and src/access.stet for who sees it. The files named *_promises.stet and privacy*.stet are only for the proofs. The other files in src/ export what the screens in site/src/ call, and the .tests files beside them play each screen as several people. After changing any words, run `stet build`, and add what it lists to site/catalogs/ar.json.
 
 The page uses Stet's look, data tables, dialogs, menus, tabs, toasts, MultiSelect, avatars and icons. People and earlier repairs are lists, since each row is a name and a few badges, with no columns to compare. It leaves out tooltips, which a phone can't hover over, and relative times, since a receipt needs its date. Stet has no part for the tower or the bars.
 

@@ -15,7 +15,8 @@ pub check Viewer { pub readonly apartment_ids: List<Text>, pub readonly is_treas
 
 pub fn viewer(db: State, user: User) -> Viewer {
   // Only a newcomer is refused, and anyone else has just the apartments that a treasurer gave them.
-  claim fails == (user.role < roles.Role.treasurer.rank() and (db.homes.row(user.id) else []).size == 0)
+  claim fails
+    == (user.role < roles.Role.treasurer.rank() and (db.homes.row(user.id) else []).size == 0)
   claim if succeeds {
     result.apartment_ids == (db.homes.row(user.id) else [])
       and result.is_treasurer == (user.role >= roles.Role.treasurer.rank())

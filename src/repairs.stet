@@ -173,6 +173,8 @@ export mutation cancel(treasurer: Staff, edit db: State, seen: Seen<Closing>) {
 export mutation delete(treasurer: Staff, edit db: State, seen: Seen<Closing>) {
   _ = checked_stage(db, treasurer, seen)
   id = seen.value.id
+
+  // A fund that holds money has entries, but the proofs of the rules don't know that.
   if db.entries.count_under(id) > 0 or access.books_of(db, treasurer, id).fund.received() > 0 {
     fail calls.invalid(
       "Money has been recorded for this repair, so it has to stay. You can cancel it instead."
