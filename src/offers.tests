@@ -4,7 +4,7 @@ import test_tabs { css }
 import server/scenarios { TestClient, wait }
 import ./books { on_screen }
 import ./homes { resident }
-import ./ledger { account_of, covered_motor, needed, pay, repay }
+import ./ledger { account_of, covered_motor, needed, pay, repay, voiding }
 import ./main { play }
 import ./repairs { add_motor, closing, small_tower }
 
@@ -33,6 +33,32 @@ test "an offer isn't money, and shrinks as its extra is paid" {
     expect (needed(amr, motor), offered(amr, motor)) == (680, 180)
     amr.send(offering(amr, motor, 50))
     expect account_of(hoda, motor, "101").offered == 50
+  })
+}
+
+test "voiding extra from before an offer leaves the offer as it was typed, until that's paid" {
+  play(() => {
+    hoda = small_tower()
+    (motor, amr) = (add_motor(hoda), resident("amr", ["101"]))
+    pay(hoda, motor, "101", 900)
+    amr.send(offering(amr, motor, 50))
+    hoda.send(voiding(hoda, motor, 0))
+    expect offered(amr, motor) == 50
+    pay(hoda, motor, "101", 230)
+    expect offered(amr, motor) == 20
+  })
+}
+
+test "voiding extra that was paid toward an offer opens that much of it again" {
+  play(() => {
+    hoda = small_tower()
+    (motor, amr) = (add_motor(hoda), resident("amr", ["101"]))
+    pay(hoda, motor, "101", 500)
+    amr.send(offering(amr, motor, 50))
+    pay(hoda, motor, "101", 80)
+    expect offered(amr, motor) == 0
+    hoda.send(voiding(hoda, motor, 0))
+    expect offered(amr, motor) == 50
   })
 }
 
