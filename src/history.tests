@@ -9,7 +9,7 @@ import ./books { Account, Totals }
 import ./homes { resident }
 import ./ledger { Balance, Line, Money }
 import ./main { play }
-import ./model { Model, floors }
+import ./model { Model, Promise, floors }
 import ./offers { Offer }
 import ./repairs { Closing, Details, Shown, Stage, small_tower }
 import ./state { Direction }
@@ -46,6 +46,11 @@ data Tried { step: Step, is_taken: Bool, before: Stage, after: Stage }
 
 test "any history of two repairs matches the model" (seed: u32) { _ = play_history(seed) }
 
+// Few of those void a payment from an apartment that has an offer open, so these do little else.
+test "any run of payments, offers and voids matches the model" (seed: u32) {
+  _ = play_history(seed, steps: [:pay, :offer, :void])
+}
+
 // This fails if a change to the weights or the amounts leaves the histories shallow.
 test "the first few histories reach the cases that matter" {
   set_time_limit(3m)
@@ -62,7 +67,7 @@ test "the first few histories reach the cases that matter" {
   expect taken.has((:repay, :fixed, :fixed)) and taken.has((:cancel, :funded, :canceled))
 }
 
-fn play_history(seed: Int) -> List<Tried> {
+fn play_history(seed: Int, steps: [Step] = Step.all) -> List<Tried> {
   var tried = List<Tried>(), rng = random.new(seed)
   play(() => {
     hoda = small_tower()
@@ -73,7 +78,7 @@ fn play_history(seed: Int) -> List<Tried> {
       repairs: [new_repair(hoda), new_repair(hoda)],
     }
 
-    weighted = Step.all.flat_map(step => List.filled(step.weight, step))
+    weighted = steps.flat_map(step => List.filled(step.weight, step))
     for _ in 0..60 {
       step = weighted[rng.below(weighted.size)]
       tried.push(tower.take_step(step, edit rng) else continue)
@@ -117,7 +122,7 @@ fn Tower.take_step(edit self, step: Step, edit rng: random.Rng) -> Tried? {
       agree(neighbor, Server.offers.make(offer, amount), model.offer(floor, amount))
     }
     :withdraw => {
-      model.promised[floor] = 0
+      model.promises[floor] = Promise {}
       agree(if rng.below(2) == 0 { neighbor } else { @hoda }, Server.offers.withdraw(offer), true)
     }
     :correct => {

@@ -7,12 +7,15 @@ import ./state { Direction }
 
 pub data Receipt { floor: Int, direction: Direction, amount: Int, is_voided: Bool = false }
 
+// What an apartment typed, and how many receipts the repair had by then.
+pub data Promise { amount: Int = 0, earlier_receipts: Int = 0 }
+
 pub data Model {
   id: Text,
   price: Int,
   work: Work,
   receipts: List<Receipt> = [],
-  promised: List<Int> = [0, 0, 0, 0],  // all the extra that each has said it will pay
+  promises: List<Promise> = List.filled(4, Promise {}),
   is_fixed: Bool = false,
   is_canceled: Bool = false,
 }
@@ -55,8 +58,11 @@ pub fn Model.due(self, floor: Int) -> Int {
 
 pub fn Model.ready(self, floor: Int) -> Int { @due(floor) - @returned(floor) }
 
+// Extra counts toward an offer if it was recorded after it. A voided receipt counts for nothing.
 pub fn Model.offered(self, floor: Int) -> Int {
-  if @needed() == 0 { 0 } else { max(0, @promised[floor] - @extra(floor)) }
+  Promise { amount, earlier_receipts } = @promises[floor]
+  back_then = Model { ..self, receipts: @receipts[..earlier_receipts] }
+  if @needed() == 0 { 0 } else { max(0, amount - (@extra(floor) - back_then.extra(floor))) }
 }
 
 pub fn Model.room_to_offer(self, floor: Int) -> Int {
@@ -97,7 +103,7 @@ pub fn Model.void(edit self, at: Int) -> Bool {
 
 pub fn Model.offer(edit self, floor: Int, amount: Int) -> Bool {
   fits = amount <= @offered(floor) or amount <= @room_to_offer(floor)
-  if fits { @promised[floor] = @extra(floor) + amount }
+  if fits { @promises[floor] = Promise { amount, earlier_receipts: @receipts.size } }
   fits
 }
 
@@ -105,7 +111,7 @@ pub fn Model.correct(edit self, price: Int, work: Work) -> Bool {
   if @is_canceled { return false }
   if price == @price and work == @work { return true }
   if @received() > 0 { return false }
-  (@price, @work, @promised) = (price, work, [0, 0, 0, 0])
+  (@price, @work, @promises) = (price, work, List.filled(4, Promise {}))
   true
 }
 
