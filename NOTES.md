@@ -7,7 +7,6 @@ The brief is silent on these. Each says what the app does until the owner decide
 - **Does an offer count as money?** No. A repair is funded when the treasurer has received its price, and only extra that was really paid comes back.
 - **Are piastres needed?** Every amount is in whole pounds, since much of it changes hands as cash.
 - **How much may the totals give away?** Everyone sees what's still needed, and what each floor pays. So a resident who watches that figure move can guess the floor that a payment came from, and in a very small building, the apartment. One look can be enough when few have paid or few still owe, since only some floors' shares add up to the total. Residents aren't shown how many apartments have paid, which would narrow it further.
-- **Should a void raise an offer?** If an apartment has made an offer, extra of theirs that's voided is added to it, even extra from before the offer. That's right for a transfer that bounced. If the money was put on the wrong apartment, it shows them offering more than they typed, until they or a treasurer change it.
 
 ## Rules that must always hold
 ### Who may see and do what
@@ -17,6 +16,7 @@ The brief is silent on these. Each says what the app does until the owner decide
 - A **treasurer** sets up the building, lets people in, enters repairs and records money.
 - Only a treasurer sees which apartments haven't paid. A resident never sees another apartment's payments, offer or repayments, and is told nothing of them but the totals received, paid as extra, handed back and offered.
 - Only a treasurer can change the building, a repair or any record of money.
+- No apartment is shown offering more than it typed.
 
 ### Dividing a repair
 - The shares add up to the price exactly.
@@ -48,6 +48,8 @@ The brief is silent on these. Each says what the app does until the owner decide
 - A repayment is rounded down to a pound. The odd pounds wait with the treasurer for the next late payment.
 - An account belongs to an apartment. Everyone who is given that apartment shares it, and one person may be given several.
 - An offer can't be more than is still needed after the apartment's own share and the neighbors' offers. It can always be lowered or taken back, and a treasurer can clear it. It lapses while the repair is fully funded.
+- Extra counts toward an offer if it's recorded after it, even when it replaces a voided entry. Voiding that extra opens the offer again, and voiding earlier extra leaves the offer as it is.
+- An offer from the first release was saved as one sum with the extra paid before it. Voiding that extra still adds it to such an offer, until the offer is changed or cleared.
 - A payment can't be voided while that would leave someone holding more than they're due. Their repayments have to be voided first.
 - Changing an apartment's floor, adding an apartment or leaving one out only affects later repairs.
 - A date to pay by can't be in the past, by Cairo's calendar. Once it passes, payments are marked overdue and are still taken.

@@ -22,17 +22,17 @@ The proofs are about calls that don't panic, and they trust Stet's store and sig
 
 **What the treasurer and the residents do** (src/ledger.stet, src/offers.stet and src/repairs.stet):
 - Money is recorded exactly when those rules allow it, and the account is as the treasurer saw it. That adds one entry with what was typed, moves that apartment's total by its amount, and changes nothing else.
-- An entry is voided exactly when it hasn't been already, and nobody would be left holding more than they're due. That takes back just its amount, and takes away the repair's "fixed" mark just if it's left short.
-- A resident's offer is taken exactly when the repair needs money, their offer is as they saw it, and the new one is no higher or is needed beyond their share and their neighbors' offers. Making or withdrawing one changes nothing else.
+- An entry is voided exactly when it hasn't been already, and nobody would be left holding more than they're due. That takes back just its amount, and takes away the repair's "fixed" mark just if it's left short. It leaves other apartments' offers alone.
+- A resident's offer is taken exactly when the repair needs money, their offer is as they saw it, and the new one is no higher or is needed beyond their share and their neighbors' offers. It's saved as it was typed, and making or withdrawing one changes nothing else.
 - Dividing a repair gives a share to each apartment that isn't left out, and to no other. That it's divided for the kind of work that was typed is only tested.
 
 **Every change to what's saved,** including by code that's added later (src/state.stet). These are also checked as each change is saved.
-- Only a treasurer changes the building, who lives where, a repair, its money, or someone else's name or request. Only someone who has an apartment makes an offer for it, and only they or a treasurer withdraw it.
+- Only a treasurer changes the building, who lives where, a repair, its money, or someone else's name or request. Only someone who has an apartment makes an offer for it or changes its amount, and only they or a treasurer withdraw it.
 - An entry is never edited or removed, only voided, and its apartment isn't removed. Shares don't change while a repair holds money.
 - Canceling is final. A repair that's marked fixed is funded and isn't canceled, and money that leaves it funded leaves its mark alone.
 
 **What people are sent** (src/books.stet, src/access.stet and src/privacy.stet):
-- Each figure in a repair's totals and shares, and in a resident's own accounts, is what the saved fund and offers make it. So is its stage. A resident gets the accounts of all their apartments, and no other's account or receipts.
+- Each figure in a repair's totals and shares, and in a resident's own accounts, is what the saved fund and offers make it. So is its stage. No apartment is shown offering more than it typed, whatever is paid or voided. A resident gets the accounts of all their apartments, and no other's account or receipts.
 - A resident gets the same reply, or the same refusal, whichever neighbors have paid, offered or been repaid, and however many have. That's as long as four totals are the same: the money received, the extra, the money handed back and the open offers. It covers each of the nine calls that src/privacy.stet lists, which are all that a resident may use apart from signing in and passwords.
 - That proof doesn't cover a call that's added later, how long a reply takes, or when a screen refreshes. And the totals themselves can give a floor away (NOTES.md).
 - Funds, entries and offers can only be opened by the rules and by six functions. Three take a treasurer, and three give a resident only the above.
@@ -43,6 +43,7 @@ Each account equals its entries that aren't voided. A change that would break th
 ## What's only tested
 - Correcting a price, marking a repair fixed, canceling and deleting: when each is allowed beyond the rules above, and which offers it clears. Also the treasurer's lists, what a receipt says and that none is left out, and where the odd pounds go. src/history.tests plays drawn histories of all these through the server, with payments, repayments, voids, offers and restarts, and compares them with a plain model.
 - That visitors, newcomers and residents are refused what isn't for them, and that no route tells a resident about their neighbors. src/access.tests finds each route by itself, so it covers new ones. It compares every reply in worlds that differ in which neighbors paid, on which floors, and how many.
+- Which payments came before an offer, and so don't count toward it.
 - Dates, and people's accounts.
 - That money is recorded once, through lost replies, crashes and two treasurers at once. The gate tries only 6 to 8 orders of each race, and `stet test --for 5m` tries more.
 - Everything on the page. Of the Arabic, one screen is tested, and no native speaker has read it. Mail is in English only.

@@ -7,6 +7,7 @@ import server/private_rows
 import server/private_rows { Private }
 import ../share/joining { not_let_in }
 import ./books { Account, Books, Share, Totals }
+import ./pledge { Pledge }
 import ./roles
 import ./state { Apartment, Entry, Repair, State, opened }
 
@@ -118,13 +119,11 @@ pub spec fn are_books_of(db: State, repair_id: Str, all: Books) -> Bool {
   all.repair_id == repair_id
     and (db.funds.row(repair_id) is some(stored) and all.fund == opened(stored))
     and (every id: Text { all.numbers.get(id) == db.apartments.row(id)?.number })
-    and every id: Text {
-      (all.promised.get(id) else 0) == promised_by(db, repair_id, id)
-    }
+    and every id: Text { all.offers.get(id) == offer_by(db, repair_id, id) }
 }
 
-pub spec fn promised_by(db: State, repair_id: Str, apartment_id: Str) -> Int {
-  if db.offers.row((repair_id, apartment_id)) is some(offer) { opened(offer) } else { 0 }
+pub spec fn offer_by(db: State, repair_id: Str, apartment_id: Str) -> Pledge? {
+  opened(try db.offers.row((repair_id, apartment_id)))
 }
 
 fn open_books(db: State, repair_id: Str) -> Books {
@@ -135,9 +134,9 @@ fn open_books(db: State, repair_id: Str) -> Books {
   stored = db.funds.get(repair_id) else fail deleted_repair()
   fund = opened(stored)
   numbers = Map.of(db.apartments.all().to_list(), ((id, it)) => (id, Text(it.number)))
-  offers = db.offers.all().under(repair_id).to_list()
-  promised = Map.of(offers, ((key, row)) => (key.1, Int(opened(row))))
-  Books { repair_id, fund, numbers, promised }
+  rows = db.offers.all().under(repair_id).to_list()
+  offers = Map.of(rows, ((key, row)) => (key.1, opened(row)))
+  Books { repair_id, fund, numbers, offers }
 }
 
 // ## Entries

@@ -4,9 +4,10 @@ part books_promises
 import calls
 import fields
 import ./fund { Fund, Stake }
+import ./pledge { Pledge }
 
-// By an apartment's id, `numbers` has its number, and `promised` all the extra that it has offered.
-pub data Books { repair_id: Text, fund: Fund, numbers: Map<Text, Text>, promised: Map<Text, Int> }
+// By an apartment's id, `numbers` has its number, and `offers` any offer that it has made.
+pub data Books { repair_id: Text, fund: Fund, numbers: Map<Text, Text>, offers: Map<Text, Pledge> }
 
 // The building's totals, which every resident may see.
 pub data Totals {
@@ -77,6 +78,9 @@ pub fn Books.accounts(self) -> List<Account> {
 pub fn Books.account(self, stake: Stake) -> Account {
   claim @has_account(stake, result)
 
+  // Whatever has been paid or voided, nobody is shown offering more than they typed.
+  claim result.offered <= (@offers.get(stake.apartment_id)?.amount else 0)
+
   due = @fund.due(stake)
   offered = if @is_collecting() { @unpaid_offer(stake) } else { 0 }
   Account {
@@ -103,7 +107,7 @@ pub fn Books.account(self, stake: Stake) -> Account {
 fn Books.is_collecting(self) -> Bool { not @fund.is_canceled and @fund.needed() > 0 }
 
 fn Books.unpaid_offer(self, stake: Stake) -> Int {
-  max(0, (@promised.get(stake.apartment_id) else 0) - stake.extra())
+  @offers.get(stake.apartment_id)?.left(stake.extra()) else 0
 }
 
 // Offers lapse once they aren't needed.

@@ -12,8 +12,13 @@ pub spec fn Books.shortfall(self) -> Int {
 
 // An offer is open while money is needed, for as much of it as hasn't been paid.
 pub spec fn Books.open_offer(self, stake: Stake) -> Int {
-  promised = @promised.get(stake.apartment_id) else 0
-  if @shortfall() == 0 { 0 } else { max(0, promised - max(0, stake.paid - stake.share)) }
+  if @shortfall() == 0 { 0 } else { unpaid_part(@offers.get(stake.apartment_id), stake) }
+}
+
+pub spec fn unpaid_part(offer: Pledge?, stake: Stake) -> Int {
+  made = offer else return 0
+  paid_since = max(0, stake.paid - stake.share - made.extra_before)
+  max(0, made.amount - paid_since)
 }
 
 pub spec fn Books.open_offers(self) -> Int { @fund.stakes.sum(it => @open_offer(it)) }

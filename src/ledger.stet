@@ -157,7 +157,9 @@ export mutation void(
         funds: db.funds,
         entries: db.entries,
         repairs: db.repairs,
+        offers: db.offers,
       })
+      and keeps_offers(old db, db, (repair_id, entry_id), row.owner, was)
   }
 
   // The repair loses its mark just if it's left short.
@@ -182,6 +184,10 @@ export mutation void(
   voiding = Voiding { reason, voided_at: tx.now, voided_by: tx.user_id }
   db.put_entry(repair_id, entry_id, found.apartment_id, Entry { ..entry, voiding })
   db.put_fund(repair_id, all.fund)
+
+  if entry.direction is :received and all.offers.get(found.apartment_id) is some(offer) {
+    db.put_offer(repair_id, found.apartment_id, offer.without_payment(entry_id, entry.amount))
+  }
 
   // Only a funded repair counts as fixed.
   if all.fund.needed() > 0 {

@@ -78,3 +78,34 @@ spec fn saves_just(
     and row.owner == apartment_id
     and opened(row) == entry
 }
+
+// Whether the offers are as they were, but that a voided payment no longer counts among the extra
+// that its apartment had paid before offering.
+spec fn keeps_offers(
+  before: State,
+  after: State,
+  key: (Text, Text),
+  apartment_id: Str,
+  voided: Entry,
+) -> Bool {
+  (repair_id, entry_id) = key
+  after.offers.differs_only_at(before.offers, (repair_id, apartment_id))
+    and match (
+      access.offer_by(before, repair_id, apartment_id),
+      access.offer_by(after, repair_id, apartment_id),
+    ) {
+      (none, none) => true
+      (some(was), some(now)) => {
+        taken_back = if voided.direction is :received and entry_id < was.id {
+          voided.amount
+        } else {
+          0
+        }
+
+        now.id == was.id
+          and now.amount == was.amount
+          and now.extra_before == max(0, was.extra_before - taken_back)
+      }
+      else => false
+    }
+}

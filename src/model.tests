@@ -103,7 +103,10 @@ pub fn Model.void(edit self, at: Int) -> Bool {
 
 pub fn Model.offer(edit self, floor: Int, amount: Int) -> Bool {
   fits = amount <= @offered(floor) or amount <= @room_to_offer(floor)
-  if fits { @promises[floor] = Promise { amount, earlier_receipts: @receipts.size } }
+  if fits {
+    @promises[floor] = Promise { amount, earlier_receipts: @receipts.size }
+  }
+
   fits
 }
 

@@ -12,6 +12,13 @@ fn is_added_or_voided(was: Private<Entry>?, now: Private<Entry>?) -> Bool {
   earlier.owner == later.owner and opened(earlier) == Entry { ..opened(later), voiding: none }
 }
 
+// Whether this is the same offer, with no more of it left to pay.
+fn offers_no_more(was: Private<Pledge>?, now: Private<Pledge>) -> Bool {
+  (earlier, later) = (opened(was else return false), opened(now))
+  later == Pledge { ..earlier, extra_before: later.extra_before }
+    and later.extra_before <= earlier.extra_before
+}
+
 fn keeps_shares(was: Private<Fund>?, now: Private<Fund>?) -> Bool {
   earlier = opened(was else return true)
   earlier.received() == 0 or (now is some(later) and shares_in(opened(later)) == shares_in(earlier))

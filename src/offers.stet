@@ -1,29 +1,32 @@
 // Offers of extra. An offer is a promise, and only counts as money once the treasurer records it.
 import calls { Seen }
-import server/backend { User }
-import server/private_rows { Private }
+import server/backend { Tx, User }
 import ../share/values { Amount }
 import ./access
 import ./books { Account, Totals }
+import ./pledge { Pledge }
 import ./state { State }
 
 // An apartment's open offer as someone saw it, which is 0 if it had none.
 pub data Offer { repair_id: Text, apartment_id: Text, amount: Int }
 
 // Makes an offer, in place of any that the apartment has open.
-export mutation make(user: User, edit db: State, seen: Seen<Offer>, amount: Amount) {
+export mutation make(user: User, edit db: State, edit tx: Tx, seen: Seen<Offer>, amount: Amount) {
   spec key = (seen.value.repair_id, seen.value.apartment_id)
   claim if succeeds {
     identical(db, State { ..old db, offers: db.offers })
       and db.offers.differs_only_at((old db).offers, key)
   }
 
-  // What's saved includes the extra that they've paid.
+  // It's saved as it was typed, and the extra that they've already paid doesn't count toward it.
   claim if access.viewer(old db, user) returns viewer
       and access.summary(old db, viewer, key.0) returns shown {
     if shown.own.first_where(it => it.apartment_id == key.1) is some(own) {
       succeeds == may_offer(shown.totals, own, seen.value.amount, amount)
-        and (fails or access.promised_by(db, key.0, key.1) == own.extra + amount)
+        and (fails
+          or (access.offer_by(db, key.0, key.1) is some(saved)
+            and saved.amount == amount
+            and saved.extra_before == own.extra))
     } else {
       fails
     }
@@ -41,7 +44,11 @@ export mutation make(user: User, edit db: State, seen: Seen<Offer>, amount: Amou
 
   seen.check_unchanged(Offer { repair_id, apartment_id, amount: account.offered })
   check_is_needed(amount, max(account.room_to_offer, account.offered))
-  db.offers.put((repair_id, apartment_id), Private(apartment_id, account.extra + amount))
+  db.put_offer(repair_id, apartment_id, Pledge {
+    id: tx.new_id(),
+    amount,
+    extra_before: account.extra,
+  })
 }
 
 // An offer can be lowered, or else has to be needed beyond their share and their neighbors' offers.

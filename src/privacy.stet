@@ -4,11 +4,11 @@
 part privacy_lemmas
 
 import calls { Edit, Seen }
-import server/backend { Now, User }
+import server/backend { Now, Tx, User }
 import ../share/values { Amount, Name }
-import ./access { Summary, are_books_of, is_summary_of, promised_by, summarizes }
+import ./access { Summary, are_books_of, is_summary_of, offer_by, summarizes }
 import ./account
-import ./books { Account, Books }
+import ./books { Account, Books, unpaid_part }
 import ./fund { Fund, Stake }
 import ./homes
 import ./ledger
@@ -41,9 +41,7 @@ spec fn money_looks_alike(a: State, b: State, repair_id: Str, own: [Text]) -> Bo
   match (a.funds.row(repair_id), b.funds.row(repair_id)) {
     (none, none) => true
     (some(one), some(other)) => funds_look_alike(opened(one), opened(other), own)
-      and (every id in own {
-        promised_by(a, repair_id, id) == promised_by(b, repair_id, id)
-      })
+      and (every id in own { offer_by(a, repair_id, id) == offer_by(b, repair_id, id) })
       and all_offered(a, repair_id, opened(one)) == all_offered(b, repair_id, opened(other))
     else => false
   }
@@ -69,9 +67,7 @@ spec fn all_extra(fund: Fund) -> Int { fund.stakes.sum(it => max(0, it.paid - it
 
 spec fn all_offered(db: State, repair_id: Str, fund: Fund) -> Int {
   if fund.is_canceled or fund.stakes.sum(it => it.paid) >= fund.price { return 0 }
-  fund.stakes.sum(it => {
-    max(0, promised_by(db, repair_id, it.apartment_id) - max(0, it.paid - it.share))
-  })
+  fund.stakes.sum(it => unpaid_part(offer_by(db, repair_id, it.apartment_id), it))
 }
 
 // ## The calls
@@ -111,6 +107,7 @@ pub fn listing_receipts(a: State, b: State, user: User) -> ProofOnly<Bool> fails
 pub fn offering(
   edit a: State,
   edit b: State,
+  edit tx: Tx,
   user: User,
   seen: Seen<Offer>,
   amount: Amount,
@@ -119,8 +116,8 @@ pub fn offering(
   claim result
 
   agree(
-    outcome(() => offers.make(user, edit a, seen, amount)),
-    outcome(() => offers.make(user, edit b, seen, amount)),
+    outcome(() => offers.make(user, edit a, edit tx, seen, amount)),
+    outcome(() => offers.make(user, edit b, edit tx, seen, amount)),
   )
 }
 

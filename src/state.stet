@@ -12,6 +12,7 @@ import server/store
 import ../share/shares { Work }
 import ../share/values { Amount, ApartmentNumber, Floor, Name, Note, OptionalName, Phone, Reason }
 import ./fund { Fund }
+import ./pledge { Pledge }
 import ./roles { Role }
 
 pub data Building { name: Name = "Our Tower", how_to_pay: Note = "" }
@@ -83,9 +84,9 @@ pub type State {
   pub entries: store.Table<(Text, Text), Private<Entry>, store.InMemory, EntryIndexes> =
     store.Table(),
 
-  // By the repair's id and the apartment's. The amount includes any extra that has been paid, so a
-  // payment needn't change it, and voiding that payment opens the offer again.
-  pub offers: store.Table<(Text, Text), Private<Amount>> = store.Table(),
+  // By the repair's id and the apartment's. Paying an offer doesn't change its row, so voiding that
+  // payment opens it again.
+  pub offers: store.Table<(Text, Text), Private<Pledge>> = store.Table(),
 }
 
 pub State is store.Tables
@@ -107,6 +108,10 @@ pub fn State.add_entry(edit self, repair_id: Str, id: Str, apartment_id: Str, ta
 
 pub fn State.put_entry(edit self, repair_id: Str, id: Str, apartment_id: Str, take entry: Entry) {
   @entries.put((repair_id, id), Private(apartment_id, entry))
+}
+
+pub fn State.put_offer(edit self, repair_id: Str, apartment_id: Str, take offer: Pledge) {
+  @offers.put((repair_id, apartment_id), Private(apartment_id, offer))
 }
 
 pub const database = saved_state.Database<State>.new()
@@ -155,11 +160,11 @@ pub State is saved_state.Stored {
       tx.keeps_rule("only a treasurer can change a repair or its money", is_treasurer or same_books)
     proved require kept_books
 
-    own_offers = offers.all_changes(before.offers, ((_, apartment_id), _, offer) => {
+    own_offers = offers.all_changes(before.offers, ((_, apartment_id), was, offer) => {
       is_own = before.homes.get(tx.user_id) is some(ids) and ids.has(apartment_id)
 
       if offer is some(made) {
-        is_own and made.owner == apartment_id
+        made.owner == apartment_id and (is_own or (is_treasurer and offers_no_more(was, made)))
       } else {
         is_own or is_treasurer
       }

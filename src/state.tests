@@ -6,6 +6,10 @@ fn fund_for(price: Int) -> Fund {
   Fund(price, [Stake { apartment_id: "101", floor: 1, share: price }])
 }
 
+fn offer_of(owner: Str, amount: Int, extra_before: Int = 10) -> Private<Pledge> {
+  Private(owner, Pledge { id: "2", amount, extra_before })
+}
+
 fn sample_state() -> State {
   var sample = State {}
   sample.apartments.insert("101", Apartment { number: "101", floor: 1 })
@@ -21,7 +25,7 @@ fn sample_state() -> State {
   sample.repairs.insert("pump", sample.repairs.get("motor") else panic("it was just added"))
   sample.put_fund("motor", fund_for(100))
   sample.homes.insert("laila", ["101"])
-  sample.offers.insert(("motor", "101"), Private("101", 30))
+  sample.offers.insert(("motor", "101"), offer_of("101", 30))
   put_pump(edit sample, 100, 40)
   sample.put_entry("pump", "1", "101", cash(40))
   sample
@@ -136,14 +140,26 @@ test "each repair has a fund, and each fund has a repair" {
 }
 
 test "nobody makes an offer in another apartment's name" {
-  expect is_allowed("laila", db => db.offers.put(("motor", "101"), Private("101", 50)))
-  expect not is_allowed("laila", db => db.offers.put(("motor", "102"), Private("102", 50)))
-  expect not is_allowed("laila", db => db.offers.put(("motor", "101"), Private("102", 50)))
+  expect is_allowed("laila", db => db.offers.put(("motor", "101"), offer_of("101", 50)))
+  expect not is_allowed("laila", db => db.offers.put(("motor", "102"), offer_of("102", 50)))
+  expect not is_allowed("laila", db => db.offers.put(("motor", "101"), offer_of("102", 50)))
   expect not is_allowed(
     each("amr", "hoda"),
-    db => db.offers.put(("motor", "101"), Private("101", 50)),
+    db => db.offers.put(("motor", "101"), offer_of("101", 50)),
   )
   expect is_only_for_treasurers(db => db.offers.remove(("motor", "101")))
+}
+
+test "a treasurer can count more of an apartment's extra toward its offer, and never less" {
+  expect is_only_for_treasurers(
+    db => db.offers.put(("motor", "101"), offer_of("101", 30, extra_before: 9))
+  )
+  expect not is_allowed(
+    "hoda",
+    db => db.offers.put(("motor", "101"), offer_of("101", 30, extra_before: 11)),
+  )
+  expect not is_allowed("hoda", db => db.offers.put(("motor", "101"), offer_of("102", 30)))
+  expect not is_allowed("hoda", db => db.offers.put(("pump", "101"), offer_of("101", 30)))
 }
 
 // ## The lamp, which costs 100, and is shared by two apartments

@@ -1,0 +1,28 @@
+// An offer of extra, as it's saved.
+import server/store
+import ../share/values { Amount, Pounds }
+
+// Only extra that's recorded after an offer counts toward it. So `extra_before` is what the
+// apartment had paid by then, and `id` sorts after the ids of those entries, and before any later
+// one's.
+pub data Pledge { id: Text, amount: Amount, extra_before: Pounds }
+
+pub Pledge is store.Row {
+  version = 2
+
+  // Version 1 was just the sum of `amount` and `extra_before`, which can't be told apart.
+  fn upgrade(take old: Amount) -> Pledge { Pledge { id: "", amount: old, extra_before: 0 } }
+}
+
+// What's still to come from an apartment that has paid this much extra in all.
+pub fn Pledge.left(self, extra: Pounds) -> Pounds {
+  max(0, @amount - max(0, extra - @extra_before))
+}
+
+// The offer as it would be if a payment had never been recorded.
+pub fn Pledge.without_payment(self, entry_id: Str, amount: Amount) -> Pledge {
+  Pledge {
+    ..self,
+    extra_before: if entry_id < @id { max(0, @extra_before - amount) } else { @extra_before },
+  }
+}
