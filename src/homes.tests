@@ -86,3 +86,31 @@ test "withdrawing an invitation frees the apartment that came with it" {
     hoda.send(Server.apartments.remove(Seen.of(home)))
   })
 }
+
+test "inviting someone again leaves them the apartment that they were given" with test_tabs {
+  play(() => {
+    hoda = small_tower()
+    home = listed(hoda, "101")
+    hoda.send(Server.people.invite("amr", "amr@example.com", :resident, apartment_ids: [home.id]))
+    office = hoda.open_tab("/people")
+    office.click("Invite someone")
+    office.type("Their name", "amr")
+    office.type("Their email", "amr@example.com")
+    office.click("Send invitation")
+    expect not office.is_visible("Send invitation")
+    expect office.has_text(css("li", showing: "amr"), "Apartment 101")
+  })
+}
+
+test "a newcomer's message stays if the treasurer saves without choosing an apartment"
+    with test_tabs {
+  play(() => {
+    office = small_tower().open_tab("/people")
+    joined("amr").send(Server.homes.request("101, by the stairs"))
+    office.reload()
+    office.click("Let amr in")
+    office.click("Save")
+    expect office.is_visible("Says: “101, by the stairs”")
+    expect office.texts(css("nav .count")) == ["1"]
+  })
+}
