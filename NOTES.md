@@ -47,6 +47,8 @@ The brief is silent on these. Each says what the app does until the owner decide
 - When a price doesn't divide evenly, the odd pounds go to the top apartments, one each.
 - A repayment is rounded down to a pound. The odd pounds wait with the treasurer for the next late payment.
 - An account belongs to an apartment. Everyone who is given that apartment shares it, and one person may be given several.
+- Inviting someone again, before they've accepted, gives them the name and role in the new form. They keep their apartments unless it has others.
+- A newcomer's message stays until they're given an apartment, made a treasurer or disabled.
 - An offer can't be more than is still needed after the apartment's own share and the neighbors' offers. It can always be lowered or taken back, and a treasurer can clear it. It lapses while the repair is fully funded.
 - Extra counts toward an offer if it's recorded after it, even when it replaces a voided entry. Voiding that extra opens the offer again, and voiding earlier extra leaves the offer as it is.
 - An offer from the first release was saved as one sum with the extra paid before it. Voiding that extra still adds it to such an offer, until the offer is changed or cleared.

@@ -44,7 +44,7 @@ Each account equals its entries that aren't voided. A change that would break th
 - Correcting a price, marking a repair fixed, canceling and deleting: when each is allowed beyond the rules above, and which offers it clears. Also the treasurer's lists, what a receipt says and that none is left out, and where the odd pounds go. src/history.tests plays drawn histories of all these through the server, with payments, repayments, voids, offers and restarts, and compares them with a plain model.
 - That visitors, newcomers and residents are refused what isn't for them, and that no route tells a resident about their neighbors. src/access.tests finds each route by itself, so it covers new ones. It compares every reply in worlds that differ in which neighbors paid, on which floors, and how many.
 - Which payments came before an offer, and so don't count toward it.
-- Dates, and people's accounts.
+- Dates, and people's accounts. src/letting_in.tests draws runs of invitations, apartments, roles and disabling.
 - That money is recorded once, through lost replies, crashes and two treasurers at once. The gate tries only 6 to 8 orders of each race, and `stet test --for 5m` tries more.
 - Everything on the page. Of the Arabic, one screen is tested, and no native speaker has read it. Mail is in English only.
 

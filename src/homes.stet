@@ -36,6 +36,10 @@ pub fn set(edit db: State, treasurer: Staff, user_id: Str, apartment_ids: [Text]
     if not homes.has(id) { homes.push(id) }
   }
 
-  if homes.is_empty() { db.homes.remove(user_id) } else { db.homes.put(user_id, homes) }
-  db.requests.remove(user_id)
+  if homes.is_empty() {
+    db.homes.remove(user_id)
+  } else {
+    db.homes.put(user_id, homes)
+    db.requests.remove(user_id)
+  }
 }

@@ -73,7 +73,9 @@ Invitation is backend.Change {
     member = password_reset.invite(edit tx, @email, members.as_staff(staff), database)
     members.set_role(edit tx, member.id, @role.rank(), members.as_staff(staff), database)
     db.names.put(member.id, @name)
-    homes.set(edit db, staff, member.id, @apartment_ids)
+
+    // The form starts blank, even for someone who was given apartments with an earlier invitation.
+    if not @apartment_ids.is_empty() { homes.set(edit db, staff, member.id, @apartment_ids) }
   }
 }
 
@@ -85,7 +87,7 @@ export mutation withdraw(staff: Staff, edit db: State, edit tx: Tx, id: Text) {
 }
 
 export mutation set_role(staff: Staff, edit db: State, edit tx: Tx, id: Text, role: Role) {
-  db.requests.remove(id)
+  if role is :treasurer { db.requests.remove(id) }
   members.set_role(edit tx, id, role.rank(), members.as_staff(staff), database)
 }
 
