@@ -54,6 +54,7 @@ The brief is silent on these. Each says what the app does until the owner decide
 - An offer from the first release was saved as one sum with the extra paid before it. Voiding that extra still adds it to such an offer, until the offer is changed or cleared.
 - A payment can't be voided while that would leave someone holding more than they're due. Their repayments have to be voided first.
 - Changing an apartment's floor, adding an apartment or leaving one out only affects later repairs.
+- A reminder can be opened in WhatsApp if the owner's first number is an Egyptian mobile, or has its country's code. Otherwise it can only be copied.
 - A date to pay by can't be in the past, by Cairo's calendar. Once it passes, payments are marked overdue and are still taken.
 - Correcting a repair's price or kind of work divides it afresh, and clears its offers.
 - A repair can be marked fixed once it's funded, and late payments go on after that. One that isn't fixed can be canceled, which is final. One with no entries can be deleted.

@@ -1,6 +1,7 @@
 // A polite reminder, which the treasurer sends to one owner themselves.
 import icons { Icon }
 import messages { translate }
+import unicode
 import widgets/menus
 import widgets/toasts
 import ../../src/account { Me }
@@ -48,16 +49,32 @@ fn reminder(household: Household, me: Me) -> Text {
   lines.join("\n")
 }
 
-// WhatsApp takes only digits, beginning with the country's code. A number with none is Egyptian.
+// WhatsApp takes only digits, beginning with the country's code. A wrong guess would tell a
+// stranger what the apartment owes, so the only number that may leave its code out is an Egyptian
+// mobile.
 fn international(phone: Str) -> Text? {
+  first = unicode.split_where(phone, it => it is '/' | ',' | '،')[0]
   var digits = ""
-  for character in phone.chars {
-    if character.is_digit() { digits.push_char(character) }
+  for character in first.replace("(0)", "").replace("(٠)", "").chars {
+    if unicode.digit_value(character) is some(digit) { digits.add("{digit}") }
   }
 
-  if digits.size < 8 { return none }
-  if digits.strip_prefix("00") is some(rest) { return Text(rest) }
-  if digits.strip_prefix("0") is some(rest) { "20{rest}" } else { digits }
+  number = without(digits, "00")
+  local = without(without(number, "20"), "0")
+  if local.size == 10 and local[..2] is "10" | "11" | "12" | "15" { return "20{local}" }
+
+  has_code = first.contains("+") or digits.starts_with("00") or digits.size > 10
+  if has_code and 8 <= number.size <= 15 and not number.starts_with("0") {
+    Text(number)
+  } else {
+    none
+  }
+}
+
+fn without(digits: Str, prefix: Str) -> Str {
+  from digits
+
+  digits.strip_prefix(prefix) else digits
 }
 
 expect international("010 0123 4567") == "201001234567"
