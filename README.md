@@ -24,7 +24,7 @@ The proofs are about calls that don't panic, and they trust Stet's store and sig
 - Money is recorded exactly when those rules allow it, and the account is as the treasurer saw it. That adds one entry with what was typed, moves that apartment's total by its amount, and changes nothing else.
 - An entry is voided exactly when it hasn't been already, and nobody would be left holding more than they're due. That takes back just its amount, and takes away the repair's "fixed" mark just if it's left short. It leaves other apartments' offers alone.
 - A resident's offer is taken exactly when the repair needs money, their offer is as they saw it, and the new one is no higher or is needed beyond their share and their neighbors' offers. It's saved as it was typed, and making or withdrawing one changes nothing else.
-- Dividing a repair gives a share to each apartment that isn't left out, and to no other. That it's divided for the kind of work that was typed is only tested.
+- Dividing a repair gives a share to each apartment that isn't left out, and to no other. Each share that's saved is within a pound of its floor's fraction, for the price and the kind of work that were typed. That no apartment gets two shares is only tested.
 
 **Every change to what's saved,** including by code that's added later (src/state.stet). These are also checked as each change is saved.
 - Only a treasurer changes the building, who lives where, a repair, its money, or someone else's name or request. Only someone who has an apartment makes an offer for it or changes its amount, and only they or a treasurer withdraw it.

@@ -9,7 +9,7 @@ fn parts(work: Work, floor: Floor) -> Int {
 }
 
 // The rule as NOTES.md gives it. The claims use this, so that a slip in `parts` can't pass them.
-spec fn agreed_parts(work: Work, floor: Floor) -> Int {
+pub spec fn agreed_parts(work: Work, floor: Floor) -> Int {
   match work {
     :elevator => 1 + floor
     :water | :electricity | :structure | :other => 1

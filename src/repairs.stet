@@ -4,11 +4,11 @@ import time
 import tzdata
 import server/backend { Now, Staff, Tx, User }
 import ../share/shares
-import ../share/shares { Work }
+import ../share/shares { Work, agreed_parts }
 import ../share/values { Amount, Name, Note }
 import ./access { Summary, Viewer }
 import ./fund { Fund, Stake }
-import ./state { Repair, State }
+import ./state { Repair, State, opened }
 
 // What the treasurer types.
 pub data Details {
@@ -109,6 +109,10 @@ fn details_of(repair: Repair, price: Amount) -> Details {
 
 // Returns the new repair's id.
 export mutation add(treasurer: Staff, edit db: State, edit tx: Tx, details: Details) -> Text {
+  claim if succeeds {
+    is_saved_as(db, result, details) and is_fairly_divided(db, result, details.work)
+  }
+
   check_not_past(details.pay_by, tx.now)
   Details { title, description, work, price, pay_by } = details
   id = tx.new_id()
@@ -124,6 +128,13 @@ export mutation update(
   id: Text,
   change: Edit<Details>,
 ) -> Details {
+  // Either the repair is divided afresh, or it already had this price and kind of work.
+  claim if succeeds {
+    is_saved_as(db, id, result)
+      and (is_fairly_divided(db, id, result.work)
+        or (is_saved_as(old db, id, result) and identical(db.funds, (old db).funds)))
+  }
+
   (repair, saved_fund) = (access.repair(db, id), access.books_of(db, treasurer, id).fund)
   if saved_fund.is_canceled { fail calls.invalid("This repair was canceled.") }
   edited = change.over(details_of(repair, saved_fund.price))
@@ -198,10 +209,31 @@ fn remove_offers(edit db: State, repair_id: Str) {
   for key in db.offers.all().under(repair_id).keys() { db.offers.remove(key) }
 }
 
+// Whether a repair is saved with this price and kind of work.
+spec fn is_saved_as(db: State, id: Str, details: Details) -> Bool {
+  db.repairs.row(id)?.work == details.work
+    and db.funds.row(id) is some(stored)
+    and opened(stored).price == details.price
+}
+
+spec fn is_fairly_divided(db: State, id: Str, work: Work) -> Bool {
+  db.funds.row(id) is some(stored) and is_divided_for(opened(stored), work)
+}
+
+// Whether each share is within a pound of its floor's fraction of the price.
+spec fn is_divided_for(fund: Fund, work: Work) -> Bool {
+  whole = fund.stakes.sum(it => agreed_parts(work, it.floor))
+  every stake in fund.stakes {
+    (stake.share - 1) * whole
+      <= fund.price * agreed_parts(work, stake.floor)
+      < (stake.share + 1) * whole
+  }
+}
+
 // Divides a price among the apartments that the building has now.
 fn new_fund(db: State, treasurer: Staff, price: Amount, work: Work) -> Fund {
   claim if succeeds {
-    result.price == price and result.stakes.all(it => it.paid == 0)
+    result.price == price and result.stakes.all(it => it.paid == 0) and is_divided_for(result, work)
   }
 
   // Every apartment that isn't left out has a share, by its own floor, and no other does.
@@ -234,12 +266,23 @@ fn new_fund(db: State, treasurer: Staff, price: Amount, work: Work) -> Fund {
     fail calls.invalid("There's nobody to share this yet. Add the apartments first.")
   }
 
-  amounts = shares.divide(price, work, paying.map(((_, it)) => it.floor))
+  prove every id: Text {
+    if db.apartments.row(id) is some(it) and not it.is_left_out { paying.any(home => home.0 == id) }
+  }
+
+  floors = paying.map(((_, it)) => it.floor)
+  amounts = shares.divide(price, work, floors)
   var stakes = List<Stake>()
   for at, (apartment_id, apartment) in paying {
+    invariant stakes.size == at and every i in 0..at {
+      stakes[i] == Stake { apartment_id: paying[i].0, floor: floors[i], share: amounts[i] }
+    }
+
     stakes.push(Stake { apartment_id, floor: apartment.floor, share: amounts[at] })
   }
 
+  prove every home in paying { stakes.any(stake => stake.apartment_id == home.0) }
+  prove stakes.sum(it => agreed_parts(work, it.floor)) == floors.sum(it => agreed_parts(work, it))
   Fund(price, stakes)
 }
 

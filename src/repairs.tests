@@ -41,6 +41,15 @@ test "a resident sees every share, and the accounts of just their own apartments
   })
 }
 
+test "each floor pays one part more than the last, all the way to the sixtieth" {
+  play(() => {
+    hoda = signed_in("hoda")
+    hoda.send(Server.apartments.add_floors(0, 60, 1))
+    cables = hoda.send(Server.repairs.add(Details { title: "Cables", price: 18_910 }))
+    expect share_amounts(hoda, cables) == List.filled_by(61, floor => 10 * (floor + 1))
+  })
+}
+
 test "only a treasurer enters a repair, and only neighbors see one" {
   play(() => {
     motor = add_motor(small_tower())
