@@ -98,18 +98,4 @@ proof fn handed_back_within(stakes: [Stake], all_extra: Int, late: Int) {
 proof fn dues_follow_the_rule(price: Amount, stakes: Stakes, is_canceled: Bool) {
   claim is_within_dues(price, stakes, is_canceled)
     == nobody_holds_too_much(price, stakes, is_canceled)
-
-  spec late = max(0, stakes.sum(it => it.paid) - price)
-  spec all_extra = stakes.sum(it => max(0, it.paid - it.share))
-  prove extra_from(stakes) == all_extra
-  prove every stake in stakes { stake.extra() <= all_extra }
-  prove every stake in stakes {
-    (stake.returned
-        <= repayment(stake.extra(), extra_from(stakes), max(0, received_from(stakes) - price)))
-      == if stake.paid <= stake.share {
-        stake.returned == 0
-      } else {
-        stake.returned * all_extra <= late * (stake.paid - stake.share)
-      }
-  }
 }

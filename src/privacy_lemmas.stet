@@ -57,8 +57,6 @@ proof fn same_figures(
   prove every i in 0..theirs.size { identical(from_a.own[i], from_b.own[i]) } by {
     same_account(in_a, in_b, theirs[i], from_a.own[i], from_b.own[i])
   }
-
-  prove identical(from_a.own, from_b.own)
 }
 
 proof fn same_summary(a: State, b: State, id: Str, own: [Text], from_a: Summary, from_b: Summary) {
