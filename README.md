@@ -34,7 +34,7 @@ The proofs are about calls that don't panic, and they trust Stet's store and sig
 **What people are sent** (src/books.stet, src/access.stet and src/privacy.stet):
 - Each figure in a repair's totals and shares, and in a resident's own accounts, is what the saved fund and offers make it. So is its stage. No apartment is shown offering more than it typed, whatever is paid or voided. A resident gets the accounts of all their apartments, and no other's account or receipts.
 - A resident gets the same reply, or the same refusal, whichever neighbors have paid, offered or been repaid, and however many have. That's as long as four totals are the same: the money received, the extra, the money handed back and the open offers. It covers each of the nine calls that src/privacy.stet lists, which are all that a resident may use apart from signing in and passwords.
-- That proof doesn't cover a call that's added later, how long a reply takes, or when a screen refreshes. And the totals themselves can give a floor away (NOTES.md).
+- That proof doesn't cover a call that's added later, how long a reply takes, or when a screen refreshes. And the totals themselves can give away a floor, or even an apartment (NOTES.md).
 - Funds, entries and offers can only be opened by the rules and by six functions. Three take a treasurer, and three give a resident only the above.
 
 ## What's only checked on every change
@@ -46,7 +46,7 @@ Each account equals its entries that aren't voided. A change that would break th
 - Which payments came before an offer, and so don't count toward it.
 - Dates, and people's accounts. src/letting_in.tests draws runs of invitations, apartments, roles and disabling.
 - That money is recorded once, through lost replies, crashes and two treasurers at once. The gate tries only 6 to 8 orders of each race, and `stet test --for 5m` tries more.
-- Everything on the page. Of the Arabic, one screen is tested, and no native speaker has read it. Mail is in English only.
+- Everything on the page, including which number a reminder goes to. Of the Arabic, one screen is tested, and no native speaker has read it. Mail is in English only.
 
 ## Reading the code
 Start with src/fund.stet, which has the money, then src/state.stet for what's saved and src/access.stet for who sees it. The files named *_promises.stet and privacy*.stet are only for the proofs. The other files in src/ export what the screens in site/src/ call, and the .tests files beside them play each screen as several people. After changing any words, run `stet build`, and add what it lists to site/catalogs/ar.json.
