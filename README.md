@@ -32,7 +32,7 @@ The proofs are about calls that don't panic, and they trust Stet's store and sig
 - Canceling is final. A repair that's marked fixed is funded and isn't canceled, and money that leaves it funded leaves its mark alone.
 
 **What people are sent** (src/books.stet, src/access.stet and src/privacy.stet):
-- Each figure in a repair's totals and shares, and in a resident's own accounts, is what the saved fund and offers make it. So is its stage. No apartment is shown offering more than it typed, whatever is paid or voided. A resident gets the accounts of all their apartments, and no other's account or receipts.
+- Each figure in a repair's totals and shares, and in a resident's own accounts, is what the saved fund and offers make it. So is its stage. No apartment is shown offering more than it typed, whatever is paid or voided, unless the first release saved its offer (NOTES.md). A resident gets the accounts of all their apartments, and no other's account or receipts.
 - A resident gets the same reply, or the same refusal, whichever neighbors have paid, offered or been repaid, and however many have. That's as long as four totals are the same: the money received, the extra, the money handed back and the open offers. It covers each of the nine calls that src/privacy.stet lists, which are all that a resident may use apart from signing in and passwords.
 - That proof doesn't cover a call that's added later, how long a reply takes, or when a screen refreshes. And the totals themselves can give away a floor, or even an apartment (NOTES.md).
 - Funds, entries and offers can only be opened by the rules and by six functions. Three take a treasurer, and three give a resident only the above.
