@@ -2,6 +2,8 @@
 
 A web app for the residents of a Cairo tower, in English and Arabic. The treasurer enters a repair and its price, and the app divides it among the apartments, with higher floors paying more for the elevator. Neighbors can offer extra to get the work started, and are repaid in proportion as the latecomers pay. Residents see the building's totals and their own account, and only the treasurer sees who hasn't paid. The app keeps the record, and moves no money itself. NOTES.md has the rules.
 
+**Record money only once it has cleared.** A payment that neighbors were repaid from can't be voided, even if it bounces, until their repayments are voided. They'd then show as due again, though they have the cash.
+
 ## Starting it
 
     ADMIN_EMAIL=you@example.com ADMIN_PASSWORD=a-long-password stet run --watch
