@@ -75,6 +75,16 @@ test "late money goes back to those who covered, and survives a restart" {
   })
 }
 
+test "an owner's 1,000 is recorded whole, though a neighbor's 400 got there first" {
+  play(() => {
+    hoda = small_tower()
+    (motor, amr) = (add_motor(hoda), resident("amr", ["101"]))
+    pay(hoda, motor, "301", 400)
+    pay(hoda, motor, "101", 1_000)
+    expect amr.send(Server.ledger.own()).map(it => it.amount) == [1_000]
+  })
+}
+
 test "too much money, in or out, is refused with the most that's allowed" {
   play(() => {
     hoda = small_tower()
