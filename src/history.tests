@@ -4,6 +4,7 @@ import calls { Edit, ExportCall, Seen }
 import random
 import server/scenarios { TestClient, kill, start }
 import ../share/shares { Work }
+import ../share/values { max_price }
 import ./apartments { listed }
 import ./books { Account, Totals }
 import ./homes { resident }
@@ -105,8 +106,16 @@ fn Tower.take_step(edit self, step: Step, edit rng: random.Rng) -> Tried? {
   offer = Seen.of(Offer { repair_id: id, apartment_id, amount: model.offered(floor) })
   closing = Seen.of(Closing { id, stage: model.stage(), received: model.received() })
   is_taken = match step {
-    :pay =>
-      @record(edit model, floor, :received, near(edit rng, [model.unpaid(floor), model.needed()]))
+    :pay => {
+      (unpaid, needed) = (model.unpaid(floor), model.needed())
+      limits: List<Int> = if rng.below(20) == 0 {
+        [model.room_to_pay(floor)]
+      } else {
+        [unpaid, unpaid, needed, needed, needed + 40]
+      }
+
+      @record(edit model, floor, :received, min(near(edit rng, limits), max_price))
+    }
     :repay => {
       owed = floors.first_where(it => it >= floor and model.ready(it) > 0) else floor
       @record(edit model, owed, :handed_back, near(edit rng, [model.ready(owed)]))

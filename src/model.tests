@@ -5,10 +5,19 @@ import ../share/shares { Work }
 import ./repairs { Stage }
 import ./state { Direction }
 
-pub data Receipt { floor: Int, direction: Direction, amount: Int, is_voided: Bool = false }
+// `surplus` is how much of a payment was that when it came, and `surplus_voided` is how much of the
+// apartment's surplus its void took.
+pub data Receipt {
+  floor: Int,
+  direction: Direction,
+  amount: Int,
+  surplus: Int = 0,
+  is_voided: Bool = false,
+  surplus_voided: Int = 0,
+}
 
-// What an apartment typed, and how many receipts the repair had by then.
-pub data Promise { amount: Int = 0, earlier_receipts: Int = 0 }
+// What an apartment typed, how many receipts the repair had by then, and the extra paid toward it.
+pub data Promise { amount: Int = 0, earlier_receipts: Int = 0, kept: Int = 0 }
 
 pub data Model {
   id: Text,
@@ -37,7 +46,14 @@ fn Model.total(self, floor: Int, direction: Direction) -> Int {
     .sum(it => it.amount)
 }
 
-pub fn Model.paid(self, floor: Int) -> Int { @total(floor, :received) }
+pub fn Model.surplus(self, floor: Int) -> Int {
+  @receipts.filter(it => it.floor == floor).sum(it => it.surplus - it.surplus_voided)
+}
+
+// How much more can be recorded for an apartment.
+pub fn Model.room_to_pay(self, floor: Int) -> Int { 50_000_000 - @total(floor, :received) }
+
+pub fn Model.paid(self, floor: Int) -> Int { @total(floor, :received) - @surplus(floor) }
 pub fn Model.returned(self, floor: Int) -> Int { @total(floor, :handed_back) }
 pub fn Model.extra(self, floor: Int) -> Int { max(0, @paid(floor) - @share(floor)) }
 pub fn Model.received(self) -> Int { floors.sum(it => @paid(it)) }
@@ -58,11 +74,8 @@ pub fn Model.due(self, floor: Int) -> Int {
 
 pub fn Model.ready(self, floor: Int) -> Int { @due(floor) - @returned(floor) }
 
-// Extra counts toward an offer if it was recorded after it. A voided receipt counts for nothing.
 pub fn Model.offered(self, floor: Int) -> Int {
-  Promise { amount, earlier_receipts } = @promises[floor]
-  back_then = Model { ..self, receipts: @receipts[..earlier_receipts] }
-  if @needed() == 0 { 0 } else { max(0, amount - (@extra(floor) - back_then.extra(floor))) }
+  if @needed() == 0 { 0 } else { max(0, @promises[floor].amount - @promises[floor].kept) }
 }
 
 pub fn Model.room_to_offer(self, floor: Int) -> Int {
@@ -81,22 +94,36 @@ pub fn Model.stage(self) -> Stage {
 
 pub fn Model.record(edit self, floor: Int, direction: Direction, amount: Int) -> Bool {
   fits = match direction {
-    :received => amount <= @unpaid(floor) or amount <= @needed()
+    :received => amount <= @room_to_pay(floor)
     :handed_back => amount <= @ready(floor)
   }
 
-  if fits { @receipts.push(Receipt { floor, direction, amount }) }
-  fits
+  if not fits { return false }
+  is_wanted = direction is not :received or amount <= @unpaid(floor) or amount <= @needed()
+  surplus = if is_wanted { 0 } else { min(amount - @unpaid(floor), amount - @needed()) }
+  extra = @extra(floor)
+  @receipts.push(Receipt { floor, direction, amount, surplus })
+  @promises[floor].kept += @extra(floor) - extra
+  true
 }
 
 pub fn Model.void(edit self, at: Int) -> Bool {
-  if @receipts[at].is_voided { return false }
-  @receipts[at].is_voided = true
+  was = copy @receipts[at]
+  if was.is_voided { return false }
+  (floor, extra) = (was.floor, @extra(was.floor))
+  surplus_voided = if was.direction is :received { min(was.amount, @surplus(floor)) } else { 0 }
+  @receipts[at] = Receipt { ..was, is_voided: true, surplus_voided }
   if floors.any(it => @ready(it) < 0) {
-    @receipts[at].is_voided = false
+    @receipts[at] = was
     return false
   }
 
+  // Only extra that was recorded after an offer counts toward it, so the offer opens again as far
+  // as that has gone, but by no more than the extra that this void took.
+  Promise { earlier_receipts, kept, .. } = copy @promises[floor]
+  since = Model { ..self, receipts: @receipts[earlier_receipts..] }
+  still_kept = min(kept, min(@extra(floor), since.total(floor, :received)))
+  @promises[floor].kept = max(still_kept, kept - (extra - @extra(floor)))
   if @needed() > 0 { @is_fixed = false }
   true
 }
@@ -113,7 +140,7 @@ pub fn Model.offer(edit self, floor: Int, amount: Int) -> Bool {
 pub fn Model.correct(edit self, price: Int, work: Work) -> Bool {
   if @is_canceled { return false }
   if price == @price and work == @work { return true }
-  if @received() > 0 { return false }
+  if floors.any(it => @total(it, :received) > 0) { return false }
   (@price, @work, @promises) = (price, work, List.filled(4, Promise {}))
   true
 }
