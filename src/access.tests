@@ -5,7 +5,7 @@ import server/two_worlds
 import ./account { joined, signed_in }
 import ./apartments { Details, listed }
 import ./homes { resident }
-import ./ledger { Balance, Money, pay, recording, repay }
+import ./ledger { Balance, Money, pay, recording, repay, return_surplus }
 import ./main { play }
 import ./offers { Offer, offering, open_offer }
 import ./people { invited }
@@ -222,7 +222,8 @@ fn set_up_users(name: Str) -> (Customer, TestClient) {
   user.send(Server.offers.withdraw(open_offer(user, motor)))
   user.send(offering(user, motor, 10))
   covered = add_motor(hoda)
-  pay(hoda, covered, name, 1_000)
+  pay(hoda, covered, name, 1_050)
+  return_surplus(hoda, covered, name, 10)
   pay(hoda, covered, "{name}2", 100)
   repay(hoda, covered, name, 10)
   hoda.send(Server.homes.assign(leaver_id, Seen.of([]), home))

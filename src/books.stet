@@ -25,7 +25,8 @@ pub data Totals {
 pub data Share { key number: Text, floor: Int, amount: Int }
 
 // One apartment's account for one repair. `ready` is what it's due and hasn't been handed yet, and
-// `awaited` is the part of its extra that depends on latecomers.
+// `awaited` is the part of its extra that depends on latecomers. Only the figures that are named
+// for surplus include any.
 pub data Account {
   repair_id: Text,
   key apartment_id: Text,
@@ -38,6 +39,9 @@ pub data Account {
   returned: Int,
   ready: Int,
   awaited: Int,
+  surplus: Int,
+  surplus_returned: Int,
+  surplus_ready: Int,
   offered: Int,
   room_to_offer: Int,
 }
@@ -95,6 +99,9 @@ pub fn Books.account(self, stake: Stake) -> Account {
     returned: stake.returned,
     ready: due - stake.returned,
     awaited: if @fund.is_canceled { 0 } else { stake.extra() - due },
+    surplus: stake.surplus,
+    surplus_returned: stake.surplus_returned,
+    surplus_ready: stake.surplus - stake.surplus_returned,
     offered,
     room_to_offer: if @is_collecting() {
       max(0, @fund.needed() - stake.unpaid() - (@all_offered() - offered))

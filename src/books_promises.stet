@@ -59,6 +59,9 @@ pub spec fn Books.has_account(self, stake: Stake, account: Account) -> Bool {
     and account.paid == stake.paid
     and account.extra == extra
     and account.returned == stake.returned
+    and account.surplus == stake.surplus
+    and account.surplus_returned == stake.surplus_returned
+    and account.surplus_ready == stake.surplus - stake.surplus_returned
     and account.offered == @open_offer(stake)
     and account.room_to_offer == max(0, @shortfall() - unpaid - neighbors_offers)
     and if @fund.is_canceled {

@@ -1,17 +1,20 @@
-// One repair's money: what each apartment owes, has paid, and is due back. It all follows from each
-// apartment's running totals, so the order in which payments came in makes no difference.
+// One repair's money: what each apartment owes, has paid, and is due back. A payment is split as it
+// comes in, and everything else follows from each apartment's running totals.
 part fund_promises
 
 import server/store
-import ../share/values { Amount, Floor, Pounds, max_apartments }
+import ../share/values { Amount, Floor, Pounds, max_apartments, max_price }
 
-// One apartment's part in a repair. `returned` is what the treasurer has handed back to it.
+// One apartment's part in a repair. `paid` is its share and its extra, and `returned` is what the
+// treasurer has handed back of that. Its surplus is kept apart from both, so it's in no total.
 pub data Stake {
   apartment_id: Text,
   floor: Floor,
   share: Pounds,
   paid: Pounds = 0,
   returned: Pounds = 0,
+  surplus: Pounds = 0,
+  surplus_returned: Pounds = 0,
 }
 
 pub fn Stake.unpaid(self) -> Pounds { max(0, @share - @paid) }
@@ -28,17 +31,19 @@ pub type Fund {
 
   // Nobody has been handed back more than they're due.
   claim is_within_dues(@price, @stakes, @is_canceled)
+  claim @stakes.all(stake => stake.surplus_returned <= stake.surplus)
 
 pub Fund is store.Row
 
 pub type Refusal =
-  | canceled
   | too_much(most: Int)  // more than can be taken, or handed back
-  | already_handed_back  // A correction would leave someone with more than they're due.
+  | already_handed_back  // A void would leave someone with more than they're due.
+  | surplus_handed_back  // It would leave the payer with more surplus than they have.
 
 pub fn Fund.new(price: Amount, take stakes: Stakes) -> Fund {
   require stakes.sum(stake => stake.share) == price
   require stakes.all(stake => stake.paid == 0 and stake.returned == 0)
+  require stakes.all(stake => stake.surplus == 0 and stake.surplus_returned == 0)
 
   claim result.price == price and result.stakes == stakes and not result.is_canceled
 
@@ -54,6 +59,8 @@ pub fn Fund.received(self) -> Int { received_from(@stakes) }
 pub fn Fund.extra(self) -> Int { extra_from(@stakes) }
 pub fn Fund.returned(self) -> Int { @stakes.sum(stake => stake.returned) }
 
+pub fn Fund.holds_money(self) -> Bool { @stakes.any(stake => stake.paid + stake.surplus > 0) }
+
 pub fn Fund.needed(self) -> Int {
   // It's exactly what would bring the payments up to the price, and nothing once they're there.
   spec paid = @stakes.sum(stake => stake.paid)
@@ -65,7 +72,8 @@ pub fn Fund.needed(self) -> Int {
 // The money that has come in since the repair was fully funded.
 pub fn Fund.late(self) -> Int { max(0, @received() - @price) }
 
-// All that an apartment has become entitled to, including what it has already been handed.
+// All that an apartment has become entitled to apart from surplus, including what it has already
+// been handed.
 pub fn Fund.due(self, stake: Stake) -> Int {
   if @is_canceled { stake.paid } else { repayment(stake.extra(), @extra(), @late()) }
 }
@@ -82,8 +90,8 @@ fn is_within_dues(price: Amount, stakes: Stakes, is_canceled: Bool) -> Bool {
   stakes.all(stake => stake.returned <= repayment(stake.extra(), all_extra, late))
 }
 
-// The most that can be taken from an apartment: the rest of its share, or all that's still needed.
-fn Fund.most_payable(self, stake: Stake) -> Int {
+// The most that the repair can use from an apartment: the rest of its share, or all that's needed.
+fn Fund.most_usable(self, stake: Stake) -> Int {
   if @is_canceled { 0 } else { max(stake.unpaid(), @needed()) }
 }
 
@@ -94,11 +102,10 @@ pub fn Fund.receive(edit self, at: Size, amount: Amount) fails Refusal {
   require at < @stakes.size
 
   spec was = (old @stakes)[at]
-  claim succeeds
-    == (not old @is_canceled
-      and (was.paid + amount <= was.share or (old @stakes).sum(it => it.paid) + amount <= @price))
+  spec surplus = surplus_in(old self, was, amount)
+  claim succeeds == (was.paid + was.surplus + amount <= max_price)
   claim if succeeds {
-    @differs_only_at(old self, at, Stake { ..was, paid: was.paid + amount })
+    @moves_just(old self, at, Move { paid: amount - surplus, surplus })
   } else {
     self == old self
   }
@@ -106,14 +113,15 @@ pub fn Fund.receive(edit self, at: Size, amount: Amount) fails Refusal {
   // A payment never lowers what anyone is due.
   claim every i, stake in @stakes { @due(stake) >= (old self).due((old @stakes)[i]) }
 
-  if @is_canceled { fail Refusal.canceled }
-  most = @most_payable(@stakes[at])
+  most = max_price - @stakes[at].paid - @stakes[at].surplus
   if amount > most { fail Refusal.too_much(most) }
+  used = min(amount, @most_usable(@stakes[at]))
   spec earlier = @stakes
-  @stakes[at].paid += amount
+  @stakes[at].paid += used
+  @stakes[at].surplus += amount - used
 
   // Before the repair is funded nobody is due anything, and afterward the extras stay as they are.
-  prove received_from(@stakes) == received_from(earlier) + amount
+  prove received_from(@stakes) == received_from(earlier) + used
   prove if received_from(earlier) >= @price { extra_from(@stakes) == extra_from(earlier) }
   prove every i, stake in @stakes {
     repayment(stake.extra(), extra_from(@stakes), max(0, received_from(@stakes) - @price))
@@ -137,20 +145,38 @@ pub fn Fund.hand_back(edit self, at: Size, amount: Amount) fails Refusal {
   @stakes[at].returned += amount
 }
 
-// Takes back a payment that was recorded by mistake.
+pub fn Fund.hand_back_surplus(edit self, at: Size, amount: Amount) fails Refusal {
+  require at < @stakes.size
+
+  spec was = (old @stakes)[at]
+  claim succeeds == (was.surplus_returned + amount <= was.surplus)
+  claim if succeeds {
+    @moves_just(old self, at, Move { surplus_returned: amount })
+  } else {
+    self == old self
+  }
+
+  most = @stakes[at].surplus - @stakes[at].surplus_returned
+  if amount > most { fail Refusal.too_much(most) }
+  @stakes[at].surplus_returned += amount
+}
+
+// Takes back a payment that was recorded by mistake, from the apartment's surplus first.
 pub fn Fund.undo_receipt(edit self, at: Size, amount: Amount) fails Refusal {
-  require at < @stakes.size and amount <= @stakes[at].paid
+  require at < @stakes.size and amount <= @stakes[at].paid + @stakes[at].surplus
 
   // It's refused only if someone would then be holding more than they're due.
-  spec was = (old @stakes)[at]
-  spec undone = Stake { ..was, paid: was.paid - amount }
+  spec undone = after_void((old @stakes)[at], amount)
   claim succeeds
     == nobody_holds_too_much(@price, (old @stakes).with_item_at(at, undone), @is_canceled)
   claim if succeeds { @differs_only_at(old self, at, undone) } else { self == old self }
 
   var corrected = copy @stakes
-  corrected[at].paid -= amount
+  from_surplus = min(amount, corrected[at].surplus)
+  corrected[at].surplus -= from_surplus
+  corrected[at].paid -= amount - from_surplus
   proof dues_follow_the_rule(@price, corrected, @is_canceled)
+  if corrected[at].surplus_returned > corrected[at].surplus { fail Refusal.surplus_handed_back }
   if not is_within_dues(@price, corrected, @is_canceled) { fail Refusal.already_handed_back }
   @stakes = corrected
 }
@@ -163,6 +189,14 @@ pub fn Fund.undo_hand_back(edit self, at: Size, amount: Amount) fails nothing {
   claim @differs_only_at(old self, at, Stake { ..was, returned: was.returned - amount })
 
   @stakes[at].returned -= amount
+}
+
+pub fn Fund.undo_hand_back_surplus(edit self, at: Size, amount: Amount) fails nothing {
+  require at < @stakes.size and amount <= @stakes[at].surplus_returned
+
+  claim @moves_just(old self, at, Move { surplus_returned: -amount })
+
+  @stakes[at].surplus_returned -= amount
 }
 
 // This is never refused, and leaves the record of who paid and who was repaid as it is.

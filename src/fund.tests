@@ -33,15 +33,15 @@ test "only the part of a payment that goes past the price is late money" {
   expect fund.needed() == 0 and dues(fund) == [70, 0, 0]
 }
 
-test "extra is only taken while it's needed" {
+test "money is only extra while it's needed, and the rest is surplus" {
   var fund = fund_of([100, 200, 300])
-  expect fund.receive(0, 601) fails Refusal.too_much(600)
-  fund.receive(0, 600)
-  expect fund.receive(0, 1) fails Refusal.too_much(0)
-  expect fund.receive(1, 201) fails Refusal.too_much(200)
+  fund.receive(0, 601)
+  fund.receive(0, 1)
+  fund.receive(1, 201)
+  expect fund.stakes.map(it => (Int(it.paid), Int(it.surplus))) == [(600, 2), (200, 1), (0, 0)]
 }
 
-test "nobody is handed more than they're due, even after a correction" {
+test "nobody is handed more than they're due, even after a void" {
   var fund = covered()
   expect fund.hand_back(0, 1) fails Refusal.too_much(0)
   fund.receive(2, 300)
@@ -53,11 +53,12 @@ test "nobody is handed more than they're due, even after a correction" {
   expect fund == covered()
 }
 
-test "a canceled repair owes everyone what they paid, and takes no more" {
+test "a canceled repair owes everyone what they paid, and any more is surplus" {
   var fund = covered()
   fund.cancel()
   expect dues(fund) == [500, 400, 0, 0]
-  expect fund.receive(2, 300) fails Refusal.canceled
+  fund.receive(2, 300)
+  expect dues(fund) == [500, 400, 0, 0] and fund.stakes[2].surplus == 300
 }
 
 test "the largest sums don't overflow" {
@@ -74,17 +75,25 @@ type Step =
   | hand_back(at: u8, amount: u8)
   | undo_payment(at: u8, amount: u8)
   | undo_hand_back(at: u8, amount: u8)
+  | hand_back_surplus(at: u8, amount: u8)
+  | undo_hand_back_surplus(at: u8, amount: u8)
 
-data Model { shares: List<Int>, paid: List<Int>, returned: List<Int>, is_canceled: Bool = false }
+data Model {
+  shares: List<Int>,
+  paid: List<Int>,
+  returned: List<Int>,
+  surplus: List<Int> = List.filled(5, 0),
+  surplus_returned: List<Int> = List.filled(5, 0),
+  is_canceled: Bool = false,
+}
 
-// Takes a payment a pound at a time. Each has to be for the apartment's own share, or else be
-// needed.
-fn Model.takes(self, at: Int, amount: Int) -> Bool {
-  for pound in 0..amount {
-    if @paid[at] + pound >= @shares[at] and @paid.sum() + pound >= @shares.sum() { return false }
+// Takes a payment a pound at a time. Each is surplus, unless it's for the apartment's own share or
+// is needed.
+fn Model.pay(edit self, at: Int, amount: Int) {
+  for _ in 0..amount {
+    is_wanted = @paid[at] < @shares[at] or @paid.sum() < @shares.sum()
+    if is_wanted and not @is_canceled { @paid[at] += 1 } else { @surplus[at] += 1 }
   }
-
-  not @is_canceled
 }
 
 // The largest whole amount that isn't more than this apartment's fraction of the late money.
@@ -101,9 +110,8 @@ fn take_step(edit fund: Fund, edit model: Model, step: Step) {
   match step {
     :pay(which, size) => {
       (at, amount) = (Int(which) % 5, Int(size) % 60 + 1)
-      is_taken = model.takes(at, amount)
-      expect is_taken != (fund.receive(at, amount) fails _)
-      if is_taken { model.paid[at] += amount }
+      fund.receive(at, amount)
+      model.pay(at, amount)
     }
     :hand_back(which, size) => {
       (at, amount) = (Int(which) % 5, Int(size) % 8 + 1)
@@ -113,17 +121,34 @@ fn take_step(edit fund: Fund, edit model: Model, step: Step) {
     }
     :undo_payment(which, size) => {
       (at, amount) = (Int(which) % 5, Int(size) % 20 + 1)
-      if amount > model.paid[at] { return }
-      model.paid[at] -= amount
-      is_safe = List.filled_by(5, i => model.returned[i] <= model.due(i)).all(it => it)
+      if amount > model.paid[at] + model.surplus[at] { return }
+      var undone = copy model
+      for _ in 0..amount {
+        if undone.surplus[at] > 0 { undone.surplus[at] -= 1 } else { undone.paid[at] -= 1 }
+      }
+
+      is_safe = List.filled_by(5, i => undone.returned[i] <= undone.due(i)).all(it => it)
+        and undone.surplus_returned[at] <= undone.surplus[at]
       expect is_safe != (fund.undo_receipt(at, amount) fails _)
-      if not is_safe { model.paid[at] += amount }
+      if is_safe { model = undone }
     }
     :undo_hand_back(which, size) => {
       (at, amount) = (Int(which) % 5, Int(size) % 8 + 1)
       if amount > model.returned[at] { return }
       fund.undo_hand_back(at, amount)
       model.returned[at] -= amount
+    }
+    :hand_back_surplus(which, size) => {
+      (at, amount) = (Int(which) % 5, Int(size) % 20 + 1)
+      is_due = model.surplus_returned[at] + amount <= model.surplus[at]
+      expect is_due != (fund.hand_back_surplus(at, amount) fails _)
+      if is_due { model.surplus_returned[at] += amount }
+    }
+    :undo_hand_back_surplus(which, size) => {
+      (at, amount) = (Int(which) % 5, Int(size) % 8 + 1)
+      if amount > model.surplus_returned[at] { return }
+      fund.undo_hand_back_surplus(at, amount)
+      model.surplus_returned[at] -= amount
     }
   }
 
@@ -133,6 +158,8 @@ fn take_step(edit fund: Fund, edit model: Model, step: Step) {
 fn expect_agreement(fund: Fund, model: Model) {
   expect fund.stakes.map(it => Int(it.paid)) == model.paid
   expect fund.stakes.map(it => Int(it.returned)) == model.returned
+  expect fund.stakes.map(it => Int(it.surplus)) == model.surplus
+  expect fund.stakes.map(it => Int(it.surplus_returned)) == model.surplus_returned
   expect dues(fund) == List.filled_by(5, at => model.due(at))
   expect fund.needed() == max(0, 190 - model.paid.sum())
 }
@@ -145,7 +172,7 @@ const up_to_repayments: List<Step> = [
 ]
 
 // Canceling is final, so it comes once, between two runs of the other steps.
-test "any run of payments, repayments and corrections matches the model, and after canceling too" (
+test "any run of payments, repayments and voids matches the model, and after canceling too" (
   has_head_start: Bool,
   before: List<Step>,
   after: List<Step>,

@@ -63,12 +63,43 @@ pub spec fn Fund.differs_only_at(self, earlier: Fund, at: Size, stake: Stake) ->
     and @is_canceled == earlier.is_canceled
 }
 
-// The rule as NOTES.md gives it, with none of the code's helpers.
+// How far each of a stake's totals goes up.
+pub spec data Move { paid: Int = 0, returned: Int = 0, surplus: Int = 0, surplus_returned: Int = 0 }
+
+// Whether this is `earlier` with one stake's totals moved, and nothing else changed.
+pub spec fn Fund.moves_just(self, earlier: Fund, at: Size, move: Move) -> Bool {
+  if at >= earlier.stakes.size or at >= @stakes.size { return false }
+  (was, now) = (earlier.stakes[at], @stakes[at])
+  @differs_only_at(earlier, at, now)
+    and (now.apartment_id == was.apartment_id and now.floor == was.floor and now.share == was.share)
+    and now.paid == was.paid + move.paid
+    and now.returned == was.returned + move.returned
+    and now.surplus == was.surplus + move.surplus
+    and now.surplus_returned == was.surplus_returned + move.surplus_returned
+}
+
+// The rest are the rules as NOTES.md gives them, with none of the code's helpers.
+
+// The part of a payment that goes past both the apartment's share and the price.
+pub spec fn surplus_in(fund: Fund, stake: Stake, amount: Int) -> Int {
+  if fund.is_canceled { return amount }
+  past_share = stake.paid + amount - stake.share
+  past_price = fund.stakes.sum(it => it.paid) + amount - fund.price
+  max(0, min(amount, min(past_share, past_price)))
+}
+
+pub spec fn after_void(stake: Stake, amount: Amount) -> Stake {
+  if amount <= stake.surplus { return Stake { ..stake, surplus: stake.surplus - amount } }
+  Stake { ..stake, surplus: 0, paid: max(0, stake.paid + stake.surplus - amount) }
+}
+
 pub spec fn nobody_holds_too_much(price: Int, stakes: [Stake], is_canceled: Bool) -> Bool {
   late = max(0, stakes.sum(it => it.paid) - price)
   all_extra = stakes.sum(it => max(0, it.paid - it.share))
   every stake in stakes {
-    if is_canceled {
+    if stake.surplus_returned > stake.surplus {
+      false
+    } else if is_canceled {
       stake.returned <= stake.paid
     } else if stake.paid <= stake.share {
       stake.returned == 0
@@ -96,6 +127,7 @@ proof fn handed_back_within(stakes: [Stake], all_extra: Int, late: Int) {
 }
 
 proof fn dues_follow_the_rule(price: Amount, stakes: Stakes, is_canceled: Bool) {
-  claim is_within_dues(price, stakes, is_canceled)
+  claim (is_within_dues(price, stakes, is_canceled)
+      and stakes.all(it => it.surplus_returned <= it.surplus))
     == nobody_holds_too_much(price, stakes, is_canceled)
 }

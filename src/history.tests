@@ -19,17 +19,18 @@ import ./unpaid { Household }
 with scenarios
 
 // Canceling is rare, since it's final.
-table Step | weight: Int {
-  pay      | 14
-  repay    | 8
-  void     | 8
-  offer    | 6
-  withdraw | 2
-  correct  | 4
-  mark     | 4
-  cancel   | 2
-  delete   | 1
-  restart  | 1
+table Step       | weight: Int {
+  pay            | 14
+  repay          | 8
+  return_surplus | 4
+  void           | 8
+  offer          | 6
+  withdraw       | 2
+  correct        | 4
+  mark           | 4
+  cancel         | 2
+  delete         | 2
+  restart        | 1
 }
 
 const numbers: List<Text> = ["G1", "101", "201", "301"]
@@ -114,11 +115,15 @@ fn Tower.take_step(edit self, step: Step, edit rng: random.Rng) -> Tried? {
         [unpaid, unpaid, needed, needed, needed + 40]
       }
 
-      @record(edit model, floor, :received, min(near(edit rng, limits), max_price))
+      @record(edit model, floor, :received, near(edit rng, limits))
     }
     :repay => {
       owed = floors.first_where(it => it >= floor and model.ready(it) > 0) else floor
       @record(edit model, owed, :handed_back, near(edit rng, [model.ready(owed)]))
+    }
+    :return_surplus => {
+      owed = floors.first_where(it => it >= floor and model.surplus_ready(it) > 0) else floor
+      @record(edit model, owed, :surplus_handed_back, near(edit rng, [model.surplus_ready(owed)]))
     }
     :void => {
       lines = @hoda.send(Server.ledger.of_repair(id)).reversed()
@@ -169,7 +174,8 @@ fn Tower.take_step(edit self, step: Step, edit rng: random.Rng) -> Tried? {
 // One of these limits, a pound over it, or some part of it.
 fn near(edit rng: random.Rng, limits: [Int]) -> Int {
   limit = limits[rng.below(limits.size)]
-  max(1, [limit, limit, limit + 1, rng.below(limit + 1), rng.below(limit + 1)][rng.below(5)])
+  amounts = [limit, limit, limit + 1, rng.below(limit + 1), rng.below(limit + 1)]
+  amounts[rng.below(5)].clamp(1, max_price)
 }
 
 fn Tower.record(self, edit model: Model, floor: Int, direction: Direction, amount: Int) -> Bool {
@@ -179,6 +185,8 @@ fn Tower.record(self, edit model: Model, floor: Int, direction: Direction, amoun
     share: model.share(floor),
     paid: model.paid(floor),
     returned: model.returned(floor),
+    surplus: model.surplus(floor),
+    surplus_returned: model.surplus_returned(floor),
   })
 
   call = Server.ledger.record(seen, direction, Money { amount })
@@ -250,6 +258,9 @@ fn Tower.account(self, model: Model, floor: Int) -> Account {
     returned: model.returned(floor),
     ready: model.ready(floor),
     awaited: if model.is_canceled { 0 } else { model.extra(floor) - model.due(floor) },
+    surplus: model.surplus(floor),
+    surplus_returned: model.surplus_returned(floor),
+    surplus_ready: model.surplus_ready(floor),
     offered: model.offered(floor),
     room_to_offer: model.room_to_offer(floor),
   }

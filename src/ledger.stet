@@ -4,11 +4,11 @@ part ledger_promises
 import calls { CallError, Seen }
 import fields
 import server/backend { Staff, Tx, User }
-import ../share/values { Amount, Note, Reason }
+import ../share/values { Amount, Note, Reason, max_price }
 import ./access
 import ./account
 import ./books { Account }
-import ./fund { Fund, Refusal, Stake, nobody_holds_too_much }
+import ./fund { Fund, Refusal, Move, Stake, after_void, nobody_holds_too_much, surplus_in }
 import ./state { Direction, Entry, Method, Repair, State, Voiding, opened }
 
 // ## Reading
@@ -75,7 +75,15 @@ fn line_for(db: State, found: access.FoundEntry) -> Line {
 
 // An account as the treasurer saw it. If a second treasurer or a second tab has recorded the same
 // money meanwhile, this no longer matches. Other apartments' payments don't disturb it.
-pub data Balance { repair_id: Text, apartment_id: Text, share: Int, paid: Int, returned: Int }
+pub data Balance {
+  repair_id: Text,
+  apartment_id: Text,
+  share: Int,
+  paid: Int,
+  returned: Int,
+  surplus: Int = 0,
+  surplus_returned: Int = 0,
+}
 
 pub data Money { amount: Amount, method: Method = :cash, note: Note = "" }
 
@@ -90,7 +98,7 @@ export mutation record(
   spec whose = seen.value
   claim succeeds == may_record(old db, whose, direction, money.amount)
   claim if succeeds {
-    moves_just(old db, db, whose.repair_id, whose.apartment_id, direction, money.amount)
+    moves_just(old db, db, whose.repair_id, whose.apartment_id, :recorded(direction, money))
       and identical(db, State { ..old db, funds: db.funds, entries: db.entries })
   }
 
@@ -112,9 +120,9 @@ export mutation record(
   Balance { repair_id, apartment_id, .. } = seen.value
   var all = access.books_of(db, treasurer, repair_id)
   at = all.position_of(apartment_id)
-  Stake { share, paid, returned, .. } = all.fund.stakes[at]
+  Stake { share, paid, returned, surplus, surplus_returned, .. } = all.fund.stakes[at]
   seen.check_unchanged(
-    Balance { repair_id, apartment_id, share, paid, returned },
+    Balance { repair_id, apartment_id, share, paid, returned, surplus, surplus_returned },
     message: "This apartment's account has just changed. Check that this money isn't recorded already.",
   )
 
@@ -126,14 +134,18 @@ export mutation record(
 }
 
 fn apply(edit money: Fund, at: Size, direction: Direction, amount: Amount) {
-  if direction is :received { money.receive(at, amount) } else { money.hand_back(at, amount) }
+  match direction {
+    :received => money.receive(at, amount)
+    :handed_back => money.hand_back(at, amount)
+    :surplus_handed_back => money.hand_back_surplus(at, amount)
+  }
 }
 
 fn undo(edit money: Fund, at: Size, direction: Direction, amount: Amount) {
-  if direction is :received {
-    money.undo_receipt(at, amount)
-  } else {
-    money.undo_hand_back(at, amount)
+  match direction {
+    :received => money.undo_receipt(at, amount)
+    :handed_back => money.undo_hand_back(at, amount)
+    :surplus_handed_back => money.undo_hand_back_surplus(at, amount)
   }
 }
 
@@ -150,7 +162,7 @@ export mutation void(
   claim if succeeds and (old db).entries.row((repair_id, entry_id)) is some(row) {
     was = opened(row)
     mark = Voiding { reason, voided_at: tx.now, voided_by: tx.user_id }
-    moves_just(old db, db, repair_id, row.owner, was.direction, -was.amount)
+    moves_just(old db, db, repair_id, row.owner, :voided(was))
       and saves_just(old db, db, (repair_id, entry_id), row.owner, Entry { ..was, voiding: mark })
       and identical(db, State {
         ..old db,
@@ -159,7 +171,7 @@ export mutation void(
         repairs: db.repairs,
         offers: db.offers,
       })
-      and keeps_offers(old db, db, (repair_id, entry_id), row.owner, was)
+      and keeps_offers(old db, db, treasurer, repair_id, row.owner)
   }
 
   // The repair loses its mark just if it's left short.
@@ -177,6 +189,7 @@ export mutation void(
 
   var all = access.books_of(db, treasurer, repair_id)
   at = all.position_of(found.apartment_id)
+  extra = all.fund.stakes[at].extra()
   undo(edit all.fund, at, entry.direction, entry.amount) catch why {
     fail explain(why, entry.direction)
   }
@@ -185,8 +198,14 @@ export mutation void(
   db.put_entry(repair_id, entry_id, found.apartment_id, Entry { ..entry, voiding })
   db.put_fund(repair_id, all.fund)
 
-  if entry.direction is :received and all.offers.get(found.apartment_id) is some(offer) {
-    db.put_offer(repair_id, found.apartment_id, offer.without_payment(entry_id, entry.amount))
+  if all.offers.get(found.apartment_id) is some(offer) {
+    stake = all.fund.stakes[at]
+    earlier = paid_before(db, treasurer, repair_id, found.apartment_id, offer.id)
+    db.put_offer(
+      repair_id,
+      found.apartment_id,
+      offer.after_void(extra - stake.extra(), earlier - stake.share),
+    )
   }
 
   // Only a funded repair counts as fixed.
@@ -195,20 +214,41 @@ export mutation void(
   }
 }
 
+// The sum of an apartment's payments that aren't voided, and were recorded before an offer.
+fn paid_before(
+  db: State,
+  treasurer: Staff,
+  repair_id: Str,
+  apartment_id: Str,
+  offer_id: Str,
+) -> Int {
+  access.entries(db, treasurer, repair_id)
+    .filter(it => it.apartment_id == apartment_id and it.id < offer_id)
+    .sum(it => if it.entry.direction is :received and it.entry.voiding is none {
+      Int(it.entry.amount)
+    } else {
+      0
+    })
+}
+
 fn explain(refusal: Refusal, direction: Direction) -> CallError {
   match (refusal, direction) {
-    (:canceled, _) => calls.invalid("This repair was canceled, so it takes no more money.")
     (:already_handed_back, _) => calls.invalid(
       "Neighbors have already been repaid from this money. Void those repayments first."
     )
-    (:too_much(0), :received) =>
-      calls.invalid("This apartment has paid its share, and the repair needs no more extra.")
+    (:surplus_handed_back, _) => calls.invalid(
+      "This apartment has already been handed surplus from this money. Void that entry first."
+    )
     (:too_much(most), :received) => calls.invalid(
-      `At most EGP {most} can be taken from this apartment. Give the rest back.`,
+      `An apartment can pay up to EGP 50,000,000 for a repair, so at most EGP {most} more can be recorded.`,
       field: "amount",
     ).with_value("most", most.with_commas())
     (:too_much(most), :handed_back) => calls.invalid(
       `This apartment is only due EGP {most} so far.`,
+      field: "amount",
+    ).with_value("most", most.with_commas())
+    (:too_much(most), :surplus_handed_back) => calls.invalid(
+      `This apartment is only due EGP {most} of surplus.`,
       field: "amount",
     ).with_value("most", most.with_commas())
   }

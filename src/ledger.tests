@@ -24,8 +24,10 @@ pub fn recording(
   amount: Int,
   direction: Direction = :received,
 ) -> ExportCall<()> {
-  Account { apartment_id, share, paid, returned, .. } = account_of(treasurer, repair_id, number)
-  seen = Seen.of(Balance { repair_id, apartment_id, share, paid, returned })
+  Account { apartment_id, share, paid, returned, surplus, surplus_returned, .. } =
+    account_of(treasurer, repair_id, number)
+  seen =
+    Seen.of(Balance { repair_id, apartment_id, share, paid, returned, surplus, surplus_returned })
   Server.ledger.record(seen, direction, Money { amount })
 }
 
@@ -35,6 +37,10 @@ pub fn pay(treasurer: TestClient, repair_id: Str, number: Str, amount: Int) {
 
 pub fn repay(treasurer: TestClient, repair_id: Str, number: Str, amount: Int) {
   treasurer.send(recording(treasurer, repair_id, number, amount, direction: :handed_back))
+}
+
+pub fn return_surplus(treasurer: TestClient, repair_id: Str, number: Str, amount: Int) {
+  treasurer.send(recording(treasurer, repair_id, number, amount, direction: :surplus_handed_back))
 }
 
 // Adds the motor, and funds it without 301's 400. Of that, G1 covers 300 and 101 covers 100.
@@ -89,9 +95,13 @@ test "too much money, in or out, is refused with the most that's allowed" {
   play(() => {
     hoda = small_tower()
     motor = covered_motor(hoda)
-    expect pay(hoda, motor, "301", 401) fails e and e.message.starts_with("At most EGP 400 ")
-    expect pay(hoda, motor, "201", 1) fails e and e.message.contains("needs no more extra")
-    pay(hoda, motor, "301", 400)
+    pay(hoda, motor, "301", 401)
+    expect pay(hoda, motor, "301", 49_999_600) fails e
+      and e.message.contains("at most EGP 49,999,599 ")
+    pay(hoda, motor, "301", 49_999_599)
+    expect pay(hoda, motor, "301", 1) fails e and e.message.contains("at most EGP 0 ")
+    expect return_surplus(hoda, motor, "301", 49_999_601) fails e
+      and e.message.contains("only due EGP 49,999,600 of surplus")
     expect repay(hoda, motor, "101", 101) fails e and e.message.contains("only due EGP 100 ")
     expect repay(hoda, motor, "201", 1) fails e and e.message.contains("only due EGP 0 ")
   })
@@ -120,14 +130,16 @@ test "two treasurers who record the same cash at once record it once" {
   })
 }
 
-test "of two extras that would each close the gap at once, one is taken" {
+test "of two extras that would each close the gap at once, one is surplus" {
   play(() => {
     hoda = small_tower()
     motor = add_motor(hoda)
     both = ["G1", "101"].map(number => recording(hoda, motor, number, 1_000))
     replies = simulate(only: [], () => tasks.map_index(2, i => hoda.post_call(both[i])))
-    expect replies.count(reply => reply.status() == 200) == 1
-    expect hoda.send(Server.repairs.one(motor)).summary.totals.received == 1_000
+    expect replies.all(reply => reply.status() == 200)
+    split =
+      ["G1", "101"].map(number => account_of(hoda, motor, number)).map(it => (it.paid, it.surplus))
+    expect split == [(1_000, 0), (200, 800)] or split == [(100, 900), (1_000, 0)]
   })
 }
 
@@ -244,9 +256,9 @@ test "the treasurer collects, with an offer, and sees each apartment's standing"
     tab = hoda.open_tab("/repairs/{motor}")
     tab.click("Receive from Apartment 101")
     expect tab.value("Amount in pounds") == "450"
-    tab.type("Amount in pounds", "1001")
+    tab.type("Amount in pounds", "50000001")
     tab.click("Record it")
-    expect tab.has_text(css(".field-error"), "At most EGP 1,000 can be taken")
+    expect tab.has_text(css(".field-error"), "from 1 to 50,000,000")
     tab.type("Amount in pounds", "٣٨٠")  // 380, from an Arabic keyboard
     expect on_screen(tab, ".extra-hint")[0].starts_with("EGP 180 of this is extra")
     tab.click("Record it")

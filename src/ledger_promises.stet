@@ -16,11 +16,12 @@ spec fn may_record(db: State, seen: Balance, direction: Direction, amount: Int) 
   stake.share == seen.share
     and stake.paid == seen.paid
     and stake.returned == seen.returned
+    and stake.surplus == seen.surplus
+    and stake.surplus_returned == seen.surplus_returned
     and match direction {
-      :received => not fund.is_canceled
-        and (stake.paid + amount <= stake.share
-          or fund.stakes.sum(it => it.paid) + amount <= fund.price)
+      :received => stake.paid + stake.surplus + amount <= max_price
       :handed_back => stake.returned + amount <= fund.due(stake)
+      :surplus_handed_back => stake.surplus_returned + amount <= stake.surplus
     }
 }
 
@@ -32,37 +33,50 @@ spec fn may_void(db: State, repair_id: Str, entry_id: Str) -> Bool {
   at = position_in(fund, row.owner) else return false
   stake = fund.stakes[at]
   entry.voiding is none
-    and (entry.direction is :handed_back
-      or (entry.amount <= stake.paid
+    and (entry.direction is not :received
+      or (entry.amount <= stake.paid + stake.surplus
         and nobody_holds_too_much(
           fund.price,
-          fund.stakes.with_item_at(at, Stake { ..stake, paid: stake.paid - entry.amount }),
+          fund.stakes.with_item_at(at, after_void(stake, entry.amount)),
           fund.is_canceled,
         )))
 }
 
-// Whether one apartment's total in one fund has moved by `amount`, and no other money has.
+type Event = recorded(direction: Direction, money: Money) | voided(Entry)
+
+// What recording or voiding does to the totals of the apartment that has this stake.
+spec fn move_for(fund: Fund, stake: Stake, event: Event) -> Move {
+  match event {
+    :recorded(:received, money) => {
+      surplus = surplus_in(fund, stake, money.amount)
+      Move { paid: money.amount - surplus, surplus }
+    }
+    :recorded(:handed_back, money) => Move { returned: money.amount }
+    :recorded(:surplus_handed_back, money) => Move { surplus_returned: money.amount }
+    :voided(entry) => match entry.direction {
+      :received => Move {
+        surplus: -min(entry.amount, stake.surplus),
+        paid: -max(0, entry.amount - stake.surplus),
+      }
+      :handed_back => Move { returned: -entry.amount }
+      :surplus_handed_back => Move { surplus_returned: -entry.amount }
+    }
+  }
+}
+
+// Whether one apartment's totals in one fund have moved by that, and no other money has.
 spec fn moves_just(
   before: State,
   after: State,
   repair_id: Str,
   apartment_id: Str,
-  direction: Direction,
-  amount: Int,
+  event: Event,
 ) -> Bool {
   was = fund_in(before, repair_id) else return false
   now = fund_in(after, repair_id) else return false
   at = position_in(was, apartment_id) else return false
-  if at >= now.stakes.size { return false }
-  (earlier, later) = (was.stakes[at], now.stakes[at])
   after.funds.differs_only_at(before.funds, repair_id)
-    and now.differs_only_at(was, at, Stake {
-      ..earlier,
-      paid: later.paid,
-      returned: later.returned,
-    })
-    and later.paid == earlier.paid + (if direction is :received { amount } else { 0 })
-    and later.returned == earlier.returned + (if direction is :handed_back { amount } else { 0 })
+    and now.moves_just(was, at, move_for(was, was.stakes[at], event))
 }
 
 // Whether this entry has been saved for this apartment, and no other has changed.
@@ -79,16 +93,24 @@ spec fn saves_just(
     and opened(row) == entry
 }
 
-// Whether the offers are as they were, but that a voided payment no longer counts among the extra
-// that its apartment had paid before offering.
+spec fn stake_in(db: State, repair_id: Str, apartment_id: Str) -> Stake? {
+  fund = try fund_in(db, repair_id)
+  fund.stakes[try position_in(fund, apartment_id)]
+}
+
+// Whether the offers are as they were, but for the extra that this apartment had paid before
+// offering. That falls to what its earlier payments still come to beyond its share, and by no more
+// than the extra that it has lost. So a void that only takes surplus leaves the offer alone.
 spec fn keeps_offers(
   before: State,
   after: State,
-  key: (Text, Text),
+  treasurer: Staff,
+  repair_id: Str,
   apartment_id: Str,
-  voided: Entry,
 ) -> Bool {
-  (repair_id, entry_id) = key
+  earlier = stake_in(before, repair_id, apartment_id) else return false
+  later = stake_in(after, repair_id, apartment_id) else return false
+  lost = max(0, earlier.paid - earlier.share) - max(0, later.paid - later.share)
   after.offers.differs_only_at(before.offers, (repair_id, apartment_id))
     and match (
       access.offer_by(before, repair_id, apartment_id),
@@ -96,12 +118,8 @@ spec fn keeps_offers(
     ) {
       (none, none) => true
       (some(was), some(now)) => {
-        taken_back = if voided.direction is :received and entry_id < was.id {
-          voided.amount
-        } else {
-          0
-        }
-
+        standing = paid_before(after, treasurer, repair_id, apartment_id, was.id) - later.share
+        taken_back = min(lost, max(0, was.extra_before - standing))
         now.id == was.id
           and now.amount == was.amount
           and now.extra_before == max(0, was.extra_before - taken_back)

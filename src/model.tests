@@ -55,6 +55,7 @@ pub fn Model.room_to_pay(self, floor: Int) -> Int { 50_000_000 - @total(floor, :
 
 pub fn Model.paid(self, floor: Int) -> Int { @total(floor, :received) - @surplus(floor) }
 pub fn Model.returned(self, floor: Int) -> Int { @total(floor, :handed_back) }
+pub fn Model.surplus_returned(self, floor: Int) -> Int { @total(floor, :surplus_handed_back) }
 pub fn Model.extra(self, floor: Int) -> Int { max(0, @paid(floor) - @share(floor)) }
 pub fn Model.received(self) -> Int { floors.sum(it => @paid(it)) }
 pub fn Model.late(self) -> Int { max(0, @received() - @price) }
@@ -73,6 +74,7 @@ pub fn Model.due(self, floor: Int) -> Int {
 }
 
 pub fn Model.ready(self, floor: Int) -> Int { @due(floor) - @returned(floor) }
+pub fn Model.surplus_ready(self, floor: Int) -> Int { @surplus(floor) - @surplus_returned(floor) }
 
 pub fn Model.offered(self, floor: Int) -> Int {
   if @needed() == 0 { 0 } else { max(0, @promises[floor].amount - @promises[floor].kept) }
@@ -96,6 +98,7 @@ pub fn Model.record(edit self, floor: Int, direction: Direction, amount: Int) ->
   fits = match direction {
     :received => amount <= @room_to_pay(floor)
     :handed_back => amount <= @ready(floor)
+    :surplus_handed_back => amount <= @surplus_ready(floor)
   }
 
   if not fits { return false }
@@ -113,7 +116,7 @@ pub fn Model.void(edit self, at: Int) -> Bool {
   (floor, extra) = (was.floor, @extra(was.floor))
   surplus_voided = if was.direction is :received { min(was.amount, @surplus(floor)) } else { 0 }
   @receipts[at] = Receipt { ..was, is_voided: true, surplus_voided }
-  if floors.any(it => @ready(it) < 0) {
+  if floors.any(it => @ready(it) < 0 or @surplus_ready(it) < 0) {
     @receipts[at] = was
     return false
   }

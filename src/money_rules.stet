@@ -21,7 +21,8 @@ fn offers_no_more(was: Private<Pledge>?, now: Private<Pledge>) -> Bool {
 
 fn keeps_shares(was: Private<Fund>?, now: Private<Fund>?) -> Bool {
   earlier = opened(was else return true)
-  earlier.received() == 0 or (now is some(later) and shares_in(opened(later)) == shares_in(earlier))
+  not earlier.holds_money()
+    or (now is some(later) and shares_in(opened(later)) == shares_in(earlier))
 }
 
 fn shares_in(fund: Fund) -> List<(Text, Int)> {
@@ -71,7 +72,9 @@ fn matches_entries(db: State, repair_id: Str) -> Bool {
   for stake in fund.stakes {
     paid = sums.swap_remove((stake.apartment_id, :received)) else 0
     returned = sums.swap_remove((stake.apartment_id, :handed_back)) else 0
-    if (paid, returned) != (stake.paid, stake.returned) { return false }
+    surplus_returned = sums.swap_remove((stake.apartment_id, :surplus_handed_back)) else 0
+    if paid != stake.paid + stake.surplus { return false }
+    if (returned, surplus_returned) != (stake.returned, stake.surplus_returned) { return false }
   }
 
   sums.size == 0

@@ -19,10 +19,12 @@ pub fn Pledge.left(self, extra: Pounds) -> Pounds {
   max(0, @amount - max(0, extra - @extra_before))
 }
 
-// The offer as it would be if a payment had never been recorded.
-pub fn Pledge.without_payment(self, entry_id: Str, amount: Amount) -> Pledge {
+// The offer after a void has taken `extra_lost` from its apartment. `extra_standing` is how far the
+// payments from before the offer now go beyond its share. Any of `extra_before` that they no longer
+// account for goes first, so that voiding one of them leaves the offer as it is.
+pub fn Pledge.after_void(self, extra_lost: Pounds, extra_standing: Int) -> Pledge {
   Pledge {
     ..self,
-    extra_before: if entry_id < @id { max(0, @extra_before - amount) } else { @extra_before },
+    extra_before: extra_standing.clamp(max(0, @extra_before - extra_lost), @extra_before),
   }
 }

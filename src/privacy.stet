@@ -57,7 +57,7 @@ spec fn funds_look_alike(a: Fund, b: Fund, own: [Text]) -> Bool {
     and all_extra(a) == all_extra(b)
 }
 
-// A neighbor may have paid, and had back, any amount at all.
+// A neighbor may have paid, and had back, any amount at all. No total includes their surplus.
 spec fn stakes_look_alike(a: Stake, b: Stake, own: [Text]) -> Bool {
   if own.has(a.apartment_id) { return a == b }
   a.apartment_id == b.apartment_id and a.floor == b.floor and a.share == b.share

@@ -142,7 +142,7 @@ export mutation update(
   if pay_by != repair.pay_by { check_not_past(pay_by, tx.now) }
 
   if (price, work) != (saved_fund.price, repair.work) {
-    if saved_fund.received() > 0 {
+    if saved_fund.holds_money() {
       fail calls.invalid(
         "Money has come in, so the shares can't change. Enter any further cost as a new repair."
       )
@@ -186,7 +186,7 @@ export mutation delete(treasurer: Staff, edit db: State, seen: Seen<Closing>) {
   id = seen.value.id
 
   // A fund that holds money has entries, but the proofs of the rules don't know that.
-  if db.entries.count_under(id) > 0 or access.books_of(db, treasurer, id).fund.received() > 0 {
+  if db.entries.count_under(id) > 0 or access.books_of(db, treasurer, id).fund.holds_money() {
     fail calls.invalid(
       "Money has been recorded for this repair, so it has to stay. You can cancel it instead."
     )

@@ -219,7 +219,9 @@ test "canceling owes everyone what they paid, less what they've had back" {
     accounts =
       hoda.send(Server.ledger.accounts(motor)).map(it => (it.account.ready, it.account.unpaid))
     expect accounts == [(250, 0), (300, 0), (300, 0), (200, 0)]
-    expect pay(hoda, motor, "301", 200) fails e and e.message.contains("was canceled")
+    pay(hoda, motor, "301", 200)
+    late = account_of(hoda, motor, "301")
+    expect (late.ready, late.surplus_ready) == (200, 200)
     expect change(hoda, motor, it => { it.title = "Back on" }) fails e and e.kind is :invalid
   })
 }

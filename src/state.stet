@@ -45,7 +45,7 @@ pub data Repair {
   is_fixed: Bool = false,
 }
 
-pub type Direction = received | handed_back
+pub type Direction = received | handed_back | surplus_handed_back
 pub type Method = cash | instapay | wallet | bank
 
 pub data Voiding { reason: Reason, voided_at: Moment, voided_by: Text }

@@ -84,8 +84,9 @@ pub view RecordMoney(account: Account, direction: Direction, needed: Int, repair
 }
 
 fn balance_of(account: Account) -> Balance {
-  Account { repair_id, apartment_id, share, paid, returned, .. } = account
-  Balance { repair_id, apartment_id, share, paid, returned }
+  Account { repair_id, apartment_id, share, paid, returned, surplus, surplus_returned, .. } =
+    account
+  Balance { repair_id, apartment_id, share, paid, returned, surplus, surplus_returned }
 }
 
 // All that's due to an apartment, or else its share and as much of its offer as is still needed.
