@@ -144,6 +144,27 @@ test "a resident can't tell which floors still owe, or how many apartments do" w
   })
 }
 
+test "a resident can't tell that a neighbor has surplus, or has had any back" with scenarios {
+  set_time_limit(5m)
+  two_worlds.run(play, worlds => {
+    hoda = small_tower()
+    (motor, amr, mal) = (add_motor(hoda), resident("amr", ["101"]), joined("mal"))
+    pay(hoda, motor, "101", 1_000)
+    _ = worlds.secretly_either(
+      owner: hoda,
+      outsiders: [copy amr, copy mal, anonymous()],
+      () => hoda.post_call(recording(hoda, motor, "201", 300)),
+      () => {
+        pay(hoda, motor, "201", 900)
+        hoda.post_call(recording(hoda, motor, "201", 250, direction: :surplus_handed_back))
+      },
+    )
+
+    probe(amr, motor, listed(hoda, "201").id)
+    try_writes(hoda, amr, mal, motor)
+  })
+}
+
 fn first_offer(hoda: TestClient, repair_id: Str, number: Str, amount: Int) -> ExportCall<()> {
   Server.offers.make(
     Seen.of(Offer { repair_id, apartment_id: listed(hoda, number).id, amount: 0 }),

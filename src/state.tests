@@ -133,6 +133,22 @@ test "each account equals its entries that aren't voided" {
   })
 }
 
+test "surplus, and what's handed back of it, has to equal the entries too" {
+  (has_payment, has_return) = (each(true, false), each(true, false))
+  is_saved = is_allowed("hoda", db => {
+    var fund = fund_for(100)
+    fund.receive(0, 130) catch _ { panic("any payment is taken") }
+    fund.hand_back_surplus(0, 10) catch _ { panic("30 is surplus") }
+    db.put_fund("pump", fund)
+    db.add_entry("pump", "2", "101", cash(if has_payment { 90 } else { 60 }))
+    if has_return {
+      db.add_entry("pump", "3", "101", Entry { ..cash(10), direction: :surplus_handed_back })
+    }
+  })
+
+  expect is_saved == (has_payment and has_return)
+}
+
 test "each repair has a fund, and each fund has a repair" {
   expect not is_allowed("hoda", db => db.repairs.remove("motor"))
   expect not is_allowed("hoda", db => db.funds.remove("motor"))

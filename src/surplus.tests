@@ -1,0 +1,154 @@
+// Money that a repair can't use. In the small tower, the motor's shares are 100, 200, 300 and 400.
+import calls { Edit }
+import tasks
+import server/scenarios { TestClient }
+import ./books { Totals }
+import ./homes { resident }
+import ./ledger { account_of, needed, pay, recording, repay, return_surplus, voiding }
+import ./main { play }
+import ./offers { offering }
+import ./people { invited }
+import ./repairs { Details, add_motor, closing, small_tower }
+
+with scenarios
+
+// Adds the motor, for which 101's 1,000 arrives just after 301's 400.
+pub fn overpaid_motor(treasurer: TestClient) -> Text {
+  motor = add_motor(treasurer)
+  pay(treasurer, motor, "301", 400)
+  pay(treasurer, motor, "101", 1_000)
+  motor
+}
+
+fn totals(client: TestClient, repair_id: Str) -> Totals {
+  copy client.send(Server.repairs.one(repair_id)).summary.totals
+}
+
+test "surplus goes straight back, apart from extra, and is in no total" {
+  play(() => {
+    hoda = small_tower()
+    motor = overpaid_motor(hoda)
+    (account, before) = (account_of(hoda, motor, "101"), totals(hoda, motor))
+    expect (account.extra, account.surplus) == (400, 400)
+    expect (before.received, before.needed, before.extra, before.returned) == (1_000, 0, 400, 0)
+    expect return_surplus(hoda, motor, "101", 401) fails e and e.kind is :invalid
+    expect repay(hoda, motor, "101", 1) fails e and e.kind is :invalid
+    return_surplus(hoda, motor, "101", 400)
+    expect totals(hoda, motor) == before
+    expect hoda.send(voiding(hoda, motor, 1)) fails e and e.message.contains("been handed surplus")
+    pay(hoda, motor, "201", 300)
+    expect account_of(hoda, motor, "101").ready == 300
+
+    hoda.send(voiding(hoda, motor, 1))
+    expect account_of(hoda, motor, "101").surplus_ready == 400
+  })
+}
+
+test "a neighbor's void doesn't turn surplus into extra" {
+  play(() => {
+    hoda = small_tower()
+    motor = overpaid_motor(hoda)
+    hoda.send(voiding(hoda, motor, 1))
+    expect needed(hoda, motor) == 400 and account_of(hoda, motor, "101").extra == 400
+    return_surplus(hoda, motor, "101", 400)
+  })
+}
+
+test "voiding either entry of a share that was recorded twice takes just the surplus" {
+  play(() => {
+    hoda = small_tower()
+    motor = add_motor(hoda)
+    for (number, amount) in [("101", 1_000), ("201", 300), ("201", 300)] {
+      pay(hoda, motor, number, amount)
+    }
+
+    expect account_of(hoda, motor, "201").surplus == 300
+    expect account_of(hoda, motor, "101").ready == 300
+    hoda.send(voiding(hoda, motor, each(1, 0)))
+    account = account_of(hoda, motor, "201")
+    expect (account.unpaid, account.surplus) == (0, 0)
+    expect account_of(hoda, motor, "101").ready == 300
+  })
+}
+
+test "all that arrives for a canceled repair is surplus" {
+  play(() => {
+    hoda = small_tower()
+    (motor, amr) = (add_motor(hoda), resident("amr", ["101"]))
+    pay(hoda, motor, "101", 200)
+    hoda.send(Server.repairs.cancel(closing(hoda, motor)))
+    pay(hoda, motor, "201", 300)
+    account = account_of(hoda, motor, "201")
+    expect (account.surplus_ready, account.ready) == (300, 0)
+    expect account_of(hoda, motor, "101").ready == 200 and totals(amr, motor).received == 200
+  })
+}
+
+// G1's share of 3 pounds is nothing, so its surplus can be all that the repair holds.
+test "surplus alone holds the price and the shares still" {
+  play(() => {
+    hoda = small_tower()
+    details = Details { title: "Bulb", price: 3 }
+    bulb = hoda.send(Server.repairs.add(details))
+    pay(hoda, bulb, "301", 3)
+    pay(hoda, bulb, "G1", 5)
+    hoda.send(voiding(hoda, bulb, 1))
+    raising = Server.repairs.update(bulb, Edit.of(details, Details { ..details, price: 30 }))
+    expect totals(hoda, bulb).received == 0
+    expect hoda.send(raising) fails e and e.message.starts_with("Money has come in")
+    hoda.send(voiding(hoda, bulb, 0))
+    _ = hoda.send(raising)
+  })
+}
+
+test "surplus from before an offer doesn't pay it, whichever entry is voided first" {
+  play(() => {
+    hoda = small_tower()
+    (motor, amr) = (overpaid_motor(hoda), resident("amr", ["101"]))
+    pay(hoda, motor, "101", 100)
+    hoda.send(voiding(hoda, motor, 2))
+    amr.send(offering(amr, motor, 50))
+    expect totals(amr, motor).offered == 50
+    pay(hoda, motor, "101", 30)
+    expect totals(amr, motor).offered == 20
+    for newest in each([0, 1, 2], [2, 1, 0]) { hoda.send(voiding(hoda, motor, newest)) }
+    expect totals(amr, motor).offered == 50
+  })
+}
+
+test "a void that only takes surplus leaves an offer alone, and later extra still pays it" {
+  play(() => {
+    hoda = small_tower()
+    (motor, amr) = (add_motor(hoda), resident("amr", ["101"]))
+    pay(hoda, motor, "101", 500)
+    amr.send(offering(amr, motor, 50))
+    pay(hoda, motor, "301", 500)
+    pay(hoda, motor, "101", 500)
+    for newest in [1, 2, 0] {
+      hoda.send(voiding(hoda, motor, newest))
+      expect totals(amr, motor).offered == 50
+    }
+
+    pay(hoda, motor, "101", 230)
+    expect totals(amr, motor).offered == 20
+  })
+}
+
+test "two treasurers who record the same surplus at once, in or out, record it once" {
+  play(() => {
+    treasurers = [small_tower(), invited("sami", :treasurer).0]
+    motor = overpaid_motor(treasurers[0])
+    is_incoming = each(true, false)
+    call = recording(
+      treasurers[0],
+      motor,
+      "101",
+      100,
+      direction: if is_incoming { :received } else { :surplus_handed_back },
+    )
+    replies = simulate(only: [], () => tasks.map_index(2, i => treasurers[i].post_call(call)))
+    expect replies.count(reply => reply.status() == 200) == 1
+    expect account_of(treasurers[0], motor, "101").surplus_ready
+      == if is_incoming { 500 } else { 300 }
+  })
+}
