@@ -149,6 +149,7 @@
 .two-lines small:not(.danger) { color: var(--muted-foreground); font-weight: 400 }
 .items { gap: .25rem; padding-block: .375rem }
 .accounts button.ghost { color: var(--muted-foreground) }
+.record-buttons { display: inline-grid; gap: .25rem; padding-block: .25rem }
 .badges { display: inline-flex; flex-wrap: wrap; gap: .25rem; padding-block: .25rem }
 .badges .badge { height: auto; white-space: normal }
 .badges button { min-height: 0; padding: 0; line-height: 0 }

@@ -215,7 +215,10 @@ fn Tower.expect_agreement(self) {
 
   outstanding = @hoda.send(Server.unpaid.list())
   @expect_households(outstanding.owing, (model, floor) => model.unpaid(floor))
-  @expect_households(outstanding.to_repay, (model, floor) => model.ready(floor))
+  @expect_households(
+    outstanding.to_repay,
+    (model, floor) => model.ready(floor) + model.surplus_ready(floor),
+  )
 
   for lowest, neighbor in @residents {
     (shown, lines) =

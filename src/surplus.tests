@@ -1,8 +1,9 @@
 // Money that a repair can't use. In the small tower, the motor's shares are 100, 200, 300 and 400.
 import calls { Edit }
 import tasks
+import test_tabs { css }
 import server/scenarios { TestClient }
-import ./books { Totals }
+import ./books { Totals, on_screen }
 import ./homes { resident }
 import ./ledger { account_of, needed, pay, recording, repay, return_surplus, voiding }
 import ./main { play }
@@ -150,5 +151,76 @@ test "two treasurers who record the same surplus at once, in or out, record it o
     expect replies.count(reply => reply.status() == 200) == 1
     expect account_of(treasurers[0], motor, "101").surplus_ready
       == if is_incoming { 500 } else { 300 }
+  })
+}
+
+// ## Through the page
+
+test "the treasurer is told what will be surplus, records it and hands it back" with test_tabs {
+  play(() => {
+    hoda = small_tower()
+    motor = add_motor(hoda)
+    pay(hoda, motor, "301", 400)
+    tab = hoda.open_tab("/repairs/{motor}")
+    tab.click("Receive from Apartment 101")
+    tab.type("Amount in pounds", "600")
+    expect on_screen(tab, ".surplus-hint").is_empty()
+    tab.type("Amount in pounds", "1050")
+    expect on_screen(tab, "dialog .alert") == [
+      "EGP 400 of this is extra, which comes back as latecomers pay.",
+      "EGP 450 of this is surplus, which is due straight back.",
+    ]
+    tab.click("Record it")
+    expect on_screen(tab, ".accounts tbody tr")[1]
+      == "101 EGP 200 EGP 1,050 EGP 450 is surplus Covering EGP 400 Hand back EGP 450 surplus Return surplus Receive"
+    expect on_screen(tab, ".totals dd") == ["EGP 600", "EGP 400", "EGP 0"]
+
+    tab.click("Return surplus to Apartment 101")
+    expect tab.value("Amount in pounds") == "450"
+    tab.type("Amount in pounds", "451")
+    tab.click("Record it")
+    expect tab.has_text(css(".field-error"), "only due EGP 450 of surplus")
+    tab.type("Amount in pounds", "100")
+    tab.click("Record it")
+    tab.click("Receive from Apartment 201")
+    tab.click("Record it")
+    expect on_screen(tab, ".badges")[1] == "Hand back EGP 300 Hand back EGP 350 surplus"
+    expect on_screen(tab, ".odd-pounds").is_empty()
+
+    tab.click("Money recorded")
+    expect on_screen(tab, ".entries tbody tr")[1]
+      == "101 Mar 1, 2027 by Treasurer Surplus handed back · Cash EGP 100 Void"
+    for step in ["Manage", "Cancel repair"] { tab.click(step) }
+    expect on_screen(tab, "dialog")[0].contains("You'll owe residents the EGP 1,650 ")
+    tab.click("Keep it")
+    tab.visit("/unpaid")
+    expect on_screen(tab, ".to-repay tbody tr")
+      == ["101 New motor EGP 300 New motor EGP 350 Surplus EGP 650"]
+  })
+}
+
+test "the treasurer can record money from an apartment that's due some, or after canceling"
+    with test_tabs {
+  play(() => {
+    hoda = small_tower()
+    motor = add_motor(hoda)
+    pay(hoda, motor, "101", 200)
+    hoda.send(Server.repairs.cancel(closing(hoda, motor)))
+    tab = hoda.open_tab("/repairs/{motor}")
+    for number in ["101", "201"] {
+      tab.click("Receive from Apartment {number}")
+      tab.type("Amount in pounds", "300")
+      expect on_screen(tab, "dialog .alert")
+        == ["EGP 300 of this is surplus, which is due straight back."]
+      tab.click("Record it")
+    }
+
+    expect on_screen(tab, ".badges") == [
+      "Settled",
+      "Hand back EGP 200 Hand back EGP 300 surplus",
+      "Hand back EGP 300 surplus",
+      "Settled",
+    ]
+    expect on_screen(tab, ".totals dd") == ["EGP 200", "EGP 0"]
   })
 }

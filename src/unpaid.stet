@@ -5,7 +5,13 @@ import ./access
 import ./repairs
 import ./state { State }
 
-pub data Item { key repair_id: Text, repair: Text, amount: Int, is_overdue: Bool }
+pub data Item {
+  repair_id: Text,
+  repair: Text,
+  amount: Int,
+  is_overdue: Bool,
+  is_surplus: Bool = false,
+}
 
 pub data Household {
   key apartment_id: Text,
@@ -36,6 +42,11 @@ export query list(treasurer: Staff, db: State, now: Now) -> Outstanding {
       if account.ready > 0 {
         due_back.get_or_insert(account.apartment_id, [])
           .push(Item { ..item, amount: account.ready })
+      }
+
+      if account.surplus_ready > 0 {
+        due_back.get_or_insert(account.apartment_id, [])
+          .push(Item { ..item, amount: account.surplus_ready, is_surplus: true })
       }
     }
   }

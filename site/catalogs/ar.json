@@ -379,7 +379,6 @@
   "text: A repair can only be marked as fixed once it's fully funded.": "لا يُسجَّل الإصلاح كمنتهٍ إلا بعد اكتمال المبلغ.",
   "text: A repair that has been fixed can't be canceled.": "لا يمكن إلغاء إصلاح قد تم.",
   "text: A service that this site needs isn't available. Please try again.": "خدمة يحتاجها الموقع غير متاحة. حاول مرة أخرى.",
-  "text: At most EGP {most} can be taken from this apartment. Give the rest back.": "أقصى ما يؤخذ من هذه الشقة {most} جنيه. أعد الباقي.",
   "text: Money has been recorded for this apartment, so it has to stay. You can leave it out of new repairs instead.": "سُجّلت مبالغ لهذه الشقة فلا يمكن حذفها. يمكنك استبعادها من الإصلاحات الجديدة.",
   "text: Money has been recorded for this repair, so it has to stay. You can cancel it instead.": "سُجّلت مبالغ لهذا الإصلاح فلا يمكن حذفه. يمكنك إلغاؤه.",
   "text: Neighbors have already been repaid from this money. Void those repayments first.": "رُدّت مبالغ للجيران من هذا المال. ألغِ قيود الردّ أولًا.",
@@ -414,11 +413,9 @@
   "text: There have been too many attempts. Try again later.": "المحاولات كثيرة. حاول لاحقًا.",
   "text: There's already an apartment {number}.": "توجد شقة برقم {number} بالفعل.",
   "text: This apartment has a share in a repair. You can leave it out of new ones instead.": "لهذه الشقة حصة في إصلاح. يمكنك استبعادها من الإصلاحات الجديدة.",
-  "text: This apartment has paid its share, and the repair needs no more extra.": "دفعت هذه الشقة حصتها، ولا يحتاج الإصلاح زيادة أخرى.",
   "text: This apartment is only due EGP {most} so far.": "المستحق لهذه الشقة حتى الآن {most} جنيه فقط.",
   "text: This link has been used or has expired.": "استُخدم هذا الرابط أو انتهت صلاحيته.",
   "text: This repair is already fully funded. Thank you all the same.": "اكتمل مبلغ هذا الإصلاح بالفعل. شكرًا لك على أي حال.",
-  "text: This repair was canceled, so it takes no more money.": "أُلغي هذا الإصلاح، فلا يقبل دفعات أخرى.",
   "text: This repair was canceled.": "أُلغي هذا الإصلاح.",
   "text: This site can't send email yet.": "لا يستطيع الموقع إرسال البريد بعد.",
   "text: This site has no room to save that. Please try again later.": "لا مساحة في الموقع لحفظ ذلك. حاول لاحقًا.",
@@ -433,5 +430,16 @@
   "text: You don't have permission to do that.": "ليست لديك صلاحية لذلك.",
   "text: This apartment's account has just changed. Check that this money isn't recorded already.": "تغيّر حساب هذه الشقة للتو. تأكد أن هذا المبلغ لم يُسجَّل من قبل.",
   "site/src/funding.Say.price: Price: {amount}": "التكلفة: {amount}",
-  "text: Still covered by neighbors": "ما زال يغطيه الجيران"
+  "text: Still covered by neighbors": "ما زال يغطيه الجيران",
+  "site/src/accounts_table.Say.surplus_due: Hand back {amount} surplus": "يُردّ لها فائض {amount}",
+  "site/src/accounts_table.Say.return_surplus: Return surplus to {apartment}": "ردّ الفائض إلى {apartment}",
+  "site/src/money_forms.Say.surplus_to: Surplus back to {apartment}": "ردّ فائض إلى {apartment}",
+  "site/src/money_forms.Say.includes_surplus: {amount} of this is surplus, which is due straight back.": "منه {amount} فائض، يستحق الردّ فورًا.",
+  "site/src/whole_account.Say.of_surplus: {amount} is surplus": "منه {amount} فائض",
+  "text: Return surplus": "ردّ الفائض",
+  "text: Surplus handed back": "فائض مردود",
+  "text: Surplus": "فائض",
+  "text: An apartment can pay up to EGP 50,000,000 for a repair, so at most EGP {most} more can be recorded.": "أقصى ما تدفعه الشقة لإصلاح واحد 50,000,000 جنيه، فلا يمكن تسجيل أكثر من {most} جنيه أخرى.",
+  "text: This apartment has already been handed surplus from this money. Void that entry first.": "رُدّ لهذه الشقة فائض من هذا المال. ألغِ قيد الردّ أولًا.",
+  "text: This apartment is only due EGP {most} of surplus.": "الفائض المستحق لهذه الشقة {most} جنيه فقط."
 }

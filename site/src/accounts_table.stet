@@ -11,29 +11,32 @@ import ../../src/repairs { Shown }
 import ../../src/state { Direction }
 import ./money_forms { RecordMoney }
 import ./owner { ApartmentAndOwner }
+import ./whole_account { AllPaid, all_paid, all_ready }
 import ./wording { apartment_name, pounds }
 
-table Say                       | text: Literal? {
-  owes(amount: Text)            | `Owes {amount}`
-  hand_back(amount: Text)       | `Hand back {amount}`
-  covering(amount: Text)        | `Covering {amount}`
-  offers(amount: Text)          | `Offers {amount}`
-  clear_offer(apartment: Text)  | `Clear the offer from {apartment}`
-  receive_from(apartment: Text) | `Receive from {apartment}`
-  repay(apartment: Text)        | `Repay {apartment}`
+table Say                         | text: Literal? {
+  owes(amount: Text)              | `Owes {amount}`
+  hand_back(amount: Text)         | `Hand back {amount}`
+  surplus_due(amount: Text)       | `Hand back {amount} surplus`
+  covering(amount: Text)          | `Covering {amount}`
+  offers(amount: Text)            | `Offers {amount}`
+  clear_offer(apartment: Text)    | `Clear the offer from {apartment}`
+  receive_from(apartment: Text)   | `Receive from {apartment}`
+  repay(apartment: Text)          | `Repay {apartment}`
+  return_surplus(apartment: Text) | `Return surplus to {apartment}`
 }
 
 Say is translated
 
 type Standing = owing | to_repay | covering | settled
 
-data Row { debtor: Debtor, standing: Standing }
+data Row { debtor: Debtor, paid: Int, standing: Standing }
 
 Row is fields.Fields
 
 fn standing_of(account: Account) -> Standing {
   if account.unpaid > 0 { return :owing }
-  if account.ready > 0 { return :to_repay }
+  if all_ready(account) > 0 { return :to_repay }
   if account.awaited > 0 { :covering } else { :settled }
 }
 
@@ -50,14 +53,19 @@ fn columns() -> List<data_table.Column> {
       "debtor.owner",
     ]),
     data_table.column("debtor.account.share", translate("Share"), searchable: false),
-    data_table.column("debtor.account.paid", translate("Paid"), searchable: false),
+    data_table.column("paid", translate("Paid"), searchable: false),
     data_table.column("standing", translate("Status"), options: standings),
-    data_table.actions_column(translate("Record"), width: 110),
+    data_table.actions_column(translate("Record"), width: 140),
   ]
 }
 
 pub view AccountsTable(repair: Shown, debtors: List<Debtor>) {
-  live rows = debtors.map(debtor => Row { debtor, standing: standing_of(debtor.account) })
+  live rows = debtors.map(debtor => Row {
+    debtor,
+    paid: all_paid(debtor.account),
+    standing: standing_of(debtor.account),
+  })
+
   live table = data_table.table(@rows, row => row.debtor.account.apartment_id, columns())
   live needed = repair.summary.totals.needed
   var recording: (Text, Direction)? = none
@@ -76,11 +84,10 @@ pub view AccountsTable(repair: Shown, debtors: List<Debtor>) {
           is_abroad={row.debtor.is_abroad}
         />
         "debtor.account.share" => "{pounds(account.share)}"
-        "debtor.account.paid" => "{pounds(account.paid)}"
+        "paid" => <AllPaid account={account}/>
         "standing" => <Status account={account}/>
-        else => <RecordButton
+        else => <RecordButtons
           account={account}
-          needed={@needed}
           on.choose={@recording = (account.apartment_id, value)}
         />
       }
@@ -111,9 +118,16 @@ view Status(account: Account) {
   <span class="badges">
     match standing_of(account) {
       :owing => <span class="badge danger">{say(:owes(pounds(account.unpaid)))}</span>
-      :to_repay => <span class="badge warning">{say(:hand_back(pounds(account.ready)))}</span>
+      :to_repay => if account.ready > 0 {
+        <span class="badge warning">{say(:hand_back(pounds(account.ready)))}</span>
+      } else if account.awaited > 0 {
+        <span class="badge primary">{say(:covering(pounds(account.awaited)))}</span>
+      }
       :covering => <span class="badge primary">{say(:covering(pounds(account.awaited)))}</span>
       :settled => <span class="badge success">{translate("Settled")}</span>
+    }
+    if account.surplus_ready > 0 {
+      <span class="badge warning">{say(:surplus_due(pounds(account.surplus_ready)))}</span>
     }
     if account.offered > 0 {
       <span class="badge">
@@ -130,14 +144,25 @@ view Status(account: Account) {
   </span>
 }
 
-view RecordButton(account: Account, needed: Int, on.choose: Direction) {
+// Money can arrive from any apartment at any stage, so Receive is always there.
+view RecordButtons(account: Account, on.choose: Direction) {
   live apartment = apartment_name(account.number)
 
-  if account.ready > 0 {
-    <button class="small" aria-label={say(:repay(@apartment))} on.click={on.choose(:handed_back)}>
-      {translate("Repay")}
-    </button>
-  } else if account.unpaid > 0 or needed > 0 {
+  <span class="record-buttons">
+    if account.ready > 0 {
+      <button class="small" aria-label={say(:repay(@apartment))} on.click={on.choose(:handed_back)}>
+        {translate("Repay")}
+      </button>
+    }
+    if account.surplus_ready > 0 {
+      <button
+        class="small"
+        aria-label={say(:return_surplus(@apartment))}
+        on.click={on.choose(:surplus_handed_back)}
+      >
+        {translate("Return surplus")}
+      </button>
+    }
     <button
       class="small"
       class.ghost={account.unpaid + account.offered == 0}
@@ -146,5 +171,5 @@ view RecordButton(account: Account, needed: Int, on.choose: Direction) {
     >
       {translate("Receive")}
     </button>
-  }
+  </span>
 }

@@ -83,14 +83,14 @@ pub view EntriesTable(lines: List<Line>, purpose: Purpose) {
 }
 
 view Description(line: Line) {
-  live what = if line.direction is :received {
-    translate("Paid in")
-  } else {
-    translate("Handed back")
+  live what = match line.direction {
+    :received => translate("Paid in")
+    :handed_back => translate("Handed back")
+    :surplus_handed_back => translate("Surplus handed back")
   }
 
   <span class="two-lines">
-    <span class.success={line.direction is :handed_back}>
+    <span class.success={line.direction is not :received}>
       "{@what} · {method_name(line.method)}"
     </span>
     if not line.note.is_blank() { <small><bdi>{line.note}</bdi></small> }

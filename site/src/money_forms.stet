@@ -9,11 +9,14 @@ import ../../src/ledger { Balance, Line, Money }
 import ../../src/state { Direction, Method }
 import ./funding { Figure }
 import ./layout { Field, FormButtons, FormDialog }
+import ./whole_account { all_paid }
 import ./wording { apartment_name, method_name, pounds }
 
 table Say                                | text: Literal? {
   receive_from(apartment: Text)          | `Money from {apartment}`
   hand_back_to(apartment: Text)          | `Repayment to {apartment}`
+  surplus_to(apartment: Text)            | `Surplus back to {apartment}`
+  includes_surplus(amount: Text)         | `{amount} of this is surplus, which is due straight back.`
   includes_extra(amount: Text)           | `{amount} of this is extra, which comes back as latecomers pay.`
   voiding(amount: Text, apartment: Text) | `Void {amount} for {apartment}?`
 }
@@ -29,16 +32,13 @@ pub view RecordMoney(account: Account, direction: Direction, needed: Int, repair
   var suggested = Amount.of(suggestion(account, direction, needed))
   var draft = Draft<Money>.blank()
     .preset((edit new) => if @suggested is some(amount) { new.amount.set(amount) })
-  live extra = (@draft.amount.value() else 0) - account.unpaid
 
   <FormDialog
-    title={
-      if direction is :received {
-        say(:receive_from(@apartment))
-      } else {
-        say(:hand_back_to(@apartment))
-      }
-    }
+    title={match direction {
+      :received => say(:receive_from(@apartment))
+      :handed_back => say(:hand_back_to(@apartment))
+      :surplus_handed_back => say(:surplus_to(@apartment))
+    }}
     on.close={on.close()}
   >
     <form
@@ -69,8 +69,8 @@ pub view RecordMoney(account: Account, direction: Direction, needed: Int, repair
           </select>
         </label>
       </div>
-      if direction is :received and @extra > 0 and @extra + account.unpaid <= needed {
-        <p class="alert extra-hint">{say(:includes_extra(pounds(@extra)))}</p>
+      if direction is :received and @draft.amount.value() is some(amount) {
+        <Split amount={amount} unpaid={account.unpaid} needed={needed}/>
       }
       <Field
         label={translate("Note (optional)")}
@@ -83,6 +83,18 @@ pub view RecordMoney(account: Account, direction: Direction, needed: Int, repair
   </FormDialog>
 }
 
+// How much of a payment will be extra, and how much surplus.
+view Split(amount: Int, unpaid: Int, needed: Int) {
+  live used = min(amount, max(unpaid, needed))
+
+  if @used > unpaid {
+    <p class="alert extra-hint">{say(:includes_extra(pounds(@used - unpaid)))}</p>
+  }
+  if amount > @used {
+    <p class="alert warning surplus-hint">{say(:includes_surplus(pounds(amount - @used)))}</p>
+  }
+}
+
 fn balance_of(account: Account) -> Balance {
   Account { repair_id, apartment_id, share, paid, returned, surplus, surplus_returned, .. } =
     account
@@ -91,21 +103,28 @@ fn balance_of(account: Account) -> Balance {
 
 // All that's due to an apartment, or else its share and as much of its offer as is still needed.
 fn suggestion(account: Account, direction: Direction, needed: Int) -> Int {
-  if direction is :handed_back { return account.ready }
-  max(account.unpaid, min(account.unpaid + account.offered, needed))
+  match direction {
+    :received => max(account.unpaid, min(account.unpaid + account.offered, needed))
+    :handed_back => account.ready
+    :surplus_handed_back => account.surplus_ready
+  }
 }
 
 view AccountSoFar(account: Account, direction: Direction) {
   <dl class="figures so-far">
     if direction is :received {
       <Figure label={translate("Share")} amount={account.share}/>
-      <Figure label={translate("Paid")} amount={account.paid}/>
+      <Figure label={translate("Paid")} amount={all_paid(account)}/>
       if account.offered > 0 {
         <Figure label={translate("Offered extra")} amount={account.offered}/>
       }
-    } else {
+    } else if direction is :handed_back {
       <Figure label={translate("Handed back")} amount={account.returned}/>
       <Figure label={translate("Due now")} amount={account.ready}/>
+    } else {
+      <Figure label={translate("Surplus")} amount={account.surplus}/>
+      <Figure label={translate("Handed back")} amount={account.surplus_returned}/>
+      <Figure label={translate("Due now")} amount={account.surplus_ready}/>
     }
   </dl>
 }

@@ -5,6 +5,7 @@ import messages { translate }
 import router
 import widgets/dialog
 import widgets/menus
+import ../../src/ledger
 import ../../src/repairs { Closing, Shown }
 import ./wording { pounds }
 
@@ -16,6 +17,11 @@ Say is translated
 
 pub view RepairActions(repair: Shown) {
   live totals = repair.summary.totals
+
+  // The totals leave out surplus, which the treasurer holds too.
+  live debtors = Server.ledger.accounts(repair.id)
+  live surplus = (@debtors else []).sum(it => it.account.surplus_ready)
+  live is_empty = @totals.received + @surplus == 0
   live decision =
     calls.deciding_on(Closing { id: repair.id, stage: repair.stage, received: @totals.received })
 
@@ -24,7 +30,7 @@ pub view RepairActions(repair: Shown) {
 
     is_sure = await dialog.confirm(
       translate("Cancel this repair?"),
-      detail: say(:refunds(pounds(@totals.received - @totals.returned))),
+      detail: say(:refunds(pounds(@totals.received - @totals.returned + @surplus))),
       accept: translate("Yes, cancel it"),
       decline: translate("Keep it"),
       is_destructive: true,
@@ -49,7 +55,7 @@ pub view RepairActions(repair: Shown) {
         {translate("Mark as fixed")}
       </button>
     }
-    if repair.stage is not :canceled or @totals.received == 0 {
+    if repair.stage is not :canceled or @is_empty {
       <menus.Menu>
         view label() {
           {translate("Manage")}
@@ -68,7 +74,7 @@ pub view RepairActions(repair: Shown) {
         if repair.stage is :collecting | :funded {
           <menus.MenuItem on.click={cancel()}>{translate("Cancel repair")}</menus.MenuItem>
         }
-        if @totals.received == 0 {
+        if @is_empty {
           <menus.MenuItem on.click={delete()}>{translate("Delete repair")}</menus.MenuItem>
         }
       </menus.Menu>

@@ -88,11 +88,15 @@ view Households(rows: List<Household>, label: Str, reminder_from: Me?) {
 
 view Items(household: Household) {
   <span class="two-lines items">
-    for item in household.items {
+    for item in household.items key (item.repair_id, item.is_surplus) {
       <span>
         <a href="/repairs/{item.repair_id}"><bdi>{item.repair}</bdi></a>
         " "
         <span class="muted">{pounds(item.amount)}</span>
+        if item.is_surplus {
+          " "
+          <span class="badge warning">{translate("Surplus")}</span>
+        }
         if item.is_overdue {
           " "
           <span class="badge danger">{translate("Overdue")}</span>
