@@ -224,3 +224,31 @@ test "the treasurer can record money from an apartment that's due some, or after
     expect on_screen(tab, ".totals dd") == ["EGP 200", "EGP 0"]
   })
 }
+
+test "a resident sees their own surplus by that name, and a neighbor sees none" with test_tabs {
+  play(() => {
+    hoda = small_tower()
+    motor = overpaid_motor(hoda)
+    pay(hoda, motor, "101", 50)
+    return_surplus(hoda, motor, "101", 120)
+    tab = resident("amr", ["101"]).open_tab("/repairs/{motor}")
+    expect on_screen(tab, ".own-share dd") == ["EGP 200", "EGP 1,050", "EGP 0"]
+    expect on_screen(tab, ".coming-back dd") == ["EGP 0", "EGP 0", "EGP 400"]
+    expect on_screen(tab, ".surplus h3") == ["EGP 450 of what you paid is surplus"]
+    expect on_screen(tab, ".surplus dd") == ["EGP 120", "EGP 330"]
+    tab.click("Repairs")
+    expect on_screen(tab, ".your-part") == ["EGP 730 is coming back to you"]
+    tab.click("My account")
+    expect on_screen(tab, ".own-totals dd") == ["EGP 0", "EGP 0", "EGP 400", "EGP 330"]
+    expect on_screen(tab, ".shares-table tbody tr")
+      == ["New motor Apartment 101 EGP 200 EGP 1,050 EGP 450 is surplus – EGP 120 EGP 730"]
+
+    hoda.send(Server.repairs.cancel(closing(hoda, motor)))
+    tab.visit("/repairs/{motor}")
+    expect on_screen(tab, ".own-share dd") == ["EGP 1,050", "EGP 120", "EGP 930"]
+    expect on_screen(tab, ".surplus dd") == ["EGP 120", "EGP 330"]
+    neighbor = resident("mona", ["301"]).open_tab("/repairs/{motor}")
+    expect on_screen(neighbor, ".totals dd") == ["EGP 1,000", "EGP 0"]
+    expect not neighbor.screen().lower_ascii().contains("surplus")
+  })
+}

@@ -441,5 +441,8 @@
   "text: Surplus": "فائض",
   "text: An apartment can pay up to EGP 50,000,000 for a repair, so at most EGP {most} more can be recorded.": "أقصى ما تدفعه الشقة لإصلاح واحد 50,000,000 جنيه، فلا يمكن تسجيل أكثر من {most} جنيه أخرى.",
   "text: This apartment has already been handed surplus from this money. Void that entry first.": "رُدّ لهذه الشقة فائض من هذا المال. ألغِ قيد الردّ أولًا.",
-  "text: This apartment is only due EGP {most} of surplus.": "الفائض المستحق لهذه الشقة {most} جنيه فقط."
+  "text: This apartment is only due EGP {most} of surplus.": "الفائض المستحق لهذه الشقة {most} جنيه فقط.",
+  "site/src/own_account.Say.surplus: {amount} of what you paid is surplus": "{amount} مما دفعته فائض",
+  "text: Surplus to collect": "فائض جاهز للاستلام",
+  "text: The repair didn't need it when it came, so it's due straight back.": "لم يكن الإصلاح يحتاجه عند وصوله، فهو مستحق لك فورًا."
 }

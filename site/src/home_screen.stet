@@ -10,6 +10,7 @@ import ./layout { Empty, Heading }
 import ./shell { Shell }
 import ./statement_screen { OwnTotals }
 import ./unpaid_screen { TreasurerTotals }
+import ./whole_account { all_ready }
 import ./wording { pounds }
 
 table Say                   | text: Literal? {
@@ -113,7 +114,7 @@ view PastRepair(repair: Shown) {
 view YourPart(repair: Shown) {
   live own = repair.summary.own
   live owed = @own.sum(it => it.unpaid)
-  live coming_back = @own.sum(it => it.ready + it.awaited)
+  live coming_back = @own.sum(it => all_ready(it) + it.awaited)
 
   if not @own.is_empty() {
     <p class="your-part">

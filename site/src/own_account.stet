@@ -7,11 +7,13 @@ import ../../src/offers { Offer }
 import ../../src/repairs { Stage }
 import ./funding { Figure, Segment }
 import ./layout { Field }
+import ./whole_account { all_paid, all_ready, all_returned }
 import ./wording { apartment_name, floor_name, pounds }
 
 table Say                   | text: Literal? {
   you_covered(amount: Text) | `You covered {amount} for your neighbors`
   you_offered(amount: Text) | `You've offered {amount} extra`
+  surplus(amount: Text)     | `{amount} of what you paid is surplus`
   up_to(amount: Text)       | `Up to {amount}, on top of your share.`
 }
 
@@ -28,7 +30,7 @@ pub view OwnAccount(account: Account, stage: Stage, how_to_pay: Str) {
     } else {
       <dl class="figures own-share">
         <Figure label={translate("Your share")} amount={account.share}/>
-        <Figure label={translate("You've paid")} amount={account.paid}/>
+        <Figure label={translate("You've paid")} amount={all_paid(account)}/>
         <Figure
           label={translate("Left to pay")}
           amount={account.unpaid}
@@ -47,6 +49,7 @@ pub view OwnAccount(account: Account, stage: Stage, how_to_pay: Str) {
       if stage is :collecting { <OfferPanel account={account}/> }
       if account.unpaid == 0 and account.offered > 0 { <HowToPay words={how_to_pay}/> }
     }
+    if account.surplus > 0 { <Surplus account={account}/> }
   </div>
 }
 
@@ -61,13 +64,26 @@ pub view HowToPay(words: Str) {
 
 view Refund(account: Account) {
   <dl class="figures own-share">
-    <Figure label={translate("You've paid")} amount={account.paid}/>
-    <Figure label={translate("Back with you")} amount={account.returned}/>
-    <Figure label={translate("Ready to collect")} amount={account.ready}/>
+    <Figure label={translate("You've paid")} amount={all_paid(account)}/>
+    <Figure label={translate("Back with you")} amount={all_returned(account)}/>
+    <Figure label={translate("Ready to collect")} amount={all_ready(account)}/>
   </dl>
   <p class="muted">
     {translate("The repair was canceled, so all that you paid comes back to you.")}
   </p>
+}
+
+view Surplus(account: Account) {
+  <div class="part stack surplus">
+    <h3>{say(:surplus(pounds(account.surplus)))}</h3>
+    <dl class="figures">
+      <Figure label={translate("Surplus handed back")} amount={account.surplus_returned}/>
+      <Figure label={translate("Surplus to collect")} amount={account.surplus_ready}/>
+    </dl>
+    <p class="muted">
+      {translate("The repair didn't need it when it came, so it's due straight back.")}
+    </p>
+  </div>
 }
 
 view ComingBack(account: Account, stage: Stage) {

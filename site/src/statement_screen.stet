@@ -10,9 +10,17 @@ import ./entries_table { EntriesTable }
 import ./layout { Heading }
 import ./own_account { HowToPay }
 import ./shell { Shell }
+import ./whole_account { AllPaid, all_paid, all_ready, all_returned }
 import ./wording { apartment_name, pounds }
 
-data Row { title: Text, is_canceled: Bool, account: Account, coming_back: Int }
+data Row {
+  title: Text,
+  is_canceled: Bool,
+  account: Account,
+  paid: Int,
+  returned: Int,
+  coming_back: Int,
+}
 
 Row is fields.Fields
 
@@ -21,7 +29,9 @@ fn rows_for(repair: Shown) -> List<Row> {
     title: repair.details.title,
     is_canceled: repair.stage is :canceled,
     account: own,
-    coming_back: own.ready + own.awaited,
+    paid: all_paid(own),
+    returned: all_returned(own),
+    coming_back: all_ready(own) + own.awaited,
   })
 }
 
@@ -52,6 +62,7 @@ view StatementScreen() at "/statement" in Shell {
 pub view OwnTotals(accounts: List<Account>) {
   live owed = accounts.sum(it => it.unpaid)
   live ready = accounts.sum(it => it.ready)
+  live surplus = accounts.sum(it => it.surplus_ready)
 
   <dl class="stats own-totals">
     <div><dt>{translate("You owe")}</dt><dd class.danger={@owed > 0}>{pounds(@owed)}</dd></div>
@@ -61,6 +72,11 @@ pub view OwnTotals(accounts: List<Account>) {
     <div>
       <dt>{translate("Waiting on latecomers")}</dt><dd>{pounds(accounts.sum(it => it.awaited))}</dd>
     </div>
+    if @surplus > 0 {
+      <div>
+        <dt>{translate("Surplus to collect")}</dt><dd class="success">{pounds(@surplus)}</dd>
+      </div>
+    }
   </dl>
 }
 
@@ -68,9 +84,9 @@ view SharesTable(rows: List<Row>) {
   live columns = [
     data_table.column("title", translate("Repair"), cell_class: "wrap"),
     data_table.column("account.share", translate("Share")),
-    data_table.column("account.paid", translate("Paid")),
+    data_table.column("paid", translate("Paid")),
     data_table.column("account.unpaid", translate("Left to pay")),
-    data_table.column("account.returned", translate("Back with you")),
+    data_table.column("returned", translate("Back with you")),
     data_table.column("coming_back", translate("Still to come back")),
   ]
   live table =
@@ -92,9 +108,9 @@ view SharesTable(rows: List<Row>) {
           </small>
         </span>
         "account.share" => "{pounds(row.account.share)}"
-        "account.paid" => <Sum amount={row.account.paid}/>
+        "paid" => if row.paid > 0 { <AllPaid account={row.account}/> } else { <Sum amount={0}/> }
         "account.unpaid" => <Sum amount={row.account.unpaid}/>
-        "account.returned" => <Sum amount={row.account.returned}/>
+        "returned" => <Sum amount={row.returned}/>
         else => <Sum amount={row.coming_back}/>
       }
     }
