@@ -36,6 +36,7 @@ pub type Fund {
 pub Fund is store.Row
 
 pub type Refusal =
+  | canceled             // so it takes no correction
   | too_much(most: Int)  // more than can be taken, or handed back
   | already_handed_back  // A void would leave someone with more than they're due.
   | surplus_handed_back  // It would leave the payer with more surplus than they have.
@@ -98,31 +99,37 @@ fn Fund.most_usable(self, stake: Stake) -> Int {
 // ## Changes
 // Each takes the position of an apartment's stake.
 
-pub fn Fund.receive(edit self, at: Size, amount: Amount) fails Refusal {
+// None of a correction is surplus, so that a voided extra can go back in after late money.
+pub fn Fund.receive(edit self, at: Size, amount: Amount, is_correction: Bool = false)
+    fails Refusal {
   require at < @stakes.size
 
   spec was = (old @stakes)[at]
-  spec surplus = surplus_in(old self, was, amount)
-  claim succeeds == (was.paid + was.surplus + amount <= max_price)
+  spec surplus = if is_correction { 0 } else { surplus_in(old self, was, amount) }
+  claim succeeds
+    == (was.paid + was.surplus + amount <= max_price and not (is_correction and old @is_canceled))
   claim if succeeds {
     @moves_just(old self, at, Move { paid: amount - surplus, surplus })
   } else {
     self == old self
   }
 
-  // A payment never lowers what anyone is due.
+  // A payment, even a correction, never lowers what anyone is due.
   claim every i, stake in @stakes { @due(stake) >= (old self).due((old @stakes)[i]) }
 
+  if is_correction and @is_canceled { fail Refusal.canceled }
   most = max_price - @stakes[at].paid - @stakes[at].surplus
   if amount > most { fail Refusal.too_much(most) }
-  used = min(amount, @most_usable(@stakes[at]))
+  used = if is_correction { amount } else { min(amount, @most_usable(@stakes[at])) }
   spec earlier = @stakes
   @stakes[at].paid += used
   @stakes[at].surplus += amount - used
 
-  // Before the repair is funded nobody is due anything, and afterward the extras stay as they are.
+  // Before the repair is funded nobody is due anything. Afterward, each pound that's added to the
+  // extra is added to the late money too, which can only raise the fraction that's repaid.
   prove received_from(@stakes) == received_from(earlier) + used
-  prove if received_from(earlier) >= @price { extra_from(@stakes) == extra_from(earlier) }
+  prove extra_from(earlier) <= extra_from(@stakes) <= extra_from(earlier) + used
+  proof late_is_within_extra(earlier)
   prove every i, stake in @stakes {
     repayment(stake.extra(), extra_from(@stakes), max(0, received_from(@stakes) - @price))
       >= repayment(earlier[i].extra(), extra_from(earlier), max(0, received_from(earlier) - @price))

@@ -68,10 +68,17 @@ test "the largest sums don't overflow" {
   expect fund.due(fund.stakes[0]) == 49_900_000
 }
 
+test "nor do they when every apartment's correction is the largest" {
+  var fund = fund_of(List.filled(500, 100_000))
+  for at in 0..500 { fund.receive(at, 50_000_000, is_correction: true) }
+  expect fund.due(fund.stakes[0]) == 49_900_000
+}
+
 // ## Against a plain model
 
 type Step =
   | pay(at: u8, amount: u8)
+  | correct(at: u8, amount: u8)
   | hand_back(at: u8, amount: u8)
   | undo_payment(at: u8, amount: u8)
   | undo_hand_back(at: u8, amount: u8)
@@ -112,6 +119,11 @@ fn take_step(edit fund: Fund, edit model: Model, step: Step) {
       (at, amount) = (Int(which) % 5, Int(size) % 60 + 1)
       fund.receive(at, amount)
       model.pay(at, amount)
+    }
+    :correct(which, size) => {
+      (at, amount) = (Int(which) % 5, Int(size) % 60 + 1)
+      expect model.is_canceled == (fund.receive(at, amount, is_correction: true) fails _)
+      if not model.is_canceled { model.paid[at] += amount }
     }
     :hand_back(which, size) => {
       (at, amount) = (Int(which) % 5, Int(size) % 8 + 1)

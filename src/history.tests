@@ -10,7 +10,7 @@ import ./books { Account, Totals }
 import ./homes { resident }
 import ./ledger { Balance, Line, Money }
 import ./main { play }
-import ./model { Model, Promise, floors }
+import ./model { Model, Promise, Receipt, floors }
 import ./offers { Offer }
 import ./repairs { Closing, Details, Shown, Stage, small_tower }
 import ./state { Direction }
@@ -18,16 +18,17 @@ import ./unpaid { Household }
 
 with scenarios
 
-// Canceling is rare, since it's final.
+// Canceling is rare, since it's final. To pay again is to record a voided entry as a correction.
 table Step       | weight: Int {
   pay            | 14
+  pay_again      | 5
   repay          | 8
   return_surplus | 4
-  void           | 8
+  void           | 12
   offer          | 6
   withdraw       | 2
   correct        | 4
-  mark           | 4
+  mark           | 7
   cancel         | 2
   delete         | 2
   restart        | 1
@@ -57,7 +58,7 @@ test "any run of payments, offers and voids matches the model" (seed: u32) {
 test "the first few histories reach the cases that matter" {
   set_time_limit(3m)
   var all = List<Tried>()
-  for seed in 0..12 { all.append(play_history(seed)) }
+  for seed in 0..16 { all.append(play_history(seed)) }
   for step in Step.all {
     expect all.any(it => it.step == step and it.is_taken)
     expect all.any(it => it.step == step and not it.is_taken) or step is :withdraw | :restart
@@ -66,6 +67,7 @@ test "the first few histories reach the cases that matter" {
   taken = all.filter(it => it.is_taken).map(it => (it.step, it.before, it.after))
   expect taken.has((:void, :fixed, :fixed)) and taken.has((:void, :fixed, :collecting))
   expect taken.has((:repay, :canceled, :canceled)) and taken.has((:void, :canceled, :canceled))
+  expect taken.has((:pay_again, :funded, :funded)) and taken.has((:pay_again, :collecting, :funded))
   expect taken.has((:repay, :fixed, :fixed)) and taken.has((:cancel, :funded, :canceled))
 }
 
@@ -116,6 +118,17 @@ fn Tower.take_step(edit self, step: Step, edit rng: random.Rng) -> Tried? {
       }
 
       @record(edit model, floor, :received, near(edit rng, limits))
+    }
+    :pay_again => {
+      voided = model.receipts.last_where(it => it.is_voided)
+        else Receipt { floor, direction: :received, amount: 30 }
+      @record(
+        edit model,
+        voided.floor,
+        voided.direction,
+        near(edit rng, [voided.amount]),
+        is_correction: true,
+      )
     }
     :repay => {
       owed = floors.first_where(it => it >= floor and model.ready(it) > 0) else floor
@@ -178,7 +191,14 @@ fn near(edit rng: random.Rng, limits: [Int]) -> Int {
   amounts[rng.below(5)].clamp(1, max_price)
 }
 
-fn Tower.record(self, edit model: Model, floor: Int, direction: Direction, amount: Int) -> Bool {
+fn Tower.record(
+  self,
+  edit model: Model,
+  floor: Int,
+  direction: Direction,
+  amount: Int,
+  is_correction: Bool = false,
+) -> Bool {
   seen = Seen.of(Balance {
     repair_id: model.id,
     apartment_id: @apartment_ids[floor],
@@ -189,8 +209,8 @@ fn Tower.record(self, edit model: Model, floor: Int, direction: Direction, amoun
     surplus_returned: model.surplus_returned(floor),
   })
 
-  call = Server.ledger.record(seen, direction, Money { amount })
-  agree(@hoda, call, model.record(floor, direction, amount))
+  call = Server.ledger.record(seen, direction, Money { amount, is_correction })
+  agree(@hoda, call, model.record(floor, direction, amount, is_correction))
 }
 
 // A refusal has to be a polite one, and not a broken rule or a panic.
@@ -270,11 +290,12 @@ fn Tower.account(self, model: Model, floor: Int) -> Account {
 }
 
 fn expect_lines(newest_first: [Line], model: Model, own: [Int]) {
-  sent = newest_first.reversed()
-    .map(it => (it.number, it.direction, it.amount, it.voided_because is not none))
+  sent = newest_first.reversed().map(
+    it => (it.number, it.direction, it.amount, it.is_correction, it.voided_because is not none)
+  )
   expect sent == model.receipts
     .filter(it => own.has(it.floor))
-    .map(it => (numbers[it.floor], it.direction, it.amount, it.is_voided))
+    .map(it => (numbers[it.floor], it.direction, it.amount, it.is_correction, it.is_voided))
 }
 
 fn Tower.expect_households(self, sent: [Household], amount_of: fn(Model, Int) -> Int) {

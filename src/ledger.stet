@@ -36,6 +36,7 @@ pub data Line {
   amount: Int,
   method: Method,
   note: Text,
+  is_correction: Bool,
   recorded_at: Moment,
   recorded_by: Text,
   voided_because: Text?,
@@ -65,6 +66,7 @@ fn line_for(db: State, found: access.FoundEntry) -> Line {
     amount: entry.amount,
     method: entry.method,
     note: entry.note,
+    is_correction: entry.is_correction,
     recorded_at: entry.recorded_at,
     recorded_by: account.name_of(db, entry.recorded_by),
     voided_because: entry.voiding.map(it => Text(it.reason)),
@@ -85,7 +87,12 @@ pub data Balance {
   surplus_returned: Int = 0,
 }
 
-pub data Money { amount: Amount, method: Method = :cash, note: Note = "" }
+pub data Money {
+  amount: Amount,
+  method: Method = :cash,
+  note: Note = "",
+  is_correction: Bool = false,
+}
 
 export mutation record(
   treasurer: Staff,
@@ -96,7 +103,7 @@ export mutation record(
   money: Money,
 ) {
   spec whose = seen.value
-  claim succeeds == may_record(old db, whose, direction, money.amount)
+  claim succeeds == may_record(old db, whose, direction, money)
   claim if succeeds {
     moves_just(old db, db, whose.repair_id, whose.apartment_id, :recorded(direction, money))
       and identical(db, State { ..old db, funds: db.funds, entries: db.entries })
@@ -111,6 +118,7 @@ export mutation record(
           amount: money.amount,
           method: money.method,
           note: money.note,
+          is_correction: money.is_correction,
           recorded_at: tx.now,
           recorded_by: tx.user_id,
         })
@@ -126,16 +134,40 @@ export mutation record(
     message: "This apartment's account has just changed. Check that this money isn't recorded already.",
   )
 
-  Money { amount, method, note } = money
-  apply(edit all.fund, at, direction, amount) catch why { fail explain(why, direction) }
-  entry = Entry { direction, amount, method, note, recorded_at: tx.now, recorded_by: tx.user_id }
+  Money { amount, method, note, is_correction } = money
+  if is_correction
+      and (direction is not :received or not has_voided_payment(db, treasurer, repair_id)) {
+    fail calls.invalid("Only a payment can be a correction, on a repair that has a voided payment.")
+  }
+
+  apply(edit all.fund, at, direction, amount, is_correction) catch why {
+    fail explain(why, direction)
+  }
+
+  entry = Entry {
+    direction,
+    amount,
+    method,
+    note,
+    is_correction,
+    recorded_at: tx.now,
+    recorded_by: tx.user_id,
+  }
+
   db.add_entry(repair_id, tx.new_id(), apartment_id, entry)
   db.put_fund(repair_id, all.fund)
 }
 
-fn apply(edit money: Fund, at: Size, direction: Direction, amount: Amount) {
+fn has_voided_payment(db: State, treasurer: Staff, repair_id: Str) -> Bool {
+  claim result == is_correctable(db, repair_id)
+
+  access.entries(db, treasurer, repair_id)
+    .any(it => it.entry.direction is :received and it.entry.voiding is not none)
+}
+
+fn apply(edit money: Fund, at: Size, direction: Direction, amount: Amount, is_correction: Bool) {
   match direction {
-    :received => money.receive(at, amount)
+    :received => money.receive(at, amount, is_correction: is_correction)
     :handed_back => money.hand_back(at, amount)
     :surplus_handed_back => money.hand_back_surplus(at, amount)
   }
@@ -233,6 +265,7 @@ fn paid_before(
 
 fn explain(refusal: Refusal, direction: Direction) -> CallError {
   match (refusal, direction) {
+    (:canceled, _) => calls.invalid("This repair was canceled, so it takes no corrections.")
     (:already_handed_back, _) => calls.invalid(
       "Neighbors have already been repaid from this money. Void those repayments first."
     )

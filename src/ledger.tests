@@ -23,12 +23,13 @@ pub fn recording(
   number: Str,
   amount: Int,
   direction: Direction = :received,
+  is_correction: Bool = false,
 ) -> ExportCall<()> {
   Account { apartment_id, share, paid, returned, surplus, surplus_returned, .. } =
     account_of(treasurer, repair_id, number)
   seen =
     Seen.of(Balance { repair_id, apartment_id, share, paid, returned, surplus, surplus_returned })
-  Server.ledger.record(seen, direction, Money { amount })
+  Server.ledger.record(seen, direction, Money { amount, is_correction })
 }
 
 pub fn pay(treasurer: TestClient, repair_id: Str, number: Str, amount: Int) {

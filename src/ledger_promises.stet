@@ -9,7 +9,8 @@ spec fn position_in(fund: Fund, apartment_id: Str) -> Size? {
 }
 
 // Whether the treasurer saw the account as it is, and NOTES.md lets this money be recorded.
-spec fn may_record(db: State, seen: Balance, direction: Direction, amount: Int) -> Bool {
+spec fn may_record(db: State, seen: Balance, direction: Direction, money: Money) -> Bool {
+  amount = money.amount
   fund = fund_in(db, seen.repair_id) else return false
   at = position_in(fund, seen.apartment_id) else return false
   stake = fund.stakes[at]
@@ -18,11 +19,21 @@ spec fn may_record(db: State, seen: Balance, direction: Direction, amount: Int) 
     and stake.returned == seen.returned
     and stake.surplus == seen.surplus
     and stake.surplus_returned == seen.surplus_returned
+    and (not money.is_correction
+      or (direction is :received and not fund.is_canceled and is_correctable(db, seen.repair_id)))
     and match direction {
       :received => stake.paid + stake.surplus + amount <= max_price
       :handed_back => stake.returned + amount <= fund.due(stake)
       :surplus_handed_back => stake.surplus_returned + amount <= stake.surplus
     }
+}
+
+spec fn is_correctable(db: State, repair_id: Str) -> Bool {
+  any id: Text {
+    db.entries.row((repair_id, id)) is some(row)
+      and opened(row).direction is :received
+      and opened(row).voiding is not none
+  }
 }
 
 // Whether an entry can be voided without leaving anyone holding more than they're due.
@@ -48,7 +59,7 @@ type Event = recorded(direction: Direction, money: Money) | voided(Entry)
 spec fn move_for(fund: Fund, stake: Stake, event: Event) -> Move {
   match event {
     :recorded(:received, money) => {
-      surplus = surplus_in(fund, stake, money.amount)
+      surplus = if money.is_correction { 0 } else { surplus_in(fund, stake, money.amount) }
       Move { paid: money.amount - surplus, surplus }
     }
     :recorded(:handed_back, money) => Move { returned: money.amount }

@@ -11,6 +11,7 @@ pub data Receipt {
   floor: Int,
   direction: Direction,
   amount: Int,
+  is_correction: Bool = false,
   surplus: Int = 0,
   is_voided: Bool = false,
   surplus_voided: Int = 0,
@@ -94,7 +95,18 @@ pub fn Model.stage(self) -> Stage {
 // ## Changes
 // Each returns false, and changes nothing, if the server should refuse it.
 
-pub fn Model.record(edit self, floor: Int, direction: Direction, amount: Int) -> Bool {
+pub fn Model.record(
+  edit self,
+  floor: Int,
+  direction: Direction,
+  amount: Int,
+  is_correction: Bool,
+) -> Bool {
+  has_voided_payment = @receipts.any(it => it.direction is :received and it.is_voided)
+  if is_correction and (direction is not :received or @is_canceled or not has_voided_payment) {
+    return false
+  }
+
   fits = match direction {
     :received => amount <= @room_to_pay(floor)
     :handed_back => amount <= @ready(floor)
@@ -102,10 +114,11 @@ pub fn Model.record(edit self, floor: Int, direction: Direction, amount: Int) ->
   }
 
   if not fits { return false }
-  is_wanted = direction is not :received or amount <= @unpaid(floor) or amount <= @needed()
+  is_wanted =
+    direction is not :received or is_correction or amount <= @unpaid(floor) or amount <= @needed()
   surplus = if is_wanted { 0 } else { min(amount - @unpaid(floor), amount - @needed()) }
   extra = @extra(floor)
-  @receipts.push(Receipt { floor, direction, amount, surplus })
+  @receipts.push(Receipt { floor, direction, amount, is_correction, surplus })
   @promises[floor].kept += @extra(floor) - extra
   true
 }

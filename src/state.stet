@@ -59,6 +59,7 @@ pub data Entry {
   recorded_at: Moment,
   recorded_by: Text,
   voiding: Voiding? = none,
+  is_correction: Bool = false,
 }
 
 pub data EntryIndexes { apartment: store.Index<Text> }

@@ -5,7 +5,9 @@ import test_tabs { css }
 import server/scenarios { TestClient }
 import ./books { Totals, on_screen }
 import ./homes { resident }
-import ./ledger { account_of, needed, pay, recording, repay, return_surplus, voiding }
+import ./ledger {
+  account_of, covered_motor, needed, pay, recording, repay, return_surplus, voiding,
+}
 import ./main { play }
 import ./offers { offering }
 import ./people { invited }
@@ -154,6 +156,49 @@ test "two treasurers who record the same surplus at once, in or out, record it o
   })
 }
 
+// ## Corrections
+
+// Each apartment's extra, what it's due of that, and its surplus.
+fn standings(treasurer: TestClient, repair_id: Str) -> List<(Int, Int, Int)> {
+  treasurer.send(Server.ledger.accounts(repair_id))
+    .map(it => (it.account.extra, it.account.ready, it.account.surplus))
+}
+
+test "a voided extra goes back in after late money, if it's marked as a correction" {
+  play(() => {
+    hoda = small_tower()
+    motor = covered_motor(hoda)
+    pay(hoda, motor, "301", 200)
+    before = standings(hoda, motor)
+    expect before == [(300, 150, 0), (100, 50, 0), (0, 0, 0), (0, 0, 0)]
+    expect hoda.send(recording(hoda, motor, "G1", 400, is_correction: true)) fails e
+      and e.kind is :invalid
+    hoda.send(voiding(hoda, motor, 3))
+    is_correction = each(true, false)
+    hoda.send(recording(hoda, motor, "G1", 400, is_correction: is_correction))
+    expect standings(hoda, motor)
+      == if is_correction { before } else { [(100, 0, 200), (100, 0, 0), (0, 0, 0), (0, 0, 0)] }
+  })
+}
+
+test "only a payment is a correction, and only if its repair has a voided payment and is still on" {
+  play(() => {
+    hoda = small_tower()
+    (motor, other) = (overpaid_motor(hoda), overpaid_motor(hoda))
+    hoda.send(voiding(hoda, other, 1))
+    return_surplus(hoda, motor, "101", 10)
+    hoda.send(voiding(hoda, motor, 0))
+    expect hoda.send(recording(hoda, motor, "G1", 5, is_correction: true)) fails e
+      and e.message.contains("has a voided payment")
+    handing_back =
+      recording(hoda, other, "101", 5, direction: :surplus_handed_back, is_correction: true)
+    expect hoda.send(handing_back) fails e and e.message.starts_with("Only a payment")
+    hoda.send(Server.repairs.cancel(closing(hoda, other)))
+    expect hoda.send(recording(hoda, other, "G1", 5, is_correction: true)) fails e
+      and e.message.contains("was canceled")
+  })
+}
+
 // ## Through the page
 
 test "the treasurer is told what will be surplus, records it and hands it back" with test_tabs {
@@ -250,5 +295,37 @@ test "a resident sees their own surplus by that name, and a neighbor sees none" 
     neighbor = resident("mona", ["301"]).open_tab("/repairs/{motor}")
     expect on_screen(neighbor, ".totals dd") == ["EGP 1,000", "EGP 0"]
     expect not neighbor.screen().lower_ascii().contains("surplus")
+  })
+}
+
+test "the mark for a correction comes with a voided payment, starts off, and shows on the receipt"
+    with test_tabs {
+  play(() => {
+    hoda = small_tower()
+    motor = covered_motor(hoda)
+    pay(hoda, motor, "301", 200)
+    tab = hoda.open_tab("/repairs/{motor}")
+    tab.click("Receive from Apartment G1")
+    expect not tab.is_visible("This is a correction")
+    hoda.send(voiding(hoda, motor, 3))
+    tab.reload()
+    tab.click("Receive from Apartment G1")
+    tab.type("Amount in pounds", "400")
+    expect not tab.is_checked("This is a correction")
+    expect on_screen(tab, ".surplus-hint")[0].starts_with("EGP 200 of this")
+    tab.click("This is a correction")
+    expect on_screen(tab, "dialog .alert")
+      == ["EGP 300 of this is extra, which comes back as latecomers pay."]
+    tab.click("Record it")
+    expect on_screen(tab, ".badges")[..2] == ["Hand back EGP 150", "Hand back EGP 50"]
+    tab.click("Receive from Apartment G1")
+    expect not tab.is_checked("This is a correction")
+    tab.click("Cancel")
+    tab.click("Repay Apartment G1")
+    expect not tab.is_visible("This is a correction")
+
+    statement = resident("amr", ["G1"]).open_tab("/statement")
+    expect on_screen(statement, ".entries tbody tr")[0]
+      .ends_with("Paid in, as a correction · Cash EGP 400")
   })
 }

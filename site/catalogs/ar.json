@@ -444,5 +444,10 @@
   "text: This apartment is only due EGP {most} of surplus.": "الفائض المستحق لهذه الشقة {most} جنيه فقط.",
   "site/src/own_account.Say.surplus: {amount} of what you paid is surplus": "{amount} مما دفعته فائض",
   "text: Surplus to collect": "فائض جاهز للاستلام",
-  "text: The repair didn't need it when it came, so it's due straight back.": "لم يكن الإصلاح يحتاجه عند وصوله، فهو مستحق لك فورًا."
+  "text: The repair didn't need it when it came, so it's due straight back.": "لم يكن الإصلاح يحتاجه عند وصوله، فهو مستحق لك فورًا.",
+  "text: This is a correction": "هذه دفعة تصحيح",
+  "text: For putting back a voided payment. All of it beyond the share is extra, needed or not.": "لإعادة تسجيل دفعة أُلغي قيدها. كل ما فوق الحصة منها زيادة، احتاجها الإصلاح أم لا.",
+  "text: Paid in, as a correction": "دفعة تصحيح",
+  "text: Only a payment can be a correction, on a repair that has a voided payment.": "التصحيح للدفعات فقط، وفي إصلاح أُلغي فيه قيد دفعة.",
+  "text: This repair was canceled, so it takes no corrections.": "أُلغي هذا الإصلاح، فلا يقبل تصحيحًا."
 }

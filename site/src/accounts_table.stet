@@ -59,7 +59,7 @@ fn columns() -> List<data_table.Column> {
   ]
 }
 
-pub view AccountsTable(repair: Shown, debtors: List<Debtor>) {
+pub view AccountsTable(repair: Shown, debtors: List<Debtor>, may_correct: Bool) {
   live rows = debtors.map(debtor => Row {
     debtor,
     paid: all_paid(debtor.account),
@@ -102,6 +102,7 @@ pub view AccountsTable(repair: Shown, debtors: List<Debtor>) {
       account={found.account}
       direction={direction}
       needed={@needed}
+      may_correct={may_correct}
       repair={repair.details.title}
       on.close={@recording = none}
     />

@@ -84,6 +84,7 @@ pub view EntriesTable(lines: List<Line>, purpose: Purpose) {
 
 view Description(line: Line) {
   live what = match line.direction {
+    :received if line.is_correction => translate("Paid in, as a correction")
     :received => translate("Paid in")
     :handed_back => translate("Handed back")
     :surplus_handed_back => translate("Surplus handed back")

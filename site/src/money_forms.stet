@@ -24,7 +24,14 @@ table Say                                | text: Literal? {
 Say is translated
 
 // `needed` is what the whole repair still needs.
-pub view RecordMoney(account: Account, direction: Direction, needed: Int, repair: Str, on.close) {
+pub view RecordMoney(
+  account: Account,
+  direction: Direction,
+  needed: Int,
+  may_correct: Bool,
+  repair: Str,
+  on.close,
+) {
   live decision = calls.deciding_on(balance_of(account))
   live apartment = apartment_name(account.number)
 
@@ -32,6 +39,7 @@ pub view RecordMoney(account: Account, direction: Direction, needed: Int, repair
   var suggested = Amount.of(suggestion(account, direction, needed))
   var draft = Draft<Money>.blank()
     .preset((edit new) => if @suggested is some(amount) { new.amount.set(amount) })
+  live is_correction = @draft.is_correction.value() == true
 
   <FormDialog
     title={match direction {
@@ -69,8 +77,27 @@ pub view RecordMoney(account: Account, direction: Direction, needed: Int, repair
           </select>
         </label>
       </div>
+      // A box that's ticked stays, so that it can be unticked if the repair is canceled meanwhile.
+      if direction is :received and (may_correct or @is_correction) {
+        <div>
+          <label>
+            <input type="checkbox" checked={edit @draft.is_correction}/>
+            {translate("This is a correction")}
+          </label>
+          <small class="muted">
+            {translate(
+              "For putting back a voided payment. All of it beyond the share is extra, needed or not."
+            )}
+          </small>
+        </div>
+      }
       if direction is :received and @draft.amount.value() is some(amount) {
-        <Split amount={amount} unpaid={account.unpaid} needed={needed}/>
+        <Split
+          amount={amount}
+          unpaid={account.unpaid}
+          needed={needed}
+          is_correction={@is_correction}
+        />
       }
       <Field
         label={translate("Note (optional)")}
@@ -84,8 +111,8 @@ pub view RecordMoney(account: Account, direction: Direction, needed: Int, repair
 }
 
 // How much of a payment will be extra, and how much surplus.
-view Split(amount: Int, unpaid: Int, needed: Int) {
-  live used = min(amount, max(unpaid, needed))
+view Split(amount: Int, unpaid: Int, needed: Int, is_correction: Bool) {
+  live used = if is_correction { amount } else { min(amount, max(unpaid, needed)) }
 
   if @used > unpaid {
     <p class="alert extra-hint">{say(:includes_extra(pounds(@used - unpaid)))}</p>

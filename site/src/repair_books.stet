@@ -21,6 +21,8 @@ pub view RepairBooks(repair: Shown, debtors: List<Debtor>) {
   live lines = Server.ledger.of_repair(repair.id)
   live totals = repair.summary.totals
   live odd_pounds = @totals.late - @totals.returned - debtors.sum(it => it.account.ready)
+  live may_correct = not @totals.is_canceled
+    and (@lines else []).any(it => it.direction is :received and it.voided_because is not none)
   var tab = Tab.apartments
 
   <div class="stack books">
@@ -47,7 +49,7 @@ pub view RepairBooks(repair: Shown, debtors: List<Debtor>) {
     </tabs.Tabs>
     <tabs.Panel id="books" class="stack">
       match @tab {
-        :apartments => <AccountsTable repair={repair} debtors={debtors}/>
+        :apartments => <AccountsTable repair={repair} debtors={debtors} may_correct={@may_correct}/>
         :record => if @lines is some(loaded) { <EntriesTable lines={loaded} purpose={:record}/> }
       }
     </tabs.Panel>
