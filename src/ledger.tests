@@ -1,5 +1,6 @@
 import calls { ExportCall }
 import tasks
+import test_server
 import test_tabs { css, role }
 import server/scenarios { TestClient, kill, start, wait }
 import ./books { on_screen }
@@ -326,6 +327,26 @@ test "a payment is recorded once, whatever the network does" with test_tabs {
     tab.click("Record it")
     wait(45s)
     expect needed(hoda, motor) == 800 and not tab.is_visible("Record it")
+  })
+}
+
+test "after ten minutes of lost replies, one press closes the form as a success" with test_tabs {
+  play(() => {
+    hoda = small_tower()
+    motor = add_motor(hoda)
+    tab = hoda.open_tab("/repairs/{motor}")
+    tab.click("Receive from Apartment 101")
+    tab.set_network(:lost_reply(test_server.every_time), only: each("", "/_calls/"))
+    tab.click("Record it")
+    wait(10m)
+    tab.set_network(:ok)
+    for _ in 0..3 {
+      if tab.is_visible("Record it") { tab.click("Record it") }
+      wait(1s)
+    }
+
+    expect hoda.send(Server.ledger.of_repair(motor)).map(it => it.amount) == [200]
+    expect tab.is_visible("Recorded.") and not tab.is_visible("Record it")
   })
 }
 
