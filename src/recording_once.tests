@@ -1,0 +1,89 @@
+// Drawn runs of a failing network, while the treasurer keeps at one form.
+import random
+import test_server { every_time }
+import test_tabs { BrowserTab }
+import server/scenarios { kill, start, wait }
+import ./ledger { pay }
+import ./main { play }
+import ./surplus { overpaid_motor }
+import ./repairs { small_tower }
+
+with scenarios, test_tabs
+
+const buttons: List<Text> = [
+  "Receive from Apartment G1",
+  "Receive from Apartment 101",
+  "Repay Apartment 101",
+  "Return surplus to Apartment 101",
+]
+
+test "a form records its money once and closes as a success, and a fresh one records more" (
+  seed: u32,
+) {
+  set_time_limit(2m)
+  var rng = random.new(seed)
+  play(() => {
+    hoda = small_tower()
+    motor = overpaid_motor(hoda)
+    pay(hoda, motor, "201", 300)
+    tab = hoda.open_tab("/repairs/{motor}")
+    for button in buttons {
+      earlier = hoda.send(Server.ledger.of_repair(motor)).size
+      typed = keep_pressing(tab, button, edit rng)
+      expect tab.is_visible("Recorded.") and not tab.is_visible("Record it")
+      lines = hoda.send(Server.ledger.of_repair(motor))
+      expect lines.size == earlier + 1 and lines[0].amount == typed
+
+      tab.click(button)
+      tab.type("Amount in pounds", "{typed}")
+      tab.click("Record it")
+      expect hoda.send(Server.ledger.of_repair(motor)).size == earlier + 2
+      wait(1m)  // for the toasts to go
+    }
+  })
+}
+
+// Presses for as long as the form is there, with the network mended for the last press. Returns the
+// amount that the form last held.
+fn keep_pressing(tab: BrowserTab, button: Str, edit rng: random.Rng) -> Int {
+  var amount = 40
+  tab.click(button)
+  tab.type("Amount in pounds", "{amount}")
+  for _ in 0..1 + rng.below(3) {
+    break_network(tab, edit rng)
+    tab.click("Record it")
+    for _ in 0..[45, 45, 600][rng.below(3)] {
+      if not tab.is_visible("Record it") { break }
+      wait(1s)
+    }
+
+    if rng.below(4) == 0 {
+      kill()
+      start([])
+    }
+
+    tab.set_network(:ok)
+    for _ in 0..20 {
+      if not tab.is_visible("Record it") { return amount }
+      wait(1s)
+    }
+
+    if rng.below(3) == 0 and not tab.is_disabled("Amount in pounds") {
+      amount += 1
+      tab.type("Amount in pounds", "{amount}")
+    }
+  }
+
+  tab.click("Record it")
+  amount
+}
+
+fn break_network(tab: BrowserTab, edit rng: random.Rng) {
+  match rng.below(6) {
+    0 | 1 => tab.set_network(:lost_reply(every_time))
+    2 => tab.set_network(:lost_reply(every_time), only: "/_calls/")
+    3 => tab.set_network(:lost_request(every_time))
+    4 => tab.set_network(:late_request(40s))
+    else => tab.set_network(:offline)
+  }
+}
