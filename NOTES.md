@@ -57,6 +57,7 @@ There are none.
 - Extra counts toward an offer if it's recorded after it, even when it replaces a voided entry. Voiding that extra opens the offer again, and voiding earlier extra leaves the offer as it is.
 - An offer from the first release was saved as one sum with the extra paid before it. Voiding that extra still adds it to such an offer, until the offer is changed or cleared.
 - A payment can't be voided while that would leave someone holding more extra or surplus than they're due, even if it has bounced. What they were handed has to be voided first.
+- When it isn't known whether money was saved, its form is locked, and pressing again finds out. It closes as a success once the money is recorded. After a day it can't find out, and says to check the account. To change anything, cancel it and open a fresh one.
 - A payment is only a correction if the treasurer chooses that, and its receipt says so.
 - Changing an apartment's floor, adding an apartment or leaving one out only affects later repairs.
 - A reminder can be opened in WhatsApp if the owner's first number is an Egyptian mobile, or has its country's code. Otherwise it can only be copied.

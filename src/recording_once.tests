@@ -1,12 +1,12 @@
 // Drawn runs of a failing network, while the treasurer keeps at one form.
 import random
 import test_server { every_time }
-import test_tabs { BrowserTab }
+import test_tabs { BrowserTab, css }
 import server/scenarios { kill, start, wait }
 import ./ledger { pay }
 import ./main { play }
 import ./surplus { overpaid_motor }
-import ./repairs { small_tower }
+import ./repairs { add_motor, small_tower }
 
 with scenarios, test_tabs
 
@@ -28,6 +28,7 @@ test "a form records its money once and closes as a success, and a fresh one rec
     pay(hoda, motor, "201", 300)
     tab = hoda.open_tab("/repairs/{motor}")
     for button in buttons {
+      expect not tab.is_visible("Recorded.")
       earlier = hoda.send(Server.ledger.of_repair(motor)).size
       typed = keep_pressing(tab, button, edit rng)
       expect tab.is_visible("Recorded.") and not tab.is_visible("Record it")
@@ -38,8 +39,11 @@ test "a form records its money once and closes as a success, and a fresh one rec
       tab.type("Amount in pounds", "{typed}")
       tab.click("Record it")
       expect hoda.send(Server.ledger.of_repair(motor)).size == earlier + 2
-      wait(1m)  // for the toasts to go
+      wait(10s)  // for the toasts to go
     }
+
+    wait(40s)  // for a request that was held up
+    expect hoda.send(Server.ledger.of_repair(motor)).size == 3 + 2 * buttons.size
   })
 }
 
@@ -52,9 +56,9 @@ fn keep_pressing(tab: BrowserTab, button: Str, edit rng: random.Rng) -> Int {
   for _ in 0..1 + rng.below(3) {
     break_network(tab, edit rng)
     tab.click("Record it")
-    for _ in 0..[45, 45, 600][rng.below(3)] {
+    for _ in 0..[15, 15, 40][rng.below(3)] {
       if not tab.is_visible("Record it") { break }
-      wait(1s)
+      wait(3s)
     }
 
     if rng.below(4) == 0 {
@@ -63,9 +67,9 @@ fn keep_pressing(tab: BrowserTab, button: Str, edit rng: random.Rng) -> Int {
     }
 
     tab.set_network(:ok)
-    for _ in 0..20 {
+    for _ in 0..7 {
       if not tab.is_visible("Record it") { return amount }
-      wait(1s)
+      wait(3s)
     }
 
     if rng.below(3) == 0 and not tab.is_disabled("Amount in pounds") {
@@ -86,4 +90,48 @@ fn break_network(tab: BrowserTab, edit rng: random.Rng) {
     4 => tab.set_network(:late_request(40s))
     else => tab.set_network(:offline)
   }
+}
+
+// 101's 200 is saved, and the treasurer is only told that it may have been.
+fn lose_replies(tab: BrowserTab) {
+  tab.click("Receive from Apartment 101")
+  tab.set_network(:lost_reply(every_time))
+  tab.click("Record it")
+  wait(45s)
+  tab.set_network(:ok)
+  expect tab.is_disabled("Amount in pounds") and tab.has_text(css("dialog"), "Press again")
+}
+
+test "after a form that's in doubt is canceled, a fresh one takes a real second payment" {
+  play(() => {
+    hoda = small_tower()
+    motor = add_motor(hoda)
+    tab = hoda.open_tab("/repairs/{motor}")
+    lose_replies(tab)
+    tab.click("Cancel")
+    tab.click("Receive from Apartment 101")
+    tab.type("Amount in pounds", "200")
+    tab.click("Record it")
+    expect tab.is_visible("Recorded.") and hoda.send(Server.ledger.of_repair(motor)).size == 2
+  })
+}
+
+// By then the server has forgotten the call, and it's the stale check that stops it.
+test "a form that's left in doubt for days still doesn't record its money again" {
+  play(() => {
+    hoda = small_tower()
+    motor = add_motor(hoda)
+    tab = hoda.open_tab("/repairs/{motor}")
+    lose_replies(tab)
+    tab.hide()
+    wait(48h)
+    tab.show()
+    for _ in 0..3 {
+      tab.click("Record it")
+      wait(1s)
+    }
+
+    expect hoda.send(Server.ledger.of_repair(motor)).size == 1
+    expect tab.has_text(css("dialog"), "Check that this money isn't recorded already.")
+  })
 }

@@ -449,5 +449,6 @@
   "text: For putting back a voided payment. All of it beyond the share is extra, needed or not.": "لإعادة تسجيل دفعة أُلغي قيدها. كل ما فوق الحصة منها زيادة، احتاجها الإصلاح أم لا.",
   "text: Paid in, as a correction": "دفعة تصحيح",
   "text: Only a payment can be a correction, on a repair that has a voided payment.": "التصحيح للدفعات فقط، وفي إصلاح أُلغي فيه قيد دفعة.",
-  "text: This repair was canceled, so it takes no corrections.": "أُلغي هذا الإصلاح، فلا يقبل تصحيحًا."
+  "text: This repair was canceled, so it takes no corrections.": "أُلغي هذا الإصلاح، فلا يقبل تصحيحًا.",
+  "text: Press again to find out if this was saved. It won't be recorded twice.": "اضغط مرة أخرى لتعرف إن كان قد حُفظ. لن يُسجَّل مرتين."
 }

@@ -1,5 +1,5 @@
 // The dialogs in which the treasurer records money, or voids a mistake.
-import calls
+import calls { Seen }
 import editing { Draft }
 import messages { translate }
 import widgets/toasts
@@ -41,6 +41,11 @@ pub view RecordMoney(
     .preset((edit new) => if @suggested is some(amount) { new.amount.set(amount) })
   live is_correction = @draft.is_correction.value() == true
 
+  // The account as it was for a try that may have been saved. From then on the form is locked, and
+  // sends that same call, which the server answers as a success without saving it again.
+  var in_doubt: Balance? = none
+  live is_locked = @in_doubt is not none
+
   <FormDialog
     title={match direction {
       :received => say(:receive_from(@apartment))
@@ -53,7 +58,13 @@ pub view RecordMoney(
       edits={edit @draft}
       key={account.apartment_id}
       on.submit={
-        await Server.ledger.record(@decision.seen, direction, form)
+        // allow(unchecked-edit): it's what they saw at that try, and the server still checks it.
+        seen = if @in_doubt is some(earlier) { Seen.of(earlier) } else { @decision.seen }
+        await Server.ledger.record(seen, direction, form) catch error {
+          if error.kind is :uncertain { @in_doubt = seen.value }
+          fail error
+        }
+
         toasts.show(translate("Recorded."), kind: :success)
         on.close()
       }
@@ -66,11 +77,12 @@ pub view RecordMoney(
           value={edit @draft.amount}
           inputmode="numeric"
           autocomplete="off"
+          disabled={@is_locked}
           required
         />
         <label>
           {translate("Paid by")}
-          <select value={edit @draft.method}>
+          <select value={edit @draft.method} disabled={@is_locked}>
             for method in Method.all {
               <option value={method.name}>{method_name(method)}</option>
             }
@@ -81,7 +93,7 @@ pub view RecordMoney(
       if direction is :received and (may_correct or @is_correction) {
         <div>
           <label>
-            <input type="checkbox" checked={edit @draft.is_correction}/>
+            <input type="checkbox" checked={edit @draft.is_correction} disabled={@is_locked}/>
             {translate("This is a correction")}
           </label>
           <small class="muted">
@@ -91,7 +103,11 @@ pub view RecordMoney(
           </small>
         </div>
       }
-      if direction is :received and @draft.amount.value() is some(amount) {
+      if @is_locked {
+        <p class="alert">
+          {translate("Press again to find out if this was saved. It won't be recorded twice.")}
+        </p>
+      } else if direction is :received and @draft.amount.value() is some(amount) {
         <Split
           amount={amount}
           unpaid={account.unpaid}
@@ -104,6 +120,7 @@ pub view RecordMoney(
         hint={translate("The apartment's residents see this too.")}
         value={edit @draft.note}
         dir="auto"
+        disabled={@is_locked}
       />
       <FormButtons save={translate("Record it")} on.cancel={on.close()}/>
     </form>
