@@ -17,20 +17,18 @@ Say is translated
 
 pub view RepairActions(repair: Shown) {
   live totals = repair.summary.totals
-
-  // The totals leave out surplus, which the treasurer holds too.
-  live debtors = Server.ledger.accounts(repair.id)
-  live surplus = (@debtors else []).sum(it => it.account.surplus_ready)
-  live is_empty = @totals.received + @surplus == 0
   live decision =
     calls.deciding_on(Closing { id: repair.id, stage: repair.stage, received: @totals.received })
 
   action cancel() {
     skip if running
 
+    // The totals leave out surplus, which the treasurer holds too.
+    debtors = await Server.ledger.accounts(repair.id)
+    surplus = debtors.sum(it => it.account.surplus_ready)
     is_sure = await dialog.confirm(
       translate("Cancel this repair?"),
-      detail: say(:refunds(pounds(@totals.received - @totals.returned + @surplus))),
+      detail: say(:refunds(pounds(@totals.received - @totals.returned + surplus))),
       accept: translate("Yes, cancel it"),
       decline: translate("Keep it"),
       is_destructive: true,
@@ -55,7 +53,7 @@ pub view RepairActions(repair: Shown) {
         {translate("Mark as fixed")}
       </button>
     }
-    if repair.stage is not :canceled or @is_empty {
+    if repair.stage is not :canceled or @totals.received == 0 {
       <menus.Menu>
         view label() {
           {translate("Manage")}
@@ -74,7 +72,7 @@ pub view RepairActions(repair: Shown) {
         if repair.stage is :collecting | :funded {
           <menus.MenuItem on.click={cancel()}>{translate("Cancel repair")}</menus.MenuItem>
         }
-        if @is_empty {
+        if @totals.received == 0 {
           <menus.MenuItem on.click={delete()}>{translate("Delete repair")}</menus.MenuItem>
         }
       </menus.Menu>
