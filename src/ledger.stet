@@ -68,7 +68,7 @@ fn line_for(db: State, found: access.FoundEntry) -> Line {
     note: entry.note,
     is_correction: entry.is_correction,
     recorded_at: entry.recorded_at,
-    recorded_by: account.name_of(db, entry.recorded_by),
+    recorded_by: entry.recorder_name else account.name_of(db, entry.recorded_by),
     voided_because: entry.voiding.map(it => Text(it.reason)),
   }
 }
@@ -109,7 +109,7 @@ export mutation record(
       and identical(db, State { ..old db, funds: db.funds, entries: db.entries })
   }
 
-  // It adds one entry, with what was typed, in the name of whoever called.
+  // It adds one entry, with what was typed, in the name that whoever called has now.
   claim if succeeds {
     any id: Text {
       not (old db).entries.has((whose.repair_id, id))
@@ -121,6 +121,7 @@ export mutation record(
           is_correction: money.is_correction,
           recorded_at: tx.now,
           recorded_by: tx.user_id,
+          recorder_name: (old db).names.row(tx.user_id),
         })
     }
   }
@@ -152,6 +153,7 @@ export mutation record(
     is_correction,
     recorded_at: tx.now,
     recorded_by: tx.user_id,
+    recorder_name: db.names.get(tx.user_id),
   }
 
   db.add_entry(repair_id, tx.new_id(), apartment_id, entry)

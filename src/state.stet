@@ -50,7 +50,8 @@ pub type Method = cash | instapay | wallet | bank
 
 pub data Voiding { reason: Reason, voided_at: Moment, voided_by: Text }
 
-// Money that passed between the treasurer and an apartment.
+// Money that passed between the treasurer and an apartment. `recorded_by` is a user's id, and
+// `recorder_name` is the name that they had then, which entries from early releases lack.
 pub data Entry {
   direction: Direction,
   amount: Amount,
@@ -58,6 +59,7 @@ pub data Entry {
   note: Note,
   recorded_at: Moment,
   recorded_by: Text,
+  recorder_name: Text? = none,
   voiding: Voiding? = none,
   is_correction: Bool = false,
 }
