@@ -39,7 +39,7 @@ There are none.
 ### The record
 - Nothing is recorded twice because of a second press, a lost reply or a screen that's out of date.
 - An entry is never edited or removed. A wrong one is voided, with a reason, and stays in view.
-- A receipt keeps the name that its treasurer had at the time. Entries from before names were saved show today's.
+- A receipt keeps the name that its treasurer had at the time. A voided one also says who voided it, by their name then, and on what day. Entries from before names were saved show today's.
 - Voiding a payment takes its amount from that apartment's surplus first. A neighbor's void never turns surplus into extra.
 - An apartment that has an entry, even a voided one, can't be removed.
 - Each apartment's account equals its entries that aren't voided.

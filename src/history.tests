@@ -290,9 +290,8 @@ fn Tower.account(self, model: Model, floor: Int) -> Account {
 }
 
 fn expect_lines(newest_first: [Line], model: Model, own: [Int]) {
-  sent = newest_first.reversed().map(
-    it => (it.number, it.direction, it.amount, it.is_correction, it.voided_because is not none)
-  )
+  sent = newest_first.reversed()
+    .map(it => (it.number, it.direction, it.amount, it.is_correction, it.voided is not none))
   expect sent == model.receipts
     .filter(it => own.has(it.floor))
     .map(it => (numbers[it.floor], it.direction, it.amount, it.is_correction, it.is_voided))

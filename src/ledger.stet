@@ -27,6 +27,10 @@ fn with_owner(db: State, treasurer: Staff, account: Account) -> Debtor {
   Debtor { account, owner: apartment.owner, phone: apartment.phone, is_abroad: apartment.is_abroad }
 }
 
+pub data Voided { reason: Text, name: Text, at: Moment }
+
+pub Voided is fields.Fields
+
 pub data Line {
   key id: Text,
   repair_id: Text,
@@ -39,7 +43,7 @@ pub data Line {
   is_correction: Bool,
   recorded_at: Moment,
   recorded_by: Text,
-  voided_because: Text?,
+  voided: Voided?,
 }
 
 pub Line is fields.Fields
@@ -69,7 +73,11 @@ fn line_for(db: State, found: access.FoundEntry) -> Line {
     is_correction: entry.is_correction,
     recorded_at: entry.recorded_at,
     recorded_by: entry.recorder_name else account.name_of(db, entry.recorded_by),
-    voided_because: entry.voiding.map(it => Text(it.reason)),
+    voided: entry.voiding.map(it => Voided {
+      reason: it.reason,
+      name: it.voider_name else account.name_of(db, it.voided_by),
+      at: it.voided_at,
+    }),
   }
 }
 
@@ -195,7 +203,13 @@ export mutation void(
   claim if (old db).repairs.has(repair_id) { succeeds == may_void(old db, repair_id, entry_id) }
   claim if succeeds and (old db).entries.row((repair_id, entry_id)) is some(row) {
     was = opened(row)
-    mark = Voiding { reason, voided_at: tx.now, voided_by: tx.user_id }
+    mark = Voiding {
+      reason,
+      voided_at: tx.now,
+      voided_by: tx.user_id,
+      voider_name: (old db).names.row(tx.user_id),
+    }
+
     moves_just(old db, db, repair_id, row.owner, :voided(was))
       and saves_just(old db, db, (repair_id, entry_id), row.owner, Entry { ..was, voiding: mark })
       and identical(db, State {
@@ -228,7 +242,13 @@ export mutation void(
     fail explain(why, entry.direction)
   }
 
-  voiding = Voiding { reason, voided_at: tx.now, voided_by: tx.user_id }
+  voiding = Voiding {
+    reason,
+    voided_at: tx.now,
+    voided_by: tx.user_id,
+    voider_name: db.names.get(tx.user_id),
+  }
+
   db.put_entry(repair_id, entry_id, found.apartment_id, Entry { ..entry, voiding })
   db.put_fund(repair_id, all.fund)
 

@@ -178,7 +178,7 @@ test "a voided payment stays on the record, and stops counting" {
     hoda.send(voiding(hoda, motor, 0))
     expect hoda.send(voiding(hoda, motor, 0)) fails e and e.message.contains("already been voided")
     expect needed(hoda, motor) == 300
-    expect hoda.send(Server.ledger.of_repair(motor)).map(it => it.voided_because)
+    expect hoda.send(Server.ledger.of_repair(motor)).map(it => it.voided?.reason)
       == [some("A slip"), none, none]
   })
 }
@@ -201,10 +201,37 @@ test "a receipt keeps what was typed, and who recorded it, after someone else vo
     [line] = amr.send(Server.ledger.own()) else panic("there's one receipt")
     expect (line.repair, line.amount, line.method, line.note)
       == ("New motor", 70, :bank, "From Dubai")
-    expect (line.recorded_by, line.voided_because) == ("sami", some("A slip"))
+    expect (line.recorded_by, line.voided?.reason) == ("sami", some("A slip"))
     expect line.recorded_at - amr.send(Server.repairs.one(motor)).opened_at < 1m
     expect hoda.send(Server.ledger.of_repair(motor)) == [line]
   })
+}
+
+test "an entry from before names were saved shows today's" {
+  var db = State {}
+  db.names.insert("1", "Hoda")
+  db.names.insert("2", "Sami")
+  db.repairs.insert("motor", Repair {
+    title: "Motor",
+    description: "",
+    work: :elevator,
+    pay_by: none,
+    opened_at: Moment.epoch(),
+  })
+
+  mark = Voiding { reason: "A slip", voided_at: Moment.epoch(), voided_by: "2" }
+  entry = Entry {
+    direction: :received,
+    amount: 5,
+    method: :cash,
+    note: "",
+    recorded_at: Moment.epoch(),
+    recorded_by: "1",
+    voiding: mark,
+  }
+
+  line = line_for(db, access.FoundEntry { repair_id: "motor", id: "1", apartment_id: "101", entry })
+  expect line.recorded_by == "Hoda" and line.voided?.name == "Sami"
 }
 
 test "a payment that neighbors were repaid from is only voided after their repayments" {
@@ -305,7 +332,7 @@ test "the treasurer repays a neighbor, and voids that from the record" with test
     tab.type("What was wrong?", "It bounced")
     tab.click("Void it")
     expect on_screen(tab, ".entries tbody tr")[..2] == [
-      "G1 Mar 1, 2027 by Treasurer Handed back · InstaPay Voided: It bounced EGP 150",
+      "G1 Mar 1, 2027 by Treasurer Handed back · InstaPay Voided by Treasurer on Mar 1, 2027: It bounced EGP 150",
       "301 Mar 1, 2027 by Treasurer Paid in · Cash EGP 200 Void",
     ]
     expect account_of(hoda, motor, "G1").ready == 150

@@ -48,7 +48,8 @@ pub data Repair {
 pub type Direction = received | handed_back | surplus_handed_back
 pub type Method = cash | instapay | wallet | bank
 
-pub data Voiding { reason: Reason, voided_at: Moment, voided_by: Text }
+// `voider_name` is to `voided_by` as an entry's `recorder_name` is to its `recorded_by`.
+pub data Voiding { reason: Reason, voided_at: Moment, voided_by: Text, voider_name: Text? = none }
 
 // Money that passed between the treasurer and an apartment. `recorded_by` is a user's id, and
 // `recorder_name` is the name that they had then, which entries from early releases lack.

@@ -41,7 +41,6 @@
   "site/src/accounts_table.Say.repay: Repay {apartment}": "ردّ إلى {apartment}",
   "site/src/building_screen.Say.count: {n, plural, =0 {No apartments yet} one {# apartment} other {# apartments}}": "{n, plural, =0 {لا شقق بعد} one {شقة واحدة} two {شقتان} few {# شقق} many {# شقة} other {# شقة}}",
   "site/src/building_screen.Say.editing: Edit {name}": "تعديل {name}",
-  "site/src/entries_table.Say.voided: Voided: {reason}": "أُلغي: {reason}",
   "site/src/entries_table.Say.recorded_by: by {name}": "سجّله {name}",
   "site/src/entries_table.Say.void: Void {amount} for {apartment}": "إلغاء قيد {amount} عن {apartment}",
   "site/src/funding.Say.received_of: {received} received of {price}": "وصل {received} من {price}",
@@ -450,5 +449,6 @@
   "text: Paid in, as a correction": "دفعة تصحيح",
   "text: Only a payment can be a correction, on a repair that has a voided payment.": "التصحيح للدفعات فقط، وفي إصلاح أُلغي فيه قيد دفعة.",
   "text: This repair was canceled, so it takes no corrections.": "أُلغي هذا الإصلاح، فلا يقبل تصحيحًا.",
-  "text: Press again to find out if this was saved. It won't be recorded twice.": "اضغط مرة أخرى لتعرف إن كان قد حُفظ. لن يُسجَّل مرتين."
+  "text: Press again to find out if this was saved. It won't be recorded twice.": "اضغط مرة أخرى لتعرف إن كان قد حُفظ. لن يُسجَّل مرتين.",
+  "site/src/entries_table.Say.voided: Voided by {name} on {day}: {reason}": "ألغاه {name} في {day}: {reason}"
 }

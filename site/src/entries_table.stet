@@ -6,10 +6,10 @@ import ../../src/ledger { Line }
 import ./money_forms { VoidEntry }
 import ./wording { apartment_name, method_name, pounds }
 
-table Say                             | text: Literal? {
-  voided(reason: Text)                | `Voided: {reason}`
-  recorded_by(name: Text)             | `by {name}`
-  void(amount: Text, apartment: Text) | `Void {amount} for {apartment}`
+table Say                                     | text: Literal? {
+  voided(name: Text, day: Text, reason: Text) | `Voided by {name} on {day}: {reason}`
+  recorded_by(name: Text)                     | `by {name}`
+  void(amount: Text, apartment: Text)         | `Void {amount} for {apartment}`
 }
 
 Say is translated
@@ -59,12 +59,12 @@ pub view EntriesTable(lines: List<Line>, purpose: Purpose) {
           <small>{say(:recorded_by(line.recorded_by))}</small>
         </span>
         "direction" => <Description line={line}/>
-        "amount" => if line.voided_because is none {
+        "amount" => if line.voided is none {
           "{pounds(line.amount)}"
         } else {
           <del>{pounds(line.amount)}</del>
         }
-        else => if line.voided_because is none {
+        else => if line.voided is none {
           <button
             class="ghost small"
             aria-label={say(:void(pounds(line.amount), apartment_name(line.number)))}
@@ -95,6 +95,10 @@ view Description(line: Line) {
       "{@what} · {method_name(line.method)}"
     </span>
     if not line.note.is_blank() { <small><bdi>{line.note}</bdi></small> }
-    if line.voided_because is some(reason) { <small class="danger">{say(:voided(reason))}</small> }
+    if line.voided is some(voided) {
+      <small class="danger">
+        {say(:voided(voided.name, locale.moment_date(voided.at), voided.reason))}
+      </small>
+    }
   </span>
 }

@@ -22,7 +22,7 @@ pub view RepairBooks(repair: Shown, debtors: List<Debtor>) {
   live totals = repair.summary.totals
   live odd_pounds = @totals.late - @totals.returned - debtors.sum(it => it.account.ready)
   live may_correct = not @totals.is_canceled
-    and (@lines else []).any(it => it.direction is :received and it.voided_because is not none)
+    and (@lines else []).any(it => it.direction is :received and it.voided is not none)
   var tab = Tab.apartments
 
   <div class="stack books">
