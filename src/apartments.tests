@@ -55,6 +55,29 @@ test "two apartments can't have the same number, in any case" {
   })
 }
 
+fn renumber(treasurer: TestClient, was: Str, number: Str) {
+  Listed { id, details } = listed(treasurer, was)
+  _ = treasurer.send(Server.apartments.update(id, Edit.of(details, Details { ..details, number })))
+}
+
+test "Arabic and Persian digits are the same digits, and are shown as they were typed" {
+  play(() => {
+    hoda = signed_in("hoda")
+    hoda.send(Server.apartments.add_floors(0, 3, 1))
+    for number in ["١٠١", "۱۰۱", "G١"] {
+      expect hoda.send(Server.apartments.add(Details { number, floor: 1 })) fails e
+        and e.message == "There's already an apartment {number}."
+    }
+
+    expect renumber(hoda, "201", "١٠١") fails e and e.message.starts_with("There's already")
+    renumber(hoda, "101", "١٠١")
+    hoda.send(Server.apartments.add(Details { number: "٤٠١", floor: 4 }))
+    expect hoda.send(Server.apartments.add_floors(4, 4, 1)) fails e
+      and e.message == "There's already an apartment 401."
+    expect numbers(hoda) == ["G1", "١٠١", "201", "301", "٤٠١"]
+  })
+}
+
 test "an apartment isn't removed from a screen that's out of date" {
   play(() => {
     hoda = signed_in("hoda")
