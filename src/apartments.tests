@@ -1,3 +1,4 @@
+import random
 import test_tabs { css }
 import server/scenarios { TestClient }
 import ./account { joined, signed_in }
@@ -75,6 +76,52 @@ test "Arabic and Persian digits are the same digits, and are shown as they were 
     expect hoda.send(Server.apartments.add_floors(4, 4, 1)) fails e
       and e.message == "There's already an apartment 401."
     expect numbers(hoda) == ["G1", "١٠١", "201", "301", "٤٠١"]
+  })
+}
+
+const keyboards: List<List<Text>> = [
+  ["0", "1", "2", "3", "4", "5", "6", "7", "8", "9"],
+  ["٠", "١", "٢", "٣", "٤", "٥", "٦", "٧", "٨", "٩"],
+  ["۰", "۱", "۲", "۳", "۴", "۵", "۶", "۷", "۸", "۹"],
+]
+
+// The number of a floor's first apartment, with each character from any keyboard.
+fn spelled(floor: Int, edit rng: random.Rng) -> Text {
+  var number: Text = if floor == 0 { ["G", "g"][rng.below(2)] } else { "" }
+  digits: List<Int> = if floor == 0 { [1] } else { [floor, 0, 1] }
+  for digit in digits { number.add(keyboards[rng.below(3)][digit]) }
+  number
+}
+
+test "a number is refused just when another apartment has it, however either was typed" (
+  seed: u32,
+) {
+  var rng = random.new(seed)
+  play(() => {
+    hoda = signed_in("hoda")
+    var homes = Map<Int, Text>()  // by the floor that each number names
+    for _ in 0..40 {
+      (floor, other) = (rng.below(10), rng.below(10))
+      var number = spelled(floor, edit rng), is_free = not homes.has(floor)
+      reply = if homes.get(other) is some(was) {
+        Listed { id, details } = listed(hoda, was)
+        is_free = is_free or other == floor
+        if is_free { _ = homes.swap_remove(other) }
+        hoda.post_call(Server.apartments.update(id, Edit.of(details, Details {
+          ..details,
+          number,
+        })))
+      } else if rng.below(3) == 0 {
+        number = if floor == 0 { "G1" } else { "{floor}01" }
+        hoda.post_call(Server.apartments.add_floors(floor, floor, 1))
+      } else {
+        hoda.post_call(Server.apartments.add(Details { number, floor }))
+      }
+
+      expect reply.status() == if is_free { 200 } else { 400 }
+      if is_free { homes[floor] = number }
+      expect numbers(hoda).sorted() == homes.values().sorted()
+    }
   })
 }
 
