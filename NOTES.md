@@ -60,6 +60,7 @@ There are none.
 - A payment can't be voided while that would leave someone holding more extra or surplus than they're due, even if it has bounced. What they were handed has to be voided first.
 - When it isn't known whether money was saved, its form is locked, and pressing again finds out. It closes as a success once the money is recorded. After a day it can't find out, and says to check the account. To change anything, cancel it and open a fresh one.
 - A payment is only a correction if the treasurer chooses that, and its receipt says so.
+- When an apartment's number is added or changed, it's refused if another has it, ignoring case and the script of its digits, so "١٠١" and "۱۰۱" are 101. It's shown as typed. Such a pair that's already saved stays, and either can be edited.
 - Changing an apartment's floor, adding an apartment or leaving one out only affects later repairs.
 - A reminder can be opened in WhatsApp if the owner's first number is an Egyptian mobile, or has its country's code. Otherwise it can only be copied.
 - A date to pay by can't be in the past, by Cairo's calendar. Once it passes, payments are marked overdue and are still taken.

@@ -7,7 +7,7 @@ import ../share/values {
   ApartmentNumber, ApartmentsPerFloor, Floor, Name, Note, OptionalName, Phone, max_apartments,
 }
 import ./access
-import ./state { Apartment, Building, State }
+import ./state { Apartment, Building, State, number_key }
 
 pub data Details {
   number: ApartmentNumber,
@@ -97,10 +97,7 @@ export mutation update(
 ) -> Details {
   saved = access.apartment(db, treasurer, id)
   edited = change.over(Details(saved))
-  if unicode.name_key(edited.number) != unicode.name_key(saved.number) {
-    check_number_is_free(db, edited.number)
-  }
-
+  check_renumbering(db, id, saved.number, edited.number)
   db.apartments.put(id, edited.to_save())
   edited
 }
@@ -132,8 +129,16 @@ export mutation remove(treasurer: Staff, edit db: State, seen: Seen<Listed>) {
   db.apartments.remove(id)
 }
 
-fn check_number_is_free(db: State, number: Str, field: Str = "number") {
-  if db.apartments.find(it => it.number, unicode.name_key(number)) is not none {
+// A number that's left as it was isn't checked, so that either of a saved pair can still be edited.
+fn check_renumbering(db: State, id: Str, was: Str, number: Str) {
+  if unicode.name_key(number) != unicode.name_key(was) {
+    check_number_is_free(db, number, own_id: id)
+  }
+}
+
+fn check_number_is_free(db: State, number: Str, field: Str = "number", own_id: Str = "") {
+  holders = db.apartments.all_with_key(it => it.number_key, number_key(number)).keys()
+  if holders.any(id => id != own_id) {
     fail calls.invalid(`There's already an apartment {number}.`, field: field)
       .with_value("number", number)
   }

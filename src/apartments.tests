@@ -79,6 +79,14 @@ test "Arabic and Persian digits are the same digits, and are shown as they were 
   })
 }
 
+test "either of a pair that's already saved can be edited, but not given the other's number" {
+  var db = State {}
+  for number in ["101", "١٠١"] { db.apartments.insert(number, Apartment { number, floor: 1 }) }
+  (id, other) = each(("101", "١٠١"), ("١٠١", "101"))
+  for number in [id, "102"] { expect check_renumbering(db, id, id, number) succeeds }
+  for number in [other, "۱۰۱"] { expect check_renumbering(db, id, id, number) fails _ }
+}
+
 const keyboards: List<List<Text>> = [
   ["0", "1", "2", "3", "4", "5", "6", "7", "8", "9"],
   ["٠", "١", "٢", "٣", "٤", "٥", "٦", "٧", "٨", "٩"],

@@ -27,12 +27,29 @@ pub data Apartment {
   is_left_out: Bool = false,  // of new repairs, as the doorman's room may be
 }
 
-pub data ApartmentIndexes { number: store.Index<Text> }
+// `number_key` isn't unique, since a building may have saved both "101" and "١٠١".
+pub data ApartmentIndexes { number: store.Index<Text>, number_key: store.Index<Text> }
 
 pub ApartmentIndexes is store.Indexes<Text, Apartment> {
   fn add_keys(edit self, _id: Text, apartment: Apartment) {
     @number.add_unique(unicode.name_key(apartment.number))
+    @number_key.add(number_key(apartment.number))
   }
+}
+
+// Two numbers name the same apartment if they only differ in case, or in the script of their
+// digits.
+pub fn number_key(number: Str) -> Text {
+  var key = ""
+  for character in unicode.name_key(number).chars {
+    if unicode.digit_value(character) is some(digit) {
+      key.add("{digit}")
+    } else {
+      key.push_char(character)
+    }
+  }
+
+  key
 }
 
 // What every resident may know of a repair. Its money is in a Fund.
