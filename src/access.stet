@@ -145,6 +145,17 @@ pub data FoundEntry { repair_id: Text, id: Text, apartment_id: Text, entry: Entr
 
 // Oldest first.
 pub fn entries(db: State, _treasurer: Staff, repair_id: Str) -> List<FoundEntry> {
+  // It has each of the repair's entries, and no other.
+  claim every found in result {
+    db.entries.row((repair_id, found.id)) is some(row) and opened(row) == found.entry
+  }
+
+  claim every id: Text {
+    if db.entries.row((repair_id, id)) is some(row) {
+      result.any(found => found.entry == opened(row))
+    }
+  }
+
   db.entries.all().under(repair_id).to_list().map(((key, row)) => open_entry(key, row))
 }
 

@@ -114,6 +114,13 @@ pub fn Fund.receive(edit self, at: Size, amount: Amount, is_correction: Bool = f
     self == old self
   }
 
+  // Money that's owed or needed is never sent back, and nobody lends more than is needed by chance.
+  claim if @stakes[at].surplus > was.surplus and not @is_canceled {
+    @stakes[at].unpaid() == 0 and @needed() == 0
+  }
+
+  claim if @stakes[at].extra() > was.extra() and not is_correction { @received() <= @price }
+
   // A payment, even a correction, never lowers what anyone is due.
   claim every i, stake in @stakes { @due(stake) >= (old self).due((old @stakes)[i]) }
 
@@ -133,6 +140,15 @@ pub fn Fund.receive(edit self, at: Size, amount: Amount, is_correction: Bool = f
   prove every i, stake in @stakes {
     repayment(stake.extra(), extra_from(@stakes), max(0, received_from(@stakes) - @price))
       >= repayment(earlier[i].extra(), extra_from(earlier), max(0, received_from(earlier) - @price))
+  } by {
+    repayment_grows(
+      earlier[i].extra(),
+      stake.extra(),
+      extra_from(earlier),
+      extra_from(@stakes),
+      max(0, received_from(earlier) - @price),
+      max(0, received_from(@stakes) - @price),
+    )
   }
 }
 

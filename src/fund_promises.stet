@@ -119,6 +119,30 @@ proof fn late_is_within_extra(stakes: [Stake]) {
   }
 }
 
+proof fn repayment_grows(
+  extra: Int,
+  new_extra: Int,
+  all: Int,
+  new_all: Int,
+  late: Int,
+  new_late: Int,
+) {
+  require 0 <= extra <= new_extra, 0 <= late <= all <= new_all, late <= new_late
+  require new_extra <= max_price, new_late <= max_price * max_apartments
+  require late == 0 or new_all - all <= new_late - late
+
+  claim repayment(new_extra, new_all, new_late) >= repayment(extra, all, late)
+
+  if late > 0 {
+    spec due = late * extra / all
+    prove late * new_all <= new_late * all
+    prove due * all <= late * extra
+    prove due * new_all * all <= late * extra * new_all
+    prove late * extra * new_all <= new_late * all * extra
+    prove due * new_all <= new_late * extra <= new_late * new_extra
+  }
+}
+
 proof fn handed_back_within(stakes: [Stake], all_extra: Int, late: Int) {
   require all_extra >= 0 and late >= 0
   require every stake in stakes { stake.returned * all_extra <= late * stake.extra() }

@@ -219,7 +219,10 @@ export mutation void(
         repairs: db.repairs,
         offers: db.offers,
       })
-      and keeps_offers(old db, db, treasurer, repair_id, row.owner)
+  }
+
+  claim if succeeds and (old db).entries.row((repair_id, entry_id)) is some(row) {
+    keeps_offers(old db, db, treasurer, (repair_id, entry_id), row.owner)
   }
 
   // The repair loses its mark just if it's left short.
@@ -242,6 +245,16 @@ export mutation void(
     fail explain(why, entry.direction)
   }
 
+  if all.offers.get(found.apartment_id) is some(offer) {
+    stake = all.fund.stakes[at]
+    earlier = paid_before(db, treasurer, repair_id, found.apartment_id, offer.id, entry_id)
+    db.put_offer(
+      repair_id,
+      found.apartment_id,
+      offer.after_void(extra - stake.extra(), earlier - stake.share),
+    )
+  }
+
   voiding = Voiding {
     reason,
     voided_at: tx.now,
@@ -252,32 +265,24 @@ export mutation void(
   db.put_entry(repair_id, entry_id, found.apartment_id, Entry { ..entry, voiding })
   db.put_fund(repair_id, all.fund)
 
-  if all.offers.get(found.apartment_id) is some(offer) {
-    stake = all.fund.stakes[at]
-    earlier = paid_before(db, treasurer, repair_id, found.apartment_id, offer.id)
-    db.put_offer(
-      repair_id,
-      found.apartment_id,
-      offer.after_void(extra - stake.extra(), earlier - stake.share),
-    )
-  }
-
   // Only a funded repair counts as fixed.
   if all.fund.needed() > 0 {
     db.repairs.put(repair_id, Repair { ..access.repair(db, repair_id), is_fixed: false })
   }
 }
 
-// The sum of an apartment's payments that aren't voided, and were recorded before an offer.
+// The sum of an apartment's payments from before an offer, but for those that are being or have
+// been voided.
 fn paid_before(
   db: State,
   treasurer: Staff,
   repair_id: Str,
   apartment_id: Str,
   offer_id: Str,
+  voided_id: Str,
 ) -> Int {
   access.entries(db, treasurer, repair_id)
-    .filter(it => it.apartment_id == apartment_id and it.id < offer_id)
+    .filter(it => it.apartment_id == apartment_id and it.id < offer_id and it.id != voided_id)
     .sum(it => if it.entry.direction is :received and it.entry.voiding is none {
       Int(it.entry.amount)
     } else {

@@ -116,9 +116,10 @@ spec fn keeps_offers(
   before: State,
   after: State,
   treasurer: Staff,
-  repair_id: Str,
+  key: (Text, Text),
   apartment_id: Str,
 ) -> Bool {
+  (repair_id, entry_id) = key
   earlier = stake_in(before, repair_id, apartment_id) else return false
   later = stake_in(after, repair_id, apartment_id) else return false
   lost = max(0, earlier.paid - earlier.share) - max(0, later.paid - later.share)
@@ -129,7 +130,8 @@ spec fn keeps_offers(
     ) {
       (none, none) => true
       (some(was), some(now)) => {
-        standing = paid_before(after, treasurer, repair_id, apartment_id, was.id) - later.share
+        standing =
+          paid_before(before, treasurer, repair_id, apartment_id, was.id, entry_id) - later.share
         taken_back = min(lost, max(0, was.extra_before - standing))
         now.id == was.id
           and now.amount == was.amount
