@@ -132,15 +132,6 @@ proof fn repayment_grows(
   require late == 0 or new_all - all <= new_late - late
 
   claim repayment(new_extra, new_all, new_late) >= repayment(extra, all, late)
-
-  if late > 0 {
-    spec due = late * extra / all
-    prove late * new_all <= new_late * all
-    prove due * all <= late * extra
-    prove due * new_all * all <= late * extra * new_all
-    prove late * extra * new_all <= new_late * all * extra
-    prove due * new_all <= new_late * extra <= new_late * new_extra
-  }
 }
 
 proof fn handed_back_within(stakes: [Stake], all_extra: Int, late: Int) {
