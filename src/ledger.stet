@@ -164,8 +164,14 @@ export mutation record(
     recorder_name: db.names.get(tx.user_id),
   }
 
-  db.add_entry(repair_id, tx.new_id(), apartment_id, entry)
+  id = tx.new_id()
+  spec added = entry
+  db.add_entry(repair_id, id, apartment_id, entry)
   db.put_fund(repair_id, all.fund)
+
+  // This is the entry that the last claim asks for, which is slow to find without being told.
+  prove not (old db).entries.has((repair_id, id))
+    and saves_just(old db, db, (repair_id, id), apartment_id, added)
 }
 
 fn has_voided_payment(db: State, treasurer: Staff, repair_id: Str) -> Bool {
