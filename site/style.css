@@ -151,7 +151,7 @@
 .accounts button.ghost { color: var(--muted-foreground) }
 .record-buttons { display: inline-grid; gap: .25rem; padding-block: .25rem }
 .badges { display: inline-flex; flex-wrap: wrap; gap: .25rem; padding-block: .25rem }
-.badges .badge { height: auto; white-space: normal }
+.badges .badge { height: auto; max-width: 100%; white-space: normal }
 .badges button { min-height: 0; padding: 0; line-height: 0 }
 .abroad { color: var(--primary-text); font-size: .8125rem; white-space: nowrap }
 .abroad svg, .books hgroup svg {
