@@ -1,8 +1,10 @@
 """500 apartments share 40 repairs at the highest price. One neighbor covers the last, and then
-everyone else pays late."""
+everyone else pays late, as much as an apartment can. One of those is voided, and goes back in as a
+correction."""
 import contextlib, http.client, json, os, socket, subprocess, sys, tempfile, time, uuid
 
 PRICE = 50_000_000
+BALANCE = ("repair_id", "apartment_id", "share", "paid", "returned", "surplus", "surplus_returned")
 EMAIL, PASSWORD = "hoda@example.com", "a-long-test-password"
 
 
@@ -36,10 +38,11 @@ class Treasurer:
     def accounts(self, repair_id):
         return [row["account"] for row in self.timed("ledger/accounts", repair_id=repair_id)]
 
-    def receive(self, account, amount):
-        seen = {key: account[key] for key in ("repair_id", "apartment_id", "share", "paid", "returned")}
-        money = {"amount": amount, "method": "cash", "note": ""}
-        self.call("ledger/record", seen=seen, direction="received", money=money)
+
+def entry(account, amount, direction="received", is_correction=False):
+    seen = {key: account[key] for key in BALANCE}
+    money = {"amount": amount, "method": "cash", "note": "", "is_correction": is_correction}
+    return {"seen": seen, "direction": direction, "money": money}
 
 
 @contextlib.contextmanager
@@ -63,17 +66,25 @@ def serving(folder):
 with tempfile.TemporaryDirectory() as parent:
     folder = os.path.join(parent, "data")
     with serving(folder) as hoda:
-        hoda.call("apartments/add_floors", lowest=11, highest=60, per_floor=10)
+        hoda.timed("apartments/add_floors", lowest=11, highest=60, per_floor=10)
         for number in range(40):
             details = {"title": f"Repair {number}", "description": "", "work": "elevator", "price": PRICE}
             last = hoda.call("repairs/add", details=details)
         first, *latecomers = hoda.accounts(last)
-        hoda.receive(first, PRICE)
-        for account in latecomers:
-            hoda.receive(account, account["share"])
+        for account in [first, *latecomers]:
+            hoda.call("ledger/record", **entry(account, PRICE))
 
     with serving(folder) as hoda:
         assert hoda.accounts(last)[0]["ready"] == PRICE - first["share"]
         assert len(hoda.timed("ledger/of_repair", repair_id=last)) == 500
         assert [it["stage"] for it in hoda.timed("repairs/list")] == ["funded"] + ["collecting"] * 39
         assert sum(it["total"] for it in hoda.timed("unpaid/list")["owing"]) == 39 * PRICE
+        assert sum(it["total"] for it in hoda.call("unpaid/list")["to_repay"]) == 499 * PRICE
+
+        newest = hoda.call("ledger/of_repair", repair_id=last)[0]
+        hoda.timed("ledger/void", repair_id=last, entry_id=newest["id"], reason="A slip")
+        _, second, *_, top = hoda.accounts(last)
+        hoda.timed("ledger/record", **entry(top, PRICE, is_correction=True))
+        hoda.timed("ledger/record", **entry(second, second["surplus"], "surplus_handed_back"))
+        _, second, *_, top = hoda.accounts(last)
+        assert (second["surplus_ready"], top["ready"]) == (0, PRICE - top["share"])
