@@ -34,7 +34,7 @@ There are none.
 - Nobody is repaid more than their extra, and once everyone has paid, each has all of it back.
 - The extra that goes back is never more than the late money that came in.
 - A new payment, even a correction, never lowers what anyone is due.
-- If a repair is canceled, each apartment gets back what it paid instead, and no more.
+- If a repair is canceled, each apartment gets back all that it paid instead, and no more.
 
 ### The record
 - Nothing is recorded twice because of a second press, a lost reply or a screen that's out of date.
@@ -55,10 +55,12 @@ There are none.
 - A newcomer's message stays until they're given an apartment, made a treasurer or disabled.
 - Only an apartment that has a share in a repair can offer or pay extra for it.
 - An offer can't be more than is still needed after the apartment's own share and the neighbors' offers. It can always be lowered or taken back, and a treasurer can clear it. It lapses while the repair is fully funded.
-- Extra counts toward an offer if it's recorded after it, even when it replaces a voided entry. Voiding that extra opens the offer again, and voiding earlier extra leaves the offer as it is.
+- Extra counts toward an offer if it's recorded after it, even when it replaces a voided entry. Voiding that extra opens the offer again. Voiding earlier extra leaves the offer as it is, and so does a void that only takes surplus.
 - An offer from the first release was saved as one sum with the extra paid before it. Voiding that extra still adds it to such an offer, until the offer is changed or cleared.
 - A payment can't be voided while that would leave someone holding more extra or surplus than they're due, even if it has bounced. What they were handed has to be voided first.
 - When it isn't known whether money was saved, its form is locked, and pressing again finds out. It closes as a success once the money is recorded. After a day it can't find out, and says to check the account. To change anything, cancel it and open a fresh one.
+- What an apartment is shown as having paid includes its surplus, which is named beside it. The building's totals never do.
+- A payment is split by what's needed when it's saved. If a neighbor's money is recorded just before, more of it may be surplus than the form said.
 - A payment is only a correction if the treasurer chooses that, and its receipt says so.
 - When an apartment's number is added or changed, it's refused if another has it, ignoring case and the script of its digits, so "١٠١" and "۱۰۱" are 101. It's shown as typed. Such a pair that's already saved stays, and either can be edited.
 - Changing an apartment's floor, adding an apartment or leaving one out only affects later repairs.
