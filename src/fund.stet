@@ -39,7 +39,7 @@ pub type Refusal =
   | canceled             // so it takes no correction
   | too_much(most: Int)  // more than can be taken, or handed back
   | already_handed_back  // A void would leave someone with more than they're due.
-  | surplus_handed_back  // It would leave the payer with more surplus than they have.
+  | surplus_handed_back  // The payer would have been handed more surplus than they have.
 
 pub fn Fund.new(price: Amount, take stakes: Stakes) -> Fund {
   require stakes.sum(stake => stake.share) == price
@@ -114,7 +114,7 @@ pub fn Fund.receive(edit self, at: Size, amount: Amount, is_correction: Bool = f
     self == old self
   }
 
-  // Money that's owed or needed is never sent back, and nobody lends more than is needed by chance.
+  // Money that's owed or needed is never surplus, and only a correction lends more than is needed.
   claim if @stakes[at].surplus > was.surplus and not @is_canceled {
     @stakes[at].unpaid() == 0 and @needed() == 0
   }
