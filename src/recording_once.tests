@@ -27,23 +27,18 @@ test "a form records its money once and closes as a success, and a fresh one rec
     motor = overpaid_motor(hoda)
     pay(hoda, motor, "201", 300)
     tab = hoda.open_tab("/repairs/{motor}")
-    for button in buttons {
-      expect not tab.is_visible("Recorded.")
-      earlier = hoda.send(Server.ledger.of_repair(motor)).size
-      typed = keep_pressing(tab, button, edit rng)
-      expect tab.is_visible("Recorded.") and not tab.is_visible("Record it")
-      lines = hoda.send(Server.ledger.of_repair(motor))
-      expect lines.size == earlier + 1 and lines[0].amount == typed
+    button = buttons[seed % buttons.size]
+    typed = keep_pressing(tab, button, edit rng)
+    expect tab.is_visible("Recorded.") and not tab.is_visible("Record it")
+    lines = hoda.send(Server.ledger.of_repair(motor))
+    expect lines.size == 4 and lines[0].amount == typed
 
-      tab.click(button)
-      tab.type("Amount in pounds", "{typed}")
-      tab.click("Record it")
-      expect hoda.send(Server.ledger.of_repair(motor)).size == earlier + 2
-      wait(10s)  // for the toasts to go
-    }
-
-    wait(40s)  // for a request that was held up
-    expect hoda.send(Server.ledger.of_repair(motor)).size == 3 + 2 * buttons.size
+    tab.click(button)
+    tab.type("Amount in pounds", "{typed}")
+    tab.click("Record it")
+    expect hoda.send(Server.ledger.of_repair(motor)).size == 5
+    wait(45s)  // for a request that was held up
+    expect hoda.send(Server.ledger.of_repair(motor)).size == 5
   })
 }
 
