@@ -113,6 +113,7 @@ test "after a form that's in doubt is canceled, a fresh one takes a real second 
 
 // By then the server has forgotten the call, and it's the stale check that stops it.
 test "a form that's left in doubt for days still doesn't record its money again" {
+  set_time_limit(2m)
   play(() => {
     hoda = small_tower()
     motor = add_motor(hoda)
