@@ -1,15 +1,16 @@
 # Notes
 
 ## Open questions
-There are none.
+- **Should voiding a deducted repayment count toward the apartment's open offer?** It raises their extra, but no money has come in. For now it doesn't count, and the offer stays as it was.
+- **Should deducted repayments make room under the limit of EGP 50,000,000 for each apartment?** For now they don't, since the limit is on all the payments that are recorded.
 
 ## Rules that must always hold
 ### Who may see and do what
 - A **visitor** sees nothing of the building.
 - A **newcomer** has an account and no apartment. They can tell the treasurer where they live, and see nothing of the building.
-- A **resident** is someone whom the treasurer has given an apartment. They see each repair, what each floor pays, the building's totals, and their own apartment's account. They can offer extra for that apartment, and take the offer back.
-- A **treasurer** sets up the building, lets people in, enters repairs and records money.
-- Only a treasurer sees which apartments haven't paid. A resident never sees another apartment's payments, offer or repayments, and is told nothing of them but the totals received, paid as extra, handed back and offered.
+- A **resident** is someone whom the treasurer has given an apartment. They see each repair, what each floor pays, the building's totals, every revision, the contractor's receipts, and their own apartment's account. They can offer extra for that apartment, and take the offer back.
+- A **treasurer** sets up the building, lets people in, enters and revises repairs, and records money.
+- Only a treasurer sees which apartments haven't paid, or the cash to hold. A resident never sees another apartment's payments, offer or repayments, and is told nothing of them but the totals received, paid as extra, handed back and offered.
 - One apartment's surplus changes nothing that its neighbors see or get.
 - Only a treasurer can change the building, a repair or any record of money.
 - No apartment is shown offering more than it typed.
@@ -17,12 +18,21 @@ There are none.
 ### Dividing a repair
 - The shares add up to the price exactly.
 - For elevator work, a higher floor never pays less than a lower one.
-- Once a repair has received money, even surplus, its price and its shares don't change, unless all of that is voided.
+- Once a repair has received money, even surplus, its price and its shares only change by a revision, unless all of that money is voided.
+
+### Revising the price
+- A treasurer can **revise** a repair that has an unvoided payment and isn't canceled, to a different price, with a reason. It's refused if the price has changed since they saw it.
+- The new price is divided by the usual rule, among the same apartments, at the floors that they had in this repair.
+- What each has paid as share and extra goes to its new share first, and all the rest is extra, needed or not. Surplus stays surplus.
+- Repayments stand if nobody has been handed more than they're now due. Otherwise every apartment's repayments so far are **deducted** from what it has paid. They leave the totals received and handed back, their receipts stay, and repaying starts afresh.
+- A revision moves no money. Once everyone has paid and been repaid, each apartment is out exactly its share of the last price.
+- A revision clears the repair's offers, and takes away its fixed mark only if it leaves it short.
+- A revision is never edited or removed. It keeps both prices, the reason, the day and the treasurer's name then.
 
 ### Money coming in
 - Any payment from an apartment that has a share is recorded, up to EGP 50,000,000 in all for each apartment and repair.
 - Every pound that's recorded is share, extra or surplus. It goes to the apartment's own share first, however late. Beyond that it's **extra** while the repair needs it, and the rest is **surplus**. For a canceled repair, all of it is surplus.
-- On a repair that has a voided payment and isn't canceled, the treasurer may mark a payment as a **correction**. All of it beyond the share is then extra, needed or not. No other extra takes a repair past its price.
+- On a repair that has a voided payment and isn't canceled, the treasurer may mark a payment as a **correction**. All of it beyond the share is then extra, needed or not. No other payment's extra takes a repair past its price.
 - Neither surplus nor handing it back moves the building's totals, an offer, or what anyone else is due.
 - What's still needed is the price less the shares and extra received. An offer isn't money.
 
@@ -36,13 +46,21 @@ There are none.
 - A new payment, even a correction, never lowers what anyone is due.
 - If a repair is canceled, each apartment gets back all that it paid instead, and no more.
 
+### Paying the contractor
+- What's **spent** is a repair's unvoided payments to contractors, less their refunds. It's never below zero, above the price, or above the total received, which leaves out surplus. Any entry, void or revision that would break this is refused.
+- Spending changes no apartment's account, nor what's still needed.
+- A repair can't be canceled while anything is spent, and a canceled one always has nothing spent.
+- What's **with the treasurer** is the total received, less what's handed back, less what's spent. The **cash to hold** adds the surplus that hasn't been handed back, and always covers everything that's ready to hand back.
+
 ### The record
+These go for the contractor's entries too.
 - Nothing is recorded twice because of a second press, a lost reply or a screen that's out of date.
 - An entry is never edited or removed. A wrong one is voided, with a reason, and stays in view.
 - A receipt keeps the name that its treasurer had at the time. A voided one also says who voided it, by their name then, and on what day. Entries from before names were saved show today's.
 - Voiding a payment takes its amount from that apartment's surplus first. A neighbor's void never turns surplus into extra.
+- Voiding a deducted repayment adds it back to what was paid. A void never takes what was paid below zero.
 - An apartment that has an entry, even a voided one, can't be removed.
-- Each apartment's account equals its entries that aren't voided.
+- Each apartment's account equals its entries that aren't voided, and so does what's spent.
 
 ## Other rules that a user would notice
 - For elevator work, a ground-floor apartment pays one part, a first-floor one two, and so on up. Any other work is divided equally.
@@ -58,14 +76,19 @@ There are none.
 - Extra counts toward an offer if it's recorded after it, even when it replaces a voided entry. Voiding that extra opens the offer again. Voiding earlier extra leaves the offer as it is, and so does a void that only takes surplus.
 - An offer from the first release was saved as one sum with the extra paid before it. Voiding that extra still adds it to such an offer, until the offer is changed or cleared.
 - A payment can't be voided while that would leave someone holding more extra or surplus than they're due, even if it has bounced. What they were handed has to be voided first.
-- When it isn't known whether money was saved, its form is locked, and pressing again finds out. It closes as a success once the money is recorded. After a day it can't find out, and says to check the account. To change anything, cancel it and open a fresh one.
-- What an apartment is shown as having paid includes its surplus, which is named beside it. The building's totals never do.
+- When it isn't known whether money was saved, its form is locked, and pressing again finds out. It closes as a success once the money is recorded. A revision's form does the same. After a day it can't find out, and says to check the account. To change anything, cancel it and open a fresh one.
+- What an apartment is shown as having paid includes its surplus, which is named beside it. The building's totals never do. It leaves out any deduction, which is named beside it too.
 - A payment is split by what's needed when it's saved. If a neighbor's money is recorded just before, more of it may be surplus than the form said.
+- A revision is worked out when it's saved. If money is recorded just before, what's needed or deducted may differ from what the form said.
+- A revision leaves the date to pay by as it is, so a share that it raises may be overdue at once.
+- A form for the contractor's money is out of date once any of his entries for that repair is added or voided. A neighbor's payment doesn't disturb it.
+- What's spent is one sum for the repair, whichever contractors are named. A refund needn't be in the name that was paid.
+- What's left to pay the contractor is the price less what's spent, or nothing if the repair is canceled.
 - A payment is only a correction if the treasurer chooses that, and its receipt says so.
 - When an apartment's number is added or changed, it's refused if another has it, ignoring case and the script of its digits, so "١٠١" and "۱۰۱" are 101. It's shown as typed. Such a pair that's already saved stays, and either can be edited.
 - Changing an apartment's floor, adding an apartment or leaving one out only affects later repairs.
 - A reminder can be opened in WhatsApp if the owner's first number is an Egyptian mobile, or has its country's code. Otherwise it can only be copied.
 - A date to pay by can't be in the past, by Cairo's calendar. Once it passes, payments are marked overdue and are still taken.
 - Correcting a repair's price or kind of work divides it afresh, among the apartments as they are then, and clears its offers.
-- A repair can be marked fixed once it's funded, and late payments go on after that. One that isn't fixed can be canceled, which is final. One with no entries can be deleted.
+- A repair can be marked fixed once it's funded, whether or not the contractor is paid, and late payments go on after that. One that isn't fixed and has nothing spent can be canceled, which is final. One with no entries can be deleted.
 - A void that leaves a repair short sends it back to collecting, even if it was marked fixed. Any other void leaves the mark as it is.
