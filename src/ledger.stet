@@ -228,7 +228,7 @@ export mutation void(
   }
 
   claim if succeeds and (old db).entries.row((repair_id, entry_id)) is some(row) {
-    keeps_offers(old db, db, treasurer, (repair_id, entry_id), row.owner)
+    keeps_offers(old db, db, (repair_id, entry_id), row.owner)
   }
 
   // The repair loses its mark just if it's left short.
@@ -287,6 +287,8 @@ fn paid_before(
   offer_id: Str,
   voided_id: Str,
 ) -> Int {
+  claim result == earlier_payments(db, (repair_id, voided_id), apartment_id, offer_id)
+
   access.entries(db, treasurer, repair_id)
     .filter(it => it.apartment_id == apartment_id and it.id < offer_id and it.id != voided_id)
     .sum(it => if it.entry.direction is :received and it.entry.voiding is none {

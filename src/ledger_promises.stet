@@ -109,17 +109,22 @@ spec fn stake_in(db: State, repair_id: Str, apartment_id: Str) -> Stake? {
   fund.stakes[try position_in(fund, apartment_id)]
 }
 
+// What an apartment's payments from before an offer come to, once this entry is voided. It reads
+// the saved rows itself, so that a slip in `paid_before` or `access.entries` can't pass the claim.
+spec fn earlier_payments(db: State, voided: (Text, Text), apartment_id: Str, offer_id: Str) -> Int {
+  db.entries.all().under(voided.0).to_list().sum(((key, row)) => {
+    entry = opened(row)
+    stands = entry.voiding is none and key.1 != voided.1
+    is_theirs = row.owner == apartment_id and entry.direction is :received
+    if stands and is_theirs and key.1 < offer_id { Int(entry.amount) } else { 0 }
+  })
+}
+
 // Whether the offers are as they were, but for the extra that this apartment had paid before
 // offering. That falls to what its earlier payments still come to beyond its share, and by no more
 // than the extra that it has lost. So a void that only takes surplus leaves the offer alone.
-spec fn keeps_offers(
-  before: State,
-  after: State,
-  treasurer: Staff,
-  key: (Text, Text),
-  apartment_id: Str,
-) -> Bool {
-  (repair_id, entry_id) = key
+spec fn keeps_offers(before: State, after: State, key: (Text, Text), apartment_id: Str) -> Bool {
+  repair_id = key.0
   earlier = stake_in(before, repair_id, apartment_id) else return false
   later = stake_in(after, repair_id, apartment_id) else return false
   lost = max(0, earlier.paid - earlier.share) - max(0, later.paid - later.share)
@@ -130,8 +135,7 @@ spec fn keeps_offers(
     ) {
       (none, none) => true
       (some(was), some(now)) => {
-        standing =
-          paid_before(before, treasurer, repair_id, apartment_id, was.id, entry_id) - later.share
+        standing = earlier_payments(before, key, apartment_id, was.id) - later.share
         taken_back = min(lost, max(0, was.extra_before - standing))
         now.id == was.id
           and now.amount == was.amount
