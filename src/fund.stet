@@ -22,16 +22,22 @@ pub fn Stake.extra(self) -> Pounds { max(0, @paid - @share) }
 
 pub type Stakes = List<Stake> where it.size <= max_apartments
 
+// `spent` is what contractors have been paid, less what they've refunded.
 pub type Fund {
   pub readonly price: Amount,
   pub readonly stakes: Stakes,
   pub readonly is_canceled: Bool = false,
+  pub readonly spent: Pounds = 0,
 }
   claim @stakes.sum(stake => stake.share) == @price
 
   // Nobody has been handed back more than they're due.
   claim is_within_dues(@price, @stakes, @is_canceled)
   claim @stakes.all(stake => stake.surplus_returned <= stake.surplus)
+
+  // What's spent never exceeds the price or the money received, and is nothing once it's canceled.
+  claim @spent == 0
+    or (@spent <= @price and @spent <= @stakes.sum(stake => stake.paid) and not @is_canceled)
 
 pub Fund is store.Row
 
@@ -40,6 +46,17 @@ pub type Refusal =
   | too_much(most: Int)  // more than can be taken, or handed back
   | already_handed_back  // A void would leave someone with more than they're due.
   | surplus_handed_back  // The payer would have been handed more surplus than they have.
+  | already_spent        // The contractor would have been paid more than was received.
+
+// Why what's spent can't change. Each has how far it can go.
+pub type SpendingRefusal =
+  | canceled
+  | above_price(most: Int)
+  | above_received(most: Int)
+  | below_zero(most: Int)
+
+// The contractor has to refund this much first.
+pub data StillSpent { amount: Int }
 
 pub fn Fund.new(price: Amount, take stakes: Stakes) -> Fund {
   require stakes.sum(stake => stake.share) == price
@@ -47,6 +64,7 @@ pub fn Fund.new(price: Amount, take stakes: Stakes) -> Fund {
   require stakes.all(stake => stake.surplus == 0 and stake.surplus_returned == 0)
 
   claim result.price == price and result.stakes == stakes and not result.is_canceled
+  claim result.spent == 0
 
   Fund { price, stakes }
 }
@@ -73,6 +91,13 @@ pub fn Fund.needed(self) -> Int {
 // The money that has come in since the repair was fully funded.
 pub fn Fund.late(self) -> Int { max(0, @received() - @price) }
 
+// This leaves out surplus, as every total does.
+pub fn Fund.with_treasurer(self) -> Int { @received() - @returned() - @spent }
+
+pub fn Fund.cash_to_hold(self) -> Int {
+  @with_treasurer() + @stakes.sum(stake => stake.surplus - stake.surplus_returned)
+}
+
 // All that an apartment has become entitled to apart from surplus, including what it has already
 // been handed.
 pub fn Fund.due(self, stake: Stake) -> Int {
@@ -97,7 +122,7 @@ fn Fund.most_usable(self, stake: Stake) -> Int {
 }
 
 // ## Changes
-// Each takes the position of an apartment's stake.
+// `at` is the position of an apartment's stake.
 
 // None of a correction is surplus, so that a voided extra can go back in after late money.
 pub fn Fund.receive(edit self, at: Size, amount: Amount, is_correction: Bool = false)
@@ -188,10 +213,8 @@ pub fn Fund.hand_back_surplus(edit self, at: Size, amount: Amount) fails Refusal
 pub fn Fund.undo_receipt(edit self, at: Size, amount: Amount) fails Refusal {
   require at < @stakes.size and amount <= @stakes[at].paid + @stakes[at].surplus
 
-  // It's refused only if someone would then be holding more than they're due.
   spec undone = after_void((old @stakes)[at], amount)
-  claim succeeds
-    == nobody_holds_too_much(@price, (old @stakes).with_item_at(at, undone), @is_canceled)
+  claim succeeds == may_undo_receipt(old self, at, amount)
   claim if succeeds { @differs_only_at(old self, at, undone) } else { self == old self }
 
   var corrected = copy @stakes
@@ -201,6 +224,7 @@ pub fn Fund.undo_receipt(edit self, at: Size, amount: Amount) fails Refusal {
   proof dues_follow_the_rule(@price, corrected, @is_canceled)
   if corrected[at].surplus_returned > corrected[at].surplus { fail Refusal.surplus_handed_back }
   if not is_within_dues(@price, corrected, @is_canceled) { fail Refusal.already_handed_back }
+  if received_from(corrected) < @spent { fail Refusal.already_spent }
   @stakes = corrected
 }
 
@@ -222,9 +246,37 @@ pub fn Fund.undo_hand_back_surplus(edit self, at: Size, amount: Amount) fails no
   @stakes[at].surplus_returned -= amount
 }
 
-// This is never refused, and leaves the record of who paid and who was repaid as it is.
-pub fn Fund.cancel(edit self) fails nothing {
-  claim @is_canceled and @price == old @price and @stakes == old @stakes
+// Pays the contractor, or takes back a refund that was recorded by mistake.
+pub fn Fund.spend(edit self, amount: Amount) fails SpendingRefusal {
+  claim succeeds == may_have_spent(old self, old @spent + amount)
+  claim @spends_just(old self, if succeeds { amount } else { 0 })
 
+  if @is_canceled { fail SpendingRefusal.canceled }
+  most = min(@price, @received()) - @spent
+  if amount > most {
+    if @received() < @price { fail SpendingRefusal.above_received(most) }
+    fail SpendingRefusal.above_price(most)
+  }
+
+  @spent += amount
+}
+
+// Takes a refund from the contractor, or takes back a payment that was recorded by mistake.
+pub fn Fund.recover(edit self, amount: Amount) fails SpendingRefusal {
+  claim succeeds == may_have_spent(old self, old @spent - amount)
+  claim @spends_just(old self, if succeeds { -amount } else { 0 })
+
+  if @is_canceled { fail SpendingRefusal.canceled }
+  if amount > @spent { fail SpendingRefusal.below_zero(@spent) }
+  @spent -= amount
+}
+
+// This leaves the record of who paid and who was repaid as it is.
+pub fn Fund.cancel(edit self) fails StillSpent {
+  claim succeeds == (old @spent == 0)
+  claim @is_canceled == succeeds
+  claim @price == old @price and @stakes == old @stakes and @spent == old @spent
+
+  if @spent > 0 { fail StillSpent { amount: @spent } }
   @is_canceled = true
 }

@@ -61,6 +61,30 @@ test "a canceled repair owes everyone what they paid, and any more is surplus" {
   expect dues(fund) == [500, 400, 0, 0] and fund.stakes[2].surplus == 300
 }
 
+test "what's spent stays between nothing and the lower of the price and the money received" {
+  var fund = fund_of([100, 200, 300])
+  fund.receive(2, 300)
+  expect fund.spend(301) fails SpendingRefusal.above_received(300)
+  fund.spend(250)
+  fund.receive(0, 400)
+  fund.receive(1, 200)
+  expect fund.spend(351) fails SpendingRefusal.above_price(350)
+  fund.spend(350)
+  expect (fund.with_treasurer(), fund.cash_to_hold()) == (200, 300)
+  expect fund.undo_receipt(2, 201) fails Refusal.already_spent
+  fund.undo_receipt(2, 200)
+  expect fund.recover(601) fails SpendingRefusal.below_zero(600)
+}
+
+test "a repair is only canceled once nothing is spent, and then nothing can be" {
+  var fund = covered()
+  fund.spend(5)
+  expect fund.cancel() fails StillSpent { amount: 5 }
+  fund.recover(5)
+  fund.cancel()
+  expect fund.spend(1) fails SpendingRefusal.canceled
+}
+
 test "the largest sums don't overflow" {
   var fund = fund_of(List.filled(500, 100_000))
   fund.receive(0, 50_000_000)

@@ -45,6 +45,12 @@ pub proof fn price_is_never_spent_on_repayments(fund: Fund) {
   handed_back_within(fund.stakes, fund.extra(), fund.late())
 }
 
+// The treasurer can always hand back all that's ready, of extra, refunds and surplus, at once.
+pub proof fn cash_covers_all_that_is_ready(fund: Fund) {
+  claim fund.stakes.sum(it => fund.due(it) - it.returned + it.surplus - it.surplus_returned)
+    <= fund.cash_to_hold()
+}
+
 // After canceling, each apartment is due just what it paid, and is never handed more.
 pub proof fn refunded_what_was_paid(fund: Fund, at: Size) {
   require at < fund.stakes.size and fund.is_canceled
@@ -59,6 +65,15 @@ pub proof fn refunded_what_was_paid(fund: Fund, at: Size) {
 pub spec fn Fund.differs_only_at(self, earlier: Fund, at: Size, stake: Stake) -> Bool {
   at < earlier.stakes.size
     and @stakes == earlier.stakes.with_item_at(at, stake)
+    and @price == earlier.price
+    and @is_canceled == earlier.is_canceled
+    and @spent == earlier.spent
+}
+
+// Whether this is `earlier` with that much more spent, and nothing else changed.
+pub spec fn Fund.spends_just(self, earlier: Fund, amount: Int) -> Bool {
+  @spent == earlier.spent + amount
+    and @stakes == earlier.stakes
     and @price == earlier.price
     and @is_canceled == earlier.is_canceled
 }
@@ -93,7 +108,22 @@ pub spec fn after_void(stake: Stake, amount: Amount) -> Stake {
   Stake { ..stake, surplus: 0, paid: max(0, stake.paid + stake.surplus - amount) }
 }
 
-pub spec fn nobody_holds_too_much(price: Int, stakes: [Stake], is_canceled: Bool) -> Bool {
+pub spec fn may_have_spent(fund: Fund, spent: Int) -> Bool {
+  if fund.is_canceled { return spent == 0 }
+  0 <= spent <= fund.price and spent <= fund.stakes.sum(it => it.paid)
+}
+
+// Whether a payment can go, and leave nobody holding more than they're due, and enough received for
+// what's spent.
+pub spec fn may_undo_receipt(fund: Fund, at: Size, amount: Amount) -> Bool {
+  stake = fund.stakes.get(at) else return false
+  left = fund.stakes.with_item_at(at, after_void(stake, amount))
+  amount <= stake.paid + stake.surplus
+    and nobody_holds_too_much(fund.price, left, fund.is_canceled)
+    and fund.spent <= left.sum(it => it.paid)
+}
+
+spec fn nobody_holds_too_much(price: Int, stakes: [Stake], is_canceled: Bool) -> Bool {
   late = max(0, stakes.sum(it => it.paid) - price)
   all_extra = stakes.sum(it => max(0, it.paid - it.share))
   every stake in stakes {

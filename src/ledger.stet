@@ -8,7 +8,7 @@ import ../share/values { Amount, Note, Reason, max_price }
 import ./access
 import ./account
 import ./books { Account }
-import ./fund { Fund, Refusal, Move, Stake, after_void, nobody_holds_too_much, surplus_in }
+import ./fund { Fund, Refusal, Move, Stake, may_undo_receipt, surplus_in }
 import ./state { Direction, Entry, Method, Repair, State, Voiding, opened }
 
 // ## Reading
@@ -306,6 +306,9 @@ fn explain(refusal: Refusal, direction: Direction) -> CallError {
     )
     (:surplus_handed_back, _) => calls.invalid(
       "This apartment has already been handed surplus from this money. Void that entry first."
+    )
+    (:already_spent, _) => calls.invalid(
+      "The contractor has been paid from this money, and what's spent can't be more than what's received. Record his refund, or the money that replaces this, first."
     )
     (:too_much(most), :received) => calls.invalid(
       `An apartment can pay up to EGP 50,000,000 for a repair, so at most EGP {most} more can be recorded.`,

@@ -36,21 +36,14 @@ spec fn is_correctable(db: State, repair_id: Str) -> Bool {
   }
 }
 
-// Whether an entry can be voided without leaving anyone holding more than they're due.
+// Whether NOTES.md lets an entry be voided.
 spec fn may_void(db: State, repair_id: Str, entry_id: Str) -> Bool {
   row = db.entries.row((repair_id, entry_id)) else return false
   entry = opened(row)
   fund = fund_in(db, repair_id) else return false
   at = position_in(fund, row.owner) else return false
-  stake = fund.stakes[at]
   entry.voiding is none
-    and (entry.direction is not :received
-      or (entry.amount <= stake.paid + stake.surplus
-        and nobody_holds_too_much(
-          fund.price,
-          fund.stakes.with_item_at(at, after_void(stake, entry.amount)),
-          fund.is_canceled,
-        )))
+    and (entry.direction is not :received or may_undo_receipt(fund, at, entry.amount))
 }
 
 type Event = recorded(direction: Direction, money: Money) | voided(Entry)

@@ -177,7 +177,12 @@ export mutation cancel(treasurer: Staff, edit db: State, seen: Seen<Closing>) {
   }
 
   var canceled = access.books_of(db, treasurer, id).fund
-  canceled.cancel()
+  canceled.cancel() catch spent {
+    fail calls.invalid(
+      `The contractor has been paid EGP {spent}, so this can't be canceled. Record his refund, or revise the price down to what he keeps, so that everyone shares the loss.`
+    ).with_value("spent", spent.amount.with_commas())
+  }
+
   db.put_fund(id, canceled)
 }
 

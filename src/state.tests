@@ -192,7 +192,10 @@ fn put_lamp(edit db: State, shares: [Int], paid: [Int], is_canceled: Bool = fals
     }
   }
 
-  if is_canceled { fund.cancel() }
+  if is_canceled {
+    fund.cancel() catch _ { panic("nothing is spent") }
+  }
+
   db.put_fund("lamp", fund)
 }
 
