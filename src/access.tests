@@ -4,6 +4,7 @@ import server/scenarios { Reply, TestClient, anonymous }
 import server/two_worlds
 import ./account { joined, signed_in }
 import ./apartments { Details, listed }
+import ./contractor { spend, spending }
 import ./homes { resident }
 import ./ledger { Balance, Money, pay, recording, repay, return_surplus }
 import ./main { play }
@@ -34,6 +35,7 @@ const shared_routes: List<access_test.Exception> = [
   :shared("/_calls/reset/*"),
   :shared("/_calls/repairs/list"),
   :shared("/_calls/repairs/one"),
+  :shared("/_calls/contractor/receipts"),
 ]
 
 // The tests above let a `:shared` route send anything. This one plays a scene twice, changing only
@@ -176,10 +178,11 @@ fn first_offer(hoda: TestClient, repair_id: Str, number: Str, amount: Int) -> Ex
 // request.
 fn try_writes(hoda: TestClient, amr: TestClient, newcomer: TestClient, repair_id: Str) {
   (seen, uncovered) = (closing(amr, repair_id), add_motor(hoda))
-  offer = offering(amr, uncovered, 10)
+  (offer, deposit) = (offering(amr, uncovered, 10), spending(amr, repair_id, 1))
   for (outsider, refusal) in [(anonymous(), 401), (copy newcomer, 403), (copy amr, 403)] {
     expect outsider.post_call(Server.repairs.cancel(seen)).status() == refusal
     expect outsider.post_call(Server.repairs.delete(seen)).status() == refusal
+    expect outsider.post_call(deposit).status() == refusal
   }
 
   everyone = [anonymous(), copy newcomer, copy amr]
@@ -207,6 +210,7 @@ const only_for_treasurers = """
   /_calls/people/* /_calls/apartments/* /_calls/unpaid/* /_calls/homes/assign /_calls/repairs/add
   /_calls/repairs/update /_calls/repairs/set_fixed /_calls/repairs/cancel /_calls/repairs/delete
   /_calls/ledger/accounts /_calls/ledger/of_repair /_calls/ledger/record /_calls/ledger/void
+  /_calls/contractor/record /_calls/contractor/void
   """
 
 // What they may use comes after `except`, so that a route that's added later is refused too.
@@ -247,6 +251,7 @@ fn set_up_users(name: Str) -> (Customer, TestClient) {
   return_surplus(hoda, covered, name, 10)
   pay(hoda, covered, "{name}2", 100)
   repay(hoda, covered, name, 10)
+  spend(hoda, covered, 10)
   hoda.send(Server.homes.assign(leaver_id, Seen.of([]), home))
   customer = Customer {
     people: [user],

@@ -18,6 +18,9 @@ pub data Totals {
   extra: Int,
   late: Int,
   returned: Int,
+  spent: Int,
+  left_to_spend: Int,
+  with_treasurer: Int,
   is_canceled: Bool,
 }
 
@@ -59,6 +62,9 @@ pub fn Books.totals(self) -> Totals {
     extra: @fund.extra(),
     late: @fund.late(),
     returned: @fund.returned(),
+    spent: @fund.spent,
+    left_to_spend: if @fund.is_canceled { 0 } else { @fund.price - @fund.spent },
+    with_treasurer: @fund.with_treasurer(),
     is_canceled: @fund.is_canceled,
   }
 }

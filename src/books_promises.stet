@@ -31,6 +31,9 @@ pub spec fn Books.has_totals(self, totals: Totals) -> Bool {
     and totals.extra == @paid_extra()
     and totals.late == max(0, @paid_in() - @fund.price)
     and totals.returned == @paid_back()
+    and totals.spent == @fund.spent
+    and totals.left_to_spend == (if @fund.is_canceled { 0 } else { @fund.price - @fund.spent })
+    and totals.with_treasurer == @paid_in() - @paid_back() - @fund.spent
     and totals.is_canceled == @fund.is_canceled
 }
 

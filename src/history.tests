@@ -264,6 +264,9 @@ fn Tower.expect_shown(self, shown: Shown, model: Model, own: [Int]) {
     extra: floors.sum(it => model.extra(it)),
     late: model.late(),
     returned: floors.sum(it => model.returned(it)),
+    spent: 0,
+    left_to_spend: if model.is_canceled { 0 } else { model.price },
+    with_treasurer: model.received() - floors.sum(it => model.returned(it)),
     is_canceled: model.is_canceled,
   }
 }

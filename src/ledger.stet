@@ -31,6 +31,14 @@ pub data Voided { reason: Text, name: Text, at: Moment }
 
 pub Voided is fields.Fields
 
+pub fn Voided.new(db: State, voiding: Voiding) -> Voided {
+  Voided {
+    reason: voiding.reason,
+    name: voiding.voider_name else account.name_of(db, voiding.voided_by),
+    at: voiding.voided_at,
+  }
+}
+
 pub data Line {
   key id: Text,
   repair_id: Text,
@@ -73,11 +81,7 @@ fn line_for(db: State, found: access.FoundEntry) -> Line {
     is_correction: entry.is_correction,
     recorded_at: entry.recorded_at,
     recorded_by: entry.recorder_name else account.name_of(db, entry.recorded_by),
-    voided: entry.voiding.map(it => Voided {
-      reason: it.reason,
-      name: it.voider_name else account.name_of(db, it.voided_by),
-      at: it.voided_at,
-    }),
+    voided: entry.voiding.map(it => Voided(db, it)),
   }
 }
 

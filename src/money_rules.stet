@@ -79,3 +79,10 @@ fn matches_entries(db: State, repair_id: Str) -> Bool {
 
   sums.size == 0
 }
+
+// Whether what's spent in a repair's fund is its payments to contractors, less their refunds.
+fn matches_spending(db: State, repair_id: Str) -> Bool {
+  standing = db.spending.all().under(repair_id).values().filter(it => it.voiding is none)
+  fund = opened(db.funds.get(repair_id) else return standing.is_empty())
+  fund.spent == standing.sum(it => if it.flow is :paid { Int(it.amount) } else { -it.amount })
+}

@@ -13,7 +13,7 @@ import ./account
 
 with scenarios
 
-fn rename(client: TestClient, name: Str) {
+pub fn rename(client: TestClient, name: Str) {
   _ = client.send(Server.account.rename(Edit.of(client.send(Server.account.me()).name, name)))
 }
 

@@ -88,6 +88,21 @@ pub EntryIndexes is store.Indexes<(Text, Text), Private<Entry>> {
   fn add_keys(edit self, _key: (Text, Text), entry: Private<Entry>) { @apartment.add(entry.owner) }
 }
 
+pub type Flow = paid | refunded
+
+// Money that passed between the treasurer and a contractor, which every resident may see.
+pub data ContractorEntry {
+  flow: Flow,
+  contractor: Name,
+  amount: Amount,
+  method: Method,
+  note: Note,
+  recorded_at: Moment,
+  recorded_by: Text,
+  recorder_name: Text,
+  voiding: Voiding? = none,
+}
+
 pub type State {
   pub names: store.Table<Text, Name> = store.Table(),  // by user id
   pub building: Building = Building {},
@@ -108,6 +123,9 @@ pub type State {
   // By the repair's id and the apartment's. Paying an offer doesn't change its row, so voiding that
   // payment opens it again.
   pub offers: store.Table<(Text, Text), Private<Pledge>> = store.Table(),
+
+  // By the repair's id and the entry's.
+  pub spending: store.Table<(Text, Text), ContractorEntry> = store.Table(),
 }
 
 pub State is store.Tables
@@ -154,7 +172,19 @@ pub State is saved_state.Stored {
   // This runs after every change, whichever mutation, job or sign-up made it. If a rule is broken,
   // nothing is saved.
   fn rules(before: State, after: State, edit tx: saved_state.Tx) {
-    State { names, building, apartments, homes, requests, repairs, funds, entries, offers } = after
+    State {
+      names,
+      building,
+      apartments,
+      homes,
+      requests,
+      repairs,
+      funds,
+      entries,
+      offers,
+      spending,
+    } = after
+
     is_treasurer = tx.role >= Role.treasurer.rank()
 
     only_own_name = names.all_changes(before.names, (user_id, _, _) => user_id == tx.user_id)
@@ -177,6 +207,7 @@ pub State is saved_state.Stored {
     same_books = repairs.all_changes(before.repairs, (_, _, _) => false)
       and funds.all_changes(before.funds, (_, _, _) => false)
       and entries.all_changes(before.entries, (_, _, _) => false)
+      and spending.all_changes(before.spending, (_, _, _) => false)
     kept_books =
       tx.keeps_rule("only a treasurer can change a repair or its money", is_treasurer or same_books)
     proved require kept_books
@@ -195,6 +226,10 @@ pub State is saved_state.Stored {
     proved require kept_offers
 
     only_voided = entries.all_changes(before.entries, (_, was, now) => is_added_or_voided(was, now))
+      and spending.all_changes(before.spending, (_, was, now) => {
+        was is none or (now is some(later) and was == ContractorEntry { ..later, voiding: none })
+      })
+
     kept_entries = tx.keeps_rule("an entry is never edited or removed, only voided", only_voided)
     proved require kept_entries
 
@@ -230,6 +265,13 @@ pub State is saved_state.Stored {
       })
 
     checks.guard_rule("each account equals its entries that aren't voided", adds_up)
+
+    spent_adds_up = after.funds.all_changes(before.funds, (id, _, _) => matches_spending(after, id))
+      and after.spending.all_changes(before.spending, ((id, _), _, _) => {
+        after.funds.get(id) != before.funds.get(id) or matches_spending(after, id)
+      })
+
+    checks.guard_rule("what's spent equals the contractor's unvoided entries", spent_adds_up)
 
     paired = after.repairs.all_changes(before.repairs, (id, _, _) => keeps_pair(before, after, id))
       and after.funds.all_changes(before.funds, (id, _, _) => keeps_pair(before, after, id))

@@ -149,6 +149,55 @@ test "surplus, and what's handed back of it, has to equal the entries too" {
   expect is_saved == (has_payment and has_return)
 }
 
+const deposit = ContractorEntry {
+  flow: :paid,
+  contractor: "Sayed",
+  amount: 30,
+  method: :cash,
+  note: "",
+  recorded_at: Moment.epoch(),
+  recorded_by: "hoda",
+  recorder_name: "Hoda",
+}
+
+// Saves this entry for the pump, and its fund with this much spent.
+fn put_deposit(edit db: State, entry: ContractorEntry?, spent: Int) {
+  var fund = opened(db.funds.get("pump") else panic("the sample has it"))
+  if fund.spent > 0 {
+    fund.recover(fund.spent) catch _ { panic("that was spent") }
+  }
+
+  if spent > 0 {
+    fund.spend(spent) catch _ { panic("that was received") }
+  }
+
+  db.put_fund("pump", fund)
+  if entry is some(row) {
+    db.spending.put(("pump", "2"), row)
+  } else {
+    db.spending.remove(("pump", "2"))
+  }
+}
+
+test "what's spent equals the contractor's unvoided entries" {
+  expect is_only_for_treasurers(db => put_deposit(edit db, deposit, 30))
+  expect not is_allowed("hoda", db => put_deposit(edit db, deposit, each(0, 29)))
+  expect not is_allowed("hoda", db => put_deposit(edit db, none, 30))
+  expect not is_allowed("hoda", db => db.spending.put(("gone", "2"), deposit))
+}
+
+test "a contractor's entry is never edited or removed, only voided" {
+  var paid = sample_state()
+  put_deposit(edit paid, deposit, 30)
+  voiding = Voiding { reason: "A slip", voided_at: Moment.epoch(), voided_by: "hoda" }
+  (voided, edited) =
+    (ContractorEntry { ..deposit, voiding }, ContractorEntry { ..deposit, contractor: "Ali" })
+  expect is_allowed_from(paid, "hoda", db => put_deposit(edit db, voided, 0))
+  expect not is_allowed_from(paid, "hoda", db => put_deposit(edit db, edited, 30))
+  expect not is_allowed_from(paid, "hoda", db => put_deposit(edit db, none, 0))
+  expect is_only_for_treasurers(db => put_deposit(edit db, voided, 0))
+}
+
 test "each repair has a fund, and each fund has a repair" {
   expect not is_allowed("hoda", db => db.repairs.remove("motor"))
   expect not is_allowed("hoda", db => db.funds.remove("motor"))

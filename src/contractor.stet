@@ -1,0 +1,146 @@
+// The record of money that the treasurer has paid a contractor, or had back from him.
+import calls { CallError, Seen }
+import fields
+import server/backend { Staff, Tx, User }
+import ../share/values { Amount, Name, Note, Reason }
+import ./access
+import ./account
+import ./fund { Fund, SpendingRefusal }
+import ./ledger { Voided }
+import ./state { ContractorEntry, Flow, Method, State, Voiding }
+
+// ## Reading
+
+pub data Receipt {
+  key id: Text,
+  flow: Flow,
+  contractor: Text,
+  amount: Int,
+  method: Method,
+  note: Text,
+  recorded_at: Moment,
+  recorded_by: Text,
+  voided: Voided?,
+}
+
+pub Receipt is fields.Fields
+
+// Newest first. Every resident sees these.
+export query receipts(user: User, db: State, repair_id: Text) -> List<Receipt> {
+  _ = access.viewer(db, user)
+  db.spending.all().under(repair_id).reversed().to_list().map(((key, entry)) => Receipt {
+    id: key.1,
+    flow: entry.flow,
+    contractor: entry.contractor,
+    amount: entry.amount,
+    method: entry.method,
+    note: entry.note,
+    recorded_at: entry.recorded_at,
+    recorded_by: entry.recorder_name,
+    voided: entry.voiding.map(it => Voided(db, it)),
+  })
+}
+
+// ## Recording
+
+// How many receipts the treasurer saw, and how many of those were voided. Unlike what's spent,
+// these only go up, so a refund can't make a form that's out of date match again.
+pub data Tally { repair_id: Text, recorded: Int, voided: Int }
+
+pub data Payment { contractor: Name, amount: Amount, method: Method = :cash, note: Note = "" }
+
+export mutation record(
+  treasurer: Staff,
+  edit db: State,
+  edit tx: Tx,
+  seen: Seen<Tally>,
+  flow: Flow,
+  payment: Payment,
+) {
+  repair_id = seen.value.repair_id
+  var money = access.books_of(db, treasurer, repair_id).fund
+  earlier = db.spending.all().under(repair_id).values()
+  voided = earlier.count(it => it.voiding is not none)
+  seen.check_unchanged(
+    Tally { repair_id, recorded: earlier.size, voided },
+    message: "The contractor's receipts have just changed. Check that this money isn't recorded already.",
+  )
+
+  Payment { contractor, amount, method, note } = payment
+  move(edit money, amount, flow is :paid) catch why { fail explain_entry(why) }
+  db.spending.insert((repair_id, tx.new_id()), ContractorEntry {
+    flow,
+    contractor,
+    amount,
+    method,
+    note,
+    recorded_at: tx.now,
+    recorded_by: tx.user_id,
+    recorder_name: account.name_of(db, tx.user_id),
+  })
+
+  db.put_fund(repair_id, money)
+}
+
+// An entry never changes, so its id says all that the treasurer saw.
+export mutation void(
+  treasurer: Staff,
+  edit db: State,
+  edit tx: Tx,
+  repair_id: Text,
+  entry_id: Text,
+  reason: Reason,
+) {
+  entry = db.spending.get((repair_id, entry_id)) else fail calls.not_found()
+  if entry.voiding is not none { fail calls.invalid("That entry has already been voided.") }
+
+  var money = access.books_of(db, treasurer, repair_id).fund
+  move(edit money, entry.amount, entry.flow is :refunded) catch why { fail explain_void(why) }
+  voiding = Voiding {
+    reason,
+    voided_at: tx.now,
+    voided_by: tx.user_id,
+    voider_name: db.names.get(tx.user_id),
+  }
+
+  db.spending.put((repair_id, entry_id), ContractorEntry { ..entry, voiding })
+  db.put_fund(repair_id, money)
+}
+
+fn move(edit money: Fund, amount: Amount, is_to_contractor: Bool) {
+  if is_to_contractor { money.spend(amount) } else { money.recover(amount) }
+}
+
+fn explain_entry(refusal: SpendingRefusal) -> CallError {
+  match refusal {
+    :canceled => canceled()
+    :above_price(most) => calls.invalid(
+      `Only EGP {most} of the price is left to pay. If the bill is higher, revise the price first.`,
+      field: "amount",
+    ).with_value("most", most.with_commas())
+    :above_received(most) => calls.invalid(
+      `Only EGP {most} of the money received hasn't been spent.`,
+      field: "amount",
+    ).with_value("most", most.with_commas())
+    :below_zero(most) => calls.invalid(
+      `Only EGP {most} has been spent, so no more than that can be refunded.`,
+      field: "amount",
+    ).with_value("most", most.with_commas())
+  }
+}
+
+fn explain_void(refusal: SpendingRefusal) -> CallError {
+  match refusal {
+    :canceled => canceled()
+    :above_price(_) => calls.invalid("Without this refund, more than the price would be spent.")
+    :above_received(_) =>
+      calls.invalid("Without this refund, more would be spent than has been received.")
+    :below_zero(_) => calls.invalid(
+      "Without this payment, more would be refunded than was paid. Void the refund first."
+    )
+  }
+}
+
+fn canceled() -> CallError {
+  calls.invalid("This repair was canceled, so what's spent on it has to stay at nothing.")
+}

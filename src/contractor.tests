@@ -1,0 +1,183 @@
+import calls { ExportCall }
+import tasks
+import server/scenarios { TestClient, anonymous, kill, start }
+import ./account { joined }
+import ./homes { resident }
+import ./ledger { pay, recording, voiding }
+import ./main { play }
+import ./people { invited }
+import ./receipts { rename }
+import ./repairs { add_motor, closing, small_tower }
+
+with scenarios
+
+// The call that records the contractor's money, from a screen that shows his receipts as they are.
+pub fn spending(
+  client: TestClient,
+  repair_id: Str,
+  amount: Int,
+  flow: Flow = :paid,
+) -> ExportCall<()> {
+  all = client.send(Server.contractor.receipts(repair_id))
+  seen = Tally { repair_id, recorded: all.size, voided: all.count(it => it.voided is not none) }
+  Server.contractor.record(Seen.of(seen), flow, Payment { contractor: "Sayed", amount })
+}
+
+pub fn spend(treasurer: TestClient, repair_id: Str, amount: Int) {
+  treasurer.send(spending(treasurer, repair_id, amount))
+}
+
+pub fn refund(treasurer: TestClient, repair_id: Str, amount: Int) {
+  treasurer.send(spending(treasurer, repair_id, amount, flow: :refunded))
+}
+
+pub fn void_receipt(treasurer: TestClient, repair_id: Str, newest: Int) {
+  id = copy treasurer.send(Server.contractor.receipts(repair_id))[newest].id
+  treasurer.send(Server.contractor.void(repair_id, id, "A slip"))
+}
+
+// What's spent, what's left to pay him, and what's with the treasurer.
+pub fn figures(client: TestClient, repair_id: Str) -> (Int, Int, Int) {
+  totals = copy client.send(Server.repairs.one(repair_id)).summary.totals
+  (totals.spent, totals.left_to_spend, totals.with_treasurer)
+}
+
+test "a deposit comes from what's received, and the rest of the bill stops at the price" {
+  play(() => {
+    hoda = small_tower()
+    (motor, amr) = (add_motor(hoda), resident("amr", ["G1"]))
+    pay(hoda, motor, "301", 400)
+    expect spend(hoda, motor, 401) fails e
+      and e.message.starts_with("Only EGP 400 of the money received")
+    accounts = hoda.send(Server.ledger.accounts(motor))
+    spend(hoda, motor, 300)
+    expect hoda.send(Server.ledger.accounts(motor)) == accounts
+
+    pay(hoda, motor, "101", 1_000)
+    pay(hoda, motor, "201", 300)
+    expect spend(hoda, motor, 701) fails e and e.message.starts_with("Only EGP 700 of the price")
+    spend(hoda, motor, 700)
+    expect amr.send(Server.contractor.receipts(motor)).map(it => it.amount) == [700, 300]
+    expect figures(amr, motor) == (1_000, 0, 300)
+    expect hoda.send(voiding(hoda, motor, 2)) fails e
+      and e.message.starts_with("The contractor has been paid from this money")
+  })
+}
+
+test "a repair is only canceled once all is refunded, and then nothing more is spent" {
+  play(() => {
+    hoda = small_tower()
+    motor = add_motor(hoda)
+    pay(hoda, motor, "101", 200)
+    pay(hoda, motor, "301", 400)
+    spend(hoda, motor, 500)
+    expect hoda.send(Server.repairs.cancel(closing(hoda, motor))) fails e
+      and e.message.contains("Record his refund, or revise the price down to what he keeps")
+    expect refund(hoda, motor, 501) fails e and e.message.starts_with("Only EGP 500 has been spent")
+
+    refund(hoda, motor, 500)
+    hoda.send(Server.repairs.cancel(closing(hoda, motor)))
+    expect void_receipt(hoda, motor, each(0, 1)) fails e and e.message.contains("was canceled")
+    expect spend(hoda, motor, 1) fails e and e.message.contains("was canceled")
+    expect figures(hoda, motor) == (0, 0, 600)
+  })
+}
+
+test "a void is refused if what's spent would go below zero, or above what's received" {
+  play(() => {
+    hoda = small_tower()
+    motor = add_motor(hoda)
+    pay(hoda, motor, "301", 400)
+    spend(hoda, motor, 400)
+    refund(hoda, motor, 100)
+    expect void_receipt(hoda, motor, 1) fails e and e.message.ends_with("Void the refund first.")
+    spend(hoda, motor, 1)
+    expect void_receipt(hoda, motor, 1) fails e and e.message.ends_with("than has been received.")
+    for newest in 0..3 { void_receipt(hoda, motor, newest) }
+    expect void_receipt(hoda, motor, 0) fails e and e.message.contains("already been voided")
+    expect figures(hoda, motor) == (0, 1_000, 400)
+  })
+}
+
+test "a receipt keeps what was typed, and the names that its treasurers had" {
+  play(() => {
+    (hoda, (sami, _)) = (small_tower(), invited("sami", :treasurer))
+    (motor, amr) = (add_motor(hoda), resident("amr", ["G1"]))
+    pay(hoda, motor, "301", 400)
+    payment = Payment { contractor: "Nile Lifts", amount: 70, method: :bank, note: "Deposit" }
+    seen = Seen.of(Tally { repair_id: motor, recorded: 0, voided: 0 })
+    sami.send(Server.contractor.record(seen, :paid, payment))
+    void_receipt(hoda, motor, 0)
+    for treasurer in [copy hoda, copy sami] { rename(treasurer, "Nadia") }
+    kill()
+    start([])
+
+    [receipt] = amr.send(Server.contractor.receipts(motor)) else panic("there's one receipt")
+    expect (receipt.contractor, receipt.amount, receipt.method, receipt.note)
+      == ("Nile Lifts", 70, :bank, "Deposit")
+    expect receipt.recorded_by == "sami" and receipt.voided?.name == "Treasurer"
+    expect receipt.voided?.reason == "A slip"
+  })
+}
+
+test "only a treasurer records the contractor's money, and only neighbors see it" {
+  play(() => {
+    hoda = small_tower()
+    (motor, amr) = (add_motor(hoda), resident("amr", ["G1"]))
+    pay(hoda, motor, "301", 400)
+    spend(hoda, motor, 100)
+    expect spend(amr, motor, 1) fails e and e.kind is :forbidden
+    expect void_receipt(amr, motor, 0) fails e and e.kind is :forbidden
+    expect joined("mal").send(Server.contractor.receipts(motor)) fails e and e.kind is :forbidden
+    expect anonymous().send(Server.contractor.receipts(motor)) fails e and e.kind is :signed_out
+  })
+}
+
+test "a form is out of date after a payment and its refund, but not after a neighbor pays" {
+  play(() => {
+    hoda = small_tower()
+    motor = add_motor(hoda)
+    call = spending(hoda, motor, 50)
+    pay(hoda, motor, "301", 400)
+    hoda.send(call)
+    refund(hoda, motor, 50)
+    expect hoda.send(call) fails e and e.code == "changed_elsewhere"
+  })
+}
+
+test "two treasurers who pay the contractor at once record it once" {
+  play(() => {
+    treasurers = [small_tower(), invited("sami", :treasurer).0]
+    motor = add_motor(treasurers[0])
+    pay(treasurers[0], motor, "301", 400)
+    call = spending(treasurers[0], motor, 50)
+    replies = simulate(only: [], () => tasks.map_index(2, i => treasurers[i].post_call(call)))
+    expect replies.count(reply => reply.status() == 200) == 1
+    expect figures(treasurers[0], motor) == (50, 950, 350)
+  })
+}
+
+test "of a deposit and a void of the money that it comes from, at once, one is taken" {
+  play(() => {
+    hoda = small_tower()
+    motor = add_motor(hoda)
+    pay(hoda, motor, "301", 400)
+    both = [spending(hoda, motor, 400), voiding(hoda, motor, 0)]
+    replies = simulate(only: [], () => tasks.map_index(2, i => hoda.post_call(both[i])))
+    expect replies.map(reply => reply.status()).sorted() == [200, 400]
+    expect figures(hoda, motor)
+      == if replies[0].status() == 200 { (400, 600, 0) } else { (0, 1_000, 0) }
+  })
+}
+
+test "a payment to the contractor is saved once, even if the server crashes or its disk fails" {
+  play(() => {
+    hoda = small_tower()
+    motor = add_motor(hoda)
+    pay(hoda, motor, "301", 400)
+    (call, same_key) = (spending(hoda, motor, 100), hoda.with_header("idempotency-key", "k"))
+    _ = simulate(() => same_key.post_call(call))
+    same_key.send(call)
+    expect figures(hoda, motor).0 == 100 and hoda.send(Server.contractor.receipts(motor)).size == 1
+  })
+}
