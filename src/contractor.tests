@@ -8,6 +8,7 @@ import ./main { play }
 import ./people { invited }
 import ./receipts { rename }
 import ./repairs { add_motor, closing, small_tower }
+import ./cash
 
 with scenarios
 
@@ -58,7 +59,7 @@ test "a deposit comes from what's received, and the rest of the bill stops at th
     expect spend(hoda, motor, 701) fails e and e.message.starts_with("Only EGP 700 of the price")
     spend(hoda, motor, 700)
     expect amr.send(Server.contractor.receipts(motor)).map(it => it.amount) == [700, 300]
-    expect figures(amr, motor) == (1_000, 0, 300)
+    expect figures(amr, motor) == (1_000, 0, 300) and hoda.send(Server.cash.to_hold()).total == 700
     expect hoda.send(voiding(hoda, motor, 2)) fails e
       and e.message.starts_with("The contractor has been paid from this money")
   })

@@ -94,9 +94,8 @@ pub fn Fund.late(self) -> Int { max(0, @received() - @price) }
 // This leaves out surplus, as every total does.
 pub fn Fund.with_treasurer(self) -> Int { @received() - @returned() - @spent }
 
-pub fn Fund.cash_to_hold(self) -> Int {
-  @with_treasurer() + @stakes.sum(stake => stake.surplus - stake.surplus_returned)
-}
+pub fn Fund.surplus_ready(self) -> Int { @stakes.sum(it => it.surplus - it.surplus_returned) }
+pub fn Fund.cash_to_hold(self) -> Int { @with_treasurer() + @surplus_ready() }
 
 // All that an apartment has become entitled to apart from surplus, including what it has already
 // been handed.

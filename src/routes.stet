@@ -4,6 +4,7 @@ import server/http
 import ./account
 import ./account_mail
 import ./apartments
+import ./cash
 import ./contractor
 import ./homes
 import ./ledger
@@ -24,6 +25,7 @@ pub fn config() -> http.Config {
 pub fn add(edit router: backend.Router) {
   account.add_routes(edit router)
   apartments.add_routes(edit router)
+  cash.add_routes(edit router)
   contractor.add_routes(edit router)
   homes.add_routes(edit router)
   ledger.add_routes(edit router)

@@ -450,5 +450,20 @@
   "text: Only a payment can be a correction, on a repair that has a voided payment.": "التصحيح للدفعات فقط، وفي إصلاح أُلغي فيه قيد دفعة.",
   "text: This repair was canceled, so it takes no corrections.": "أُلغي هذا الإصلاح، فلا يقبل تصحيحًا.",
   "text: Press again to find out if this was saved. It won't be recorded twice.": "اضغط مرة أخرى لتعرف إن كان قد حُفظ. لن يُسجَّل مرتين.",
-  "site/src/entries_table.Say.voided: Voided by {name} on {day}: {reason}": "ألغاه {name} في {day}: {reason}"
+  "site/src/entries_table.Say.voided: Voided by {name} on {day}: {reason}": "ألغاه {name} في {day}: {reason}",
+  "text: Cash to hold": "النقد الواجب وجوده",
+  "text: Cash to hold in all": "إجمالي النقد الواجب وجوده",
+  "text: With the treasurer": "لدى أمين الصندوق",
+  "text: Surplus to hand back": "فائض لم يُردّ بعد",
+  "text: Cash box": "الخزينة",
+  "text: Only EGP {most} has been spent, so no more than that can be refunded.": "المصروف {most} جنيه فقط، فلا يمكن استرداد أكثر منه.",
+  "text: Only EGP {most} of the money received hasn't been spent.": "لم يبقَ من المستلَم دون صرف إلا {most} جنيه.",
+  "text: Only EGP {most} of the price is left to pay. If the bill is higher, revise the price first.": "المتبقي من التكلفة {most} جنيه فقط. إن كانت الفاتورة أعلى فراجع التكلفة أولًا.",
+  "text: The contractor has been paid EGP {spent}, so this can't be canceled. Record his refund, or revise the price down to what he keeps, so that everyone shares the loss.": "دُفع للمقاول {spent} جنيه، فلا يمكن الإلغاء. سجّل ما ردّه، أو راجع التكلفة وخفّضها إلى ما يحتفظ به، ليتقاسم الجميع الخسارة.",
+  "text: The contractor has been paid from this money, and what's spent can't be more than what's received. Record his refund, or the money that replaces this, first.": "دُفع للمقاول من هذا المال، ولا يجوز أن يزيد المصروف على المستلَم. سجّل أولًا ما ردّه، أو المبلغ الذي يحلّ محل هذا.",
+  "text: This repair was canceled, so what's spent on it has to stay at nothing.": "أُلغي هذا الإصلاح، فيجب أن يبقى المصروف عليه صفرًا.",
+  "text: Without this payment, more would be refunded than was paid. Void the refund first.": "دون هذه الدفعة يزيد المستردّ على المدفوع. ألغِ قيد الاسترداد أولًا.",
+  "text: Without this refund, more than the price would be spent.": "دون هذا الاسترداد يزيد المصروف على التكلفة.",
+  "text: Without this refund, more would be spent than has been received.": "دون هذا الاسترداد يزيد المصروف على المستلَم.",
+  "text: The contractor's receipts have just changed. Check that this money isn't recorded already.": "تغيّرت إيصالات المقاول للتو. تأكد أن هذا المبلغ لم يُسجَّل من قبل."
 }

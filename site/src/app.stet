@@ -7,6 +7,7 @@ import ../../share/joining { not_let_in }
 import ./layout { Bare, Layout }
 import ./account_screen
 import ./building_screen
+import ./cash_screen
 import ./home_screen
 import ./people_screen
 import ./repair_forms

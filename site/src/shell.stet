@@ -34,6 +34,7 @@ pub view Shell(children: view()) in Layout {
             icon={icons.hand_coins}
             label={translate("Unpaid")}
           />
+          <NavLink to="/cash" section="cash" icon={icons.banknote} label={translate("Cash box")}/>
           <NavLink
             to="/building"
             section="building"
