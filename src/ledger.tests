@@ -2,7 +2,7 @@ import calls { ExportCall }
 import tasks
 import test_server
 import test_tabs { css, role }
-import server/scenarios { TestClient, kill, start, wait }
+import server/scenarios { TestClient, becomes_true, kill, start, wait }
 import ./books { on_screen }
 import ./homes { resident }
 import ./main { play }
@@ -363,14 +363,15 @@ test "after ten minutes of lost replies, one press closes the form as a success"
     motor = add_motor(hoda)
     tab = hoda.open_tab("/repairs/{motor}")
     tab.click("Receive from Apartment 101")
-    tab.set_network(:lost_reply(test_server.every_time), only: each("", "/_calls/"))
+    only = each("", "/_calls/")
+    tab.set_network(:lost_reply(test_server.every_time), only: only)
     tab.click("Record it")
     wait(10m)
     tab.set_network(:ok)
-    for _ in 0..3 {
-      if tab.is_visible("Record it") { tab.click("Record it") }
-      wait(1s)
-    }
+    tab.click("Record it")
+
+    // If it's only calls that were lost, the page is still sending the first try, on its own timer.
+    expect becomes_true(if only == "" { 1s } else { 10s }, () => not tab.is_visible("Record it"))
 
     expect hoda.send(Server.ledger.of_repair(motor)).map(it => it.amount) == [200]
     expect tab.is_visible("Recorded.") and not tab.is_visible("Record it")
