@@ -174,15 +174,17 @@ fn first_offer(hoda: TestClient, repair_id: Str, number: Str, amount: Int) -> Ex
   )
 }
 
-// two_worlds can't make up these calls. The resident's offer is taken, and so is the newcomer's
-// request.
+// two_worlds and access_test can't make up these calls. The resident's offer is taken, and so is
+// the newcomer's request.
 fn try_writes(hoda: TestClient, amr: TestClient, newcomer: TestClient, repair_id: Str) {
   (seen, uncovered) = (closing(amr, repair_id), add_motor(hoda))
+  roof = Details { number: "Roof", floor: 9 }
   (offer, deposit) = (offering(amr, uncovered, 10), spending(amr, repair_id, 1))
   for (outsider, refusal) in [(anonymous(), 401), (copy newcomer, 403), (copy amr, 403)] {
     expect outsider.post_call(Server.repairs.cancel(seen)).status() == refusal
     expect outsider.post_call(Server.repairs.delete(seen)).status() == refusal
     expect outsider.post_call(deposit).status() == refusal
+    expect outsider.post_call(Server.apartments.add(roof)).status() == refusal
   }
 
   everyone = [anonymous(), copy newcomer, copy amr]

@@ -1,7 +1,10 @@
 import calls { ExportCall }
 import tasks
-import server/scenarios { TestClient, anonymous, kill, start }
+import test_server { every_time }
+import test_tabs { BrowserTab, css }
+import server/scenarios { TestClient, anonymous, kill, start, wait }
 import ./account { joined }
+import ./books { on_screen }
 import ./homes { resident }
 import ./ledger { pay, recording, voiding }
 import ./main { play }
@@ -180,5 +183,90 @@ test "a payment to the contractor is saved once, even if the server crashes or i
     _ = simulate(() => same_key.post_call(call))
     same_key.send(call)
     expect figures(hoda, motor).0 == 100 and hoda.send(Server.contractor.receipts(motor)).size == 1
+  })
+}
+
+// ## Through the page
+
+fn fill_in(tab: BrowserTab, amount: Int) {
+  tab.click("Pay the contractor")
+  tab.type("Contractor's name", "Sayed")
+  tab.type("Amount in pounds", "{amount}")
+}
+
+test "the treasurer pays, takes a refund and voids it, and a resident sees it all" with test_tabs {
+  play(() => {
+    hoda = small_tower()
+    motor = add_motor(hoda)
+    pay(hoda, motor, "301", 400)
+    (tab, amr) =
+      (hoda.open_tab("/repairs/{motor}"), resident("amr", ["G1"]).open_tab("/repairs/{motor}"))
+    expect on_screen(amr, ".spending dd") == ["EGP 0", "EGP 1,000", "EGP 400"]
+    fill_in(tab, 401)
+    tab.click("Record it")
+    expect tab.has_text(css(".field-error"), "Only EGP 400 of the money received")
+    tab.type("Amount in pounds", "300")
+    tab.type("Paid by", "InstaPay")
+    tab.type("Note (optional)", "Deposit")
+    tab.click("Record it")
+
+    tab.click("Record a refund")
+    expect tab.value("Contractor's name") == "Sayed"
+    tab.type("Amount in pounds", "20")
+    tab.click("Record it")
+    expect on_screen(tab, ".spending dd") == ["EGP 280", "EGP 720", "EGP 120"]
+    tab.click(css(".contractor-receipts tbody tr:first-child button"))
+    tab.type("What was wrong?", "It never came")
+    tab.click("Void it")
+
+    wait(15s)
+    expect on_screen(amr, ".spending dd") == ["EGP 300", "EGP 700", "EGP 100"]
+    expect on_screen(amr, ".contractor-receipts tbody tr") == [
+      "Sayed Mar 1, 2027 by Treasurer Refunded · Cash Voided by Treasurer on Mar 1, 2027: It never came EGP 20",
+      "Sayed Mar 1, 2027 by Treasurer Paid to him · InstaPay Deposit EGP 300",
+    ]
+    expect not amr.is_visible("Pay the contractor") and not amr.is_visible("Record a refund")
+  })
+}
+
+test "canceling doesn't promise back a deposit that's gone" with test_tabs {
+  play(() => {
+    hoda = small_tower()
+    motor = add_motor(hoda)
+    pay(hoda, motor, "301", 400)
+    spend(hoda, motor, 300)
+    tab = hoda.open_tab("/repairs/{motor}")
+    tab.click("Manage")
+    tab.click("Cancel repair")
+    expect tab.screen().contains("The contractor has been paid EGP 300, so this can't be canceled.")
+    expect not tab.is_visible("Yes, cancel it")
+  })
+}
+
+test "a payment is recorded once, after lost replies or from two treasurers' forms" with test_tabs {
+  set_time_limit(2m)
+  play(() => {
+    (hoda, (sami, _)) = (small_tower(), invited("sami", :treasurer))
+    motor = add_motor(hoda)
+    pay(hoda, motor, "301", 400)
+    (tab, other) = (hoda.open_tab("/repairs/{motor}"), sami.open_tab("/repairs/{motor}"))
+    fill_in(tab, 100)
+    tab.set_network(:lost_reply(every_time))
+    tab.click("Record it")
+    wait(10m)
+    tab.set_network(:ok)
+    expect tab.is_disabled("Amount in pounds")
+    tab.click("Record it")
+    wait(1s)
+    expect tab.is_visible("Recorded.") and not tab.is_visible("Record it")
+
+    for form in [copy tab, copy other] { fill_in(form, 50) }
+    tab.click("Record it")
+    wait(each(0s, 15s))
+    other.click("Record it")
+    expect other.has_text(css("dialog"), "changed")
+    kill()
+    start([])
+    expect figures(hoda, motor).0 == 150
   })
 }

@@ -3,6 +3,7 @@ import random
 import test_server { every_time }
 import test_tabs { BrowserTab, css }
 import server/scenarios { kill, start, wait }
+import ./contractor { spend }
 import ./ledger { pay }
 import ./main { play }
 import ./surplus { overpaid_motor }
@@ -39,6 +40,21 @@ test "a form records its money once and closes as a success, and a fresh one rec
     expect hoda.send(Server.ledger.of_repair(motor)).size == 5
     wait(45s)  // for a request that was held up
     expect hoda.send(Server.ledger.of_repair(motor)).size == 5
+  })
+}
+
+test "so does the form that pays the contractor" (seed: u32) {
+  set_time_limit(2m)
+  var rng = random.new(seed)
+  play(() => {
+    hoda = small_tower()
+    motor = overpaid_motor(hoda)
+    spend(hoda, motor, 1)  // so that the form has his name
+    tab = hoda.open_tab("/repairs/{motor}")
+    typed = keep_pressing(tab, "Pay the contractor", edit rng)
+    expect tab.is_visible("Recorded.") and not tab.is_visible("Record it")
+    wait(45s)  // for a request that was held up
+    expect hoda.send(Server.contractor.receipts(motor)).map(it => it.amount) == [typed, 1]
   })
 }
 

@@ -3,6 +3,7 @@ import calls { Edit, Seen }
 import time
 import tzdata
 import server/backend { Now, Staff, Tx, User }
+import ../share/refusals { still_spent }
 import ../share/shares
 import ../share/shares { Work, agreed_parts }
 import ../share/values { Amount, Name, Note }
@@ -177,12 +178,7 @@ export mutation cancel(treasurer: Staff, edit db: State, seen: Seen<Closing>) {
   }
 
   var canceled = access.books_of(db, treasurer, id).fund
-  canceled.cancel() catch spent {
-    fail calls.invalid(
-      `The contractor has been paid EGP {spent}, so this can't be canceled. Record his refund, or revise the price down to what he keeps, so that everyone shares the loss.`
-    ).with_value("spent", spent.amount.with_commas())
-  }
-
+  canceled.cancel() catch spent { fail still_spent(spent.amount) }
   db.put_fund(id, canceled)
 }
 

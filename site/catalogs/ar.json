@@ -465,5 +465,21 @@
   "text: Without this payment, more would be refunded than was paid. Void the refund first.": "دون هذه الدفعة يزيد المستردّ على المدفوع. ألغِ قيد الاسترداد أولًا.",
   "text: Without this refund, more than the price would be spent.": "دون هذا الاسترداد يزيد المصروف على التكلفة.",
   "text: Without this refund, more would be spent than has been received.": "دون هذا الاسترداد يزيد المصروف على المستلَم.",
-  "text: The contractor's receipts have just changed. Check that this money isn't recorded already.": "تغيّرت إيصالات المقاول للتو. تأكد أن هذا المبلغ لم يُسجَّل من قبل."
+  "text: The contractor's receipts have just changed. Check that this money isn't recorded already.": "تغيّرت إيصالات المقاول للتو. تأكد أن هذا المبلغ لم يُسجَّل من قبل.",
+  "site/src/contractor_forms.Say.voiding: Void {amount} for {contractor}?": "إلغاء قيد {amount} عن {contractor}؟",
+  "site/src/contractor_panel.Say.void: Void {amount} for {contractor}": "إلغاء قيد {amount} عن {contractor}",
+  "text: Payment to the contractor": "دفعة للمقاول",
+  "text: Refund from the contractor": "استرداد من المقاول",
+  "text: Contractor's name": "اسم المقاول",
+  "text: Every resident sees this too.": "يراها كل السكان أيضًا.",
+  "text: Spent": "المصروف",
+  "text: Left to pay him": "المتبقي للمقاول",
+  "text: It stops counting, but stays on the record with your reason, which every resident sees.": "لن يُحتسب، لكنه يبقى في السجل مع السبب، ويراه كل السكان.",
+  "text: Paying the contractor": "حساب المقاول",
+  "text: Pay the contractor": "ادفع للمقاول",
+  "text: Record a refund": "سجّل استردادًا",
+  "text: The contractor's receipts": "إيصالات المقاول",
+  "text: Paid to him": "دُفع له",
+  "text: Refunded": "مستردّ منه",
+  "text: Contractor": "المقاول"
 }

@@ -2,7 +2,8 @@
 import locale
 import messages { translate }
 import extra/data_table
-import ../../src/ledger { Line }
+import ../../src/ledger { Line, Voided }
+import ../../src/state { Method }
 import ./money_forms { VoidEntry }
 import ./wording { apartment_name, method_name, pounds }
 
@@ -54,16 +55,9 @@ pub view EntriesTable(lines: List<Line>, purpose: Purpose) {
           <a href="/repairs/{line.repair_id}"><bdi>{line.repair}</bdi></a>
           <small>{apartment_name(line.number)}</small>
         </span>
-        "recorded_at" => <span class="two-lines">
-          <span>{locale.moment_date(line.recorded_at)}</span>
-          <small>{say(:recorded_by(line.recorded_by))}</small>
-        </span>
+        "recorded_at" => <Recorded at={line.recorded_at} by={line.recorded_by}/>
         "direction" => <Description line={line}/>
-        "amount" => if line.voided is none {
-          "{pounds(line.amount)}"
-        } else {
-          <del>{pounds(line.amount)}</del>
-        }
+        "amount" => <EntryAmount amount={line.amount} is_voided={line.voided is not none}/>
         else => if line.voided is none {
           <button
             class="ghost small"
@@ -90,15 +84,36 @@ view Description(line: Line) {
     :surplus_handed_back => translate("Surplus handed back")
   }
 
+  <Particulars
+    what={@what}
+    is_going_back={line.direction is not :received}
+    method={line.method}
+    note={line.note}
+    voided={line.voided}
+  />
+}
+
+// ## The cells that other tables of receipts share
+
+pub view Recorded(at: Moment, by: Str) {
   <span class="two-lines">
-    <span class.success={line.direction is not :received}>
-      "{@what} · {method_name(line.method)}"
-    </span>
-    if not line.note.is_blank() { <small><bdi>{line.note}</bdi></small> }
-    if line.voided is some(voided) {
+    <span>{locale.moment_date(at)}</span>
+    <small>{say(:recorded_by(by))}</small>
+  </span>
+}
+
+pub view Particulars(what: Str, is_going_back: Bool, method: Method, note: Str, voided: Voided?) {
+  <span class="two-lines">
+    <span class.success={is_going_back}>"{what} · {method_name(method)}"</span>
+    if not note.is_blank() { <small><bdi>{note}</bdi></small> }
+    if voided is some(mark) {
       <small class="danger">
-        {say(:voided(voided.name, locale.moment_date(voided.at), voided.reason))}
+        {say(:voided(mark.name, locale.moment_date(mark.at), mark.reason))}
       </small>
     }
   </span>
+}
+
+pub view EntryAmount(amount: Int, is_voided: Bool) {
+  if is_voided { <del>{pounds(amount)}</del> } else { "{pounds(amount)}" }
 }

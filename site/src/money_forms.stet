@@ -80,14 +80,7 @@ pub view RecordMoney(
           disabled={@is_locked}
           required
         />
-        <label>
-          {translate("Paid by")}
-          <select value={edit @draft.method} disabled={@is_locked}>
-            for method in Method.all {
-              <option value={method.name}>{method_name(method)}</option>
-            }
-          </select>
-        </label>
+        <MethodField value={edit @draft.method} disabled={@is_locked}/>
       </div>
       // A box that's ticked stays, so that it can be unticked if the repair is canceled meanwhile.
       if direction is :received and (may_correct or @is_correction) {
@@ -104,9 +97,7 @@ pub view RecordMoney(
         </div>
       }
       if @is_locked {
-        <p class="alert">
-          {translate("Press again to find out if this was saved. It won't be recorded twice.")}
-        </p>
+        <PressAgain/>
       } else if direction is :received and @draft.amount.value() is some(amount) {
         <Split
           amount={amount}
@@ -125,6 +116,24 @@ pub view RecordMoney(
       <FormButtons save={translate("Record it")} on.cancel={on.close()}/>
     </form>
   </FormDialog>
+}
+
+pub view MethodField(...select) {
+  <label>
+    {translate("Paid by")}
+    <select ...>
+      for method in Method.all {
+        <option value={method.name}>{method_name(method)}</option>
+      }
+    </select>
+  </label>
+}
+
+// What a form says while it's locked.
+pub view PressAgain() {
+  <p class="alert">
+    {translate("Press again to find out if this was saved. It won't be recorded twice.")}
+  </p>
 }
 
 // How much of a payment will be extra, and how much surplus.

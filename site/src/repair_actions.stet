@@ -5,6 +5,7 @@ import messages { translate }
 import router
 import widgets/dialog
 import widgets/menus
+import ../../share/refusals { still_spent }
 import ../../src/ledger
 import ../../src/repairs { Closing, Shown }
 import ./wording { pounds }
@@ -22,6 +23,9 @@ pub view RepairActions(repair: Shown) {
 
   action cancel() {
     skip if running
+
+    // The server would refuse, so don't first promise the residents money that's gone.
+    if @totals.spent > 0 { fail still_spent(@totals.spent) }
 
     // The totals leave out surplus, which the treasurer holds too.
     debtors = await Server.ledger.accounts(repair.id)

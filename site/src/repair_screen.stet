@@ -3,8 +3,10 @@ import locale
 import messages { translate }
 import ../../src/account
 import ../../src/books { Account }
+import ../../src/contractor
 import ../../src/ledger
 import ../../src/repairs { Shown }
+import ./contractor_panel { ContractorPanel }
 import ./funding { BuildingTotals, Deadline, Progress, StageBadge, WorkTile, percent_of }
 import ./own_account { OwnAccount }
 import ./repair_actions { RepairActions }
@@ -16,6 +18,7 @@ import ./wording { how_divided, work_name }
 view RepairScreen(id: Text) at "/repairs/{id}" in Shell {
   live me = await Server.account.me()
   live repair = await Server.repairs.one(id)
+  live receipts = await Server.contractor.receipts(id)
 
   <title>{@repair.details.title}</title>
   <main class="flow">
@@ -24,20 +27,25 @@ view RepairScreen(id: Text) at "/repairs/{id}" in Shell {
       if @me.is_treasurer { <RepairActions repair={@repair}/> }
     </header>
     if @me.is_treasurer {
-      <ForTreasurer repair={@repair} how_to_pay={@me.how_to_pay}/>
+      <ForTreasurer repair={@repair} how_to_pay={@me.how_to_pay}>
+        <ContractorPanel repair={@repair} receipts={@receipts} is_treasurer={true}/>
+      </ForTreasurer>
     } else {
-      <ForResident repair={@repair} how_to_pay={@me.how_to_pay}/>
+      <ForResident repair={@repair} how_to_pay={@me.how_to_pay}>
+        <ContractorPanel repair={@repair} receipts={@receipts} is_treasurer={false}/>
+      </ForResident>
     }
   </main>
 }
 
-view ForResident(repair: Shown, how_to_pay: Str) {
+view ForResident(repair: Shown, how_to_pay: Str, children: view()) {
   live lights = Map.of(repair.summary.own, account => (account.number, Light.own))
 
   <div class="main-and-side">
     <div class="stack sections">
       <Overview repair={repair}/>
       <OwnAccounts repair={repair} how_to_pay={how_to_pay}/>
+      children()
     </div>
     <Division repair={repair} lights={@lights}>
       if not @lights.is_empty() { {translate("The lit window is yours.")} }
@@ -45,7 +53,7 @@ view ForResident(repair: Shown, how_to_pay: Str) {
   </div>
 }
 
-view ForTreasurer(repair: Shown, how_to_pay: Str) {
+view ForTreasurer(repair: Shown, how_to_pay: Str, children: view()) {
   live debtors = Server.ledger.accounts(repair.id)
   live lights = Map.of(@debtors else [], it => (it.account.number, light_for(it.account)))
 
@@ -53,6 +61,7 @@ view ForTreasurer(repair: Shown, how_to_pay: Str) {
     <div class="stack sections">
       <Overview repair={repair}/>
       if @debtors is some(loaded) { <RepairBooks repair={repair} debtors={loaded}/> }
+      children()
       <OwnAccounts repair={repair} how_to_pay={how_to_pay}/>
     </div>
     <Division repair={repair} lights={@lights}>

@@ -1,0 +1,124 @@
+// The dialogs in which the treasurer records the contractor's money, or voids a mistake.
+import calls { Seen }
+import editing { Draft }
+import messages { translate }
+import widgets/toasts
+import ../../src/books { Totals }
+import ../../src/contractor { Payment, Receipt, Tally }
+import ../../src/repairs { Shown }
+import ../../src/state { Flow }
+import ./funding { Figure }
+import ./layout { Field, FormButtons, FormDialog }
+import ./money_forms { MethodField, PressAgain }
+import ./wording { pounds }
+
+table Say                                 | text: Literal? {
+  voiding(amount: Text, contractor: Text) | `Void {amount} for {contractor}?`
+}
+
+Say is translated
+
+pub view RecordSpending(repair: Shown, receipts: List<Receipt>, flow: Flow, on.close) {
+  live decision = calls.deciding_on(Tally {
+    repair_id: repair.id,
+    recorded: receipts.size,
+    voided: receipts.count(it => it.voided is not none),
+  })
+
+  // This is a var so that the name never changes while the treasurer is looking at it.
+  var last_name = receipts.first_where(it => it.voided is none)?.contractor
+  var draft = Draft<Payment>.blank()
+    .preset((edit new) => if @last_name is some(name) { new.contractor.set(name) })
+
+  // As in `RecordMoney`, a try that may have been saved locks the form, and is sent again as it
+  // was.
+  var in_doubt: Tally? = none
+  live is_locked = @in_doubt is not none
+
+  <FormDialog
+    title={
+      if flow is :paid {
+        translate("Payment to the contractor")
+      } else {
+        translate("Refund from the contractor")
+      }
+    }
+    on.close={on.close()}
+  >
+    <form
+      edits={edit @draft}
+      key={(repair.id, flow)}
+      on.submit={
+        // allow(unchecked-edit): it's what they saw at that try, and the server still checks it.
+        seen = if @in_doubt is some(earlier) { Seen.of(earlier) } else { @decision.seen }
+        await Server.contractor.record(seen, flow, form) catch error {
+          if error.kind is :uncertain { @in_doubt = seen.value }
+          fail error
+        }
+
+        toasts.show(translate("Recorded."), kind: :success)
+        on.close()
+      }
+    >
+      <p class="muted"><bdi>{repair.details.title}</bdi></p>
+      <SpendingFigures totals={repair.summary.totals} class="figures so-far"/>
+      <Field
+        label={translate("Contractor's name")}
+        value={edit @draft.contractor}
+        dir="auto"
+        disabled={@is_locked}
+        required
+      />
+      <div class="pair">
+        <Field
+          label={translate("Amount in pounds")}
+          value={edit @draft.amount}
+          inputmode="numeric"
+          autocomplete="off"
+          disabled={@is_locked}
+          required
+        />
+        <MethodField value={edit @draft.method} disabled={@is_locked}/>
+      </div>
+      if @is_locked { <PressAgain/> }
+      <Field
+        label={translate("Note (optional)")}
+        hint={translate("Every resident sees this too.")}
+        value={edit @draft.note}
+        dir="auto"
+        disabled={@is_locked}
+      />
+      <FormButtons save={translate("Record it")} on.cancel={on.close()}/>
+    </form>
+  </FormDialog>
+}
+
+pub view SpendingFigures(totals: Totals, ...dl) {
+  <dl ...>
+    <Figure label={translate("Spent")} amount={totals.spent}/>
+    <Figure label={translate("Left to pay him")} amount={totals.left_to_spend}/>
+    <Figure label={translate("With the treasurer")} amount={totals.with_treasurer}/>
+  </dl>
+}
+
+pub view VoidReceipt(repair_id: Str, receipt: Receipt, on.close) {
+  <FormDialog
+    title={say(:voiding(pounds(receipt.amount), receipt.contractor))}
+    on.close={on.close()}
+  >
+    <form
+      on.submit={
+        await Server.contractor.void(repair_id, receipt.id, form)
+        on.close()
+      }
+    >
+      <p class="muted">
+        {translate(
+          "It stops counting, but stays on the record with your reason, which every resident sees."
+        )}
+      </p>
+      <Field label={translate("What was wrong?")} name="reason" dir="auto" required/>
+      <FormButtons save={translate("Void it")} on.cancel={on.close()}/>
+    </form>
+  </FormDialog>
+}
