@@ -7,6 +7,7 @@ import ../share/values { Amount, Floor, Pounds, max_apartments, max_price }
 
 // One apartment's part in a repair. `paid` is its share and its extra, and `returned` is what the
 // treasurer has handed back of that. Its surplus is kept apart from both, so it's in no total.
+// `deducted` is the repayments that revisions have taken out of both `paid` and `returned`.
 pub data Stake {
   apartment_id: Text,
   floor: Floor,
@@ -15,19 +16,25 @@ pub data Stake {
   returned: Pounds = 0,
   surplus: Pounds = 0,
   surplus_returned: Pounds = 0,
+  deducted: Pounds = 0,
 }
 
 pub fn Stake.unpaid(self) -> Pounds { max(0, @share - @paid) }
 pub fn Stake.extra(self) -> Pounds { max(0, @paid - @share) }
 
+// What its payments add up to.
+fn Stake.recorded(self) -> Int { @paid + @surplus + @deducted }
+
 pub type Stakes = List<Stake> where it.size <= max_apartments
 
-// `spent` is what contractors have been paid, less what they've refunded.
+// `spent` is what contractors have been paid, less what they've refunded. A repayment has been
+// deducted if its id sorts before `deducted_before`.
 pub type Fund {
   pub readonly price: Amount,
   pub readonly stakes: Stakes,
   pub readonly is_canceled: Bool = false,
   pub readonly spent: Pounds = 0,
+  pub readonly deducted_before: Text = "",
 }
   claim @stakes.sum(stake => stake.share) == @price
 
@@ -47,6 +54,9 @@ pub type Refusal =
   | already_handed_back  // A void would leave someone with more than they're due.
   | surplus_handed_back  // The payer would have been handed more surplus than they have.
   | already_spent        // The contractor would have been paid more than was received.
+  | already_deducted     // What the payer has paid would go below zero.
+
+pub type RevisionRefusal = canceled | nothing_paid | same_price | below_spent(spent: Int)
 
 // Why what's spent can't change. Each has how far it can go.
 pub type SpendingRefusal =
@@ -60,7 +70,7 @@ pub data StillSpent { amount: Int }
 
 pub fn Fund.new(price: Amount, take stakes: Stakes) -> Fund {
   require stakes.sum(stake => stake.share) == price
-  require stakes.all(stake => stake.paid == 0 and stake.returned == 0)
+  require stakes.all(stake => stake.paid == 0 and stake.returned == 0 and stake.deducted == 0)
   require stakes.all(stake => stake.surplus == 0 and stake.surplus_returned == 0)
 
   claim result.price == price and result.stakes == stakes and not result.is_canceled
@@ -78,7 +88,7 @@ pub fn Fund.received(self) -> Int { received_from(@stakes) }
 pub fn Fund.extra(self) -> Int { extra_from(@stakes) }
 pub fn Fund.returned(self) -> Int { @stakes.sum(stake => stake.returned) }
 
-pub fn Fund.holds_money(self) -> Bool { @stakes.any(stake => stake.paid + stake.surplus > 0) }
+pub fn Fund.holds_money(self) -> Bool { @stakes.any(stake => stake.recorded() > 0) }
 
 pub fn Fund.needed(self) -> Int {
   // It's exactly what would bring the payments up to the price, and nothing once they're there.
@@ -131,7 +141,8 @@ pub fn Fund.receive(edit self, at: Size, amount: Amount, is_correction: Bool = f
   spec was = (old @stakes)[at]
   spec surplus = if is_correction { 0 } else { surplus_in(old self, was, amount) }
   claim succeeds
-    == (was.paid + was.surplus + amount <= max_price and not (is_correction and old @is_canceled))
+    == (was.paid + was.surplus + was.deducted + amount <= max_price
+      and not (is_correction and old @is_canceled))
   claim if succeeds {
     @moves_just(old self, at, Move { paid: amount - surplus, surplus })
   } else {
@@ -149,7 +160,7 @@ pub fn Fund.receive(edit self, at: Size, amount: Amount, is_correction: Bool = f
   claim every i, stake in @stakes { @due(stake) >= (old self).due((old @stakes)[i]) }
 
   if is_correction and @is_canceled { fail Refusal.canceled }
-  most = max_price - @stakes[at].paid - @stakes[at].surplus
+  most = max_price - @stakes[at].recorded()
   if amount > most { fail Refusal.too_much(most) }
   used = if is_correction { amount } else { min(amount, @most_usable(@stakes[at])) }
   spec earlier = @stakes
@@ -210,12 +221,13 @@ pub fn Fund.hand_back_surplus(edit self, at: Size, amount: Amount) fails Refusal
 
 // Takes back a payment that was recorded by mistake, from the apartment's surplus first.
 pub fn Fund.undo_receipt(edit self, at: Size, amount: Amount) fails Refusal {
-  require at < @stakes.size and amount <= @stakes[at].paid + @stakes[at].surplus
+  require at < @stakes.size
 
   spec undone = after_void((old @stakes)[at], amount)
   claim succeeds == may_undo_receipt(old self, at, amount)
   claim if succeeds { @differs_only_at(old self, at, undone) } else { self == old self }
 
+  if amount > @stakes[at].paid + @stakes[at].surplus { fail Refusal.already_deducted }
   var corrected = copy @stakes
   from_surplus = min(amount, corrected[at].surplus)
   corrected[at].surplus -= from_surplus
@@ -235,6 +247,16 @@ pub fn Fund.undo_hand_back(edit self, at: Size, amount: Amount) fails nothing {
   claim @differs_only_at(old self, at, Stake { ..was, returned: was.returned - amount })
 
   @stakes[at].returned -= amount
+}
+
+// Takes back a repayment that has been deducted, which is never refused either.
+pub fn Fund.undo_deduction(edit self, at: Size, amount: Amount) fails nothing {
+  require at < @stakes.size and amount <= @stakes[at].deducted
+
+  claim @moves_just(old self, at, Move { paid: amount, deducted: -amount })
+
+  @stakes[at].paid += amount
+  @stakes[at].deducted -= amount
 }
 
 pub fn Fund.undo_hand_back_surplus(edit self, at: Size, amount: Amount) fails nothing {
@@ -268,6 +290,40 @@ pub fn Fund.recover(edit self, amount: Amount) fails SpendingRefusal {
   if @is_canceled { fail SpendingRefusal.canceled }
   if amount > @spent { fail SpendingRefusal.below_zero(@spent) }
   @spent -= amount
+}
+
+// Gives each stake the share at its position. `id` has to sort after the ids of the entries so far,
+// and before any later one's.
+pub fn Fund.revise(edit self, price: Amount, shares: [Pounds], id: Str) fails RevisionRefusal {
+  require shares.size == @stakes.size and shares.sum() == price
+
+  claim succeeds == may_revise(old self, price)
+  claim if succeeds {
+    @price == price and @is_revision_of(old self) and @stakes.map(it => it.share) == shares
+  } else {
+    self == old self
+  }
+
+  claim if succeeds { @moves_no_money(old self) }
+
+  if @is_canceled { fail RevisionRefusal.canceled }
+  if not @holds_money() { fail RevisionRefusal.nothing_paid }
+  if price == @price { fail RevisionRefusal.same_price }
+  if price < @spent { fail RevisionRefusal.below_spent(@spent) }
+
+  var revised: Stakes =
+    List.filled_by(shares.size, at => Stake { ..@stakes[at], share: shares[at] })
+  if not is_within_dues(price, revised, false) {
+    revised = revised.map(it => it.with_repayments_deducted())
+    @deducted_before = id
+  }
+
+  @price = price
+  @stakes = revised
+}
+
+fn Stake.with_repayments_deducted(self) -> Stake {
+  Stake { ..self, paid: @paid - @returned, returned: 0, deducted: @deducted + @returned }
 }
 
 // This leaves the record of who paid and who was repaid as it is.

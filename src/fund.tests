@@ -85,6 +85,55 @@ test "a repair is only canceled once nothing is spent, and then nothing can be" 
   expect fund.spend(1) fails SpendingRefusal.canceled
 }
 
+// G1 and 101 have covered 400, half of which has come in late, and G1 has been handed its 150.
+fn part_repaid() -> Fund {
+  var fund = fund_of([100, 200, 300, 400])
+  for at, amount in [400, 300, 300, 200] { fund.receive(at, amount) }
+  fund.hand_back(0, 150)
+  fund
+}
+
+test "repayments stand through a revision if nobody has had more than they're now due" {
+  var fund = part_repaid()
+  fund.revise(900, [90, 180, 270, 360], "1")
+  expect dues(fund) == [202, 78, 19, 0] and fund.returned() == 150
+  fund.revise(1_000, [100, 200, 300, 400], "2")
+  expect fund == part_repaid()
+}
+
+test "otherwise everyone's are deducted, even those that were still due" {
+  var fund = part_repaid()
+  fund.hand_back(1, 1)
+  fund.revise(1_100, [110, 220, 330, 440], "1")
+  expect fund.stakes.map(it => (Int(it.paid), Int(it.deducted)))
+    == [(250, 150), (299, 1), (300, 0), (200, 0)]
+  expect (fund.returned(), fund.needed(), fund.cash_to_hold()) == (0, 51, 1_049)
+  expect fund.undo_receipt(0, 251) fails Refusal.already_deducted
+  fund.undo_deduction(0, 150)
+  expect dues(fund) == [77, 21, 0, 0]
+}
+
+test "a deduction still counts as money in the repair, and toward an apartment's limit" {
+  var fund = part_repaid()
+  fund.revise(1_100, [110, 220, 330, 440], "1")
+  for at, amount in [250, 300, 300, 200] { fund.undo_receipt(at, amount) }
+  expect fund.received() == 0 and fund.holds_money()
+  expect fund.receive(0, 50_000_000) fails Refusal.too_much(49_999_850)
+}
+
+test "a revision needs a payment, a new price that covers what's spent, and a repair that's on" {
+  var fund = fund_of([100, 200])
+  expect fund.revise(30, [10, 20], "1") fails RevisionRefusal.nothing_paid
+  fund.receive(0, 100)
+  fund.spend(31)
+  expect fund.revise(300, [100, 200], "1") fails RevisionRefusal.same_price
+  expect fund.revise(30, [10, 20], "1") fails RevisionRefusal.below_spent(31)
+  fund.revise(31, [10, 21], "1")
+  fund.recover(31)
+  fund.cancel()
+  expect fund.revise(30, [10, 20], "2") fails RevisionRefusal.canceled
+}
+
 test "the largest sums don't overflow" {
   var fund = fund_of(List.filled(500, 100_000))
   fund.receive(0, 50_000_000)

@@ -36,6 +36,20 @@ pub proof fn repaid_in_full(fund: Fund, at: Size) {
   late_is_within_extra(fund.stakes)
 }
 
+// Once everyone has paid and been repaid, each apartment is out exactly its share of the price.
+pub proof fn each_is_out_its_share(fund: Fund, at: Size) {
+  require at < fund.stakes.size and not fund.is_canceled
+  require fund.stakes.all(it => it.paid >= it.share)
+
+  spec stake = fund.stakes[at]
+
+  require stake.returned == fund.due(stake) and stake.surplus_returned == stake.surplus
+
+  claim stake.out_of_pocket() == stake.share
+
+  repaid_in_full(fund, at)
+}
+
 // Repayments never eat into the money for the repair itself.
 pub proof fn price_is_never_spent_on_repayments(fund: Fund) {
   require not fund.is_canceled
@@ -68,6 +82,7 @@ pub spec fn Fund.differs_only_at(self, earlier: Fund, at: Size, stake: Stake) ->
     and @price == earlier.price
     and @is_canceled == earlier.is_canceled
     and @spent == earlier.spent
+    and @deducted_before == earlier.deducted_before
 }
 
 // Whether this is `earlier` with that much more spent, and nothing else changed.
@@ -76,10 +91,17 @@ pub spec fn Fund.spends_just(self, earlier: Fund, amount: Int) -> Bool {
     and @stakes == earlier.stakes
     and @price == earlier.price
     and @is_canceled == earlier.is_canceled
+    and @deducted_before == earlier.deducted_before
 }
 
 // How far each of a stake's totals goes up.
-pub spec data Move { paid: Int = 0, returned: Int = 0, surplus: Int = 0, surplus_returned: Int = 0 }
+pub spec data Move {
+  paid: Int = 0,
+  returned: Int = 0,
+  surplus: Int = 0,
+  surplus_returned: Int = 0,
+  deducted: Int = 0,
+}
 
 // Whether this is `earlier` with one stake's totals moved, and nothing else changed.
 pub spec fn Fund.moves_just(self, earlier: Fund, at: Size, move: Move) -> Bool {
@@ -91,6 +113,7 @@ pub spec fn Fund.moves_just(self, earlier: Fund, at: Size, move: Move) -> Bool {
     and now.returned == was.returned + move.returned
     and now.surplus == was.surplus + move.surplus
     and now.surplus_returned == was.surplus_returned + move.surplus_returned
+    and now.deducted == was.deducted + move.deducted
 }
 
 // The rest are the rules as NOTES.md gives them, with none of the code's helpers.
@@ -106,6 +129,43 @@ pub spec fn surplus_in(fund: Fund, stake: Stake, amount: Int) -> Int {
 pub spec fn after_void(stake: Stake, amount: Amount) -> Stake {
   if amount <= stake.surplus { return Stake { ..stake, surplus: stake.surplus - amount } }
   Stake { ..stake, surplus: 0, paid: max(0, stake.paid + stake.surplus - amount) }
+}
+
+pub spec fn may_revise(fund: Fund, price: Int) -> Bool {
+  not fund.is_canceled
+    and fund.stakes.any(it => it.paid > 0 or it.surplus > 0 or it.deducted > 0)
+    and price != fund.price
+    and price >= fund.spent
+}
+
+// Whether this is `earlier` at another price and shares. Its repayments stand if nobody has been
+// handed more than they're now due, and otherwise they're all deducted.
+pub spec fn Fund.is_revision_of(self, earlier: Fund) -> Bool {
+  if @stakes.size != earlier.stakes.size { return false }
+  standing =
+    List.filled_by(@stakes.size, i => Stake { ..earlier.stakes[i], share: @stakes[i].share })
+  do_stand = nobody_holds_too_much(@price, standing, false)
+  not @is_canceled and @spent == earlier.spent and every i, was in earlier.stakes {
+    (now, deduction) = (@stakes[i], if do_stand { 0 } else { was.returned })
+    (now.apartment_id == was.apartment_id and now.floor == was.floor)
+      and (now.surplus == was.surplus and now.surplus_returned == was.surplus_returned)
+      and now.paid == was.paid - deduction
+      and now.returned == was.returned - deduction
+      and now.deducted == was.deducted + deduction
+  }
+}
+
+// What an apartment has given the treasurer, less all that it has had back.
+pub spec fn Stake.out_of_pocket(self) -> Int {
+  (@paid + @surplus + @deducted) - (@returned + @surplus_returned + @deducted)
+}
+
+// Whether each apartment, the contractor and the treasurer have just what they had.
+pub spec fn Fund.moves_no_money(self, earlier: Fund) -> Bool {
+  @stakes.size == earlier.stakes.size
+    and (every i, was in earlier.stakes { @stakes[i].out_of_pocket() == was.out_of_pocket() })
+    and @spent == earlier.spent
+    and @cash_to_hold() == earlier.cash_to_hold()
 }
 
 pub spec fn may_have_spent(fund: Fund, spent: Int) -> Bool {

@@ -311,6 +311,9 @@ fn explain(refusal: Refusal, direction: Direction) -> CallError {
     (:surplus_handed_back, _) => calls.invalid(
       "This apartment has already been handed surplus from this money. Void that entry first."
     )
+    (:already_deducted, _) => calls.invalid(
+      "This apartment's repayments were deducted from this money, so what it has paid would go below zero. Void those repayments first."
+    )
     (:already_spent, _) => calls.invalid(
       "The contractor has been paid from this money, and what's spent can't be more than what's received. Record his refund, or the money that replaces this, first."
     )
