@@ -11,6 +11,7 @@ import ./main { play }
 import ./offers { Offer, offering, open_offer }
 import ./people { invited }
 import ./repairs { add_motor, closing, small_tower }
+import ./revisions { revise_to, revising }
 
 // This fails if a user can see or change what's another's, or use what's only for treasurers. It
 // finds each export by itself.
@@ -36,6 +37,7 @@ const shared_routes: List<access_test.Exception> = [
   :shared("/_calls/repairs/list"),
   :shared("/_calls/repairs/one"),
   :shared("/_calls/contractor/receipts"),
+  :shared("/_calls/revisions/list"),
 ]
 
 // The tests above let a `:shared` route send anything. This one plays a scene twice, changing only
@@ -178,12 +180,13 @@ fn first_offer(hoda: TestClient, repair_id: Str, number: Str, amount: Int) -> Ex
 // the newcomer's request.
 fn try_writes(hoda: TestClient, amr: TestClient, newcomer: TestClient, repair_id: Str) {
   (seen, uncovered) = (closing(amr, repair_id), add_motor(hoda))
-  roof = Details { number: "Roof", floor: 9 }
+  (roof, revision) = (Details { number: "Roof", floor: 9 }, revising(amr, repair_id, 900))
   (offer, deposit) = (offering(amr, uncovered, 10), spending(amr, repair_id, 1))
   for (outsider, refusal) in [(anonymous(), 401), (copy newcomer, 403), (copy amr, 403)] {
     expect outsider.post_call(Server.repairs.cancel(seen)).status() == refusal
     expect outsider.post_call(Server.repairs.delete(seen)).status() == refusal
     expect outsider.post_call(deposit).status() == refusal
+    expect outsider.post_call(revision).status() == refusal
     expect outsider.post_call(Server.apartments.add(roof)).status() == refusal
   }
 
@@ -212,7 +215,7 @@ const only_for_treasurers = """
   /_calls/people/* /_calls/apartments/* /_calls/unpaid/* /_calls/homes/assign /_calls/repairs/add
   /_calls/repairs/update /_calls/repairs/set_fixed /_calls/repairs/cancel /_calls/repairs/delete
   /_calls/ledger/accounts /_calls/ledger/of_repair /_calls/ledger/record /_calls/ledger/void
-  /_calls/cash/* /_calls/contractor/record /_calls/contractor/void
+  /_calls/cash/* /_calls/contractor/record /_calls/contractor/void /_calls/revisions/revise
   """
 
 // What they may use comes after `except`, so that a route that's added later is refused too.
@@ -254,6 +257,7 @@ fn set_up_users(name: Str) -> (Customer, TestClient) {
   pay(hoda, covered, "{name}2", 100)
   repay(hoda, covered, name, 10)
   spend(hoda, covered, 10)
+  revise_to(hoda, covered, 990)
   hoda.send(Server.homes.assign(leaver_id, Seen.of([]), home))
   customer = Customer {
     people: [user],

@@ -29,7 +29,7 @@ pub data Share { key number: Text, floor: Int, amount: Int }
 
 // One apartment's account for one repair. `ready` is what it's due and hasn't been handed yet, and
 // `awaited` is the part of its extra that depends on latecomers. Only the figures that are named
-// for surplus include any.
+// for surplus include any. `deducted` has been taken out of both `paid` and `returned`.
 pub data Account {
   repair_id: Text,
   key apartment_id: Text,
@@ -45,6 +45,7 @@ pub data Account {
   surplus: Int,
   surplus_returned: Int,
   surplus_ready: Int,
+  deducted: Int,
   offered: Int,
   room_to_offer: Int,
 }
@@ -108,6 +109,7 @@ pub fn Books.account(self, stake: Stake) -> Account {
     surplus: stake.surplus,
     surplus_returned: stake.surplus_returned,
     surplus_ready: stake.surplus - stake.surplus_returned,
+    deducted: stake.deducted,
     offered,
     room_to_offer: if @is_collecting() {
       max(0, @fund.needed() - stake.unpaid() - (@all_offered() - offered))

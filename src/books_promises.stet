@@ -65,6 +65,7 @@ pub spec fn Books.has_account(self, stake: Stake, account: Account) -> Bool {
     and account.surplus == stake.surplus
     and account.surplus_returned == stake.surplus_returned
     and account.surplus_ready == stake.surplus - stake.surplus_returned
+    and account.deducted == stake.deducted
     and account.offered == @open_offer(stake)
     and account.room_to_offer == max(0, @shortfall() - unpaid - neighbors_offers)
     and if @fund.is_canceled {

@@ -287,6 +287,7 @@ fn Tower.account(self, model: Model, floor: Int) -> Account {
     surplus: model.surplus(floor),
     surplus_returned: model.surplus_returned(floor),
     surplus_ready: model.surplus_ready(floor),
+    deducted: 0,
     offered: model.offered(floor),
     room_to_offer: model.room_to_offer(floor),
   }

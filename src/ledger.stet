@@ -97,6 +97,7 @@ pub data Balance {
   returned: Int,
   surplus: Int = 0,
   surplus_returned: Int = 0,
+  deducted: Int = 0,
 }
 
 pub data Money {
@@ -141,9 +142,9 @@ export mutation record(
   Balance { repair_id, apartment_id, .. } = seen.value
   var all = access.books_of(db, treasurer, repair_id)
   at = all.position_of(apartment_id)
-  Stake { share, paid, returned, surplus, surplus_returned, .. } = all.fund.stakes[at]
+  Stake { share, paid, returned, surplus, surplus_returned, deducted, .. } = all.fund.stakes[at]
   seen.check_unchanged(
-    Balance { repair_id, apartment_id, share, paid, returned, surplus, surplus_returned },
+    Balance { repair_id, apartment_id, share, paid, returned, surplus, surplus_returned, deducted },
     message: "This apartment's account has just changed. Check that this money isn't recorded already.",
   )
 
@@ -193,9 +194,10 @@ fn apply(edit money: Fund, at: Size, direction: Direction, amount: Amount, is_co
   }
 }
 
-fn undo(edit money: Fund, at: Size, direction: Direction, amount: Amount) {
+fn undo(edit money: Fund, at: Size, entry_id: Str, direction: Direction, amount: Amount) {
   match direction {
     :received => money.undo_receipt(at, amount)
+    :handed_back if entry_id < money.deducted_before => money.undo_deduction(at, amount)
     :handed_back => money.undo_hand_back(at, amount)
     :surplus_handed_back => money.undo_hand_back_surplus(at, amount)
   }
@@ -220,7 +222,7 @@ export mutation void(
       voider_name: (old db).names.row(tx.user_id),
     }
 
-    moves_just(old db, db, repair_id, row.owner, :voided(was))
+    moves_just(old db, db, repair_id, row.owner, :voided(entry_id, was))
       and saves_just(old db, db, (repair_id, entry_id), row.owner, Entry { ..was, voiding: mark })
       and identical(db, State {
         ..old db,
@@ -251,7 +253,7 @@ export mutation void(
   var all = access.books_of(db, treasurer, repair_id)
   at = all.position_of(found.apartment_id)
   extra = all.fund.stakes[at].extra()
-  undo(edit all.fund, at, entry.direction, entry.amount) catch why {
+  undo(edit all.fund, at, entry_id, entry.direction, entry.amount) catch why {
     fail explain(why, entry.direction)
   }
 
@@ -261,7 +263,7 @@ export mutation void(
     db.put_offer(
       repair_id,
       found.apartment_id,
-      offer.after_void(extra - stake.extra(), earlier - stake.share),
+      offer.after_void(extra - stake.extra(), earlier - stake.deducted - stake.share),
     )
   }
 

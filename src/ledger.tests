@@ -26,10 +26,19 @@ pub fn recording(
   direction: Direction = :received,
   is_correction: Bool = false,
 ) -> ExportCall<()> {
-  Account { apartment_id, share, paid, returned, surplus, surplus_returned, .. } =
+  Account { apartment_id, share, paid, returned, surplus, surplus_returned, deducted, .. } =
     account_of(treasurer, repair_id, number)
-  seen =
-    Seen.of(Balance { repair_id, apartment_id, share, paid, returned, surplus, surplus_returned })
+  seen = Seen.of(Balance {
+    repair_id,
+    apartment_id,
+    share,
+    paid,
+    returned,
+    surplus,
+    surplus_returned,
+    deducted,
+  })
+
   Server.ledger.record(seen, direction, Money { amount, is_correction })
 }
 

@@ -19,10 +19,11 @@ spec fn may_record(db: State, seen: Balance, direction: Direction, money: Money)
     and stake.returned == seen.returned
     and stake.surplus == seen.surplus
     and stake.surplus_returned == seen.surplus_returned
+    and stake.deducted == seen.deducted
     and (not money.is_correction
       or (direction is :received and not fund.is_canceled and is_correctable(db, seen.repair_id)))
     and match direction {
-      :received => stake.paid + stake.surplus + amount <= max_price
+      :received => stake.paid + stake.surplus + stake.deducted + amount <= max_price
       :handed_back => stake.returned + amount <= fund.due(stake)
       :surplus_handed_back => stake.surplus_returned + amount <= stake.surplus
     }
@@ -46,7 +47,7 @@ spec fn may_void(db: State, repair_id: Str, entry_id: Str) -> Bool {
     and (entry.direction is not :received or may_undo_receipt(fund, at, entry.amount))
 }
 
-type Event = recorded(direction: Direction, money: Money) | voided(Entry)
+type Event = recorded(direction: Direction, money: Money) | voided(id: Text, entry: Entry)
 
 // What recording or voiding does to the totals of the apartment that has this stake.
 spec fn move_for(fund: Fund, stake: Stake, event: Event) -> Move {
@@ -57,10 +58,14 @@ spec fn move_for(fund: Fund, stake: Stake, event: Event) -> Move {
     }
     :recorded(:handed_back, money) => Move { returned: money.amount }
     :recorded(:surplus_handed_back, money) => Move { surplus_returned: money.amount }
-    :voided(entry) => match entry.direction {
+    :voided(id, entry) => match entry.direction {
       :received => Move {
         surplus: -min(entry.amount, stake.surplus),
         paid: -max(0, entry.amount - stake.surplus),
+      }
+      :handed_back if id < fund.deducted_before => Move {
+        paid: entry.amount,
+        deducted: -entry.amount,
       }
       :handed_back => Move { returned: -entry.amount }
       :surplus_handed_back => Move { surplus_returned: -entry.amount }
@@ -114,8 +119,9 @@ spec fn earlier_payments(db: State, voided: (Text, Text), apartment_id: Str, off
 }
 
 // Whether the offers are as they were, but for the extra that this apartment had paid before
-// offering. That falls to what its earlier payments still come to beyond its share, and by no more
-// than the extra that it has lost. So a void that only takes surplus leaves the offer alone.
+// offering. That falls to what its earlier payments still come to beyond its share and deduction,
+// and by no more than the extra that it has lost. So a void that only takes surplus leaves the
+// offer alone. It rises by any extra that's added back, so that doesn't count toward the offer.
 spec fn keeps_offers(before: State, after: State, key: (Text, Text), apartment_id: Str) -> Bool {
   repair_id = key.0
   earlier = stake_in(before, repair_id, apartment_id) else return false
@@ -128,7 +134,8 @@ spec fn keeps_offers(before: State, after: State, key: (Text, Text), apartment_i
     ) {
       (none, none) => true
       (some(was), some(now)) => {
-        standing = earlier_payments(before, key, apartment_id, was.id) - later.share
+        standing =
+          earlier_payments(before, key, apartment_id, was.id) - later.deducted - later.share
         taken_back = min(lost, max(0, was.extra_before - standing))
         now.id == was.id
           and now.amount == was.amount

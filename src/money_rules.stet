@@ -12,11 +12,18 @@ fn is_added_or_voided(was: Private<Entry>?, now: Private<Entry>?) -> Bool {
   earlier.owner == later.owner and opened(earlier) == Entry { ..opened(later), voiding: none }
 }
 
-// Whether this is the same offer, with no more of it left to pay.
-fn offers_no_more(was: Private<Pledge>?, now: Private<Pledge>) -> Bool {
+// Whether this is the same offer, with no more of it left to pay. A deduction that's `added_back`
+// to the apartment's extra needn't count toward it.
+fn offers_no_more(was: Private<Pledge>?, now: Private<Pledge>, added_back: Int) -> Bool {
   (earlier, later) = (opened(was else return false), opened(now))
   later == Pledge { ..earlier, extra_before: later.extra_before }
-    and later.extra_before <= earlier.extra_before
+    and later.extra_before <= earlier.extra_before + max(0, added_back)
+}
+
+fn deducted(db: State, repair_id: Str, apartment_id: Str) -> Int {
+  fund = opened(db.funds.get(repair_id) else return 0)
+  at = fund.stakes.find_where(it => it.apartment_id == apartment_id) else return 0
+  fund.stakes[at].deducted
 }
 
 fn keeps_shares(was: Private<Fund>?, now: Private<Fund>?) -> Bool {
@@ -27,6 +34,31 @@ fn keeps_shares(was: Private<Fund>?, now: Private<Fund>?) -> Bool {
 
 fn shares_in(fund: Fund) -> List<(Text, Int)> {
   fund.stakes.map(stake => (stake.apartment_id, Int(stake.share)))
+}
+
+fn added_revision(before: State, after: State, repair_id: Str) -> Revision? {
+  number = before.revisions.count_under(repair_id)
+  if before.revisions.has((repair_id, number)) { return none }
+  after.revisions.get((repair_id, number))
+}
+
+// Whether the revision has both prices, and the same apartments are each out as much as they were.
+fn is_revised(was: Private<Fund>?, now: Private<Fund>?, revision: Revision?) -> Bool {
+  (earlier, later) = (opened(was else return false), opened(now else return false))
+  revision is some(added)
+    and (added.old_price == earlier.price and added.new_price == later.price)
+    and later.spent == earlier.spent
+    and later.stakes.map(what_a_revision_keeps) == earlier.stakes.map(what_a_revision_keeps)
+}
+
+fn what_a_revision_keeps(stake: Stake) -> (Text, Int, Int, Int, Int) {
+  (
+    stake.apartment_id,
+    stake.floor,
+    stake.paid - stake.returned,
+    stake.surplus,
+    stake.surplus_returned,
+  )
 }
 
 // A canceled repair that has no entries may still be deleted.
@@ -60,24 +92,30 @@ fn is_rightly_marked(db: State, repair_id: Str) -> Bool {
 
 // Whether each apartment's totals in a repair's fund are the sums of its entries.
 fn matches_entries(db: State, repair_id: Str) -> Bool {
-  var sums = Map<(Text, Direction), Int>()
-  for row in db.entries.all().under(repair_id).values() {
+  rows = db.entries.all().under(repair_id).to_list()
+  fund =
+    opened(db.funds.get(repair_id) else return rows.all(it => opened(it.1).voiding is not none))
+  var sums = Map<(Text, Direction), Int>(), deductions = Map<Text, Int>()
+  for ((_, id), row) in rows {
     entry = opened(row)
-    if entry.voiding is none {
+    if entry.voiding is not none { continue }
+    if entry.direction is :handed_back and id < fund.deducted_before {
+      deductions.get_or_insert(row.owner, 0) += entry.amount
+    } else {
       sums.get_or_insert((row.owner, entry.direction), 0) += entry.amount
     }
   }
 
-  fund = opened(db.funds.get(repair_id) else return sums.size == 0)
   for stake in fund.stakes {
     paid = sums.swap_remove((stake.apartment_id, :received)) else 0
     returned = sums.swap_remove((stake.apartment_id, :handed_back)) else 0
     surplus_returned = sums.swap_remove((stake.apartment_id, :surplus_handed_back)) else 0
-    if paid != stake.paid + stake.surplus { return false }
+    taken = deductions.swap_remove(stake.apartment_id) else 0
+    if paid - taken != stake.paid + stake.surplus or taken != stake.deducted { return false }
     if (returned, surplus_returned) != (stake.returned, stake.surplus_returned) { return false }
   }
 
-  sums.size == 0
+  sums.size == 0 and deductions.size == 0
 }
 
 // Whether what's spent in a repair's fund is its payments to contractors, less their refunds.

@@ -20,9 +20,16 @@ pub fn Pledge.left(self, extra: Pounds) -> Pounds {
 }
 
 // The offer after a void has taken `extra_lost` from its apartment. `extra_standing` is how far the
-// payments from before the offer now go beyond its share. Any of `extra_before` that they no longer
-// account for goes first, so that voiding one of them leaves the offer as it is.
-pub fn Pledge.after_void(self, extra_lost: Pounds, extra_standing: Int) -> Pledge {
+// payments from before the offer, less any deduction, now go beyond its share. Any of
+// `extra_before` that they no longer account for goes first, so that voiding one of them leaves the
+// offer as it is.
+pub fn Pledge.after_void(self, extra_lost: Int, extra_standing: Int) -> Pledge {
+  // Voiding a deducted repayment gives extra back. That was paid before the revision, which cleared
+  // the offers, and so before this one.
+  if extra_lost < 0 {
+    return Pledge { ..self, extra_before: @extra_before - extra_lost }
+  }
+
   Pledge {
     ..self,
     extra_before: extra_standing.clamp(max(0, @extra_before - extra_lost), @extra_before),

@@ -206,7 +206,7 @@ fn checked_stage(db: State, treasurer: Staff, seen: Seen<Closing>) -> Stage {
   stage
 }
 
-fn remove_offers(edit db: State, repair_id: Str) {
+pub fn remove_offers(edit db: State, repair_id: Str) {
   for key in db.offers.all().under(repair_id).keys() { db.offers.remove(key) }
 }
 

@@ -25,7 +25,7 @@ pub fn add_motor(treasurer: TestClient) -> Text {
   treasurer.send(Server.repairs.add(Details { title: "New motor", price: 1_000 }))
 }
 
-fn share_amounts(client: TestClient, id: Str) -> List<Int> {
+pub fn share_amounts(client: TestClient, id: Str) -> List<Int> {
   client.send(Server.repairs.one(id)).summary.shares.map(share => share.amount)
 }
 
@@ -94,7 +94,7 @@ test "a date passes at midnight in Cairo, and one that has passed is refused" {
   })
 }
 
-fn change(treasurer: TestClient, id: Str, make_edit: fn(edit Details)) {
+pub fn change(treasurer: TestClient, id: Str, make_edit: fn(edit Details)) {
   seen = treasurer.send(Server.repairs.one(id)).details
   var edited = copy seen
   make_edit(edit edited)

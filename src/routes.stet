@@ -12,6 +12,7 @@ import ./offers
 import ./people
 import ./repairs
 import ./reset
+import ./revisions
 import ./state { database }
 import ./unpaid
 
@@ -33,6 +34,7 @@ pub fn add(edit router: backend.Router) {
   people.add_routes(edit router)
   repairs.add_routes(edit router)
   reset.add_routes(edit router)
+  revisions.add_routes(edit router)
   unpaid.add_routes(edit router)
   backend.add_sign_out(edit router, database)
   router.background(() => account_mail.send_codes(database))

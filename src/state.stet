@@ -11,7 +11,7 @@ import server/saved_state
 import server/store
 import ../share/shares { Work }
 import ../share/values { Amount, ApartmentNumber, Floor, Name, Note, OptionalName, Phone, Reason }
-import ./fund { Fund }
+import ./fund { Fund, Stake }
 import ./pledge { Pledge }
 import ./roles { Role }
 
@@ -103,6 +103,16 @@ pub data ContractorEntry {
   voiding: Voiding? = none,
 }
 
+// A change of price once money had come in, which every resident may see.
+pub data Revision {
+  old_price: Amount,
+  new_price: Amount,
+  reason: Reason,
+  revised_at: Moment,
+  revised_by: Text,
+  reviser_name: Text,
+}
+
 pub type State {
   pub names: store.Table<Text, Name> = store.Table(),  // by user id
   pub building: Building = Building {},
@@ -126,6 +136,9 @@ pub type State {
 
   // By the repair's id and the entry's.
   pub spending: store.Table<(Text, Text), ContractorEntry> = store.Table(),
+
+  // By the repair's id, and how many revisions it had before.
+  pub revisions: store.Table<(Text, Int), Revision> = store.Table(),
 }
 
 pub State is store.Tables
@@ -183,6 +196,7 @@ pub State is saved_state.Stored {
       entries,
       offers,
       spending,
+      revisions,
     } = after
 
     is_treasurer = tx.role >= Role.treasurer.rank()
@@ -208,15 +222,19 @@ pub State is saved_state.Stored {
       and funds.all_changes(before.funds, (_, _, _) => false)
       and entries.all_changes(before.entries, (_, _, _) => false)
       and spending.all_changes(before.spending, (_, _, _) => false)
+      and revisions.all_changes(before.revisions, (_, _, _) => false)
     kept_books =
       tx.keeps_rule("only a treasurer can change a repair or its money", is_treasurer or same_books)
     proved require kept_books
 
-    own_offers = offers.all_changes(before.offers, ((_, apartment_id), was, offer) => {
+    own_offers = offers.all_changes(before.offers, ((repair_id, apartment_id), was, offer) => {
       is_own = before.homes.get(tx.user_id) is some(ids) and ids.has(apartment_id)
 
       if offer is some(made) {
-        made.owner == apartment_id and (is_own or (is_treasurer and offers_no_more(was, made)))
+        added_back =
+          deducted(before, repair_id, apartment_id) - deducted(after, repair_id, apartment_id)
+        made.owner == apartment_id
+          and (is_own or (is_treasurer and offers_no_more(was, made, added_back)))
       } else {
         is_own or is_treasurer
       }
@@ -233,6 +251,10 @@ pub State is saved_state.Stored {
     kept_entries = tx.keeps_rule("an entry is never edited or removed, only voided", only_voided)
     proved require kept_entries
 
+    only_added = revisions.all_changes(before.revisions, (_, was, _) => was is none)
+    kept_revisions = tx.keeps_rule("a revision is never edited or removed", only_added)
+    proved require kept_revisions
+
     still_named = apartments.all_changes(before.apartments, (id, _, now) => {
       now is not none or entries.count_by(it => it.apartment, id) == 0
     })
@@ -240,8 +262,11 @@ pub State is saved_state.Stored {
     kept_named = tx.keeps_rule("an apartment that has entries isn't removed", still_named)
     proved require kept_named
 
-    same_shares = funds.all_changes(before.funds, (_, was, now) => keeps_shares(was, now))
-    kept_shares = tx.keeps_rule("a repair's shares don't change while it holds money", same_shares)
+    same_shares = funds.all_changes(before.funds, (id, was, now) => {
+      keeps_shares(was, now) or is_revised(was, now, added_revision(before, after, id))
+    })
+
+    kept_shares = tx.keeps_rule("only a revision changes shares that hold money", same_shares)
     proved require kept_shares
 
     stays_off = funds.all_changes(before.funds, (_, was, now) => stays_canceled(was, now))

@@ -1,6 +1,5 @@
 // These tests break each rule in `State.rules` on purpose. The mutations never do, so nothing else
 // would notice if a rule were weakened or removed.
-import ./fund { Stake }
 
 fn fund_for(price: Int) -> Fund {
   Fund(price, [Stake { apartment_id: "101", floor: 1, share: price }])

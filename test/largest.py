@@ -4,7 +4,8 @@ correction."""
 import contextlib, http.client, json, os, socket, subprocess, sys, tempfile, time, uuid
 
 PRICE = 50_000_000
-BALANCE = ("repair_id", "apartment_id", "share", "paid", "returned", "surplus", "surplus_returned")
+BALANCE = ("repair_id", "apartment_id", "share", "paid", "returned", "surplus", "surplus_returned",
+           "deducted")
 EMAIL, PASSWORD = "hoda@example.com", "a-long-test-password"
 
 

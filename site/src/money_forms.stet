@@ -149,9 +149,19 @@ view Split(amount: Int, unpaid: Int, needed: Int, is_correction: Bool) {
 }
 
 fn balance_of(account: Account) -> Balance {
-  Account { repair_id, apartment_id, share, paid, returned, surplus, surplus_returned, .. } =
-    account
-  Balance { repair_id, apartment_id, share, paid, returned, surplus, surplus_returned }
+  Account {
+    repair_id,
+    apartment_id,
+    share,
+    paid,
+    returned,
+    surplus,
+    surplus_returned,
+    deducted,
+    ..,
+  } = account
+
+  Balance { repair_id, apartment_id, share, paid, returned, surplus, surplus_returned, deducted }
 }
 
 // All that's due to an apartment, or else its share and as much of its offer as is still needed.

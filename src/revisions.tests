@@ -1,0 +1,267 @@
+import calls { Edit, ExportCall }
+import tasks
+import server/scenarios { TestClient, anonymous, kill, start }
+import ./account { joined }
+import ./apartments { listed }
+import ./books { Account }
+import ./contractor { figures, refund, spend, spending, void_receipt }
+import ./homes { resident }
+import ./ledger { account_of, covered_motor, needed, pay, recording, repay, voiding }
+import ./main { play }
+import ./offers { offering }
+import ./people { invited }
+import ./receipts { rename }
+import ./repairs { add_motor, change, closing, share_amounts, small_tower }
+
+with scenarios
+
+// The call that revises a price, from a screen that shows it as it is now.
+pub fn revising(client: TestClient, repair_id: Str, price: Int) -> ExportCall<()> {
+  Server.revisions.revise(
+    Seen.of(Quote {
+      repair_id,
+      price: client.send(Server.repairs.one(repair_id)).details.price,
+      revisions: client.send(Server.revisions.list(repair_id)).size,
+    }),
+    Bill { price, reason: "The final bill" },
+  )
+}
+
+pub fn revise_to(treasurer: TestClient, repair_id: Str, price: Int) {
+  treasurer.send(revising(treasurer, repair_id, price))
+}
+
+// One figure from each apartment's account, from the ground up.
+fn column(treasurer: TestClient, repair_id: Str, figure: fn(Account) -> Int) -> List<Int> {
+  treasurer.send(Server.ledger.accounts(repair_id)).map(it => figure(it.account))
+}
+
+fn fixed_motor(hoda: TestClient) -> Text {
+  motor = add_motor(hoda)
+  pay(hoda, motor, "G1", 100)
+  pay(hoda, motor, "101", 900)
+  hoda.send(Server.repairs.set_fixed(motor, true))
+  motor
+}
+
+// G1, 101, 201 and 301 have paid 400, 300, 300 and 200, and G1 has been handed 150.
+pub fn part_repaid_motor(hoda: TestClient) -> Text {
+  motor = covered_motor(hoda)
+  pay(hoda, motor, "301", 200)
+  repay(hoda, motor, "G1", 150)
+  motor
+}
+
+test "a higher price is divided among the same apartments and floors, and is collected" {
+  play(() => {
+    hoda = small_tower()
+    (motor, top) = (fixed_motor(hoda), listed(hoda, "301"))
+    hoda.send(Server.apartments.add_floors(4, 4, 1))
+    moved = apartments.Details { ..top.details, floor: 9 }
+    _ = hoda.send(Server.apartments.update(top.id, Edit.of(top.details, moved)))
+    revise_to(hoda, motor, 1_200)
+    expect share_amounts(hoda, motor) == [120, 240, 360, 480]
+    expect hoda.send(Server.repairs.one(motor)).stage is :collecting and needed(hoda, motor) == 200
+    expect account_of(hoda, motor, "G1").unpaid == 20
+      and account_of(hoda, motor, "101").extra == 660
+    pay(hoda, motor, "301", 480)
+    expect column(hoda, motor, it => it.ready) == [0, 280, 0, 0]
+    expect hoda.send(Server.repairs.one(motor)).stage is :funded
+  })
+}
+
+test "a lower price leaves it fixed, and what's over comes back as extra" {
+  play(() => {
+    hoda = small_tower()
+    motor = fixed_motor(hoda)
+    revise_to(hoda, motor, 900)
+    expect hoda.send(Server.repairs.one(motor)).stage is :fixed
+    expect column(hoda, motor, it => it.extra) == [10, 720, 0, 0]
+    expect column(hoda, motor, it => it.ready) == [1, 98, 0, 0]
+    pay(hoda, motor, "201", 270)
+    pay(hoda, motor, "301", 360)
+    expect column(hoda, motor, it => it.ready) == [10, 720, 0, 0]
+  })
+}
+
+test "repayments that are still due stand, and revising back leaves every account as it was" {
+  play(() => {
+    hoda = small_tower()
+    (motor, amr) = (part_repaid_motor(hoda), resident("amr", ["201"]))
+    before = hoda.send(Server.ledger.accounts(motor))
+    revise_to(hoda, motor, 900)
+    expect column(hoda, motor, it => it.ready) == [52, 78, 19, 0]
+    expect column(hoda, motor, it => it.deducted) == [0, 0, 0, 0]
+    rename(hoda, "Hoda")
+    revise_to(hoda, motor, 1_000)
+    rename(hoda, "Samir")
+    expect hoda.send(Server.ledger.accounts(motor)) == before
+    expect amr.send(Server.revisions.list(motor))
+        .map(it => (it.old_price, it.new_price, it.revised_by))
+      == [(900, 1_000, "Hoda"), (1_000, 900, "Treasurer")]
+  })
+}
+
+test "repayments that are no longer due are deducted, and voiding one adds it back" {
+  play(() => {
+    hoda = small_tower()
+    motor = part_repaid_motor(hoda)
+    (receipts, stale) = (hoda.send(Server.ledger.of_repair(motor)), figures(hoda, motor))
+    revise_to(hoda, motor, 1_100)
+    own = account_of(hoda, motor, "G1")
+    expect (own.deducted, own.paid, own.extra, own.returned) == (150, 250, 140, 0)
+    totals = copy hoda.send(Server.repairs.one(motor)).summary.totals
+    expect (totals.received, totals.returned, totals.needed) == (1_050, 0, 50)
+    expect totals.with_treasurer == 1_050 and stale.2 == 1_050
+    expect hoda.send(Server.ledger.of_repair(motor)) == receipts
+
+    expect hoda.send(voiding(hoda, motor, 4)) fails e and e.message.contains("below zero")
+    hoda.send(voiding(hoda, motor, 0))
+    expect hoda.send(Server.repairs.one(motor)).stage is :funded
+    expect column(hoda, motor, it => it.ready) == [78, 21, 0, 0]
+  })
+}
+
+test "the price can't go below what's spent, and a refund can't be voided past it" {
+  play(() => {
+    hoda = small_tower()
+    motor = add_motor(hoda)
+    for (number, amount) in [("301", 400), ("101", 1_000), ("201", 300)] {
+      pay(hoda, motor, number, amount)
+    }
+
+    spend(hoda, motor, 1_000)
+    expect revise_to(hoda, motor, 900) fails e and e.message.contains("has been paid EGP 1,000,")
+    refund(hoda, motor, 100)
+    revise_to(hoda, motor, 900)
+    expect void_receipt(hoda, motor, 0) fails e and e.message.contains("more than the price")
+  })
+}
+
+test "everyone shares what the contractor keeps, unless he refunds it all and it's canceled" {
+  play(() => {
+    hoda = small_tower()
+    motor = add_motor(hoda)
+    pay(hoda, motor, "101", 200)
+    pay(hoda, motor, "301", 400)
+    spend(hoda, motor, 500)
+    refund(hoda, motor, 400)
+    revise_to(hoda, motor, 100)
+    expect column(hoda, motor, it => it.ready) == [0, 166, 0, 333]
+    expect column(hoda, motor, it => it.unpaid) == [10, 0, 30, 0]
+
+    refund(hoda, motor, 100)
+    hoda.send(Server.repairs.cancel(closing(hoda, motor)))
+    expect revise_to(hoda, motor, 200) fails e and e.message == "This repair was canceled."
+  })
+}
+
+test "a revision clears that repair's offers, and surplus stays surplus" {
+  play(() => {
+    hoda = small_tower()
+    (motor, pump, amr) = (add_motor(hoda), add_motor(hoda), resident("amr", ["G1"]))
+    pay(hoda, motor, "301", 400)
+    for id in [copy motor, copy pump] { amr.send(offering(amr, id, 200)) }
+    pay(hoda, motor, "101", 1_000)
+    revise_to(hoda, motor, 4_000)
+    expect needed(amr, motor) == 3_000 and column(hoda, motor, it => it.offered) == [0, 0, 0, 0]
+    expect account_of(hoda, pump, "G1").offered == 200
+    account = account_of(hoda, motor, "101")
+    expect (account.unpaid, account.surplus_ready) == (200, 400)
+  })
+}
+
+test "an offer stays as it is when a deduction, or a payment from before it, is voided" {
+  play(() => {
+    hoda = small_tower()
+    (motor, amr) = (part_repaid_motor(hoda), resident("amr", ["G1"]))
+    revise_to(hoda, motor, 2_000)
+    pay(hoda, motor, "G1", 30)
+    amr.send(offering(amr, motor, 200))
+    pay(hoda, motor, "G1", 20)
+    for newest in [1, 2] {
+      hoda.send(voiding(hoda, motor, newest))
+      expect account_of(hoda, motor, "G1").offered == 180
+    }
+
+    hoda.send(voiding(hoda, motor, 0))
+    expect account_of(hoda, motor, "G1").offered == 200
+  })
+}
+
+test "a repair whose only money is deducted can be revised, and not edited" {
+  play(() => {
+    hoda = small_tower()
+    motor = add_motor(hoda)
+    for (number, amount) in [("G1", 150), ("G1", 850), ("101", 200)] {
+      pay(hoda, motor, number, amount)
+    }
+
+    repay(hoda, motor, "G1", 150)
+    revise_to(hoda, motor, 2_000)
+    for newest in [1, 2] { hoda.send(voiding(hoda, motor, newest)) }
+    expect needed(hoda, motor) == 2_000
+    expect change(hoda, motor, it => { it.price = 500 }) fails e
+      and e.message.starts_with("Money has")
+    revise_to(hoda, motor, 3_000)
+  })
+}
+
+test "a revision needs a treasurer, a payment and a different price" {
+  play(() => {
+    hoda = small_tower()
+    (motor, amr) = (add_motor(hoda), resident("amr", ["G1"]))
+    expect revise_to(hoda, motor, 900) fails e and e.message.starts_with("Nobody has paid yet")
+    pay(hoda, motor, "301", 400)
+    expect revise_to(hoda, motor, 1_000) fails e and e.message == "That's the price already."
+    expect revise_to(amr, motor, 900) fails e and e.kind is :forbidden
+    expect joined("mal").send(Server.revisions.list(motor)) fails e and e.kind is :forbidden
+    expect anonymous().send(Server.revisions.list(motor)) fails e and e.kind is :signed_out
+    hoda.send(voiding(hoda, motor, 0))
+    expect revise_to(hoda, motor, 900) fails e and e.message.starts_with("Nobody has paid yet")
+  })
+}
+
+test "forms from before a revision are out of date, even once the price is back" {
+  play(() => {
+    hoda = small_tower()
+    motor = add_motor(hoda)
+    pay(hoda, motor, "G1", 850)
+    (revision, payment) = (revising(hoda, motor, 1_100), recording(hoda, motor, "G1", 150))
+    hoda.send(payment)
+    pay(hoda, motor, "101", 200)
+    repay(hoda, motor, "G1", 150)
+    for price in [1_200, 1_000] { revise_to(hoda, motor, price) }
+    expect account_of(hoda, motor, "G1").paid == 850
+    for call in [copy revision, copy payment] {
+      expect hoda.send(call) fails e and e.code == "changed_elsewhere"
+    }
+  })
+}
+
+test "of two revisions at once, one is taken, and is there after a restart" {
+  play(() => {
+    treasurers = [small_tower(), invited("sami", :treasurer).0]
+    motor = add_motor(treasurers[0])
+    pay(treasurers[0], motor, "301", 400)
+    both = [1_200, 1_100].map(price => revising(treasurers[0], motor, price))
+    replies = simulate(only: [], () => tasks.map_index(2, i => treasurers[i].post_call(both[i])))
+    expect replies.count(reply => reply.status() == 200) == 1
+    kill()
+    start([])
+    expect treasurers[1].send(Server.revisions.list(motor)).map(it => it.new_price)
+      == [if replies[0].status() == 200 { 1_200 } else { 1_100 }]
+  })
+}
+
+test "of a lower price and a larger payment to the contractor, at once, one is taken" {
+  play(() => {
+    hoda = small_tower()
+    motor = covered_motor(hoda)
+    both = [revising(hoda, motor, 900), spending(hoda, motor, 901)]
+    replies = simulate(only: [], () => tasks.map_index(2, i => hoda.post_call(both[i])))
+    expect replies.map(reply => reply.status()).sorted() == [200, 400]
+    expect figures(hoda, motor)
+      == if replies[0].status() == 200 { (0, 900, 1_000) } else { (901, 99, 99) }
+  })
+}
