@@ -1,5 +1,6 @@
 // These tests break each rule in `State.rules` on purpose. The mutations never do, so nothing else
 // would notice if a rule were weakened or removed.
+import ./fund { Refusal, RevisionRefusal }
 
 fn fund_for(price: Int) -> Fund {
   Fund(price, [Stake { apartment_id: "101", floor: 1, share: price }])
@@ -111,7 +112,7 @@ test "an apartment that has entries isn't removed" {
   expect not is_allowed("hoda", db => db.apartments.remove("101"))
 }
 
-test "a repair's shares don't change while it holds money" {
+test "a repair's shares don't change while it holds money, with no revision" {
   expect not is_allowed("hoda", db => put_pump(edit db, 200, 40))
   expect not is_allowed_from(
     with_lamp([40, 60]),
@@ -302,4 +303,77 @@ test "money that leaves a repair funded leaves its mark alone" {
   covered = with_lamp([100, 60], is_fixed: is_fixed)
   expect is_allowed_from(covered, "hoda", db => void_second(edit db, 100, is_fixed))
   expect not is_allowed_from(covered, "hoda", db => void_second(edit db, 100, not is_fixed))
+}
+
+// ## Revising the lamp
+
+fn revision(old_price: Int, new_price: Int) -> Revision {
+  Revision {
+    old_price,
+    new_price,
+    reason: "The bill",
+    revised_at: Moment.epoch(),
+    revised_by: "hoda",
+    reviser_name: "Hoda",
+  }
+}
+
+fn change_lamp(edit db: State, change: fn(edit Fund) fails Refusal | RevisionRefusal) {
+  var fund = opened(db.funds.get("lamp") else panic("the sample has it"))
+  change(edit fund) catch _ { panic("that's allowed") }
+  db.put_fund("lamp", fund)
+}
+
+// Doubles its price. Only the entries whose ids are below "3" come before this.
+fn double_lamp(edit db: State, row: Revision?) {
+  change_lamp(edit db, fund => fund.revise(200, [80, 120], "3"))
+  if row is some(added) { db.revisions.insert(("lamp", 0), added) }
+}
+
+// The first apartment has covered the second, and had 10 of that back.
+fn repaid_lamp() -> State {
+  var sample = with_lamp([100, 60])
+  change_lamp(edit sample, fund => fund.hand_back(0, 10))
+  sample.add_entry("lamp", "2", "0", Entry { ..cash(10), direction: :handed_back })
+  sample
+}
+
+test "only a revision that has both prices changes shares that hold money" {
+  expect is_allowed_from(repaid_lamp(), "hoda", db => double_lamp(edit db, revision(100, 200)))
+  for row in [none, some(revision(99, 200)), some(revision(100, 201))] {
+    expect not is_allowed_from(repaid_lamp(), "hoda", db => double_lamp(edit db, row))
+  }
+}
+
+test "a revision moves no money" {
+  expect not is_allowed_from(repaid_lamp(), "hoda", db => {
+    double_lamp(edit db, revision(100, 200))
+    change_lamp(edit db, fund => fund.receive(1, 5))
+    db.add_entry("lamp", "4", "1", cash(5))
+  })
+}
+
+test "only a treasurer adds a revision, and it's never edited or removed" {
+  expect is_only_for_treasurers(db => db.revisions.insert(("pump", 0), revision(90, 100)))
+  var revised = repaid_lamp()
+  double_lamp(edit revised, revision(100, 200))
+  expect not is_allowed_from(revised, "hoda", db => db.revisions.put(("lamp", 0), revision(1, 200)))
+  expect not is_allowed_from(revised, "hoda", db => db.revisions.remove(("lamp", 0)))
+}
+
+test "a deduction equals its entries, and only so much that's added back can miss an offer" {
+  var revised = repaid_lamp()
+  double_lamp(edit revised, revision(100, 200))
+  revised.offers.insert(("lamp", "0"), offer_of("0", 30))
+  (is_voided, extra_before) = (each(true, false), each(20, 21))
+  is_saved = is_allowed_from(revised, "hoda", db => {
+    change_lamp(edit db, fund => fund.undo_deduction(0, 10))
+    db.offers.put(("lamp", "0"), offer_of("0", 30, extra_before: extra_before))
+    if is_voided {
+      voiding = Voiding { reason: "A slip", voided_at: Moment.epoch(), voided_by: "hoda" }
+      db.put_entry("lamp", "2", "0", Entry { ..cash(10), direction: :handed_back, voiding })
+    }
+  })
+
+  expect is_saved == (is_voided and extra_before == 20)
 }
