@@ -7,14 +7,17 @@ import ../share/shares { Work }
 import ../share/values { max_price }
 import ./apartments { listed }
 import ./books { Account, Totals }
+import ./contractor { Payment, Tally }
 import ./homes { resident }
 import ./ledger { Balance, Line, Money }
 import ./main { play }
 import ./model { Model, Promise, Receipt, floors }
 import ./offers { Offer }
 import ./repairs { Closing, Details, Shown, Stage, small_tower }
-import ./state { Direction }
+import ./revisions { Bill, Quote }
+import ./state { Direction, Flow }
 import ./unpaid { Household }
+import ./cash
 
 with scenarios
 
@@ -32,7 +35,16 @@ table Step       | weight: Int {
   cancel         | 2
   delete         | 2
   restart        | 1
+  revise         | 6
+  spend          | 6
+  refund         | 4
+  void_outlay    | 4
 }
+
+// A repair that has spent its money refuses most voids, and can't be canceled, so some histories
+// leave the contractor out.
+const without_contractor: List<Step> =
+  Step.all.filter(it => it is not :spend | :refund | :void_outlay)
 
 const numbers: List<Text> = ["G1", "101", "201", "301"]
 
@@ -44,21 +56,54 @@ data Tower {
   repairs: List<Model>,  // oldest first
 }
 
-// A step that was tried, with the repair's stage before and after it.
-data Tried { step: Step, is_taken: Bool, before: Stage, after: Stage }
+// A step that was tried, with the repair's stage before and after it, how much more is deducted,
+// and what's then handed back.
+data Tried { step: Step, is_taken: Bool, before: Stage, after: Stage, deducted: Int, returned: Int }
 
-test "any history of two repairs matches the model" (seed: u32) { _ = play_history(seed) }
+test "any history of two repairs matches the model" (seed: u32) {
+  _ = play_history(seed, steps: if seed % 2 == 0 { without_contractor } else { Step.all })
+}
 
 // Few of those void a payment from an apartment that has an offer open, so these do little else.
 test "any run of payments, offers and voids matches the model" (seed: u32) {
   _ = play_history(seed, steps: [:pay, :offer, :void])
 }
 
+test "any run of repayments, revisions, offers and voids matches the model" (seed: u32) {
+  _ = play_history(seed, steps: around_deductions, has_head_start: true)
+}
+
+// Drawn payments seldom get as far as a repayment, so those begin after these.
+const up_to_repayments: List<(Int, Direction, Int)> = [
+  (0, :received, 25), (0, :received, 35), (1, :received, 43), (2, :received, 31),
+  (0, :handed_back, 12), (0, :handed_back, 3), (1, :handed_back, 5),
+]
+
+const around_deductions: List<Step> = [
+  :pay, :repay, :repay, :repay, :revise, :revise, :offer, :void,
+]
+
+test "the first few of those deduct repayments, let them stand, and void those deducted" {
+  set_time_limit(3m)
+  var all = List<Tried>()
+  for seed in 0..6 {
+    all.append(play_history(seed, steps: around_deductions, has_head_start: true))
+  }
+
+  taken = all.filter(it => it.is_taken)
+  expect taken.any(it => it.step is :revise and it.deducted > 0)
+  expect taken.any(it => it.step is :revise and it.returned > 0)
+  expect taken.any(it => it.step is :void and it.deducted < 0)
+}
+
 // This fails if a change to the weights or the amounts leaves the histories shallow.
 test "the first few histories reach the cases that matter" {
   set_time_limit(3m)
   var all = List<Tried>()
-  for seed in 0..16 { all.append(play_history(seed)) }
+  for seed in 0..16 {
+    all.append(play_history(seed, steps: if seed % 2 == 0 { without_contractor } else { Step.all }))
+  }
+
   for step in Step.all {
     expect all.any(it => it.step == step and it.is_taken)
     expect all.any(it => it.step == step and not it.is_taken) or step is :withdraw | :restart
@@ -71,7 +116,7 @@ test "the first few histories reach the cases that matter" {
   expect taken.has((:repay, :fixed, :fixed)) and taken.has((:cancel, :funded, :canceled))
 }
 
-fn play_history(seed: Int, steps: [Step] = Step.all) -> List<Tried> {
+fn play_history(seed: Int, steps: [Step] = Step.all, has_head_start: Bool = false) -> List<Tried> {
   var tried = List<Tried>(), rng = random.new(seed)
   play(() => {
     hoda = small_tower()
@@ -80,6 +125,14 @@ fn play_history(seed: Int, steps: [Step] = Step.all) -> List<Tried> {
       residents: [resident("amr", ["G1", "201"]), resident("mona", ["101", "301"])],
       apartment_ids: numbers.map(it => listed(hoda, it).id),
       repairs: [new_repair(hoda), new_repair(hoda)],
+    }
+
+    if has_head_start {
+      for (floor, direction, amount) in up_to_repayments {
+        var model = copy tower.repairs[0]
+        expect tower.record(edit model, floor, direction, amount)
+        tower.repairs[0] = model
+      }
     }
 
     weighted = steps.flat_map(step => List.filled(step.weight, step))
@@ -161,6 +214,24 @@ fn Tower.take_step(edit self, step: Step, edit rng: random.Rng) -> Tried? {
       )
       agree(@hoda, Server.repairs.update(id, change), model.correct(price, work))
     }
+    :revise => {
+      price =
+        near(edit rng, [model.price, model.price * 9 / 10, model.received(), model.spent(), 103])
+      quote = Quote { repair_id: id, price: model.price, revisions: model.revisions.size }
+      call = Server.revisions.revise(Seen.of(quote), Bill { price, reason: "The bill" })
+      agree(@hoda, call, model.revise(price))
+    }
+    :spend => {
+      most = min(model.price, model.received()) - model.spent()
+      @spend(edit model, :paid, near(edit rng, [most, most / 3]))
+    }
+    :refund => @spend(edit model, :refunded, near(edit rng, [model.spent()]))
+    :void_outlay => {
+      receipts = @hoda.send(Server.contractor.receipts(id)).reversed()
+      if receipts.is_empty() { return none }
+      at = rng.below(receipts.size)
+      agree(@hoda, Server.contractor.void(id, receipts[at].id, "A slip"), model.void_outlay(at))
+    }
     :mark => {
       is_fixed = rng.below(4) > 0
       agree(@hoda, Server.repairs.set_fixed(id, is_fixed), model.mark(is_fixed))
@@ -174,7 +245,15 @@ fn Tower.take_step(edit self, step: Step, edit rng: random.Rng) -> Tried? {
     }
   }
 
-  tried = Tried { step, is_taken, before: @repairs[which].stage(), after: model.stage() }
+  tried = Tried {
+    step,
+    is_taken,
+    before: @repairs[which].stage(),
+    after: model.stage(),
+    deducted: floors.sum(it => model.deducted(it) - @repairs[which].deducted(it)),
+    returned: floors.sum(it => model.returned(it)),
+  }
+
   @repairs[which] = model
   if step is :delete and is_taken {
     @repairs.remove(which)
@@ -207,10 +286,18 @@ fn Tower.record(
     returned: model.returned(floor),
     surplus: model.surplus(floor),
     surplus_returned: model.surplus_returned(floor),
+    deducted: model.deducted(floor),
   })
 
   call = Server.ledger.record(seen, direction, Money { amount, is_correction })
   agree(@hoda, call, model.record(floor, direction, amount, is_correction))
+}
+
+fn Tower.spend(self, edit model: Model, flow: Flow, amount: Int) -> Bool {
+  voided = model.outlays.count(it => it.is_voided)
+  seen = Seen.of(Tally { repair_id: model.id, recorded: model.outlays.size, voided })
+  call = Server.contractor.record(seen, flow, Payment { contractor: "Sayed", amount })
+  agree(@hoda, call, model.spend(flow, amount))
 }
 
 // A refusal has to be a polite one, and not a broken rule or a panic.
@@ -231,7 +318,12 @@ fn Tower.expect_agreement(self) {
     accounts = @hoda.send(Server.ledger.accounts(model.id)).map(it => it.account)
     expect accounts == floors.map(floor => @account(model, floor))
     expect_lines(@hoda.send(Server.ledger.of_repair(model.id)), model, floors)
+    expect_public_record(@residents[0], model)
   }
+
+  held = @hoda.send(Server.cash.to_hold())
+  expect held.repairs.reversed().map(it => it.cash) == @repairs.map(it => it.cash())
+  expect held.total == @repairs.sum(it => it.cash())
 
   outstanding = @hoda.send(Server.unpaid.list())
   @expect_households(outstanding.owing, (model, floor) => model.unpaid(floor))
@@ -264,9 +356,9 @@ fn Tower.expect_shown(self, shown: Shown, model: Model, own: [Int]) {
     extra: floors.sum(it => model.extra(it)),
     late: model.late(),
     returned: floors.sum(it => model.returned(it)),
-    spent: 0,
-    left_to_spend: if model.is_canceled { 0 } else { model.price },
-    with_treasurer: model.received() - floors.sum(it => model.returned(it)),
+    spent: model.spent(),
+    left_to_spend: if model.is_canceled { 0 } else { model.price - model.spent() },
+    with_treasurer: model.cash() - floors.sum(it => model.surplus_ready(it)),
     is_canceled: model.is_canceled,
   }
 }
@@ -287,7 +379,7 @@ fn Tower.account(self, model: Model, floor: Int) -> Account {
     surplus: model.surplus(floor),
     surplus_returned: model.surplus_returned(floor),
     surplus_ready: model.surplus_ready(floor),
-    deducted: 0,
+    deducted: model.deducted(floor),
     offered: model.offered(floor),
     room_to_offer: model.room_to_offer(floor),
   }
@@ -299,6 +391,14 @@ fn expect_lines(newest_first: [Line], model: Model, own: [Int]) {
   expect sent == model.receipts
     .filter(it => own.has(it.floor))
     .map(it => (numbers[it.floor], it.direction, it.amount, it.is_correction, it.is_voided))
+}
+
+fn expect_public_record(neighbor: TestClient, model: Model) {
+  receipts = neighbor.send(Server.contractor.receipts(model.id)).reversed()
+  expect receipts.map(it => (it.flow, it.amount, it.voided is not none))
+    == model.outlays.map(it => (it.flow, it.amount, it.is_voided))
+  revised = neighbor.send(Server.revisions.list(model.id)).reversed()
+  expect revised.map(it => (it.old_price, it.new_price)) == model.revisions
 }
 
 fn Tower.expect_households(self, sent: [Household], amount_of: fn(Model, Int) -> Int) {

@@ -3,7 +3,7 @@
 // floor in the small tower, from 0 to 3.
 import ../share/shares { Work }
 import ./repairs { Stage }
-import ./state { Direction }
+import ./state { Direction, Flow }
 
 // `surplus` is how much of a payment was that when it came, and `surplus_voided` is how much of the
 // apartment's surplus its void took.
@@ -15,7 +15,11 @@ pub data Receipt {
   surplus: Int = 0,
   is_voided: Bool = false,
   surplus_voided: Int = 0,
+  is_deducted: Bool = false,
 }
+
+// The contractor's money.
+pub data Outlay { flow: Flow, amount: Int, is_voided: Bool = false }
 
 // What an apartment typed, how many receipts the repair had by then, and the extra paid toward it.
 pub data Promise { amount: Int = 0, earlier_receipts: Int = 0, kept: Int = 0 }
@@ -26,6 +30,8 @@ pub data Model {
   work: Work,
   receipts: List<Receipt> = [],
   promises: List<Promise> = List.filled(4, Promise {}),
+  outlays: List<Outlay> = [],
+  revisions: List<(Int, Int)> = [],  // the price before and after
   is_fixed: Bool = false,
   is_canceled: Bool = false,
 }
@@ -54,8 +60,17 @@ pub fn Model.surplus(self, floor: Int) -> Int {
 // How much more can be recorded for an apartment.
 pub fn Model.room_to_pay(self, floor: Int) -> Int { 50_000_000 - @total(floor, :received) }
 
-pub fn Model.paid(self, floor: Int) -> Int { @total(floor, :received) - @surplus(floor) }
-pub fn Model.returned(self, floor: Int) -> Int { @total(floor, :handed_back) }
+pub fn Model.deducted(self, floor: Int) -> Int {
+  @receipts
+    .filter(it => it.floor == floor and it.is_deducted and not it.is_voided)
+    .sum(it => it.amount)
+}
+
+pub fn Model.paid(self, floor: Int) -> Int {
+  @total(floor, :received) - @surplus(floor) - @deducted(floor)
+}
+
+pub fn Model.returned(self, floor: Int) -> Int { @total(floor, :handed_back) - @deducted(floor) }
 pub fn Model.surplus_returned(self, floor: Int) -> Int { @total(floor, :surplus_handed_back) }
 pub fn Model.extra(self, floor: Int) -> Int { max(0, @paid(floor) - @share(floor)) }
 pub fn Model.received(self) -> Int { floors.sum(it => @paid(it)) }
@@ -84,6 +99,22 @@ pub fn Model.offered(self, floor: Int) -> Int {
 pub fn Model.room_to_offer(self, floor: Int) -> Int {
   neighbors = floors.filter(it => it != floor)
   max(0, @needed() - @unpaid(floor) - neighbors.sum(it => @offered(it)))
+}
+
+pub fn Model.spent(self) -> Int {
+  @outlays
+    .filter(it => not it.is_voided)
+    .sum(it => if it.flow is :paid { it.amount } else { -it.amount })
+}
+
+// Every pound that has come into the box, less every pound that has left it.
+pub fn Model.cash(self) -> Int {
+  standing = @receipts.filter(it => not it.is_voided)
+  standing.sum(it => if it.direction is :received { it.amount } else { -it.amount }) - @spent()
+}
+
+fn Model.is_spending_allowed(self) -> Bool {
+  0 <= @spent() <= @price and @spent() <= @received() and not (@is_canceled and @spent() > 0)
 }
 
 pub fn Model.stage(self) -> Stage {
@@ -129,7 +160,8 @@ pub fn Model.void(edit self, at: Int) -> Bool {
   (floor, extra) = (was.floor, @extra(was.floor))
   surplus_voided = if was.direction is :received { min(was.amount, @surplus(floor)) } else { 0 }
   @receipts[at] = Receipt { ..was, is_voided: true, surplus_voided }
-  if floors.any(it => @ready(it) < 0 or @surplus_ready(it) < 0) {
+  if floors.any(it => @ready(it) < 0 or @surplus_ready(it) < 0 or @paid(it) < 0)
+      or not @is_spending_allowed() {
     @receipts[at] = was
     return false
   }
@@ -139,7 +171,10 @@ pub fn Model.void(edit self, at: Int) -> Bool {
   Promise { earlier_receipts, kept, .. } = copy @promises[floor]
   since = Model { ..self, receipts: @receipts[earlier_receipts..] }
   still_kept = min(kept, min(@extra(floor), since.total(floor, :received)))
-  @promises[floor].kept = max(still_kept, kept - (extra - @extra(floor)))
+  if was.direction is :received {
+    @promises[floor].kept = max(still_kept, kept - (extra - @extra(floor)))
+  }
+
   if @needed() > 0 { @is_fixed = false }
   true
 }
@@ -161,6 +196,37 @@ pub fn Model.correct(edit self, price: Int, work: Work) -> Bool {
   true
 }
 
+pub fn Model.revise(edit self, price: Int) -> Bool {
+  has_payment = @receipts.any(it => it.direction is :received and not it.is_voided)
+  if @is_canceled or not has_payment or price == @price { return false }
+  var revised = Model { ..self, price, promises: List.filled(4, Promise {}) }
+  if floors.any(it => revised.ready(it) < 0) {
+    for edit receipt in revised.receipts {
+      if receipt.direction is :handed_back { receipt.is_deducted = true }
+    }
+  }
+
+  revised.revisions.push((@price, price))
+  if revised.needed() > 0 { revised.is_fixed = false }
+  @become(revised)
+}
+
+pub fn Model.spend(edit self, flow: Flow, amount: Int) -> Bool {
+  @become(Model { ..self, outlays: @outlays + [Outlay { flow, amount }] })
+}
+
+pub fn Model.void_outlay(edit self, at: Int) -> Bool {
+  var voided = copy self
+  voided.outlays[at].is_voided = true
+  not @outlays[at].is_voided and @become(voided)
+}
+
+fn Model.become(edit self, take changed: Model) -> Bool {
+  if not changed.is_spending_allowed() { return false }
+  self = changed
+  true
+}
+
 pub fn Model.mark(edit self, is_fixed: Bool) -> Bool {
   if @is_canceled or (is_fixed and @needed() > 0) { return false }
   @is_fixed = is_fixed
@@ -168,6 +234,5 @@ pub fn Model.mark(edit self, is_fixed: Bool) -> Bool {
 }
 
 pub fn Model.cancel(edit self) -> Bool {
-  if not @is_fixed { @is_canceled = true }
-  not @is_fixed
+  not @is_fixed and @become(Model { ..self, is_canceled: true })
 }
