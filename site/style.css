@@ -128,6 +128,13 @@
 .figures dt { font-size: .8125rem; font-weight: 400; color: var(--muted-foreground) }
 .figures dd { margin: 0; font-size: 1.125rem; font-weight: 600; font-variant-numeric: tabular-nums }
 
+/* The new shares come before the buttons on a phone, and go beside them where there's room. */
+.revising { max-width: none }
+@media (min-width: 56rem) {
+  .revising { grid-template-rows: auto auto 1fr }
+  .revising > aside { grid-area: 1 / 2 / span 3 }
+}
+
 /* A resident's own account */
 .owing dd { color: var(--destructive) }
 .part { --gap: .625rem; padding-block-start: 1rem; border-block-start: 1px solid var(--border) }
@@ -161,8 +168,8 @@
   margin-inline-end: .2rem;
   vertical-align: -.125em;
 }
-.so-far {
-  grid-template-columns: repeat(3, auto);
+.so-far { grid-template-columns: repeat(3, auto) }
+.so-far, .boxed {
   padding: .75rem 1rem;
   border-radius: var(--radius);
   background: var(--muted);

@@ -295,7 +295,7 @@ pub fn Fund.recover(edit self, amount: Amount) fails SpendingRefusal {
 // Gives each stake the share at its position. `id` has to sort after the ids of the entries so far,
 // and before any later one's.
 pub fn Fund.revise(edit self, price: Amount, shares: [Pounds], id: Str) fails RevisionRefusal {
-  require shares.size == @stakes.size and shares.sum() == price
+  proved require shares.size == @stakes.size and shares.sum() == price
 
   claim succeeds == may_revise(old self, price)
   claim if succeeds {

@@ -56,6 +56,7 @@ export mutation revise(
     message: "The price has just changed. Check it before you revise it again.",
   )
 
+  // The stakes are still in the order that `new_fund` gave them, so the odd pounds go to the top.
   amounts = shares.divide(bill.price, repair.work, money.stakes.map(it => it.floor))
   money.revise(bill.price, amounts, tx.new_id()) catch why { fail explain(why) }
   db.revisions.insert((repair_id, number), Revision {

@@ -1,9 +1,11 @@
 import calls { Edit, ExportCall }
 import tasks
-import server/scenarios { TestClient, anonymous, kill, start }
+import test_server { every_time }
+import test_tabs { BrowserTab, css }
+import server/scenarios { TestClient, anonymous, kill, start, wait }
 import ./account { joined }
 import ./apartments { listed }
-import ./books { Account }
+import ./books { Account, on_screen }
 import ./contractor { figures, refund, spend, spending, void_receipt }
 import ./homes { resident }
 import ./ledger { account_of, covered_motor, needed, pay, recording, repay, voiding }
@@ -263,5 +265,143 @@ test "of a lower price and a larger payment to the contractor, at once, one is t
     expect replies.map(reply => reply.status()).sorted() == [200, 400]
     expect figures(hoda, motor)
       == if replies[0].status() == 200 { (0, 900, 1_000) } else { (901, 99, 99) }
+  })
+}
+
+// ## Through the page
+
+fn open_form(treasurer: TestClient, repair_id: Str, price: Int) -> BrowserTab {
+  tab = treasurer.open_tab("/repairs/{repair_id}")
+  tab.click("Manage")
+  tab.click("Revise the price")
+  tab.type("New price in pounds", "{price}")
+  tab.type("Why has it changed?", "New cables too")
+  tab
+}
+
+test "the form warns of a deduction, and then each screen shows it" with test_tabs {
+  play(() => {
+    hoda = small_tower()
+    (motor, amr) = (part_repaid_motor(hoda), resident("amr", ["G1"]))
+    hoda.send(Server.repairs.set_fixed(motor, true))
+    tab = open_form(hoda, motor, 1_100)
+    expect on_screen(tab, ".amount") == ["440", "330", "220", "110"]
+    expect on_screen(tab, ".will-need dd") == ["EGP 50"]
+    expect on_screen(tab, ".deduction-hint")[0].contains("repayments, EGP 150 in all, will be")
+    expect tab.is_visible("It will go back to collecting, and lose its fixed mark.")
+    tab.click("Revise it")
+    expect on_screen(tab, ".headline") == ["EGP 50 still needed"]
+    expect on_screen(tab, ".accounts tbody tr")[0]
+      == "G1 EGP 110 EGP 250 after EGP 150 deducted Covering EGP 140 Receive"
+
+    own = amr.open_tab("/repairs/{motor}")
+    expect on_screen(own, ".revisions tbody tr")
+      == ["New cables too Mar 1, 2027 by Treasurer EGP 1,000 EGP 1,100"]
+    expect on_screen(own, ".own-share dd") == ["EGP 110", "EGP 250", "EGP 0"]
+    expect on_screen(own, ".deduction h3")
+      == ["EGP 150 of repayments was deducted from what you paid"]
+    own.click("My account")
+    expect on_screen(own, ".shares-table tbody tr")
+      == ["New motor Apartment G1 EGP 110 EGP 250 after EGP 150 deducted – – EGP 140"]
+    expect on_screen(own, ".entries tbody td:last-child") == ["EGP 150", "EGP 400"]
+
+    tab.click("Receive from Apartment G1")
+    tab.type("Amount in pounds", "50")
+    tab.click("Record it")
+    expect needed(hoda, motor) == 0
+  })
+}
+
+// At 999 G1 is still due its 150, and at 1,001 it isn't.
+test "the form foretells the shares, need and deduction that saving gives" with test_tabs {
+  play(() => {
+    hoda = small_tower()
+    motor = part_repaid_motor(hoda)
+    hoda.send(Server.apartments.add_floors(4, 4, 1))
+    tab = open_form(hoda, motor, each(1, 503, 999, 1_001, 1_051, 1_200, 50_000_000))
+    (amounts, will_need, warns) = (
+      on_screen(tab, ".amount"),
+      on_screen(tab, ".will-need dd"),
+      tab.count(css(".deduction-hint")),
+    )
+    tab.click("Revise it")
+    expect hoda.send(Server.revisions.list(motor)).size == 1
+    expect amounts == share_amounts(hoda, motor).reversed().map(it => it.with_commas())
+    expect will_need == ["EGP {needed(hoda, motor).with_commas()}"]
+    expect warns * 150 == account_of(hoda, motor, "G1").deducted
+  })
+}
+
+test "the form refuses the same price, no price and no reason" with test_tabs {
+  play(() => {
+    hoda = small_tower()
+    motor = add_motor(hoda)
+    expect hoda.open_tab("/repairs/{motor}/revise").is_visible("Edit repair")
+    pay(hoda, motor, "301", 400)
+    tab = open_form(hoda, motor, 1_200)
+    for (price, reason, refusal) in [
+      ("1000", "Cables", "That's the price already."),
+      ("0", "Cables", "from 1 to 50,000,000"),
+      ("1200", " ", "Say why"),
+    ] {
+      tab.type("New price in pounds", price)
+      tab.type("Why has it changed?", reason)
+      tab.click("Revise it")
+      expect tab.has_text(css(".field-error"), refusal)
+    }
+
+    expect hoda.send(Server.revisions.list(motor)).is_empty()
+    expect not resident("amr", ["G1"]).open_tab("/repairs/{motor}/revise").is_visible("Revise it")
+  })
+}
+
+test "a form that was open while someone else revised the price is stopped" with test_tabs {
+  play(() => {
+    (hoda, (sami, _)) = (small_tower(), invited("sami", :treasurer))
+    motor = covered_motor(hoda)
+    (tab, other) = (open_form(hoda, motor, 1_200), open_form(sami, motor, 1_100))
+    tab.click("Revise it")
+    wait(each(0s, 15s))
+    other.click("Revise it")
+    expect other.has_text(css("form"), "changed since")
+      or other.has_text(css("form"), "just changed")
+    expect hoda.send(Server.revisions.list(motor)).map(it => it.new_price) == [1_200]
+  })
+}
+
+test "after lost replies, one press closes the form with one revision" with test_tabs {
+  play(() => {
+    hoda = small_tower()
+    motor = covered_motor(hoda)
+    tab = open_form(hoda, motor, 1_200)
+    tab.set_network(:lost_reply(every_time))
+    tab.click("Revise it")
+    wait(45s)
+    tab.set_network(:ok)
+    wait(20s)
+    expect tab.is_disabled("New price in pounds")
+    tab.click("Revise it")
+    expect tab.is_visible("The price is revised.") and tab.address() == "/repairs/{motor}"
+    expect hoda.send(Server.revisions.list(motor)).size == 1
+  })
+}
+
+test "a revision is made, and refused, in Arabic" with test_tabs {
+  play(() => {
+    hoda = small_tower()
+    motor = covered_motor(hoda)
+    spend(hoda, motor, 950)
+    tab = open_form(hoda, motor, 1_200)
+    tab.click("العربية")
+    tab.type("التكلفة الجديدة بالجنيه", "٩٠٠")
+    tab.click("اعتمد التكلفة الجديدة")
+    expect tab.has_text(css(".field-error"), "دُفع للمقاول 950 جنيه")
+    tab.type("التكلفة الجديدة بالجنيه", "٩٥٠")
+    tab.click("اعتمد التكلفة الجديدة")
+    expect on_screen(tab, ".spending dt") == ["المصروف", "المتبقي للمقاول", "لدى أمين الصندوق"]
+    expect figures(hoda, motor) == (950, 0, 50)
+    tab.click("إدارة")
+    tab.click("إلغاء الإصلاح")
+    expect tab.screen().contains("دُفع للمقاول 950 جنيه، فلا يمكن الإلغاء.")
   })
 }

@@ -481,5 +481,27 @@
   "text: The contractor's receipts": "إيصالات المقاول",
   "text: Paid to him": "دُفع له",
   "text: Refunded": "مستردّ منه",
-  "text: Contractor": "المقاول"
+  "text: Contractor": "المقاول",
+  "site/src/own_account.Say.deducted: {amount} of repayments was deducted from what you paid": "خُصم {amount} من المبالغ المردودة مما دفعته",
+  "site/src/revise_screen.Say.deducting: Someone has been handed more than they'd now be due. So every apartment's repayments, {amount} in all, will be deducted from what it has paid, and repaying starts afresh.": "رُدّ لأحدهم أكثر مما سيستحقه. لذلك سيُخصم ما رُدّ لكل شقة، وإجماليه {amount}، مما دفعته، ويبدأ الردّ من جديد.",
+  "site/src/whole_account.Say.after: after {amount} deducted": "بعد خصم {amount}",
+  "text: You keep that money. When the price was revised, repaying started afresh.": "يبقى هذا المبلغ معك. بعد مراجعة التكلفة بدأ الردّ من جديد.",
+  "text: Revise the price": "مراجعة التكلفة",
+  "text: The price is revised.": "تمت مراجعة التكلفة.",
+  "text: Price now": "التكلفة الحالية",
+  "text: New price in pounds": "التكلفة الجديدة بالجنيه",
+  "text: Why has it changed?": "لماذا تغيّرت؟",
+  "text: Revise it": "اعتمد التكلفة الجديدة",
+  "text: Needed after this": "المطلوب بعد المراجعة",
+  "text: It will go back to collecting, and lose its fixed mark.": "سيعود الإصلاح إلى التحصيل، وتُزال عنه علامة «تم الإصلاح».",
+  "text: The offers of extra will be cleared.": "ستُلغى عروض الزيادة.",
+  "text: Nobody has paid yet, so edit the repair to change its price.": "لم يدفع أحد بعد، فعدّل الإصلاح لتغيير تكلفته.",
+  "text: Reason": "السبب",
+  "text: Old price": "التكلفة السابقة",
+  "text: New price": "التكلفة الجديدة",
+  "text: Price revisions": "مراجعات التكلفة",
+  "text: That's the price already.": "هذه هي التكلفة الحالية.",
+  "text: The contractor has been paid EGP {spent}, so the price can't be less. Record his refund first.": "دُفع للمقاول {spent} جنيه، فلا يمكن أن تقلّ التكلفة عنه. سجّل ما ردّه أولًا.",
+  "text: This apartment's repayments were deducted from this money, so what it has paid would go below zero. Void those repayments first.": "خُصم ما رُدّ لهذه الشقة من هذا المال، فسيصير ما دفعته أقل من صفر. ألغِ قيود الردّ أولًا.",
+  "text: The price has just changed. Check it before you revise it again.": "تغيّرت التكلفة للتو. اطّلع عليها قبل أن تراجعها مرة أخرى."
 }

@@ -13,6 +13,7 @@ import ./people_screen
 import ./repair_forms
 import ./repair_screen
 import ./reset_screens
+import ./revise_screen
 import ./statement_screen
 import ./unpaid_screen
 import ./waiting { Waiting }

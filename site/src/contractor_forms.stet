@@ -61,7 +61,7 @@ pub view RecordSpending(repair: Shown, receipts: List<Receipt>, flow: Flow, on.c
       }
     >
       <p class="muted"><bdi>{repair.details.title}</bdi></p>
-      <SpendingFigures totals={repair.summary.totals} class="figures so-far"/>
+      <SpendingFigures totals={repair.summary.totals} class="figures boxed"/>
       <Field
         label={translate("Contractor's name")}
         value={edit @draft.contractor}

@@ -14,6 +14,7 @@ table Say                   | text: Literal? {
   you_covered(amount: Text) | `You covered {amount} for your neighbors`
   you_offered(amount: Text) | `You've offered {amount} extra`
   surplus(amount: Text)     | `{amount} of what you paid is surplus`
+  deducted(amount: Text)    | `{amount} of repayments was deducted from what you paid`
   up_to(amount: Text)       | `Up to {amount}, on top of your share.`
 }
 
@@ -50,6 +51,7 @@ pub view OwnAccount(account: Account, stage: Stage, how_to_pay: Str) {
       if account.unpaid == 0 and account.offered > 0 { <HowToPay words={how_to_pay}/> }
     }
     if account.surplus > 0 { <Surplus account={account}/> }
+    if account.deducted > 0 { <Deduction amount={account.deducted}/> }
   </div>
 }
 
@@ -82,6 +84,15 @@ view Surplus(account: Account) {
     </dl>
     <p class="muted">
       {translate("The repair didn't need it when it came, so it's due straight back.")}
+    </p>
+  </div>
+}
+
+view Deduction(amount: Int) {
+  <div class="part stack deduction">
+    <h3>{say(:deducted(pounds(amount)))}</h3>
+    <p class="muted">
+      {translate("You keep that money. When the price was revised, repaying started afresh.")}
     </p>
   </div>
 }

@@ -67,6 +67,9 @@ pub view RepairActions(repair: Shown) {
           <menus.MenuLink href="/repairs/{repair.id}/edit">
             {translate("Edit repair")}
           </menus.MenuLink>
+          <menus.MenuLink href="/repairs/{repair.id}/revise">
+            {translate("Revise the price")}
+          </menus.MenuLink>
         }
         if repair.stage is :fixed {
           <menus.MenuItem on.click={Server.repairs.set_fixed(repair.id, false)}>

@@ -3,14 +3,16 @@ import locale
 import messages { translate }
 import ../../src/account
 import ../../src/books { Account }
-import ../../src/contractor
+import ../../src/contractor { Receipt }
 import ../../src/ledger
 import ../../src/repairs { Shown }
+import ../../src/revisions { Revised }
 import ./contractor_panel { ContractorPanel }
 import ./funding { BuildingTotals, Deadline, Progress, StageBadge, WorkTile, percent_of }
 import ./own_account { OwnAccount }
 import ./repair_actions { RepairActions }
 import ./repair_books { RepairBooks }
+import ./revisions_table { RevisionsTable }
 import ./shell { Shell }
 import ./tower { Light, Tower }
 import ./wording { how_divided, work_name }
@@ -19,6 +21,7 @@ view RepairScreen(id: Text) at "/repairs/{id}" in Shell {
   live me = await Server.account.me()
   live repair = await Server.repairs.one(id)
   live receipts = await Server.contractor.receipts(id)
+  live revised = await Server.revisions.list(id)
 
   <title>{@repair.details.title}</title>
   <main class="flow">
@@ -28,11 +31,16 @@ view RepairScreen(id: Text) at "/repairs/{id}" in Shell {
     </header>
     if @me.is_treasurer {
       <ForTreasurer repair={@repair} how_to_pay={@me.how_to_pay}>
-        <ContractorPanel repair={@repair} receipts={@receipts} is_treasurer={true}/>
+        <PublicRecord repair={@repair} receipts={@receipts} revised={@revised} is_treasurer={true}/>
       </ForTreasurer>
     } else {
       <ForResident repair={@repair} how_to_pay={@me.how_to_pay}>
-        <ContractorPanel repair={@repair} receipts={@receipts} is_treasurer={false}/>
+        <PublicRecord
+          repair={@repair}
+          receipts={@receipts}
+          revised={@revised}
+          is_treasurer={false}
+        />
       </ForResident>
     }
   </main>
@@ -83,6 +91,16 @@ view Overview(repair: Shown) {
       <p class="description" dir="auto">{repair.details.description}</p>
     }
   </div>
+}
+
+view PublicRecord(
+  repair: Shown,
+  receipts: List<Receipt>,
+  revised: List<Revised>,
+  is_treasurer: Bool,
+) {
+  <ContractorPanel repair={repair} receipts={receipts} is_treasurer={is_treasurer}/>
+  if not revised.is_empty() { <RevisionsTable revisions={revised}/> }
 }
 
 view OwnAccounts(repair: Shown, how_to_pay: Str) {

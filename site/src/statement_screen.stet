@@ -108,7 +108,11 @@ view SharesTable(rows: List<Row>) {
           </small>
         </span>
         "account.share" => "{pounds(row.account.share)}"
-        "paid" => if row.paid > 0 { <AllPaid account={row.account}/> } else { <Sum amount={0}/> }
+        "paid" => if row.paid + row.account.deducted > 0 {
+          <AllPaid account={row.account}/>
+        } else {
+          <Sum amount={0}/>
+        }
         "account.unpaid" => <Sum amount={row.account.unpaid}/>
         "returned" => <Sum amount={row.returned}/>
         else => <Sum amount={row.coming_back}/>

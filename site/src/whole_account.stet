@@ -1,10 +1,12 @@
-// An account's figures with its surplus included, which is what its receipts add up to.
+// An account's figures with its surplus included, which is what its receipts add up to, but for any
+// deduction.
 import messages
 import ../../src/books { Account }
 import ./wording { pounds }
 
 table Say                  | text: Literal? {
   of_surplus(amount: Text) | `{amount} is surplus`
+  after(amount: Text)      | `after {amount} deducted`
 }
 
 Say is translated
@@ -18,5 +20,6 @@ pub view AllPaid(account: Account) {
   <span class="two-lines">
     <span>{pounds(all_paid(account))}</span>
     if account.surplus > 0 { <small>{say(:of_surplus(pounds(account.surplus)))}</small> }
+    if account.deducted > 0 { <small>{say(:after(pounds(account.deducted)))}</small> }
   </span>
 }
