@@ -2,6 +2,7 @@
 import fields
 import server/backend { Staff }
 import ./access
+import ./ledger { fund_in }
 import ./state { State }
 
 // `surplus` is only what hasn't been handed back.
@@ -18,6 +19,13 @@ export query to_hold(treasurer: Staff, db: State) -> CashToHold {
 }
 
 fn holding(db: State, treasurer: Staff, repair_id: Str) -> Holding {
+  // It's all that the apartments are out of pocket, less what has gone to the contractor.
+  claim if succeeds {
+    fund_in(db, repair_id) is some(saved)
+      and result.cash == saved.stakes.sum(it => it.out_of_pocket()) - saved.spent
+      and result.cash == saved.cash_to_hold()
+  }
+
   money = access.books_of(db, treasurer, repair_id).fund
   Holding {
     repair_id,

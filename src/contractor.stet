@@ -1,12 +1,14 @@
 // The record of money that the treasurer has paid a contractor, or had back from him.
+part contractor_promises
+
 import calls { CallError, Seen }
 import fields
 import server/backend { Staff, Tx, User }
 import ../share/values { Amount, Name, Note, Reason }
 import ./access
 import ./account
-import ./fund { Fund, SpendingRefusal }
-import ./ledger { Voided }
+import ./fund { Fund, SpendingRefusal, may_have_spent }
+import ./ledger { Voided, fund_in }
 import ./state { ContractorEntry, Flow, Method, State, Voiding }
 
 // ## Reading
@@ -57,6 +59,28 @@ export mutation record(
   flow: Flow,
   payment: Payment,
 ) {
+  spec id = seen.value.repair_id
+  spec change = added_to_spent(flow, payment.amount)
+  claim succeeds == (is_current(old db, seen.value) and may_spend(old db, id, change))
+  claim if succeeds { spends_just(old db, db, id, change) }
+
+  // It adds one entry, with what was typed, in the name that whoever called has now.
+  claim if succeeds {
+    any entry_id: Text {
+      not (old db).spending.has((id, entry_id))
+        and saves_just(old db, db, (id, entry_id), ContractorEntry {
+          flow,
+          contractor: payment.contractor,
+          amount: payment.amount,
+          method: payment.method,
+          note: payment.note,
+          recorded_at: tx.now,
+          recorded_by: tx.user_id,
+          recorder_name: (old db).names.row(tx.user_id) else "",
+        })
+    }
+  }
+
   repair_id = seen.value.repair_id
   var money = access.books_of(db, treasurer, repair_id).fund
   earlier = db.spending.all().under(repair_id).values()
@@ -91,6 +115,23 @@ export mutation void(
   entry_id: Text,
   reason: Reason,
 ) {
+  spec key = (repair_id, entry_id)
+  claim succeeds
+    == ((old db).spending.row(key) is some(was)
+      and was.voiding is none
+      and may_spend(old db, repair_id, -added_to_spent(was.flow, was.amount)))
+  claim if succeeds and (old db).spending.row(key) is some(was) {
+    mark = Voiding {
+      reason,
+      voided_at: tx.now,
+      voided_by: tx.user_id,
+      voider_name: (old db).names.row(tx.user_id),
+    }
+
+    spends_just(old db, db, repair_id, -added_to_spent(was.flow, was.amount))
+      and saves_just(old db, db, key, ContractorEntry { ..was, voiding: mark })
+  }
+
   entry = db.spending.get((repair_id, entry_id)) else fail calls.not_found()
   if entry.voiding is not none { fail calls.invalid("That entry has already been voided.") }
 

@@ -166,25 +166,7 @@ pub fn Fund.receive(edit self, at: Size, amount: Amount, is_correction: Bool = f
   spec earlier = @stakes
   @stakes[at].paid += used
   @stakes[at].surplus += amount - used
-
-  // Before the repair is funded nobody is due anything. Afterward, each pound that's added to the
-  // extra is added to the late money too, which can only raise the fraction that's repaid.
-  prove received_from(@stakes) == received_from(earlier) + used
-  prove extra_from(earlier) <= extra_from(@stakes) <= extra_from(earlier) + used
-  proof late_is_within_extra(earlier)
-  prove every i, stake in @stakes {
-    repayment(stake.extra(), extra_from(@stakes), max(0, received_from(@stakes) - @price))
-      >= repayment(earlier[i].extra(), extra_from(earlier), max(0, received_from(earlier) - @price))
-  } by {
-    repayment_grows(
-      earlier[i].extra(),
-      stake.extra(),
-      extra_from(earlier),
-      extra_from(@stakes),
-      max(0, received_from(earlier) - @price),
-      max(0, received_from(@stakes) - @price),
-    )
-  }
+  proof paying_lowers_no_due(@price, earlier, @stakes, at)
 }
 
 pub fn Fund.hand_back(edit self, at: Size, amount: Amount) fails Refusal {
@@ -255,8 +237,10 @@ pub fn Fund.undo_deduction(edit self, at: Size, amount: Amount) fails nothing {
 
   claim @moves_just(old self, at, Move { paid: amount, deducted: -amount })
 
+  spec earlier = @stakes
   @stakes[at].paid += amount
   @stakes[at].deducted -= amount
+  proof paying_lowers_no_due(@price, earlier, @stakes, at)
 }
 
 pub fn Fund.undo_hand_back_surplus(edit self, at: Size, amount: Amount) fails nothing {
@@ -305,6 +289,9 @@ pub fn Fund.revise(edit self, price: Amount, shares: [Pounds], id: Str) fails Re
   }
 
   claim if succeeds { @moves_no_money(old self) }
+  claim if succeeds {
+    @deducted_before == if @returned() < (old self).returned() { id } else { old @deducted_before }
+  }
 
   if @is_canceled { fail RevisionRefusal.canceled }
   if not @holds_money() { fail RevisionRefusal.nothing_paid }
@@ -313,11 +300,22 @@ pub fn Fund.revise(edit self, price: Amount, shares: [Pounds], id: Str) fails Re
 
   var revised: Stakes =
     List.filled_by(shares.size, at => Stake { ..@stakes[at], share: shares[at] })
+  proof dues_follow_the_rule(price, revised, false)
+  prove revised == with_shares(@stakes, shares)
   if not is_within_dues(price, revised, false) {
+    // Repayments only come from late money, so what's left still covers what's spent.
+    proof price_is_never_spent_on_repayments(old self)
+    spec standing = revised
+    prove received_from(standing) == received_from(@stakes)
+    prove standing.sum(it => it.returned) == @stakes.sum(it => it.returned) > 0
     revised = revised.map(it => it.with_repayments_deducted())
+    prove received_from(revised) == received_from(standing) - standing.sum(it => it.returned)
+    prove revised.sum(it => it.returned) == 0
     @deducted_before = id
   }
 
+  prove revised.sum(it => it.surplus - it.surplus_returned)
+    == @stakes.sum(it => it.surplus - it.surplus_returned)
   @price = price
   @stakes = revised
 }

@@ -63,6 +63,11 @@ pub proof fn price_is_never_spent_on_repayments(fund: Fund) {
 pub proof fn cash_covers_all_that_is_ready(fund: Fund) {
   claim fund.stakes.sum(it => fund.due(it) - it.returned + it.surplus - it.surplus_returned)
     <= fund.cash_to_hold()
+
+  if not fund.is_canceled {
+    dues_within(fund.stakes, fund.extra(), fund.late())
+    prove fund.stakes.sum(it => fund.due(it)) <= fund.late()
+  }
 }
 
 // After canceling, each apartment is due just what it paid, and is never handed more.
@@ -142,9 +147,8 @@ pub spec fn may_revise(fund: Fund, price: Int) -> Bool {
 // handed more than they're now due, and otherwise they're all deducted.
 pub spec fn Fund.is_revision_of(self, earlier: Fund) -> Bool {
   if @stakes.size != earlier.stakes.size { return false }
-  standing =
-    List.filled_by(@stakes.size, i => Stake { ..earlier.stakes[i], share: @stakes[i].share })
-  do_stand = nobody_holds_too_much(@price, standing, false)
+  do_stand =
+    nobody_holds_too_much(@price, with_shares(earlier.stakes, @stakes.map(it => it.share)), false)
   not @is_canceled and @spent == earlier.spent and every i, was in earlier.stakes {
     (now, deduction) = (@stakes[i], if do_stand { 0 } else { was.returned })
     (now.apartment_id == was.apartment_id and now.floor == was.floor)
@@ -153,6 +157,12 @@ pub spec fn Fund.is_revision_of(self, earlier: Fund) -> Bool {
       and now.returned == was.returned - deduction
       and now.deducted == was.deducted + deduction
   }
+}
+
+spec fn with_shares(stakes: [Stake], shares: [Pounds]) -> [Stake] {
+  require shares.size == stakes.size
+
+  List.filled_by(stakes.size, i => Stake { ..stakes[i], share: shares[i] })
 }
 
 // What an apartment has given the treasurer, less all that it has had back.
@@ -207,6 +217,46 @@ proof fn late_is_within_extra(stakes: [Stake]) {
   claim if stakes.all(it => it.paid >= it.share) {
     stakes.sum(it => it.paid) - stakes.sum(it => it.share) == stakes.sum(it => it.extra())
   }
+}
+
+// Before the repair is funded nobody is due anything. Afterward, each pound that's added to the
+// extra is added to the late money too, which can only raise the fraction that's repaid.
+proof fn paying_lowers_no_due(price: Amount, earlier: Stakes, later: Stakes, at: Size) {
+  require at < earlier.size and later.size == earlier.size
+  require later == earlier.with_item_at(at, later[at]) and earlier.sum(it => it.share) == price
+  require later[at].share == earlier[at].share and later[at].paid >= earlier[at].paid
+
+  spec was_late = max(0, received_from(earlier) - price)
+  spec late = max(0, received_from(later) - price)
+  claim every i, stake in later {
+    repayment(stake.extra(), extra_from(later), late)
+      >= repayment(earlier[i].extra(), extra_from(earlier), was_late)
+  }
+
+  spec added = later[at].paid - earlier[at].paid
+  prove received_from(later) == received_from(earlier) + added
+  prove extra_from(earlier) <= extra_from(later) <= extra_from(earlier) + added
+  late_is_within_extra(earlier)
+  prove every i, stake in later {
+    repayment(stake.extra(), extra_from(later), late)
+      >= repayment(earlier[i].extra(), extra_from(earlier), was_late)
+  } by {
+    repayment_grows(
+      earlier[i].extra(),
+      stake.extra(),
+      extra_from(earlier),
+      extra_from(later),
+      was_late,
+      late,
+    )
+  }
+}
+
+proof fn dues_within(stakes: [Stake], all_extra: Int, late: Int) {
+  require 0 <= all_extra <= max_price * max_apartments and 0 <= late <= max_price * max_apartments
+
+  claim stakes.sum(it => repayment(it.extra(), all_extra, late)) * all_extra
+    <= late * stakes.sum(it => it.extra())
 }
 
 proof fn repayment_grows(

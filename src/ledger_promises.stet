@@ -1,7 +1,7 @@
 // Terms for the claims on `record` and `void`.
 part of ledger
 
-spec fn fund_in(db: State, repair_id: Str) -> Fund? { opened(try db.funds.row(repair_id)) }
+pub spec fn fund_in(db: State, repair_id: Str) -> Fund? { opened(try db.funds.row(repair_id)) }
 
 // Where an apartment's stake is.
 spec fn position_in(fund: Fund, apartment_id: Str) -> Size? {

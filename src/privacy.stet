@@ -9,11 +9,13 @@ import ../share/values { Amount, Name }
 import ./access { Summary, are_books_of, is_summary_of, offer_by, summarizes }
 import ./account
 import ./books { Account, Books, unpaid_part }
+import ./contractor
 import ./fund { Fund, Stake }
 import ./homes
 import ./ledger
 import ./offers { Offer }
 import ./repairs
+import ./revisions
 import ./roles { Role }
 import ./state { State, opened }
 
@@ -28,6 +30,8 @@ spec fn look_alike(a: State, b: State, user: User) -> Bool {
     and a.building == b.building
     and identical(a.names, b.names)
     and identical(a.repairs, b.repairs)
+    and identical(a.revisions, b.revisions)
+    and identical(a.spending, b.spending)
     and have_same_numbers(a, b)
     and (every repair_id: Text { money_looks_alike(a, b, repair_id, own) })
     and identical(access.rows_of(a, own), access.rows_of(b, own))
@@ -50,6 +54,7 @@ spec fn money_looks_alike(a: State, b: State, repair_id: Str, own: [Text]) -> Bo
 spec fn funds_look_alike(a: Fund, b: Fund, own: [Text]) -> Bool {
   a.price == b.price
     and a.is_canceled == b.is_canceled
+    and a.spent == b.spent
     and a.stakes.size == b.stakes.size
     and (every i in 0..a.stakes.size { stakes_look_alike(a.stakes[i], b.stakes[i], own) })
     and a.stakes.sum(it => it.paid) == b.stakes.sum(it => it.paid)
@@ -57,7 +62,8 @@ spec fn funds_look_alike(a: Fund, b: Fund, own: [Text]) -> Bool {
     and all_extra(a) == all_extra(b)
 }
 
-// A neighbor may have paid, and had back, any amount at all. No total includes their surplus.
+// A neighbor may have paid, had back and had deducted any amount at all. No total includes their
+// surplus.
 spec fn stakes_look_alike(a: Stake, b: Stake, own: [Text]) -> Bool {
   if own.has(a.apartment_id) { return a == b }
   a.apartment_id == b.apartment_id and a.floor == b.floor and a.share == b.share
@@ -102,6 +108,24 @@ pub fn listing_receipts(a: State, b: State, user: User) -> ProofOnly<Bool> fails
   claim result
 
   agree(outcome(() => ledger.own(user, a)), outcome(() => ledger.own(user, b)))
+}
+
+pub fn listing_revisions(a: State, b: State, user: User, id: Text) -> ProofOnly<Bool>
+    fails nothing {
+  proved require look_alike(a, b, user)
+  claim result
+
+  agree(outcome(() => revisions.list(user, a, id)), outcome(() => revisions.list(user, b, id)))
+}
+
+pub fn listing_spending(a: State, b: State, user: User, id: Text) -> ProofOnly<Bool> fails nothing {
+  proved require look_alike(a, b, user)
+  claim result
+
+  agree(
+    outcome(() => contractor.receipts(user, a, id)),
+    outcome(() => contractor.receipts(user, b, id)),
+  )
 }
 
 pub fn offering(

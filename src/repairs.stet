@@ -207,7 +207,21 @@ fn checked_stage(db: State, treasurer: Staff, seen: Seen<Closing>) -> Stage {
 }
 
 pub fn remove_offers(edit db: State, repair_id: Str) {
-  for key in db.offers.all().under(repair_id).keys() { db.offers.remove(key) }
+  claim identical(db, State { ..old db, offers: db.offers })
+  claim every key: (Text, Text) {
+    db.offers.row(key) == if key.0 == repair_id { none } else { (old db).offers.row(key) }
+  }
+
+  keys = db.offers.all().under(repair_id).keys()
+  for done, key in keys {
+    invariant identical(db, State { ..old db, offers: db.offers })
+    invariant every other: (Text, Text) {
+      db.offers.row(other)
+        == if keys[..done].has(other) { none } else { (old db).offers.row(other) }
+    }
+
+    db.offers.remove(key)
+  }
 }
 
 // Whether a repair is saved with this price and kind of work.
@@ -222,7 +236,7 @@ spec fn is_fairly_divided(db: State, id: Str, work: Work) -> Bool {
 }
 
 // Whether each share is within a pound of its floor's fraction of the price.
-spec fn is_divided_for(fund: Fund, work: Work) -> Bool {
+pub spec fn is_divided_for(fund: Fund, work: Work) -> Bool {
   whole = fund.stakes.sum(it => agreed_parts(work, it.floor))
   every stake in fund.stakes {
     (stake.share - 1) * whole
