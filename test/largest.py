@@ -1,6 +1,7 @@
 """500 apartments share 40 repairs at the highest price. One neighbor covers the last, and then
 everyone else pays late, as much as an apartment can. One of those is voided, and goes back in as a
-correction."""
+correction. Then the price is revised down and up, which deducts a repayment, and the contractor is
+paid in full."""
 import contextlib, http.client, json, os, socket, subprocess, sys, tempfile, time, uuid
 
 PRICE = 50_000_000
@@ -89,3 +90,30 @@ with tempfile.TemporaryDirectory() as parent:
         hoda.timed("ledger/record", **entry(second, second["surplus"], "surplus_handed_back"))
         _, second, *_, top = hoda.accounts(last)
         assert (second["surplus_ready"], top["ready"]) == (0, PRICE - top["share"])
+
+        def revise(old, new, count):
+            seen = {"repair_id": last, "price": old, "revisions": count}
+            hoda.timed("revisions/revise", seen=seen, bill={"price": new, "reason": "x" * 200})
+
+        revise(PRICE, 1, 0)
+        first = hoda.accounts(last)[0]
+        assert (first["share"], first["ready"]) == (0, PRICE)
+        hoda.call("ledger/record", **entry(first, PRICE, "handed_back"))
+        revise(1, PRICE, 1)
+        first = hoda.accounts(last)[0]
+        assert (first["paid"], first["deducted"]) == (0, PRICE)
+        repayment = hoda.call("ledger/of_repair", repair_id=last)[0]
+        hoda.timed("ledger/void", repair_id=last, entry_id=repayment["id"], reason="A slip")
+
+        for count in range(500):
+            seen = {"repair_id": last, "recorded": count, "voided": 0}
+            payment = {"contractor": "x" * 100, "amount": PRICE // 500, "method": "cash", "note": "x" * 1000}
+            send = hoda.timed if count == 499 else hoda.call
+            send("contractor/record", seen=seen, flow="paid", payment=payment)
+
+    with serving(folder) as hoda:
+        assert len(hoda.timed("revisions/list", repair_id=last)) == 2
+        assert hoda.timed("repairs/one", id=last)["summary"]["totals"]["left_to_spend"] == 0
+        assert hoda.timed("cash/to_hold")["total"] == 499 * PRICE - second["surplus"]
+        newest = hoda.timed("contractor/receipts", repair_id=last)[0]
+        hoda.timed("contractor/void", repair_id=last, entry_id=newest["id"], reason="A slip")
