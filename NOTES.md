@@ -74,6 +74,7 @@ These go for the contractor's entries too.
 - Only an apartment that has a share in a repair can offer or pay extra for it.
 - An offer can't be more than is still needed after the apartment's own share and the neighbors' offers. It can always be lowered or taken back, and a treasurer can clear it. It lapses while the repair is fully funded.
 - Extra counts toward an offer if it's recorded after it, even when it replaces a voided entry. Voiding that extra opens the offer again. Voiding earlier extra leaves the offer as it is, and so does a void that only takes surplus.
+- Voiding a deducted repayment leaves an offer as it is, since no new money has come in.
 - An offer from the first release was saved as one sum with the extra paid before it. Voiding that extra still adds it to such an offer, until the offer is changed or cleared.
 - A payment can't be voided while that would leave someone holding more extra or surplus than they're due, even if it has bounced. What they were handed has to be voided first.
 - When it isn't known whether money was saved, its form is locked, and pressing again finds out. It closes as a success once the money is recorded. A revision's form does the same. After a day it can't find out, and says to check the account. To change anything, cancel it and open a fresh one.
