@@ -1,8 +1,7 @@
 # Notes
 
 ## Open questions
-- **Should voiding a deducted repayment count toward the apartment's open offer?** It raises their extra, but no money has come in. For now it doesn't count, and the offer stays as it was.
-- **Should deducted repayments make room under the limit of EGP 50,000,000 for each apartment?** For now they don't, since the limit is on all the payments that are recorded.
+- **May a resident's receipt name the other apartment in a move?** The ticket has both receipts say from which apartment to which. But residents see their own receipts, so that would tell 301 what 201 has paid, which a rule below forbids. For now the treasurer sees both numbers under Money recorded, and a resident only sees "another apartment", unless both are theirs.
 
 ## Rules that must always hold
 ### Who may see and do what
@@ -30,7 +29,7 @@
 - A revision is never edited or removed. It keeps both prices, the reason, the day and the treasurer's name then.
 
 ### Money coming in
-- Any payment from an apartment that has a share is recorded, up to EGP 50,000,000 in all for each apartment and repair.
+- Any payment from an apartment that has a share is recorded, up to EGP 50,000,000 in all for each apartment and repair. Deducted repayments make no room under that.
 - Every pound that's recorded is share, extra or surplus. It goes to the apartment's own share first, however late. Beyond that it's **extra** while the repair needs it, and the rest is **surplus**. For a canceled repair, all of it is surplus.
 - On a repair that has a voided payment and isn't canceled, the treasurer may mark a payment as a **correction**. All of it beyond the share is then extra, needed or not. No other payment's extra takes a repair past its price.
 - Neither surplus nor handing it back moves the building's totals, an offer, or what anyone else is due.
@@ -45,6 +44,16 @@
 - The extra that goes back is never more than the late money that came in.
 - A new payment, even a correction, never lowers what anyone is due.
 - If a repair is canceled, each apartment gets back all that it paid instead, and no more.
+
+### Moving a payment
+- A treasurer can **move** an apartment's unvoided payment to another apartment that has a share in that repair.
+- In one step, that voids the payment, and records the same amount, method and note for the other apartment, under that treasurer's name, that day.
+- Both receipts say that it was moved, which is the void's reason. They tell the treasurer from which apartment to which.
+- The new payment is split as usual, by what's needed without the old one, and is never a correction. Offers change as for any void and payment.
+- Only the end result counts. If that breaks a limit on a void or a payment, the move is refused, and nothing changes. So is one whose chosen apartment's account has changed meanwhile.
+- The new payment can be voided, or moved again. Voiding it doesn't bring the old one back.
+- A move never changes the cash to hold, or any amount spent or handed back.
+- A move never raises what's still needed, so a repair that's marked fixed stays fixed.
 
 ### Paying the contractor
 - What's **spent** is a repair's unvoided payments to contractors, less their refunds. It's never below zero, above the price, or above the total received, which leaves out surplus. Any entry, void or revision that would break this is refused.
@@ -77,7 +86,7 @@ These go for the contractor's entries too.
 - Voiding a deducted repayment leaves an offer as it is, since no new money has come in.
 - An offer from the first release was saved as one sum with the extra paid before it. Voiding that extra still adds it to such an offer, until the offer is changed or cleared.
 - A payment can't be voided while that would leave someone holding more extra or surplus than they're due, even if it has bounced. What they were handed has to be voided first.
-- When it isn't known whether money was saved, its form is locked, and pressing again finds out. It closes as a success once the money is recorded. A revision's form does the same. After a day it can't find out, and says to check the account. To change anything, cancel it and open a fresh one.
+- When it isn't known whether money was saved, its form is locked, and pressing again finds out. It closes as a success once the money is recorded. The forms for a revision and a move do the same. After a day it can't find out, and says to check the account. To change anything, cancel it and open a fresh one.
 - What an apartment is shown as having paid includes its surplus, which is named beside it. The building's totals never do. It leaves out any deduction, which is named beside it too.
 - A payment is split by what's needed when it's saved. If a neighbor's money is recorded just before, more of it may be surplus than the form said.
 - A revision is worked out when it's saved. If money is recorded just before, what's needed or deducted may differ from what the form said.
@@ -86,6 +95,10 @@ These go for the contractor's entries too.
 - What's spent is one sum for the repair, whichever contractors are named. A refund needn't be in the name that was paid.
 - What's left to pay the contractor is the price less what's spent, or nothing if the repair is canceled.
 - A payment is only a correction if the treasurer chooses that, and its receipt says so.
+- A moved payment is a voided one, so its repair takes corrections from then on.
+- A payment can be moved on a canceled repair, where all of the new one is surplus.
+- A moved payment's note is on both receipts, so both apartments' residents see it.
+- The receipts of a move show the apartments' numbers as they are today. Under My account, they only name the other apartment if it's the reader's too, even for a treasurer.
 - When an apartment's number is added or changed, it's refused if another has it, ignoring case and the script of its digits, so "١٠١" and "۱۰۱" are 101. It's shown as typed. Such a pair that's already saved stays, and either can be edited.
 - Changing an apartment's floor, adding an apartment or leaving one out only affects later repairs.
 - A reminder can be opened in WhatsApp if the owner's first number is an Egyptian mobile, or has its country's code. Otherwise it can only be copied.
