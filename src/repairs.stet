@@ -145,7 +145,7 @@ export mutation update(
   if (price, work) != (saved_fund.price, repair.work) {
     if saved_fund.holds_money() {
       fail calls.invalid(
-        "Money has come in, so the shares can't change. Enter any further cost as a new repair."
+        "Money has come in, so the shares can't be edited. If the cost has changed, revise the price instead."
       )
     }
 

@@ -333,3 +333,24 @@ test "before canceling, the treasurer is told how much they'll owe" with test_ta
     expect on_screen(tab, "dialog")[0].contains("You'll owe residents the EGP 1,050 ")
   })
 }
+
+test "once money has come in, the edit form and its refusal point to revising the price"
+    with test_tabs {
+  play(() => {
+    hoda = small_tower()
+    motor = add_motor(hoda)
+    tab = hoda.open_tab("/repairs/{motor}/edit")
+    expect not tab.is_visible("Revise the price")
+    tab.type("Price in pounds", "1200")
+    pay(hoda, motor, "G1", 100)
+    tab.click("Save")
+    advice = "If the cost has changed, revise the price instead."
+    expect tab.has_text(css("form [role=alert]"), advice)
+
+    tab.click("Cancel")
+    tab.visit("/repairs/{motor}/edit")
+    expect tab.has_text(css("form p.muted"), advice)
+    tab.click("Revise the price")
+    expect tab.address() == "/repairs/{motor}/revise"
+  })
+}

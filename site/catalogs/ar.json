@@ -302,7 +302,7 @@
   "text: What needs fixing?": "ما المطلوب إصلاحه؟",
   "text: Kind of work": "نوع العمل",
   "text: Price in pounds": "التكلفة بالجنيه",
-  "text: Money has come in, so the shares can't change. Enter any further cost as a new repair.": "وصلت دفعات، فلا يمكن تغيير الحصص. أدخل أي تكلفة إضافية كإصلاح جديد.",
+  "text: Money has come in, so the shares can't be edited. If the cost has changed, revise the price instead.": "وصلت دفعات، فلا يمكن تعديل الحصص. إن تغيّرت التكلفة فاستخدم «مراجعة التكلفة» بدلًا من ذلك.",
   "text: Pay by (optional)": "آخر موعد للدفع (اختياري)",
   "text: Details for the residents (optional)": "تفاصيل للسكان (اختياري)",
   "text: Residents see it, and their share, as soon as you save.": "يراه السكان ويرون حصصهم بمجرد الحفظ.",

@@ -62,7 +62,9 @@ view EditRepair(id: Text) at "/repairs/{id}/edit" in Shell {
         <RepairFields
           draft={edit @draft}
           is_divided={@is_same_division and @repair.summary.totals.received > 0}
-        />
+        >
+          <a href="/repairs/{id}/revise">{translate("Revise the price")}</a>
+        </RepairFields>
         <FormButtons save={translate("Save")} on.cancel={router.push("/repairs/{id}")}/>
       </form>
       <Preview
@@ -78,7 +80,8 @@ view EditRepair(id: Text) at "/repairs/{id}/edit" in Shell {
   </main>
 }
 
-view RepairFields(edit draft: Draft<Details>, is_divided: Bool) {
+// The children say where to go once the price can't be edited.
+view RepairFields(edit draft: Draft<Details>, is_divided: Bool, children: view()) {
   <Field label={translate("What needs fixing?")} value={edit @draft.title} dir="auto" required/>
   <div class="pair">
     <label>
@@ -99,9 +102,11 @@ view RepairFields(edit draft: Draft<Details>, is_divided: Bool) {
     if is_divided {
       {
         translate(
-          "Money has come in, so the shares can't change. Enter any further cost as a new repair."
+          "Money has come in, so the shares can't be edited. If the cost has changed, revise the price instead."
         )
       }
+      " "
+      children()
     } else {
       {how_divided(@draft.work.value() else :elevator)}
     }
