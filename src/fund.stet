@@ -125,9 +125,26 @@ fn is_within_dues(price: Amount, stakes: Stakes, is_canceled: Bool) -> Bool {
   stakes.all(stake => stake.returned <= repayment(stake.extra(), all_extra, late))
 }
 
-// The most that the repair can use from an apartment: the rest of its share, or all that's needed.
-fn Fund.most_usable(self, stake: Stake) -> Int {
-  if @is_canceled { 0 } else { max(stake.unpaid(), @needed()) }
+// The most that the repair can use from one of these stakes: the rest of its share, or all that's
+// needed.
+fn Fund.most_usable(self, stakes: Stakes, at: Size) -> Int {
+  if @is_canceled { 0 } else { max(stakes[at].unpaid(), @price - received_from(stakes)) }
+}
+
+// Whatever is beyond `usable` is surplus.
+fn Stake.with_receipt(self, amount: Amount, usable: Int) -> Stake fails Refusal {
+  most = max_price - @recorded()
+  if amount > most { fail Refusal.too_much(most) }
+  used = min(amount, usable)
+  Stake { ..self, paid: @paid + used, surplus: @surplus + (amount - used) }
+}
+
+// The amount comes from its surplus first.
+fn Stake.without_receipt(self, amount: Amount) -> Stake fails Refusal {
+  if amount > @paid + @surplus { fail Refusal.already_deducted }
+  from_surplus = min(amount, @surplus)
+  if @surplus_returned > @surplus - from_surplus { fail Refusal.surplus_handed_back }
+  Stake { ..self, paid: @paid - (amount - from_surplus), surplus: @surplus - from_surplus }
 }
 
 // ## Changes
@@ -160,12 +177,9 @@ pub fn Fund.receive(edit self, at: Size, amount: Amount, is_correction: Bool = f
   claim every i, stake in @stakes { @due(stake) >= (old self).due((old @stakes)[i]) }
 
   if is_correction and @is_canceled { fail Refusal.canceled }
-  most = max_price - @stakes[at].recorded()
-  if amount > most { fail Refusal.too_much(most) }
-  used = if is_correction { amount } else { min(amount, @most_usable(@stakes[at])) }
+  usable = if is_correction { amount } else { @most_usable(@stakes, at) }
   spec earlier = @stakes
-  @stakes[at].paid += used
-  @stakes[at].surplus += amount - used
+  @stakes[at] = @stakes[at].with_receipt(amount, usable)
   proof paying_lowers_no_due(@price, earlier, @stakes, at)
 }
 
@@ -209,15 +223,23 @@ pub fn Fund.undo_receipt(edit self, at: Size, amount: Amount) fails Refusal {
   claim succeeds == may_undo_receipt(old self, at, amount)
   claim if succeeds { @differs_only_at(old self, at, undone) } else { self == old self }
 
-  if amount > @stakes[at].paid + @stakes[at].surplus { fail Refusal.already_deducted }
   var corrected = copy @stakes
-  from_surplus = min(amount, corrected[at].surplus)
-  corrected[at].surplus -= from_surplus
-  corrected[at].paid -= amount - from_surplus
+  corrected[at] = corrected[at].without_receipt(amount)
   proof dues_follow_the_rule(@price, corrected, @is_canceled)
-  if corrected[at].surplus_returned > corrected[at].surplus { fail Refusal.surplus_handed_back }
   if not is_within_dues(@price, corrected, @is_canceled) { fail Refusal.already_handed_back }
   if received_from(corrected) < @spent { fail Refusal.already_spent }
+  @stakes = corrected
+}
+
+// Takes back a payment, and gives it to another apartment. What's due is only checked at the end.
+// What's spent needs no check, since no more is needed than before.
+pub fn Fund.move_receipt(edit self, from: Size, to: Size, amount: Amount) fails Refusal {
+  require from < @stakes.size and to < @stakes.size and from != to
+
+  var corrected = copy @stakes
+  corrected[from] = corrected[from].without_receipt(amount)
+  corrected[to] = corrected[to].with_receipt(amount, @most_usable(corrected, to))
+  if not is_within_dues(@price, corrected, @is_canceled) { fail Refusal.already_handed_back }
   @stakes = corrected
 }
 

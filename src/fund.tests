@@ -134,6 +134,42 @@ test "a revision needs a payment, a new price that covers what's spent, and a re
   expect fund.revise(30, [10, 20], "2") fails RevisionRefusal.canceled
 }
 
+fn split(fund: Fund) -> List<(Int, Int)> { fund.stakes.map(it => (Int(it.paid), Int(it.surplus))) }
+
+test "a moved payment is split by what's needed without it, though all of that is spent" {
+  var fund = covered()
+  fund.spend(900)
+  expect fund.undo_receipt(1, 400) fails Refusal.already_spent
+  fund.move_receipt(1, 2, 400)
+  expect split(fund) == [(500, 0), (0, 0), (400, 0), (0, 0)]
+  fund.receive(3, 300)
+  fund.move_receipt(2, 1, 400)
+  expect split(fund) == [(500, 0), (200, 200), (0, 0), (300, 0)]
+}
+
+test "a move is only refused for its end result, and then changes nothing" {
+  var fund = part_repaid()
+  expect fund.undo_receipt(2, 200) fails Refusal.already_handed_back
+  fund.move_receipt(2, 3, 200)
+  expect split(fund) == [(400, 0), (300, 0), (100, 0), (400, 0)]
+
+  fund.receive(1, 49_999_700)
+  fund.hand_back_surplus(1, 49_999_700)
+  before = copy fund
+  expect fund.move_receipt(3, 0, 400) fails Refusal.already_handed_back
+  expect fund.move_receipt(1, 2, 1) fails Refusal.surplus_handed_back
+  expect fund.move_receipt(2, 1, 1) fails Refusal.too_much(0)
+  expect fund == before
+}
+
+test "a move doesn't take what was paid below zero" {
+  var fund = part_repaid()
+  fund.revise(1_100, [110, 220, 330, 440], "1")
+  expect fund.move_receipt(0, 3, 251) fails Refusal.already_deducted
+  fund.move_receipt(0, 3, 250)
+  expect split(fund) == [(0, 0), (300, 0), (300, 0), (450, 0)]
+}
+
 test "the largest sums don't overflow" {
   var fund = fund_of(List.filled(500, 100_000))
   fund.receive(0, 50_000_000)
@@ -154,6 +190,7 @@ type Step =
   | correct(at: u8, amount: u8)
   | hand_back(at: u8, amount: u8)
   | undo_payment(at: u8, amount: u8)
+  | move_payment(from: u8, to: u8, amount: u8)
   | undo_hand_back(at: u8, amount: u8)
   | hand_back_surplus(at: u8, amount: u8)
   | undo_hand_back_surplus(at: u8, amount: u8)
@@ -174,6 +211,18 @@ fn Model.pay(edit self, at: Int, amount: Int) {
     is_wanted = @paid[at] < @shares[at] or @paid.sum() < @shares.sum()
     if is_wanted and not @is_canceled { @paid[at] += 1 } else { @surplus[at] += 1 }
   }
+}
+
+fn Model.take_back(edit self, at: Int, amount: Int) {
+  for _ in 0..amount {
+    if @surplus[at] > 0 { @surplus[at] -= 1 } else { @paid[at] -= 1 }
+  }
+}
+
+fn Model.is_safe(self) -> Bool {
+  List
+    .filled_by(5, i => @returned[i] <= @due(i) and @surplus_returned[i] <= @surplus[i])
+    .all(it => it)
 }
 
 // The largest whole amount that isn't more than this apartment's fraction of the late money.
@@ -208,14 +257,19 @@ fn take_step(edit fund: Fund, edit model: Model, step: Step) {
       (at, amount) = (Int(which) % 5, Int(size) % 20 + 1)
       if amount > model.paid[at] + model.surplus[at] { return }
       var undone = copy model
-      for _ in 0..amount {
-        if undone.surplus[at] > 0 { undone.surplus[at] -= 1 } else { undone.paid[at] -= 1 }
-      }
-
-      is_safe = List.filled_by(5, i => undone.returned[i] <= undone.due(i)).all(it => it)
-        and undone.surplus_returned[at] <= undone.surplus[at]
-      expect is_safe != (fund.undo_receipt(at, amount) fails _)
-      if is_safe { model = undone }
+      undone.take_back(at, amount)
+      expect undone.is_safe() != (fund.undo_receipt(at, amount) fails _)
+      if undone.is_safe() { model = undone }
+    }
+    :move_payment(which, other, size) => {
+      (from, amount) = (Int(which) % 5, Int(size) % 60 + 1)
+      to = (from + 1 + Int(other) % 4) % 5
+      if amount > model.paid[from] + model.surplus[from] { return }
+      var moved = copy model
+      moved.take_back(from, amount)
+      moved.pay(to, amount)
+      expect moved.is_safe() != (fund.move_receipt(from, to, amount) fails _)
+      if moved.is_safe() { model = moved }
     }
     :undo_hand_back(which, size) => {
       (at, amount) = (Int(which) % 5, Int(size) % 8 + 1)
@@ -257,7 +311,7 @@ const up_to_repayments: List<Step> = [
 ]
 
 // Canceling is final, so it comes once, between two runs of the other steps.
-test "any run of payments, repayments and voids matches the model, and after canceling too" (
+test "any run of payments, repayments, voids and moves matches the model, and after canceling too" (
   has_head_start: Bool,
   before: List<Step>,
   after: List<Step>,
