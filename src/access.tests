@@ -215,7 +215,8 @@ const only_for_treasurers = """
   /_calls/people/* /_calls/apartments/* /_calls/unpaid/* /_calls/homes/assign /_calls/repairs/add
   /_calls/repairs/update /_calls/repairs/set_fixed /_calls/repairs/cancel /_calls/repairs/delete
   /_calls/ledger/accounts /_calls/ledger/of_repair /_calls/ledger/record /_calls/ledger/void
-  /_calls/cash/* /_calls/contractor/record /_calls/contractor/void /_calls/revisions/revise
+  /_calls/ledger/move /_calls/cash/* /_calls/contractor/record /_calls/contractor/void
+  /_calls/revisions/revise
   """
 
 // What they may use comes after `except`, so that a route that's added later is refused too.

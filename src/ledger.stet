@@ -5,9 +5,9 @@ import calls { CallError, Seen }
 import fields
 import server/backend { Staff, Tx, User }
 import ../share/values { Amount, Note, Reason, max_price }
-import ./access
+import ./access { FoundEntry }
 import ./account
-import ./books { Account }
+import ./books { Account, Books }
 import ./fund { Fund, Refusal, Move, Stake, may_undo_receipt, surplus_in }
 import ./state { Direction, Entry, Method, Repair, State, Voiding, opened }
 
@@ -39,6 +39,11 @@ pub fn Voided.new(db: State, voiding: Voiding) -> Voided {
   }
 }
 
+// The other apartment in a move, which has no number for a reader who may not see its receipts.
+pub data OtherEnd { number: Text? }
+
+pub OtherEnd is fields.Fields
+
 pub data Line {
   key id: Text,
   repair_id: Text,
@@ -52,22 +57,36 @@ pub data Line {
   recorded_at: Moment,
   recorded_by: Text,
   voided: Voided?,
+  moved_from: OtherEnd?,
+  moved_to: OtherEnd?,
 }
 
 pub Line is fields.Fields
 
 // Newest first.
 export query of_repair(treasurer: Staff, db: State, repair_id: Text) -> List<Line> {
-  access.entries(db, treasurer, repair_id).reversed().map(it => line_for(db, it))
+  lines_for(db, access.entries(db, treasurer, repair_id).reversed())
 }
 
 // The entries of the user's own apartments, newest first.
 export query own(user: User, db: State) -> List<Line> {
   found = access.own_entries(db, access.viewer(db, user))
-  found.sorted_by(it => Text(it.id)).reversed().map(it => line_for(db, it))
+  lines_for(db, found.sorted_by(it => Text(it.id)).reversed())
 }
 
-fn line_for(db: State, found: access.FoundEntry) -> Line {
+// A move only names its other apartment if that receipt is among these too.
+fn lines_for(db: State, visible: [FoundEntry]) -> List<Line> {
+  owners = Map.of(visible, it => (it.id, it.apartment_id))
+  visible.map(it => line_for(db, it, owners))
+}
+
+// `owners` has each visible entry's apartment, by their ids.
+fn other_end(db: State, owners: Map<Text, Text>, entry_id: Str) -> OtherEnd {
+  apartment_id = owners.get(entry_id) else return OtherEnd { number: none }
+  OtherEnd { number: db.apartments.get(apartment_id)?.number else "" }
+}
+
+fn line_for(db: State, found: FoundEntry, owners: Map<Text, Text>) -> Line {
   entry = found.entry
   Line {
     id: found.id,
@@ -82,6 +101,8 @@ fn line_for(db: State, found: access.FoundEntry) -> Line {
     recorded_at: entry.recorded_at,
     recorded_by: entry.recorder_name else account.name_of(db, entry.recorded_by),
     voided: entry.voiding.map(it => Voided(db, it)),
+    moved_from: entry.moved_from.map(id => other_end(db, owners, id)),
+    moved_to: entry.voiding?.moved_to.map(id => other_end(db, owners, id)),
   }
 }
 
@@ -141,12 +162,7 @@ export mutation record(
 
   Balance { repair_id, apartment_id, .. } = seen.value
   var all = access.books_of(db, treasurer, repair_id)
-  at = all.position_of(apartment_id)
-  Stake { share, paid, returned, surplus, surplus_returned, deducted, .. } = all.fund.stakes[at]
-  seen.check_unchanged(
-    Balance { repair_id, apartment_id, share, paid, returned, surplus, surplus_returned, deducted },
-    message: "This apartment's account has just changed. Check that this money isn't recorded already.",
-  )
+  at = checked_position(all, seen)
 
   Money { amount, method, note, is_correction } = money
   if is_correction
@@ -177,6 +193,19 @@ export mutation record(
   // This is the entry that the last claim asks for, which is slow to find without being told.
   prove not (old db).entries.has((repair_id, id))
     and saves_just(old db, db, (repair_id, id), apartment_id, added)
+}
+
+// Where an apartment's stake is, so long as its account is as the treasurer saw it.
+fn checked_position(all: Books, seen: Seen<Balance>) -> Size {
+  Balance { repair_id, apartment_id, .. } = seen.value
+  at = all.position_of(apartment_id)
+  Stake { share, paid, returned, surplus, surplus_returned, deducted, .. } = all.fund.stakes[at]
+  seen.check_unchanged(
+    Balance { repair_id, apartment_id, share, paid, returned, surplus, surplus_returned, deducted },
+    message: "This apartment's account has just changed. Check that this money isn't recorded already.",
+  )
+
+  at
 }
 
 fn has_voided_payment(db: State, treasurer: Staff, repair_id: Str) -> Bool {
@@ -257,16 +286,7 @@ export mutation void(
     fail explain(why, entry.direction)
   }
 
-  if all.offers.get(found.apartment_id) is some(offer) {
-    stake = all.fund.stakes[at]
-    earlier = paid_before(db, treasurer, repair_id, found.apartment_id, offer.id, entry_id)
-    db.put_offer(
-      repair_id,
-      found.apartment_id,
-      offer.after_void(extra - stake.extra(), earlier - stake.deducted - stake.share),
-    )
-  }
-
+  adjust_offer(edit db, treasurer, all, at, entry_id, extra)
   voiding = Voiding {
     reason,
     voided_at: tx.now,
@@ -281,6 +301,76 @@ export mutation void(
   if all.fund.needed() > 0 {
     db.repairs.put(repair_id, Repair { ..access.repair(db, repair_id), is_fixed: false })
   }
+}
+
+// Voids a payment, and records it for the apartment whose account the treasurer saw.
+export mutation move(
+  treasurer: Staff,
+  edit db: State,
+  edit tx: Tx,
+  entry_id: Text,
+  seen: Seen<Balance>,
+) {
+  Balance { repair_id, apartment_id, .. } = seen.value
+  var all = access.books_of(db, treasurer, repair_id)
+  to = checked_position(all, seen)
+  found = access.entry(db, treasurer, repair_id, entry_id)
+  entry = found.entry
+  if entry.voiding is not none { fail calls.invalid("That entry has already been voided.") }
+  if entry.direction is not :received { fail calls.invalid("Only a payment can be moved.") }
+  from = all.position_of(found.apartment_id)
+  if from == to {
+    fail calls.invalid("This payment is already that apartment's. Choose another.")
+  }
+
+  extra = all.fund.stakes[from].extra()
+  all.fund.move_receipt(from, to, entry.amount) catch why { fail explain_move(why) }
+  adjust_offer(edit db, treasurer, all, from, entry_id, extra)
+
+  (id, name) = (tx.new_id(), db.names.get(tx.user_id))
+  voiding = Voiding {
+    reason: moved_reason,
+    voided_at: tx.now,
+    voided_by: tx.user_id,
+    voider_name: name,
+    moved_to: id,
+  }
+
+  db.put_entry(repair_id, entry_id, found.apartment_id, Entry { ..entry, voiding })
+  db.add_entry(repair_id, id, apartment_id, Entry {
+    direction: :received,
+    amount: entry.amount,
+    method: entry.method,
+    note: entry.note,
+    recorded_at: tx.now,
+    recorded_by: tx.user_id,
+    recorder_name: name,
+    moved_from: entry_id,
+  })
+
+  db.put_fund(repair_id, all.fund)
+}
+
+// The page words this itself, in the reader's language, and with the numbers that they may see.
+const moved_reason = "Moved to another apartment"
+
+// Brings any offer up to date once a void has changed the stake at `at`, which had this much extra.
+fn adjust_offer(
+  edit db: State,
+  treasurer: Staff,
+  all: Books,
+  at: Size,
+  voided_id: Str,
+  had_extra: Int,
+) {
+  stake = all.fund.stakes[at]
+  offer = all.offers.get(stake.apartment_id) else return
+  earlier = paid_before(db, treasurer, all.repair_id, stake.apartment_id, offer.id, voided_id)
+  db.put_offer(
+    all.repair_id,
+    stake.apartment_id,
+    offer.after_void(had_extra - stake.extra(), earlier - stake.deducted - stake.share),
+  )
 }
 
 // The sum of an apartment's payments from before an offer, but for those that are being or have
@@ -331,5 +421,24 @@ fn explain(refusal: Refusal, direction: Direction) -> CallError {
       `This apartment is only due EGP {most} of surplus.`,
       field: "amount",
     ).with_value("most", most.with_commas())
+  }
+}
+
+// A move has two apartments and no amount to type, so these say which apartment is meant.
+fn explain_move(refusal: Refusal) -> CallError {
+  match refusal {
+    :already_handed_back => calls.invalid(
+      "After this move, someone would have been repaid more than they're due. Void those repayments first."
+    )
+    :surplus_handed_back => calls.invalid(
+      "The apartment that has this payment has already been handed surplus from it. Void that entry first."
+    )
+    :already_deducted => calls.invalid(
+      "The apartment that has this payment had repayments deducted from it, so what it has paid would go below zero. Void those repayments first."
+    )
+    :too_much(most) => calls.invalid(
+      `An apartment can pay up to EGP 50,000,000 for a repair, so the one you chose can only take EGP {most} more.`
+    ).with_value("most", most.with_commas())
+    :canceled | :already_spent => panic("a move is no correction, and leaves what's spent covered")
   }
 }

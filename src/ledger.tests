@@ -17,18 +17,11 @@ pub fn account_of(treasurer: TestClient, repair_id: Str, number: Str) -> Account
   copy (all.first_where(it => it.account.number == number) else panic("no such apartment")).account
 }
 
-// The call that records cash, from a screen that shows the account as it is now.
-pub fn recording(
-  treasurer: TestClient,
-  repair_id: Str,
-  number: Str,
-  amount: Int,
-  direction: Direction = :received,
-  is_correction: Bool = false,
-) -> ExportCall<()> {
+// An account as a screen would show it now.
+pub fn seen_balance(treasurer: TestClient, repair_id: Str, number: Str) -> Seen<Balance> {
   Account { apartment_id, share, paid, returned, surplus, surplus_returned, deducted, .. } =
     account_of(treasurer, repair_id, number)
-  seen = Seen.of(Balance {
+  Seen.of(Balance {
     repair_id,
     apartment_id,
     share,
@@ -38,7 +31,18 @@ pub fn recording(
     surplus_returned,
     deducted,
   })
+}
 
+// The call that records cash, from a screen that shows the account as it is now.
+pub fn recording(
+  treasurer: TestClient,
+  repair_id: Str,
+  number: Str,
+  amount: Int,
+  direction: Direction = :received,
+  is_correction: Bool = false,
+) -> ExportCall<()> {
+  seen = seen_balance(treasurer, repair_id, number)
   Server.ledger.record(seen, direction, Money { amount, is_correction })
 }
 
@@ -239,7 +243,7 @@ test "an entry from before names were saved shows today's" {
     voiding: mark,
   }
 
-  line = line_for(db, access.FoundEntry { repair_id: "motor", id: "1", apartment_id: "101", entry })
+  line = lines_for(db, [FoundEntry { repair_id: "motor", id: "1", apartment_id: "101", entry }])[0]
   expect line.recorded_by == "Hoda" and line.voided?.name == "Sami"
 }
 

@@ -65,11 +65,20 @@ pub data Repair {
 pub type Direction = received | handed_back | surplus_handed_back
 pub type Method = cash | instapay | wallet | bank
 
-// `voider_name` is to `voided_by` as an entry's `recorder_name` is to its `recorded_by`.
-pub data Voiding { reason: Reason, voided_at: Moment, voided_by: Text, voider_name: Text? = none }
+// `voider_name` is to `voided_by` as an entry's `recorder_name` is to its `recorded_by`. If a payment
+// was voided by a move, `moved_to` is the id of the entry that replaced it.
+pub data Voiding {
+  reason: Reason,
+  voided_at: Moment,
+  voided_by: Text,
+  voider_name: Text? = none,
+  moved_to: Text? = none,
+}
 
 // Money that passed between the treasurer and an apartment. `recorded_by` is a user's id, and
 // `recorder_name` is the name that they had then, which entries from early releases lack.
+// `moved_from` is the id of the entry that a move replaced with this one. Neither entry names the
+// other's apartment, since each is its own residents' to read.
 pub data Entry {
   direction: Direction,
   amount: Amount,
@@ -80,6 +89,7 @@ pub data Entry {
   recorder_name: Text? = none,
   voiding: Voiding? = none,
   is_correction: Bool = false,
+  moved_from: Text? = none,
 }
 
 pub data EntryIndexes { apartment: store.Index<Text> }

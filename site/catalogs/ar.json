@@ -503,5 +503,11 @@
   "text: That's the price already.": "هذه هي التكلفة الحالية.",
   "text: The contractor has been paid EGP {spent}, so the price can't be less. Record his refund first.": "دُفع للمقاول {spent} جنيه، فلا يمكن أن تقلّ التكلفة عنه. سجّل ما ردّه أولًا.",
   "text: This apartment's repayments were deducted from this money, so what it has paid would go below zero. Void those repayments first.": "خُصم ما رُدّ لهذه الشقة من هذا المال، فسيصير ما دفعته أقل من صفر. ألغِ قيود الردّ أولًا.",
-  "text: The price has just changed. Check it before you revise it again.": "تغيّرت التكلفة للتو. اطّلع عليها قبل أن تراجعها مرة أخرى."
+  "text: The price has just changed. Check it before you revise it again.": "تغيّرت التكلفة للتو. اطّلع عليها قبل أن تراجعها مرة أخرى.",
+  "text: Only a payment can be moved.": "لا تُنقل إلا الدفعات.",
+  "text: This payment is already that apartment's. Choose another.": "هذه الدفعة مسجّلة لتلك الشقة بالفعل. اختر شقة أخرى.",
+  "text: After this move, someone would have been repaid more than they're due. Void those repayments first.": "بعد هذا النقل يكون قد رُدّ لأحدهم أكثر مما يستحق. ألغِ قيود الردّ أولًا.",
+  "text: The apartment that has this payment has already been handed surplus from it. Void that entry first.": "رُدّ للشقة المسجّلة لها هذه الدفعة فائض منها. ألغِ قيد الردّ أولًا.",
+  "text: The apartment that has this payment had repayments deducted from it, so what it has paid would go below zero. Void those repayments first.": "خُصم من هذه الدفعة ما رُدّ للشقة المسجّلة لها، فسيصير ما دفعته أقل من صفر. ألغِ قيود الردّ أولًا.",
+  "text: An apartment can pay up to EGP 50,000,000 for a repair, so the one you chose can only take EGP {most} more.": "أقصى ما تدفعه الشقة في إصلاح 50,000,000 جنيه، فلا يُسجَّل للشقة التي اخترتها أكثر من {most} جنيه أخرى."
 }

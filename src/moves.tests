@@ -1,0 +1,179 @@
+// Moving a payment to the right apartment. In the small tower, the motor's shares are 100, 200, 300
+// and 400.
+import calls { ExportCall, Seen }
+import server/scenarios { TestClient, anonymous, wait }
+import ./apartments { Details, listed }
+import ./contractor { spend }
+import ./homes { resident }
+import ./ledger {
+  Balance, Line, Money, account_of, needed, pay, repay, return_surplus, seen_balance, voiding,
+}
+import ./main { play }
+import ./offers { offering }
+import ./people { invited }
+import ./repairs { add_motor, small_tower }
+import ./cash
+
+with scenarios
+
+fn lines(treasurer: TestClient, repair_id: Str) -> List<Line> {
+  treasurer.send(Server.ledger.of_repair(repair_id))
+}
+
+// The call that moves an entry, counted from the newest, from a screen that's up to date.
+pub fn moving(treasurer: TestClient, repair_id: Str, newest: Int, to: Str) -> ExportCall<()> {
+  Server.ledger.move(lines(treasurer, repair_id)[newest].id, seen_balance(treasurer, repair_id, to))
+}
+
+fn move_newest(treasurer: TestClient, repair_id: Str, to: Str) {
+  treasurer.send(moving(treasurer, repair_id, 0, to))
+}
+
+// The call is refused with these words, and no account or receipt changes.
+fn expect_refusal(treasurer: TestClient, repair_id: Str, call: ExportCall<()>, words: Str) {
+  (accounts, receipts) =
+    (treasurer.send(Server.ledger.accounts(repair_id)), lines(treasurer, repair_id))
+  expect treasurer.send(call) fails e and e.message.contains(words)
+  expect treasurer.send(Server.ledger.accounts(repair_id)) == accounts
+  expect lines(treasurer, repair_id) == receipts
+}
+
+fn cash_to_hold(treasurer: TestClient) -> Int { treasurer.send(Server.cash.to_hold()).total }
+
+// G1 has paid 100, and 101 has paid 900.
+fn funded_motor(hoda: TestClient) -> Text {
+  motor = add_motor(hoda)
+  pay(hoda, motor, "G1", 100)
+  pay(hoda, motor, "101", 900)
+  motor
+}
+
+// 300 is recorded for 301, by InstaPay.
+fn mistaken_motor(hoda: TestClient) -> Text {
+  motor = add_motor(hoda)
+  money = Money { amount: 300, method: :instapay, note: "Friday" }
+  hoda.send(Server.ledger.record(seen_balance(hoda, motor, "301"), :received, money))
+  motor
+}
+
+test "a move voids the payment, and records it for the other apartment in the mover's name" {
+  play(() => {
+    (hoda, (sami, _)) = (small_tower(), invited("sami", :treasurer))
+    motor = mistaken_motor(hoda)
+    wait(24h)
+    move_newest(sami, motor, "201")
+    expect (account_of(hoda, motor, "201").unpaid, account_of(hoda, motor, "301").unpaid)
+      == (0, 400)
+    expect needed(hoda, motor) == 700
+
+    [new, was] = lines(hoda, motor) else panic("there are two receipts")
+    expect (new.number, new.amount, new.method, new.note) == ("201", 300, :instapay, "Friday")
+    expect (new.recorded_by, was.recorded_by, was.voided?.name)
+      == ("sami", "Treasurer", some("sami"))
+    expect new.recorded_at - was.recorded_at >= 24h and was.voided?.at == new.recorded_at
+    expect new.moved_from?.number == "301" and new.moved_to is none and new.voided is none
+    expect was.moved_to?.number == "201" and was.moved_from is none
+  })
+}
+
+test "a payment that the contractor has had can't be voided, but can be moved" {
+  play(() => {
+    hoda = small_tower()
+    motor = funded_motor(hoda)
+    hoda.send(Server.repairs.set_fixed(motor, true))
+    spend(hoda, motor, 1_000)
+    expect_refusal(hoda, motor, voiding(hoda, motor, 0), "The contractor has been paid")
+    move_newest(hoda, motor, "301")
+    expect hoda.send(Server.repairs.one(motor)).stage is :fixed and cash_to_hold(hoda) == 0
+    expect account_of(hoda, motor, "301").extra == 500
+    expect account_of(hoda, motor, "101").unpaid == 200
+  })
+}
+
+test "so can one that a neighbor was repaid from" {
+  play(() => {
+    hoda = small_tower()
+    motor = funded_motor(hoda)
+    pay(hoda, motor, "301", 300)
+    repay(hoda, motor, "101", 300)
+    expect_refusal(hoda, motor, voiding(hoda, motor, 1), "already been repaid")
+    hoda.send(moving(hoda, motor, 1, "201"))
+    expect (account_of(hoda, motor, "201").unpaid, account_of(hoda, motor, "301").unpaid)
+      == (0, 400)
+    lender = account_of(hoda, motor, "101")
+    expect (lender.returned, lender.ready, lender.awaited) == (300, 0, 400)
+  })
+}
+
+test "surplus is moved, unless it has been handed back" {
+  play(() => {
+    hoda = small_tower()
+    motor = funded_motor(hoda)
+    for _ in 0..2 { pay(hoda, motor, "201", 300) }
+    if each(false, true) {
+      return_surplus(hoda, motor, "201", 300)
+      expect_refusal(hoda, motor, moving(hoda, motor, 1, "301"), "been handed surplus from it")
+      return
+    }
+
+    move_newest(hoda, motor, "301")
+    expect account_of(hoda, motor, "201").surplus == 0
+    expect account_of(hoda, motor, "301").unpaid == 100
+    expect account_of(hoda, motor, "101").ready == 600
+  })
+}
+
+test "a move may turn late money into surplus, unless a neighbor has had it" {
+  play(() => {
+    hoda = small_tower()
+    motor = funded_motor(hoda)
+    pay(hoda, motor, "301", 400)
+    if each(false, true) {
+      repay(hoda, motor, "101", 400)
+      expect_refusal(hoda, motor, moving(hoda, motor, 1, "201"), "repaid more than they're due")
+      return
+    }
+
+    move_newest(hoda, motor, "201")
+    expect account_of(hoda, motor, "201").surplus == 100
+    expect account_of(hoda, motor, "101").ready == 300 and cash_to_hold(hoda) == 1_400
+  })
+}
+
+test "a moved payment counts toward an offer, which opens again when it's moved back" {
+  play(() => {
+    hoda = small_tower()
+    (motor, amr) = (add_motor(hoda), resident("amr", ["101"]))
+    amr.send(offering(amr, motor, 300))
+    pay(hoda, motor, "301", 500)
+    move_newest(hoda, motor, "101")
+    expect account_of(hoda, motor, "101").extra == 300
+    expect amr.send(Server.repairs.one(motor)).summary.totals.offered == 0
+
+    move_newest(hoda, motor, "301")
+    expect account_of(hoda, motor, "301").extra == 100
+    expect account_of(hoda, motor, "101").offered == 300
+    expect lines(hoda, motor).map(it => it.voided is not none) == [false, true, true]
+  })
+}
+
+test "only a treasurer moves, only a payment that stands, and only to another that has a share" {
+  play(() => {
+    hoda = small_tower()
+    (motor, amr) = (funded_motor(hoda), resident("amr", ["201", "301"]))
+    pay(hoda, motor, "201", 300)
+    repay(hoda, motor, "101", 50)
+    hoda.send(Server.apartments.add(Details { number: "401", floor: 4 }))
+    apartment_id = listed(hoda, "401").id
+    no_share = Seen.of(Balance { repair_id: motor, apartment_id, share: 0, paid: 0, returned: 0 })
+    expect_refusal(hoda, motor, Server.ledger.move(lines(hoda, motor)[1].id, no_share), "no share")
+    expect_refusal(hoda, motor, moving(hoda, motor, 1, "201"), "already that apartment's")
+    expect_refusal(hoda, motor, moving(hoda, motor, 0, "301"), "Only a payment")
+    expect amr.send(moving(hoda, motor, 1, "301")) fails e and e.kind is :forbidden
+    expect anonymous().send(moving(hoda, motor, 1, "301")) fails e and e.kind is :signed_out
+
+    pay(hoda, motor, "301", 10)
+    hoda.send(voiding(hoda, motor, 0))
+    expect_refusal(hoda, motor, moving(hoda, motor, 0, "G1"), "already been voided")
+  })
+}
