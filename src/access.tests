@@ -8,6 +8,7 @@ import ./contractor { spend, spending }
 import ./homes { resident }
 import ./ledger { Balance, Money, pay, recording, repay, return_surplus }
 import ./main { play }
+import ./moves { moving }
 import ./offers { Offer, offering, open_offer }
 import ./people { invited }
 import ./repairs { add_motor, closing, small_tower }
@@ -167,6 +168,31 @@ test "a resident can't tell that a neighbor has surplus, or has had any back" wi
     probe(amr, motor, listed(hoda, "201").id)
     try_writes(hoda, amr, mal, motor)
   })
+}
+
+// One payment comes to 101 from a neighbor, and another goes from 101 to that neighbor.
+test "a resident can't tell which neighbor a payment was moved from, or to" with scenarios {
+  set_time_limit(5m)
+  two_worlds.run(play, worlds => {
+    hoda = signed_in("hoda")
+    hoda.send(Server.apartments.add_floors(1, 2, 2))
+    (motor, amr, mal) = (add_motor(hoda), resident("amr", ["101"]), joined("mal"))
+    _ = worlds.secretly_either(
+      owner: hoda,
+      outsiders: [copy amr, copy mal, anonymous()],
+      () => move_both_ways(hoda, motor, "201"),
+      () => move_both_ways(hoda, motor, "202"),
+    )
+
+    try_writes(hoda, amr, mal, motor)
+  })
+}
+
+fn move_both_ways(hoda: TestClient, motor: Str, number: Str) -> Reply {
+  pay(hoda, motor, number, 100)
+  hoda.send(moving(hoda, motor, 0, "101"))
+  pay(hoda, motor, "101", 50)
+  hoda.post_call(moving(hoda, motor, 0, number))
 }
 
 fn first_offer(hoda: TestClient, repair_id: Str, number: Str, amount: Int) -> ExportCall<()> {

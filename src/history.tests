@@ -9,7 +9,7 @@ import ./apartments { listed }
 import ./books { Account, Totals }
 import ./contractor { Payment, Tally }
 import ./homes { resident }
-import ./ledger { Balance, Line, Money }
+import ./ledger { Balance, Line, Money, OtherEnd }
 import ./main { play }
 import ./model { Model, Promise, Receipt, floors }
 import ./offers { Offer }
@@ -39,6 +39,7 @@ table Step       | weight: Int {
   spend          | 6
   refund         | 4
   void_outlay    | 4
+  move           | 8
 }
 
 // A repair that has spent its money refuses most voids, and can't be canceled, so some histories
@@ -69,8 +70,16 @@ test "any run of payments, offers and voids matches the model" (seed: u32) {
   _ = play_history(seed, steps: [:pay, :offer, :void])
 }
 
+test "any run of payments, offers and moves matches the model" (seed: u32) {
+  _ = play_history(seed, steps: [:pay, :offer, :move])
+}
+
 test "any run of repayments, revisions, offers and voids matches the model" (seed: u32) {
   _ = play_history(seed, steps: around_deductions, has_head_start: true)
+}
+
+test "any run of moves among repayments, revisions and spending matches the model" (seed: u32) {
+  _ = play_history(seed, steps: around_deductions + [:move, :move, :spend], has_head_start: true)
 }
 
 // Drawn payments seldom get as far as a repayment, so those begin after these.
@@ -114,6 +123,7 @@ test "the first few histories reach the cases that matter" {
   expect taken.has((:repay, :canceled, :canceled)) and taken.has((:void, :canceled, :canceled))
   expect taken.has((:pay_again, :funded, :funded)) and taken.has((:pay_again, :collecting, :funded))
   expect taken.has((:repay, :fixed, :fixed)) and taken.has((:cancel, :funded, :canceled))
+  expect taken.has((:move, :fixed, :fixed)) and taken.has((:move, :canceled, :canceled))
 }
 
 fn play_history(seed: Int, steps: [Step] = Step.all, has_head_start: Bool = false) -> List<Tried> {
@@ -197,6 +207,12 @@ fn Tower.take_step(edit self, step: Step, edit rng: random.Rng) -> Tried? {
       at = max(rng.below(lines.size), rng.below(lines.size))
       agree(@hoda, Server.ledger.void(id, lines[at].id, "A slip"), model.void(at))
     }
+    :move => {
+      lines = @hoda.send(Server.ledger.of_repair(id)).reversed()
+      if lines.is_empty() { return none }
+      at = max(rng.below(lines.size), rng.below(lines.size))
+      agree(@hoda, Server.ledger.move(lines[at].id, @balance(model, floor)), model.move(at, floor))
+    }
     :offer => {
       amount = near(edit rng, [model.room_to_offer(floor), model.offered(floor)])
       agree(neighbor, Server.offers.make(offer, amount), model.offer(floor, amount))
@@ -270,15 +286,8 @@ fn near(edit rng: random.Rng, limits: [Int]) -> Int {
   amounts[rng.below(5)].clamp(1, max_price)
 }
 
-fn Tower.record(
-  self,
-  edit model: Model,
-  floor: Int,
-  direction: Direction,
-  amount: Int,
-  is_correction: Bool = false,
-) -> Bool {
-  seen = Seen.of(Balance {
+fn Tower.balance(self, model: Model, floor: Int) -> Seen<Balance> {
+  Seen.of(Balance {
     repair_id: model.id,
     apartment_id: @apartment_ids[floor],
     share: model.share(floor),
@@ -288,8 +297,17 @@ fn Tower.record(
     surplus_returned: model.surplus_returned(floor),
     deducted: model.deducted(floor),
   })
+}
 
-  call = Server.ledger.record(seen, direction, Money { amount, is_correction })
+fn Tower.record(
+  self,
+  edit model: Model,
+  floor: Int,
+  direction: Direction,
+  amount: Int,
+  is_correction: Bool = false,
+) -> Bool {
+  call = Server.ledger.record(@balance(model, floor), direction, Money { amount, is_correction })
   agree(@hoda, call, model.record(floor, direction, amount, is_correction))
 }
 
@@ -391,6 +409,17 @@ fn expect_lines(newest_first: [Line], model: Model, own: [Int]) {
   expect sent == model.receipts
     .filter(it => own.has(it.floor))
     .map(it => (numbers[it.floor], it.direction, it.amount, it.is_correction, it.is_voided))
+
+  // A move only names the other apartment to someone who may see its account.
+  expect newest_first.reversed().map(it => (it.moved_from, it.moved_to))
+    == model.receipts
+      .filter(it => own.has(it.floor))
+      .map(it => (other_end(it.moved_from, own), other_end(it.moved_to, own)))
+}
+
+fn other_end(floor: Int?, own: [Int]) -> OtherEnd? {
+  other = try floor
+  OtherEnd { number: if own.has(other) { some(numbers[other]) } else { none } }
 }
 
 fn expect_public_record(neighbor: TestClient, model: Model) {

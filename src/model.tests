@@ -6,7 +6,7 @@ import ./repairs { Stage }
 import ./state { Direction, Flow }
 
 // `surplus` is how much of a payment was that when it came, and `surplus_voided` is how much of the
-// apartment's surplus its void took.
+// apartment's surplus its void took. `moved_from` and `moved_to` are the other apartment in a move.
 pub data Receipt {
   floor: Int,
   direction: Direction,
@@ -16,6 +16,8 @@ pub data Receipt {
   is_voided: Bool = false,
   surplus_voided: Int = 0,
   is_deducted: Bool = false,
+  moved_from: Int? = none,
+  moved_to: Int? = none,
 }
 
 // The contractor's money.
@@ -155,16 +157,40 @@ pub fn Model.record(
 }
 
 pub fn Model.void(edit self, at: Int) -> Bool {
+  if @receipts[at].is_voided { return false }
+  var voided = copy self
+  voided.strike_out(at)
+  @settle_as(voided)
+}
+
+// A void and then a payment, of which only the end result counts.
+pub fn Model.move(edit self, at: Int, floor: Int) -> Bool {
   was = copy @receipts[at]
-  if was.is_voided { return false }
+  if was.is_voided or was.direction is not :received or was.floor == floor { return false }
+  var moved = copy self
+  moved.strike_out(at)
+  if not moved.record(floor, :received, was.amount, false) { return false }
+  moved.receipts[at].moved_to = floor
+  moved.receipts[@receipts.size].moved_from = was.floor
+  @settle_as(moved)
+}
+
+// Takes what a void has left, unless that breaks a limit.
+fn Model.settle_as(edit self, take left: Model) -> Bool {
+  if floors.any(it => left.ready(it) < 0 or left.surplus_ready(it) < 0 or left.paid(it) < 0) {
+    return false
+  }
+
+  if left.needed() > 0 { left.is_fixed = false }
+  @become(left)
+}
+
+// Voids an entry, whatever limits that breaks.
+fn Model.strike_out(edit self, at: Int) {
+  was = copy @receipts[at]
   (floor, extra) = (was.floor, @extra(was.floor))
   surplus_voided = if was.direction is :received { min(was.amount, @surplus(floor)) } else { 0 }
   @receipts[at] = Receipt { ..was, is_voided: true, surplus_voided }
-  if floors.any(it => @ready(it) < 0 or @surplus_ready(it) < 0 or @paid(it) < 0)
-      or not @is_spending_allowed() {
-    @receipts[at] = was
-    return false
-  }
 
   // Only extra that was recorded after an offer counts toward it, so the offer opens again as far
   // as that has gone, but by no more than the extra that this void took.
@@ -174,9 +200,6 @@ pub fn Model.void(edit self, at: Int) -> Bool {
   if was.direction is :received {
     @promises[floor].kept = max(still_kept, kept - (extra - @extra(floor)))
   }
-
-  if @needed() > 0 { @is_fixed = false }
-  true
 }
 
 pub fn Model.offer(edit self, floor: Int, amount: Int) -> Bool {

@@ -1,17 +1,20 @@
 // Moving a payment to the right apartment. In the small tower, the motor's shares are 100, 200, 300
 // and 400.
 import calls { ExportCall, Seen }
+import tasks
 import server/scenarios { TestClient, anonymous, wait }
 import ./apartments { Details, listed }
 import ./contractor { spend }
 import ./homes { resident }
 import ./ledger {
-  Balance, Line, Money, account_of, needed, pay, repay, return_surplus, seen_balance, voiding,
+  Balance, Line, Money, account_of, needed, pay, recording, repay, return_surplus, seen_balance,
+  voiding,
 }
 import ./main { play }
 import ./offers { offering }
 import ./people { invited }
-import ./repairs { add_motor, small_tower }
+import ./repairs { add_motor, closing, small_tower }
+import ./revisions { part_repaid_motor, revise_to }
 import ./cash
 
 with scenarios
@@ -175,5 +178,90 @@ test "only a treasurer moves, only a payment that stands, and only to another th
     pay(hoda, motor, "301", 10)
     hoda.send(voiding(hoda, motor, 0))
     expect_refusal(hoda, motor, moving(hoda, motor, 0, "G1"), "already been voided")
+  })
+}
+
+test "a move keeps to an apartment's limit, and doesn't take what was paid below zero" {
+  play(() => {
+    hoda = small_tower()
+    motor = add_motor(hoda)
+    pay(hoda, motor, "201", 49_999_701)
+    pay(hoda, motor, "301", 300)
+    expect_refusal(hoda, motor, moving(hoda, motor, 0, "201"), "can only take EGP 299 more")
+
+    pump = part_repaid_motor(hoda)
+    revise_to(hoda, pump, 1_100)
+    expect_refusal(hoda, pump, moving(hoda, pump, 4, "301"), "below zero")
+  })
+}
+
+test "a moved correction isn't one, and voiding it doesn't bring the old one back" {
+  play(() => {
+    hoda = small_tower()
+    motor = funded_motor(hoda)
+    pay(hoda, motor, "301", 500)
+    hoda.send(voiding(hoda, motor, 0))
+    hoda.send(recording(hoda, motor, "301", 500, is_correction: true))
+    move_newest(hoda, motor, "201")
+    expect not lines(hoda, motor)[0].is_correction
+    expect (account_of(hoda, motor, "201").extra, account_of(hoda, motor, "201").surplus)
+      == (0, 200)
+
+    hoda.send(voiding(hoda, motor, 0))
+    expect lines(hoda, motor).count(it => it.voided is none) == 2 and cash_to_hold(hoda) == 1_000
+  })
+}
+
+test "on a canceled repair, a moved payment is all surplus" {
+  play(() => {
+    hoda = small_tower()
+    motor = mistaken_motor(hoda)
+    hoda.send(Server.repairs.cancel(closing(hoda, motor)))
+    move_newest(hoda, motor, "201")
+    expect account_of(hoda, motor, "201").surplus_ready == 300
+    expect account_of(hoda, motor, "301").ready == 0
+    expect (needed(hoda, motor), cash_to_hold(hoda)) == (0, 300)
+  })
+}
+
+test "moving extra from before an offer leaves the offer as it was typed, until that's paid" {
+  play(() => {
+    hoda = small_tower()
+    (motor, amr) = (add_motor(hoda), resident("amr", ["101"]))
+    pay(hoda, motor, "101", 400)
+    amr.send(offering(amr, motor, 100))
+    move_newest(hoda, motor, "301")
+    expect account_of(hoda, motor, "101").offered == 100
+    pay(hoda, motor, "101", 260)
+    expect account_of(hoda, motor, "101").offered == 40
+  })
+}
+
+test "of two moves and a void of one payment, all at once, one is taken" {
+  play(() => {
+    treasurers = [small_tower(), invited("sami", :treasurer).0]
+    hoda = copy treasurers[0]
+    motor = mistaken_motor(hoda)
+    all = [moving(hoda, motor, 0, "201"), moving(hoda, motor, 0, "101"), voiding(hoda, motor, 0)]
+    replies = simulate(only: [], () => tasks.map_index(3, i => treasurers[i % 2].post_call(all[i])))
+    expect replies.map(reply => reply.status()).sorted() == [200, 400, 400]
+    for i, number in ["201", "101"] {
+      expect account_of(hoda, motor, number).paid
+        == if replies[i].status() == 200 { 300 } else { 0 }
+    }
+
+    expect account_of(hoda, motor, "301").paid == 0
+  })
+}
+
+test "a move is saved whole and once, even if the server crashes or its disk fails" {
+  play(() => {
+    hoda = small_tower()
+    motor = mistaken_motor(hoda)
+    (call, same_key) = (moving(hoda, motor, 0, "201"), hoda.with_header("idempotency-key", "k"))
+    _ = simulate(() => same_key.post_call(call))
+    same_key.send(call)
+    expect lines(hoda, motor).map(it => (it.number, it.voided is none))
+      == [("201", true), ("301", false)]
   })
 }
