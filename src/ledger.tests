@@ -346,7 +346,7 @@ test "the treasurer repays a neighbor, and voids that from the record" with test
     tab.click("Void it")
     expect on_screen(tab, ".entries tbody tr")[..2] == [
       "G1 Mar 1, 2027 by Treasurer Handed back · InstaPay Voided by Treasurer on Mar 1, 2027: It bounced EGP 150",
-      "301 Mar 1, 2027 by Treasurer Paid in · Cash EGP 200 Void",
+      "301 Mar 1, 2027 by Treasurer Paid in · Cash EGP 200 Move Void",
     ]
     expect account_of(hoda, motor, "G1").ready == 150
 

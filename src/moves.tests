@@ -2,8 +2,11 @@
 // and 400.
 import calls { ExportCall, Seen }
 import tasks
-import server/scenarios { TestClient, anonymous, wait }
+import test_server { every_time }
+import test_tabs { BrowserTab, css }
+import server/scenarios { TestClient, anonymous, becomes_true, kill, start, wait }
 import ./apartments { Details, listed }
+import ./books { on_screen }
 import ./contractor { spend }
 import ./homes { resident }
 import ./ledger {
@@ -263,5 +266,151 @@ test "a move is saved whole and once, even if the server crashes or its disk fai
     same_key.send(call)
     expect lines(hoda, motor).map(it => (it.number, it.voided is none))
       == [("201", true), ("301", false)]
+  })
+}
+
+// ## Through the page
+
+const move_button = "Move EGP\u{a0}300 from Apartment 301"
+
+fn open_record(treasurer: TestClient, repair_id: Str) -> BrowserTab {
+  tab = treasurer.open_tab("/repairs/{repair_id}")
+  tab.click("Money recorded")
+  tab
+}
+
+fn choose(tab: BrowserTab, number: Str) { tab.type("Move it to", "Apartment {number}") }
+
+fn rows(tab: BrowserTab) -> List<Text> { on_screen(tab, ".entries tbody tr") }
+
+test "the treasurer picks an apartment, and both receipts say from which to which" with test_tabs {
+  play(() => {
+    hoda = small_tower()
+    motor = mistaken_motor(hoda)
+    hoda.send(Server.apartments.add(Details { number: "401", floor: 4 }))
+    tab = open_record(hoda, motor)
+    tab.click(move_button)
+    expect on_screen(tab, "dialog option")[1..]
+      == ["Apartment G1", "Apartment 101", "Apartment 201"]
+    expect on_screen(tab, "dialog footer button") == ["Cancel"]
+
+    choose(tab, "101")
+    choose(tab, "201")
+    expect on_screen(tab, ".so-far dd") == ["EGP 300", "EGP 0"]
+    expect on_screen(tab, ".moved-note") == ["Its residents will see the note too: Friday"]
+    tab.click("Move it")
+    expect tab.is_visible("Moved.") and on_screen(tab, ".headline") == ["EGP 700 still needed"]
+    (paid, voided) =
+      ("Mar 1, 2027 by Treasurer Paid in · InstaPay Friday", "Voided by Treasurer on Mar 1, 2027:")
+    expect rows(tab) == [
+      "201 {paid} Moved from 301 to 201 EGP 300 Move Void",
+      "301 {paid} {voided} Moved from 301 to 201 EGP 300",
+    ]
+    tab.click("Apartments")
+    expect on_screen(tab, ".badges")[2..] == ["Settled", "Owes EGP 400"]
+
+    move_newest(hoda, motor, "G1")
+    expect rows(open_record(hoda, motor))[1]
+      == "201 {paid} Moved from 301 to 201 {voided} Moved from 201 to G1 EGP 300"
+  })
+}
+
+test "a resident's receipt only names the other apartment if that's theirs too" with test_tabs {
+  play(() => {
+    hoda = small_tower()
+    move_newest(hoda, mistaken_motor(hoda), "201")
+    [gave] = rows(resident("amr", ["301"]).open_tab("/statement")) else panic("301 has one")
+    expect gave.ends_with("2027: Moved to another apartment EGP 300")
+    [got] = rows(resident("mona", ["201"]).open_tab("/statement")) else panic("201 has one")
+    expect got.ends_with("Friday Moved from another apartment EGP 300")
+    both = rows(resident("laila", ["201", "301"]).open_tab("/statement"))
+    expect both.count(row => row.ends_with("Moved from 301 to 201 EGP 300")) == 2
+  })
+}
+
+test "a move that's out of date is refused, and one whose replies are lost is saved once"
+    with test_tabs {
+  play(() => {
+    (hoda, (sami, _)) = (small_tower(), invited("sami", :treasurer))
+    motor = mistaken_motor(hoda)
+    tab = open_record(hoda, motor)
+    tab.click(move_button)
+    choose(tab, "201")
+    pay(sami, motor, "201", 50)
+    if each(false, true) { wait(15s) }  // for the page to hear of that
+    tab.click("Move it")
+    expect tab.has_text(css("dialog"), "changed") and lines(hoda, motor).size == 2
+
+    tab.click("Cancel")
+    tab.click(move_button)
+    choose(tab, "201")
+    only = each("", "/_calls/")
+    tab.set_network(:lost_reply(every_time), only: only)
+    tab.click("Move it")
+    wait(10m)
+    expect tab.is_disabled("Move it to")
+    tab.set_network(:ok)
+    tab.click("Move it")
+
+    // If it's only calls that were lost, the page is still sending the first try, on its own timer.
+    expect becomes_true(if only == "" { 1s } else { 10s }, () => not tab.is_visible("Move it"))
+    expect tab.is_visible("Moved.")
+
+    kill()
+    start([])
+    expect lines(hoda, motor).map(it => (it.number, it.amount, it.voided is none))
+      == [("201", 300, true), ("201", 50, true), ("301", 300, false)]
+    expect ["201", "301"].map(it => account_of(hoda, motor, it).paid) == [350, 0]
+  })
+}
+
+test "a change from before the apartment was picked stops the first press too" with test_tabs {
+  play(() => {
+    hoda = small_tower()
+    motor = mistaken_motor(hoda)
+    tab = open_record(hoda, motor)
+    tab.click(move_button)
+    pay(hoda, motor, "201", 50)
+    wait(15s)
+    choose(tab, "201")
+    tab.click("Move it")
+    expect tab.has_text(css("dialog"), "changed") and lines(hoda, motor).size == 2
+    tab.click("Move it")
+    expect account_of(hoda, motor, "201").paid == 350
+  })
+}
+
+test "money for an apartment that isn't the chosen one doesn't disturb a move" with test_tabs {
+  play(() => {
+    hoda = small_tower()
+    motor = mistaken_motor(hoda)
+    tab = open_record(hoda, motor)
+    tab.click(move_button)
+    choose(tab, each("201", "101"))
+    pay(hoda, motor, "101", 50)
+    wait(15s)
+    choose(tab, "201")
+    tab.click("Move it")
+    expect account_of(hoda, motor, "201").paid == 300
+  })
+}
+
+test "a move is refused, made and traced in Arabic" with test_tabs {
+  play(() => {
+    hoda = small_tower()
+    motor = funded_motor(hoda)
+    pay(hoda, motor, "301", 300)
+    repay(hoda, motor, "101", 300)
+    tab = hoda.open_tab("/repairs/{motor}?lang=ar")
+    tab.click(css("[role=tab]:last-child"))
+    expect tab.count(css(".entries tbody tr:first-child button")) == 1  // A repayment isn't moved.
+    tab.click(css(".entries tbody tr:nth-child(2) button", text: "نقل"))
+    tab.type("تُنقل إلى", account_of(hoda, motor, "G1").apartment_id)
+    tab.click("انقل الدفعة")
+    expect tab.has_text(css("dialog"), "بعد هذا النقل يكون قد رُدّ لأحدهم أكثر مما يستحق.")
+    tab.type("تُنقل إلى", account_of(hoda, motor, "201").apartment_id)
+    tab.click("انقل الدفعة")
+    plain = rows(tab).map(row => row.replace("\u{2068}", "").replace("\u{2069}", ""))
+    expect plain.count(row => row.contains("نُقلت من شقة 301 إلى شقة 201")) == 2
   })
 }

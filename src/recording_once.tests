@@ -4,7 +4,7 @@ import test_server { every_time }
 import test_tabs { BrowserTab, css }
 import server/scenarios { kill, start, wait }
 import ./contractor { spend }
-import ./ledger { pay }
+import ./ledger { account_of, pay }
 import ./main { play }
 import ./surplus { overpaid_motor }
 import ./repairs { add_motor, small_tower }
@@ -58,17 +58,49 @@ test "so does the form that pays the contractor" (seed: u32) {
   })
 }
 
+test "so does the form that moves a payment" (seed: u32) {
+  set_time_limit(2m)
+  var rng = random.new(seed)
+  play(() => {
+    hoda = small_tower()
+    motor = add_motor(hoda)
+    pay(hoda, motor, "301", 300)
+    tab = hoda.open_tab("/repairs/{motor}")
+    tab.click("Money recorded")
+    tab.click("Move EGP\u{a0}300 from Apartment 301")
+    tab.type("Move it to", "Apartment 201")
+    if not has_closed(tab, "Move it", edit rng, _ => {}) { tab.click("Move it") }
+    expect tab.is_visible("Moved.") and not tab.is_visible("Move it")
+    wait(45s)  // for a request that was held up
+    expect hoda.send(Server.ledger.of_repair(motor)).size == 2
+    expect account_of(hoda, motor, "201").paid == 300
+  })
+}
+
 // Presses for as long as the form is there, with the network mended for the last press. Returns the
 // amount that the form last held.
 fn keep_pressing(tab: BrowserTab, button: Str, edit rng: random.Rng) -> Int {
   var amount = 40
   tab.click(button)
   tab.type("Amount in pounds", "{amount}")
+  is_done = has_closed(tab, "Record it", edit rng, wants_change => {
+    if wants_change and not tab.is_disabled("Amount in pounds") {
+      amount += 1
+      tab.type("Amount in pounds", "{amount}")
+    }
+  })
+
+  if not is_done { tab.click("Record it") }
+  amount
+}
+
+// Presses up to three times on a broken network, and returns whether the form closed.
+fn has_closed(tab: BrowserTab, save: Str, edit rng: random.Rng, between_tries: fn(Bool)) -> Bool {
   for _ in 0..1 + rng.below(3) {
     break_network(tab, edit rng)
-    tab.click("Record it")
+    tab.click(save)
     for _ in 0..[15, 15, 40][rng.below(3)] {
-      if not tab.is_visible("Record it") { break }
+      if not tab.is_visible(save) { break }
       wait(3s)
     }
 
@@ -79,18 +111,14 @@ fn keep_pressing(tab: BrowserTab, button: Str, edit rng: random.Rng) -> Int {
 
     tab.set_network(:ok)
     for _ in 0..7 {
-      if not tab.is_visible("Record it") { return amount }
+      if not tab.is_visible(save) { return true }
       wait(3s)
     }
 
-    if rng.below(3) == 0 and not tab.is_disabled("Amount in pounds") {
-      amount += 1
-      tab.type("Amount in pounds", "{amount}")
-    }
+    between_tries(rng.below(3) == 0)
   }
 
-  tab.click("Record it")
-  amount
+  false
 }
 
 fn break_network(tab: BrowserTab, edit rng: random.Rng) {

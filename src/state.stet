@@ -65,8 +65,8 @@ pub data Repair {
 pub type Direction = received | handed_back | surplus_handed_back
 pub type Method = cash | instapay | wallet | bank
 
-// `voider_name` is to `voided_by` as an entry's `recorder_name` is to its `recorded_by`. If a payment
-// was voided by a move, `moved_to` is the id of the entry that replaced it.
+// `voider_name` is to `voided_by` as an entry's `recorder_name` is to its `recorded_by`. If a
+// payment was voided by a move, `moved_to` is the id of the entry that replaced it.
 pub data Voiding {
   reason: Reason,
   voided_at: Moment,

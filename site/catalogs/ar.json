@@ -509,5 +509,18 @@
   "text: After this move, someone would have been repaid more than they're due. Void those repayments first.": "بعد هذا النقل يكون قد رُدّ لأحدهم أكثر مما يستحق. ألغِ قيود الردّ أولًا.",
   "text: The apartment that has this payment has already been handed surplus from it. Void that entry first.": "رُدّ للشقة المسجّلة لها هذه الدفعة فائض منها. ألغِ قيد الردّ أولًا.",
   "text: The apartment that has this payment had repayments deducted from it, so what it has paid would go below zero. Void those repayments first.": "خُصم من هذه الدفعة ما رُدّ للشقة المسجّلة لها، فسيصير ما دفعته أقل من صفر. ألغِ قيود الردّ أولًا.",
-  "text: An apartment can pay up to EGP 50,000,000 for a repair, so the one you chose can only take EGP {most} more.": "أقصى ما تدفعه الشقة في إصلاح 50,000,000 جنيه، فلا يُسجَّل للشقة التي اخترتها أكثر من {most} جنيه أخرى."
+  "text: An apartment can pay up to EGP 50,000,000 for a repair, so the one you chose can only take EGP {most} more.": "أقصى ما تدفعه الشقة في إصلاح 50,000,000 جنيه، فلا يُسجَّل للشقة التي اخترتها أكثر من {most} جنيه أخرى.",
+  "site/src/money_forms.Say.moving: Move {amount} from {apartment}": "نقل {amount} من {apartment}",
+  "site/src/entries_table.Say.move: Move {amount} from {apartment}": "نقل {amount} من {apartment}",
+  "site/src/entries_table.Say.moved: Moved from {from} to {to}": "نُقلت من شقة {from} إلى شقة {to}",
+  "text: Moved from another apartment": "نُقلت من شقة أخرى",
+  "text: Moved to another apartment": "نُقلت إلى شقة أخرى",
+  "text: Void or move": "إلغاء القيد أو نقله",
+  "text: Move": "نقل",
+  "text: Moved.": "تم النقل.",
+  "text: Move it": "انقل الدفعة",
+  "text: Move it to": "تُنقل إلى",
+  "text: Choose an apartment": "اختر شقة",
+  "text: Its residents will see the note too:": "سيرى سكانها الملاحظة أيضًا:",
+  "text: This voids the payment, and records it for the apartment that you choose, in your name. Neither apartment is told which the other is.": "يُلغى قيد الدفعة، وتُسجَّل باسمك للشقة التي تختارها. لا يظهر لأي من الشقتين رقم الأخرى."
 }

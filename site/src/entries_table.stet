@@ -2,15 +2,18 @@
 import locale
 import messages { translate }
 import extra/data_table
+import ../../src/books { Account }
 import ../../src/ledger { Line, Voided }
 import ../../src/state { Method }
-import ./money_forms { VoidEntry }
+import ./money_forms { MovePayment, VoidEntry }
 import ./wording { apartment_name, method_name, pounds }
 
 table Say                                     | text: Literal? {
   voided(name: Text, day: Text, reason: Text) | `Voided by {name} on {day}: {reason}`
   recorded_by(name: Text)                     | `by {name}`
   void(amount: Text, apartment: Text)         | `Void {amount} for {apartment}`
+  move(amount: Text, apartment: Text)         | `Move {amount} from {apartment}`
+  moved(from: Text, to: Text)                 | `Moved from {from} to {to}`
 }
 
 Say is translated
@@ -32,15 +35,17 @@ fn columns(purpose: Purpose) -> List<data_table.Column> {
   ]
 
   if purpose is :record {
-    all.push(data_table.actions_column(translate("Void"), width: 80))
+    all.push(data_table.actions_column(translate("Void or move"), width: 140))
   }
 
   all
 }
 
-pub view EntriesTable(lines: List<Line>, purpose: Purpose) {
+// `accounts` are those that a payment in a repair's record can be moved to.
+pub view EntriesTable(lines: List<Line>, purpose: Purpose, accounts: List<Account> = []) {
   live table = data_table.table(lines, line => line.id, columns(purpose))
   var voiding: Text? = none
+  var moving: Text? = none
 
   <data_table.Table
     table={@table}
@@ -59,6 +64,16 @@ pub view EntriesTable(lines: List<Line>, purpose: Purpose) {
         "direction" => <Description line={line}/>
         "amount" => <EntryAmount amount={line.amount} is_voided={line.voided is not none}/>
         else => if line.voided is none {
+          if line.direction is :received {
+            <button
+              class="ghost small"
+              aria-label={say(:move(pounds(line.amount), apartment_name(line.number)))}
+              on.click={@moving = line.id}
+            >
+              {translate("Move")}
+            </button>
+            " "
+          }
           <button
             class="ghost small"
             aria-label={say(:void(pounds(line.amount), apartment_name(line.number)))}
@@ -73,6 +88,9 @@ pub view EntriesTable(lines: List<Line>, purpose: Purpose) {
   if @table.page_count > 1 { <data_table.Footer table={@table}/> }
   if lines.first_where(line => line.id == @voiding) is some(line) {
     <VoidEntry line={line} on.close={@voiding = none}/>
+  }
+  if lines.first_where(line => line.id == @moving) is some(line) {
+    <MovePayment line={line} accounts={accounts} on.close={@moving = none}/>
   }
 }
 
@@ -89,8 +107,20 @@ view Description(line: Line) {
     is_going_back={line.direction is not :received}
     method={line.method}
     note={line.note}
-    voided={line.voided}
-  />
+    voided={line.voided.map(mark => Voided { ..mark, reason: moved_out(line) else mark.reason })}
+  >
+    if moved_in(line) is some(words) { <small>{words}</small> }
+  </Particulars>
+}
+
+fn moved_in(line: Line) -> Text? {
+  from = (try line.moved_from).number else return translate("Moved from another apartment")
+  say(:moved(from, line.number))
+}
+
+fn moved_out(line: Line) -> Text? {
+  to = (try line.moved_to).number else return translate("Moved to another apartment")
+  say(:moved(line.number, to))
 }
 
 // ## The cells that other tables of receipts share
@@ -102,10 +132,18 @@ pub view Recorded(at: Moment, by: Str) {
   </span>
 }
 
-pub view Particulars(what: Str, is_going_back: Bool, method: Method, note: Str, voided: Voided?) {
+pub view Particulars(
+  what: Str,
+  is_going_back: Bool,
+  method: Method,
+  note: Str,
+  voided: Voided?,
+  children: view(),
+) {
   <span class="two-lines">
     <span class.success={is_going_back}>"{what} · {method_name(method)}"</span>
     if not note.is_blank() { <small><bdi>{note}</bdi></small> }
+    children()
     if voided is some(mark) {
       <small class="danger">
         {say(:voided(mark.name, locale.moment_date(mark.at), mark.reason))}

@@ -1,4 +1,4 @@
-// The dialogs in which the treasurer records money, or voids a mistake.
+// The dialogs in which the treasurer records money, or voids or moves a mistake.
 import calls { Seen }
 import editing { Draft }
 import messages { translate }
@@ -19,6 +19,7 @@ table Say                                | text: Literal? {
   includes_surplus(amount: Text)         | `{amount} of this is surplus, which is due straight back.`
   includes_extra(amount: Text)           | `{amount} of this is extra, which comes back as latecomers pay.`
   voiding(amount: Text, apartment: Text) | `Void {amount} for {apartment}?`
+  moving(amount: Text, apartment: Text)  | `Move {amount} from {apartment}`
 }
 
 Say is translated
@@ -212,4 +213,93 @@ pub view VoidEntry(line: Line, on.close) {
       <FormButtons save={translate("Void it")} on.cancel={on.close()}/>
     </form>
   </FormDialog>
+}
+
+// `accounts` has every apartment that has a share in the repair.
+pub view MovePayment(line: Line, accounts: List<Account>, on.close) {
+  live others = accounts.filter(it => it.number != line.number)
+  var chosen_id = ""
+  var is_sending = false
+
+  // As in `RecordMoney`, a try that may have been saved locks the form, and is sent again as it
+  // was.
+  var in_doubt: Balance? = none
+
+  <FormDialog
+    title={say(:moving(pounds(line.amount), apartment_name(line.number)))}
+    on.close={on.close()}
+  >
+    <div class="stack">
+      <p class="muted">
+        {translate(
+          "This voids the payment, and records it for the apartment that you choose, in your name. Neither apartment is told which the other is."
+        )}
+      </p>
+      <label>
+        {translate("Move it to")}
+        <select value={edit @chosen_id} disabled={@is_sending or @in_doubt is not none}>
+          <option value="">{translate("Choose an apartment")}</option>
+          for account in @others {
+            <option value={account.apartment_id}>{apartment_name(account.number)}</option>
+          }
+        </select>
+      </label>
+      for account in @others {
+        <MoveTo
+          line={line}
+          account={account}
+          is_chosen={account.apartment_id == @chosen_id}
+          is_sending={edit @is_sending}
+          in_doubt={edit @in_doubt}
+          on.close={on.close()}
+        />
+      }
+      if @chosen_id.is_empty() {
+        <footer>
+          <button type="button" on.click={on.close()}>{translate("Cancel")}</button>
+        </footer>
+      }
+    </div>
+  </FormDialog>
+}
+
+// Each apartment has its own decision from when the dialog opens, so that a move is stopped by any
+// change since then to the chosen one's account, and by none to another's.
+view MoveTo(
+  line: Line,
+  account: Account,
+  is_chosen: Bool,
+  edit is_sending: Bool,
+  edit in_doubt: Balance?,
+  on.close,
+) {
+  live decision = calls.deciding_on(balance_of(account))
+
+  if is_chosen {
+    <form
+      on.submit={
+        // allow(unchecked-edit): it's what they saw at that try, and the server still checks it.
+        seen = if @in_doubt is some(earlier) { Seen.of(earlier) } else { @decision.seen }
+        @is_sending = true
+        await Server.ledger.move(line.id, seen) catch error {
+          @is_sending = false
+          if error.kind is :uncertain { @in_doubt = seen.value }
+          fail error
+        }
+
+        toasts.show(translate("Moved."), kind: :success)
+        on.close()
+      }
+    >
+      <AccountSoFar account={account} direction={:received}/>
+      if not line.note.is_blank() {
+        <p class="muted moved-note">
+          "{translate("Its residents will see the note too:")} "
+          <bdi>{line.note}</bdi>
+        </p>
+      }
+      if @in_doubt is not none { <PressAgain/> }
+      <FormButtons save={translate("Move it")} on.cancel={on.close()}/>
+    </form>
+  }
 }

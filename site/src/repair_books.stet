@@ -50,7 +50,9 @@ pub view RepairBooks(repair: Shown, debtors: List<Debtor>) {
     <tabs.Panel id="books" class="stack">
       match @tab {
         :apartments => <AccountsTable repair={repair} debtors={debtors} may_correct={@may_correct}/>
-        :record => if @lines is some(loaded) { <EntriesTable lines={loaded} purpose={:record}/> }
+        :record => if @lines is some(loaded) {
+          <EntriesTable lines={loaded} purpose={:record} accounts={debtors.map(it => it.account)}/>
+        }
       }
     </tabs.Panel>
   </div>
