@@ -236,9 +236,14 @@ pub fn Fund.undo_receipt(edit self, at: Size, amount: Amount) fails Refusal {
 pub fn Fund.move_receipt(edit self, from: Size, to: Size, amount: Amount) fails Refusal {
   require from < @stakes.size and to < @stakes.size and from != to
 
+  claim succeeds == may_move_receipt(old self, from, to, amount)
+  claim if succeeds { @is_move_of(old self, from, to, amount) } else { self == old self }
+  claim @is_no_worse_than(old self)
+
   var corrected = copy @stakes
   corrected[from] = corrected[from].without_receipt(amount)
   corrected[to] = corrected[to].with_receipt(amount, @most_usable(corrected, to))
+  proof dues_follow_the_rule(@price, corrected, @is_canceled)
   if not is_within_dues(@price, corrected, @is_canceled) { fail Refusal.already_handed_back }
   @stakes = corrected
 }

@@ -125,9 +125,13 @@ pub spec fn Fund.moves_just(self, earlier: Fund, at: Size, move: Move) -> Bool {
 
 // The part of a payment that goes past both the apartment's share and the price.
 pub spec fn surplus_in(fund: Fund, stake: Stake, amount: Int) -> Int {
+  surplus_beyond(fund, fund.stakes.sum(it => it.paid), stake, amount)
+}
+
+spec fn surplus_beyond(fund: Fund, received: Int, stake: Stake, amount: Int) -> Int {
   if fund.is_canceled { return amount }
   past_share = stake.paid + amount - stake.share
-  past_price = fund.stakes.sum(it => it.paid) + amount - fund.price
+  past_price = received + amount - fund.price
   max(0, min(amount, min(past_share, past_price)))
 }
 
@@ -191,6 +195,53 @@ pub spec fn may_undo_receipt(fund: Fund, at: Size, amount: Amount) -> Bool {
   amount <= stake.paid + stake.surplus
     and nobody_holds_too_much(fund.price, left, fund.is_canceled)
     and fund.spent <= left.sum(it => it.paid)
+}
+
+// The stakes after a void, and then a payment that's split by what's needed without the old one.
+// It's none if that takes what was paid below zero, or an apartment past its limit.
+spec fn after_move(fund: Fund, from: Size, to: Size, amount: Amount) -> [Stake]? {
+  (loser, gainer) = (try fund.stakes.get(from), try fund.stakes.get(to))
+  if amount > loser.paid + loser.surplus { return none }
+  if gainer.paid + gainer.surplus + gainer.deducted + amount > max_price { return none }
+  left = fund.stakes.with_item_at(from, after_void(loser, amount))
+  surplus = surplus_beyond(fund, left.sum(it => it.paid), gainer, amount)
+  left.with_item_at(to, Stake {
+    ..gainer,
+    paid: gainer.paid + amount - surplus,
+    surplus: gainer.surplus + surplus,
+  })
+}
+
+// Whether the end result keeps to the limits on a void and on a payment.
+pub spec fn may_move_receipt(fund: Fund, from: Size, to: Size, amount: Amount) -> Bool {
+  after_move(fund, from, to, amount) is some(moved)
+    and nobody_holds_too_much(fund.price, moved, fund.is_canceled)
+    and fund.spent <= moved.sum(it => it.paid)
+}
+
+// Whether this is `earlier` with a payment moved, and nothing else changed.
+pub spec fn Fund.is_move_of(self, earlier: Fund, from: Size, to: Size, amount: Amount) -> Bool {
+  after_move(earlier, from, to, amount) is some(moved)
+    and @stakes == moved
+    and @price == earlier.price
+    and @is_canceled == earlier.is_canceled
+    and @spent == earlier.spent
+    and @deducted_before == earlier.deducted_before
+}
+
+// Whether the same cash is held, spent and handed back, and no more is needed. A canceled repair
+// needs nothing.
+pub spec fn Fund.is_no_worse_than(self, earlier: Fund) -> Bool {
+  @cash_to_hold() == earlier.cash_to_hold()
+    and @spent == earlier.spent
+    and @stakes.size == earlier.stakes.size
+    and (every i, was in earlier.stakes {
+      now = @stakes[i]
+      now.returned == was.returned
+        and now.surplus_returned == was.surplus_returned
+        and now.deducted == was.deducted
+    })
+    and (@is_canceled or @needed() <= earlier.needed())
 }
 
 spec fn nobody_holds_too_much(price: Int, stakes: [Stake], is_canceled: Bool) -> Bool {

@@ -8,7 +8,7 @@ import ../share/values { Amount, Note, Reason, max_price }
 import ./access { FoundEntry }
 import ./account
 import ./books { Account, Books }
-import ./fund { Fund, Refusal, Move, Stake, may_undo_receipt, surplus_in }
+import ./fund { Fund, Refusal, Move, Stake, may_move_receipt, may_undo_receipt, surplus_in }
 import ./state { Direction, Entry, Method, Repair, State, Voiding, opened }
 
 // ## Reading
@@ -311,6 +311,33 @@ export mutation move(
   entry_id: Text,
   seen: Seen<Balance>,
 ) {
+  spec whose = seen.value
+  spec key = (whose.repair_id, entry_id)
+  claim succeeds == may_move(old db, entry_id, whose)
+
+  // The repair itself isn't touched, so one that's marked fixed stays fixed.
+  claim if succeeds {
+    identical(db, State { ..old db, funds: db.funds, entries: db.entries, offers: db.offers })
+  }
+
+  claim if succeeds and (old db).entries.row(key) is some(row) {
+    hands_over(old db, db, row, whose)
+  }
+
+  claim if succeeds and (old db).entries.row(key) is some(row) {
+    keeps_offers(old db, db, key, row.owner)
+  }
+
+  claim if succeeds
+      and fund_in(old db, whose.repair_id) is some(was)
+      and fund_in(db, whose.repair_id) is some(now) {
+    now.is_no_worse_than(was)
+  }
+
+  claim if succeeds {
+    replaces_entry(old db, db, key, whose.apartment_id, tx.now, tx.user_id)
+  }
+
   Balance { repair_id, apartment_id, .. } = seen.value
   var all = access.books_of(db, treasurer, repair_id)
   to = checked_position(all, seen)
@@ -323,11 +350,33 @@ export mutation move(
     fail calls.invalid("This payment is already that apartment's. Choose another.")
   }
 
+  spec earlier = all.fund
   extra = all.fund.stakes[from].extra()
   all.fund.move_receipt(from, to, entry.amount) catch why { fail explain_move(why) }
+  spec later = all.fund
   adjust_offer(edit db, treasurer, all, from, entry_id, extra)
+  replace_entry(edit db, edit tx, found, apartment_id)
+  db.put_fund(repair_id, all.fund)
 
-  (id, name) = (tx.new_id(), db.names.get(tx.user_id))
+  // The claims look up both apartments by their ids, and find them where the code did.
+  prove fund_in(old db, repair_id) == earlier and fund_in(db, repair_id) == later
+  prove position_in(earlier, found.apartment_id) == from
+    and position_in(earlier, apartment_id) == to
+  prove every i, stake in earlier.stakes { later.stakes[i].apartment_id == stake.apartment_id }
+  prove position_in(later, found.apartment_id) == from
+  prove offer_follows(old db, db, key, later.stakes[from], extra)
+}
+
+// Voids a payment as moved, and adds one like it for this apartment.
+fn replace_entry(edit db: State, edit tx: Tx, found: FoundEntry, apartment_id: Str) {
+  spec key = (found.repair_id, found.id)
+  proved require db.entries.row(key) is some(row)
+    and row.owner == found.apartment_id
+    and opened(row) == found.entry
+  claim identical(db, State { ..old db, entries: db.entries })
+  claim replaces_entry(old db, db, key, apartment_id, tx.now, tx.user_id)
+
+  (entry, id, name) = (found.entry, tx.new_id(), db.names.get(tx.user_id))
   voiding = Voiding {
     reason: moved_reason,
     voided_at: tx.now,
@@ -336,8 +385,8 @@ export mutation move(
     moved_to: id,
   }
 
-  db.put_entry(repair_id, entry_id, found.apartment_id, Entry { ..entry, voiding })
-  db.add_entry(repair_id, id, apartment_id, Entry {
+  db.put_entry(found.repair_id, found.id, found.apartment_id, Entry { ..entry, voiding })
+  db.add_entry(found.repair_id, id, apartment_id, Entry {
     direction: :received,
     amount: entry.amount,
     method: entry.method,
@@ -345,10 +394,8 @@ export mutation move(
     recorded_at: tx.now,
     recorded_by: tx.user_id,
     recorder_name: name,
-    moved_from: entry_id,
+    moved_from: found.id,
   })
-
-  db.put_fund(repair_id, all.fund)
 }
 
 // The page words this itself, in the reader's language, and with the numbers that they may see.
@@ -363,6 +410,11 @@ fn adjust_offer(
   voided_id: Str,
   had_extra: Int,
 ) {
+  proved require at < all.fund.stakes.size
+  proved require every id: Text { all.offers.get(id) == access.offer_by(db, all.repair_id, id) }
+  claim identical(db, State { ..old db, offers: db.offers })
+  claim offer_follows(old db, db, (all.repair_id, voided_id), all.fund.stakes[at], had_extra)
+
   stake = all.fund.stakes[at]
   offer = all.offers.get(stake.apartment_id) else return
   earlier = paid_before(db, treasurer, all.repair_id, stake.apartment_id, offer.id, voided_id)

@@ -1,5 +1,7 @@
-// Terms for the claims on `record` and `void`.
+// Terms for the claims on `record`, `void` and `move`.
 part of ledger
+
+import server/private_rows { Private }
 
 pub spec fn fund_in(db: State, repair_id: Str) -> Fund? { opened(try db.funds.row(repair_id)) }
 
@@ -8,18 +10,22 @@ spec fn position_in(fund: Fund, apartment_id: Str) -> Size? {
   fund.stakes.find_where(stake => stake.apartment_id == apartment_id)
 }
 
-// Whether the treasurer saw the account as it is, and NOTES.md lets this money be recorded.
-spec fn may_record(db: State, seen: Balance, direction: Direction, money: Money) -> Bool {
-  amount = money.amount
-  fund = fund_in(db, seen.repair_id) else return false
-  at = position_in(fund, seen.apartment_id) else return false
-  stake = fund.stakes[at]
+spec fn is_as_seen(stake: Stake, seen: Balance) -> Bool {
   stake.share == seen.share
     and stake.paid == seen.paid
     and stake.returned == seen.returned
     and stake.surplus == seen.surplus
     and stake.surplus_returned == seen.surplus_returned
     and stake.deducted == seen.deducted
+}
+
+// Whether the treasurer saw the account as it is, and NOTES.md lets this money be recorded.
+spec fn may_record(db: State, seen: Balance, direction: Direction, money: Money) -> Bool {
+  amount = money.amount
+  fund = fund_in(db, seen.repair_id) else return false
+  at = position_in(fund, seen.apartment_id) else return false
+  stake = fund.stakes[at]
+  is_as_seen(stake, seen)
     and (not money.is_correction
       or (direction is :received and not fund.is_canceled and is_correctable(db, seen.repair_id)))
     and match direction {
@@ -123,10 +129,21 @@ spec fn earlier_payments(db: State, voided: (Text, Text), apartment_id: Str, off
 // and by no more than the extra that it has lost. So a void that only takes surplus leaves the
 // offer alone. It rises by any extra that's added back, so that doesn't count toward the offer.
 spec fn keeps_offers(before: State, after: State, key: (Text, Text), apartment_id: Str) -> Bool {
-  repair_id = key.0
-  earlier = stake_in(before, repair_id, apartment_id) else return false
-  later = stake_in(after, repair_id, apartment_id) else return false
-  lost = max(0, earlier.paid - earlier.share) - max(0, later.paid - later.share)
+  earlier = stake_in(before, key.0, apartment_id) else return false
+  later = stake_in(after, key.0, apartment_id) else return false
+  offer_follows(before, after, key, later, max(0, earlier.paid - earlier.share))
+}
+
+// The same, given the apartment's stake afterward, and the extra that it had.
+spec fn offer_follows(
+  before: State,
+  after: State,
+  key: (Text, Text),
+  later: Stake,
+  had_extra: Int,
+) -> Bool {
+  (repair_id, apartment_id) = (key.0, later.apartment_id)
+  lost = had_extra - max(0, later.paid - later.share)
   after.offers.differs_only_at(before.offers, (repair_id, apartment_id))
     and match (
       access.offer_by(before, repair_id, apartment_id),
@@ -142,5 +159,73 @@ spec fn keeps_offers(before: State, after: State, key: (Text, Text), apartment_i
           and now.extra_before == max(0, was.extra_before - taken_back)
       }
       else => false
+    }
+}
+
+// ## Moving a payment
+
+// Whether the treasurer saw the chosen account as it is, and NOTES.md lets this entry go there.
+spec fn may_move(db: State, entry_id: Str, seen: Balance) -> Bool {
+  row = db.entries.row((seen.repair_id, entry_id)) else return false
+  entry = opened(row)
+  fund = fund_in(db, seen.repair_id) else return false
+  from = position_in(fund, row.owner) else return false
+  to = position_in(fund, seen.apartment_id) else return false
+  (entry.direction is :received and entry.voiding is none)
+    and row.owner != seen.apartment_id
+    and is_as_seen(fund.stakes[to], seen)
+    and may_move_receipt(fund, from, to, entry.amount)
+}
+
+// Whether this entry's money has gone from its apartment to the chosen one, and no other has moved.
+spec fn hands_over(before: State, after: State, row: Private<Entry>, chosen: Balance) -> Bool {
+  was = fund_in(before, chosen.repair_id) else return false
+  now = fund_in(after, chosen.repair_id) else return false
+  from = position_in(was, row.owner) else return false
+  to = position_in(was, chosen.apartment_id) else return false
+  after.funds.differs_only_at(before.funds, chosen.repair_id)
+    and now.is_move_of(was, from, to, opened(row).amount)
+}
+
+// Whether this entry is voided, and a new one for that apartment has its amount, method and note.
+// Each points to the other, both are in the name that this user has now, and no other has changed.
+spec fn replaces_entry(
+  before: State,
+  after: State,
+  key: (Text, Text),
+  apartment_id: Str,
+  now: Moment,
+  user_id: Str,
+) -> Bool {
+  row = before.entries.row(key) else return false
+  voided = after.entries.row(key) else return false
+  id = opened(voided).voiding?.moved_to else return false
+  added = after.entries.row((key.0, id)) else return false
+  (was, name) = (opened(row), before.names.row(user_id))
+  mark = Voiding {
+    reason: moved_reason,
+    voided_at: now,
+    voided_by: user_id,
+    voider_name: name,
+    moved_to: id,
+  }
+
+  replacement = Entry {
+    direction: :received,
+    amount: was.amount,
+    method: was.method,
+    note: was.note,
+    is_correction: false,
+    recorded_at: now,
+    recorded_by: user_id,
+    recorder_name: name,
+    moved_from: key.1,
+  }
+
+  (voided.owner == row.owner and opened(voided) == Entry { ..was, voiding: mark })
+    and (added.owner == apartment_id and opened(added) == replacement)
+    and not before.entries.has((key.0, id))
+    and every other: (Text, Text) {
+      other == key or other == (key.0, id) or after.entries.row(other) == before.entries.row(other)
     }
 }
