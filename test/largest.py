@@ -1,7 +1,7 @@
 """500 apartments share 40 repairs at the highest price. One neighbor covers the last, and then
 everyone else pays late, as much as an apartment can. One of those is voided, and goes back in as a
 correction. Then the price is revised down and up, which deducts a repayment, and the contractor is
-paid in full."""
+paid in full. Last, the first neighbor's payment is moved away and back, 500 times in all."""
 import contextlib, http.client, json, os, socket, subprocess, sys, tempfile, time, uuid
 
 PRICE = 50_000_000
@@ -115,5 +115,20 @@ with tempfile.TemporaryDirectory() as parent:
         assert len(hoda.timed("revisions/list", repair_id=last)) == 2
         assert hoda.timed("repairs/one", id=last)["summary"]["totals"]["left_to_spend"] == 0
         assert hoda.timed("cash/to_hold")["total"] == 499 * PRICE - second["surplus"]
+
+        # The top apartment's payment is voided to make room for the one that's moved.
+        correction = next(it for it in hoda.call("ledger/of_repair", repair_id=last) if it["is_correction"])
+        hoda.call("ledger/void", repair_id=last, entry_id=correction["id"], reason="A slip")
+        first, *_, top = hoda.accounts(last)
+        moving = hoda.call("ledger/of_repair", repair_id=last)[-1]
+        for count in range(500):
+            accounts = hoda.call("ledger/accounts", repair_id=last)
+            seen = entry(accounts[0 if count % 2 else -1]["account"], PRICE)["seen"]
+            send = hoda.timed if count == 499 else hoda.call
+            send("ledger/move", entry_id=moving["id"], seen=seen)
+            moving = send("ledger/of_repair", repair_id=last)[0]
+        assert (moving["moved_from"]["number"], moving["number"]) == (top["number"], first["number"])
+        assert hoda.call("cash/to_hold")["total"] == 498 * PRICE - second["surplus"]
+
         newest = hoda.timed("contractor/receipts", repair_id=last)[0]
         hoda.timed("contractor/void", repair_id=last, entry_id=newest["id"], reason="A slip")
