@@ -96,8 +96,9 @@ These go for the contractor's entries too.
 - What's left to pay the contractor is the price less what's spent, or nothing if the repair is canceled.
 - A payment is only a correction if the treasurer chooses that, and its receipt says so.
 - A moved payment is a voided one, so its repair takes corrections from then on.
+- A move's form is out of date once the chosen apartment's account has changed since it opened, even before that was picked. Money for any other apartment doesn't disturb it.
 - A payment can be moved on a canceled repair, where all of the new one is surplus.
-- A moved payment's note is on both receipts, so both apartments' residents see it.
+- A moved payment's note is on both receipts, so both apartments' residents see it, even if it names someone. The form shows it first.
 - The receipts of a move show the apartments' numbers as they are today. Under My account, they only name the other apartment if it's the reader's too, even for a treasurer.
 - When an apartment's number is added or changed, it's refused if another has it, ignoring case and the script of its digits, so "١٠١" and "۱۰۱" are 101. It's shown as typed. Such a pair that's already saved stays, and either can be edited.
 - Changing an apartment's floor, adding an apartment or leaving one out only affects later repairs.
