@@ -57,7 +57,7 @@ Each account, with its deduction, equals its entries that aren't voided, and so 
 - That an entry's id tells whether it came before an offer or a deduction, since Stet's ids sort by time.
 - That no apartment is given another's number, in any digits.
 - Dates, and people's accounts. src/letting_in.tests draws runs of invitations, apartments, roles and disabling.
-- That money is recorded once, through lost replies, crashes and two treasurers at once. src/recording_once.tests draws runs of a failing network under each money form but the contractor's refund, which shares its code with his payment. The gate tries only 6 to 8 orders of each race, and `stet test --for 5m` tries more.
+- That money is recorded once, through lost replies, crashes and two treasurers at once. src/recording_once.tests draws runs of a failing network under each money form but the contractor's refund, which shares its code with his payment. The gate tries only a few orders of each race, and `stet test --for 5m` tries more.
 - Everything on the page, including the surplus, shares and deduction that a form foretells, and which number a reminder goes to. Of the Arabic, three screens are tested, and no native speaker has read it. Mail is in English only.
 
 ## Reading the code
