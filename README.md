@@ -14,39 +14,52 @@ Open http://127.0.0.1:8081 and sign in with those, as the treasurer. Add the flo
     stet test --scripts     # runs the tests, and tries the built server
 
 ## What's proved
-The proofs are about calls that don't panic, and they trust Stet's store and sign-in.
+The proofs are about what the server saves and sends, and not about the page. They cover calls that don't panic, and they trust Stet's store and sign-in. NOTES.md explains *extra*, *surplus*, *correction* and *deducted*. REVIEWS.md has the known bugs.
 
 **The money,** for every price, building and run of payments (share/shares.stet, src/fund.stet and src/fund_promises.stet):
 - The shares add up to the price, each is within a pound of its exact fraction, and a higher floor never pays less than a lower one.
-- Any payment is accepted, up to 50,000,000 in all from an apartment, but for a correction to a canceled repair. Every pound of it is share, extra or surplus. The surplus is just the part that goes past both the share and the price, or all of it if the repair is canceled, and none of a correction. What's still needed is the price less the shares and extra.
-- Surplus can be handed back at any stage, and is in no total. Apart from that, and unless the repair is canceled, nobody is due anything before it's fully funded. After that, each is due their fraction of the late money, rounded down to a pound. That's never more than their extra, and is all of it once every share is paid. If it's canceled, each is due just what they paid.
-- Nobody is handed more than they're due of either extra or surplus, even after a void or a revision. A payment, even a correction, never lowers what anyone is due. Unless the repair is canceled, repayments never add up to more than the late money.
-- What's spent is never below zero, above the price or above the money received, and a canceled repair has nothing spent. A repair's cash to hold covers all that's ready to hand back, of extra, refunds and surplus together.
-- A move never changes a repair's cash to hold, what's spent, or what any apartment has been handed. It never raises what's still needed.
-- Whatever the revisions, once every share is paid, an apartment that has had all that it's due is out exactly its share of the last price.
+- Any payment is accepted, up to 50,000,000 in all from an apartment for one repair. The exception is a correction to a canceled repair.
+- Every pound that's paid is share, extra or surplus. Surplus is the part that goes past both the share and the price. All of a payment to a canceled repair is surplus, and none of a correction is.
+- What's still needed is the price less the shares and extra that have been paid.
+- Surplus can be handed back at any stage, and is in none of the building's totals.
+- No extra is due back before the repair is fully funded. After that, the late money is due to those who paid extra, in proportion, rounded down to a pound. Nobody is due more than their extra, and they're due all of it once every share is paid. Repayments never add up to more than the late money.
+- If a repair is canceled, each apartment is due just what it paid instead.
+- Nobody is handed more than they're due of either extra or surplus, even after a void or a revision.
+- A new payment, even a correction, never lowers what anyone is due. A void, a move or a revision can, even for a neighbor.
+- What's spent is never below zero, above the price or above the money received. A canceled repair has nothing spent.
+- A repair's cash to hold covers all that's ready to hand back.
+- A move never changes the cash to hold, what's spent, or what any apartment has been handed. It never raises what's still needed.
+- Once every share is paid and all that's due is handed back, each apartment is out exactly its share of the last price, unless the repair was canceled.
 
-**What the treasurer and the residents do** (src/ledger.stet, src/offers.stet, src/repairs.stet, src/revisions.stet and src/contractor.stet):
-- Money is recorded exactly when those rules allow it, and the account is as the treasurer saw it. A correction also has to be a payment, to a repair that has a voided one. That adds one entry with what was typed and the treasurer's name at the time, moves that apartment's totals by its amount, and changes nothing else.
-- An entry is voided exactly when it hasn't been already, nobody would be left holding more than they're due or having paid less than nothing, and what's received would still cover what's spent. That saves who voided it, their name and the time, and takes away the repair's "fixed" mark just if it's left short. It takes back just its amount, from the apartment's surplus first, or adds a deducted repayment back to what was paid. It leaves other apartments' offers alone, and their money too.
-- A void only opens its own apartment's offer again by extra that it takes, and that the payments from before the offer can't account for. The proof adds up those payments from the saved entries, by itself. Extra that a void adds back doesn't count toward an offer.
-- A payment is moved exactly when it isn't voided, the chosen apartment is another that has a share, that account is as the treasurer saw it, and the end result keeps to the limits on a void and a payment. The amount leaves the first apartment as in a void, with the same effect on its offer, and is split for the other by what's then needed. The old entry is voided, and one is added with its amount, method and note, never as a correction. Each points to the other, and has the treasurer's name and the time. Nothing else changes, so a repair that's marked fixed stays fixed.
-- A price is revised exactly when it's as the treasurer saw it, the repair holds money and isn't canceled, and the new price differs and covers what's spent. The same apartments each get a share within a pound of their floor's fraction. Repayments stand just if nobody has had more than they're now due, and otherwise all are deducted. No money moves: each apartment is out what it was, with the same surplus, and the cash to hold is the same. It saves both prices, the reason, the time and the treasurer's name, clears just that repair's offers, and takes away the mark just if it's left short.
-- A contractor's payment or refund is recorded, or voided once, exactly when what's spent stays within its limits. To record one, his receipts also have to be as the treasurer saw them. That saves what was typed and the treasurer's name at the time, moves what's spent by its amount, and changes nothing else.
-- A resident's offer is taken exactly when the repair needs money, their offer is as they saw it, and the new one is no higher or is needed beyond their share and their neighbors' offers. It's saved as it was typed, and making or withdrawing one changes nothing else.
-- Dividing a repair gives a share to each apartment that isn't left out, and to no other. Each share that's saved is within a pound of its floor's fraction, for the price and the kind of work that were typed. That no apartment gets two shares is only tested.
+**What the treasurer and the residents do** (src/ledger.stet, src/offers.stet, src/repairs.stet, src/revisions.stet and src/contractor.stet). Each action below is taken when its conditions hold, and refused otherwise. Each entry, void and revision is saved with the time, and the treasurer's name then.
+- **Recording money** needs the rules above to allow it, and the account's figures to be those that the treasurer saw. A correction has to be a payment, on a repair that has a voided one. It saves one entry with what was typed, and adds its amount to that account.
+- **Voiding** needs an entry that isn't voided yet. It mustn't leave anyone holding more than they're due or having paid less than nothing, or leave less received than spent. It takes back just the entry's amount, and a deducted repayment goes back into what was paid. The repair loses its fixed mark only if it's left short.
+- A voided or moved payment comes out of its apartment's surplus first, even if none of that payment was surplus. It only reopens the apartment's offer by extra that was paid after the offer. Voiding a deducted repayment doesn't count toward an offer.
+- **Moving** needs a payment that isn't voided, and another apartment with a share, whose figures are those that the treasurer saw. The end result has to keep to the limits on a void and a payment. It voids the old entry and adds one with the same amount, method and note, and each points to the other. The new one is split by what's needed without the old one, and is never a correction. A fixed repair stays fixed.
+- **Revising** needs a repair that holds money and isn't canceled, at the price that the treasurer saw. The new price has to differ, and cover what's spent. It's divided among the same apartments by the usual rule. Repayments stand if nobody has had more than they're now due, and otherwise all are deducted. Each apartment is out what it was, with the same surplus, and the cash to hold is the same. It saves both prices and the reason, and clears that repair's offers. The repair loses its fixed mark only if it's left short.
+- **A contractor's payment or refund** needs what's spent to stay within its limits, and his receipts to be as the treasurer saw them. It saves what was typed, and changes only what's spent. It can be voided once, within the same limits.
+- **Offering** needs the repair to be short, and the resident's offer to be as they saw it. The new offer has to be no higher than that, or else be needed beyond their share and their neighbors' offers. It's saved as typed. Making or withdrawing one changes nothing else that's saved.
+- **Entering a repair,** or editing its price or kind of work, gives a share to each apartment that isn't left out, and to no other. Each is within a pound of its floor's fraction. When that's allowed, and that no apartment gets two shares, are only tested.
+
+Two things aren't promised by these:
+- Recording, voiding and moving leave what other apartments have paid, been handed and typed as an offer. But they can change what those apartments are due, and whether their offers have lapsed.
+- An account that has changed and changed back has the figures that the treasurer saw. So it isn't proved that the same money is recorded only once.
 
 **Every change to what's saved,** including by code that's added later (src/state.stet). These are also checked as each change is saved.
-- Only a treasurer changes the building, who lives where, a repair, its money, or someone else's name or request. Only someone who has an apartment makes an offer for it or changes its amount, and only they or a treasurer withdraw it.
-- An entry, an apartment's or a contractor's, is never edited or removed, only voided, and its apartment isn't removed. A revision is never edited or removed.
-- While a repair holds money, even surplus, its shares only change along with a revision that has both prices and leaves each apartment out what it was.
-- Canceling is final. A repair that's marked fixed is funded and isn't canceled, and money that leaves it funded leaves its mark alone.
+- Only a treasurer changes the building, who lives where, a repair, its money, or someone else's name or request.
+- Only someone who has an apartment makes an offer for it or changes its amount. Only they or a treasurer withdraw it.
+- An apartment's or a contractor's entry is never edited or removed, only voided. An apartment that has an entry isn't removed. A revision is never edited or removed.
+- While a repair holds money, even surplus, its shares only change by a revision.
+- Canceling is final. A repair that's marked fixed is funded and isn't canceled. Money that leaves a repair funded leaves its mark alone.
 
 **What people are sent** (src/books.stet, src/cash.stet, src/access.stet and src/privacy.stet):
-- Each figure in a repair's totals and shares, and in a resident's own accounts, is what the saved fund and offers make it. So is its stage. No apartment is shown offering more than it typed, whatever is paid or voided, unless the first release saved its offer (NOTES.md). A resident gets the accounts of all their apartments, and no other's account or receipts.
+- A repair's totals, shares and stage, and a resident's own accounts, follow from what's saved by the rules above.
+- No apartment is shown offering more than it typed, unless the first release saved its offer (NOTES.md).
 - Each repair's cash to hold is what its apartments are out of pocket, less what's spent. Adding up the repairs is only tested.
-- A resident gets the same reply, or the same refusal, whichever neighbors have paid, offered or been repaid, however many have, whatever surplus or deductions they have, and whichever of them a payment was moved to or from. That's as long as the revisions, the contractor's receipts and five totals are the same: the money received, the extra, the money handed back, the open offers and what's spent. It covers each of the eleven calls that src/privacy.stet lists, which are all that a resident may use apart from signing in and passwords.
-- That proof doesn't cover a call that's added later, how long a reply takes, or when a screen refreshes. And the totals themselves can give away a floor, or even an apartment (NOTES.md).
-- Funds, entries and offers can only be opened by the rules and by six functions. Three take a treasurer, and three give a resident only the above.
+- A resident gets the accounts of all their apartments, and no other's account or receipts.
+- Beyond their own accounts and receipts, a resident learns nothing of the neighbors' money but each share, the revisions, the contractor's receipts and five totals: received, extra, handed back, offered and spent. While those are the same, so is every reply and refusal, whoever has paid, offered, been repaid, has surplus or had a payment moved. This covers the eleven calls in src/privacy.stet, which are all that a resident may use apart from signing in and passwords.
+- That proof doesn't cover a call that's added later, how long a reply takes, when a screen refreshes, or a neighbor whom the treasurer names in a note. And the totals themselves can give away a floor, or even an apartment (NOTES.md).
+- Apart from the checks on each change, only six functions can read the apartments' money, entries or offers. Three are for treasurers, and three give a resident only the above.
 
 ## What's only checked on every change
 Each account, with its deduction, equals its entries that aren't voided, and so does what's spent. A change that would break this isn't saved.
