@@ -49,3 +49,51 @@ I saw each of these. They follow README.md or NOTES.md, or look deliberate, but 
 - **A correction has no tie to what was voided.** After a void of 1 pound for G1 on a funded repair, 100,000 from 201 was taken as a correction, and became 99,700 of extra.
 - **A lapsed offer comes back unasked.** G1 offers 300, neighbors fund the repair, and one of their payments is voided. G1 is offering 300 again.
 - **A reminder can still go to a stranger.** An owner abroad whose phone is saved as "0121 234 5678" (Birmingham) gets a link to an Egyptian mobile. "138 0013 8000" (China) gets one to +1 380, and "+971501234567 x2" gets an extra digit.
+
+## 2027-01-09, a second review, of 62ceca8
+The code is the same as above, so those five bugs stand. I looked where that review didn't.
+
+### What I tried
+- **Old data:** I built four earlier releases, and opened their data with today's, both directly and a release at a time, after a clean stop or `kill -9`. In 100 drawn histories, with 18,000 changes, no upgrade altered a figure or a receipt.
+- **The built server:** each saved file cut short, emptied, altered or removed, and a second server on the same folder. It either had every payment or refused to start. Also two treasurers demoting each other at once, 300 times, and a mail relay that refuses, defers, hangs or is down across a restart. None of this found a fault.
+- **The page, in scenes:** invitations, joining and mailed links; changing language partway; losing an apartment, an account or a repair with its screen open; entering a repair through lost replies, and editing one while money arrives; odd names; sorting, searching and reminders; 500 apartments; and pictures from 340 to 1,024 pixels wide. I also did what the refusal of a void advises.
+- **Not tried:** `stet release`, `stet deploy docker` and out/backup.
+
+Each case below starts afresh with G1, 101, 201 and 301, and an elevator repair of 1,000, unless it says otherwise.
+
+### Bugs, worst first
+
+**6. Recording a neighbor's money in place of a bounced payment, as the refusal advises, makes it surplus.**
+- **Input A:** G1 pays 100, 101 pays 900, and the contractor is paid 1,000. 101's payment bounces. Voiding it is refused with "Record his refund, or the money that replaces this, first." 201 and 301 make it up with 450 each, so record those, and void it again.
+- **Input B:** the same, but the contractor has had 400, and 201 pays the whole 900.
+- **Right:** doing what the refusal says lets the void through, with the repair funded and nothing to hand back. 1,000 has really been paid toward a price of 1,000.
+- **Seen in A:** the void is refused again, in the same words. The cash to hold is 900 with nothing in the box. To hand back lists 150 for 201 and 50 for 301, as surplus, and 700 for 101, whose payment bounced.
+- **Seen in B:** the void is taken, and the repair goes back to collecting. 201's screen says both "EGP 600 still needed" and that 600 of its money is due straight back, since "The repair didn't need it".
+- Each step follows NOTES.md, so it may be the advice that's wrong. The money can't be marked as a correction, since nothing has been voided yet. There's a way out of A that nothing points to: void both new payments, record them again as corrections, and then void 101's.
+
+**7. Changing the language on an invitation's page loses the invitation.**
+- **Input:** invite Amr. He opens the mailed link, presses "العربية", types a password, and presses the button that sets it.
+- **Right:** his password is set. The link is unused and minutes old, and the mail is in English only, so an Arabic reader is likely to do this.
+- **Seen:** he's told, in Arabic, "This link has been used or has expired." The address has changed from /reset#CODE to /reset?lang=ar. Asking for a new link straight away mailed nothing, since only one goes out every ten minutes. The first link still works if he opens it again, but he has just been told that it doesn't.
+- It's the same for a forgotten password's link, going from Arabic to English.
+
+**8. After a price is lowered, residents are told that they covered for neighbors, when nobody did.**
+- **Input:** all four pay exactly their shares. Revise the price to 800, and open the repair as 101.
+- **Right:** 40 is coming back because the price fell. Nobody was late or covered for anyone.
+- **Seen:** the amounts are right. But 101 reads "You covered EGP 40 for your neighbors", and everyone reads "Neighbors covered EGP 200 for others. Late payments have made up EGP 200 of it."
+
+**9. A total of a million or more doesn't fit on a small tablet.**
+- **Input:** 48 apartments, on floors 0 to 11, share a repair of 1,850,000. Open Unpaid in a window 580 to 640 pixels wide.
+- **Right:** each total can be read by itself.
+- **Seen:** Unpaid shares overflows its column. At 600 pixels, a seven-digit total ran into the next, as "EGP 1,953,230EGP 50,000". Under My account, the last digit of "EGP 1,739,230" was partly off the screen.
+
+### For the owner to decide
+I saw each of these. They follow README.md or NOTES.md, or look deliberate, but could hurt someone.
+- **Revising the price by one pound can shift repayments to whoever collected first.** G1 pays 400, 101 pays 300, 201 pays 300 and 301 pays 200. G1 is handed its 150, and 101 hasn't collected its 50. Revise the price to 1,001. G1 is now due 29 more, and 101 only 19. Revising back doesn't undo it. If 301 never pays the rest, G1 has had 60% of its extra and 101 has had 20%, though SPEC.md says "in proportion".
+- **An offer isn't cut down as neighbors pay.** G1 offers 900, and 201 and 301 pay their shares. G1 still reads "You've offered EGP 900 extra" with 300 needed in all. If it sends its share and its offer, 700 is surplus.
+- **A latecomer isn't told that they're overdue once neighbors have covered.** The date to pay by leaves the repair's screen as soon as it's funded. Only the treasurer's Unpaid list says Overdue.
+- **"Paid for and fixed" is shown while the contractor has had nothing,** above "Left to pay him EGP 1,000".
+- **The wrong kind of work can't be put right once anyone has paid,** short of voiding every payment. Elevator is the form's default, so a water pump may stay divided by floor. The refusal points to revising the price, which keeps the kind.
+- **A price can change with no revision to show for it.** 101 pays 200, the price is revised to 1,200, the payment is voided, and the price is edited to 5,000. Residents see 5,000, and a list of revisions that ends at 1,200.
+- **Choose apartments can give back one that was just taken away.** Hoda has it open for Amr while Sami takes 201 from him. Her Save is stopped with "Please check it and try again", but the dialog doesn't show what changed. Her second Save lets Amr see 201's account again.
+- **An invitation that the mail relay refuses still shows as Invited.** Only the server's log says that it wasn't sent.
