@@ -4,8 +4,11 @@ import test_server { every_time }
 import test_tabs { BrowserTab, css }
 import server/scenarios { kill, start, wait }
 import ./contractor { spend }
-import ./ledger { account_of, pay }
+import ./books { on_screen }
+import ./homes { resident }
+import ./ledger { account_of, needed, pay, voiding }
 import ./main { play }
+import ./moves { moving }
 import ./surplus { overpaid_motor }
 import ./repairs { add_motor, small_tower }
 
@@ -131,14 +134,27 @@ fn break_network(tab: BrowserTab, edit rng: random.Rng) {
   }
 }
 
-// 101's 200 is saved, and the treasurer is only told that it may have been.
-fn lose_replies(tab: BrowserTab) {
-  tab.click("Receive from Apartment 101")
+// What this press sends is saved, and they're only told that it may have been.
+fn press_unanswered(tab: BrowserTab, button: Str) {
   tab.set_network(:lost_reply(every_time))
-  tab.click("Record it")
+  tab.click(button)
   wait(45s)
   tab.set_network(:ok)
+}
+
+// Leaves a form locked, with the amount that it suggests saved. For 101's payment, that's 200.
+fn lose_replies(tab: BrowserTab, opener: Str = "Receive from Apartment 101") {
+  tab.click(opener)
+  press_unanswered(tab, "Record it")
   expect tab.is_disabled("Amount in pounds") and tab.has_text(css("dialog"), "Press again")
+}
+
+// Long waits are quicker in the background.
+fn come_back_after(tab: BrowserTab, time: Duration) {
+  tab.hide()
+  wait(time)
+  tab.show()
+  wait(20s)
 }
 
 test "after a form that's in doubt is canceled, a fresh one takes a real second payment" {
@@ -173,5 +189,60 @@ test "a form that's left in doubt for days still doesn't record its money again"
 
     expect hoda.send(Server.ledger.of_repair(motor)).size == 1
     expect tab.has_text(css("dialog"), "Check that this money isn't recorded already.")
+  })
+}
+
+// ## A fresh form, after one that was left in doubt
+
+test "a fresh form records a payment just like one that was in doubt, and was moved or voided" {
+  set_time_limit(2m)
+  play(() => {
+    hoda = small_tower()
+    motor = add_motor(hoda)
+    tab = hoda.open_tab("/repairs/{motor}")
+    lose_replies(tab)
+    tab.click("Cancel")
+    is_moved = each(true, false)
+    hoda.send(if is_moved { moving(hoda, motor, 0, "201") } else { voiding(hoda, motor, 0) })
+    come_back_after(tab, each(1s, 10h))
+    tab.click("Receive from Apartment 101")
+    tab.click("Record it")
+    expect tab.is_visible("Recorded.") and on_screen(tab, ".badges")[1] == "Settled"
+    expect (account_of(hoda, motor, "201").paid, needed(hoda, motor))
+      == if is_moved { (200, 600) } else { (0, 800) }
+    lines = hoda.send(Server.ledger.of_repair(motor))
+    expect lines.size == (if is_moved { 3 } else { 2 })
+    expect lines.count(it => it.voided is not none) == 1
+  })
+}
+
+test "a fresh form records a repayment just like one that was in doubt, and was voided" {
+  play(() => {
+    hoda = small_tower()
+    motor = add_motor(hoda)
+    pay(hoda, motor, "101", 1_000)
+    pay(hoda, motor, "201", 300)
+    tab = hoda.open_tab("/repairs/{motor}")
+    lose_replies(tab, opener: "Repay Apartment 101")
+    tab.click("Cancel")
+    hoda.send(voiding(hoda, motor, 0))
+    wait(20s)
+    tab.click("Repay Apartment 101")
+    tab.click("Record it")
+    lender = account_of(hoda, motor, "101")
+    expect tab.is_visible("Recorded.") and (lender.returned, lender.ready) == (300, 0)
+  })
+}
+
+test "an offer that was in doubt, and was taken back, can be made again" {
+  play(() => {
+    motor = add_motor(small_tower())
+    tab = resident("amr", ["101"]).open_tab("/repairs/{motor}")
+    tab.type("Extra, in pounds", "300")
+    press_unanswered(tab, "Offer extra")
+    tab.click("Take it back")
+    tab.type("Extra, in pounds", "300")
+    tab.click("Offer extra")
+    expect on_screen(tab, ".offer h3") == ["You've offered EGP 300 extra"]
   })
 }
