@@ -1,0 +1,139 @@
+// Each form that saves money or an offer is left in doubt, what it saved is undone, and then the
+// same is typed in a fresh one.
+import test_server { every_time }
+import test_tabs { BrowserTab }
+import server/scenarios { TestClient, wait }
+import ./books { Account, Totals }
+import ./contractor { spend, void_receipt }
+import ./homes { resident }
+import ./ledger { pay, voiding }
+import ./main { play }
+import ./moves { moving }
+import ./offers { offering, open_offer }
+import ./people { invited }
+import ./repairs { add_motor, small_tower }
+import ./revisions { revise_to }
+import ./surplus { overpaid_motor }
+
+with scenarios, test_tabs
+
+// The page doesn't hear what a form did while the replies to its `calls` are lost. A revision's
+// form is a screen, which doesn't open without hearing.
+table Form       | calls: Str                 | success: Str {
+  receive        | "/_calls/ledger/"          | "Recorded."
+  repay          | "/_calls/ledger/"          | "Recorded."
+  return_surplus | "/_calls/ledger/"          | "Recorded."
+  move           | "/_calls/ledger/"          | "Moved."
+  spend          | "/_calls/contractor/"      | "Recorded."
+  refund         | "/_calls/contractor/"      | "Recorded."
+  revise         | "/_calls/revisions/revise" | "The price is revised."
+}
+
+fn fill_in_and_send(tab: BrowserTab, form: Form) {
+  match form {
+    :receive => record_40(tab, "Receive from Apartment G1")
+    :repay => record_40(tab, "Repay Apartment 101")
+    :return_surplus => record_40(tab, "Return surplus to Apartment 101")
+    :spend => record_40(tab, "Pay the contractor")
+    :refund => record_40(tab, "Record a refund")
+    :move => {
+      tab.click("Move EGP\u{a0}300 from Apartment 201")
+      tab.type("Move it to", "Apartment G1")
+      tab.click("Move it")
+    }
+    :revise => {
+      for step in ["Manage", "Revise the price"] { tab.click(step) }
+      tab.type("New price in pounds", "900")
+      tab.type("Why has it changed?", "The bill")
+      tab.click("Revise it")
+    }
+  }
+}
+
+fn record_40(tab: BrowserTab, opener: Str) {
+  tab.click(opener)
+  tab.type("Amount in pounds", "40")
+  tab.click("Record it")
+}
+
+fn undo(treasurer: TestClient, repair_id: Str, form: Form) {
+  match form {
+    :receive | :repay | :return_surplus => treasurer.send(voiding(treasurer, repair_id, 0))
+    :spend | :refund => void_receipt(treasurer, repair_id, 0)
+    :move => treasurer.send(moving(treasurer, repair_id, 0, "201"))
+    :revise => revise_to(treasurer, repair_id, 1_000)
+  }
+}
+
+fn figures(treasurer: TestClient, repair_id: Str) -> (Totals, List<Account>) {
+  (
+    copy treasurer.send(Server.repairs.one(repair_id)).summary.totals,
+    treasurer.send(Server.ledger.accounts(repair_id)).map(it => it.account),
+  )
+}
+
+test "a fresh form reports success just if it has saved its own entry" {
+  set_time_limit(2m)
+  play(() => {
+    (hoda, (sami, _)) = (small_tower(), invited("sami", :treasurer))
+    motor = overpaid_motor(hoda)
+    pay(hoda, motor, "201", 300)
+    spend(hoda, motor, 100)
+    (form, has_heard, before) =
+      (Form.all[each(0..Form.all.size)], each(true, false), figures(sami, motor))
+    tab = hoda.open_tab("/repairs/{motor}")
+    if form is :move { tab.click("Money recorded") }
+    tab.set_network(:lost_reply(every_time), only: if has_heard { "" } else { form.calls })
+    fill_in_and_send(tab, form)
+    wait(45s)
+    once = figures(sami, motor)
+    tab.click("Cancel")
+    undo(sami, motor, form)
+    expect once != before and figures(sami, motor) == before
+
+    if has_heard {
+      tab.set_network(:ok)
+      wait(20s)
+    }
+
+    fill_in_and_send(tab, form)
+    tab.set_network(:ok)
+    is_reported = scenarios.becomes_true(15s, () => tab.is_visible(form.success))
+    expect figures(sami, motor) == if is_reported { once } else { before }
+    expect is_reported or not has_heard
+  })
+}
+
+// A housemate undoes each, since the page forgets a call that's in doubt when it makes another.
+test "an offer is made, taken back or cleared each time that someone asks" {
+  set_time_limit(2m)
+  play(() => {
+    hoda = small_tower()
+    (motor, amr, laila) = (add_motor(hoda), resident("amr", ["101"]), resident("laila", ["101"]))
+    (client, button, wanted) = each(
+      (copy amr, "Offer extra", 300),
+      (copy amr, "Take it back", 0),
+      (copy hoda, "Clear the offer from Apartment 101", 0),
+    )
+
+    if wanted == 0 { laila.send(offering(laila, motor, 300)) }
+    tab = client.open_tab("/repairs/{motor}")
+    for is_lost in [true, false] {
+      if is_lost { tab.set_network(:lost_reply(every_time)) }
+      if wanted > 0 { tab.type("Extra, in pounds", "300") }
+      tab.click(button)
+      wait(45s)
+      tab.set_network(:ok)
+      expect open_offer(laila, motor).value.amount == wanted
+      laila.send(
+        if wanted > 0 {
+          Server.offers.withdraw(open_offer(laila, motor))
+        } else {
+          offering(laila, motor, 300)
+        }
+      )
+
+      wait(20s)
+    }
+  })
+}
