@@ -64,6 +64,7 @@
 ### The record
 These go for the contractor's entries too.
 - Nothing is recorded twice because of a second press, a lost reply or a screen that's out of date.
+- A form for money or an offer that reports success has saved its own entry, exactly once, even if an earlier form had the same things typed in it.
 - An entry is never edited or removed. A wrong one is voided, with a reason, and stays in view.
 - A receipt keeps the name that its treasurer had at the time. A voided one also says who voided it, by their name then, and on what day. Entries from before names were saved show today's.
 - Voiding a payment takes its amount from that apartment's surplus first. A neighbor's void never turns surplus into extra.

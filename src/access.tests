@@ -7,7 +7,7 @@ import ./apartments { Details, listed }
 import ./contractor { spend, spending }
 import ./homes { resident }
 import ./ledger { Balance, Money, pay, recording, repay, return_surplus }
-import ./main { play }
+import ./main { no_form, play }
 import ./moves { moving }
 import ./offers { Offer, offering, open_offer }
 import ./people { invited }
@@ -197,6 +197,7 @@ fn move_both_ways(hoda: TestClient, motor: Str, number: Str) -> Reply {
 
 fn first_offer(hoda: TestClient, repair_id: Str, number: Str, amount: Int) -> ExportCall<()> {
   Server.offers.make(
+    no_form,
     Seen.of(Offer { repair_id, apartment_id: listed(hoda, number).id, amount: 0 }),
     amount,
   )
@@ -225,13 +226,15 @@ fn try_writes(hoda: TestClient, amr: TestClient, newcomer: TestClient, repair_id
 fn probe(outsider: TestClient, repair_id: Str, apartment_id: Str) {
   for amount in [0, 50] {
     offer = Seen.of(Offer { repair_id, apartment_id, amount })
-    expect outsider.send(Server.offers.make(offer, 1)) fails e and e.kind is :forbidden
-    expect outsider.send(Server.offers.withdraw(offer)) fails e and e.kind is :forbidden
+    expect outsider.send(Server.offers.make(no_form, offer, 1)) fails e and e.kind is :forbidden
+    expect outsider.send(Server.offers.withdraw(no_form, offer)) fails e and e.kind is :forbidden
   }
 
   balance = Seen.of(Balance { repair_id, apartment_id, share: 300, paid: 0, returned: 0 })
-  expect outsider.send(Server.ledger.record(balance, :received, Money { amount: 1 })) fails e
-    and e.kind is :forbidden
+  expect outsider.send(Server.ledger.record(no_form, balance, :received, Money {
+    amount: 1,
+  })) fails e and e.kind is :forbidden
+
   expect outsider.send(Server.homes.request("201")) fails e and e.kind is :invalid
   _ = outsider.post_call(offering(outsider, repair_id, 5_000))
   expect add_motor(outsider) fails e and e.kind is :forbidden
@@ -276,7 +279,7 @@ fn set_up_users(name: Str) -> (Customer, TestClient) {
   pay(hoda, motor, name, 100)
   user.send(offering(user, motor, 10))
   _ = user.send(Server.account.rename(Edit.of(name, "{name} again")))
-  user.send(Server.offers.withdraw(open_offer(user, motor)))
+  user.send(Server.offers.withdraw(no_form, open_offer(user, motor)))
   user.send(offering(user, motor, 10))
   covered = add_motor(hoda)
   pay(hoda, covered, name, 1_050)

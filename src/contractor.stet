@@ -4,6 +4,7 @@ part contractor_promises
 import calls { CallError, Seen }
 import fields
 import server/backend { Staff, Tx, User }
+import ../share/forms { FormId }
 import ../share/values { Amount, Name, Note, Reason }
 import ./access
 import ./account
@@ -55,6 +56,7 @@ export mutation record(
   treasurer: Staff,
   edit db: State,
   edit tx: Tx,
+  _form_id: FormId,
   seen: Seen<Tally>,
   flow: Flow,
   payment: Payment,

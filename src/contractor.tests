@@ -7,7 +7,7 @@ import ./account { joined }
 import ./books { on_screen }
 import ./homes { resident }
 import ./ledger { pay, recording, voiding }
-import ./main { play }
+import ./main { no_form, play }
 import ./people { invited }
 import ./receipts { rename }
 import ./repairs { add_motor, closing, small_tower }
@@ -24,7 +24,7 @@ pub fn spending(
 ) -> ExportCall<()> {
   all = client.send(Server.contractor.receipts(repair_id))
   seen = Tally { repair_id, recorded: all.size, voided: all.count(it => it.voided is not none) }
-  Server.contractor.record(Seen.of(seen), flow, Payment { contractor: "Sayed", amount })
+  Server.contractor.record(no_form, Seen.of(seen), flow, Payment { contractor: "Sayed", amount })
 }
 
 pub fn spend(treasurer: TestClient, repair_id: Str, amount: Int) {
@@ -110,7 +110,7 @@ test "a receipt keeps what was typed, and the names that its treasurers had" {
     pay(hoda, motor, "301", 400)
     payment = Payment { contractor: "Nile Lifts", amount: 70, method: :bank, note: "Deposit" }
     seen = Seen.of(Tally { repair_id: motor, recorded: 0, voided: 0 })
-    sami.send(Server.contractor.record(seen, :paid, payment))
+    sami.send(Server.contractor.record(no_form, seen, :paid, payment))
     void_receipt(hoda, motor, 0)
     for treasurer in [copy hoda, copy sami] { rename(treasurer, "Nadia") }
     kill()

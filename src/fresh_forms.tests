@@ -7,7 +7,7 @@ import ./books { Account, Totals }
 import ./contractor { spend, void_receipt }
 import ./homes { resident }
 import ./ledger { pay, voiding }
-import ./main { play }
+import ./main { no_form, play }
 import ./moves { moving }
 import ./offers { offering, open_offer }
 import ./people { invited }
@@ -104,7 +104,7 @@ test "a fresh form reports success just if it has saved its own entry" {
   })
 }
 
-// A housemate undoes each, since the page forgets a call that's in doubt when it makes another.
+// A housemate undoes each.
 test "an offer is made, taken back or cleared each time that someone asks" {
   set_time_limit(2m)
   play(() => {
@@ -122,12 +122,19 @@ test "an offer is made, taken back or cleared each time that someone asks" {
       if is_lost { tab.set_network(:lost_reply(every_time)) }
       if wanted > 0 { tab.type("Extra, in pounds", "300") }
       tab.click(button)
+
+      // A button's first press is stopped, since the housemate has changed what it's beside.
+      if wanted == 0 and not is_lost {
+        expect tab.screen().contains("this has changed")
+        tab.click(button)
+      }
+
       wait(45s)
       tab.set_network(:ok)
       expect open_offer(laila, motor).value.amount == wanted
       laila.send(
         if wanted > 0 {
-          Server.offers.withdraw(open_offer(laila, motor))
+          Server.offers.withdraw(no_form, open_offer(laila, motor))
         } else {
           offering(laila, motor, 300)
         }

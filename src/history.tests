@@ -10,7 +10,7 @@ import ./books { Account, Totals }
 import ./contractor { Payment, Tally }
 import ./homes { resident }
 import ./ledger { Balance, Line, Money, OtherEnd }
-import ./main { play }
+import ./main { no_form, play }
 import ./model { Model, Promise, Receipt, floors }
 import ./offers { Offer }
 import ./repairs { Closing, Details, Shown, Stage, small_tower }
@@ -211,15 +211,23 @@ fn Tower.take_step(edit self, step: Step, edit rng: random.Rng) -> Tried? {
       lines = @hoda.send(Server.ledger.of_repair(id)).reversed()
       if lines.is_empty() { return none }
       at = max(rng.below(lines.size), rng.below(lines.size))
-      agree(@hoda, Server.ledger.move(lines[at].id, @balance(model, floor)), model.move(at, floor))
+      agree(
+        @hoda,
+        Server.ledger.move(no_form, lines[at].id, @balance(model, floor)),
+        model.move(at, floor),
+      )
     }
     :offer => {
       amount = near(edit rng, [model.room_to_offer(floor), model.offered(floor)])
-      agree(neighbor, Server.offers.make(offer, amount), model.offer(floor, amount))
+      agree(neighbor, Server.offers.make(no_form, offer, amount), model.offer(floor, amount))
     }
     :withdraw => {
       model.promises[floor] = Promise {}
-      agree(if rng.below(2) == 0 { neighbor } else { @hoda }, Server.offers.withdraw(offer), true)
+      agree(
+        if rng.below(2) == 0 { neighbor } else { @hoda },
+        Server.offers.withdraw(no_form, offer),
+        true,
+      )
     }
     :correct => {
       price = [model.price, model.price, 3, 103, 250][rng.below(5)]
@@ -307,14 +315,18 @@ fn Tower.record(
   amount: Int,
   is_correction: Bool = false,
 ) -> Bool {
-  call = Server.ledger.record(@balance(model, floor), direction, Money { amount, is_correction })
+  call = Server.ledger.record(no_form, @balance(model, floor), direction, Money {
+    amount,
+    is_correction,
+  })
+
   agree(@hoda, call, model.record(floor, direction, amount, is_correction))
 }
 
 fn Tower.spend(self, edit model: Model, flow: Flow, amount: Int) -> Bool {
   voided = model.outlays.count(it => it.is_voided)
   seen = Seen.of(Tally { repair_id: model.id, recorded: model.outlays.size, voided })
-  call = Server.contractor.record(seen, flow, Payment { contractor: "Sayed", amount })
+  call = Server.contractor.record(no_form, seen, flow, Payment { contractor: "Sayed", amount })
   agree(@hoda, call, model.spend(flow, amount))
 }
 

@@ -4,6 +4,7 @@ part ledger_promises
 import calls { CallError, Seen }
 import fields
 import server/backend { Staff, Tx, User }
+import ../share/forms { FormId }
 import ../share/values { Amount, Note, Reason, max_price }
 import ./access { FoundEntry }
 import ./account
@@ -132,6 +133,7 @@ export mutation record(
   treasurer: Staff,
   edit db: State,
   edit tx: Tx,
+  _form_id: FormId,
   seen: Seen<Balance>,
   direction: Direction,
   money: Money,
@@ -308,6 +310,7 @@ export mutation move(
   treasurer: Staff,
   edit db: State,
   edit tx: Tx,
+  _form_id: FormId,
   entry_id: Text,
   seen: Seen<Balance>,
 ) {

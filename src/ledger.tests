@@ -5,7 +5,7 @@ import test_tabs { css, role }
 import server/scenarios { TestClient, becomes_true, kill, start, wait }
 import ./books { on_screen }
 import ./homes { resident }
-import ./main { play }
+import ./main { no_form, play }
 import ./offers { offering }
 import ./people { invited }
 import ./repairs { add_motor, small_tower }
@@ -43,7 +43,7 @@ pub fn recording(
   is_correction: Bool = false,
 ) -> ExportCall<()> {
   seen = seen_balance(treasurer, repair_id, number)
-  Server.ledger.record(seen, direction, Money { amount, is_correction })
+  Server.ledger.record(no_form, seen, direction, Money { amount, is_correction })
 }
 
 pub fn pay(treasurer: TestClient, repair_id: Str, number: Str, amount: Int) {
@@ -203,7 +203,7 @@ test "a receipt keeps what was typed, and who recorded it, after someone else vo
       (add_motor(hoda), resident("amr", ["101"]), invited("sami", :treasurer))
     apartment_id = account_of(hoda, motor, "101").apartment_id
     seen = Seen.of(Balance { repair_id: motor, apartment_id, share: 200, paid: 0, returned: 0 })
-    sami.send(Server.ledger.record(seen, :received, Money {
+    sami.send(Server.ledger.record(no_form, seen, :received, Money {
       amount: 70,
       method: :bank,
       note: "From Dubai",

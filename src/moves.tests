@@ -13,7 +13,7 @@ import ./ledger {
   Balance, Line, Money, account_of, needed, pay, recording, repay, return_surplus, seen_balance,
   voiding,
 }
-import ./main { play }
+import ./main { no_form, play }
 import ./offers { offering }
 import ./people { invited }
 import ./repairs { add_motor, closing, small_tower }
@@ -28,7 +28,11 @@ fn lines(treasurer: TestClient, repair_id: Str) -> List<Line> {
 
 // The call that moves an entry, counted from the newest, from a screen that's up to date.
 pub fn moving(treasurer: TestClient, repair_id: Str, newest: Int, to: Str) -> ExportCall<()> {
-  Server.ledger.move(lines(treasurer, repair_id)[newest].id, seen_balance(treasurer, repair_id, to))
+  Server.ledger.move(
+    no_form,
+    lines(treasurer, repair_id)[newest].id,
+    seen_balance(treasurer, repair_id, to),
+  )
 }
 
 fn move_newest(treasurer: TestClient, repair_id: Str, to: Str) {
@@ -58,7 +62,7 @@ fn funded_motor(hoda: TestClient) -> Text {
 fn mistaken_motor(hoda: TestClient) -> Text {
   motor = add_motor(hoda)
   money = Money { amount: 300, method: :instapay, note: "Friday" }
-  hoda.send(Server.ledger.record(seen_balance(hoda, motor, "301"), :received, money))
+  hoda.send(Server.ledger.record(no_form, seen_balance(hoda, motor, "301"), :received, money))
   motor
 }
 
@@ -172,7 +176,12 @@ test "only a treasurer moves, only a payment that stands, and only to another th
     hoda.send(Server.apartments.add(Details { number: "401", floor: 4 }))
     apartment_id = listed(hoda, "401").id
     no_share = Seen.of(Balance { repair_id: motor, apartment_id, share: 0, paid: 0, returned: 0 })
-    expect_refusal(hoda, motor, Server.ledger.move(lines(hoda, motor)[1].id, no_share), "no share")
+    expect_refusal(
+      hoda,
+      motor,
+      Server.ledger.move(no_form, lines(hoda, motor)[1].id, no_share),
+      "no share",
+    )
     expect_refusal(hoda, motor, moving(hoda, motor, 1, "201"), "already that apartment's")
     expect_refusal(hoda, motor, moving(hoda, motor, 0, "301"), "Only a payment")
     expect amr.send(moving(hoda, motor, 1, "301")) fails e and e.kind is :forbidden

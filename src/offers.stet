@@ -1,6 +1,7 @@
 // Offers of extra. An offer is a promise, and only counts as money once the treasurer records it.
 import calls { Seen }
 import server/backend { Tx, User }
+import ../share/forms { FormId }
 import ../share/values { Amount }
 import ./access
 import ./books { Account, Totals }
@@ -11,7 +12,14 @@ import ./state { State }
 pub data Offer { repair_id: Text, apartment_id: Text, amount: Int }
 
 // Makes an offer, in place of any that the apartment has open.
-export mutation make(user: User, edit db: State, edit tx: Tx, seen: Seen<Offer>, amount: Amount) {
+export mutation make(
+  user: User,
+  edit db: State,
+  edit tx: Tx,
+  _form_id: FormId,
+  seen: Seen<Offer>,
+  amount: Amount,
+) {
   spec key = (seen.value.repair_id, seen.value.apartment_id)
   claim if succeeds {
     identical(db, State { ..old db, offers: db.offers })
@@ -74,7 +82,7 @@ fn check_is_needed(amount: Int, most: Int) {
 
 // A treasurer may do this too, so that an offer that's never paid doesn't keep others from
 // offering.
-export mutation withdraw(user: User, edit db: State, seen: Seen<Offer>) {
+export mutation withdraw(user: User, edit db: State, _form_id: FormId, seen: Seen<Offer>) {
   spec key = (seen.value.repair_id, seen.value.apartment_id)
   claim if succeeds {
     identical(db, State { ..old db, offers: db.offers })

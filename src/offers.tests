@@ -5,7 +5,7 @@ import server/scenarios { TestClient, wait }
 import ./books { on_screen }
 import ./homes { resident }
 import ./ledger { account_of, covered_motor, needed, pay, repay, voiding }
-import ./main { play }
+import ./main { no_form, play }
 import ./repairs { add_motor, closing, small_tower }
 
 with scenarios
@@ -16,7 +16,7 @@ pub fn open_offer(client: TestClient, repair_id: Str) -> Seen<Offer> {
 }
 
 pub fn offering(client: TestClient, repair_id: Str, amount: Int) -> ExportCall<()> {
-  Server.offers.make(open_offer(client, repair_id), amount)
+  Server.offers.make(no_form, open_offer(client, repair_id), amount)
 }
 
 fn offered(client: TestClient, repair_id: Str) -> Int {
@@ -108,7 +108,7 @@ test "only its apartment makes an offer, and only they or a treasurer withdraw i
 
     for allowed in [copy amr, copy hoda] {
       amr.send(offering(amr, motor, 100))
-      withdrawing = Server.offers.withdraw(open_offer(amr, motor))
+      withdrawing = Server.offers.withdraw(no_form, open_offer(amr, motor))
       expect mona.send(withdrawing) fails e and e.kind is :forbidden
       allowed.send(withdrawing)
       expect offered(mona, motor) == 0
@@ -121,7 +121,7 @@ test "two people in one apartment don't overwrite each other's offer unseen" {
     motor = add_motor(small_tower())
     (amr, laila) = (resident("amr", ["101"]), resident("laila", ["101"]))
     (offer, withdrawal) =
-      (offering(laila, motor, 50), Server.offers.withdraw(open_offer(laila, motor)))
+      (offering(laila, motor, 50), Server.offers.withdraw(no_form, open_offer(laila, motor)))
     amr.send(offering(amr, motor, 300))
     expect laila.send(offer) fails e and e.code == "changed_elsewhere"
     expect laila.send(withdrawal) fails e and e.code == "changed_elsewhere"

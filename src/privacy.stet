@@ -5,6 +5,7 @@ part privacy_lemmas
 
 import calls { Edit, Seen }
 import server/backend { Now, Tx, User }
+import ../share/forms { FormId }
 import ../share/values { Amount, Name }
 import ./access { Summary, are_books_of, is_summary_of, offer_by, summarizes }
 import ./account
@@ -133,6 +134,7 @@ pub fn offering(
   edit b: State,
   edit tx: Tx,
   user: User,
+  form_id: FormId,
   seen: Seen<Offer>,
   amount: Amount,
 ) -> ProofOnly<Bool> fails nothing {
@@ -140,19 +142,24 @@ pub fn offering(
   claim result
 
   agree(
-    outcome(() => offers.make(user, edit a, edit tx, seen, amount)),
-    outcome(() => offers.make(user, edit b, edit tx, seen, amount)),
+    outcome(() => offers.make(user, edit a, edit tx, form_id, seen, amount)),
+    outcome(() => offers.make(user, edit b, edit tx, form_id, seen, amount)),
   )
 }
 
-pub fn withdrawing(edit a: State, edit b: State, user: User, seen: Seen<Offer>) -> ProofOnly<Bool>
-    fails nothing {
+pub fn withdrawing(
+  edit a: State,
+  edit b: State,
+  user: User,
+  form_id: FormId,
+  seen: Seen<Offer>,
+) -> ProofOnly<Bool> fails nothing {
   proved require look_alike(a, b, user)
   claim result
 
   agree(
-    outcome(() => offers.withdraw(user, edit a, seen)),
-    outcome(() => offers.withdraw(user, edit b, seen)),
+    outcome(() => offers.withdraw(user, edit a, form_id, seen)),
+    outcome(() => offers.withdraw(user, edit b, form_id, seen)),
   )
 }
 

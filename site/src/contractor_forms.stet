@@ -3,6 +3,7 @@ import calls { Seen }
 import editing { Draft }
 import messages { translate }
 import widgets/toasts
+import ../../share/forms { new_form_id }
 import ../../src/books { Totals }
 import ../../src/contractor { Payment, Receipt, Tally }
 import ../../src/repairs { Shown }
@@ -19,6 +20,7 @@ table Say                                 | text: Literal? {
 Say is translated
 
 pub view RecordSpending(repair: Shown, receipts: List<Receipt>, flow: Flow, on.close) {
+  var form_id = new_form_id()
   live decision = calls.deciding_on(Tally {
     repair_id: repair.id,
     recorded: receipts.size,
@@ -51,7 +53,7 @@ pub view RecordSpending(repair: Shown, receipts: List<Receipt>, flow: Flow, on.c
       on.submit={
         // allow(unchecked-edit): it's what they saw at that try, and the server still checks it.
         seen = if @in_doubt is some(earlier) { Seen.of(earlier) } else { @decision.seen }
-        await Server.contractor.record(seen, flow, form) catch error {
+        await Server.contractor.record(@form_id, seen, flow, form) catch error {
           if error.kind is :uncertain { @in_doubt = seen.value }
           fail error
         }

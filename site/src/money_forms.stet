@@ -3,6 +3,7 @@ import calls { Seen }
 import editing { Draft }
 import messages { translate }
 import widgets/toasts
+import ../../share/forms { new_form_id }
 import ../../share/values { Amount }
 import ../../src/books { Account }
 import ../../src/ledger { Balance, Line, Money }
@@ -33,6 +34,7 @@ pub view RecordMoney(
   repair: Str,
   on.close,
 ) {
+  var form_id = new_form_id()
   live decision = calls.deciding_on(balance_of(account))
   live apartment = apartment_name(account.number)
 
@@ -61,7 +63,7 @@ pub view RecordMoney(
       on.submit={
         // allow(unchecked-edit): it's what they saw at that try, and the server still checks it.
         seen = if @in_doubt is some(earlier) { Seen.of(earlier) } else { @decision.seen }
-        await Server.ledger.record(seen, direction, form) catch error {
+        await Server.ledger.record(@form_id, seen, direction, form) catch error {
           if error.kind is :uncertain { @in_doubt = seen.value }
           fail error
         }
@@ -273,6 +275,7 @@ view MoveTo(
   edit in_doubt: Balance?,
   on.close,
 ) {
+  var form_id = new_form_id()
   live decision = calls.deciding_on(balance_of(account))
 
   if is_chosen {
@@ -281,7 +284,7 @@ view MoveTo(
         // allow(unchecked-edit): it's what they saw at that try, and the server still checks it.
         seen = if @in_doubt is some(earlier) { Seen.of(earlier) } else { @decision.seen }
         @is_sending = true
-        await Server.ledger.move(line.id, seen) catch error {
+        await Server.ledger.move(@form_id, line.id, seen) catch error {
           @is_sending = false
           if error.kind is :uncertain { @in_doubt = seen.value }
           fail error

@@ -2,6 +2,7 @@
 import calls
 import icons { Icon }
 import messages { translate }
+import ../../share/forms { new_form_id }
 import ../../src/books { Account }
 import ../../src/offers { Offer }
 import ../../src/repairs { Stage }
@@ -126,12 +127,7 @@ view ComingBack(account: Account, stage: Stage) {
 }
 
 view OfferPanel(account: Account) {
-  live decision = calls.deciding_on(Offer {
-    repair_id: account.repair_id,
-    apartment_id: account.apartment_id,
-    amount: account.offered,
-  })
-
+  live decision = calls.deciding_on(offer_of(account))
   var is_changing = false
 
   <div class="part stack offer">
@@ -142,7 +138,10 @@ view OfferPanel(account: Account) {
       </p>
       <div class="row">
         <button on.click={@is_changing = true}>{translate("Change offer")}</button>
-        <button class="ghost" on.click={await Server.offers.withdraw(@decision.seen)}>
+        <button
+          class="ghost"
+          on.click={await Server.offers.withdraw(new_form_id(), @decision.seen)}
+        >
           {translate("Take it back")}
         </button>
       </div>
@@ -157,29 +156,43 @@ view OfferPanel(account: Account) {
           "Offer extra to cover neighbors who are away or late. It comes back to you as they pay, though nobody can promise that they will."
         )}
       </p>
-      // allow(unchecked-edit): the field starts blank, and `seen` has the offer that it replaces.
-      <form
-        class="offer-form"
-        on.submit={
-          await Server.offers.make(@decision.seen, form)
-          @is_changing = false
-        }
-      >
-        <Field
-          label={translate("Extra, in pounds")}
-          hint={say(:up_to(pounds(max(account.room_to_offer, account.offered))))}
-          name="amount"
-          inputmode="numeric"
-          autocomplete="off"
-          required
-        />
-        <button>{translate("Offer extra")}</button>
-        if @is_changing {
-          <button type="button" class="ghost" on.click={@is_changing = false}>
-            {translate("Cancel")}
-          </button>
-        }
-      </form>
+      <OfferForm account={account} may_cancel={@is_changing} on.close={@is_changing = false}/>
     }
   </div>
+}
+
+// This is a view of its own so that it starts afresh, with a new id, each time that it's drawn.
+view OfferForm(account: Account, may_cancel: Bool, on.close) {
+  var form_id = new_form_id()
+  live decision = calls.deciding_on(offer_of(account))
+
+  // allow(unchecked-edit): the field starts blank, and `seen` has the offer that it replaces.
+  <form
+    class="offer-form"
+    on.submit={
+      await Server.offers.make(@form_id, @decision.seen, form)
+      await on.close()
+    }
+  >
+    <Field
+      label={translate("Extra, in pounds")}
+      hint={say(:up_to(pounds(max(account.room_to_offer, account.offered))))}
+      name="amount"
+      inputmode="numeric"
+      autocomplete="off"
+      required
+    />
+    <button>{translate("Offer extra")}</button>
+    if may_cancel {
+      <button type="button" class="ghost" on.click={on.close()}>{translate("Cancel")}</button>
+    }
+  </form>
+}
+
+fn offer_of(account: Account) -> Offer {
+  Offer {
+    repair_id: account.repair_id,
+    apartment_id: account.apartment_id,
+    amount: account.offered,
+  }
 }
