@@ -9,6 +9,7 @@ import ./homes { resident }
 import ./ledger { account_of, needed, pay, voiding }
 import ./main { play }
 import ./moves { moving }
+import ./people { invited }
 import ./surplus { overpaid_motor }
 import ./repairs { add_motor, small_tower }
 
@@ -244,5 +245,71 @@ test "an offer that was in doubt, and was taken back, can be made again" {
     tab.type("Extra, in pounds", "300")
     tab.click("Offer extra")
     expect on_screen(tab, ".offer h3") == ["You've offered EGP 300 extra"]
+  })
+}
+
+// ## An account that has changed, and is back at the same figures
+
+test "a form that was offline while its money was recorded and moved is refused" {
+  play(() => {
+    (hoda, (sami, _)) = (small_tower(), invited("sami", :treasurer))
+    motor = add_motor(hoda)
+    tab = hoda.open_tab("/repairs/{motor}")
+    tab.click("Receive from Apartment 101")
+    tab.set_network(:offline)
+    pay(sami, motor, "101", 200)
+    sami.send(moving(sami, motor, 0, "201"))
+    wait(2m)
+    tab.set_network(:ok)
+    if each(false, true) { wait(20s) }  // for the page to hear of that
+    tab.click("Record it")
+    expect needed(hoda, motor) == 800 and tab.has_text(css("dialog"), "changed")
+  })
+}
+
+test "a move is refused if money for the chosen apartment was recorded and voided meanwhile" {
+  play(() => {
+    (hoda, (sami, _)) = (small_tower(), invited("sami", :treasurer))
+    motor = add_motor(hoda)
+    pay(hoda, motor, "101", 200)
+    tab = hoda.open_tab("/repairs/{motor}")
+    tab.click("Money recorded")
+    tab.click("Move EGP\u{a0}200 from Apartment 101")
+    tab.type("Move it to", "Apartment 201")
+    tab.set_network(:offline)
+    number = each("201", "G1")
+    pay(sami, motor, number, 50)
+    sami.send(voiding(sami, motor, 0))
+    tab.set_network(:ok)
+    if each(false, true) { wait(20s) }
+    tab.click("Move it")
+    if number == "201" {
+      expect account_of(hoda, motor, "201").paid == 0 and tab.has_text(css("dialog"), "changed")
+    } else {
+      expect tab.is_visible("Moved.") and account_of(hoda, motor, "201").paid == 200
+    }
+  })
+}
+
+test "a form that's locked for a day doesn't record money again that was moved or voided" {
+  set_time_limit(2m)
+  play(() => {
+    (hoda, (sami, _)) = (small_tower(), invited("sami", :treasurer))
+    motor = add_motor(hoda)
+    tab = hoda.open_tab("/repairs/{motor}")
+    lose_replies(tab)
+    is_moved = each(true, false)
+    sami.send(if is_moved { moving(sami, motor, 0, "201") } else { voiding(sami, motor, 0) })
+    come_back_after(tab, 26h)
+    for _ in 0..3 {
+      tab.click("Record it")
+      wait(1s)
+      expect not tab.is_visible("Recorded.")
+    }
+
+    standing = hoda.send(Server.ledger.of_repair(motor)).filter(it => it.voided is none)
+    expect standing.map(it => it.number).join(" ") == if is_moved { "201" } else { "" }
+    expect needed(hoda, motor) == if is_moved { 800 } else { 1_000 }
+    expect tab.has_text(css("dialog"), "Check that this money isn't recorded already.")
   })
 }
