@@ -9,7 +9,7 @@ import ./apartments { listed }
 import ./books { Account, Totals }
 import ./contractor { Payment, Tally }
 import ./homes { resident }
-import ./ledger { Balance, Line, Money, OtherEnd }
+import ./ledger { Balance, Line, Money, OtherEnd, seen_balance }
 import ./main { no_form, play }
 import ./model { Model, Promise, Receipt, floors }
 import ./offers { Offer }
@@ -126,25 +126,40 @@ test "the first few histories reach the cases that matter" {
   expect taken.has((:move, :fixed, :fixed)) and taken.has((:move, :canceled, :canceled))
 }
 
+// An account as a form saw it, and the apartment's entries then.
+data OpenForm { floor: Int, seen: Seen<Balance>, receipts: List<Receipt> }
+
+test "a form is out of date just if its own apartment's entries have changed" (seed: u32) {
+  var rng = random.new(seed)
+  play(() => {
+    var tower = new_tower(has_head_start: seed % 2 == 0), forms = List<OpenForm>()
+    steps: List<Step> = [:pay, :pay, :repay, :return_surplus, :void, :void, :move]
+    for _ in 0..20 {
+      for floor in floors {
+        seen = seen_balance(tower.hoda, tower.repairs[0].id, numbers[floor])
+        forms.push(OpenForm { floor, seen, receipts: tower.repairs[0].receipts_of(floor) })
+      }
+
+      _ = tower.take_step(steps[rng.below(steps.size)], edit rng)
+      for form in forms[max(0, forms.size - 12)..] {
+        is_stale = form.receipts != tower.repairs[0].receipts_of(form.floor)
+
+        // Neither call can be taken, so the refusal tells whether its form is out of date.
+        for call in [
+          Server.ledger.record(no_form, form.seen, :handed_back, Money { amount: max_price }),
+          Server.ledger.move(no_form, "no such entry", form.seen),
+        ] {
+          expect tower.hoda.send(call) fails e and (e.code == "changed_elsewhere") == is_stale
+        }
+      }
+    }
+  })
+}
+
 fn play_history(seed: Int, steps: [Step] = Step.all, has_head_start: Bool = false) -> List<Tried> {
   var tried = List<Tried>(), rng = random.new(seed)
   play(() => {
-    hoda = small_tower()
-    var tower = Tower {
-      hoda,
-      residents: [resident("amr", ["G1", "201"]), resident("mona", ["101", "301"])],
-      apartment_ids: numbers.map(it => listed(hoda, it).id),
-      repairs: [new_repair(hoda), new_repair(hoda)],
-    }
-
-    if has_head_start {
-      for (floor, direction, amount) in up_to_repayments {
-        var model = copy tower.repairs[0]
-        expect tower.record(edit model, floor, direction, amount)
-        tower.repairs[0] = model
-      }
-    }
-
+    var tower = new_tower(has_head_start: has_head_start)
     weighted = steps.flat_map(step => List.filled(step.weight, step))
     for _ in 0..60 {
       step = weighted[rng.below(weighted.size)]
@@ -154,6 +169,26 @@ fn play_history(seed: Int, steps: [Step] = Step.all, has_head_start: Bool = fals
   })
 
   tried
+}
+
+fn new_tower(has_head_start: Bool = false) -> Tower {
+  hoda = small_tower()
+  var tower = Tower {
+    hoda,
+    residents: [resident("amr", ["G1", "201"]), resident("mona", ["101", "301"])],
+    apartment_ids: numbers.map(it => listed(hoda, it).id),
+    repairs: [new_repair(hoda), new_repair(hoda)],
+  }
+
+  if has_head_start {
+    for (floor, direction, amount) in up_to_repayments {
+      var model = copy tower.repairs[0]
+      expect tower.record(edit model, floor, direction, amount)
+      tower.repairs[0] = model
+    }
+  }
+
+  tower
 }
 
 fn new_repair(hoda: TestClient) -> Model {

@@ -49,6 +49,10 @@ pub fn Model.share(self, floor: Int) -> Int {
   rounded[floor] + if 3 - floor < odd_pounds { 1 } else { 0 }
 }
 
+pub fn Model.receipts_of(self, floor: Int) -> List<Receipt> {
+  @receipts.filter(it => it.floor == floor)
+}
+
 fn Model.total(self, floor: Int, direction: Direction) -> Int {
   @receipts
     .filter(it => it.floor == floor and it.direction == direction and not it.is_voided)
