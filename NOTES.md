@@ -65,6 +65,7 @@
 These go for the contractor's entries too.
 - Nothing is recorded twice because of a second press, a lost reply or a screen that's out of date.
 - A form for money or an offer that reports success has saved its own entry, exactly once, even if an earlier form had the same things typed in it.
+- A form for an apartment's money, or for a move to it, is **out of date** once any of its entries on that repair has been added, voided or moved, even if its figures are back as they were, or once a revision has changed those. It then saves nothing. Neighbors' entries don't disturb it.
 - An entry is never edited or removed. A wrong one is voided, with a reason, and stays in view.
 - A receipt keeps the name that its treasurer had at the time. A voided one also says who voided it, by their name then, and on what day. Entries from before names were saved show today's.
 - Voiding a payment takes its amount from that apartment's surplus first. A neighbor's void never turns surplus into extra.
@@ -97,7 +98,7 @@ These go for the contractor's entries too.
 - What's left to pay the contractor is the price less what's spent, or nothing if the repair is canceled.
 - A payment is only a correction if the treasurer chooses that, and its receipt says so.
 - A moved payment is a voided one, so its repair takes corrections from then on.
-- A move's form is out of date once the chosen apartment's account has changed since it opened, even before that was picked. Money for any other apartment doesn't disturb it.
+- A move's form goes out of date from when it opens, even before the apartment was picked.
 - A payment can be moved on a canceled repair, where all of the new one is surplus.
 - A moved payment's note is on both receipts, so both apartments' residents see it, even if it names someone. The form shows it first.
 - The receipts of a move show the apartments' numbers as they are today. Under My account, they only name the other apartment if it's the reader's too, even for a treasurer.

@@ -339,6 +339,7 @@ fn Tower.balance(self, model: Model, floor: Int) -> Seen<Balance> {
     surplus: model.surplus(floor),
     surplus_returned: model.surplus_returned(floor),
     deducted: model.deducted(floor),
+    changes: model.receipts_of(floor).size + model.receipts_of(floor).count(it => it.is_voided),
   })
 }
 

@@ -10,22 +10,26 @@ import ./access { FoundEntry }
 import ./account
 import ./books { Account, Books }
 import ./fund { Fund, Refusal, Move, Stake, may_move_receipt, may_undo_receipt, surplus_in }
-import ./state { Direction, Entry, Method, Repair, State, Voiding, opened }
+import ./state { Apartment, Direction, Entry, Method, Repair, State, Voiding, opened }
 
 // ## Reading
 
-// An apartment's account, with whom to ask about it.
-pub data Debtor { account: Account, owner: Text, phone: Text, is_abroad: Bool }
+// An apartment's account, with whom to ask about it. `changes` is as in Balance.
+pub data Debtor { account: Account, changes: Int, owner: Text, phone: Text, is_abroad: Bool }
 
 pub Debtor is fields.Fields
 
 export query accounts(treasurer: Staff, db: State, repair_id: Text) -> List<Debtor> {
-  access.books_of(db, treasurer, repair_id).accounts().map(it => with_owner(db, treasurer, it))
-}
+  var changes = Map<Text, Int>()
+  for found in access.entries(db, treasurer, repair_id) {
+    changes.get_or_insert(found.apartment_id, 0) += changes_by(found.entry)
+  }
 
-fn with_owner(db: State, treasurer: Staff, account: Account) -> Debtor {
-  apartment = access.apartment(db, treasurer, account.apartment_id)
-  Debtor { account, owner: apartment.owner, phone: apartment.phone, is_abroad: apartment.is_abroad }
+  access.books_of(db, treasurer, repair_id).accounts().map(account => {
+    Apartment { owner, phone, is_abroad, .. } =
+      access.apartment(db, treasurer, account.apartment_id)
+    Debtor { account, changes: changes.get(account.apartment_id) else 0, owner, phone, is_abroad }
+  })
 }
 
 pub data Voided { reason: Text, name: Text, at: Moment }
@@ -110,7 +114,9 @@ fn line_for(db: State, found: FoundEntry, owners: Map<Text, Text>) -> Line {
 // ## Recording
 
 // An account as the treasurer saw it. If a second treasurer or a second tab has recorded the same
-// money meanwhile, this no longer matches. Other apartments' payments don't disturb it.
+// money meanwhile, this no longer matches. Other apartments' payments don't disturb it. `changes`
+// counts the times that one of its entries has been added or voided. Unlike the figures, that only
+// goes up, so a void or a move can't make a form that's out of date match again.
 pub data Balance {
   repair_id: Text,
   apartment_id: Text,
@@ -120,6 +126,11 @@ pub data Balance {
   surplus: Int = 0,
   surplus_returned: Int = 0,
   deducted: Int = 0,
+  changes: Int = 0,
+}
+
+fn changes_by(entry: Entry) -> Int {
+  if entry.voiding is none { 1 } else { 2 }
 }
 
 pub data Money {
@@ -164,7 +175,7 @@ export mutation record(
 
   Balance { repair_id, apartment_id, .. } = seen.value
   var all = access.books_of(db, treasurer, repair_id)
-  at = checked_position(all, seen)
+  at = checked_position(db, treasurer, all, seen)
 
   Money { amount, method, note, is_correction } = money
   if is_correction
@@ -198,16 +209,34 @@ export mutation record(
 }
 
 // Where an apartment's stake is, so long as its account is as the treasurer saw it.
-fn checked_position(all: Books, seen: Seen<Balance>) -> Size {
+fn checked_position(db: State, treasurer: Staff, all: Books, seen: Seen<Balance>) -> Size {
   Balance { repair_id, apartment_id, .. } = seen.value
   at = all.position_of(apartment_id)
   Stake { share, paid, returned, surplus, surplus_returned, deducted, .. } = all.fund.stakes[at]
+  changes = changes_to(db, treasurer, repair_id, apartment_id)
   seen.check_unchanged(
-    Balance { repair_id, apartment_id, share, paid, returned, surplus, surplus_returned, deducted },
+    Balance {
+      repair_id,
+      apartment_id,
+      share,
+      paid,
+      returned,
+      surplus,
+      surplus_returned,
+      deducted,
+      changes,
+    },
     message: "This apartment's account has just changed. Check that this money isn't recorded already.",
   )
 
   at
+}
+
+fn changes_to(db: State, treasurer: Staff, repair_id: Str, apartment_id: Str) -> Int {
+  claim result == changes_in(db, repair_id, apartment_id)
+
+  access.entries(db, treasurer, repair_id)
+    .sum(it => if it.apartment_id == apartment_id { changes_by(it.entry) } else { 0 })
 }
 
 fn has_voided_payment(db: State, treasurer: Staff, repair_id: Str) -> Bool {
@@ -343,7 +372,7 @@ export mutation move(
 
   Balance { repair_id, apartment_id, .. } = seen.value
   var all = access.books_of(db, treasurer, repair_id)
-  to = checked_position(all, seen)
+  to = checked_position(db, treasurer, all, seen)
   found = access.entry(db, treasurer, repair_id, entry_id)
   entry = found.entry
   if entry.voiding is not none { fail calls.invalid("That entry has already been voided.") }

@@ -12,15 +12,19 @@ import ./repairs { add_motor, small_tower }
 
 with scenarios
 
-pub fn account_of(treasurer: TestClient, repair_id: Str, number: Str) -> Account {
+fn debtor(treasurer: TestClient, repair_id: Str, number: Str) -> Debtor {
   all = treasurer.send(Server.ledger.accounts(repair_id))
-  copy (all.first_where(it => it.account.number == number) else panic("no such apartment")).account
+  copy (all.first_where(it => it.account.number == number) else panic("no such apartment"))
+}
+
+pub fn account_of(treasurer: TestClient, repair_id: Str, number: Str) -> Account {
+  debtor(treasurer, repair_id, number).account
 }
 
 // An account as a screen would show it now.
 pub fn seen_balance(treasurer: TestClient, repair_id: Str, number: Str) -> Seen<Balance> {
-  Account { apartment_id, share, paid, returned, surplus, surplus_returned, deducted, .. } =
-    account_of(treasurer, repair_id, number)
+  Debtor { account, changes, .. } = debtor(treasurer, repair_id, number)
+  Account { apartment_id, share, paid, returned, surplus, surplus_returned, deducted, .. } = account
   Seen.of(Balance {
     repair_id,
     apartment_id,
@@ -30,6 +34,7 @@ pub fn seen_balance(treasurer: TestClient, repair_id: Str, number: Str) -> Seen<
     surplus,
     surplus_returned,
     deducted,
+    changes,
   })
 }
 

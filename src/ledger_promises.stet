@@ -10,8 +10,16 @@ spec fn position_in(fund: Fund, apartment_id: Str) -> Size? {
   fund.stakes.find_where(stake => stake.apartment_id == apartment_id)
 }
 
-spec fn is_as_seen(stake: Stake, seen: Balance) -> Bool {
-  stake.share == seen.share
+// How many entries an apartment has for a repair, and how many of those are voided, added together.
+spec fn changes_in(db: State, repair_id: Str, apartment_id: Str) -> Int {
+  db.entries.all().under(repair_id).to_list().sum(((_, row)) => {
+    if row.owner != apartment_id { 0 } else if opened(row).voiding is none { 1 } else { 2 }
+  })
+}
+
+spec fn is_as_seen(db: State, stake: Stake, seen: Balance) -> Bool {
+  changes_in(db, seen.repair_id, seen.apartment_id) == seen.changes
+    and stake.share == seen.share
     and stake.paid == seen.paid
     and stake.returned == seen.returned
     and stake.surplus == seen.surplus
@@ -25,7 +33,7 @@ spec fn may_record(db: State, seen: Balance, direction: Direction, money: Money)
   fund = fund_in(db, seen.repair_id) else return false
   at = position_in(fund, seen.apartment_id) else return false
   stake = fund.stakes[at]
-  is_as_seen(stake, seen)
+  is_as_seen(db, stake, seen)
     and (not money.is_correction
       or (direction is :received and not fund.is_canceled and is_correctable(db, seen.repair_id)))
     and match direction {
@@ -173,7 +181,7 @@ spec fn may_move(db: State, entry_id: Str, seen: Balance) -> Bool {
   to = position_in(fund, seen.apartment_id) else return false
   (entry.direction is :received and entry.voiding is none)
     and row.owner != seen.apartment_id
-    and is_as_seen(fund.stakes[to], seen)
+    and is_as_seen(db, fund.stakes[to], seen)
     and may_move_receipt(fund, from, to, entry.amount)
 }
 

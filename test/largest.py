@@ -6,7 +6,7 @@ import contextlib, http.client, json, os, socket, subprocess, sys, tempfile, tim
 
 PRICE = 50_000_000
 BALANCE = ("repair_id", "apartment_id", "share", "paid", "returned", "surplus", "surplus_returned",
-           "deducted")
+           "deducted", "changes")
 EMAIL, PASSWORD = "hoda@example.com", "a-long-test-password"
 
 
@@ -38,7 +38,11 @@ class Treasurer:
         return result
 
     def accounts(self, repair_id):
-        return [row["account"] for row in self.timed("ledger/accounts", repair_id=repair_id)]
+        return [flattened(row) for row in self.timed("ledger/accounts", repair_id=repair_id)]
+
+
+def flattened(debtor):
+    return debtor["account"] | {"changes": debtor["changes"]}
 
 
 def entry(account, amount, direction="received", is_correction=False):
@@ -123,7 +127,7 @@ with tempfile.TemporaryDirectory() as parent:
         moving = hoda.call("ledger/of_repair", repair_id=last)[-1]
         for count in range(500):
             accounts = hoda.call("ledger/accounts", repair_id=last)
-            seen = entry(accounts[0 if count % 2 else -1]["account"], PRICE)["seen"]
+            seen = entry(flattened(accounts[0 if count % 2 else -1]), PRICE)["seen"]
             send = hoda.timed if count == 499 else hoda.call
             send("ledger/move", _form_id=0, entry_id=moving["id"], seen=seen)
             moving = send("ledger/of_repair", repair_id=last)[0]

@@ -101,6 +101,7 @@ pub view AccountsTable(repair: Shown, debtors: List<Debtor>, may_correct: Bool) 
     <RecordMoney
       key={id}
       account={found.account}
+      changes={found.changes}
       direction={direction}
       needed={@needed}
       may_correct={may_correct}

@@ -2,8 +2,7 @@
 import locale
 import messages { translate }
 import extra/data_table
-import ../../src/books { Account }
-import ../../src/ledger { Line, Voided }
+import ../../src/ledger { Debtor, Line, Voided }
 import ../../src/state { Method }
 import ./money_forms { MovePayment, VoidEntry }
 import ./wording { apartment_name, method_name, pounds }
@@ -41,8 +40,8 @@ fn columns(purpose: Purpose) -> List<data_table.Column> {
   all
 }
 
-// `accounts` are those that a payment in a repair's record can be moved to.
-pub view EntriesTable(lines: List<Line>, purpose: Purpose, accounts: List<Account> = []) {
+// `debtors` are those that a payment in a repair's record can be moved to.
+pub view EntriesTable(lines: List<Line>, purpose: Purpose, debtors: List<Debtor> = []) {
   live table = data_table.table(lines, line => line.id, columns(purpose))
   var voiding: Text? = none
   var moving: Text? = none
@@ -90,7 +89,7 @@ pub view EntriesTable(lines: List<Line>, purpose: Purpose, accounts: List<Accoun
     <VoidEntry line={line} on.close={@voiding = none}/>
   }
   if lines.first_where(line => line.id == @moving) is some(line) {
-    <MovePayment line={line} accounts={accounts} on.close={@moving = none}/>
+    <MovePayment line={line} debtors={debtors} on.close={@moving = none}/>
   }
 }
 

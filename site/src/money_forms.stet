@@ -6,7 +6,7 @@ import widgets/toasts
 import ../../share/forms { new_form_id }
 import ../../share/values { Amount }
 import ../../src/books { Account }
-import ../../src/ledger { Balance, Line, Money }
+import ../../src/ledger { Balance, Debtor, Line, Money }
 import ../../src/state { Direction, Method }
 import ./funding { Figure }
 import ./layout { Field, FormButtons, FormDialog }
@@ -28,6 +28,7 @@ Say is translated
 // `needed` is what the whole repair still needs.
 pub view RecordMoney(
   account: Account,
+  changes: Int,
   direction: Direction,
   needed: Int,
   may_correct: Bool,
@@ -35,7 +36,7 @@ pub view RecordMoney(
   on.close,
 ) {
   var form_id = new_form_id()
-  live decision = calls.deciding_on(balance_of(account))
+  live decision = calls.deciding_on(balance_of(account, changes))
   live apartment = apartment_name(account.number)
 
   // This is a var so that the amount never changes while the treasurer is looking at it.
@@ -151,7 +152,7 @@ view Split(amount: Int, unpaid: Int, needed: Int, is_correction: Bool) {
   }
 }
 
-fn balance_of(account: Account) -> Balance {
+fn balance_of(account: Account, changes: Int) -> Balance {
   Account {
     repair_id,
     apartment_id,
@@ -164,7 +165,17 @@ fn balance_of(account: Account) -> Balance {
     ..,
   } = account
 
-  Balance { repair_id, apartment_id, share, paid, returned, surplus, surplus_returned, deducted }
+  Balance {
+    repair_id,
+    apartment_id,
+    share,
+    paid,
+    returned,
+    surplus,
+    surplus_returned,
+    deducted,
+    changes,
+  }
 }
 
 // All that's due to an apartment, or else its share and as much of its offer as is still needed.
@@ -217,9 +228,9 @@ pub view VoidEntry(line: Line, on.close) {
   </FormDialog>
 }
 
-// `accounts` has every apartment that has a share in the repair.
-pub view MovePayment(line: Line, accounts: List<Account>, on.close) {
-  live others = accounts.filter(it => it.number != line.number)
+// `debtors` has every apartment that has a share in the repair.
+pub view MovePayment(line: Line, debtors: List<Debtor>, on.close) {
+  live others = debtors.filter(it => it.account.number != line.number)
   var chosen_id = ""
   var is_sending = false
 
@@ -241,15 +252,16 @@ pub view MovePayment(line: Line, accounts: List<Account>, on.close) {
         {translate("Move it to")}
         <select value={edit @chosen_id} disabled={@is_sending or @in_doubt is not none}>
           <option value="">{translate("Choose an apartment")}</option>
-          for account in @others {
+          for Debtor { account, .. } in @others key account.apartment_id {
             <option value={account.apartment_id}>{apartment_name(account.number)}</option>
           }
         </select>
       </label>
-      for account in @others {
+      for Debtor { account, changes, .. } in @others key account.apartment_id {
         <MoveTo
           line={line}
           account={account}
+          changes={changes}
           is_chosen={account.apartment_id == @chosen_id}
           is_sending={edit @is_sending}
           in_doubt={edit @in_doubt}
@@ -270,13 +282,14 @@ pub view MovePayment(line: Line, accounts: List<Account>, on.close) {
 view MoveTo(
   line: Line,
   account: Account,
+  changes: Int,
   is_chosen: Bool,
   edit is_sending: Bool,
   edit in_doubt: Balance?,
   on.close,
 ) {
   var form_id = new_form_id()
-  live decision = calls.deciding_on(balance_of(account))
+  live decision = calls.deciding_on(balance_of(account, changes))
 
   if is_chosen {
     <form

@@ -51,7 +51,7 @@ pub view RepairBooks(repair: Shown, debtors: List<Debtor>) {
       match @tab {
         :apartments => <AccountsTable repair={repair} debtors={debtors} may_correct={@may_correct}/>
         :record => if @lines is some(loaded) {
-          <EntriesTable lines={loaded} purpose={:record} accounts={debtors.map(it => it.account)}/>
+          <EntriesTable lines={loaded} purpose={:record} debtors={debtors}/>
         }
       }
     </tabs.Panel>
