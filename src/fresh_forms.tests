@@ -1,7 +1,7 @@
-// Each form that saves money or an offer is left in doubt, what it saved is undone, and then the
-// same is typed in a fresh one.
+// Each form that saves money or an offer, once an entry just like its own has been saved and
+// undone.
 import test_server { every_time }
-import test_tabs { BrowserTab }
+import test_tabs { BrowserTab, css }
 import server/scenarios { TestClient, wait }
 import ./books { Account, Totals }
 import ./contractor { spend, void_receipt }
@@ -29,31 +29,32 @@ table Form       | calls: Str                 | success: Str {
   revise         | "/_calls/revisions/revise" | "The price is revised."
 }
 
-fn fill_in_and_send(tab: BrowserTab, form: Form) {
+// Returns the button that sends it.
+fn fill_in(tab: BrowserTab, form: Form) -> Text {
   match form {
-    :receive => record_40(tab, "Receive from Apartment G1")
-    :repay => record_40(tab, "Repay Apartment 101")
-    :return_surplus => record_40(tab, "Return surplus to Apartment 101")
-    :spend => record_40(tab, "Pay the contractor")
-    :refund => record_40(tab, "Record a refund")
+    :receive => type_40(tab, "Receive from Apartment G1")
+    :repay => type_40(tab, "Repay Apartment 101")
+    :return_surplus => type_40(tab, "Return surplus to Apartment 101")
+    :spend => type_40(tab, "Pay the contractor")
+    :refund => type_40(tab, "Record a refund")
     :move => {
       tab.click("Move EGP\u{a0}300 from Apartment 201")
       tab.type("Move it to", "Apartment G1")
-      tab.click("Move it")
+      "Move it"
     }
     :revise => {
       for step in ["Manage", "Revise the price"] { tab.click(step) }
       tab.type("New price in pounds", "900")
       tab.type("Why has it changed?", "The bill")
-      tab.click("Revise it")
+      "Revise it"
     }
   }
 }
 
-fn record_40(tab: BrowserTab, opener: Str) {
+fn type_40(tab: BrowserTab, opener: Str) -> Text {
   tab.click(opener)
   tab.type("Amount in pounds", "40")
-  tab.click("Record it")
+  "Record it"
 }
 
 fn undo(treasurer: TestClient, repair_id: Str, form: Form) {
@@ -72,19 +73,25 @@ fn figures(treasurer: TestClient, repair_id: Str) -> (Totals, List<Account>) {
   )
 }
 
+// Adds a repair on which each of the forms can be used.
+fn busy_motor(treasurer: TestClient) -> Text {
+  motor = overpaid_motor(treasurer)
+  pay(treasurer, motor, "201", 300)
+  spend(treasurer, motor, 100)
+  motor
+}
+
 test "a fresh form reports success just if it has saved its own entry" {
   set_time_limit(2m)
   play(() => {
     (hoda, (sami, _)) = (small_tower(), invited("sami", :treasurer))
-    motor = overpaid_motor(hoda)
-    pay(hoda, motor, "201", 300)
-    spend(hoda, motor, 100)
+    motor = busy_motor(hoda)
     (form, has_heard, before) =
       (Form.all[each(0..Form.all.size)], each(true, false), figures(sami, motor))
     tab = hoda.open_tab("/repairs/{motor}")
     if form is :move { tab.click("Money recorded") }
     tab.set_network(:lost_reply(every_time), only: if has_heard { "" } else { form.calls })
-    fill_in_and_send(tab, form)
+    tab.click(fill_in(tab, form))
     wait(45s)
     once = figures(sami, motor)
     tab.click("Cancel")
@@ -96,11 +103,40 @@ test "a fresh form reports success just if it has saved its own entry" {
       wait(20s)
     }
 
-    fill_in_and_send(tab, form)
+    tab.click(fill_in(tab, form))
     tab.set_network(:ok)
     is_reported = scenarios.becomes_true(15s, () => tab.is_visible(form.success))
     expect figures(sami, motor) == if is_reported { once } else { before }
     expect is_reported or not has_heard
+  })
+}
+
+test "a form that's out of date saves nothing however often it's pressed, and a fresh one does" {
+  set_time_limit(2m)
+  play(() => {
+    (hoda, (sami, _)) = (small_tower(), invited("sami", :treasurer))
+    motor = busy_motor(hoda)
+    form = each(Form.receive, :repay, :return_surplus, :move, :spend, :refund)
+    before = figures(sami, motor)
+    (tab, other) = (hoda.open_tab("/repairs/{motor}"), sami.open_tab("/repairs/{motor}"))
+    if form is :move { tab.click("Money recorded") }
+    button = fill_in(tab, form)
+    entry: Form = if form is :move { :receive } else { form }
+    other.click(fill_in(other, entry))
+    once = figures(sami, motor)
+    undo(sami, motor, entry)
+    expect once != before
+
+    for _ in 0..3 {
+      tab.click(button)
+      wait(15s)
+      expect figures(sami, motor) == before
+      expect tab.has_text(css("dialog"), "Check that this money isn't recorded already.")
+    }
+
+    tab.click("Cancel")
+    tab.click(fill_in(tab, form))
+    expect tab.is_visible(form.success) and figures(sami, motor) != before
   })
 }
 
