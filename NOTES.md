@@ -1,6 +1,7 @@
 # Notes
 
 ## Open questions
+- **Should a form that's out of date have to be opened again?** The ticket says that it saves nothing, so a second press is now refused too, for an apartment's money, a move and the contractor's money. It used to be taken, as it still is for a revision or an offer.
 - **May a resident's receipt name the other apartment in a move?** The ticket has both receipts say from which apartment to which. But residents see their own receipts, so that would tell 301 what 201 has paid, which a rule below forbids. For now the treasurer sees both numbers under Money recorded, and a resident only sees "another apartment", unless both are theirs.
 
 ## Rules that must always hold
@@ -65,7 +66,7 @@
 These go for the contractor's entries too.
 - Nothing is recorded twice because of a second press, a lost reply or a screen that's out of date.
 - A form for money or an offer that reports success has saved its own entry, exactly once, even if an earlier form had the same things typed in it.
-- A form for an apartment's money, or for a move to it, is **out of date** once any of its entries on that repair has been added, voided or moved, even if its figures are back as they were, or once a revision has changed those. It then saves nothing. Neighbors' entries don't disturb it.
+- A form for an apartment's money, or for a move to it, is **out of date** once any of its entries on that repair has been added, voided or moved, even if its figures are back as they were, or once a revision has changed those. It then saves nothing, however often it's pressed. Neighbors' entries don't disturb it.
 - An entry is never edited or removed. A wrong one is voided, with a reason, and stays in view.
 - A receipt keeps the name that its treasurer had at the time. A voided one also says who voided it, by their name then, and on what day. Entries from before names were saved show today's.
 - Voiding a payment takes its amount from that apartment's surplus first. A neighbor's void never turns surplus into extra.

@@ -89,7 +89,7 @@ export mutation record(
   voided = earlier.count(it => it.voiding is not none)
   seen.check_unchanged(
     Tally { repair_id, recorded: earlier.size, voided },
-    message: "The contractor's receipts have just changed. Check that this money isn't recorded already.",
+    message: "The contractor's receipts have just changed. Check that this money isn't recorded already. If it isn't, close this form and open it again.",
   )
 
   Payment { contractor, amount, method, note } = payment

@@ -226,7 +226,7 @@ fn checked_position(db: State, treasurer: Staff, all: Books, seen: Seen<Balance>
       deducted,
       changes,
     },
-    message: "This apartment's account has just changed. Check that this money isn't recorded already.",
+    message: "This apartment's account has just changed. Check that this money isn't recorded already. If it isn't, close this form and open it again.",
   )
 
   at

@@ -373,7 +373,7 @@ test "a move that's out of date is refused, and one whose replies are lost is sa
   })
 }
 
-test "a change from before the apartment was picked stops the first press too" with test_tabs {
+test "a change from before the apartment was picked stops the move too" with test_tabs {
   play(() => {
     hoda = small_tower()
     motor = mistaken_motor(hoda)
@@ -384,6 +384,9 @@ test "a change from before the apartment was picked stops the first press too" w
     choose(tab, "201")
     tab.click("Move it")
     expect tab.has_text(css("dialog"), "changed") and lines(hoda, motor).size == 2
+    tab.click("Cancel")
+    tab.click(move_button)
+    choose(tab, "201")
     tab.click("Move it")
     expect account_of(hoda, motor, "201").paid == 350
   })

@@ -427,7 +427,7 @@
   "text: You've already been let in.": "سبق قبولك.",
   "text: Your account has been created. Please sign in.": "أُنشئ حسابك. سجّل الدخول من فضلك.",
   "text: You don't have permission to do that.": "ليست لديك صلاحية لذلك.",
-  "text: This apartment's account has just changed. Check that this money isn't recorded already.": "تغيّر حساب هذه الشقة للتو. تأكد أن هذا المبلغ لم يُسجَّل من قبل.",
+  "text: This apartment's account has just changed. Check that this money isn't recorded already. If it isn't, close this form and open it again.": "تغيّر حساب هذه الشقة للتو. تأكد أن هذا المبلغ لم يُسجَّل من قبل. فإن لم يُسجَّل، فأغلق هذا النموذج وافتحه من جديد.",
   "site/src/funding.Say.price: Price: {amount}": "التكلفة: {amount}",
   "text: Still covered by neighbors": "ما زال يغطيه الجيران",
   "site/src/accounts_table.Say.surplus_due: Hand back {amount} surplus": "يُردّ لها فائض {amount}",
@@ -465,7 +465,7 @@
   "text: Without this payment, more would be refunded than was paid. Void the refund first.": "دون هذه الدفعة يزيد المستردّ على المدفوع. ألغِ قيد الاسترداد أولًا.",
   "text: Without this refund, more than the price would be spent.": "دون هذا الاسترداد يزيد المصروف على التكلفة.",
   "text: Without this refund, more would be spent than has been received.": "دون هذا الاسترداد يزيد المصروف على المستلَم.",
-  "text: The contractor's receipts have just changed. Check that this money isn't recorded already.": "تغيّرت إيصالات المقاول للتو. تأكد أن هذا المبلغ لم يُسجَّل من قبل.",
+  "text: The contractor's receipts have just changed. Check that this money isn't recorded already. If it isn't, close this form and open it again.": "تغيّرت إيصالات المقاول للتو. تأكد أن هذا المبلغ لم يُسجَّل من قبل. فإن لم يُسجَّل، فأغلق هذا النموذج وافتحه من جديد.",
   "site/src/contractor_forms.Say.voiding: Void {amount} for {contractor}?": "إلغاء قيد {amount} عن {contractor}؟",
   "site/src/contractor_panel.Say.void: Void {amount} for {contractor}": "إلغاء قيد {amount} عن {contractor}",
   "text: Payment to the contractor": "دفعة للمقاول",

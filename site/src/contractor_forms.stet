@@ -21,11 +21,13 @@ Say is translated
 
 pub view RecordSpending(repair: Shown, receipts: List<Receipt>, flow: Flow, on.close) {
   var form_id = new_form_id()
-  live decision = calls.deciding_on(Tally {
+
+  // As in `RecordMoney`, this is kept from when the form opens.
+  var seen = Tally {
     repair_id: repair.id,
     recorded: receipts.size,
     voided: receipts.count(it => it.voided is not none),
-  })
+  }
 
   // This is a var so that the name never changes while the treasurer is looking at it.
   var last_name = receipts.first_where(it => it.voided is none)?.contractor
@@ -34,8 +36,7 @@ pub view RecordSpending(repair: Shown, receipts: List<Receipt>, flow: Flow, on.c
 
   // As in `RecordMoney`, a try that may have been saved locks the form, and is sent again as it
   // was.
-  var in_doubt: Tally? = none
-  live is_locked = @in_doubt is not none
+  var is_locked = false
 
   <FormDialog
     title={
@@ -51,10 +52,9 @@ pub view RecordSpending(repair: Shown, receipts: List<Receipt>, flow: Flow, on.c
       edits={edit @draft}
       key={(repair.id, flow)}
       on.submit={
-        // allow(unchecked-edit): it's what they saw at that try, and the server still checks it.
-        seen = if @in_doubt is some(earlier) { Seen.of(earlier) } else { @decision.seen }
-        await Server.contractor.record(@form_id, seen, flow, form) catch error {
-          if error.kind is :uncertain { @in_doubt = seen.value }
+        // allow(unchecked-edit): it's what they saw when it opened, and the server checks that.
+        await Server.contractor.record(@form_id, Seen.of(@seen), flow, form) catch error {
+          if error.kind is :uncertain { @is_locked = true }
           fail error
         }
 

@@ -36,7 +36,13 @@ pub view ContractorPanel(repair: Shown, receipts: List<Receipt>, is_treasurer: B
     }
   </div>
   if @recording is some(flow) {
-    <RecordSpending repair={repair} receipts={receipts} flow={flow} on.close={@recording = none}/>
+    <RecordSpending
+      key={repair.id}
+      repair={repair}
+      receipts={receipts}
+      flow={flow}
+      on.close={@recording = none}
+    />
   }
 }
 

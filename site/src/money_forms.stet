@@ -36,8 +36,10 @@ pub view RecordMoney(
   on.close,
 ) {
   var form_id = new_form_id()
-  live decision = calls.deciding_on(balance_of(account, changes))
   live apartment = apartment_name(account.number)
+
+  // This doesn't follow the account, so a form that's out of date stays so at a second press.
+  var seen = balance_of(account, changes)
 
   // This is a var so that the amount never changes while the treasurer is looking at it.
   var suggested = Amount.of(suggestion(account, direction, needed))
@@ -45,10 +47,9 @@ pub view RecordMoney(
     .preset((edit new) => if @suggested is some(amount) { new.amount.set(amount) })
   live is_correction = @draft.is_correction.value() == true
 
-  // The account as it was for a try that may have been saved. From then on the form is locked, and
-  // sends that same call, which the server answers as a success without saving it again.
-  var in_doubt: Balance? = none
-  live is_locked = @in_doubt is not none
+  // A try that may have been saved locks the form. From then on it sends that same call, which the
+  // server answers as a success without saving it again.
+  var is_locked = false
 
   <FormDialog
     title={match direction {
@@ -62,10 +63,9 @@ pub view RecordMoney(
       edits={edit @draft}
       key={account.apartment_id}
       on.submit={
-        // allow(unchecked-edit): it's what they saw at that try, and the server still checks it.
-        seen = if @in_doubt is some(earlier) { Seen.of(earlier) } else { @decision.seen }
-        await Server.ledger.record(@form_id, seen, direction, form) catch error {
-          if error.kind is :uncertain { @in_doubt = seen.value }
+        // allow(unchecked-edit): it's what they saw when it opened, and the server checks that.
+        await Server.ledger.record(@form_id, Seen.of(@seen), direction, form) catch error {
+          if error.kind is :uncertain { @is_locked = true }
           fail error
         }
 
@@ -236,7 +236,7 @@ pub view MovePayment(line: Line, debtors: List<Debtor>, on.close) {
 
   // As in `RecordMoney`, a try that may have been saved locks the form, and is sent again as it
   // was.
-  var in_doubt: Balance? = none
+  var is_locked = false
 
   <FormDialog
     title={say(:moving(pounds(line.amount), apartment_name(line.number)))}
@@ -250,7 +250,7 @@ pub view MovePayment(line: Line, debtors: List<Debtor>, on.close) {
       </p>
       <label>
         {translate("Move it to")}
-        <select value={edit @chosen_id} disabled={@is_sending or @in_doubt is not none}>
+        <select value={edit @chosen_id} disabled={@is_sending or @is_locked}>
           <option value="">{translate("Choose an apartment")}</option>
           for Debtor { account, .. } in @others key account.apartment_id {
             <option value={account.apartment_id}>{apartment_name(account.number)}</option>
@@ -264,7 +264,7 @@ pub view MovePayment(line: Line, debtors: List<Debtor>, on.close) {
           changes={changes}
           is_chosen={account.apartment_id == @chosen_id}
           is_sending={edit @is_sending}
-          in_doubt={edit @in_doubt}
+          is_locked={edit @is_locked}
           on.close={on.close()}
         />
       }
@@ -277,29 +277,28 @@ pub view MovePayment(line: Line, debtors: List<Debtor>, on.close) {
   </FormDialog>
 }
 
-// Each apartment has its own decision from when the dialog opens, so that a move is stopped by any
-// change since then to the chosen one's account, and by none to another's.
+// Each apartment's account is kept from when the dialog opens, so that a move is stopped by any
+// change since then to the chosen one's, and by none to another's.
 view MoveTo(
   line: Line,
   account: Account,
   changes: Int,
   is_chosen: Bool,
   edit is_sending: Bool,
-  edit in_doubt: Balance?,
+  edit is_locked: Bool,
   on.close,
 ) {
   var form_id = new_form_id()
-  live decision = calls.deciding_on(balance_of(account, changes))
+  var seen = balance_of(account, changes)
 
   if is_chosen {
     <form
       on.submit={
-        // allow(unchecked-edit): it's what they saw at that try, and the server still checks it.
-        seen = if @in_doubt is some(earlier) { Seen.of(earlier) } else { @decision.seen }
         @is_sending = true
-        await Server.ledger.move(@form_id, line.id, seen) catch error {
+        // allow(unchecked-edit): it's what they saw when it opened, and the server checks that.
+        await Server.ledger.move(@form_id, line.id, Seen.of(@seen)) catch error {
           @is_sending = false
-          if error.kind is :uncertain { @in_doubt = seen.value }
+          if error.kind is :uncertain { @is_locked = true }
           fail error
         }
 
@@ -314,7 +313,7 @@ view MoveTo(
           <bdi>{line.note}</bdi>
         </p>
       }
-      if @in_doubt is not none { <PressAgain/> }
+      if @is_locked { <PressAgain/> }
       <FormButtons save={translate("Move it")} on.cancel={on.close()}/>
     </form>
   }
