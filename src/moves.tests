@@ -48,10 +48,10 @@ fn expect_refusal(treasurer: TestClient, repair_id: Str, call: ExportCall<()>, w
   expect lines(treasurer, repair_id) == receipts
 }
 
-fn cash_to_hold(treasurer: TestClient) -> Int { treasurer.send(Server.cash.to_hold()).total }
+pub fn cash_to_hold(treasurer: TestClient) -> Int { treasurer.send(Server.cash.to_hold()).total }
 
 // G1 has paid 100, and 101 has paid 900.
-fn funded_motor(hoda: TestClient) -> Text {
+pub fn funded_motor(hoda: TestClient) -> Text {
   motor = add_motor(hoda)
   pay(hoda, motor, "G1", 100)
   pay(hoda, motor, "101", 900)
