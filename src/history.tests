@@ -9,7 +9,7 @@ import ./apartments { listed }
 import ./books { Account, Totals }
 import ./contractor { Payment, Tally }
 import ./homes { resident }
-import ./ledger { Balance, Line, Money, OtherEnd, seen_balance }
+import ./ledger { Balance, Line, Money, OtherEnd, needed, recording, seen_balance }
 import ./main { no_form, play }
 import ./model { Model, Promise, Receipt, floors }
 import ./offers { Offer }
@@ -152,6 +152,40 @@ test "a form is out of date just if its own apartment's entries have changed" (s
           expect tower.hoda.send(call) fails e and (e.code == "changed_elsewhere") == is_stale
         }
       }
+    }
+  })
+}
+
+test "a void that's refused for what's spent is taken once any neighbors have replaced its money" (
+  seed: u32,
+) {
+  var rng = random.new(seed)
+  play(() => {
+    var tower = new_tower()
+    steps: List<Step> = [:pay, :pay, :pay, :repay, :revise, :mark]
+    for _ in 0..12 { _ = tower.take_step(steps[rng.below(steps.size)], edit rng) }
+    var model = copy tower.repairs[0]
+    (hoda, id, most) = (tower.hoda, model.id, min(model.price, model.received()))
+    if most > 0 { expect tower.spend(edit model, :paid, most) }
+
+    for at, line in hoda.send(Server.ledger.of_repair(id)).reversed() {
+      var trial = copy model
+      payers = floors.filter(it => model.room_to_pay(it) >= line.amount)
+      if trial.void(at) or payers.is_empty() { continue }
+      voiding = Server.ledger.void(id, line.id, "It bounced")
+      if not (hoda.send(voiding) fails e and e.message.starts_with("The contractor")) { continue }
+
+      var left = line.amount
+      while left > 0 {
+        (payer, amount) = (payers[rng.below(payers.size)], 1 + rng.below(left))
+        hoda.send(recording(hoda, id, numbers[payer], amount, is_correction: true))
+        left -= amount
+      }
+
+      hoda.send(voiding)
+      expect needed(hoda, id) <= model.needed()
+      expect hoda.send(Server.cash.to_hold()).repairs.last()?.cash == model.cash()
+      return
     }
   })
 }
