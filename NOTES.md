@@ -32,7 +32,7 @@
 ### Money coming in
 - Any payment from an apartment that has a share is recorded, up to EGP 50,000,000 in all for each apartment and repair. Deducted repayments make no room under that.
 - Every pound that's recorded is share, extra or surplus. It goes to the apartment's own share first, however late. Beyond that it's **extra** while the repair needs it, and the rest is **surplus**. For a canceled repair, all of it is surplus.
-- On a repair that has a voided payment and isn't canceled, the treasurer may mark a payment as a **correction**. All of it beyond the share is then extra, needed or not. No other payment's extra takes a repair past its price.
+- On a repair that isn't canceled, and has a voided payment or anything spent, the treasurer may mark a payment as a **correction**. All of it beyond the share is then extra, needed or not. No other payment's extra takes a repair past its price.
 - Neither surplus nor handing it back moves the building's totals, an offer, or what anyone else is due.
 - What's still needed is the price less the shares and extra received. An offer isn't money.
 
@@ -97,6 +97,7 @@ These go for the contractor's entries too.
 - A form for the contractor's money is out of date once any of his entries for that repair is added or voided. A neighbor's payment doesn't disturb it.
 - What's spent is one sum for the repair, whichever contractors are named. A refund needn't be in the name that was paid.
 - What's left to pay the contractor is the price less what's spent, or nothing if the repair is canceled.
+- A void that's refused because the contractor has had the money says to record what replaces it as a correction, and then void. Until then, the books count both.
 - A payment is only a correction if the treasurer chooses that, and its receipt says so.
 - A moved payment is a voided one, so its repair takes corrections from then on.
 - A move's form goes out of date from when it opens, even before the apartment was picked.

@@ -71,3 +71,20 @@ test "the treasurer follows the refusal's advice" with test_tabs {
       == ["Settled", "Owes EGP 200", "Covering EGP 600", "Owes EGP 400"]
   })
 }
+
+test "the advice and the form are in Arabic too" with test_tabs {
+  play(() => {
+    hoda = small_tower()
+    motor = funded_motor(hoda)
+    spend(hoda, motor, 1_000)
+    tab = hoda.open_tab("/repairs/{motor}?lang=ar")
+    tab.click(css(".accounts tbody tr:last-child button"))
+    expect tab.has_text(css("dialog"), "أو لتعويض دفعة مرتجعة")
+    tab.click("تراجع")
+    tab.click(css("[role=tab]:last-child"))
+    tab.click(css(".books .entries tbody tr:first-child button:last-child"))
+    tab.type(css("dialog input"), "مرتجعة")
+    tab.click(css("dialog .primary"))
+    expect tab.has_text(css("dialog"), "دفعةَ تصحيح، ثم ألغِ هذا القيد")
+  })
+}

@@ -150,7 +150,8 @@ fn Stake.without_receipt(self, amount: Amount) -> Stake fails Refusal {
 // ## Changes
 // `at` is the position of an apartment's stake.
 
-// None of a correction is surplus, so that a voided extra can go back in after late money.
+// None of a correction is surplus, so that a voided extra can go back in after late money, and
+// a bounced payment can be replaced before it's voided.
 pub fn Fund.receive(edit self, at: Size, amount: Amount, is_correction: Bool = false)
     fails Refusal {
   require at < @stakes.size

@@ -178,9 +178,10 @@ export mutation record(
   at = checked_position(db, treasurer, all, seen)
 
   Money { amount, method, note, is_correction } = money
-  if is_correction
-      and (direction is not :received or not has_voided_payment(db, treasurer, repair_id)) {
-    fail calls.invalid("Only a payment can be a correction, on a repair that has a voided payment.")
+  if is_correction and (direction is not :received or not takes_corrections(db, treasurer, all)) {
+    fail calls.invalid(
+      "Only a payment can be a correction, on a repair that has a voided payment or has anything spent."
+    )
   }
 
   apply(edit all.fund, at, direction, amount, is_correction) catch why {
@@ -239,11 +240,13 @@ fn changes_to(db: State, treasurer: Staff, repair_id: Str, apartment_id: Str) ->
     .sum(it => if it.apartment_id == apartment_id { changes_by(it.entry) } else { 0 })
 }
 
-fn has_voided_payment(db: State, treasurer: Staff, repair_id: Str) -> Bool {
-  claim result == is_correctable(db, repair_id)
+// Once anything is spent, a payment may have to be replaced before it can be voided.
+fn takes_corrections(db: State, treasurer: Staff, all: Books) -> Bool {
+  claim result == is_correctable(db, all.repair_id, all.fund)
 
-  access.entries(db, treasurer, repair_id)
-    .any(it => it.entry.direction is :received and it.entry.voiding is not none)
+  all.fund.spent > 0
+    or access.entries(db, treasurer, all.repair_id)
+      .any(it => it.entry.direction is :received and it.entry.voiding is not none)
 }
 
 fn apply(edit money: Fund, at: Size, direction: Direction, amount: Amount, is_correction: Bool) {
@@ -491,7 +494,7 @@ fn explain(refusal: Refusal, direction: Direction) -> CallError {
       "This apartment's repayments were deducted from this money, so what it has paid would go below zero. Void those repayments first."
     )
     (:already_spent, _) => calls.invalid(
-      "The contractor has been paid from this money, and what's spent can't be more than what's received. Record his refund, or the money that replaces this, first."
+      "The contractor has been paid from this money, and what's spent can't be more than what's received. Record the money that replaces it as a correction, and then void this. If he has given it back, record his refund instead."
     )
     (:too_much(most), :received) => calls.invalid(
       `An apartment can pay up to EGP 50,000,000 for a repair, so at most EGP {most} more can be recorded.`,

@@ -35,7 +35,9 @@ spec fn may_record(db: State, seen: Balance, direction: Direction, money: Money)
   stake = fund.stakes[at]
   is_as_seen(db, stake, seen)
     and (not money.is_correction
-      or (direction is :received and not fund.is_canceled and is_correctable(db, seen.repair_id)))
+      or (direction is :received
+        and not fund.is_canceled
+        and is_correctable(db, seen.repair_id, fund)))
     and match direction {
       :received => stake.paid + stake.surplus + stake.deducted + amount <= max_price
       :handed_back => stake.returned + amount <= fund.due(stake)
@@ -43,8 +45,8 @@ spec fn may_record(db: State, seen: Balance, direction: Direction, money: Money)
     }
 }
 
-spec fn is_correctable(db: State, repair_id: Str) -> Bool {
-  any id: Text {
+spec fn is_correctable(db: State, repair_id: Str, fund: Fund) -> Bool {
+  fund.spent > 0 or any id: Text {
     db.entries.row((repair_id, id)) is some(row)
       and opened(row).direction is :received
       and opened(row).voiding is not none

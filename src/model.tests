@@ -140,9 +140,8 @@ pub fn Model.record(
   is_correction: Bool,
 ) -> Bool {
   has_voided_payment = @receipts.any(it => it.direction is :received and it.is_voided)
-  if is_correction and (direction is not :received or @is_canceled or not has_voided_payment) {
-    return false
-  }
+  may_correct = not @is_canceled and (has_voided_payment or @spent() > 0)
+  if is_correction and (direction is not :received or not may_correct) { return false }
 
   fits = match direction {
     :received => amount <= @room_to_pay(floor)

@@ -445,9 +445,9 @@
   "text: Surplus to collect": "فائض جاهز للاستلام",
   "text: The repair didn't need it when it came, so it's due straight back.": "لم يكن الإصلاح يحتاجه عند وصوله، فهو مستحق لك فورًا.",
   "text: This is a correction": "هذه دفعة تصحيح",
-  "text: For putting back a voided payment. All of it beyond the share is extra, needed or not.": "لإعادة تسجيل دفعة أُلغي قيدها. كل ما فوق الحصة منها زيادة، احتاجها الإصلاح أم لا.",
+  "text: For putting back a voided payment, or replacing one that has bounced, before you void it. All of it beyond the share is extra, needed or not.": "لإعادة تسجيل دفعة أُلغي قيدها، أو لتعويض دفعة مرتجعة قبل إلغاء قيدها. كل ما فوق الحصة منها زيادة، احتاجها الإصلاح أم لا.",
   "text: Paid in, as a correction": "دفعة تصحيح",
-  "text: Only a payment can be a correction, on a repair that has a voided payment.": "التصحيح للدفعات فقط، وفي إصلاح أُلغي فيه قيد دفعة.",
+  "text: Only a payment can be a correction, on a repair that has a voided payment or has anything spent.": "التصحيح للدفعات فقط، وفي إصلاح أُلغي فيه قيد دفعة أو صُرف عليه شيء.",
   "text: This repair was canceled, so it takes no corrections.": "أُلغي هذا الإصلاح، فلا يقبل تصحيحًا.",
   "text: Press again to find out if this was saved. It won't be recorded twice.": "اضغط مرة أخرى لتعرف إن كان قد حُفظ. لن يُسجَّل مرتين.",
   "site/src/entries_table.Say.voided: Voided by {name} on {day}: {reason}": "ألغاه {name} في {day}: {reason}",
@@ -460,7 +460,7 @@
   "text: Only EGP {most} of the money received hasn't been spent.": "لم يبقَ من المستلَم دون صرف إلا {most} جنيه.",
   "text: Only EGP {most} of the price is left to pay. If the bill is higher, revise the price first.": "المتبقي من التكلفة {most} جنيه فقط. إن كانت الفاتورة أعلى فراجع التكلفة أولًا.",
   "text: The contractor has been paid EGP {spent}, so this can't be canceled. Record his refund, or revise the price down to what he keeps, so that everyone shares the loss.": "دُفع للمقاول {spent} جنيه، فلا يمكن الإلغاء. سجّل ما ردّه، أو راجع التكلفة وخفّضها إلى ما يحتفظ به، ليتقاسم الجميع الخسارة.",
-  "text: The contractor has been paid from this money, and what's spent can't be more than what's received. Record his refund, or the money that replaces this, first.": "دُفع للمقاول من هذا المال، ولا يجوز أن يزيد المصروف على المستلَم. سجّل أولًا ما ردّه، أو المبلغ الذي يحلّ محل هذا.",
+  "text: The contractor has been paid from this money, and what's spent can't be more than what's received. Record the money that replaces it as a correction, and then void this. If he has given it back, record his refund instead.": "دُفع للمقاول من هذا المال، ولا يجوز أن يزيد المصروف على المستلَم. سجّل المبلغ الذي يحلّ محله دفعةَ تصحيح، ثم ألغِ هذا القيد. وإن كان المقاول قد ردّه، فسجّل ما ردّه بدلًا من ذلك.",
   "text: This repair was canceled, so what's spent on it has to stay at nothing.": "أُلغي هذا الإصلاح، فيجب أن يبقى المصروف عليه صفرًا.",
   "text: Without this payment, more would be refunded than was paid. Void the refund first.": "دون هذه الدفعة يزيد المستردّ على المدفوع. ألغِ قيد الاسترداد أولًا.",
   "text: Without this refund, more than the price would be spent.": "دون هذا الاسترداد يزيد المصروف على التكلفة.",

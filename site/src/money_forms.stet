@@ -95,7 +95,7 @@ pub view RecordMoney(
           </label>
           <small class="muted">
             {translate(
-              "For putting back a voided payment. All of it beyond the share is extra, needed or not."
+              "For putting back a voided payment, or replacing one that has bounced, before you void it. All of it beyond the share is extra, needed or not."
             )}
           </small>
         </div>

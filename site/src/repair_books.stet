@@ -22,7 +22,8 @@ pub view RepairBooks(repair: Shown, debtors: List<Debtor>) {
   live totals = repair.summary.totals
   live odd_pounds = @totals.late - @totals.returned - debtors.sum(it => it.account.ready)
   live may_correct = not @totals.is_canceled
-    and (@lines else []).any(it => it.direction is :received and it.voided is not none)
+    and (@totals.spent > 0
+      or (@lines else []).any(it => it.direction is :received and it.voided is not none))
   var tab = Tab.apartments
 
   <div class="stack books">
