@@ -9,9 +9,11 @@ import ./ledger {
   account_of, covered_motor, needed, pay, recording, repay, return_surplus, voiding,
 }
 import ./main { play }
+import ./moves { cash_to_hold, funded_motor, moving }
 import ./offers { offering }
 import ./people { invited }
 import ./repairs { Details, add_motor, closing, small_tower }
+import ./revisions { revise_to }
 
 with scenarios
 
@@ -153,6 +155,92 @@ test "two treasurers who record the same surplus at once, in or out, record it o
     expect replies.count(reply => reply.status() == 200) == 1
     expect account_of(treasurers[0], motor, "101").surplus_ready
       == if is_incoming { 500 } else { 300 }
+  })
+}
+
+// ## Whose surplus a void takes
+
+// G1 has paid 100, 101 has paid 900, and 201 has paid its 300 this many times.
+fn repeated_motor(hoda: TestClient, times: Int) -> Text {
+  motor = funded_motor(hoda)
+  for _ in 0..times { pay(hoda, motor, "201", 300) }
+  motor
+}
+
+test "a move leaves an earlier payment's surplus, whether or not that was handed back" {
+  play(() => {
+    hoda = small_tower()
+    (motor, is_handed_back) = (repeated_motor(hoda, 2), each(true, false))
+    if is_handed_back { return_surplus(hoda, motor, "201", 300) }
+    revise_to(hoda, motor, 2_000)
+    pay(hoda, motor, "201", 300)
+    hoda.send(moving(hoda, motor, 0, "301"))
+    expect ["201", "301"].map(it => account_of(hoda, motor, it).unpaid) == [300, 500]
+    expect needed(hoda, motor) == 400
+    expect (account_of(hoda, motor, "201").surplus_ready, cash_to_hold(hoda))
+      == if is_handed_back { (0, 1_600) } else { (300, 1_900) }
+  })
+}
+
+test "a void takes its own surplus, and leaves an earlier payment's, even after a restart" {
+  play(() => {
+    hoda = small_tower()
+    motor = repeated_motor(hoda, 2)
+    return_surplus(hoda, motor, "201", 300)
+    revise_to(hoda, motor, 2_000)
+    pay(hoda, motor, "201", 1_000)
+    scenarios.kill()
+    scenarios.start([])
+    hoda.send(voiding(hoda, motor, 0))
+    expect (account_of(hoda, motor, "201").unpaid, needed(hoda, motor), cash_to_hold(hoda))
+      == (300, 700, 1_300)
+  })
+}
+
+test "a void takes later payments' surplus, oldest first, unless it has been handed back" {
+  play(() => {
+    hoda = small_tower()
+    thrice = repeated_motor(hoda, 3)
+    for newest in [2, 0] { hoda.send(voiding(hoda, thrice, newest)) }
+    payer = account_of(hoda, thrice, "201")
+    expect (payer.unpaid, payer.surplus, account_of(hoda, thrice, "101").ready) == (0, 0, 300)
+
+    twice = repeated_motor(hoda, 2)
+    return_surplus(hoda, twice, "201", 300)
+    for newest in [1, 2] {
+      expect hoda.send(voiding(hoda, twice, newest)) fails e
+        and e.message.contains("been handed surplus")
+    }
+  })
+}
+
+test "voiding extra from before an offer, after earlier surplus, lets later extra pay the offer" {
+  play(() => {
+    hoda = small_tower()
+    (motor, amr) = (overpaid_motor(hoda), resident("amr", ["101"]))
+    hoda.send(voiding(hoda, motor, 1))
+    pay(hoda, motor, "101", 100)
+    amr.send(offering(amr, motor, 50))
+    hoda.send(voiding(hoda, motor, 0))
+    payer = account_of(hoda, motor, "101")
+    expect (payer.extra, payer.surplus, payer.offered) == (400, 400, 50)
+    pay(hoda, motor, "101", 30)
+    expect totals(amr, motor).offered == 20
+  })
+}
+
+test "voiding a payment straight away puts an offer back, after surplus has stood in for extra" {
+  play(() => {
+    hoda = small_tower()
+    (motor, amr) = (add_motor(hoda), resident("amr", ["101"]))
+    pay(hoda, motor, "101", 500)
+    amr.send(offering(amr, motor, 50))
+    pay(hoda, motor, "301", 500)
+    pay(hoda, motor, "101", 500)
+    for newest in [1, 2] { hoda.send(voiding(hoda, motor, newest)) }
+    pay(hoda, motor, "101", 30)
+    hoda.send(voiding(hoda, motor, 0))
+    expect totals(amr, motor).offered == 50
   })
 }
 
