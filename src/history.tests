@@ -9,7 +9,7 @@ import ./apartments { listed }
 import ./books { Account, Totals }
 import ./contractor { Payment, Tally }
 import ./homes { resident }
-import ./ledger { Balance, Line, Money, OtherEnd, needed, recording, seen_balance }
+import ./ledger { Balance, Line, Money, OtherEnd, needed, recording, seen_balance, voiding }
 import ./main { no_form, play }
 import ./model { Model, Promise, Receipt, floors }
 import ./offers { Offer }
@@ -80,6 +80,38 @@ test "any run of repayments, revisions, offers and voids matches the model" (see
 
 test "any run of moves among repayments, revisions and spending matches the model" (seed: u32) {
   _ = play_history(seed, steps: around_deductions + [:move, :move, :spend], has_head_start: true)
+}
+
+// Revisions and neighbors' voids let an apartment that has surplus pay more that isn't.
+const around_surplus: List<Step> = [
+  :pay, :pay, :pay, :return_surplus, :revise, :revise, :offer, :void, :move,
+]
+
+test "any run of voids and moves among surplus matches the model" (seed: u32) {
+  _ = play_history(seed, steps: around_surplus)
+}
+
+test "voiding a payment straight after recording it is taken, and puts every figure back" (
+  seed: u32,
+) {
+  var rng = random.new(seed)
+  play(() => {
+    var tower = new_tower(has_head_start: seed % 2 == 0)
+    (hoda, id) = (tower.hoda, tower.repairs[0].id)
+    steps: List<Step> = around_surplus + [:repay, :spend, :mark]
+    for _ in 0..40 {
+      _ = tower.take_step(steps[rng.below(steps.size)], edit rng)
+      var model = copy tower.repairs[0]
+      (accounts, repair) = (accounts_of(hoda, id), hoda.send(Server.repairs.one(id)))
+      (floor, amount) = (rng.below(4), near(edit rng, [30, model.needed() + 30]))
+      if tower.record(edit model, floor, :received, amount, is_correction: rng.below(4) == 0) {
+        hoda.send(voiding(hoda, id, 0))
+        expect accounts_of(hoda, id) == accounts and hoda.send(Server.repairs.one(id)) == repair
+        expect model.void(model.receipts.size - 1)
+        tower.repairs[0] = model
+      }
+    }
+  })
 }
 
 // Drawn payments seldom get as far as a repayment, so those begin after these.
@@ -172,8 +204,8 @@ test "a void that's refused for what's spent is taken once any neighbors have re
       var trial = copy model
       payers = floors.filter(it => model.room_to_pay(it) >= line.amount)
       if trial.void(at) or payers.is_empty() { continue }
-      voiding = Server.ledger.void(id, line.id, "It bounced")
-      if not (hoda.send(voiding) fails e and e.message.starts_with("The contractor")) { continue }
+      bouncing = Server.ledger.void(id, line.id, "It bounced")
+      if not (hoda.send(bouncing) fails e and e.message.starts_with("The contractor")) { continue }
 
       var left = line.amount
       while left > 0 {
@@ -182,7 +214,7 @@ test "a void that's refused for what's spent is taken once any neighbors have re
         left -= amount
       }
 
-      hoda.send(voiding)
+      hoda.send(bouncing)
       expect needed(hoda, id) <= model.needed()
       expect hoda.send(Server.cash.to_hold()).repairs.last()?.cash == model.cash()
       return
@@ -413,10 +445,13 @@ fn agree<T: Owned>(client: TestClient, call: ExportCall<T>, is_taken: Bool) -> B
 
 // ## What everyone is sent
 
+fn accounts_of(treasurer: TestClient, repair_id: Str) -> List<Account> {
+  treasurer.send(Server.ledger.accounts(repair_id)).map(it => it.account)
+}
+
 fn Tower.expect_agreement(self) {
   for model in @repairs {
-    accounts = @hoda.send(Server.ledger.accounts(model.id)).map(it => it.account)
-    expect accounts == floors.map(floor => @account(model, floor))
+    expect accounts_of(@hoda, model.id) == floors.map(floor => @account(model, floor))
     expect_lines(@hoda.send(Server.ledger.of_repair(model.id)), model, floors)
     expect_public_record(@residents[0], model)
   }

@@ -5,8 +5,8 @@ import ../share/shares { Work }
 import ./repairs { Stage }
 import ./state { Direction, Flow }
 
-// `surplus` is how much of a payment was that when it came, and `surplus_voided` is how much of the
-// apartment's surplus its void took. `moved_from` and `moved_to` are the other apartment in a move.
+// `surplus` is how much of a payment is that now. `moved_from` and `moved_to` are the other
+// apartment in a move.
 pub data Receipt {
   floor: Int,
   direction: Direction,
@@ -14,7 +14,6 @@ pub data Receipt {
   is_correction: Bool = false,
   surplus: Int = 0,
   is_voided: Bool = false,
-  surplus_voided: Int = 0,
   is_deducted: Bool = false,
   moved_from: Int? = none,
   moved_to: Int? = none,
@@ -60,7 +59,7 @@ fn Model.total(self, floor: Int, direction: Direction) -> Int {
 }
 
 pub fn Model.surplus(self, floor: Int) -> Int {
-  @receipts.filter(it => it.floor == floor).sum(it => it.surplus - it.surplus_voided)
+  @receipts_of(floor).sum(it => it.surplus)
 }
 
 // How much more can be recorded for an apartment.
@@ -192,17 +191,22 @@ fn Model.settle_as(edit self, take left: Model) -> Bool {
 fn Model.strike_out(edit self, at: Int) {
   was = copy @receipts[at]
   (floor, extra) = (was.floor, @extra(was.floor))
-  surplus_voided = if was.direction is :received { min(was.amount, @surplus(floor)) } else { 0 }
-  @receipts[at] = Receipt { ..was, is_voided: true, surplus_voided }
+  @receipts[at].is_voided = true
+  if was.direction is not :received { return }
 
-  // Only extra that was recorded after an offer counts toward it, so the offer opens again as far
-  // as that has gone, but by no more than the extra that this void took.
-  Promise { earlier_receipts, kept, .. } = copy @promises[floor]
-  since = Model { ..self, receipts: @receipts[earlier_receipts..] }
-  still_kept = min(kept, min(@extra(floor), since.total(floor, :received)))
-  if was.direction is :received {
-    @promises[floor].kept = max(still_kept, kept - (extra - @extra(floor)))
+  // It takes from its own surplus, and then from that of later payments, oldest first.
+  var left = was.amount
+  for edit receipt in @receipts[at..] {
+    taken = if receipt.floor == floor { min(left, receipt.surplus) } else { 0 }
+    receipt.surplus -= taken
+    left -= taken
   }
+
+  // Voiding extra that was recorded after an offer opens it again. Voiding earlier extra doesn't,
+  // but for what the apartment's share then needs.
+  Promise { earlier_receipts, kept, .. } = copy @promises[floor]
+  reopened = if at >= earlier_receipts { extra - @extra(floor) } else { 0 }
+  @promises[floor].kept = (kept - reopened).clamp(0, @extra(floor))
 }
 
 pub fn Model.offer(edit self, floor: Int, amount: Int) -> Bool {
