@@ -69,7 +69,9 @@ These go for the contractor's entries too.
 - A form for an apartment's money, or for a move to it, is **out of date** once any of its entries on that repair has been added, voided or moved, even if its figures are back as they were, or once a revision has changed those. It then saves nothing, however often it's pressed. Neighbors' entries don't disturb it.
 - An entry is never edited or removed. A wrong one is voided, with a reason, and stays in view.
 - A receipt keeps the name that its treasurer had at the time. A voided one also says who voided it, by their name then, and on what day. Entries from before names were saved show today's.
-- Voiding a payment takes its amount from that apartment's surplus first. A neighbor's void never turns surplus into extra.
+- Voiding or moving a payment takes its amount from its own surplus, then from that of the apartment's later payments, oldest first, and then from share and extra. A neighbor's void never turns surplus into extra.
+- A void or a move never touches surplus from an earlier payment. README.md has the exception, for payments that an early release saved.
+- Voiding a payment straight after recording it is always taken, and puts every apartment's figures back as they were, including its offer.
 - Voiding a deducted repayment adds it back to what was paid. A void never takes what was paid below zero.
 - An apartment that has an entry, even a voided one, can't be removed.
 - Each apartment's account equals its entries that aren't voided, and so does what's spent.
@@ -86,6 +88,7 @@ These go for the contractor's entries too.
 - Only an apartment that has a share in a repair can offer or pay extra for it.
 - An offer can't be more than is still needed after the apartment's own share and the neighbors' offers. It can always be lowered or taken back, and a treasurer can clear it. It lapses while the repair is fully funded.
 - Extra counts toward an offer if it's recorded after it, even when it replaces a voided entry. Voiding that extra opens the offer again. Voiding earlier extra leaves the offer as it is, and so does a void that only takes surplus.
+- It's the voided payment's own time that counts there, even if its surplus has since taken the place of an earlier payment's extra.
 - Voiding a deducted repayment leaves an offer as it is, since no new money has come in.
 - An offer from the first release was saved as one sum with the extra paid before it. Voiding that extra still adds it to such an offer, until the offer is changed or cleared.
 - A payment can't be voided while that would leave someone holding more extra or surplus than they're due, even if it has bounced. What they were handed has to be voided first.

@@ -4,6 +4,7 @@ part fund_promises
 
 import server/store
 import ../share/values { Amount, Floor, Pounds, max_apartments, max_price }
+import ./earlier_surplus { EarlierSurplus }
 
 // One apartment's part in a repair. `paid` is its share and its extra, and `returned` is what the
 // treasurer has handed back of that. Its surplus is kept apart from both, so it's in no total.
@@ -17,6 +18,7 @@ pub data Stake {
   surplus: Pounds = 0,
   surplus_returned: Pounds = 0,
   deducted: Pounds = 0,
+  earlier_surplus: EarlierSurplus = EarlierSurplus(),
 }
 
 pub fn Stake.unpaid(self) -> Pounds { max(0, @share - @paid) }
@@ -41,6 +43,7 @@ pub type Fund {
   // Nobody has been handed back more than they're due.
   claim is_within_dues(@price, @stakes, @is_canceled)
   claim @stakes.all(stake => stake.surplus_returned <= stake.surplus)
+  claim @stakes.all(stake => stake.earlier_surplus.is_within(stake.surplus))
 
   // What's spent never exceeds the price or the money received, and is nothing once it's canceled.
   claim @spent == 0
@@ -72,6 +75,7 @@ pub fn Fund.new(price: Amount, take stakes: Stakes) -> Fund {
   require stakes.sum(stake => stake.share) == price
   require stakes.all(stake => stake.paid == 0 and stake.returned == 0 and stake.deducted == 0)
   require stakes.all(stake => stake.surplus == 0 and stake.surplus_returned == 0)
+  require stakes.all(stake => stake.earlier_surplus.is_within(0))
 
   claim result.price == price and result.stakes == stakes and not result.is_canceled
   claim result.spent == 0
@@ -132,27 +136,37 @@ fn Fund.most_usable(self, stakes: Stakes, at: Size) -> Int {
 }
 
 // Whatever is beyond `usable` is surplus.
-fn Stake.with_receipt(self, amount: Amount, usable: Int) -> Stake fails Refusal {
+fn Stake.with_receipt(self, id: Str, amount: Amount, usable: Int) -> Stake fails Refusal {
   most = max_price - @recorded()
   if amount > most { fail Refusal.too_much(most) }
   used = min(amount, usable)
-  Stake { ..self, paid: @paid + used, surplus: @surplus + (amount - used) }
+  Stake {
+    ..self,
+    paid: @paid + used,
+    surplus: @surplus + (amount - used),
+    earlier_surplus: @earlier_surplus.with_payment(id, @surplus),
+  }
 }
 
-// The amount comes from its surplus first.
-fn Stake.without_receipt(self, amount: Amount) -> Stake fails Refusal {
-  if amount > @paid + @surplus { fail Refusal.already_deducted }
-  from_surplus = min(amount, @surplus)
+// The amount comes first from its surplus, apart from that of earlier payments.
+fn Stake.without_receipt(self, id: Str, amount: Amount) -> Stake fails Refusal {
+  from_surplus = min(amount, @surplus - @earlier_surplus.before(id))
+  if amount > @paid + from_surplus { fail Refusal.already_deducted }
   if @surplus_returned > @surplus - from_surplus { fail Refusal.surplus_handed_back }
-  Stake { ..self, paid: @paid - (amount - from_surplus), surplus: @surplus - from_surplus }
+  Stake {
+    ..self,
+    paid: @paid - (amount - from_surplus),
+    surplus: @surplus - from_surplus,
+    earlier_surplus: @earlier_surplus.without_payment(id, from_surplus),
+  }
 }
 
 // ## Changes
-// `at` is the position of an apartment's stake.
+// `at` is the position of an apartment's stake, and `id` is that of a payment's entry.
 
 // None of a correction is surplus, so that a voided extra can go back in after late money, and
 // a bounced payment can be replaced before it's voided.
-pub fn Fund.receive(edit self, at: Size, amount: Amount, is_correction: Bool = false)
+pub fn Fund.receive(edit self, at: Size, id: Str, amount: Amount, is_correction: Bool = false)
     fails Refusal {
   require at < @stakes.size
 
@@ -162,7 +176,7 @@ pub fn Fund.receive(edit self, at: Size, amount: Amount, is_correction: Bool = f
     == (was.paid + was.surplus + was.deducted + amount <= max_price
       and not (is_correction and old @is_canceled))
   claim if succeeds {
-    @moves_just(old self, at, Move { paid: amount - surplus, surplus })
+    @moves_just(old self, at, payment_of(was, id, amount, surplus))
   } else {
     self == old self
   }
@@ -180,7 +194,7 @@ pub fn Fund.receive(edit self, at: Size, amount: Amount, is_correction: Bool = f
   if is_correction and @is_canceled { fail Refusal.canceled }
   usable = if is_correction { amount } else { @most_usable(@stakes, at) }
   spec earlier = @stakes
-  @stakes[at] = @stakes[at].with_receipt(amount, usable)
+  @stakes[at] = @stakes[at].with_receipt(id, amount, usable)
   proof paying_lowers_no_due(@price, earlier, @stakes, at)
 }
 
@@ -216,34 +230,42 @@ pub fn Fund.hand_back_surplus(edit self, at: Size, amount: Amount) fails Refusal
   @stakes[at].surplus_returned += amount
 }
 
-// Takes back a payment that was recorded by mistake, from the apartment's surplus first.
-pub fn Fund.undo_receipt(edit self, at: Size, amount: Amount) fails Refusal {
+// Takes back a payment that was recorded by mistake.
+pub fn Fund.undo_receipt(edit self, at: Size, id: Str, amount: Amount) fails Refusal {
   require at < @stakes.size
 
-  spec undone = after_void((old @stakes)[at], amount)
-  claim succeeds == may_undo_receipt(old self, at, amount)
+  spec undone = after_void((old @stakes)[at], id, amount)
+  claim succeeds == may_undo_receipt(old self, at, id, amount)
   claim if succeeds { @differs_only_at(old self, at, undone) } else { self == old self }
+  claim @keeps_earlier_surplus(old self, at, id)
 
   var corrected = copy @stakes
-  corrected[at] = corrected[at].without_receipt(amount)
+  corrected[at] = corrected[at].without_receipt(id, amount)
   proof dues_follow_the_rule(@price, corrected, @is_canceled)
   if not is_within_dues(@price, corrected, @is_canceled) { fail Refusal.already_handed_back }
   if received_from(corrected) < @spent { fail Refusal.already_spent }
   @stakes = corrected
 }
 
-// Takes back a payment, and gives it to another apartment. What's due is only checked at the end.
-// What's spent needs no check, since no more is needed than before.
-pub fn Fund.move_receipt(edit self, from: Size, to: Size, amount: Amount) fails Refusal {
+// Takes back a payment, and gives it to another apartment as `new_id`. What's due is only checked
+// at the end. What's spent needs no check, since no more is needed than before.
+pub fn Fund.move_receipt(edit self, from: Size, to: Size, id: Str, new_id: Str, amount: Amount)
+    fails Refusal {
   require from < @stakes.size and to < @stakes.size and from != to
 
-  claim succeeds == may_move_receipt(old self, from, to, amount)
-  claim if succeeds { @is_move_of(old self, from, to, amount) } else { self == old self }
+  claim succeeds == may_move_receipt(old self, from, to, id, amount)
+  claim if succeeds {
+    @is_move_of(old self, from, to, id, new_id, amount)
+  } else {
+    self == old self
+  }
+
   claim @is_no_worse_than(old self)
+  claim @keeps_earlier_surplus(old self, from, id)
 
   var corrected = copy @stakes
-  corrected[from] = corrected[from].without_receipt(amount)
-  corrected[to] = corrected[to].with_receipt(amount, @most_usable(corrected, to))
+  corrected[from] = corrected[from].without_receipt(id, amount)
+  corrected[to] = corrected[to].with_receipt(new_id, amount, @most_usable(corrected, to))
   proof dues_follow_the_rule(@price, corrected, @is_canceled)
   if not is_within_dues(@price, corrected, @is_canceled) { fail Refusal.already_handed_back }
   @stakes = corrected

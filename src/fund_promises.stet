@@ -99,13 +99,14 @@ pub spec fn Fund.spends_just(self, earlier: Fund, amount: Int) -> Bool {
     and @deducted_before == earlier.deducted_before
 }
 
-// How far each of a stake's totals goes up.
+// How far each of a stake's totals goes up, and what its earlier surplus becomes if that changes.
 pub spec data Move {
   paid: Int = 0,
   returned: Int = 0,
   surplus: Int = 0,
   surplus_returned: Int = 0,
   deducted: Int = 0,
+  earlier_surplus: EarlierSurplus? = none,
 }
 
 // Whether this is `earlier` with one stake's totals moved, and nothing else changed.
@@ -119,9 +120,11 @@ pub spec fn Fund.moves_just(self, earlier: Fund, at: Size, move: Move) -> Bool {
     and now.surplus == was.surplus + move.surplus
     and now.surplus_returned == was.surplus_returned + move.surplus_returned
     and now.deducted == was.deducted + move.deducted
+    and now.earlier_surplus == (move.earlier_surplus else was.earlier_surplus)
 }
 
-// The rest are the rules as NOTES.md gives them, with none of the code's helpers.
+// The rest are the rules as NOTES.md gives them. Of the code's helpers they only use those of
+// EarlierSurplus, which have their own claims.
 
 // The part of a payment that goes past both the apartment's share and the price.
 pub spec fn surplus_in(fund: Fund, stake: Stake, amount: Int) -> Int {
@@ -135,9 +138,33 @@ spec fn surplus_beyond(fund: Fund, received: Int, stake: Stake, amount: Int) -> 
   max(0, min(amount, min(past_share, past_price)))
 }
 
-pub spec fn after_void(stake: Stake, amount: Amount) -> Stake {
-  if amount <= stake.surplus { return Stake { ..stake, surplus: stake.surplus - amount } }
-  Stake { ..stake, surplus: 0, paid: max(0, stake.paid + stake.surplus - amount) }
+// All the surplus that the apartment has by then is from earlier payments.
+pub spec fn payment_of(stake: Stake, id: Str, amount: Int, surplus: Int) -> Move {
+  earlier_surplus = stake.earlier_surplus.with_payment(id, stake.surplus)
+  Move { paid: amount - surplus, surplus, earlier_surplus }
+}
+
+// The surplus that's from this payment, or from later ones.
+pub spec fn surplus_since(stake: Stake, id: Str) -> Pounds {
+  max(0, stake.surplus - stake.earlier_surplus.before(id))
+}
+
+pub spec fn after_void(stake: Stake, id: Str, amount: Amount) -> Stake {
+  taken = min(amount, surplus_since(stake, id))
+  Stake {
+    ..stake,
+    paid: max(0, stake.paid + taken - amount),
+    surplus: stake.surplus - taken,
+    earlier_surplus: stake.earlier_surplus.without_payment(id, taken),
+  }
+}
+
+// Whether this apartment still has all the surplus from before this payment, and no other has lost
+// any.
+pub spec fn Fund.keeps_earlier_surplus(self, earlier: Fund, at: Size, id: Str) -> Bool {
+  @stakes.size == earlier.stakes.size and every i, was in earlier.stakes {
+    @stakes[i].surplus >= if i == at { was.earlier_surplus.before(id) } else { was.surplus }
+  }
 }
 
 pub spec fn may_revise(fund: Fund, price: Int) -> Bool {
@@ -157,6 +184,7 @@ pub spec fn Fund.is_revision_of(self, earlier: Fund) -> Bool {
     (now, deduction) = (@stakes[i], if do_stand { 0 } else { was.returned })
     (now.apartment_id == was.apartment_id and now.floor == was.floor)
       and (now.surplus == was.surplus and now.surplus_returned == was.surplus_returned)
+      and now.earlier_surplus == was.earlier_surplus
       and now.paid == was.paid - deduction
       and now.returned == was.returned - deduction
       and now.deducted == was.deducted + deduction
@@ -189,21 +217,21 @@ pub spec fn may_have_spent(fund: Fund, spent: Int) -> Bool {
 
 // Whether a payment can go, and leave nobody holding more than they're due, and enough received for
 // what's spent.
-pub spec fn may_undo_receipt(fund: Fund, at: Size, amount: Amount) -> Bool {
+pub spec fn may_undo_receipt(fund: Fund, at: Size, id: Str, amount: Amount) -> Bool {
   stake = fund.stakes.get(at) else return false
-  left = fund.stakes.with_item_at(at, after_void(stake, amount))
-  amount <= stake.paid + stake.surplus
+  left = fund.stakes.with_item_at(at, after_void(stake, id, amount))
+  amount <= stake.paid + surplus_since(stake, id)
     and nobody_holds_too_much(fund.price, left, fund.is_canceled)
     and fund.spent <= left.sum(it => it.paid)
 }
 
 // The stakes after a void, and then a payment that's split by what's needed without the old one.
 // It's none if that takes what was paid below zero, or an apartment past its limit.
-spec fn after_move(fund: Fund, from: Size, to: Size, amount: Amount) -> [Stake]? {
+spec fn after_move(fund: Fund, from: Size, to: Size, id: Str, amount: Amount) -> [Stake]? {
   (loser, gainer) = (try fund.stakes.get(from), try fund.stakes.get(to))
-  if amount > loser.paid + loser.surplus { return none }
+  if amount > loser.paid + surplus_since(loser, id) { return none }
   if gainer.paid + gainer.surplus + gainer.deducted + amount > max_price { return none }
-  left = fund.stakes.with_item_at(from, after_void(loser, amount))
+  left = fund.stakes.with_item_at(from, after_void(loser, id, amount))
   surplus = surplus_beyond(fund, left.sum(it => it.paid), gainer, amount)
   left.with_item_at(to, Stake {
     ..gainer,
@@ -213,16 +241,26 @@ spec fn after_move(fund: Fund, from: Size, to: Size, amount: Amount) -> [Stake]?
 }
 
 // Whether the end result keeps to the limits on a void and on a payment.
-pub spec fn may_move_receipt(fund: Fund, from: Size, to: Size, amount: Amount) -> Bool {
-  after_move(fund, from, to, amount) is some(moved)
+pub spec fn may_move_receipt(fund: Fund, from: Size, to: Size, id: Str, amount: Amount) -> Bool {
+  after_move(fund, from, to, id, amount) is some(moved)
     and nobody_holds_too_much(fund.price, moved, fund.is_canceled)
     and fund.spent <= moved.sum(it => it.paid)
 }
 
 // Whether this is `earlier` with a payment moved, and nothing else changed.
-pub spec fn Fund.is_move_of(self, earlier: Fund, from: Size, to: Size, amount: Amount) -> Bool {
-  after_move(earlier, from, to, amount) is some(moved)
-    and @stakes == moved
+pub spec fn Fund.is_move_of(
+  self,
+  earlier: Fund,
+  from: Size,
+  to: Size,
+  id: Str,
+  new_id: Str,
+  amount: Amount,
+) -> Bool {
+  gainer = earlier.stakes.get(to) else return false
+  earlier_surplus = gainer.earlier_surplus.with_payment(new_id, gainer.surplus)
+  after_move(earlier, from, to, id, amount) is some(moved)
+    and @stakes == moved.with_item_at(to, Stake { ..moved[to], earlier_surplus })
     and @price == earlier.price
     and @is_canceled == earlier.is_canceled
     and @spent == earlier.spent

@@ -5,11 +5,14 @@ import calls { CallError, Seen }
 import fields
 import server/backend { Staff, Tx, User }
 import ../share/forms { FormId }
-import ../share/values { Amount, Note, Reason, max_price }
+import ../share/values { Amount, Note, Pounds, Reason, max_price }
 import ./access { FoundEntry }
 import ./account
 import ./books { Account, Books }
-import ./fund { Fund, Refusal, Move, Stake, may_move_receipt, may_undo_receipt, surplus_in }
+import ./fund {
+  Fund, Refusal, Move, Stake, may_move_receipt, may_undo_receipt, payment_of, surplus_in,
+  surplus_since,
+}
 import ./state { Apartment, Direction, Entry, Method, Repair, State, Voiding, opened }
 
 // ## Reading
@@ -152,14 +155,20 @@ export mutation record(
   spec whose = seen.value
   claim succeeds == may_record(old db, whose, direction, money)
   claim if succeeds {
-    moves_just(old db, db, whose.repair_id, whose.apartment_id, :recorded(direction, money))
-      and identical(db, State { ..old db, funds: db.funds, entries: db.entries })
+    identical(db, State { ..old db, funds: db.funds, entries: db.entries })
   }
 
   // It adds one entry, with what was typed, in the name that whoever called has now.
   claim if succeeds {
     any id: Text {
       not (old db).entries.has((whose.repair_id, id))
+        and moves_just(
+          old db,
+          db,
+          whose.repair_id,
+          whose.apartment_id,
+          :recorded(id, direction, money),
+        )
         and saves_just(old db, db, (whose.repair_id, id), whose.apartment_id, Entry {
           direction,
           amount: money.amount,
@@ -184,7 +193,8 @@ export mutation record(
     )
   }
 
-  apply(edit all.fund, at, direction, amount, is_correction) catch why {
+  id = tx.new_id()
+  apply(edit all.fund, at, id, direction, amount, is_correction) catch why {
     fail explain(why, direction)
   }
 
@@ -199,13 +209,13 @@ export mutation record(
     recorder_name: db.names.get(tx.user_id),
   }
 
-  id = tx.new_id()
   spec added = entry
   db.add_entry(repair_id, id, apartment_id, entry)
   db.put_fund(repair_id, all.fund)
 
   // This is the entry that the last claim asks for, which is slow to find without being told.
   prove not (old db).entries.has((repair_id, id))
+    and moves_just(old db, db, repair_id, apartment_id, :recorded(id, direction, money))
     and saves_just(old db, db, (repair_id, id), apartment_id, added)
 }
 
@@ -249,9 +259,16 @@ fn takes_corrections(db: State, treasurer: Staff, all: Books) -> Bool {
       .any(it => it.entry.direction is :received and it.entry.voiding is not none)
 }
 
-fn apply(edit money: Fund, at: Size, direction: Direction, amount: Amount, is_correction: Bool) {
+fn apply(
+  edit money: Fund,
+  at: Size,
+  entry_id: Str,
+  direction: Direction,
+  amount: Amount,
+  is_correction: Bool,
+) {
   match direction {
-    :received => money.receive(at, amount, is_correction: is_correction)
+    :received => money.receive(at, entry_id, amount, is_correction: is_correction)
     :handed_back => money.hand_back(at, amount)
     :surplus_handed_back => money.hand_back_surplus(at, amount)
   }
@@ -259,7 +276,7 @@ fn apply(edit money: Fund, at: Size, direction: Direction, amount: Amount, is_co
 
 fn undo(edit money: Fund, at: Size, entry_id: Str, direction: Direction, amount: Amount) {
   match direction {
-    :received => money.undo_receipt(at, amount)
+    :received => money.undo_receipt(at, entry_id, amount)
     :handed_back if entry_id < money.deducted_before => money.undo_deduction(at, amount)
     :handed_back => money.undo_hand_back(at, amount)
     :surplus_handed_back => money.undo_hand_back_surplus(at, amount)
@@ -320,7 +337,7 @@ export mutation void(
     fail explain(why, entry.direction)
   }
 
-  adjust_offer(edit db, treasurer, all, at, entry_id, extra)
+  adjust_offer(edit db, all, at, entry_id, extra)
   voiding = Voiding {
     reason,
     voided_at: tx.now,
@@ -356,7 +373,7 @@ export mutation move(
   }
 
   claim if succeeds and (old db).entries.row(key) is some(row) {
-    hands_over(old db, db, row, whose)
+    hands_over(old db, db, entry_id, row, whose)
   }
 
   claim if succeeds and (old db).entries.row(key) is some(row) {
@@ -387,10 +404,14 @@ export mutation move(
 
   spec earlier = all.fund
   extra = all.fund.stakes[from].extra()
-  all.fund.move_receipt(from, to, entry.amount) catch why { fail explain_move(why) }
+  new_id = tx.new_id()
+  all.fund.move_receipt(from, to, entry_id, new_id, entry.amount) catch why {
+    fail explain_move(why)
+  }
+
   spec later = all.fund
-  adjust_offer(edit db, treasurer, all, from, entry_id, extra)
-  replace_entry(edit db, edit tx, found, apartment_id)
+  adjust_offer(edit db, all, from, entry_id, extra)
+  replace_entry(edit db, tx, found, new_id, apartment_id)
   db.put_fund(repair_id, all.fund)
 
   // The claims look up both apartments by their ids, and find them where the code did.
@@ -402,16 +423,17 @@ export mutation move(
   prove offer_follows(old db, db, key, later.stakes[from], extra)
 }
 
-// Voids a payment as moved, and adds one like it for this apartment.
-fn replace_entry(edit db: State, edit tx: Tx, found: FoundEntry, apartment_id: Str) {
+// Voids a payment as moved, and adds one like it for this apartment, with this id.
+fn replace_entry(edit db: State, tx: Tx, found: FoundEntry, id: Str, apartment_id: Str) {
   spec key = (found.repair_id, found.id)
   proved require db.entries.row(key) is some(row)
     and row.owner == found.apartment_id
     and opened(row) == found.entry
   claim identical(db, State { ..old db, entries: db.entries })
   claim replaces_entry(old db, db, key, apartment_id, tx.now, tx.user_id)
+  claim replacement_of(db, key) == id
 
-  (entry, id, name) = (found.entry, tx.new_id(), db.names.get(tx.user_id))
+  (entry, name) = (found.entry, db.names.get(tx.user_id))
   voiding = Voiding {
     reason: moved_reason,
     voided_at: tx.now,
@@ -437,14 +459,7 @@ fn replace_entry(edit db: State, edit tx: Tx, found: FoundEntry, apartment_id: S
 const moved_reason = "Moved to another apartment"
 
 // Brings any offer up to date once a void has changed the stake at `at`, which had this much extra.
-fn adjust_offer(
-  edit db: State,
-  treasurer: Staff,
-  all: Books,
-  at: Size,
-  voided_id: Str,
-  had_extra: Int,
-) {
+fn adjust_offer(edit db: State, all: Books, at: Size, voided_id: Str, had_extra: Pounds) {
   proved require at < all.fund.stakes.size
   proved require every id: Text { all.offers.get(id) == access.offer_by(db, all.repair_id, id) }
   claim identical(db, State { ..old db, offers: db.offers })
@@ -452,33 +467,11 @@ fn adjust_offer(
 
   stake = all.fund.stakes[at]
   offer = all.offers.get(stake.apartment_id) else return
-  earlier = paid_before(db, treasurer, all.repair_id, stake.apartment_id, offer.id, voided_id)
   db.put_offer(
     all.repair_id,
     stake.apartment_id,
-    offer.after_void(had_extra - stake.extra(), earlier - stake.deducted - stake.share),
+    offer.after_void(voided_id, had_extra, stake.extra()),
   )
-}
-
-// The sum of an apartment's payments from before an offer, but for those that are being or have
-// been voided.
-fn paid_before(
-  db: State,
-  treasurer: Staff,
-  repair_id: Str,
-  apartment_id: Str,
-  offer_id: Str,
-  voided_id: Str,
-) -> Int {
-  claim result == earlier_payments(db, (repair_id, voided_id), apartment_id, offer_id)
-
-  access.entries(db, treasurer, repair_id)
-    .filter(it => it.apartment_id == apartment_id and it.id < offer_id and it.id != voided_id)
-    .sum(it => if it.entry.direction is :received and it.entry.voiding is none {
-      Int(it.entry.amount)
-    } else {
-      0
-    })
 }
 
 fn explain(refusal: Refusal, direction: Direction) -> CallError {

@@ -60,24 +60,25 @@ spec fn may_void(db: State, repair_id: Str, entry_id: Str) -> Bool {
   fund = fund_in(db, repair_id) else return false
   at = position_in(fund, row.owner) else return false
   entry.voiding is none
-    and (entry.direction is not :received or may_undo_receipt(fund, at, entry.amount))
+    and (entry.direction is not :received or may_undo_receipt(fund, at, entry_id, entry.amount))
 }
 
-type Event = recorded(direction: Direction, money: Money) | voided(id: Text, entry: Entry)
+type Event = recorded(id: Text, direction: Direction, money: Money) | voided(id: Text, entry: Entry)
 
 // What recording or voiding does to the totals of the apartment that has this stake.
 spec fn move_for(fund: Fund, stake: Stake, event: Event) -> Move {
   match event {
-    :recorded(:received, money) => {
+    :recorded(id, :received, money) => {
       surplus = if money.is_correction { 0 } else { surplus_in(fund, stake, money.amount) }
-      Move { paid: money.amount - surplus, surplus }
+      payment_of(stake, id, money.amount, surplus)
     }
-    :recorded(:handed_back, money) => Move { returned: money.amount }
-    :recorded(:surplus_handed_back, money) => Move { surplus_returned: money.amount }
+    :recorded(_, :handed_back, money) => Move { returned: money.amount }
+    :recorded(_, :surplus_handed_back, money) => Move { surplus_returned: money.amount }
     :voided(id, entry) => match entry.direction {
-      :received => Move {
-        surplus: -min(entry.amount, stake.surplus),
-        paid: -max(0, entry.amount - stake.surplus),
+      :received => {
+        taken = min(entry.amount, surplus_since(stake, id))
+        earlier_surplus = stake.earlier_surplus.without_payment(id, taken)
+        Move { paid: taken - entry.amount, surplus: -taken, earlier_surplus }
       }
       :handed_back if id < fund.deducted_before => Move {
         paid: entry.amount,
@@ -123,21 +124,10 @@ spec fn stake_in(db: State, repair_id: Str, apartment_id: Str) -> Stake? {
   fund.stakes[try position_in(fund, apartment_id)]
 }
 
-// What an apartment's payments from before an offer come to, once this entry is voided. It reads
-// the saved rows itself, so that a slip in `paid_before` or `access.entries` can't pass the claim.
-spec fn earlier_payments(db: State, voided: (Text, Text), apartment_id: Str, offer_id: Str) -> Int {
-  db.entries.all().under(voided.0).to_list().sum(((key, row)) => {
-    entry = opened(row)
-    stands = entry.voiding is none and key.1 != voided.1
-    is_theirs = row.owner == apartment_id and entry.direction is :received
-    if stands and is_theirs and key.1 < offer_id { Int(entry.amount) } else { 0 }
-  })
-}
-
 // Whether the offers are as they were, but for the extra that this apartment had paid before
-// offering. That falls to what its earlier payments still come to beyond its share and deduction,
-// and by no more than the extra that it has lost. So a void that only takes surplus leaves the
-// offer alone. It rises by any extra that's added back, so that doesn't count toward the offer.
+// offering. That loses what the void of an earlier entry takes. The void of a later one first takes
+// what was paid toward the offer. So a void that only takes surplus leaves the offer alone. Extra
+// that's added back doesn't count toward the offer.
 spec fn keeps_offers(before: State, after: State, key: (Text, Text), apartment_id: Str) -> Bool {
   earlier = stake_in(before, key.0, apartment_id) else return false
   later = stake_in(after, key.0, apartment_id) else return false
@@ -161,9 +151,8 @@ spec fn offer_follows(
     ) {
       (none, none) => true
       (some(was), some(now)) => {
-        standing =
-          earlier_payments(before, key, apartment_id, was.id) - later.deducted - later.share
-        taken_back = min(lost, max(0, was.extra_before - standing))
+        paid_toward = if key.1 < was.id { 0 } else { max(0, had_extra - was.extra_before) }
+        taken_back = if lost <= 0 { lost } else { max(0, lost - paid_toward) }
         now.id == was.id
           and now.amount == was.amount
           and now.extra_before == max(0, was.extra_before - taken_back)
@@ -184,17 +173,28 @@ spec fn may_move(db: State, entry_id: Str, seen: Balance) -> Bool {
   (entry.direction is :received and entry.voiding is none)
     and row.owner != seen.apartment_id
     and is_as_seen(db, fund.stakes[to], seen)
-    and may_move_receipt(fund, from, to, entry.amount)
+    and may_move_receipt(fund, from, to, entry_id, entry.amount)
+}
+
+spec fn replacement_of(db: State, key: (Text, Text)) -> Text? {
+  opened(try db.entries.row(key)).voiding?.moved_to
 }
 
 // Whether this entry's money has gone from its apartment to the chosen one, and no other has moved.
-spec fn hands_over(before: State, after: State, row: Private<Entry>, chosen: Balance) -> Bool {
+spec fn hands_over(
+  before: State,
+  after: State,
+  id: Str,
+  row: Private<Entry>,
+  chosen: Balance,
+) -> Bool {
   was = fund_in(before, chosen.repair_id) else return false
   now = fund_in(after, chosen.repair_id) else return false
   from = position_in(was, row.owner) else return false
   to = position_in(was, chosen.apartment_id) else return false
+  new_id = replacement_of(after, (chosen.repair_id, id)) else return false
   after.funds.differs_only_at(before.funds, chosen.repair_id)
-    and now.is_move_of(was, from, to, opened(row).amount)
+    and now.is_move_of(was, from, to, id, new_id, opened(row).amount)
 }
 
 // Whether this entry is voided, and a new one for that apartment has its amount, method and note.

@@ -58,9 +58,7 @@ fn Model.total(self, floor: Int, direction: Direction) -> Int {
     .sum(it => it.amount)
 }
 
-pub fn Model.surplus(self, floor: Int) -> Int {
-  @receipts_of(floor).sum(it => it.surplus)
-}
+pub fn Model.surplus(self, floor: Int) -> Int { @receipts_of(floor).sum(it => it.surplus) }
 
 // How much more can be recorded for an apartment.
 pub fn Model.room_to_pay(self, floor: Int) -> Int { 50_000_000 - @total(floor, :received) }

@@ -19,19 +19,14 @@ pub fn Pledge.left(self, extra: Pounds) -> Pounds {
   max(0, @amount - max(0, extra - @extra_before))
 }
 
-// The offer after a void has taken `extra_lost` from its apartment. `extra_standing` is how far the
-// payments from before the offer, less any deduction, now go beyond its share. Any of
-// `extra_before` that they no longer account for goes first, so that voiding one of them leaves the
-// offer as it is.
-pub fn Pledge.after_void(self, extra_lost: Int, extra_standing: Int) -> Pledge {
+// The offer after an entry's void has taken its apartment's extra from `had_extra` to `extra`.
+pub fn Pledge.after_void(self, entry_id: Str, had_extra: Pounds, extra: Pounds) -> Pledge {
+  shifted = max(0, @extra_before + extra - had_extra)
+
   // Voiding a deducted repayment gives extra back. That was paid before the revision, which cleared
   // the offers, and so before this one.
-  if extra_lost < 0 {
-    return Pledge { ..self, extra_before: @extra_before - extra_lost }
-  }
+  if entry_id < @id or extra > had_extra { return Pledge { ..self, extra_before: shifted } }
 
-  Pledge {
-    ..self,
-    extra_before: extra_standing.clamp(max(0, @extra_before - extra_lost), @extra_before),
-  }
+  // A later entry's void first takes what was paid toward the offer.
+  Pledge { ..self, extra_before: extra.clamp(shifted, @extra_before) }
 }

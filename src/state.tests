@@ -84,7 +84,7 @@ fn cash(amount: Int) -> Entry {
 fn put_pump(edit db: State, price: Int, paid: Int) {
   var fund = fund_for(price)
   if paid > 0 {
-    fund.receive(0, paid) catch _ { panic("that's within its share") }
+    fund.receive(0, "new", paid) catch _ { panic("that's within its share") }
   }
 
   db.put_fund("pump", fund)
@@ -137,7 +137,7 @@ test "surplus, and what's handed back of it, has to equal the entries too" {
   (has_payment, has_return) = (each(true, false), each(true, false))
   is_saved = is_allowed("hoda", db => {
     var fund = fund_for(100)
-    fund.receive(0, 130) catch _ { panic("any payment is taken") }
+    fund.receive(0, "new", 130) catch _ { panic("any payment is taken") }
     fund.hand_back_surplus(0, 10) catch _ { panic("30 is surplus") }
     db.put_fund("pump", fund)
     db.add_entry("pump", "2", "101", cash(if has_payment { 90 } else { 60 }))
@@ -237,7 +237,7 @@ fn put_lamp(edit db: State, shares: [Int], paid: [Int], is_canceled: Bool = fals
 
   for at, amount in paid {
     if amount > 0 {
-      fund.receive(at, amount) catch _ { panic("that can be taken") }
+      fund.receive(at, "new", amount) catch _ { panic("that can be taken") }
     }
   }
 
@@ -348,7 +348,7 @@ test "only a revision that has both prices changes shares that hold money" {
 test "a revision moves no money" {
   expect not is_allowed_from(repaid_lamp(), "hoda", db => {
     double_lamp(edit db, revision(100, 200))
-    change_lamp(edit db, fund => fund.receive(1, 5))
+    change_lamp(edit db, fund => fund.receive(1, "new", 5))
     db.add_entry("lamp", "4", "1", cash(5))
   })
 }
