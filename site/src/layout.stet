@@ -2,6 +2,7 @@
 import icons { Icon }
 import locale
 import messages { translate }
+import router
 import widgets/dialog
 import widgets/toasts
 import ./sign_in { SignInAgain }
@@ -70,8 +71,14 @@ pub view FormButtons(save: Str, on.cancel, children: view()) {
 // Each language is named in itself, so that someone who can't read the page can find theirs.
 pub view LanguageLink() {
   if locale.language() == "ar" {
-    <a class="button ghost" href="?lang=en" lang="en">"English"</a>
+    <a class="button ghost" href={in_language("en")} lang="en">"English"</a>
   } else {
-    <a class="button ghost" href="?lang=ar" lang="ar">"العربية"</a>
+    <a class="button ghost" href={in_language("ar")} lang="ar">"العربية"</a>
   }
+}
+
+// This keeps the address's fragment, which is where a mailed link has its code.
+fn in_language(language: Str) -> Href {
+  fragment = router.fragment()
+  if fragment.is_empty() { "?lang={language}" } else { "?lang={language}#{fragment}" }
 }
