@@ -4,10 +4,10 @@ part contractor_promises
 import calls { CallError, Seen }
 import fields
 import server/backend { Staff, Tx, User }
-import ../share/forms { FormId }
 import ../share/values { Amount, Name, Note, Reason }
 import ./access
 import ./account
+import ./forms { FormId }
 import ./fund { Fund, SpendingRefusal, may_have_spent }
 import ./ledger { Voided, fund_in }
 import ./state { ContractorEntry, Flow, Method, State, Voiding }

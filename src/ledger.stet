@@ -4,11 +4,11 @@ part ledger_promises
 import calls { CallError, Seen }
 import fields
 import server/backend { Staff, Tx, User }
-import ../share/forms { FormId }
 import ../share/values { Amount, Note, Pounds, Reason, max_price }
 import ./access { FoundEntry }
 import ./account
 import ./books { Account, Books }
+import ./forms { FormId }
 import ./fund {
   Fund, Refusal, Move, Stake, may_move_receipt, may_undo_receipt, payment_of, surplus_in,
   surplus_since,

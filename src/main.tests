@@ -3,7 +3,7 @@ import server/scenarios
 import ./account { joined }  // so that stet eval has it
 
 // The FormId of a call that a scene sends without the page.
-pub const no_form = 0
+pub const no_form = ""
 
 // Starts the server and runs a scene. Put any settings that the server needs here, as in "LIMIT=5".
 pub fn play(scene: fn()) {

@@ -1,10 +1,10 @@
 // Offers of extra. An offer is a promise, and only counts as money once the treasurer records it.
 import calls { Seen }
 import server/backend { Tx, User }
-import ../share/forms { FormId }
 import ../share/values { Amount }
 import ./access
 import ./books { Account, Totals }
+import ./forms { FormId }
 import ./pledge { Pledge }
 import ./state { State }
 

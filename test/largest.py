@@ -48,7 +48,7 @@ def flattened(debtor):
 def entry(account, amount, direction="received", is_correction=False):
     seen = {key: account[key] for key in BALANCE}
     money = {"amount": amount, "method": "cash", "note": "", "is_correction": is_correction}
-    return {"_form_id": 0, "seen": seen, "direction": direction, "money": money}
+    return {"_form_id": "", "seen": seen, "direction": direction, "money": money}
 
 
 @contextlib.contextmanager
@@ -113,7 +113,7 @@ with tempfile.TemporaryDirectory() as parent:
             seen = {"repair_id": last, "recorded": count, "voided": 0}
             payment = {"contractor": "x" * 100, "amount": PRICE // 500, "method": "cash", "note": "x" * 1000}
             send = hoda.timed if count == 499 else hoda.call
-            send("contractor/record", _form_id=0, seen=seen, flow="paid", payment=payment)
+            send("contractor/record", _form_id="", seen=seen, flow="paid", payment=payment)
 
     with serving(folder) as hoda:
         assert len(hoda.timed("revisions/list", repair_id=last)) == 2
@@ -129,7 +129,7 @@ with tempfile.TemporaryDirectory() as parent:
             accounts = hoda.call("ledger/accounts", repair_id=last)
             seen = entry(flattened(accounts[0 if count % 2 else -1]), PRICE)["seen"]
             send = hoda.timed if count == 499 else hoda.call
-            send("ledger/move", _form_id=0, entry_id=moving["id"], seen=seen)
+            send("ledger/move", _form_id="", entry_id=moving["id"], seen=seen)
             moving = send("ledger/of_repair", repair_id=last)[0]
         assert (moving["moved_from"]["number"], moving["number"]) == (top["number"], first["number"])
         assert hoda.call("cash/to_hold")["total"] == 498 * PRICE - second["surplus"]

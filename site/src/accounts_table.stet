@@ -3,8 +3,8 @@ import calls
 import fields
 import icons { Icon }
 import messages { translate }
+import page
 import extra/data_table { FilterOption }
-import ../../share/forms { new_form_id }
 import ../../src/books { Account }
 import ../../src/ledger { Debtor }
 import ../../src/offers { Offer }
@@ -138,7 +138,7 @@ view Status(account: Account) {
         <button
           class="plain"
           aria-label={say(:clear_offer(apartment_name(account.number)))}
-          on.click={await Server.offers.withdraw(new_form_id(), @decision.seen)}
+          on.click={await Server.offers.withdraw(page.uuid(), @decision.seen)}
         >
           <Icon name={icons.x}/>
         </button>

@@ -2,8 +2,8 @@
 import calls { Seen }
 import editing { Draft }
 import messages { translate }
+import page
 import widgets/toasts
-import ../../share/forms { new_form_id }
 import ../../src/books { Totals }
 import ../../src/contractor { Payment, Receipt, Tally }
 import ../../src/repairs { Shown }
@@ -20,7 +20,7 @@ table Say                                 | text: Literal? {
 Say is translated
 
 pub view RecordSpending(repair: Shown, receipts: List<Receipt>, flow: Flow, on.close) {
-  var form_id = new_form_id()
+  var form_id = page.uuid()
 
   // As in `RecordMoney`, this is kept from when the form opens.
   var seen = Tally {

@@ -2,8 +2,8 @@
 import calls { Seen }
 import editing { Draft }
 import messages { translate }
+import page
 import widgets/toasts
-import ../../share/forms { new_form_id }
 import ../../share/values { Amount }
 import ../../src/books { Account }
 import ../../src/ledger { Balance, Debtor, Line, Money }
@@ -35,7 +35,7 @@ pub view RecordMoney(
   repair: Str,
   on.close,
 ) {
-  var form_id = new_form_id()
+  var form_id = page.uuid()
   live apartment = apartment_name(account.number)
 
   // This doesn't follow the account, so a form that's out of date stays so at a second press.
@@ -288,7 +288,7 @@ view MoveTo(
   edit is_locked: Bool,
   on.close,
 ) {
-  var form_id = new_form_id()
+  var form_id = page.uuid()
   var seen = balance_of(account, changes)
 
   if is_chosen {

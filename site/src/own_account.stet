@@ -2,7 +2,7 @@
 import calls
 import icons { Icon }
 import messages { translate }
-import ../../share/forms { new_form_id }
+import page
 import ../../src/books { Account }
 import ../../src/offers { Offer }
 import ../../src/repairs { Stage }
@@ -138,10 +138,7 @@ view OfferPanel(account: Account) {
       </p>
       <div class="row">
         <button on.click={@is_changing = true}>{translate("Change offer")}</button>
-        <button
-          class="ghost"
-          on.click={await Server.offers.withdraw(new_form_id(), @decision.seen)}
-        >
+        <button class="ghost" on.click={await Server.offers.withdraw(page.uuid(), @decision.seen)}>
           {translate("Take it back")}
         </button>
       </div>
@@ -163,7 +160,7 @@ view OfferPanel(account: Account) {
 
 // This is a view of its own so that it starts afresh, with a new id, each time that it's drawn.
 view OfferForm(account: Account, may_cancel: Bool, on.close) {
-  var form_id = new_form_id()
+  var form_id = page.uuid()
   live decision = calls.deciding_on(offer_of(account))
 
   // allow(unchecked-edit): the field starts blank, and `seen` has the offer that it replaces.

@@ -1,6 +1,0 @@
-// The page takes any call that's just like one in doubt for another try of it, and reports that
-// one's success. So a form that saves money or an offer sends an id that's its own, to tell it from
-// an earlier form that had the same things typed in it. The server has no use for it.
-pub type FormId = Int
-
-pub fn new_form_id() -> FormId { Random.below(1_000_000_000_000) }
