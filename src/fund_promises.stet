@@ -78,6 +78,18 @@ pub proof fn refunded_what_was_paid(fund: Fund, at: Size) {
   claim fund.due(stake) == stake.paid and stake.returned <= stake.paid
 }
 
+// Voiding a payment straight after it's recorded is taken, and puts every total back. All the
+// figures follow from those. Nothing calls this.
+pub fn voiding_at_once(edit fund: Fund, at: Size, id: Str, amount: Amount, is_correction: Bool)
+    fails Refusal {
+  proved require at < fund.stakes.size
+  claim succeeds
+  claim fund.moves_just(old fund, at, Move { earlier_surplus: fund.stakes[at].earlier_surplus })
+
+  fund.receive(at, id, amount, is_correction: is_correction) catch _ { return }
+  fund.undo_receipt(at, id, amount)
+}
+
 // ## Terms for the claims in fund.stet
 
 // Whether this is `earlier` with one stake replaced, and nothing else changed.

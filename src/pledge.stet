@@ -30,3 +30,10 @@ pub fn Pledge.after_void(self, entry_id: Str, had_extra: Pounds, extra: Pounds) 
   // A later entry's void first takes what was paid toward the offer.
   Pledge { ..self, extra_before: extra.clamp(shifted, @extra_before) }
 }
+
+// Voiding a payment that has just added to an apartment's extra puts its offer back as it was.
+pub proof fn is_put_back(offer: Pledge, payment_id: Str, extra: Pounds, with_payment: Pounds) {
+  require offer.id < payment_id and extra <= with_payment
+
+  claim offer.after_void(payment_id, with_payment, extra).left(extra) == offer.left(extra)
+}
