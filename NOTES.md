@@ -65,7 +65,7 @@
 ### The record
 These go for the contractor's entries too.
 - Nothing is recorded twice because of a second press, a lost reply or a screen that's out of date.
-- A form for money or an offer that reports success has saved its own entry, exactly once, even if an earlier form had the same things typed in it.
+- A form that reports success has saved its own entry, exactly once, even if an earlier form had the same things typed in it.
 - A form for an apartment's money, or for a move to it, is **out of date** once any of its entries on that repair has been added, voided or moved, even if its figures are back as they were, or once a revision has changed those. It then saves nothing, however often it's pressed. Neighbors' entries don't disturb it.
 - An entry is never edited or removed. A wrong one is voided, with a reason, and stays in view.
 - A receipt keeps the name that its treasurer had at the time. A voided one also says who voided it, by their name then, and on what day. Entries from before names were saved show today's.

@@ -7,6 +7,7 @@ import ../share/values {
   ApartmentNumber, ApartmentsPerFloor, Floor, Name, Note, OptionalName, Phone, max_apartments,
 }
 import ./access
+import ./forms { FormId }
 import ./state { Apartment, Building, State, number_key }
 
 pub data Details {
@@ -62,7 +63,13 @@ export mutation update_building(
   edited
 }
 
-export mutation add(_: Staff, edit db: State, edit tx: Tx, details: Details) {
+export mutation add(
+  _: Staff,
+  edit db: State,
+  edit tx: Tx,
+  details: Details,
+  _form_id: FormId = "",
+) {
   check_number_is_free(db, details.number)
   insert(edit db, edit tx, details.to_save())
 }
@@ -75,6 +82,7 @@ export mutation add_floors(
   lowest: Floor,
   highest: Floor,
   per_floor: ApartmentsPerFloor,
+  _form_id: FormId = "",
 ) {
   if highest < lowest {
     fail calls.invalid("The highest floor can't be below the lowest.", field: "highest")
@@ -94,6 +102,7 @@ export mutation update(
   edit db: State,
   id: Text,
   change: Edit<Details>,
+  _form_id: FormId = "",
 ) -> Details {
   saved = access.apartment(db, treasurer, id)
   edited = change.over(Details(saved))

@@ -3,6 +3,7 @@ import calls { Seen }
 import server/backend { Staff, User }
 import ../share/values { Name }
 import ./access
+import ./forms { FormId }
 import ./state { State }
 
 export query my_request(user: User, db: State) -> Text? { db.requests.get(user.id) }
@@ -20,6 +21,7 @@ export mutation assign(
   user_id: Text,
   seen: Seen<List<Text>>,
   apartment_ids: List<Text>,
+  _form_id: FormId = "",
 ) {
   if not db.names.has(user_id) {
     fail calls.not_found("That person's invitation was withdrawn.")

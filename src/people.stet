@@ -9,6 +9,7 @@ import server/password_reset
 import ./account
 import ../share/values { Name }
 import ./account_mail
+import ./forms { FormId }
 import ./homes
 import ./roles
 import ./roles { Role }
@@ -61,6 +62,7 @@ export mutation invite(
   email: Text,
   role: Role,
   apartment_ids: List<Text> = [],
+  _form_id: FormId = "",
 ) -> After<Invitation, ()> {
   account_mail.check_can_send()
   After(Invitation { name, email, role, apartment_ids })
@@ -86,7 +88,14 @@ export mutation withdraw(staff: Staff, edit db: State, edit tx: Tx, id: Text) {
   db.homes.remove(id)
 }
 
-export mutation set_role(staff: Staff, edit db: State, edit tx: Tx, id: Text, role: Role) {
+export mutation set_role(
+  staff: Staff,
+  edit db: State,
+  edit tx: Tx,
+  id: Text,
+  role: Role,
+  _form_id: FormId = "",
+) {
   if role is :treasurer { db.requests.remove(id) }
   members.set_role(edit tx, id, role.rank(), members.as_staff(staff), database)
 }
@@ -98,6 +107,7 @@ export mutation set_disabled(
   edit tx: Tx,
   id: Text,
   is_disabled: Bool,
+  _form_id: FormId = "",
 ) {
   if is_disabled {
     db.requests.remove(id)

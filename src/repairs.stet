@@ -8,6 +8,7 @@ import ../share/shares
 import ../share/shares { Work, agreed_parts }
 import ../share/values { Amount, Name, Note }
 import ./access { Summary, Viewer }
+import ./forms { FormId }
 import ./fund { Fund, Stake }
 import ./state { Repair, State, opened }
 
@@ -157,7 +158,13 @@ export mutation update(
   edited
 }
 
-export mutation set_fixed(treasurer: Staff, edit db: State, id: Text, is_fixed: Bool) {
+export mutation set_fixed(
+  treasurer: Staff,
+  edit db: State,
+  id: Text,
+  is_fixed: Bool,
+  _form_id: FormId = "",
+) {
   totals = access.books_of(db, treasurer, id).totals()
   if totals.is_canceled { fail calls.invalid("This repair was canceled.") }
   if is_fixed and totals.needed > 0 {

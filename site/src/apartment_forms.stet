@@ -2,16 +2,19 @@
 import calls
 import editing { Draft }
 import messages { translate }
+import page
 import widgets/dialog
 import ../../src/apartments { Details, Listed }
 import ./layout { Field, FormButtons, FormDialog }
 import ./wording { apartment_name }
 
 pub view AddFloors(on.close) {
+  var form_id = page.uuid()
+
   <FormDialog title={translate("Add floors")} on.close={on.close()}>
     <form
       on.submit={
-        await Server.apartments.add_floors(form)
+        await Server.apartments.add_floors(form, _form_id: @form_id)
         on.close()
       }
     >
@@ -37,6 +40,7 @@ pub view AddFloors(on.close) {
 }
 
 pub view AddApartment(on.close) {
+  var form_id = page.uuid()
   var draft = Draft<Details>.blank()
 
   <FormDialog title={translate("Add one apartment")} on.close={on.close()}>
@@ -44,7 +48,7 @@ pub view AddApartment(on.close) {
       edits={edit @draft}
       key={1}
       on.submit={
-        await Server.apartments.add(form)
+        await Server.apartments.add(form, _form_id: @form_id)
         on.close()
       }
     >
@@ -55,6 +59,7 @@ pub view AddApartment(on.close) {
 }
 
 pub view EditApartment(listed: Listed, on.close) {
+  var form_id = page.uuid()
   live decision = calls.deciding_on(listed)
   var draft = Draft.of(listed.details)
 
@@ -73,7 +78,7 @@ pub view EditApartment(listed: Listed, on.close) {
       edits={edit @draft}
       key={listed.id}
       on.submit={
-        await Server.apartments.update(listed.id, form)
+        await Server.apartments.update(listed.id, form, _form_id: @form_id)
         on.close()
       }
     >

@@ -1,6 +1,7 @@
 // The dialogs that invite someone, and that give them their apartments.
 import calls
 import messages { translate }
+import page
 import text_search
 import widgets/combobox { Option }
 import ../../src/apartments { Listed }
@@ -9,13 +10,14 @@ import ./layout { Field, FormButtons, FormDialog }
 import ../../src/homes
 
 pub view Invite(listed: List<Listed>, on.close) {
+  var form_id = page.uuid()
   var chosen: List<Text> = []
 
   <FormDialog title={translate("Invite someone")} on.close={on.close()}>
     // allow(unchecked-edit): an invitation starts blank, and the list only offers apartments.
     <form
       on.submit={
-        await Server.people.invite(form)
+        await Server.people.invite(form, _form_id: @form_id)
         on.close()
       }
     >
@@ -41,13 +43,14 @@ pub view Invite(listed: List<Listed>, on.close) {
 }
 
 pub view ChooseApartments(person: Person, listed: List<Listed>, on.close) {
+  var form_id = page.uuid()
   live decision = calls.deciding_on(person.apartment_ids)
   var chosen = person.apartment_ids
 
   <FormDialog title={person.name} on.close={on.close()}>
     <form
       on.submit={
-        await Server.homes.assign(person.id, @decision.seen, form)
+        await Server.homes.assign(person.id, @decision.seen, form, _form_id: @form_id)
         on.close()
       }
     >

@@ -2,6 +2,7 @@
 import avatar { Avatar }
 import icons { Icon }
 import messages { translate }
+import page
 import widgets/dialog
 import widgets/menus
 import ../../src/apartments { Listed }
@@ -111,7 +112,7 @@ view PersonMenu(person: Person, on.choose) {
       detail: detail,
       accept: translate("Hand them the books"),
     ) {
-      await Server.people.set_role(person.id, :treasurer)
+      await Server.people.set_role(person.id, :treasurer, page.uuid())
     }
   }
 
@@ -122,11 +123,13 @@ view PersonMenu(person: Person, on.choose) {
       if person.role is :resident {
         <menus.MenuItem on.click={promote()}>{translate("Make treasurer")}</menus.MenuItem>
       } else {
-        <menus.MenuItem on.click={Server.people.set_role(person.id, :resident)}>
+        <menus.MenuItem on.click={Server.people.set_role(person.id, :resident, page.uuid())}>
           {translate("Remove as treasurer")}
         </menus.MenuItem>
       }
-      <menus.MenuItem on.click={Server.people.set_disabled(person.id, not person.is_disabled)}>
+      <menus.MenuItem
+        on.click={Server.people.set_disabled(person.id, not person.is_disabled, page.uuid())}
+      >
         if person.is_disabled {
           {translate("Enable account")}
         } else {

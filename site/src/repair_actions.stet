@@ -2,6 +2,7 @@
 import calls
 import icons { Icon }
 import messages { translate }
+import page
 import router
 import widgets/dialog
 import widgets/menus
@@ -52,7 +53,10 @@ pub view RepairActions(repair: Shown) {
 
   <div class="row">
     if repair.stage is :funded {
-      <button class="primary" on.click={await Server.repairs.set_fixed(repair.id, true)}>
+      <button
+        class="primary"
+        on.click={await Server.repairs.set_fixed(repair.id, true, page.uuid())}
+      >
         <Icon name={icons.check}/>
         {translate("Mark as fixed")}
       </button>
@@ -72,7 +76,7 @@ pub view RepairActions(repair: Shown) {
           </menus.MenuLink>
         }
         if repair.stage is :fixed {
-          <menus.MenuItem on.click={Server.repairs.set_fixed(repair.id, false)}>
+          <menus.MenuItem on.click={Server.repairs.set_fixed(repair.id, false, page.uuid())}>
             {translate("It isn't fixed yet")}
           </menus.MenuItem>
         }
