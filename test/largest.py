@@ -1,7 +1,8 @@
 """500 apartments share 40 repairs at the highest price. One neighbor covers the last, and then
 everyone else pays late, as much as an apartment can. One of those is voided, and goes back in as a
 correction. Then the price is revised down and up, which deducts a repayment, and the contractor is
-paid in full. Last, the first neighbor's payment is moved away and back, 500 times in all."""
+paid in full. The first neighbor's payment is moved away and back, 500 times in all. Last, one
+apartment pays 1,000 pounds of surplus a pound at a time, which voids then take."""
 import contextlib, http.client, json, os, socket, subprocess, sys, tempfile, time, uuid
 
 PRICE = 50_000_000
@@ -136,3 +137,17 @@ with tempfile.TemporaryDirectory() as parent:
 
         newest = hoda.timed("contractor/receipts", repair_id=last)[0]
         hoda.timed("contractor/void", repair_id=last, entry_id=newest["id"], reason="A slip")
+
+        other = hoda.call("repairs/list")[1]["id"]
+        hoda.call("ledger/record", **entry(hoda.accounts(other)[0], PRICE))
+        payer = hoda.accounts(other)[1]
+        hoda.call("ledger/record", **entry(payer, payer["share"]))
+        for count in range(1000):
+            seen = payer | {"paid": payer["share"], "surplus": count, "changes": count + 1}
+            send = hoda.timed if count == 999 else hoda.call
+            send("ledger/record", **entry(seen, 1))
+        *_, oldest_pound, share, _ = hoda.call("ledger/of_repair", repair_id=other)
+        for line, surplus in [(oldest_pound, 999), (share, 0)]:
+            hoda.timed("ledger/void", repair_id=other, entry_id=line["id"], reason="A slip")
+            assert hoda.accounts(other)[1]["surplus"] == surplus
+        assert hoda.accounts(other)[1]["paid"] == 999
