@@ -63,7 +63,7 @@
 - What's **with the treasurer** is the total received, less what's handed back, less what's spent. The **cash to hold** adds the surplus that hasn't been handed back, and always covers everything that's ready to hand back.
 
 ### The record
-These go for the contractor's entries too.
+These go for the contractor's entries too, where they don't name an apartment or its payments.
 - Nothing is recorded twice because of a second press, a lost reply or a screen that's out of date.
 - A form that reports success has saved its own entry, exactly once, even if an earlier form had the same things typed in it.
 - A form for an apartment's money, or for a move to it, is **out of date** once any of its entries on that repair has been added, voided or moved, even if its figures are back as they were, or once a revision has changed those. It then saves nothing, however often it's pressed. Neighbors' entries don't disturb it.
@@ -87,8 +87,7 @@ These go for the contractor's entries too.
 - A newcomer's message stays until they're given an apartment, made a treasurer or disabled.
 - Only an apartment that has a share in a repair can offer or pay extra for it.
 - An offer can't be more than is still needed after the apartment's own share and the neighbors' offers. It can always be lowered or taken back, and a treasurer can clear it. It lapses while the repair is fully funded.
-- Extra counts toward an offer if it's recorded after it, even when it replaces a voided entry. Voiding that extra opens the offer again. Voiding earlier extra leaves the offer as it is, and so does a void that only takes surplus.
-- It's the voided payment's own time that counts there, even if its surplus has since taken the place of an earlier payment's extra.
+- Extra counts toward an offer if it's recorded after it, even when it replaces a voided entry. Voiding that extra opens the offer again. Voiding earlier extra leaves the offer as it is, and so does a void that only takes surplus. A payment counts as earlier or later by when it was recorded, even if its surplus has since stood in for a voided one.
 - Voiding a deducted repayment leaves an offer as it is, since no new money has come in.
 - An offer from the first release was saved as one sum with the extra paid before it. Voiding that extra still adds it to such an offer, until the offer is changed or cleared.
 - A payment can't be voided while that would leave someone holding more extra or surplus than they're due, even if it has bounced. What they were handed has to be voided first.
@@ -97,13 +96,13 @@ These go for the contractor's entries too.
 - A payment is split by what's needed when it's saved. If a neighbor's money is recorded just before, more of it may be surplus than the form said.
 - A revision is worked out when it's saved. If money is recorded just before, what's needed or deducted may differ from what the form said.
 - A revision leaves the date to pay by as it is, so a share that it raises may be overdue at once.
-- A form for the contractor's money is out of date once any of his entries for that repair is added or voided. A neighbor's payment doesn't disturb it.
+- A form for the contractor's money is out of date once any of his entries for that repair is added or voided, and has to be opened again. A neighbor's payment doesn't disturb it.
 - What's spent is one sum for the repair, whichever contractors are named. A refund needn't be in the name that was paid.
 - What's left to pay the contractor is the price less what's spent, or nothing if the repair is canceled.
 - A void that's refused because the contractor has had the money says to record what replaces it as a correction, and then void. Until then, the books count both.
 - A payment is only a correction if the treasurer chooses that, and its receipt says so.
 - A moved payment is a voided one, so its repair takes corrections from then on.
-- A move's form goes out of date from when it opens, even before the apartment was picked.
+- A move's form is out of date if the chosen apartment's account has changed since it opened, even before that was picked.
 - A payment can be moved on a canceled repair, where all of the new one is surplus.
 - A moved payment's note is on both receipts, so both apartments' residents see it, even if it names someone. The form shows it first.
 - The receipts of a move show the apartments' numbers as they are today. Under My account, they only name the other apartment if it's the reader's too, even for a treasurer.
