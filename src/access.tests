@@ -2,17 +2,21 @@ import calls { Edit, ExportCall, Seen }
 import server/access_test { Customer }
 import server/scenarios { Reply, TestClient, anonymous }
 import server/two_worlds
-import ./account { joined, signed_in }
-import ./apartments { Details, listed }
-import ./contractor { spend, spending }
-import ./homes { resident }
-import ./ledger { Balance, Money, pay, recording, repay, return_surplus }
-import ./main { no_form, play }
-import ./moves { moving }
-import ./offers { Offer, offering, open_offer }
-import ./people { invited }
-import ./repairs { add_motor, closing, small_tower }
-import ./revisions { revise_to, revising }
+import ./account
+import ./apartments { Details }
+import ./homes
+import ./ledger { Balance, Money }
+import ./main { play }
+import ./offers { Offer }
+import ./people
+import ./repairs
+import ./helpers/actions {
+  closing, moving, no_form, offering, open_offer, pay, recording, repay, return_surplus, revise_to,
+  revising, spend, spending,
+}
+import ./helpers/figures { listed }
+import ./helpers/motors { add_motor, small_tower }
+import ./helpers/users { invited, joined, resident, signed_in }
 
 // This fails if a user can see or change what's another's, or use what's only for treasurers. It
 // finds each export by itself.

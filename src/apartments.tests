@@ -1,15 +1,11 @@
 import random
 import test_tabs { css }
 import server/scenarios { TestClient }
-import ./account { joined, signed_in }
 import ./main { play }
+import ./helpers/figures { listed }
+import ./helpers/users { joined, signed_in }
 
 with scenarios
-
-pub fn listed(treasurer: TestClient, number: Str) -> Listed {
-  all = treasurer.send(Server.apartments.list())
-  copy (all.first_where(it => it.details.number == number) else panic("no such apartment"))
-}
 
 fn numbers(treasurer: TestClient) -> List<Text> {
   treasurer.send(Server.apartments.list()).map(it => Text(it.details.number))

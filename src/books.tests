@@ -1,20 +1,16 @@
 // These read back the figures on the screens. In the small tower, the motor's shares are 100, 200,
 // 300 and 400.
 import test_tabs
-import test_tabs { BrowserTab, css }
+import test_tabs { css }
 import server/scenarios { becomes_true }
-import ./homes { resident }
-import ./ledger { covered_motor, pay, repay }
 import ./main { play }
-import ./offers { offering }
-import ./repairs { Details, add_motor, small_tower }
+import ./repairs { Details }
+import ./helpers/actions { offering, pay, repay }
+import ./helpers/motors { add_motor, covered_motor, small_tower }
+import ./helpers/tabs { on_screen }
+import ./helpers/users { resident }
 
 with scenarios, test_tabs
-
-// The text of each match, with a plain space after each "EGP".
-pub fn on_screen(tab: BrowserTab, selector: Str) -> List<Text> {
-  tab.texts(css(selector)).map(text => text.replace("\u{a0}", " "))
-}
 
 test "everyone sees what's still needed, and it follows the treasurer's entries" {
   play(() => {

@@ -2,12 +2,13 @@
 // motor's shares are 100, 200, 300 and 400.
 import test_tabs { css }
 import server/scenarios
-import ./books { on_screen }
-import ./contractor { spend }
-import ./ledger { account_of, needed, recording, voiding }
+import ./ledger
 import ./main { play }
-import ./moves { cash_to_hold, funded_motor }
-import ./repairs { small_tower }
+import ./repairs
+import ./helpers/actions { recording, spend, voiding }
+import ./helpers/figures { account_of, cash_to_hold, needed }
+import ./helpers/motors { funded_motor, small_tower }
+import ./helpers/tabs { on_screen }
 
 with scenarios
 

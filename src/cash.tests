@@ -1,11 +1,11 @@
 import test_tabs
 import server/scenarios
-import ./books { on_screen }
-import ./contractor { spend }
-import ./homes { resident }
-import ./ledger { covered_motor, pay, repay, return_surplus }
 import ./main { play }
-import ./repairs { Details, closing, small_tower }
+import ./repairs { Details }
+import ./helpers/actions { closing, pay, repay, return_surplus, spend }
+import ./helpers/motors { covered_motor, small_tower }
+import ./helpers/tabs { on_screen }
+import ./helpers/users { resident }
 
 with scenarios, test_tabs
 

@@ -1,50 +1,18 @@
-import calls { ExportCall }
 import tasks
 import test_server { every_time }
 import test_tabs { BrowserTab, css }
-import server/scenarios { TestClient, anonymous, kill, start, wait }
-import ./account { joined }
-import ./books { on_screen }
-import ./homes { resident }
-import ./ledger { pay, recording, voiding }
-import ./main { no_form, play }
-import ./people { invited }
-import ./receipts { rename }
-import ./repairs { add_motor, closing, small_tower }
+import server/scenarios { anonymous, kill, start, wait }
 import ./cash
+import ./ledger
+import ./main { play }
+import ./repairs
+import ./helpers/actions { closing, no_form, pay, refund, spend, spending, void_receipt, voiding }
+import ./helpers/figures { figures }
+import ./helpers/motors { add_motor, small_tower }
+import ./helpers/tabs { on_screen }
+import ./helpers/users { invited, joined, rename, resident }
 
 with scenarios
-
-// The call that records the contractor's money, from a screen that shows his receipts as they are.
-pub fn spending(
-  client: TestClient,
-  repair_id: Str,
-  amount: Int,
-  flow: Flow = :paid,
-) -> ExportCall<()> {
-  all = client.send(Server.contractor.receipts(repair_id))
-  seen = Tally { repair_id, recorded: all.size, voided: all.count(it => it.voided is not none) }
-  Server.contractor.record(no_form, Seen.of(seen), flow, Payment { contractor: "Sayed", amount })
-}
-
-pub fn spend(treasurer: TestClient, repair_id: Str, amount: Int) {
-  treasurer.send(spending(treasurer, repair_id, amount))
-}
-
-pub fn refund(treasurer: TestClient, repair_id: Str, amount: Int) {
-  treasurer.send(spending(treasurer, repair_id, amount, flow: :refunded))
-}
-
-pub fn void_receipt(treasurer: TestClient, repair_id: Str, newest: Int) {
-  id = copy treasurer.send(Server.contractor.receipts(repair_id))[newest].id
-  treasurer.send(Server.contractor.void(repair_id, id, "A slip"))
-}
-
-// What's spent, what's left to pay him, and what's with the treasurer.
-pub fn figures(client: TestClient, repair_id: Str) -> (Int, Int, Int) {
-  totals = copy client.send(Server.repairs.one(repair_id)).summary.totals
-  (totals.spent, totals.left_to_spend, totals.with_treasurer)
-}
 
 test "a deposit comes from what's received, and the rest of the bill stops at the price" {
   play(() => {

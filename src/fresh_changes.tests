@@ -4,14 +4,16 @@ import calls { Edit, Seen }
 import test_server { every_time }
 import test_tabs { BrowserTab, css }
 import server/scenarios { TestClient, wait }
-import ./apartments { BuildingDetails, Details, listed }
-import ./homes { resident }
-import ./main { play }
-import ./moves { funded_motor }
-import ./people { id_of }
-import ./receipts { rename }
-import ./repairs { change, closing, small_tower }
 import ./account
+import ./apartments { BuildingDetails, Details }
+import ./homes
+import ./main { play }
+import ./people
+import ./repairs
+import ./helpers/actions { closing }
+import ./helpers/figures { listed }
+import ./helpers/motors { funded_motor, small_tower }
+import ./helpers/users { id_of, rename, resident }
 
 with scenarios, test_tabs
 

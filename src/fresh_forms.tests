@@ -4,16 +4,15 @@ import test_server { every_time }
 import test_tabs { BrowserTab, css }
 import server/scenarios { TestClient, wait }
 import ./books { Account, Totals }
-import ./contractor { spend, void_receipt }
-import ./homes { resident }
-import ./ledger { pay, voiding }
-import ./main { no_form, play }
-import ./moves { moving }
-import ./offers { offering, open_offer }
-import ./people { invited }
-import ./repairs { add_motor, small_tower }
-import ./revisions { revise_to }
-import ./surplus { overpaid_motor }
+import ./ledger
+import ./main { play }
+import ./offers
+import ./repairs
+import ./helpers/actions {
+  moving, no_form, offering, open_offer, pay, revise_to, spend, void_receipt, voiding,
+}
+import ./helpers/motors { add_motor, overpaid_motor, small_tower }
+import ./helpers/users { invited, resident }
 
 with scenarios, test_tabs
 

@@ -5,19 +5,21 @@ import random
 import server/scenarios { TestClient, kill, start }
 import ../share/shares { Work }
 import ../share/values { max_price }
-import ./apartments { listed }
 import ./books { Account, Totals }
+import ./cash
 import ./contractor { Payment, Tally }
-import ./homes { resident }
-import ./ledger { Balance, Line, Money, OtherEnd, needed, recording, seen_balance, voiding }
-import ./main { no_form, play }
+import ./ledger { Balance, Line, Money, OtherEnd }
+import ./main { play }
 import ./model { Model, Promise, Receipt, floors }
 import ./offers { Offer }
-import ./repairs { Closing, Details, Shown, Stage, small_tower }
+import ./repairs { Closing, Details, Shown, Stage }
 import ./revisions { Bill, Quote }
 import ./state { Direction, Flow }
 import ./unpaid { Household }
-import ./cash
+import ./helpers/actions { no_form, recording, seen_balance, voiding }
+import ./helpers/figures { listed, needed }
+import ./helpers/motors { small_tower }
+import ./helpers/users { resident }
 
 with scenarios
 

@@ -1,20 +1,17 @@
 import test_tabs { css }
-import server/scenarios { TestClient, becomes_true }
-import ./account { joined, signed_in }
-import ./apartments { listed }
-import ./ledger { pay }
+import server/scenarios { becomes_true }
+import ./account
+import ./apartments
+import ./ledger
 import ./main { play }
-import ./people { id_of, invited }
-import ./repairs { add_motor, small_tower }
+import ./people
+import ./repairs
+import ./helpers/actions { pay }
+import ./helpers/figures { listed }
+import ./helpers/motors { add_motor, small_tower }
+import ./helpers/users { id_of, invited, joined, resident, signed_in }
 
 with scenarios
-
-// Returns someone whom the treasurer has given these apartments.
-pub fn resident(name: Str, numbers: [Str]) -> TestClient {
-  (hoda, (client, id)) = (signed_in("hoda"), invited(name))
-  hoda.send(Server.homes.assign(id, Seen.of([]), numbers.map(it => listed(hoda, it).id)))
-  client
-}
 
 test "a newcomer sees nothing of the building until they're given an apartment" with test_tabs {
   play(() => {

@@ -1,89 +1,16 @@
-import calls { ExportCall }
 import tasks
 import test_server
 import test_tabs { css, role }
-import server/scenarios { TestClient, becomes_true, kill, start, wait }
-import ./books { on_screen }
-import ./homes { resident }
-import ./main { no_form, play }
-import ./offers { offering }
-import ./people { invited }
-import ./repairs { add_motor, small_tower }
+import server/scenarios { becomes_true, kill, start, wait }
+import ./main { play }
+import ./repairs
+import ./helpers/actions { no_form, offering, pay, recording, repay, return_surplus, voiding }
+import ./helpers/figures { account_of, needed }
+import ./helpers/motors { add_motor, covered_motor, small_tower }
+import ./helpers/tabs { on_screen }
+import ./helpers/users { invited, resident }
 
 with scenarios
-
-fn debtor(treasurer: TestClient, repair_id: Str, number: Str) -> Debtor {
-  all = treasurer.send(Server.ledger.accounts(repair_id))
-  copy (all.first_where(it => it.account.number == number) else panic("no such apartment"))
-}
-
-pub fn account_of(treasurer: TestClient, repair_id: Str, number: Str) -> Account {
-  debtor(treasurer, repair_id, number).account
-}
-
-// An account as a screen would show it now.
-pub fn seen_balance(treasurer: TestClient, repair_id: Str, number: Str) -> Seen<Balance> {
-  Debtor { account, changes, .. } = debtor(treasurer, repair_id, number)
-  Account { apartment_id, share, paid, returned, surplus, surplus_returned, deducted, .. } = account
-  Seen.of(Balance {
-    repair_id,
-    apartment_id,
-    share,
-    paid,
-    returned,
-    surplus,
-    surplus_returned,
-    deducted,
-    changes,
-  })
-}
-
-// The call that records cash, from a screen that shows the account as it is now.
-pub fn recording(
-  treasurer: TestClient,
-  repair_id: Str,
-  number: Str,
-  amount: Int,
-  direction: Direction = :received,
-  is_correction: Bool = false,
-) -> ExportCall<()> {
-  seen = seen_balance(treasurer, repair_id, number)
-  Server.ledger.record(no_form, seen, direction, Money { amount, is_correction })
-}
-
-pub fn pay(treasurer: TestClient, repair_id: Str, number: Str, amount: Int) {
-  treasurer.send(recording(treasurer, repair_id, number, amount))
-}
-
-pub fn repay(treasurer: TestClient, repair_id: Str, number: Str, amount: Int) {
-  treasurer.send(recording(treasurer, repair_id, number, amount, direction: :handed_back))
-}
-
-pub fn return_surplus(treasurer: TestClient, repair_id: Str, number: Str, amount: Int) {
-  treasurer.send(recording(treasurer, repair_id, number, amount, direction: :surplus_handed_back))
-}
-
-// Adds the motor, and funds it without 301's 400. Of that, G1 covers 300 and 101 covers 100.
-pub fn covered_motor(treasurer: TestClient) -> Text {
-  motor = add_motor(treasurer)
-  for (number, amount) in [("G1", 400), ("101", 300), ("201", 300)] {
-    pay(treasurer, motor, number, amount)
-  }
-
-  motor
-}
-
-pub fn needed(client: TestClient, repair_id: Str) -> Int {
-  client.send(Server.repairs.one(repair_id)).summary.totals.needed
-}
-
-pub fn voiding(treasurer: TestClient, repair_id: Str, newest: Int) -> ExportCall<()> {
-  Server.ledger.void(
-    repair_id,
-    treasurer.send(Server.ledger.of_repair(repair_id))[newest].id,
-    "A slip",
-  )
-}
 
 test "late money goes back to those who covered, and survives a restart" {
   play(() => {

@@ -3,13 +3,14 @@
 import calls { Seen }
 import random
 import server/scenarios { TestClient }
-import ./account { joined, signed_in }
-import ./apartments { listed }
+import ./account
+import ./homes
 import ./main { play }
 import ./people { Person }
-import ./repairs { small_tower }
 import ./roles { Role }
-import ./homes
+import ./helpers/figures { listed }
+import ./helpers/motors { small_tower }
+import ./helpers/users { joined, signed_in }
 
 with scenarios
 

@@ -5,35 +5,20 @@ import tasks
 import test_server { every_time }
 import test_tabs { BrowserTab, css }
 import server/scenarios { TestClient, anonymous, becomes_true, kill, start, wait }
-import ./apartments { Details, listed }
-import ./books { on_screen }
-import ./contractor { spend }
-import ./homes { resident }
-import ./ledger {
-  Balance, Line, Money, account_of, needed, pay, recording, repay, return_surplus, seen_balance,
-  voiding,
+import ./apartments { Details }
+import ./ledger { Balance, Money }
+import ./main { play }
+import ./repairs
+import ./helpers/actions {
+  closing, moving, no_form, offering, pay, recording, repay, return_surplus, revise_to,
+  seen_balance, spend, voiding,
 }
-import ./main { no_form, play }
-import ./offers { offering }
-import ./people { invited }
-import ./repairs { add_motor, closing, small_tower }
-import ./revisions { part_repaid_motor, revise_to }
-import ./cash
+import ./helpers/figures { account_of, cash_to_hold, lines, listed, needed }
+import ./helpers/motors { add_motor, funded_motor, part_repaid_motor, small_tower }
+import ./helpers/tabs { on_screen }
+import ./helpers/users { invited, resident }
 
 with scenarios
-
-fn lines(treasurer: TestClient, repair_id: Str) -> List<Line> {
-  treasurer.send(Server.ledger.of_repair(repair_id))
-}
-
-// The call that moves an entry, counted from the newest, from a screen that's up to date.
-pub fn moving(treasurer: TestClient, repair_id: Str, newest: Int, to: Str) -> ExportCall<()> {
-  Server.ledger.move(
-    no_form,
-    lines(treasurer, repair_id)[newest].id,
-    seen_balance(treasurer, repair_id, to),
-  )
-}
 
 fn move_newest(treasurer: TestClient, repair_id: Str, to: Str) {
   treasurer.send(moving(treasurer, repair_id, 0, to))
@@ -46,16 +31,6 @@ fn expect_refusal(treasurer: TestClient, repair_id: Str, call: ExportCall<()>, w
   expect treasurer.send(call) fails e and e.message.contains(words)
   expect treasurer.send(Server.ledger.accounts(repair_id)) == accounts
   expect lines(treasurer, repair_id) == receipts
-}
-
-pub fn cash_to_hold(treasurer: TestClient) -> Int { treasurer.send(Server.cash.to_hold()).total }
-
-// G1 has paid 100, and 101 has paid 900.
-pub fn funded_motor(hoda: TestClient) -> Text {
-  motor = add_motor(hoda)
-  pay(hoda, motor, "G1", 100)
-  pay(hoda, motor, "101", 900)
-  motor
 }
 
 // 300 is recorded for 301, by InstaPay.

@@ -1,23 +1,15 @@
-import calls { ExportCall }
 import tasks
 import test_tabs { css }
 import server/scenarios { TestClient, wait }
-import ./books { on_screen }
-import ./homes { resident }
-import ./ledger { account_of, covered_motor, needed, pay, repay, voiding }
-import ./main { no_form, play }
-import ./repairs { add_motor, closing, small_tower }
+import ./main { play }
+import ./repairs
+import ./helpers/actions { closing, no_form, offering, open_offer, pay, repay, voiding }
+import ./helpers/figures { account_of, needed }
+import ./helpers/motors { add_motor, covered_motor, small_tower }
+import ./helpers/tabs { on_screen }
+import ./helpers/users { resident }
 
 with scenarios
-
-pub fn open_offer(client: TestClient, repair_id: Str) -> Seen<Offer> {
-  own = copy client.send(Server.repairs.one(repair_id)).summary.own[0]
-  Seen.of(Offer { repair_id, apartment_id: own.apartment_id, amount: own.offered })
-}
-
-pub fn offering(client: TestClient, repair_id: Str, amount: Int) -> ExportCall<()> {
-  Server.offers.make(no_form, open_offer(client, repair_id), amount)
-}
 
 fn offered(client: TestClient, repair_id: Str) -> Int {
   client.send(Server.repairs.one(repair_id)).summary.totals.offered

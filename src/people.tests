@@ -1,27 +1,8 @@
 import test_tabs { open_tab }
-import server/scenarios { TestClient, anonymous, checkpoint }
-import ./account { mailed_code, signed_in }
+import server/scenarios { anonymous, checkpoint }
 import ./main { play }
-import ./people
 import ./reset
-import ./roles { Role }
-
-// Returns someone whom the treasurer has invited, and their account's id.
-pub fn invited(
-  name: Str,
-  role: Role = :resident,
-  apartment_ids: [Text] = [],
-) -> (TestClient, Text) {
-  (hoda, since) = (signed_in("hoda"), checkpoint())
-  hoda.send(Server.people.invite(name, "{name}@example.com", role, apartment_ids: apartment_ids))
-  anonymous().send(Server.reset.set_password(mailed_code(name, since), "a-password"))
-  (signed_in(name), id_of(hoda, name))
-}
-
-pub fn id_of(treasurer: TestClient, name: Str) -> Text {
-  everyone = treasurer.send(Server.people.list())
-  copy (everyone.first_where(it => it.email == "{name}@example.com") else panic("not listed")).id
-}
+import ./helpers/users { id_of, invited, mailed_code, signed_in }
 
 test "a treasurer invites another, demotes them, and disables them" with scenarios, test_tabs {
   play(() => {

@@ -1,21 +1,15 @@
 // Whose name is on a receipt.
-import calls { Edit }
 import random
 import test_tabs
-import server/scenarios { TestClient, kill, start, wait }
-import ./books { on_screen }
-import ./homes { resident }
-import ./ledger { pay, return_surplus, voiding }
+import server/scenarios { kill, start, wait }
+import ./ledger
 import ./main { play }
-import ./people { invited }
-import ./repairs { add_motor, small_tower }
-import ./account
+import ./helpers/actions { pay, return_surplus, voiding }
+import ./helpers/motors { add_motor, small_tower }
+import ./helpers/tabs { on_screen }
+import ./helpers/users { invited, rename, resident }
 
 with scenarios
-
-pub fn rename(client: TestClient, name: Str) {
-  _ = client.send(Server.account.rename(Edit.of(client.send(Server.account.me()).name, name)))
-}
 
 test "a treasurer who renames herself is still the one who took the money" {
   play(() => {

@@ -3,15 +3,14 @@ import random
 import test_server { every_time }
 import test_tabs { BrowserTab, css }
 import server/scenarios { kill, start, wait }
-import ./contractor { spend }
-import ./books { on_screen }
-import ./homes { resident }
-import ./ledger { account_of, needed, pay, voiding }
+import ./contractor
+import ./ledger
 import ./main { play }
-import ./moves { moving }
-import ./people { invited }
-import ./surplus { overpaid_motor }
-import ./repairs { add_motor, small_tower }
+import ./helpers/actions { moving, pay, spend, voiding }
+import ./helpers/figures { account_of, needed }
+import ./helpers/motors { add_motor, overpaid_motor, small_tower }
+import ./helpers/tabs { on_screen }
+import ./helpers/users { invited, resident }
 
 with scenarios, test_tabs
 

@@ -1,35 +1,16 @@
 import calls { Edit, Seen }
 import test_tabs { css }
-import time
-import server/scenarios { TestClient, anonymous, wait }
-import ./account { joined, signed_in }
+import server/scenarios { anonymous, wait }
 import ./apartments
-import ./apartments { listed }
-import ./books { on_screen }
-import ./homes { resident }
-import ./ledger { account_of, covered_motor, pay, repay, voiding }
+import ./ledger
 import ./main { play }
-import ./offers { offering }
+import ./helpers/actions { change, closing, offering, pay, repay, voiding }
+import ./helpers/figures { account_of, listed, share_amounts }
+import ./helpers/motors { add_motor, covered_motor, march, small_tower }
+import ./helpers/tabs { on_screen }
+import ./helpers/users { joined, resident, signed_in }
 
 with scenarios
-
-// Sets up G1, 101, 201 and 301, and returns the treasurer.
-pub fn small_tower() -> TestClient {
-  hoda = signed_in("hoda")
-  hoda.send(Server.apartments.add_floors(0, 3, 1))
-  hoda
-}
-
-// In the small tower, the shares of this are 100, 200, 300 and 400.
-pub fn add_motor(treasurer: TestClient) -> Text {
-  treasurer.send(Server.repairs.add(Details { title: "New motor", price: 1_000 }))
-}
-
-pub fn share_amounts(client: TestClient, id: Str) -> List<Int> {
-  client.send(Server.repairs.one(id)).summary.shares.map(share => share.amount)
-}
-
-pub fn march(day: Int) -> time.Date { time.Date.of(2027, 3, day) else panic("that's a date") }
 
 test "a resident sees every share, and the accounts of just their own apartments" {
   play(() => {
@@ -92,18 +73,6 @@ test "a date passes at midnight in Cairo, and one that has passed is refused" {
     expect hoda.send(Server.repairs.one(pump)).is_overdue
     expect hoda.send(adding) fails e and e.message == "That date has already passed."
   })
-}
-
-pub fn change(treasurer: TestClient, id: Str, make_edit: fn(edit Details)) {
-  seen = treasurer.send(Server.repairs.one(id)).details
-  var edited = copy seen
-  make_edit(edit edited)
-  _ = treasurer.send(Server.repairs.update(id, Edit.of(seen, edited)))
-}
-
-pub fn closing(client: TestClient, id: Str) -> Seen<Closing> {
-  repair = client.send(Server.repairs.one(id))
-  Seen.of(Closing { id, stage: repair.stage, received: repair.summary.totals.received })
 }
 
 test "the price can be corrected until money comes in, and the words at any time" {

@@ -1,37 +1,23 @@
-import calls { Edit, ExportCall }
+import calls { Edit }
 import tasks
 import test_server { every_time }
 import test_tabs { BrowserTab, css }
 import server/scenarios { TestClient, anonymous, kill, start, wait }
-import ./account { joined }
-import ./apartments { listed }
-import ./books { Account, on_screen }
-import ./contractor { figures, refund, spend, spending, void_receipt }
-import ./homes { resident }
-import ./ledger { account_of, covered_motor, needed, pay, recording, repay, voiding }
+import ./apartments
+import ./books { Account }
+import ./ledger
 import ./main { play }
-import ./offers { offering }
-import ./people { invited }
-import ./receipts { rename }
-import ./repairs { add_motor, change, closing, share_amounts, small_tower }
+import ./repairs
+import ./helpers/actions {
+  change, closing, offering, pay, recording, refund, repay, revise_to, revising, spend, spending,
+  void_receipt, voiding,
+}
+import ./helpers/figures { account_of, figures, listed, needed, share_amounts }
+import ./helpers/motors { add_motor, covered_motor, part_repaid_motor, small_tower }
+import ./helpers/tabs { on_screen }
+import ./helpers/users { invited, joined, rename, resident }
 
 with scenarios
-
-// The call that revises a price, from a screen that shows it as it is now.
-pub fn revising(client: TestClient, repair_id: Str, price: Int) -> ExportCall<()> {
-  Server.revisions.revise(
-    Seen.of(Quote {
-      repair_id,
-      price: client.send(Server.repairs.one(repair_id)).details.price,
-      revisions: client.send(Server.revisions.list(repair_id)).size,
-    }),
-    Bill { price, reason: "The final bill" },
-  )
-}
-
-pub fn revise_to(treasurer: TestClient, repair_id: Str, price: Int) {
-  treasurer.send(revising(treasurer, repair_id, price))
-}
 
 // One figure from each apartment's account, from the ground up.
 fn column(treasurer: TestClient, repair_id: Str, figure: fn(Account) -> Int) -> List<Int> {
@@ -43,14 +29,6 @@ fn fixed_motor(hoda: TestClient) -> Text {
   pay(hoda, motor, "G1", 100)
   pay(hoda, motor, "101", 900)
   hoda.send(Server.repairs.set_fixed(motor, true))
-  motor
-}
-
-// G1, 101, 201 and 301 have paid 400, 300, 300 and 200, and G1 has been handed 150.
-pub fn part_repaid_motor(hoda: TestClient) -> Text {
-  motor = covered_motor(hoda)
-  pay(hoda, motor, "301", 200)
-  repay(hoda, motor, "G1", 150)
   motor
 }
 

@@ -3,27 +3,19 @@ import calls { Edit }
 import tasks
 import test_tabs { css }
 import server/scenarios { TestClient }
-import ./books { Totals, on_screen }
-import ./homes { resident }
-import ./ledger {
-  account_of, covered_motor, needed, pay, recording, repay, return_surplus, voiding,
-}
+import ./books { Totals }
+import ./ledger
 import ./main { play }
-import ./moves { cash_to_hold, funded_motor, moving }
-import ./offers { offering }
-import ./people { invited }
-import ./repairs { Details, add_motor, closing, small_tower }
-import ./revisions { revise_to }
+import ./repairs { Details }
+import ./helpers/actions {
+  closing, moving, offering, pay, recording, repay, return_surplus, revise_to, voiding,
+}
+import ./helpers/figures { account_of, cash_to_hold, needed }
+import ./helpers/motors { add_motor, covered_motor, funded_motor, overpaid_motor, small_tower }
+import ./helpers/tabs { on_screen }
+import ./helpers/users { invited, resident }
 
 with scenarios
-
-// Adds the motor, for which 101's 1,000 arrives just after 301's 400.
-pub fn overpaid_motor(treasurer: TestClient) -> Text {
-  motor = add_motor(treasurer)
-  pay(treasurer, motor, "301", 400)
-  pay(treasurer, motor, "101", 1_000)
-  motor
-}
 
 fn totals(client: TestClient, repair_id: Str) -> Totals {
   copy client.send(Server.repairs.one(repair_id)).summary.totals

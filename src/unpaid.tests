@@ -2,11 +2,13 @@ import calls { Edit }
 import test_tabs { css }
 import server/scenarios { wait }
 import ./apartments
-import ./books { on_screen }
-import ./homes { resident }
-import ./ledger { covered_motor, pay, repay }
 import ./main { play }
-import ./repairs { Details, march, small_tower }
+import ./repairs { Details }
+import ./helpers/actions { pay, repay }
+import ./helpers/figures { listed }
+import ./helpers/motors { covered_motor, march, small_tower }
+import ./helpers/tabs { on_screen }
+import ./helpers/users { resident }
 
 with scenarios, test_tabs
 
@@ -16,7 +18,7 @@ test "the treasurer sees who owes and who is owed, across repairs, and copies a 
     tab = hoda.open_tab("/unpaid")
     expect tab.is_visible("Everyone has paid.")
 
-    home = apartments.listed(hoda, "101")
+    home = listed(hoda, "101")
     with_phone = apartments.Details { ..home.details, phone: "010 0123 4567" }
     _ = hoda.send(Server.apartments.update(home.id, Edit.of(home.details, with_phone)))
     motor = covered_motor(hoda)

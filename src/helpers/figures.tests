@@ -1,0 +1,41 @@
+// What the server says of the building and its money.
+import server/scenarios { TestClient }
+import ../apartments { Listed }
+import ../books { Account }
+import ../cash
+import ../ledger { Debtor, Line }
+import ../repairs
+
+pub fn listed(treasurer: TestClient, number: Str) -> Listed {
+  all = treasurer.send(Server.apartments.list())
+  copy (all.first_where(it => it.details.number == number) else panic("no such apartment"))
+}
+
+pub fn share_amounts(client: TestClient, id: Str) -> List<Int> {
+  client.send(Server.repairs.one(id)).summary.shares.map(share => share.amount)
+}
+
+pub fn needed(client: TestClient, repair_id: Str) -> Int {
+  client.send(Server.repairs.one(repair_id)).summary.totals.needed
+}
+
+pub fn debtor(treasurer: TestClient, repair_id: Str, number: Str) -> Debtor {
+  all = treasurer.send(Server.ledger.accounts(repair_id))
+  copy (all.first_where(it => it.account.number == number) else panic("no such apartment"))
+}
+
+pub fn account_of(treasurer: TestClient, repair_id: Str, number: Str) -> Account {
+  debtor(treasurer, repair_id, number).account
+}
+
+// What's spent, what's left to pay him, and what's with the treasurer.
+pub fn figures(client: TestClient, repair_id: Str) -> (Int, Int, Int) {
+  totals = copy client.send(Server.repairs.one(repair_id)).summary.totals
+  (totals.spent, totals.left_to_spend, totals.with_treasurer)
+}
+
+pub fn lines(treasurer: TestClient, repair_id: Str) -> List<Line> {
+  treasurer.send(Server.ledger.of_repair(repair_id))
+}
+
+pub fn cash_to_hold(treasurer: TestClient) -> Int { treasurer.send(Server.cash.to_hold()).total }
