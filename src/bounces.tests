@@ -2,11 +2,10 @@
 // motor's shares are 100, 200, 300 and 400.
 import test_tabs { css }
 import server/scenarios
-import ./ledger
 import ./main { play }
 import ./repairs
 import ./helpers/actions { recording, spend, voiding }
-import ./helpers/figures { account_of, cash_to_hold, needed }
+import ./helpers/figures { account_of, accounts_of, cash_to_hold, needed }
 import ./helpers/motors { funded_motor, small_tower }
 import ./helpers/tabs { on_screen }
 
@@ -28,7 +27,7 @@ test "the money that replaces a bounced payment goes in as corrections, and then
 
     hoda.send(voiding(hoda, motor, 2))
     expect hoda.send(Server.repairs.one(motor)).stage is :fixed and cash_to_hold(hoda) == 0
-    accounts = hoda.send(Server.ledger.accounts(motor)).map(it => it.account)
+    accounts = accounts_of(hoda, motor)
     expect accounts.map(it => (it.unpaid, it.extra)) == [(0, 0), (200, 0), (0, 150), (0, 50)]
     expect accounts.all(it => it.surplus == 0 and it.ready == 0)
   })

@@ -7,7 +7,7 @@ import ./ledger
 import ./main { play }
 import ./repairs
 import ./helpers/actions { closing, no_form, pay, refund, spend, spending, void_receipt, voiding }
-import ./helpers/figures { figures }
+import ./helpers/figures { spending_of, totals_of }
 import ./helpers/motors { add_motor, small_tower }
 import ./helpers/tabs { on_screen }
 import ./helpers/users { invited, joined, rename, resident }
@@ -30,7 +30,8 @@ test "a deposit comes from what's received, and the rest of the bill stops at th
     expect spend(hoda, motor, 701) fails e and e.message.starts_with("Only EGP 700 of the price")
     spend(hoda, motor, 700)
     expect amr.send(Server.contractor.receipts(motor)).map(it => it.amount) == [700, 300]
-    expect figures(amr, motor) == (1_000, 0, 300) and hoda.send(Server.cash.to_hold()).total == 700
+    expect spending_of(amr, motor) == (1_000, 0, 300)
+      and hoda.send(Server.cash.to_hold()).total == 700
     expect hoda.send(voiding(hoda, motor, 2)) fails e
       and e.message.starts_with("The contractor has been paid from this money")
   })
@@ -51,7 +52,7 @@ test "a repair is only canceled once all is refunded, and then nothing more is s
     hoda.send(Server.repairs.cancel(closing(hoda, motor)))
     expect void_receipt(hoda, motor, each(0, 1)) fails e and e.message.contains("was canceled")
     expect spend(hoda, motor, 1) fails e and e.message.contains("was canceled")
-    expect figures(hoda, motor) == (0, 0, 600)
+    expect spending_of(hoda, motor) == (0, 0, 600)
   })
 }
 
@@ -67,7 +68,7 @@ test "a void is refused if what's spent would go below zero, or above what's rec
     expect void_receipt(hoda, motor, 1) fails e and e.message.ends_with("than has been received.")
     for newest in 0..3 { void_receipt(hoda, motor, newest) }
     expect void_receipt(hoda, motor, 0) fails e and e.message.contains("already been voided")
-    expect figures(hoda, motor) == (0, 1_000, 400)
+    expect spending_of(hoda, motor) == (0, 1_000, 400)
   })
 }
 
@@ -125,7 +126,7 @@ test "two treasurers who pay the contractor at once record it once" {
     call = spending(treasurers[0], motor, 50)
     replies = simulate(only: [], () => tasks.map_index(2, i => treasurers[i].post_call(call)))
     expect replies.count(reply => reply.status() == 200) == 1
-    expect figures(treasurers[0], motor) == (50, 950, 350)
+    expect spending_of(treasurers[0], motor) == (50, 950, 350)
   })
 }
 
@@ -137,7 +138,7 @@ test "of a deposit and a void of the money that it comes from, at once, one is t
     both = [spending(hoda, motor, 400), voiding(hoda, motor, 0)]
     replies = simulate(only: [], () => tasks.map_index(2, i => hoda.post_call(both[i])))
     expect replies.map(reply => reply.status()).sorted() == [200, 400]
-    expect figures(hoda, motor)
+    expect spending_of(hoda, motor)
       == if replies[0].status() == 200 { (400, 600, 0) } else { (0, 1_000, 0) }
   })
 }
@@ -150,7 +151,8 @@ test "a payment to the contractor is saved once, even if the server crashes or i
     (call, same_key) = (spending(hoda, motor, 100), hoda.with_header("idempotency-key", "k"))
     _ = simulate(() => same_key.post_call(call))
     same_key.send(call)
-    expect figures(hoda, motor).0 == 100 and hoda.send(Server.contractor.receipts(motor)).size == 1
+    expect totals_of(hoda, motor).spent == 100
+      and hoda.send(Server.contractor.receipts(motor)).size == 1
   })
 }
 
@@ -235,6 +237,6 @@ test "a payment is recorded once, after lost replies or from two treasurers' for
     expect other.has_text(css("dialog"), "changed")
     kill()
     start([])
-    expect figures(hoda, motor).0 == 150
+    expect totals_of(hoda, motor).spent == 150
   })
 }

@@ -3,14 +3,12 @@
 import test_server { every_time }
 import test_tabs { BrowserTab, css }
 import server/scenarios { TestClient, wait }
-import ./books { Account, Totals }
-import ./ledger
 import ./main { play }
 import ./offers
-import ./repairs
 import ./helpers/actions {
   moving, no_form, offering, open_offer, pay, revise_to, spend, void_receipt, voiding,
 }
+import ./helpers/figures { books_of }
 import ./helpers/motors { add_motor, overpaid_motor, small_tower }
 import ./helpers/users { invited, resident }
 
@@ -65,13 +63,6 @@ fn undo(treasurer: TestClient, repair_id: Str, form: Form) {
   }
 }
 
-fn figures(treasurer: TestClient, repair_id: Str) -> (Totals, List<Account>) {
-  (
-    copy treasurer.send(Server.repairs.one(repair_id)).summary.totals,
-    treasurer.send(Server.ledger.accounts(repair_id)).map(it => it.account),
-  )
-}
-
 // Adds a repair on which each of the forms can be used.
 fn busy_motor(treasurer: TestClient) -> Text {
   motor = overpaid_motor(treasurer)
@@ -86,16 +77,16 @@ test "a fresh form reports success just if it has saved its own entry" {
     (hoda, (sami, _)) = (small_tower(), invited("sami", :treasurer))
     motor = busy_motor(hoda)
     (form, has_heard, before) =
-      (Form.all[each(0..Form.all.size)], each(true, false), figures(sami, motor))
+      (Form.all[each(0..Form.all.size)], each(true, false), books_of(sami, motor))
     tab = hoda.open_tab("/repairs/{motor}")
     if form is :move { tab.click("Money recorded") }
     tab.set_network(:lost_reply(every_time), only: if has_heard { "" } else { form.calls })
     tab.click(fill_in(tab, form))
     wait(45s)
-    once = figures(sami, motor)
+    once = books_of(sami, motor)
     tab.click("Cancel")
     undo(sami, motor, form)
-    expect once != before and figures(sami, motor) == before
+    expect once != before and books_of(sami, motor) == before
 
     if has_heard {
       tab.set_network(:ok)
@@ -105,7 +96,7 @@ test "a fresh form reports success just if it has saved its own entry" {
     tab.click(fill_in(tab, form))
     tab.set_network(:ok)
     is_reported = scenarios.becomes_true(15s, () => tab.is_visible(form.success))
-    expect figures(sami, motor) == if is_reported { once } else { before }
+    expect books_of(sami, motor) == if is_reported { once } else { before }
     expect is_reported or not has_heard
   })
 }
@@ -116,26 +107,26 @@ test "a form that's out of date saves nothing however often it's pressed, and a 
     (hoda, (sami, _)) = (small_tower(), invited("sami", :treasurer))
     motor = busy_motor(hoda)
     form = each(Form.receive, :repay, :return_surplus, :move, :spend, :refund)
-    before = figures(sami, motor)
+    before = books_of(sami, motor)
     (tab, other) = (hoda.open_tab("/repairs/{motor}"), sami.open_tab("/repairs/{motor}"))
     if form is :move { tab.click("Money recorded") }
     button = fill_in(tab, form)
     entry: Form = if form is :move { :receive } else { form }
     other.click(fill_in(other, entry))
-    once = figures(sami, motor)
+    once = books_of(sami, motor)
     undo(sami, motor, entry)
     expect once != before
 
     for _ in 0..3 {
       tab.click(button)
       wait(15s)
-      expect figures(sami, motor) == before
+      expect books_of(sami, motor) == before
       expect tab.has_text(css("dialog"), "Check that this money isn't recorded already.")
     }
 
     tab.click("Cancel")
     tab.click(fill_in(tab, form))
-    expect tab.is_visible(form.success) and figures(sami, motor) != before
+    expect tab.is_visible(form.success) and books_of(sami, motor) != before
   })
 }
 

@@ -17,7 +17,7 @@ import ./revisions { Bill, Quote }
 import ./state { Direction, Flow }
 import ./unpaid { Household }
 import ./helpers/actions { no_form, recording, seen_balance, voiding }
-import ./helpers/figures { listed, needed }
+import ./helpers/figures { accounts_of, listed, needed }
 import ./helpers/motors { small_tower }
 import ./helpers/users { resident }
 
@@ -446,10 +446,6 @@ fn agree<T: Owned>(client: TestClient, call: ExportCall<T>, is_taken: Bool) -> B
 }
 
 // ## What everyone is sent
-
-fn accounts_of(treasurer: TestClient, repair_id: Str) -> List<Account> {
-  treasurer.send(Server.ledger.accounts(repair_id)).map(it => it.account)
-}
 
 fn Tower.expect_agreement(self) {
   for model in @repairs {

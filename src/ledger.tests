@@ -5,7 +5,7 @@ import server/scenarios { becomes_true, kill, start, wait }
 import ./main { play }
 import ./repairs
 import ./helpers/actions { no_form, offering, pay, recording, repay, return_surplus, voiding }
-import ./helpers/figures { account_of, needed }
+import ./helpers/figures { account_of, needed, totals_of }
 import ./helpers/motors { add_motor, covered_motor, small_tower }
 import ./helpers/tabs { on_screen }
 import ./helpers/users { invited, resident }
@@ -98,7 +98,7 @@ test "of a repayment and a void of the late money that it comes from, at once, o
     both = [recording(hoda, motor, "G1", 300, direction: :handed_back), voiding(hoda, motor, 0)]
     replies = simulate(only: [], () => tasks.map_index(2, i => hoda.post_call(both[i])))
     expect replies.map(reply => reply.status()).sorted() == [200, 400]
-    totals = copy hoda.send(Server.repairs.one(motor)).summary.totals
+    totals = totals_of(hoda, motor)
     expect (totals.late, totals.returned)
       == if replies[0].status() == 200 { (400, 300) } else { (0, 0) }
   })
@@ -216,7 +216,7 @@ test "a void that leaves a fixed repair funded, even to the pound, leaves its ma
       expect hoda.send(Server.repairs.one(motor)).stage is :fixed
     }
 
-    expect hoda.send(Server.repairs.one(motor)).summary.totals.received == 1_000
+    expect totals_of(hoda, motor).received == 1_000
   })
 }
 

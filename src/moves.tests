@@ -13,7 +13,7 @@ import ./helpers/actions {
   closing, moving, no_form, offering, pay, recording, repay, return_surplus, revise_to,
   seen_balance, spend, voiding,
 }
-import ./helpers/figures { account_of, cash_to_hold, lines, listed, needed }
+import ./helpers/figures { account_of, cash_to_hold, lines_of, listed, needed, totals_of }
 import ./helpers/motors { add_motor, funded_motor, part_repaid_motor, small_tower }
 import ./helpers/tabs { on_screen }
 import ./helpers/users { invited, resident }
@@ -27,10 +27,10 @@ fn move_newest(treasurer: TestClient, repair_id: Str, to: Str) {
 // The call is refused with these words, and no account or receipt changes.
 fn expect_refusal(treasurer: TestClient, repair_id: Str, call: ExportCall<()>, words: Str) {
   (accounts, receipts) =
-    (treasurer.send(Server.ledger.accounts(repair_id)), lines(treasurer, repair_id))
+    (treasurer.send(Server.ledger.accounts(repair_id)), lines_of(treasurer, repair_id))
   expect treasurer.send(call) fails e and e.message.contains(words)
   expect treasurer.send(Server.ledger.accounts(repair_id)) == accounts
-  expect lines(treasurer, repair_id) == receipts
+  expect lines_of(treasurer, repair_id) == receipts
 }
 
 // 300 is recorded for 301, by InstaPay.
@@ -51,7 +51,7 @@ test "a move voids the payment, and records it for the other apartment in the mo
       == (0, 400)
     expect needed(hoda, motor) == 700
 
-    [new, was] = lines(hoda, motor) else panic("there are two receipts")
+    [new, was] = lines_of(hoda, motor) else panic("there are two receipts")
     expect (new.number, new.amount, new.method, new.note) == ("201", 300, :instapay, "Friday")
     expect (new.recorded_by, was.recorded_by, was.voided?.name)
       == ("sami", "Treasurer", some("sami"))
@@ -133,12 +133,12 @@ test "a moved payment counts toward an offer, which opens again when it's moved 
     pay(hoda, motor, "301", 500)
     move_newest(hoda, motor, "101")
     expect account_of(hoda, motor, "101").extra == 300
-    expect amr.send(Server.repairs.one(motor)).summary.totals.offered == 0
+    expect totals_of(amr, motor).offered == 0
 
     move_newest(hoda, motor, "301")
     expect account_of(hoda, motor, "301").extra == 100
     expect account_of(hoda, motor, "101").offered == 300
-    expect lines(hoda, motor).map(it => it.voided is not none) == [false, true, true]
+    expect lines_of(hoda, motor).map(it => it.voided is not none) == [false, true, true]
   })
 }
 
@@ -154,7 +154,7 @@ test "only a treasurer moves, only a payment that stands, and only to another th
     expect_refusal(
       hoda,
       motor,
-      Server.ledger.move(no_form, lines(hoda, motor)[1].id, no_share),
+      Server.ledger.move(no_form, lines_of(hoda, motor)[1].id, no_share),
       "no share",
     )
     expect_refusal(hoda, motor, moving(hoda, motor, 1, "201"), "already that apartment's")
@@ -190,12 +190,12 @@ test "a moved correction isn't one, and voiding it doesn't bring the old one bac
     hoda.send(voiding(hoda, motor, 0))
     hoda.send(recording(hoda, motor, "301", 500, is_correction: true))
     move_newest(hoda, motor, "201")
-    expect not lines(hoda, motor)[0].is_correction
+    expect not lines_of(hoda, motor)[0].is_correction
     expect (account_of(hoda, motor, "201").extra, account_of(hoda, motor, "201").surplus)
       == (0, 200)
 
     hoda.send(voiding(hoda, motor, 0))
-    expect lines(hoda, motor).count(it => it.voided is none) == 2 and cash_to_hold(hoda) == 1_000
+    expect lines_of(hoda, motor).count(it => it.voided is none) == 2 and cash_to_hold(hoda) == 1_000
   })
 }
 
@@ -248,7 +248,7 @@ test "a move is saved whole and once, even if the server crashes or its disk fai
     (call, same_key) = (moving(hoda, motor, 0, "201"), hoda.with_header("idempotency-key", "k"))
     _ = simulate(() => same_key.post_call(call))
     same_key.send(call)
-    expect lines(hoda, motor).map(it => (it.number, it.voided is none))
+    expect lines_of(hoda, motor).map(it => (it.number, it.voided is none))
       == [("201", true), ("301", false)]
   })
 }
@@ -323,7 +323,7 @@ test "a move that's out of date is refused, and one whose replies are lost is sa
     pay(sami, motor, "201", 50)
     if each(false, true) { wait(15s) }  // for the page to hear of that
     tab.click("Move it")
-    expect tab.has_text(css("dialog"), "changed") and lines(hoda, motor).size == 2
+    expect tab.has_text(css("dialog"), "changed") and lines_of(hoda, motor).size == 2
 
     tab.click("Cancel")
     tab.click(move_button)
@@ -342,7 +342,7 @@ test "a move that's out of date is refused, and one whose replies are lost is sa
 
     kill()
     start([])
-    expect lines(hoda, motor).map(it => (it.number, it.amount, it.voided is none))
+    expect lines_of(hoda, motor).map(it => (it.number, it.amount, it.voided is none))
       == [("201", 300, true), ("201", 50, true), ("301", 300, false)]
     expect ["201", "301"].map(it => account_of(hoda, motor, it).paid) == [350, 0]
   })
@@ -358,7 +358,7 @@ test "a change from before the apartment was picked stops the move too" with tes
     wait(15s)
     choose(tab, "201")
     tab.click("Move it")
-    expect tab.has_text(css("dialog"), "changed") and lines(hoda, motor).size == 2
+    expect tab.has_text(css("dialog"), "changed") and lines_of(hoda, motor).size == 2
     tab.click("Cancel")
     tab.click(move_button)
     choose(tab, "201")

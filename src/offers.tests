@@ -1,28 +1,24 @@
 import tasks
 import test_tabs { css }
-import server/scenarios { TestClient, wait }
+import server/scenarios { wait }
 import ./main { play }
 import ./repairs
 import ./helpers/actions { closing, no_form, offering, open_offer, pay, repay, voiding }
-import ./helpers/figures { account_of, needed }
+import ./helpers/figures { account_of, needed, totals_of }
 import ./helpers/motors { add_motor, covered_motor, small_tower }
 import ./helpers/tabs { on_screen }
 import ./helpers/users { resident }
 
 with scenarios
 
-fn offered(client: TestClient, repair_id: Str) -> Int {
-  client.send(Server.repairs.one(repair_id)).summary.totals.offered
-}
-
 test "an offer isn't money, and shrinks as its extra is paid" {
   play(() => {
     hoda = small_tower()
     (motor, amr) = (add_motor(hoda), resident("amr", ["101"]))
     amr.send(offering(amr, motor, 300))
-    expect (needed(amr, motor), offered(amr, motor)) == (1_000, 300)
+    expect (needed(amr, motor), totals_of(amr, motor).offered) == (1_000, 300)
     pay(hoda, motor, "101", 320)
-    expect (needed(amr, motor), offered(amr, motor)) == (680, 180)
+    expect (needed(amr, motor), totals_of(amr, motor).offered) == (680, 180)
     amr.send(offering(amr, motor, 50))
     expect account_of(hoda, motor, "101").offered == 50
   })
@@ -35,9 +31,9 @@ test "voiding extra from before an offer leaves the offer as it was typed, until
     pay(hoda, motor, "101", 900)
     amr.send(offering(amr, motor, 50))
     hoda.send(voiding(hoda, motor, 0))
-    expect offered(amr, motor) == 50
+    expect totals_of(amr, motor).offered == 50
     pay(hoda, motor, "101", 230)
-    expect offered(amr, motor) == 20
+    expect totals_of(amr, motor).offered == 20
   })
 }
 
@@ -48,9 +44,9 @@ test "voiding extra that was paid toward an offer opens that much of it again" {
     pay(hoda, motor, "101", 500)
     amr.send(offering(amr, motor, 50))
     pay(hoda, motor, "101", 80)
-    expect offered(amr, motor) == 0
+    expect totals_of(amr, motor).offered == 0
     hoda.send(voiding(hoda, motor, 0))
-    expect offered(amr, motor) == 50
+    expect totals_of(amr, motor).offered == 50
   })
 }
 
@@ -86,7 +82,8 @@ test "of two neighbors who offer to close the gap at once, one is told that it's
     both = [resident("amr", ["101"]), resident("mona", ["201"])]
     offers = both.map(it => offering(it, motor, 700))
     replies = simulate(only: [], () => tasks.map_index(2, i => both[i].post_call(offers[i])))
-    expect replies.count(reply => reply.status() == 200) == 1 and offered(both[0], motor) == 700
+    expect replies.count(reply => reply.status() == 200) == 1
+      and totals_of(both[0], motor).offered == 700
   })
 }
 
@@ -103,7 +100,7 @@ test "only its apartment makes an offer, and only they or a treasurer withdraw i
       withdrawing = Server.offers.withdraw(no_form, open_offer(amr, motor))
       expect mona.send(withdrawing) fails e and e.kind is :forbidden
       allowed.send(withdrawing)
-      expect offered(mona, motor) == 0
+      expect totals_of(mona, motor).offered == 0
     }
   })
 }

@@ -5,7 +5,7 @@ import ./apartments
 import ./ledger
 import ./main { play }
 import ./helpers/actions { change, closing, offering, pay, repay, voiding }
-import ./helpers/figures { account_of, listed, share_amounts }
+import ./helpers/figures { account_of, accounts_of, listed, share_amounts }
 import ./helpers/motors { add_motor, covered_motor, march, small_tower }
 import ./helpers/tabs { on_screen }
 import ./helpers/users { joined, resident, signed_in }
@@ -185,8 +185,7 @@ test "canceling owes everyone what they paid, less what they've had back" {
     repay(hoda, motor, "G1", 150)
     expect hoda.send(Server.repairs.cancel(stale)) fails e and e.code == "changed_elsewhere"
     hoda.send(Server.repairs.cancel(closing(hoda, motor)))
-    accounts =
-      hoda.send(Server.ledger.accounts(motor)).map(it => (it.account.ready, it.account.unpaid))
+    accounts = accounts_of(hoda, motor).map(it => (it.ready, it.unpaid))
     expect accounts == [(250, 0), (300, 0), (300, 0), (200, 0)]
     pay(hoda, motor, "301", 200)
     late = account_of(hoda, motor, "301")

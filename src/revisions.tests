@@ -4,7 +4,6 @@ import test_server { every_time }
 import test_tabs { BrowserTab, css }
 import server/scenarios { TestClient, anonymous, kill, start, wait }
 import ./apartments
-import ./books { Account }
 import ./ledger
 import ./main { play }
 import ./repairs
@@ -12,30 +11,20 @@ import ./helpers/actions {
   change, closing, offering, pay, recording, refund, repay, revise_to, revising, spend, spending,
   void_receipt, voiding,
 }
-import ./helpers/figures { account_of, figures, listed, needed, share_amounts }
-import ./helpers/motors { add_motor, covered_motor, part_repaid_motor, small_tower }
+import ./helpers/figures {
+  account_of, accounts_of, listed, needed, share_amounts, spending_of, totals_of,
+}
+import ./helpers/motors { add_motor, covered_motor, funded_motor, part_repaid_motor, small_tower }
 import ./helpers/tabs { on_screen }
 import ./helpers/users { invited, joined, rename, resident }
 
 with scenarios
 
-// One figure from each apartment's account, from the ground up.
-fn column(treasurer: TestClient, repair_id: Str, figure: fn(Account) -> Int) -> List<Int> {
-  treasurer.send(Server.ledger.accounts(repair_id)).map(it => figure(it.account))
-}
-
-fn fixed_motor(hoda: TestClient) -> Text {
-  motor = add_motor(hoda)
-  pay(hoda, motor, "G1", 100)
-  pay(hoda, motor, "101", 900)
-  hoda.send(Server.repairs.set_fixed(motor, true))
-  motor
-}
-
 test "a higher price is divided among the same apartments and floors, and is collected" {
   play(() => {
     hoda = small_tower()
-    (motor, top) = (fixed_motor(hoda), listed(hoda, "301"))
+    (motor, top) = (funded_motor(hoda), listed(hoda, "301"))
+    hoda.send(Server.repairs.set_fixed(motor, true))
     hoda.send(Server.apartments.add_floors(4, 4, 1))
     moved = apartments.Details { ..top.details, floor: 9 }
     _ = hoda.send(Server.apartments.update(top.id, Edit.of(top.details, moved)))
@@ -45,7 +34,7 @@ test "a higher price is divided among the same apartments and floors, and is col
     expect account_of(hoda, motor, "G1").unpaid == 20
       and account_of(hoda, motor, "101").extra == 660
     pay(hoda, motor, "301", 480)
-    expect column(hoda, motor, it => it.ready) == [0, 280, 0, 0]
+    expect accounts_of(hoda, motor).map(it => it.ready) == [0, 280, 0, 0]
     expect hoda.send(Server.repairs.one(motor)).stage is :funded
   })
 }
@@ -53,14 +42,15 @@ test "a higher price is divided among the same apartments and floors, and is col
 test "a lower price leaves it fixed, and what's over comes back as extra" {
   play(() => {
     hoda = small_tower()
-    motor = fixed_motor(hoda)
+    motor = funded_motor(hoda)
+    hoda.send(Server.repairs.set_fixed(motor, true))
     revise_to(hoda, motor, 900)
     expect hoda.send(Server.repairs.one(motor)).stage is :fixed
-    expect column(hoda, motor, it => it.extra) == [10, 720, 0, 0]
-    expect column(hoda, motor, it => it.ready) == [1, 98, 0, 0]
+    expect accounts_of(hoda, motor).map(it => it.extra) == [10, 720, 0, 0]
+    expect accounts_of(hoda, motor).map(it => it.ready) == [1, 98, 0, 0]
     pay(hoda, motor, "201", 270)
     pay(hoda, motor, "301", 360)
-    expect column(hoda, motor, it => it.ready) == [10, 720, 0, 0]
+    expect accounts_of(hoda, motor).map(it => it.ready) == [10, 720, 0, 0]
   })
 }
 
@@ -70,8 +60,8 @@ test "repayments that are still due stand, and revising back leaves every accoun
     (motor, amr) = (part_repaid_motor(hoda), resident("amr", ["201"]))
     before = hoda.send(Server.ledger.accounts(motor))
     revise_to(hoda, motor, 900)
-    expect column(hoda, motor, it => it.ready) == [52, 78, 19, 0]
-    expect column(hoda, motor, it => it.deducted) == [0, 0, 0, 0]
+    expect accounts_of(hoda, motor).map(it => it.ready) == [52, 78, 19, 0]
+    expect accounts_of(hoda, motor).map(it => it.deducted) == [0, 0, 0, 0]
     rename(hoda, "Hoda")
     revise_to(hoda, motor, 1_000)
     rename(hoda, "Samir")
@@ -86,19 +76,19 @@ test "repayments that are no longer due are deducted, and voiding one adds it ba
   play(() => {
     hoda = small_tower()
     motor = part_repaid_motor(hoda)
-    (receipts, stale) = (hoda.send(Server.ledger.of_repair(motor)), figures(hoda, motor))
+    (receipts, stale) = (hoda.send(Server.ledger.of_repair(motor)), totals_of(hoda, motor))
     revise_to(hoda, motor, 1_100)
     own = account_of(hoda, motor, "G1")
     expect (own.deducted, own.paid, own.extra, own.returned) == (150, 250, 140, 0)
-    totals = copy hoda.send(Server.repairs.one(motor)).summary.totals
+    totals = totals_of(hoda, motor)
     expect (totals.received, totals.returned, totals.needed) == (1_050, 0, 50)
-    expect totals.with_treasurer == 1_050 and stale.2 == 1_050
+    expect totals.with_treasurer == 1_050 and stale.with_treasurer == 1_050
     expect hoda.send(Server.ledger.of_repair(motor)) == receipts
 
     expect hoda.send(voiding(hoda, motor, 4)) fails e and e.message.contains("below zero")
     hoda.send(voiding(hoda, motor, 0))
     expect hoda.send(Server.repairs.one(motor)).stage is :funded
-    expect column(hoda, motor, it => it.ready) == [78, 21, 0, 0]
+    expect accounts_of(hoda, motor).map(it => it.ready) == [78, 21, 0, 0]
   })
 }
 
@@ -127,8 +117,8 @@ test "everyone shares what the contractor keeps, unless he refunds it all and it
     spend(hoda, motor, 500)
     refund(hoda, motor, 400)
     revise_to(hoda, motor, 100)
-    expect column(hoda, motor, it => it.ready) == [0, 166, 0, 333]
-    expect column(hoda, motor, it => it.unpaid) == [10, 0, 30, 0]
+    expect accounts_of(hoda, motor).map(it => it.ready) == [0, 166, 0, 333]
+    expect accounts_of(hoda, motor).map(it => it.unpaid) == [10, 0, 30, 0]
 
     refund(hoda, motor, 100)
     hoda.send(Server.repairs.cancel(closing(hoda, motor)))
@@ -144,7 +134,8 @@ test "a revision clears that repair's offers, and surplus stays surplus" {
     for id in [copy motor, copy pump] { amr.send(offering(amr, id, 200)) }
     pay(hoda, motor, "101", 1_000)
     revise_to(hoda, motor, 4_000)
-    expect needed(amr, motor) == 3_000 and column(hoda, motor, it => it.offered) == [0, 0, 0, 0]
+    expect needed(amr, motor) == 3_000
+      and accounts_of(hoda, motor).map(it => it.offered) == [0, 0, 0, 0]
     expect account_of(hoda, pump, "G1").offered == 200
     account = account_of(hoda, motor, "101")
     expect (account.unpaid, account.surplus_ready) == (200, 400)
@@ -241,7 +232,7 @@ test "of a lower price and a larger payment to the contractor, at once, one is t
     both = [revising(hoda, motor, 900), spending(hoda, motor, 901)]
     replies = simulate(only: [], () => tasks.map_index(2, i => hoda.post_call(both[i])))
     expect replies.map(reply => reply.status()).sorted() == [200, 400]
-    expect figures(hoda, motor)
+    expect spending_of(hoda, motor)
       == if replies[0].status() == 200 { (0, 900, 1_000) } else { (901, 99, 99) }
   })
 }
@@ -377,7 +368,7 @@ test "a revision is made, and refused, in Arabic" with test_tabs {
     tab.type("التكلفة الجديدة بالجنيه", "٩٥٠")
     tab.click("اعتمد التكلفة الجديدة")
     expect on_screen(tab, ".spending dt") == ["المصروف", "المتبقي للمقاول", "لدى أمين الصندوق"]
-    expect figures(hoda, motor) == (950, 0, 50)
+    expect spending_of(hoda, motor) == (950, 0, 50)
     tab.click("إدارة")
     tab.click("إلغاء الإصلاح")
     expect tab.screen().contains("دُفع للمقاول 950 جنيه، فلا يمكن الإلغاء.")

@@ -3,35 +3,29 @@ import calls { Edit }
 import tasks
 import test_tabs { css }
 import server/scenarios { TestClient }
-import ./books { Totals }
-import ./ledger
 import ./main { play }
 import ./repairs { Details }
 import ./helpers/actions {
   closing, moving, offering, pay, recording, repay, return_surplus, revise_to, voiding,
 }
-import ./helpers/figures { account_of, cash_to_hold, needed }
+import ./helpers/figures { account_of, accounts_of, cash_to_hold, needed, totals_of }
 import ./helpers/motors { add_motor, covered_motor, funded_motor, overpaid_motor, small_tower }
 import ./helpers/tabs { on_screen }
 import ./helpers/users { invited, resident }
 
 with scenarios
 
-fn totals(client: TestClient, repair_id: Str) -> Totals {
-  copy client.send(Server.repairs.one(repair_id)).summary.totals
-}
-
 test "surplus goes straight back, apart from extra, and is in no total" {
   play(() => {
     hoda = small_tower()
     motor = overpaid_motor(hoda)
-    (account, before) = (account_of(hoda, motor, "101"), totals(hoda, motor))
+    (account, before) = (account_of(hoda, motor, "101"), totals_of(hoda, motor))
     expect (account.extra, account.surplus) == (400, 400)
     expect (before.received, before.needed, before.extra, before.returned) == (1_000, 0, 400, 0)
     expect return_surplus(hoda, motor, "101", 401) fails e and e.kind is :invalid
     expect repay(hoda, motor, "101", 1) fails e and e.kind is :invalid
     return_surplus(hoda, motor, "101", 400)
-    expect totals(hoda, motor) == before
+    expect totals_of(hoda, motor) == before
     expect hoda.send(voiding(hoda, motor, 1)) fails e and e.message.contains("been handed surplus")
     pay(hoda, motor, "201", 300)
     expect account_of(hoda, motor, "101").ready == 300
@@ -77,7 +71,7 @@ test "all that arrives for a canceled repair is surplus" {
     pay(hoda, motor, "201", 300)
     account = account_of(hoda, motor, "201")
     expect (account.surplus_ready, account.ready) == (300, 0)
-    expect account_of(hoda, motor, "101").ready == 200 and totals(amr, motor).received == 200
+    expect account_of(hoda, motor, "101").ready == 200 and totals_of(amr, motor).received == 200
   })
 }
 
@@ -91,7 +85,7 @@ test "surplus alone holds the price and the shares still" {
     pay(hoda, bulb, "G1", 5)
     hoda.send(voiding(hoda, bulb, 1))
     raising = Server.repairs.update(bulb, Edit.of(details, Details { ..details, price: 30 }))
-    expect totals(hoda, bulb).received == 0
+    expect totals_of(hoda, bulb).received == 0
     expect hoda.send(raising) fails e and e.message.starts_with("Money has come in")
     hoda.send(voiding(hoda, bulb, 0))
     _ = hoda.send(raising)
@@ -105,11 +99,11 @@ test "surplus from before an offer doesn't pay it, whichever entry is voided fir
     pay(hoda, motor, "101", 100)
     hoda.send(voiding(hoda, motor, 2))
     amr.send(offering(amr, motor, 50))
-    expect totals(amr, motor).offered == 50
+    expect totals_of(amr, motor).offered == 50
     pay(hoda, motor, "101", 30)
-    expect totals(amr, motor).offered == 20
+    expect totals_of(amr, motor).offered == 20
     for newest in each([0, 1, 2], [2, 1, 0]) { hoda.send(voiding(hoda, motor, newest)) }
-    expect totals(amr, motor).offered == 50
+    expect totals_of(amr, motor).offered == 50
   })
 }
 
@@ -123,11 +117,11 @@ test "a void that only takes surplus leaves an offer alone, and later extra stil
     pay(hoda, motor, "101", 500)
     for newest in [1, 2, 0] {
       hoda.send(voiding(hoda, motor, newest))
-      expect totals(amr, motor).offered == 50
+      expect totals_of(amr, motor).offered == 50
     }
 
     pay(hoda, motor, "101", 230)
-    expect totals(amr, motor).offered == 20
+    expect totals_of(amr, motor).offered == 20
   })
 }
 
@@ -217,7 +211,7 @@ test "voiding extra from before an offer, after earlier surplus, lets later extr
     payer = account_of(hoda, motor, "101")
     expect (payer.extra, payer.surplus, payer.offered) == (400, 400, 50)
     pay(hoda, motor, "101", 30)
-    expect totals(amr, motor).offered == 20
+    expect totals_of(amr, motor).offered == 20
   })
 }
 
@@ -232,31 +226,25 @@ test "voiding a payment straight away puts an offer back, after surplus has stoo
     for newest in [1, 2] { hoda.send(voiding(hoda, motor, newest)) }
     pay(hoda, motor, "101", 30)
     hoda.send(voiding(hoda, motor, 0))
-    expect totals(amr, motor).offered == 50
+    expect totals_of(amr, motor).offered == 50
   })
 }
 
 // ## Corrections
-
-// Each apartment's extra, what it's due of that, and its surplus.
-fn standings(treasurer: TestClient, repair_id: Str) -> List<(Int, Int, Int)> {
-  treasurer.send(Server.ledger.accounts(repair_id))
-    .map(it => (it.account.extra, it.account.ready, it.account.surplus))
-}
 
 test "a voided extra goes back in after late money, if it's marked as a correction" {
   play(() => {
     hoda = small_tower()
     motor = covered_motor(hoda)
     pay(hoda, motor, "301", 200)
-    before = standings(hoda, motor)
+    before = accounts_of(hoda, motor).map(it => (it.extra, it.ready, it.surplus))
     expect before == [(300, 150, 0), (100, 50, 0), (0, 0, 0), (0, 0, 0)]
     expect hoda.send(recording(hoda, motor, "G1", 400, is_correction: true)) fails e
       and e.kind is :invalid
     hoda.send(voiding(hoda, motor, 3))
     is_correction = each(true, false)
     hoda.send(recording(hoda, motor, "G1", 400, is_correction: is_correction))
-    expect standings(hoda, motor)
+    expect accounts_of(hoda, motor).map(it => (it.extra, it.ready, it.surplus))
       == if is_correction { before } else { [(100, 0, 200), (100, 0, 0), (0, 0, 0), (0, 0, 0)] }
   })
 }

@@ -9,7 +9,7 @@ import ../offers { Offer }
 import ../repairs { Closing, Details }
 import ../revisions { Bill, Quote }
 import ../state { Direction, Flow }
-import ./figures { debtor, lines }
+import ./figures { debtor, lines_of }
 
 // The FormId of a call that a scene sends without the page.
 pub const no_form = ""
@@ -59,18 +59,14 @@ pub fn return_surplus(treasurer: TestClient, repair_id: Str, number: Str, amount
 }
 
 pub fn voiding(treasurer: TestClient, repair_id: Str, newest: Int) -> ExportCall<()> {
-  Server.ledger.void(
-    repair_id,
-    treasurer.send(Server.ledger.of_repair(repair_id))[newest].id,
-    "A slip",
-  )
+  Server.ledger.void(repair_id, lines_of(treasurer, repair_id)[newest].id, "A slip")
 }
 
 // The call that moves an entry, counted from the newest, from a screen that's up to date.
 pub fn moving(treasurer: TestClient, repair_id: Str, newest: Int, to: Str) -> ExportCall<()> {
   Server.ledger.move(
     no_form,
-    lines(treasurer, repair_id)[newest].id,
+    lines_of(treasurer, repair_id)[newest].id,
     seen_balance(treasurer, repair_id, to),
   )
 }

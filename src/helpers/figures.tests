@@ -1,7 +1,7 @@
 // What the server says of the building and its money.
 import server/scenarios { TestClient }
 import ../apartments { Listed }
-import ../books { Account }
+import ../books { Account, Totals }
 import ../cash
 import ../ledger { Debtor, Line }
 import ../repairs
@@ -15,8 +15,16 @@ pub fn share_amounts(client: TestClient, id: Str) -> List<Int> {
   client.send(Server.repairs.one(id)).summary.shares.map(share => share.amount)
 }
 
-pub fn needed(client: TestClient, repair_id: Str) -> Int {
-  client.send(Server.repairs.one(repair_id)).summary.totals.needed
+pub fn totals_of(client: TestClient, repair_id: Str) -> Totals {
+  copy client.send(Server.repairs.one(repair_id)).summary.totals
+}
+
+pub fn needed(client: TestClient, repair_id: Str) -> Int { totals_of(client, repair_id).needed }
+
+// What's spent, what's left to pay the contractor, and what's with the treasurer.
+pub fn spending_of(client: TestClient, repair_id: Str) -> (Int, Int, Int) {
+  totals = totals_of(client, repair_id)
+  (totals.spent, totals.left_to_spend, totals.with_treasurer)
 }
 
 pub fn debtor(treasurer: TestClient, repair_id: Str, number: Str) -> Debtor {
@@ -28,13 +36,18 @@ pub fn account_of(treasurer: TestClient, repair_id: Str, number: Str) -> Account
   debtor(treasurer, repair_id, number).account
 }
 
-// What's spent, what's left to pay him, and what's with the treasurer.
-pub fn figures(client: TestClient, repair_id: Str) -> (Int, Int, Int) {
-  totals = copy client.send(Server.repairs.one(repair_id)).summary.totals
-  (totals.spent, totals.left_to_spend, totals.with_treasurer)
+// From the ground up.
+pub fn accounts_of(treasurer: TestClient, repair_id: Str) -> List<Account> {
+  treasurer.send(Server.ledger.accounts(repair_id)).map(it => it.account)
 }
 
-pub fn lines(treasurer: TestClient, repair_id: Str) -> List<Line> {
+// Every figure of a repair, for seeing whether any has changed.
+pub fn books_of(treasurer: TestClient, repair_id: Str) -> (Totals, List<Account>) {
+  (totals_of(treasurer, repair_id), accounts_of(treasurer, repair_id))
+}
+
+// The apartments' entries, newest first.
+pub fn lines_of(treasurer: TestClient, repair_id: Str) -> List<Line> {
   treasurer.send(Server.ledger.of_repair(repair_id))
 }
 
