@@ -74,8 +74,8 @@ Each account, with its deduction, equals its entries that aren't voided, and so 
 - That an entry's id tells whether it came before an offer or a deduction, since Stet's ids sort by time.
 - That no apartment is given another's number, in any digits.
 - Dates, and people's accounts. src/letting_in.tests draws runs of invitations, apartments, roles and disabling.
-- That money is recorded once, through lost replies, crashes and two treasurers at once. src/recording_once.tests draws runs of a failing network under each money form but the contractor's refund, which shares its code with his payment. src/history.tests draws entries under open forms, to see which go out of date. The gate tries only a few orders of each race, and `stet test --for 5m` tries more.
-- That a fresh form saves its own entry, even after one just like it was left in doubt and undone (src/fresh_forms.tests and src/fresh_changes.tests).
+- That money is recorded once, through lost replies, crashes and two treasurers at once. src/lost_replies.tests draws runs of a failing network under each money form but the contractor's refund, which shares its code with his payment. src/history.tests draws entries under open forms, to see which go out of date. The gate tries only a few orders of each race, and `stet test --for 5m` tries more.
+- That a fresh form saves its own entry, even after one just like it was left in doubt and undone (src/redoing_money.tests and src/redoing_other_changes.tests).
 - That a bounced payment can be voided once it's replaced by corrections, in drawn histories.
 - Everything on the page, including the surplus, shares and deduction that a form foretells, and which number a reminder goes to. Of the Arabic, a few screens are tested, and no native speaker has read it. Mail is in English only.
 

@@ -1,5 +1,4 @@
 import tasks
-import test_server { every_time }
 import test_tabs { BrowserTab, css }
 import server/scenarios { anonymous, kill, start, wait }
 import ./cash
@@ -9,7 +8,7 @@ import ./repairs
 import ./helpers/actions { closing, no_form, pay, refund, spend, spending, void_receipt, voiding }
 import ./helpers/figures { spending_of, totals_of }
 import ./helpers/motors { add_motor, small_tower }
-import ./helpers/tabs { on_screen }
+import ./helpers/tabs { on_screen, press_unanswered }
 import ./helpers/users { invited, joined, rename, resident }
 
 with scenarios
@@ -221,10 +220,7 @@ test "a payment is recorded once, after lost replies or from two treasurers' for
     pay(hoda, motor, "301", 400)
     (tab, other) = (hoda.open_tab("/repairs/{motor}"), sami.open_tab("/repairs/{motor}"))
     fill_in(tab, 100)
-    tab.set_network(:lost_reply(every_time))
-    tab.click("Record it")
-    wait(10m)
-    tab.set_network(:ok)
+    press_unanswered(tab, "Record it", outage: 10m)
     expect tab.is_disabled("Amount in pounds")
     tab.click("Record it")
     wait(1s)

@@ -1,5 +1,4 @@
 import tasks
-import test_server
 import test_tabs { css, role }
 import server/scenarios { becomes_true, kill, start, wait }
 import ./main { play }
@@ -7,7 +6,7 @@ import ./repairs
 import ./helpers/actions { no_form, offering, pay, recording, repay, return_surplus, voiding }
 import ./helpers/figures { account_of, needed, totals_of }
 import ./helpers/motors { add_motor, covered_motor, small_tower }
-import ./helpers/tabs { on_screen }
+import ./helpers/tabs { on_screen, press_unanswered }
 import ./helpers/users { invited, resident }
 
 with scenarios
@@ -309,10 +308,7 @@ test "after ten minutes of lost replies, one press closes the form as a success"
     tab = hoda.open_tab("/repairs/{motor}")
     tab.click("Receive from Apartment 101")
     only = each("", "/_calls/")
-    tab.set_network(:lost_reply(test_server.every_time), only: only)
-    tab.click("Record it")
-    wait(10m)
-    tab.set_network(:ok)
+    press_unanswered(tab, "Record it", outage: 10m, only: only)
     tab.click("Record it")
 
     // If it's only calls that were lost, the page is still sending the first try, on its own timer.

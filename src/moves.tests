@@ -2,7 +2,6 @@
 // and 400.
 import calls { ExportCall, Seen }
 import tasks
-import test_server { every_time }
 import test_tabs { BrowserTab, css }
 import server/scenarios { TestClient, anonymous, becomes_true, kill, start, wait }
 import ./apartments { Details }
@@ -15,7 +14,7 @@ import ./helpers/actions {
 }
 import ./helpers/figures { account_of, cash_to_hold, lines_of, listed, needed, totals_of }
 import ./helpers/motors { add_motor, funded_motor, part_repaid_motor, small_tower }
-import ./helpers/tabs { on_screen }
+import ./helpers/tabs { on_screen, open_record, press_unanswered }
 import ./helpers/users { invited, resident }
 
 with scenarios
@@ -257,12 +256,6 @@ test "a move is saved whole and once, even if the server crashes or its disk fai
 
 const move_button = "Move EGP\u{a0}300 from Apartment 301"
 
-fn open_record(treasurer: TestClient, repair_id: Str) -> BrowserTab {
-  tab = treasurer.open_tab("/repairs/{repair_id}")
-  tab.click("Money recorded")
-  tab
-}
-
 fn choose(tab: BrowserTab, number: Str) { tab.type("Move it to", "Apartment {number}") }
 
 fn rows(tab: BrowserTab) -> List<Text> { on_screen(tab, ".entries tbody tr") }
@@ -329,11 +322,8 @@ test "a move that's out of date is refused, and one whose replies are lost is sa
     tab.click(move_button)
     choose(tab, "201")
     only = each("", "/_calls/")
-    tab.set_network(:lost_reply(every_time), only: only)
-    tab.click("Move it")
-    wait(10m)
+    press_unanswered(tab, "Move it", outage: 10m, only: only)
     expect tab.is_disabled("Move it to")
-    tab.set_network(:ok)
     tab.click("Move it")
 
     // If it's only calls that were lost, the page is still sending the first try, on its own timer.

@@ -1,6 +1,5 @@
 import calls { Edit }
 import tasks
-import test_server { every_time }
 import test_tabs { BrowserTab, css }
 import server/scenarios { TestClient, anonymous, kill, start, wait }
 import ./apartments
@@ -15,7 +14,7 @@ import ./helpers/figures {
   account_of, accounts_of, listed, needed, share_amounts, spending_of, totals_of,
 }
 import ./helpers/motors { add_motor, covered_motor, funded_motor, part_repaid_motor, small_tower }
-import ./helpers/tabs { on_screen }
+import ./helpers/tabs { on_screen, press_unanswered }
 import ./helpers/users { invited, joined, rename, resident }
 
 with scenarios
@@ -343,10 +342,7 @@ test "after lost replies, one press closes the form with one revision" with test
     hoda = small_tower()
     motor = covered_motor(hoda)
     tab = open_form(hoda, motor, 1_200)
-    tab.set_network(:lost_reply(every_time))
-    tab.click("Revise it")
-    wait(45s)
-    tab.set_network(:ok)
+    press_unanswered(tab, "Revise it")
     wait(20s)
     expect tab.is_disabled("New price in pounds")
     tab.click("Revise it")

@@ -1,4 +1,4 @@
-// Drawn runs of a failing network, while the treasurer keeps at one form.
+// The treasurer keeps at one form while the network fails, and its money is recorded once.
 import random
 import test_server { every_time }
 import test_tabs { BrowserTab, css }
@@ -9,8 +9,8 @@ import ./main { play }
 import ./helpers/actions { moving, pay, spend, voiding }
 import ./helpers/figures { account_of, needed }
 import ./helpers/motors { add_motor, overpaid_motor, small_tower }
-import ./helpers/tabs { on_screen }
-import ./helpers/users { invited, resident }
+import ./helpers/tabs { come_back_after, leave_locked, lose_replies }
+import ./helpers/users { invited }
 
 with scenarios, test_tabs
 
@@ -126,49 +126,12 @@ fn has_closed(tab: BrowserTab, save: Str, edit rng: random.Rng, between_tries: f
 
 fn break_network(tab: BrowserTab, edit rng: random.Rng) {
   match rng.below(6) {
-    0 | 1 => tab.set_network(:lost_reply(every_time))
-    2 => tab.set_network(:lost_reply(every_time), only: "/_calls/")
+    0 | 1 => lose_replies(tab)
+    2 => lose_replies(tab, only: "/_calls/")
     3 => tab.set_network(:lost_request(every_time))
     4 => tab.set_network(:late_request(40s))
     else => tab.set_network(:offline)
   }
-}
-
-// What this press sends is saved, and they're only told that it may have been.
-fn press_unanswered(tab: BrowserTab, button: Str) {
-  tab.set_network(:lost_reply(every_time))
-  tab.click(button)
-  wait(45s)
-  tab.set_network(:ok)
-}
-
-// Leaves a form locked, with the amount that it suggests saved. For 101's payment, that's 200.
-fn lose_replies(tab: BrowserTab, opener: Str = "Receive from Apartment 101") {
-  tab.click(opener)
-  press_unanswered(tab, "Record it")
-  expect tab.is_disabled("Amount in pounds") and tab.has_text(css("dialog"), "Press again")
-}
-
-// Long waits are quicker in the background.
-fn come_back_after(tab: BrowserTab, time: Duration) {
-  tab.hide()
-  wait(time)
-  tab.show()
-  wait(20s)
-}
-
-test "after a form that's in doubt is canceled, a fresh one takes a real second payment" {
-  play(() => {
-    hoda = small_tower()
-    motor = add_motor(hoda)
-    tab = hoda.open_tab("/repairs/{motor}")
-    lose_replies(tab)
-    tab.click("Cancel")
-    tab.click("Receive from Apartment 101")
-    tab.type("Amount in pounds", "200")
-    tab.click("Record it")
-    expect tab.is_visible("Recorded.") and hoda.send(Server.ledger.of_repair(motor)).size == 2
-  })
 }
 
 // By then the server has forgotten the call, and it's the stale check that stops it.
@@ -178,7 +141,7 @@ test "a form that's left in doubt for days still doesn't record its money again"
     hoda = small_tower()
     motor = add_motor(hoda)
     tab = hoda.open_tab("/repairs/{motor}")
-    lose_replies(tab)
+    leave_locked(tab)
     tab.hide()
     wait(48h)
     tab.show()
@@ -192,111 +155,13 @@ test "a form that's left in doubt for days still doesn't record its money again"
   })
 }
 
-// ## A fresh form, after one that was left in doubt
-
-test "a fresh form records a payment just like one that was in doubt, and was moved or voided" {
-  set_time_limit(2m)
-  play(() => {
-    hoda = small_tower()
-    motor = add_motor(hoda)
-    tab = hoda.open_tab("/repairs/{motor}")
-    lose_replies(tab)
-    tab.click("Cancel")
-    is_moved = each(true, false)
-    hoda.send(if is_moved { moving(hoda, motor, 0, "201") } else { voiding(hoda, motor, 0) })
-    come_back_after(tab, each(1s, 10h))
-    tab.click("Receive from Apartment 101")
-    tab.click("Record it")
-    expect tab.is_visible("Recorded.") and on_screen(tab, ".badges")[1] == "Settled"
-    expect (account_of(hoda, motor, "201").paid, needed(hoda, motor))
-      == if is_moved { (200, 600) } else { (0, 800) }
-    lines = hoda.send(Server.ledger.of_repair(motor))
-    expect lines.size == (if is_moved { 3 } else { 2 })
-    expect lines.count(it => it.voided is not none) == 1
-  })
-}
-
-test "a fresh form records a repayment just like one that was in doubt, and was voided" {
-  play(() => {
-    hoda = small_tower()
-    motor = add_motor(hoda)
-    pay(hoda, motor, "101", 1_000)
-    pay(hoda, motor, "201", 300)
-    tab = hoda.open_tab("/repairs/{motor}")
-    lose_replies(tab, opener: "Repay Apartment 101")
-    tab.click("Cancel")
-    hoda.send(voiding(hoda, motor, 0))
-    wait(20s)
-    tab.click("Repay Apartment 101")
-    tab.click("Record it")
-    lender = account_of(hoda, motor, "101")
-    expect tab.is_visible("Recorded.") and (lender.returned, lender.ready) == (300, 0)
-  })
-}
-
-test "an offer that was in doubt, and was taken back, can be made again" {
-  play(() => {
-    motor = add_motor(small_tower())
-    tab = resident("amr", ["101"]).open_tab("/repairs/{motor}")
-    tab.type("Extra, in pounds", "300")
-    press_unanswered(tab, "Offer extra")
-    tab.click("Take it back")
-    tab.type("Extra, in pounds", "300")
-    tab.click("Offer extra")
-    expect on_screen(tab, ".offer h3") == ["You've offered EGP 300 extra"]
-  })
-}
-
-// ## An account that has changed, and is back at the same figures
-
-test "a form that was offline while its money was recorded and moved is refused" {
-  play(() => {
-    (hoda, (sami, _)) = (small_tower(), invited("sami", :treasurer))
-    motor = add_motor(hoda)
-    tab = hoda.open_tab("/repairs/{motor}")
-    tab.click("Receive from Apartment 101")
-    tab.set_network(:offline)
-    pay(sami, motor, "101", 200)
-    sami.send(moving(sami, motor, 0, "201"))
-    wait(2m)
-    tab.set_network(:ok)
-    if each(false, true) { wait(20s) }  // for the page to hear of that
-    tab.click("Record it")
-    expect needed(hoda, motor) == 800 and tab.has_text(css("dialog"), "changed")
-  })
-}
-
-test "a move is refused if money for the chosen apartment was recorded and voided meanwhile" {
-  play(() => {
-    (hoda, (sami, _)) = (small_tower(), invited("sami", :treasurer))
-    motor = add_motor(hoda)
-    pay(hoda, motor, "101", 200)
-    tab = hoda.open_tab("/repairs/{motor}")
-    tab.click("Money recorded")
-    tab.click("Move EGP\u{a0}200 from Apartment 101")
-    tab.type("Move it to", "Apartment 201")
-    tab.set_network(:offline)
-    number = each("201", "G1")
-    pay(sami, motor, number, 50)
-    sami.send(voiding(sami, motor, 0))
-    tab.set_network(:ok)
-    if each(false, true) { wait(20s) }
-    tab.click("Move it")
-    if number == "201" {
-      expect account_of(hoda, motor, "201").paid == 0 and tab.has_text(css("dialog"), "changed")
-    } else {
-      expect tab.is_visible("Moved.") and account_of(hoda, motor, "201").paid == 200
-    }
-  })
-}
-
 test "a form that's locked for a day doesn't record money again that was moved or voided" {
   set_time_limit(2m)
   play(() => {
     (hoda, (sami, _)) = (small_tower(), invited("sami", :treasurer))
     motor = add_motor(hoda)
     tab = hoda.open_tab("/repairs/{motor}")
-    lose_replies(tab)
+    leave_locked(tab)
     is_moved = each(true, false)
     sami.send(if is_moved { moving(sami, motor, 0, "201") } else { voiding(sami, motor, 0) })
     come_back_after(tab, 26h)

@@ -1,7 +1,6 @@
 // The forms and buttons that aren't about money, once a change just like their own has been left in
-// doubt, and then undone. fresh_forms.tests has those for money and offers.
+// doubt, and then undone. redoing_money.tests has those for money and offers.
 import calls { Edit, Seen }
-import test_server { every_time }
 import test_tabs { BrowserTab, css }
 import server/scenarios { TestClient, wait }
 import ./account
@@ -13,6 +12,7 @@ import ./repairs
 import ./helpers/actions { closing }
 import ./helpers/figures { listed }
 import ./helpers/motors { funded_motor, small_tower }
+import ./helpers/tabs { press_unanswered }
 import ./helpers/users { id_of, rename, resident }
 
 with scenarios, test_tabs
@@ -128,11 +128,7 @@ test "a change is saved each time that it's made afresh" {
     (motor, _) = (funded_motor(hoda), resident("amr", ["101"]))
     (change, before, tab) =
       (Change.all[each(0..Change.all.size)], everything(hoda), hoda.open_tab("/"))
-    button = fill_in(tab, change)
-    tab.set_network(:lost_reply(every_time))
-    tab.click(button)
-    wait(45s)
-    tab.set_network(:ok)
+    press_unanswered(tab, fill_in(tab, change))
     once = everything(hoda)
     undo(hoda, motor, change)
     expect once != before and everything(hoda) == before
