@@ -9,7 +9,7 @@ import ./main { play }
 import ./helpers/actions { moving, pay, spend, voiding }
 import ./helpers/figures { account_of, needed }
 import ./helpers/motors { add_motor, overpaid_motor, small_tower }
-import ./helpers/tabs { come_back_after, leave_locked, lose_replies }
+import ./helpers/tabs { come_back_after, leave_locked, lose_replies, on_screen, press_unanswered }
 import ./helpers/users { invited }
 
 with scenarios, test_tabs
@@ -175,5 +175,26 @@ test "a form that's locked for a day doesn't record money again that was moved o
     expect standing.map(it => it.number).join(" ") == if is_moved { "201" } else { "" }
     expect needed(hoda, motor) == if is_moved { 800 } else { 1_000 }
     expect tab.has_text(css("dialog"), "Check that this money isn't recorded already.")
+  })
+}
+
+test "a refund's form locks every field, and one press then closes it with one receipt" {
+  play(() => {
+    hoda = small_tower()
+    motor = add_motor(hoda)
+    pay(hoda, motor, "301", 400)
+    spend(hoda, motor, 300)
+    tab = hoda.open_tab("/repairs/{motor}")
+    tab.click("Record a refund")
+    tab.type("Amount in pounds", "100")
+    press_unanswered(tab, "Record it")
+    for field in ["Contractor's name", "Amount in pounds", "Paid by", "Note (optional)"] {
+      expect tab.is_disabled(field)
+    }
+
+    tab.click("Record it")
+    expect tab.is_visible("Recorded.") and not tab.is_visible("Record it")
+    expect hoda.send(Server.contractor.receipts(motor)).size == 2
+    expect on_screen(tab, ".spending dd") == ["EGP 200", "EGP 800", "EGP 200"]
   })
 }

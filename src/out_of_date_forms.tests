@@ -2,10 +2,12 @@
 import test_tabs { css }
 import server/scenarios { wait }
 import ./main { play }
-import ./helpers/actions { moving, pay, voiding }
+import ./revisions
+import ./helpers/actions { moving, pay, refund, revise_to, spend, void_receipt, voiding }
 import ./helpers/figures { account_of, books_of, needed }
 import ./helpers/money_forms { Form, busy_motor, fill_in, undo }
 import ./helpers/motors { add_motor, small_tower }
+import ./helpers/tabs { on_screen, open_record, open_revision }
 import ./helpers/users { invited }
 
 with scenarios, test_tabs
@@ -77,5 +79,120 @@ test "a move is refused if money for the chosen apartment was recorded and voide
     } else {
       expect tab.is_visible("Moved.") and account_of(hoda, motor, "201").paid == 200
     }
+  })
+}
+
+test "a revision only puts a form out of date if it changes that apartment's figures" {
+  play(() => {
+    (hoda, (sami, _)) = (small_tower(), invited("sami", :treasurer))
+    motor = add_motor(hoda)
+    pay(hoda, motor, "G1", 100)
+    (for_101, for_301) = (hoda.open_tab("/repairs/{motor}"), hoda.open_tab("/repairs/{motor}"))
+    for_101.click("Receive from Apartment 101")
+    for_301.click("Receive from Apartment 301")
+    revise_to(sami, motor, 1_001)
+    wait(each(0s, 15s))
+    for_101.click("Record it")
+    expect for_101.is_visible("Recorded.") and account_of(hoda, motor, "101").paid == 200
+
+    for _ in 0..2 {
+      for_301.click("Record it")
+      expect for_301.has_text(css("dialog"), "This apartment's account has just changed.")
+    }
+
+    expect (account_of(hoda, motor, "301").unpaid, needed(hoda, motor)) == (401, 701)
+  })
+}
+
+test "a move stays out of date for one apartment, and is taken for another in the same dialog" {
+  play(() => {
+    (hoda, (sami, _)) = (small_tower(), invited("sami", :treasurer))
+    motor = add_motor(hoda)
+    pay(hoda, motor, "301", 300)
+    tab = open_record(hoda, motor)
+    tab.click("Move EGP\u{a0}300 from Apartment 301")
+    pay(sami, motor, "201", 50)
+    wait(each(0s, 15s))
+    for _ in 0..2 {
+      tab.type("Move it to", "Apartment 201")
+      tab.click("Move it")
+      expect tab.has_text(css(".form-error"), "This apartment's account has just changed.")
+      tab.type("Move it to", "Apartment 101")
+      expect tab.count(css(".form-error")) == 0
+    }
+
+    tab.click("Move it")
+    expect tab.is_visible("Moved.") and needed(hoda, motor) == 650
+    expect (account_of(hoda, motor, "101").extra, account_of(hoda, motor, "201").paid) == (100, 50)
+  })
+}
+
+test "a void of what someone else has just voided is refused, and keeps their name and reason" {
+  play(() => {
+    (hoda, (sami, _)) = (small_tower(), invited("sami", :treasurer))
+    (motor, is_contractors) = (add_motor(hoda), each(false, true))
+    pay(hoda, motor, "301", 400)
+    if is_contractors { spend(hoda, motor, 300) }
+    (opener, reader) = if is_contractors {
+      ("Void EGP\u{a0}300 for Sayed", "every resident sees.")
+    } else {
+      ("Void EGP\u{a0}400 for Apartment 301", "the apartment sees too.")
+    }
+
+    tab = open_record(hoda, motor)
+    tab.click(opener)
+    expect tab.has_text(css("dialog h2"), "{opener}?")
+    expect tab.has_text(css("dialog"), "stays on the record with your reason, which {reader}")
+    if is_contractors { void_receipt(sami, motor, 0) } else { sami.send(voiding(sami, motor, 0)) }
+    wait(each(0s, 15s))
+    tab.type("What was wrong?", "It bounced")
+    tab.click("Void it")
+    expect tab.has_text(css("dialog"), "That entry has already been voided.")
+
+    tab.click("Cancel")
+    wait(15s)
+    expect on_screen(tab, "tbody .danger") == ["Voided by sami on Mar 1, 2027: A slip"]
+  })
+}
+
+test "a revision's form is refused once, shows the new price, and can be pressed again" {
+  play(() => {
+    (hoda, (sami, _)) = (small_tower(), invited("sami", :treasurer))
+    motor = add_motor(hoda)
+    pay(hoda, motor, "G1", 100)
+    tab = open_revision(hoda, motor, 1_200)
+    revise_to(sami, motor, 1_100)
+    wait(15s)
+    tab.click("Revise it")
+    expect tab.has_text(css("form"), "changed since")
+    expect on_screen(tab, ".boxed dd")[0] == "EGP 1,100"
+    expect hoda.send(Server.revisions.list(motor)).size == 1
+
+    tab.click("Revise it")
+    expect hoda.send(Server.revisions.list(motor)).map(it => (it.old_price, it.new_price))
+      == [(1_100, 1_200), (1_000, 1_100)]
+  })
+}
+
+test "a correction is refused once nothing is spent, and its box stays until it's unticked" {
+  play(() => {
+    (hoda, (sami, _)) = (small_tower(), invited("sami", :treasurer))
+    motor = add_motor(hoda)
+    pay(hoda, motor, "101", 1_000)
+    spend(hoda, motor, 100)
+    tab = hoda.open_tab("/repairs/{motor}")
+    tab.click("Receive from Apartment 201")
+    tab.click("This is a correction")
+    refund(sami, motor, 100)
+    wait(15s)
+    tab.click("Record it")
+    expect tab.has_text(css("dialog"), "a repair that has a voided payment or has anything spent")
+    expect tab.is_checked("This is a correction")
+
+    tab.click("This is a correction")
+    expect not tab.is_visible("This is a correction")
+    tab.click("Record it")
+    expect account_of(hoda, motor, "201").paid == 300
+    expect account_of(hoda, motor, "101").ready == 300
   })
 }

@@ -1,7 +1,7 @@
 import calls { Edit }
 import tasks
-import test_tabs { BrowserTab, css }
-import server/scenarios { TestClient, anonymous, kill, start, wait }
+import test_tabs { css }
+import server/scenarios { anonymous, kill, start, wait }
 import ./apartments
 import ./ledger
 import ./main { play }
@@ -14,7 +14,7 @@ import ./helpers/figures {
   account_of, accounts_of, listed, needed, share_amounts, spending_of, totals_of,
 }
 import ./helpers/motors { add_motor, covered_motor, funded_motor, part_repaid_motor, small_tower }
-import ./helpers/tabs { on_screen, press_unanswered }
+import ./helpers/tabs { on_screen, open_revision, press_unanswered }
 import ./helpers/users { invited, joined, rename, resident }
 
 with scenarios
@@ -238,21 +238,12 @@ test "of a lower price and a larger payment to the contractor, at once, one is t
 
 // ## Through the page
 
-fn open_form(treasurer: TestClient, repair_id: Str, price: Int) -> BrowserTab {
-  tab = treasurer.open_tab("/repairs/{repair_id}")
-  tab.click("Manage")
-  tab.click("Revise the price")
-  tab.type("New price in pounds", "{price}")
-  tab.type("Why has it changed?", "New cables too")
-  tab
-}
-
 test "the form warns of a deduction, and then each screen shows it" with test_tabs {
   play(() => {
     hoda = small_tower()
     (motor, amr) = (part_repaid_motor(hoda), resident("amr", ["G1"]))
     hoda.send(Server.repairs.set_fixed(motor, true))
-    tab = open_form(hoda, motor, 1_100)
+    tab = open_revision(hoda, motor, 1_100)
     expect on_screen(tab, ".amount") == ["440", "330", "220", "110"]
     expect on_screen(tab, ".will-need dd") == ["EGP 50"]
     expect on_screen(tab, ".deduction-hint")[0].contains("repayments, EGP 150 in all, will be")
@@ -286,7 +277,7 @@ test "the form foretells the shares, need and deduction that saving gives" with 
     hoda = small_tower()
     motor = part_repaid_motor(hoda)
     hoda.send(Server.apartments.add_floors(4, 4, 1))
-    tab = open_form(hoda, motor, each(1, 503, 999, 1_001, 1_051, 1_200, 50_000_000))
+    tab = open_revision(hoda, motor, each(1, 503, 999, 1_001, 1_051, 1_200, 50_000_000))
     (amounts, will_need, warns) = (
       on_screen(tab, ".amount"),
       on_screen(tab, ".will-need dd"),
@@ -306,7 +297,7 @@ test "the form refuses the same price, no price and no reason" with test_tabs {
     motor = add_motor(hoda)
     expect hoda.open_tab("/repairs/{motor}/revise").is_visible("Edit repair")
     pay(hoda, motor, "301", 400)
-    tab = open_form(hoda, motor, 1_200)
+    tab = open_revision(hoda, motor, 1_200)
     for (price, reason, refusal) in [
       ("1000", "Cables", "That's the price already."),
       ("0", "Cables", "from 1 to 50,000,000"),
@@ -327,7 +318,7 @@ test "a form that was open while someone else revised the price is stopped" with
   play(() => {
     (hoda, (sami, _)) = (small_tower(), invited("sami", :treasurer))
     motor = covered_motor(hoda)
-    (tab, other) = (open_form(hoda, motor, 1_200), open_form(sami, motor, 1_100))
+    (tab, other) = (open_revision(hoda, motor, 1_200), open_revision(sami, motor, 1_100))
     tab.click("Revise it")
     wait(each(0s, 15s))
     other.click("Revise it")
@@ -341,7 +332,7 @@ test "after lost replies, one press closes the form with one revision" with test
   play(() => {
     hoda = small_tower()
     motor = covered_motor(hoda)
-    tab = open_form(hoda, motor, 1_200)
+    tab = open_revision(hoda, motor, 1_200)
     press_unanswered(tab, "Revise it")
     wait(20s)
     expect tab.is_disabled("New price in pounds")
@@ -356,7 +347,7 @@ test "a revision is made, and refused, in Arabic" with test_tabs {
     hoda = small_tower()
     motor = covered_motor(hoda)
     spend(hoda, motor, 950)
-    tab = open_form(hoda, motor, 1_200)
+    tab = open_revision(hoda, motor, 1_200)
     tab.click("العربية")
     tab.type("التكلفة الجديدة بالجنيه", "٩٠٠")
     tab.click("اعتمد التكلفة الجديدة")

@@ -168,6 +168,21 @@ test "a move leaves an earlier payment's surplus, whether or not that was handed
   })
 }
 
+test "voiding a moved payment leaves the surplus that its new apartment already had" {
+  play(() => {
+    hoda = small_tower()
+    motor = repeated_motor(hoda, 2)
+    revise_to(hoda, motor, 2_000)
+    pay(hoda, motor, "301", 300)
+    hoda.send(moving(hoda, motor, 0, "201"))
+    expect account_of(hoda, motor, "201").unpaid == 0
+    hoda.send(voiding(hoda, motor, 0))
+    payer = account_of(hoda, motor, "201")
+    expect (payer.unpaid, payer.surplus_ready) == (300, 300)
+    expect (needed(hoda, motor), cash_to_hold(hoda)) == (700, 1_600)
+  })
+}
+
 test "a void takes its own surplus, and leaves an earlier payment's, even after a restart" {
   play(() => {
     hoda = small_tower()

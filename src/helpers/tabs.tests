@@ -14,6 +14,16 @@ pub fn open_record(treasurer: TestClient, repair_id: Str) -> BrowserTab {
   tab
 }
 
+// Fills in the form that revises a price.
+pub fn open_revision(treasurer: TestClient, repair_id: Str, price: Int) -> BrowserTab {
+  tab = treasurer.open_tab("/repairs/{repair_id}")
+  tab.click("Manage")
+  tab.click("Revise the price")
+  tab.type("New price in pounds", "{price}")
+  tab.type("Why has it changed?", "New cables too")
+  tab
+}
+
 // From now on its calls are saved, and it isn't told. With `only`, that's just the requests whose
 // address has that in it.
 pub fn lose_replies(tab: BrowserTab, only: Str = "") {
