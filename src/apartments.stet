@@ -128,7 +128,7 @@ export mutation remove(treasurer: Staff, edit db: State, seen: Seen<Listed>) {
     }
   }
 
-  // A corrected price may have taken away its share, and left its voided entries.
+  // Editing a price may have taken away its share, and left its voided entries.
   if db.entries.count_by(it => it.apartment, id) > 0 {
     fail calls.invalid(
       "Money has been recorded for this apartment, so it has to stay. You can leave it out of new repairs instead."

@@ -93,7 +93,7 @@ export mutation record(
   )
 
   Payment { contractor, amount, method, note } = payment
-  move(edit money, amount, flow is :paid) catch why { fail explain_entry(why) }
+  change_spent(edit money, amount, flow is :paid) catch why { fail explain_entry(why) }
   db.spending.insert((repair_id, tx.new_id()), ContractorEntry {
     flow,
     contractor,
@@ -138,7 +138,10 @@ export mutation void(
   if entry.voiding is not none { fail calls.invalid("That entry has already been voided.") }
 
   var money = access.books_of(db, treasurer, repair_id).fund
-  move(edit money, entry.amount, entry.flow is :refunded) catch why { fail explain_void(why) }
+  change_spent(edit money, entry.amount, entry.flow is :refunded) catch why {
+    fail explain_void(why)
+  }
+
   voiding = Voiding {
     reason,
     voided_at: tx.now,
@@ -150,7 +153,7 @@ export mutation void(
   db.put_fund(repair_id, money)
 }
 
-fn move(edit money: Fund, amount: Amount, is_to_contractor: Bool) {
+fn change_spent(edit money: Fund, amount: Amount, is_to_contractor: Bool) {
   if is_to_contractor { money.spend(amount) } else { money.recover(amount) }
 }
 

@@ -18,7 +18,8 @@ spec fn may_spend(db: State, repair_id: Str, change: Int) -> Bool {
   fund_in(db, repair_id) is some(fund) and may_have_spent(fund, fund.spent + change)
 }
 
-// Whether what's spent on one repair has moved by that, and no account, mark or offer has changed.
+// Whether what's spent on one repair has gone up by that, and no account, mark or offer has
+// changed.
 spec fn spends_just(before: State, after: State, repair_id: Str, change: Int) -> Bool {
   was = fund_in(before, repair_id) else return false
   now = fund_in(after, repair_id) else return false

@@ -1,5 +1,6 @@
 // One repair's money: what each apartment owes, has paid, and is due back. A payment is split as it
-// comes in, and everything else follows from each apartment's running totals.
+// comes in, and every figure follows from each apartment's running totals. A void or a move also
+// needs to know how much of its surplus came before that payment, which `earlier_surplus` keeps.
 part fund_promises
 
 import server/store
@@ -176,7 +177,7 @@ pub fn Fund.receive(edit self, at: Size, id: Str, amount: Amount, is_correction:
     == (was.paid + was.surplus + was.deducted + amount <= max_price
       and not (is_correction and old @is_canceled))
   claim if succeeds {
-    @moves_just(old self, at, payment_of(was, id, amount, surplus))
+    @adjusts_just(old self, at, payment_of(was, id, amount, surplus))
   } else {
     self == old self
   }
@@ -220,7 +221,7 @@ pub fn Fund.hand_back_surplus(edit self, at: Size, amount: Amount) fails Refusal
   spec was = (old @stakes)[at]
   claim succeeds == (was.surplus_returned + amount <= was.surplus)
   claim if succeeds {
-    @moves_just(old self, at, Move { surplus_returned: amount })
+    @adjusts_just(old self, at, Adjustment { surplus_returned: amount })
   } else {
     self == old self
   }
@@ -239,12 +240,12 @@ pub fn Fund.undo_receipt(edit self, at: Size, id: Str, amount: Amount) fails Ref
   claim if succeeds { @differs_only_at(old self, at, undone) } else { self == old self }
   claim @keeps_earlier_surplus(old self, at, id)
 
-  var corrected = copy @stakes
-  corrected[at] = corrected[at].without_receipt(id, amount)
-  proof dues_follow_the_rule(@price, corrected, @is_canceled)
-  if not is_within_dues(@price, corrected, @is_canceled) { fail Refusal.already_handed_back }
-  if received_from(corrected) < @spent { fail Refusal.already_spent }
-  @stakes = corrected
+  var proposed = copy @stakes
+  proposed[at] = proposed[at].without_receipt(id, amount)
+  proof dues_follow_the_rule(@price, proposed, @is_canceled)
+  if not is_within_dues(@price, proposed, @is_canceled) { fail Refusal.already_handed_back }
+  if received_from(proposed) < @spent { fail Refusal.already_spent }
+  @stakes = proposed
 }
 
 // Takes back a payment, and gives it to another apartment as `new_id`. What's due is only checked
@@ -263,12 +264,12 @@ pub fn Fund.move_receipt(edit self, from: Size, to: Size, id: Str, new_id: Str, 
   claim @is_no_worse_than(old self)
   claim @keeps_earlier_surplus(old self, from, id)
 
-  var corrected = copy @stakes
-  corrected[from] = corrected[from].without_receipt(id, amount)
-  corrected[to] = corrected[to].with_receipt(new_id, amount, @most_usable(corrected, to))
-  proof dues_follow_the_rule(@price, corrected, @is_canceled)
-  if not is_within_dues(@price, corrected, @is_canceled) { fail Refusal.already_handed_back }
-  @stakes = corrected
+  var proposed = copy @stakes
+  proposed[from] = proposed[from].without_receipt(id, amount)
+  proposed[to] = proposed[to].with_receipt(new_id, amount, @most_usable(proposed, to))
+  proof dues_follow_the_rule(@price, proposed, @is_canceled)
+  if not is_within_dues(@price, proposed, @is_canceled) { fail Refusal.already_handed_back }
+  @stakes = proposed
 }
 
 // Takes back a repayment that was recorded by mistake, which is never refused.
@@ -285,7 +286,7 @@ pub fn Fund.undo_hand_back(edit self, at: Size, amount: Amount) fails nothing {
 pub fn Fund.undo_deduction(edit self, at: Size, amount: Amount) fails nothing {
   require at < @stakes.size and amount <= @stakes[at].deducted
 
-  claim @moves_just(old self, at, Move { paid: amount, deducted: -amount })
+  claim @adjusts_just(old self, at, Adjustment { paid: amount, deducted: -amount })
 
   spec earlier = @stakes
   @stakes[at].paid += amount
@@ -296,7 +297,7 @@ pub fn Fund.undo_deduction(edit self, at: Size, amount: Amount) fails nothing {
 pub fn Fund.undo_hand_back_surplus(edit self, at: Size, amount: Amount) fails nothing {
   require at < @stakes.size and amount <= @stakes[at].surplus_returned
 
-  claim @moves_just(old self, at, Move { surplus_returned: -amount })
+  claim @adjusts_just(old self, at, Adjustment { surplus_returned: -amount })
 
   @stakes[at].surplus_returned -= amount
 }

@@ -84,7 +84,9 @@ pub fn voiding_at_once(edit fund: Fund, at: Size, id: Str, amount: Amount, is_co
     fails Refusal {
   proved require at < fund.stakes.size
   claim succeeds
-  claim fund.moves_just(old fund, at, Move { earlier_surplus: fund.stakes[at].earlier_surplus })
+  claim fund.adjusts_just(old fund, at, Adjustment {
+    earlier_surplus: fund.stakes[at].earlier_surplus,
+  })
 
   fund.receive(at, id, amount, is_correction: is_correction) catch _ { return }
   fund.undo_receipt(at, id, amount)
@@ -112,7 +114,7 @@ pub spec fn Fund.spends_just(self, earlier: Fund, amount: Int) -> Bool {
 }
 
 // How far each of a stake's totals goes up, and what its earlier surplus becomes if that changes.
-pub spec data Move {
+pub spec data Adjustment {
   paid: Int = 0,
   returned: Int = 0,
   surplus: Int = 0,
@@ -121,18 +123,18 @@ pub spec data Move {
   earlier_surplus: EarlierSurplus? = none,
 }
 
-// Whether this is `earlier` with one stake's totals moved, and nothing else changed.
-pub spec fn Fund.moves_just(self, earlier: Fund, at: Size, move: Move) -> Bool {
+// Whether this is `earlier` with one stake's totals adjusted, and nothing else changed.
+pub spec fn Fund.adjusts_just(self, earlier: Fund, at: Size, adjustment: Adjustment) -> Bool {
   if at >= earlier.stakes.size or at >= @stakes.size { return false }
   (was, now) = (earlier.stakes[at], @stakes[at])
   @differs_only_at(earlier, at, now)
     and (now.apartment_id == was.apartment_id and now.floor == was.floor and now.share == was.share)
-    and now.paid == was.paid + move.paid
-    and now.returned == was.returned + move.returned
-    and now.surplus == was.surplus + move.surplus
-    and now.surplus_returned == was.surplus_returned + move.surplus_returned
-    and now.deducted == was.deducted + move.deducted
-    and now.earlier_surplus == (move.earlier_surplus else was.earlier_surplus)
+    and now.paid == was.paid + adjustment.paid
+    and now.returned == was.returned + adjustment.returned
+    and now.surplus == was.surplus + adjustment.surplus
+    and now.surplus_returned == was.surplus_returned + adjustment.surplus_returned
+    and now.deducted == was.deducted + adjustment.deducted
+    and now.earlier_surplus == (adjustment.earlier_surplus else was.earlier_surplus)
 }
 
 // The rest are the rules as NOTES.md gives them. Of the code's helpers they only use those of
@@ -151,9 +153,9 @@ spec fn surplus_beyond(fund: Fund, received: Int, stake: Stake, amount: Int) -> 
 }
 
 // All the surplus that the apartment has by then is from earlier payments.
-pub spec fn payment_of(stake: Stake, id: Str, amount: Int, surplus: Int) -> Move {
+pub spec fn payment_of(stake: Stake, id: Str, amount: Int, surplus: Int) -> Adjustment {
   earlier_surplus = stake.earlier_surplus.with_payment(id, stake.surplus)
-  Move { paid: amount - surplus, surplus, earlier_surplus }
+  Adjustment { paid: amount - surplus, surplus, earlier_surplus }
 }
 
 // The surplus that's from this payment, or from later ones.

@@ -32,7 +32,7 @@ table Step       | weight: Int {
   void           | 12
   offer          | 6
   withdraw       | 2
-  correct        | 4
+  edit_repair    | 4
   mark           | 7
   cancel         | 2
   delete         | 2
@@ -332,14 +332,14 @@ fn Tower.take_step(edit self, step: Step, edit rng: random.Rng) -> Tried? {
         true,
       )
     }
-    :correct => {
+    :edit_repair => {
       price = [model.price, model.price, 3, 103, 250][rng.below(5)]
       work: Work = if rng.below(3) == 0 { :water } else { :elevator }
       change = Edit.of(
         Details { title: "Motor", price: model.price, work: model.work },
         Details { title: "Motor", price, work },
       )
-      agree(@hoda, Server.repairs.update(id, change), model.correct(price, work))
+      agree(@hoda, Server.repairs.update(id, change), model.edit_repair(price, work))
     }
     :revise => {
       price =

@@ -10,7 +10,7 @@ import ./account
 import ./books { Account, Books }
 import ./forms { FormId }
 import ./fund {
-  Fund, Refusal, Move, Stake, may_move_receipt, may_undo_receipt, payment_of, surplus_in,
+  Fund, Refusal, Adjustment, Stake, may_move_receipt, may_undo_receipt, payment_of, surplus_in,
   surplus_since,
 }
 import ./state { Apartment, Direction, Entry, Method, Repair, State, Voiding, opened }
@@ -18,11 +18,11 @@ import ./state { Apartment, Direction, Entry, Method, Repair, State, Voiding, op
 // ## Reading
 
 // An apartment's account, with whom to ask about it. `changes` is as in Balance.
-pub data Debtor { account: Account, changes: Int, owner: Text, phone: Text, is_abroad: Bool }
+pub data AccountHolder { account: Account, changes: Int, owner: Text, phone: Text, is_abroad: Bool }
 
-pub Debtor is fields.Fields
+pub AccountHolder is fields.Fields
 
-export query accounts(treasurer: Staff, db: State, repair_id: Text) -> List<Debtor> {
+export query accounts(treasurer: Staff, db: State, repair_id: Text) -> List<AccountHolder> {
   var changes = Map<Text, Int>()
   for found in access.entries(db, treasurer, repair_id) {
     changes.get_or_insert(found.apartment_id, 0) += changes_by(found.entry)
@@ -31,7 +31,13 @@ export query accounts(treasurer: Staff, db: State, repair_id: Text) -> List<Debt
   access.books_of(db, treasurer, repair_id).accounts().map(account => {
     Apartment { owner, phone, is_abroad, .. } =
       access.apartment(db, treasurer, account.apartment_id)
-    Debtor { account, changes: changes.get(account.apartment_id) else 0, owner, phone, is_abroad }
+    AccountHolder {
+      account,
+      changes: changes.get(account.apartment_id) else 0,
+      owner,
+      phone,
+      is_abroad,
+    }
   })
 }
 
@@ -162,7 +168,7 @@ export mutation record(
   claim if succeeds {
     any id: Text {
       not (old db).entries.has((whose.repair_id, id))
-        and moves_just(
+        and adjusts_just(
           old db,
           db,
           whose.repair_id,
@@ -215,7 +221,7 @@ export mutation record(
 
   // This is the entry that the last claim asks for, which is slow to find without being told.
   prove not (old db).entries.has((repair_id, id))
-    and moves_just(old db, db, repair_id, apartment_id, :recorded(id, direction, money))
+    and adjusts_just(old db, db, repair_id, apartment_id, :recorded(id, direction, money))
     and saves_just(old db, db, (repair_id, id), apartment_id, added)
 }
 
@@ -302,7 +308,7 @@ export mutation void(
       voider_name: (old db).names.row(tx.user_id),
     }
 
-    moves_just(old db, db, repair_id, row.owner, :voided(entry_id, was))
+    adjusts_just(old db, db, repair_id, row.owner, :voided(entry_id, was))
       and saves_just(old db, db, (repair_id, entry_id), row.owner, Entry { ..was, voiding: mark })
       and identical(db, State {
         ..old db,

@@ -66,32 +66,32 @@ spec fn may_void(db: State, repair_id: Str, entry_id: Str) -> Bool {
 type Event = recorded(id: Text, direction: Direction, money: Money) | voided(id: Text, entry: Entry)
 
 // What recording or voiding does to the totals of the apartment that has this stake.
-spec fn move_for(fund: Fund, stake: Stake, event: Event) -> Move {
+spec fn adjustment_for(fund: Fund, stake: Stake, event: Event) -> Adjustment {
   match event {
     :recorded(id, :received, money) => {
       surplus = if money.is_correction { 0 } else { surplus_in(fund, stake, money.amount) }
       payment_of(stake, id, money.amount, surplus)
     }
-    :recorded(_, :handed_back, money) => Move { returned: money.amount }
-    :recorded(_, :surplus_handed_back, money) => Move { surplus_returned: money.amount }
+    :recorded(_, :handed_back, money) => Adjustment { returned: money.amount }
+    :recorded(_, :surplus_handed_back, money) => Adjustment { surplus_returned: money.amount }
     :voided(id, entry) => match entry.direction {
       :received => {
         taken = min(entry.amount, surplus_since(stake, id))
         earlier_surplus = stake.earlier_surplus.without_payment(id, taken)
-        Move { paid: taken - entry.amount, surplus: -taken, earlier_surplus }
+        Adjustment { paid: taken - entry.amount, surplus: -taken, earlier_surplus }
       }
-      :handed_back if id < fund.deducted_before => Move {
+      :handed_back if id < fund.deducted_before => Adjustment {
         paid: entry.amount,
         deducted: -entry.amount,
       }
-      :handed_back => Move { returned: -entry.amount }
-      :surplus_handed_back => Move { surplus_returned: -entry.amount }
+      :handed_back => Adjustment { returned: -entry.amount }
+      :surplus_handed_back => Adjustment { surplus_returned: -entry.amount }
     }
   }
 }
 
-// Whether one apartment's totals in one fund have moved by that, and no other money has.
-spec fn moves_just(
+// Whether one apartment's totals in one fund are adjusted by that, and no other money has changed.
+spec fn adjusts_just(
   before: State,
   after: State,
   repair_id: Str,
@@ -102,7 +102,7 @@ spec fn moves_just(
   now = fund_in(after, repair_id) else return false
   at = position_in(was, apartment_id) else return false
   after.funds.differs_only_at(before.funds, repair_id)
-    and now.moves_just(was, at, move_for(was, was.stakes[at], event))
+    and now.adjusts_just(was, at, adjustment_for(was, was.stakes[at], event))
 }
 
 // Whether this entry has been saved for this apartment, and no other has changed.

@@ -216,7 +216,7 @@ pub fn Model.offer(edit self, floor: Int, amount: Int) -> Bool {
   fits
 }
 
-pub fn Model.correct(edit self, price: Int, work: Work) -> Bool {
+pub fn Model.edit_repair(edit self, price: Int, work: Work) -> Bool {
   if @is_canceled { return false }
   if price == @price and work == @work { return true }
   if floors.any(it => @total(it, :received) > 0) { return false }

@@ -75,7 +75,7 @@ test "a date passes at midnight in Cairo, and one that has passed is refused" {
   })
 }
 
-test "the price can be corrected until money comes in, and the words at any time" {
+test "the price can be edited until money comes in, and the words at any time" {
   play(() => {
     hoda = small_tower()
     (motor, amr) = (add_motor(hoda), resident("amr", ["101"]))
@@ -94,7 +94,7 @@ test "the price can be corrected until money comes in, and the words at any time
   })
 }
 
-test "correcting or deleting a repair leaves the other repairs' offers" {
+test "editing or deleting a repair leaves the other repairs' offers" {
   play(() => {
     hoda = small_tower()
     (all, amr) = (List.filled_by(3, _ => add_motor(hoda)), resident("amr", ["101"]))
@@ -238,7 +238,7 @@ test "the treasurer sees the shares as they type, and gets the same ones when th
   })
 }
 
-test "the treasurer corrects a price, and then deletes the repair" with test_tabs {
+test "the treasurer edits a price, and then deletes the repair" with test_tabs {
   play(() => {
     hoda = small_tower()
     tab = hoda.open_tab("/repairs/{add_motor(hoda)}")

@@ -264,7 +264,7 @@ test "a voided extra goes back in after late money, if it's marked as a correcti
   })
 }
 
-test "only a payment is a correction, and only if its repair has a voided payment and is still on" {
+test "a correction is refused if it's no payment, nothing is voided or spent, or it's canceled" {
   play(() => {
     hoda = small_tower()
     (motor, other) = (overpaid_motor(hoda), overpaid_motor(hoda))

@@ -42,8 +42,8 @@ class Treasurer:
         return [flattened(row) for row in self.timed("ledger/accounts", repair_id=repair_id)]
 
 
-def flattened(debtor):
-    return debtor["account"] | {"changes": debtor["changes"]}
+def flattened(holder):
+    return holder["account"] | {"changes": holder["changes"]}
 
 
 def entry(account, amount, direction="received", is_correction=False):

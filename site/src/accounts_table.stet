@@ -6,7 +6,7 @@ import messages { translate }
 import page
 import extra/data_table { FilterOption }
 import ../../src/books { Account }
-import ../../src/ledger { Debtor }
+import ../../src/ledger { AccountHolder }
 import ../../src/offers { Offer }
 import ../../src/repairs { Shown }
 import ../../src/state { Direction }
@@ -31,7 +31,7 @@ Say is translated
 
 type Standing = owing | to_repay | covering | settled
 
-data Row { debtor: Debtor, paid: Int, standing: Standing }
+data Row { holder: AccountHolder, paid: Int, standing: Standing }
 
 Row is fields.Fields
 
@@ -50,24 +50,24 @@ fn columns() -> List<data_table.Column> {
   ]
 
   [
-    data_table.column("debtor.account.number", translate("Apartment"), also_shows: [
-      "debtor.owner",
+    data_table.column("holder.account.number", translate("Apartment"), also_shows: [
+      "holder.owner",
     ]),
-    data_table.column("debtor.account.share", translate("Share"), searchable: false),
+    data_table.column("holder.account.share", translate("Share"), searchable: false),
     data_table.column("paid", translate("Paid"), searchable: false),
     data_table.column("standing", translate("Status"), options: standings),
     data_table.actions_column(translate("Record"), width: 140),
   ]
 }
 
-pub view AccountsTable(repair: Shown, debtors: List<Debtor>, may_correct: Bool) {
-  live rows = debtors.map(debtor => Row {
-    debtor,
-    paid: all_paid(debtor.account),
-    standing: standing_of(debtor.account),
+pub view AccountsTable(repair: Shown, holders: List<AccountHolder>, may_correct: Bool) {
+  live rows = holders.map(holder => Row {
+    holder,
+    paid: all_paid(holder.account),
+    standing: standing_of(holder.account),
   })
 
-  live table = data_table.table(@rows, row => row.debtor.account.apartment_id, columns())
+  live table = data_table.table(@rows, row => row.holder.account.apartment_id, columns())
   live needed = repair.summary.totals.needed
   var recording: (Text, Direction)? = none
 
@@ -77,14 +77,14 @@ pub view AccountsTable(repair: Shown, debtors: List<Debtor>, may_correct: Bool) 
   </div>
   <data_table.Table table={@table} label={translate("Apartments")} class="accounts">
     view cell(row, field) {
-      account = row.debtor.account
+      account = row.holder.account
       match field {
-        "debtor.account.number" => <ApartmentAndOwner
+        "holder.account.number" => <ApartmentAndOwner
           number={account.number}
-          owner={row.debtor.owner}
-          is_abroad={row.debtor.is_abroad}
+          owner={row.holder.owner}
+          is_abroad={row.holder.is_abroad}
         />
-        "debtor.account.share" => "{pounds(account.share)}"
+        "holder.account.share" => "{pounds(account.share)}"
         "paid" => <AllPaid account={account}/>
         "standing" => <Status account={account}/>
         else => <RecordButtons
@@ -97,7 +97,7 @@ pub view AccountsTable(repair: Shown, debtors: List<Debtor>, may_correct: Bool) 
   <data_table.Footer table={@table}/>
 
   if @recording is some((id, direction))
-      and debtors.first_where(it => it.account.apartment_id == id) is some(found) {
+      and holders.first_where(it => it.account.apartment_id == id) is some(found) {
     <RecordMoney
       key={id}
       account={found.account}

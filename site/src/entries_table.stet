@@ -2,7 +2,7 @@
 import locale
 import messages { translate }
 import extra/data_table
-import ../../src/ledger { Debtor, Line, Voided }
+import ../../src/ledger { AccountHolder, Line, Voided }
 import ../../src/state { Method }
 import ./money_forms { MovePayment, VoidEntry }
 import ./wording { apartment_name, method_name, pounds }
@@ -40,8 +40,8 @@ fn columns(purpose: Purpose) -> List<data_table.Column> {
   all
 }
 
-// `debtors` are those that a payment in a repair's record can be moved to.
-pub view EntriesTable(lines: List<Line>, purpose: Purpose, debtors: List<Debtor> = []) {
+// `holders` are those that a payment in a repair's record can be moved to.
+pub view EntriesTable(lines: List<Line>, purpose: Purpose, holders: List<AccountHolder> = []) {
   live table = data_table.table(lines, line => line.id, columns(purpose))
   var voiding: Text? = none
   var moving: Text? = none
@@ -89,7 +89,7 @@ pub view EntriesTable(lines: List<Line>, purpose: Purpose, debtors: List<Debtor>
     <VoidEntry line={line} on.close={@voiding = none}/>
   }
   if lines.first_where(line => line.id == @moving) is some(line) {
-    <MovePayment line={line} debtors={debtors} on.close={@moving = none}/>
+    <MovePayment line={line} holders={holders} on.close={@moving = none}/>
   }
 }
 

@@ -6,7 +6,7 @@ import page
 import widgets/toasts
 import ../../share/values { Amount }
 import ../../src/books { Account }
-import ../../src/ledger { Balance, Debtor, Line, Money }
+import ../../src/ledger { Balance, AccountHolder, Line, Money }
 import ../../src/state { Direction, Method }
 import ./funding { Figure }
 import ./layout { Field, FormButtons, FormDialog }
@@ -228,9 +228,9 @@ pub view VoidEntry(line: Line, on.close) {
   </FormDialog>
 }
 
-// `debtors` has every apartment that has a share in the repair.
-pub view MovePayment(line: Line, debtors: List<Debtor>, on.close) {
-  live others = debtors.filter(it => it.account.number != line.number)
+// `holders` has every apartment that has a share in the repair.
+pub view MovePayment(line: Line, holders: List<AccountHolder>, on.close) {
+  live others = holders.filter(it => it.account.number != line.number)
   var chosen_id = ""
   var is_sending = false
 
@@ -252,12 +252,12 @@ pub view MovePayment(line: Line, debtors: List<Debtor>, on.close) {
         {translate("Move it to")}
         <select value={edit @chosen_id} disabled={@is_sending or @is_locked}>
           <option value="">{translate("Choose an apartment")}</option>
-          for Debtor { account, .. } in @others key account.apartment_id {
+          for AccountHolder { account, .. } in @others key account.apartment_id {
             <option value={account.apartment_id}>{apartment_name(account.number)}</option>
           }
         </select>
       </label>
-      for Debtor { account, changes, .. } in @others key account.apartment_id {
+      for AccountHolder { account, changes, .. } in @others key account.apartment_id {
         <MoveTo
           line={line}
           account={account}

@@ -29,8 +29,8 @@ pub view RepairActions(repair: Shown) {
     if @totals.spent > 0 { fail still_spent(@totals.spent) }
 
     // The totals leave out surplus, which the treasurer holds too.
-    debtors = await Server.ledger.accounts(repair.id)
-    surplus = debtors.sum(it => it.account.surplus_ready)
+    holders = await Server.ledger.accounts(repair.id)
+    surplus = holders.sum(it => it.account.surplus_ready)
     is_sure = await dialog.confirm(
       translate("Cancel this repair?"),
       detail: say(:refunds(pounds(@totals.received - @totals.returned + surplus))),

@@ -2,7 +2,7 @@
 import icons { Icon }
 import messages { translate }
 import widgets/tabs
-import ../../src/ledger { Debtor }
+import ../../src/ledger { AccountHolder }
 import ../../src/repairs { Shown }
 import ./accounts_table { AccountsTable }
 import ./entries_table { EntriesTable }
@@ -17,10 +17,10 @@ table Say                  | text: Literal? {
 
 Say is translated
 
-pub view RepairBooks(repair: Shown, debtors: List<Debtor>) {
+pub view RepairBooks(repair: Shown, holders: List<AccountHolder>) {
   live lines = Server.ledger.of_repair(repair.id)
   live totals = repair.summary.totals
-  live odd_pounds = @totals.late - @totals.returned - debtors.sum(it => it.account.ready)
+  live odd_pounds = @totals.late - @totals.returned - holders.sum(it => it.account.ready)
   live may_correct = not @totals.is_canceled
     and (@totals.spent > 0
       or (@lines else []).any(it => it.direction is :received and it.voided is not none))
@@ -31,7 +31,7 @@ pub view RepairBooks(repair: Shown, debtors: List<Debtor>) {
       <h2>{translate("The treasurer's books")}</h2>
       <p>
         <Icon name={icons.lock}/>
-        " {say(:unpaid(debtors.count(it => it.account.unpaid > 0)))} {translate("Residents can't see this.")}"
+        " {say(:unpaid(holders.count(it => it.account.unpaid > 0)))} {translate("Residents can't see this.")}"
       </p>
     </hgroup>
     if @odd_pounds > 0 {
@@ -50,9 +50,9 @@ pub view RepairBooks(repair: Shown, debtors: List<Debtor>) {
     </tabs.Tabs>
     <tabs.Panel id="books" class="stack">
       match @tab {
-        :apartments => <AccountsTable repair={repair} debtors={debtors} may_correct={@may_correct}/>
+        :apartments => <AccountsTable repair={repair} holders={holders} may_correct={@may_correct}/>
         :record => if @lines is some(loaded) {
-          <EntriesTable lines={loaded} purpose={:record} debtors={debtors}/>
+          <EntriesTable lines={loaded} purpose={:record} holders={holders}/>
         }
       }
     </tabs.Panel>

@@ -1,4 +1,4 @@
-// The screens where the treasurer enters a repair, or corrects one.
+// The screens where the treasurer enters a repair, or edits one.
 import editing { Draft }
 import messages { translate }
 import router

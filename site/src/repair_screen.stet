@@ -62,13 +62,13 @@ view ForResident(repair: Shown, how_to_pay: Str, children: view()) {
 }
 
 view ForTreasurer(repair: Shown, how_to_pay: Str, children: view()) {
-  live debtors = Server.ledger.accounts(repair.id)
-  live lights = Map.of(@debtors else [], it => (it.account.number, light_for(it.account)))
+  live holders = Server.ledger.accounts(repair.id)
+  live lights = Map.of(@holders else [], it => (it.account.number, light_for(it.account)))
 
   <div class="main-and-side">
     <div class="stack sections">
       <Overview repair={repair}/>
-      if @debtors is some(loaded) { <RepairBooks repair={repair} debtors={loaded}/> }
+      if @holders is some(loaded) { <RepairBooks repair={repair} holders={loaded}/> }
       children()
       <OwnAccounts repair={repair} how_to_pay={how_to_pay}/>
     </div>

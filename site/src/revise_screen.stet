@@ -51,9 +51,9 @@ fn forecast(price: Amount, work: Work, accounts: [Account]) -> Forecast {
 
 view ReviseScreen(id: Text) at "/repairs/{id}/revise" in Shell {
   live repair = await Server.repairs.one(id)
-  live debtors = await Server.ledger.accounts(id)
+  live holders = await Server.ledger.accounts(id)
   live earlier = await Server.revisions.list(id)
-  live accounts = @debtors.map(it => it.account)
+  live accounts = @holders.map(it => it.account)
 
   <main class="flow">
     <Heading title={translate("Revise the price")} subtitle={@repair.details.title}/>

@@ -4,12 +4,12 @@ import calls { Edit, ExportCall, Seen }
 import server/scenarios { TestClient }
 import ../books { Account }
 import ../contractor { Payment, Tally }
-import ../ledger { Balance, Debtor, Money }
+import ../ledger { Balance, AccountHolder, Money }
 import ../offers { Offer }
 import ../repairs { Closing, Details }
 import ../revisions { Bill, Quote }
 import ../state { Direction, Flow }
-import ./figures { debtor, lines_of }
+import ./figures { holder_of, lines_of }
 
 // The FormId of a call that a scene sends without the page.
 pub const no_form = ""
@@ -18,7 +18,7 @@ pub const no_form = ""
 
 // An account as a screen would show it now.
 pub fn seen_balance(treasurer: TestClient, repair_id: Str, number: Str) -> Seen<Balance> {
-  Debtor { account, changes, .. } = debtor(treasurer, repair_id, number)
+  AccountHolder { account, changes, .. } = holder_of(treasurer, repair_id, number)
   Account { apartment_id, share, paid, returned, surplus, surplus_returned, deducted, .. } = account
   Seen.of(Balance {
     repair_id,

@@ -3,7 +3,7 @@ import server/scenarios { TestClient }
 import ../apartments { Listed }
 import ../books { Account, Totals }
 import ../cash
-import ../ledger { Debtor, Line }
+import ../ledger { AccountHolder, Line }
 import ../repairs
 
 pub fn listed(treasurer: TestClient, number: Str) -> Listed {
@@ -27,13 +27,13 @@ pub fn spending_of(client: TestClient, repair_id: Str) -> (Int, Int, Int) {
   (totals.spent, totals.left_to_spend, totals.with_treasurer)
 }
 
-pub fn debtor(treasurer: TestClient, repair_id: Str, number: Str) -> Debtor {
+pub fn holder_of(treasurer: TestClient, repair_id: Str, number: Str) -> AccountHolder {
   all = treasurer.send(Server.ledger.accounts(repair_id))
   copy (all.first_where(it => it.account.number == number) else panic("no such apartment"))
 }
 
 pub fn account_of(treasurer: TestClient, repair_id: Str, number: Str) -> Account {
-  debtor(treasurer, repair_id, number).account
+  holder_of(treasurer, repair_id, number).account
 }
 
 // From the ground up.
