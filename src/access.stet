@@ -7,6 +7,7 @@ import server/private_rows
 import server/private_rows { Private }
 import ../share/joining { not_let_in }
 import ./books { Account, Books, Share, Totals }
+import ./fund { Fund }
 import ./pledge { Pledge }
 import ./roles
 import ./state { Apartment, Entry, Repair, State, opened }
@@ -121,6 +122,8 @@ pub spec fn are_books_of(db: State, repair_id: Str, all: Books) -> Bool {
     and (every id: Text { all.numbers.get(id) == db.apartments.row(id)?.number })
     and every id: Text { all.offers.get(id) == offer_by(db, repair_id, id) }
 }
+
+pub spec fn fund_in(db: State, repair_id: Str) -> Fund? { opened(try db.funds.row(repair_id)) }
 
 pub spec fn offer_by(db: State, repair_id: Str, apartment_id: Str) -> Pledge? {
   opened(try db.offers.row((repair_id, apartment_id)))

@@ -1,8 +1,7 @@
 // What the treasurer should find in the box.
 import fields
 import server/backend { Staff }
-import ./access
-import ./ledger { fund_in }
+import ./access { fund_in }
 import ./state { State }
 
 // `surplus` is only what hasn't been handed back.

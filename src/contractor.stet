@@ -5,12 +5,12 @@ import calls { CallError, Seen }
 import fields
 import server/backend { Staff, Tx, User }
 import ../share/values { Amount, Name, Note, Reason }
-import ./access
+import ./access { fund_in }
 import ./account
 import ./forms { FormId }
 import ./fund { Fund, SpendingRefusal, may_have_spent }
-import ./ledger { Voided, fund_in }
 import ./state { ContractorEntry, Flow, Method, State, Voiding }
+import ./voids { Voided }
 
 // ## Reading
 
@@ -135,20 +135,14 @@ export mutation void(
   }
 
   entry = db.spending.get((repair_id, entry_id)) else fail calls.not_found()
-  if entry.voiding is not none { fail calls.invalid("That entry has already been voided.") }
+  voids.check_not_voided(entry.voiding)
 
   var money = access.books_of(db, treasurer, repair_id).fund
   change_spent(edit money, entry.amount, entry.flow is :refunded) catch why {
     fail explain_void(why)
   }
 
-  voiding = Voiding {
-    reason,
-    voided_at: tx.now,
-    voided_by: tx.user_id,
-    voider_name: db.names.get(tx.user_id),
-  }
-
+  voiding = voids.mark(db, tx, reason)
   db.spending.put((repair_id, entry_id), ContractorEntry { ..entry, voiding })
   db.put_fund(repair_id, money)
 }

@@ -5,7 +5,7 @@ import calls { CallError, Seen }
 import fields
 import server/backend { Staff, Tx, User }
 import ../share/values { Amount, Note, Pounds, Reason, max_price }
-import ./access { FoundEntry }
+import ./access { FoundEntry, fund_in }
 import ./account
 import ./books { Account, Books }
 import ./forms { FormId }
@@ -13,7 +13,10 @@ import ./fund {
   Fund, Refusal, Adjustment, Stake, may_move_receipt, may_undo_receipt, payment_of, surplus_in,
   surplus_since,
 }
+import ./offers { offer_follows }
+import ./repairs
 import ./state { Apartment, Direction, Entry, Method, Repair, State, Voiding, opened }
+import ./voids { Voided }
 
 // ## Reading
 
@@ -39,18 +42,6 @@ export query accounts(treasurer: Staff, db: State, repair_id: Text) -> List<Acco
       is_abroad,
     }
   })
-}
-
-pub data Voided { reason: Text, name: Text, at: Moment }
-
-pub Voided is fields.Fields
-
-pub fn Voided.new(db: State, voiding: Voiding) -> Voided {
-  Voided {
-    reason: voiding.reason,
-    name: voiding.voider_name else account.name_of(db, voiding.voided_by),
-    at: voiding.voided_at,
-  }
 }
 
 // The other apartment in a move, which has no number for a reader who may not see its receipts.
@@ -334,7 +325,7 @@ export mutation void(
 
   found = access.entry(db, treasurer, repair_id, entry_id)
   entry = found.entry
-  if entry.voiding is not none { fail calls.invalid("That entry has already been voided.") }
+  voids.check_not_voided(entry.voiding)
 
   var all = access.books_of(db, treasurer, repair_id)
   at = all.position_of(found.apartment_id)
@@ -343,21 +334,11 @@ export mutation void(
     fail explain(why, entry.direction)
   }
 
-  adjust_offer(edit db, all, at, entry_id, extra)
-  voiding = Voiding {
-    reason,
-    voided_at: tx.now,
-    voided_by: tx.user_id,
-    voider_name: db.names.get(tx.user_id),
-  }
-
+  offers.follow_void(edit db, all, at, entry_id, extra)
+  voiding = voids.mark(db, tx, reason)
   db.put_entry(repair_id, entry_id, found.apartment_id, Entry { ..entry, voiding })
   db.put_fund(repair_id, all.fund)
-
-  // Only a funded repair counts as fixed.
-  if all.fund.needed() > 0 {
-    db.repairs.put(repair_id, Repair { ..access.repair(db, repair_id), is_fixed: false })
-  }
+  repairs.unmark_if_short(edit db, repair_id, all.fund)
 }
 
 // Voids a payment, and records it for the apartment whose account the treasurer saw.
@@ -401,7 +382,7 @@ export mutation move(
   to = checked_position(db, treasurer, all, seen)
   found = access.entry(db, treasurer, repair_id, entry_id)
   entry = found.entry
-  if entry.voiding is not none { fail calls.invalid("That entry has already been voided.") }
+  voids.check_not_voided(entry.voiding)
   if entry.direction is not :received { fail calls.invalid("Only a payment can be moved.") }
   from = all.position_of(found.apartment_id)
   if from == to {
@@ -416,7 +397,7 @@ export mutation move(
   }
 
   spec later = all.fund
-  adjust_offer(edit db, all, from, entry_id, extra)
+  offers.follow_void(edit db, all, from, entry_id, extra)
   replace_entry(edit db, tx, found, new_id, apartment_id)
   db.put_fund(repair_id, all.fund)
 
@@ -439,15 +420,8 @@ fn replace_entry(edit db: State, tx: Tx, found: FoundEntry, id: Str, apartment_i
   claim replaces_entry(old db, db, key, apartment_id, tx.now, tx.user_id)
   claim replacement_of(db, key) == id
 
-  (entry, name) = (found.entry, db.names.get(tx.user_id))
-  voiding = Voiding {
-    reason: moved_reason,
-    voided_at: tx.now,
-    voided_by: tx.user_id,
-    voider_name: name,
-    moved_to: id,
-  }
-
+  entry = found.entry
+  voiding = Voiding { ..voids.mark(db, tx, moved_reason), moved_to: id }
   db.put_entry(found.repair_id, found.id, found.apartment_id, Entry { ..entry, voiding })
   db.add_entry(found.repair_id, id, apartment_id, Entry {
     direction: :received,
@@ -456,29 +430,13 @@ fn replace_entry(edit db: State, tx: Tx, found: FoundEntry, id: Str, apartment_i
     note: entry.note,
     recorded_at: tx.now,
     recorded_by: tx.user_id,
-    recorder_name: name,
+    recorder_name: db.names.get(tx.user_id),
     moved_from: found.id,
   })
 }
 
 // The page words this itself, in the reader's language, and with the numbers that they may see.
 const moved_reason = "Moved to another apartment"
-
-// Brings any offer up to date once a void has changed the stake at `at`, which had this much extra.
-fn adjust_offer(edit db: State, all: Books, at: Size, voided_id: Str, had_extra: Pounds) {
-  proved require at < all.fund.stakes.size
-  proved require every id: Text { all.offers.get(id) == access.offer_by(db, all.repair_id, id) }
-  claim identical(db, State { ..old db, offers: db.offers })
-  claim offer_follows(old db, db, (all.repair_id, voided_id), all.fund.stakes[at], had_extra)
-
-  stake = all.fund.stakes[at]
-  offer = all.offers.get(stake.apartment_id) else return
-  db.put_offer(
-    all.repair_id,
-    stake.apartment_id,
-    offer.after_void(voided_id, had_extra, stake.extra()),
-  )
-}
 
 fn explain(refusal: Refusal, direction: Direction) -> CallError {
   match (refusal, direction) {

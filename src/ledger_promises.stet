@@ -3,8 +3,6 @@ part of ledger
 
 import server/private_rows { Private }
 
-pub spec fn fund_in(db: State, repair_id: Str) -> Fund? { opened(try db.funds.row(repair_id)) }
-
 // Where an apartment's stake is.
 spec fn position_in(fund: Fund, apartment_id: Str) -> Size? {
   fund.stakes.find_where(stake => stake.apartment_id == apartment_id)
@@ -124,41 +122,11 @@ spec fn stake_in(db: State, repair_id: Str, apartment_id: Str) -> Stake? {
   fund.stakes[try position_in(fund, apartment_id)]
 }
 
-// Whether the offers are as they were, but for the extra that this apartment had paid before
-// offering. That loses what the void of an earlier entry takes. The void of a later one first takes
-// what was paid toward the offer. So a void that only takes surplus leaves the offer alone. Extra
-// that's added back doesn't count toward the offer.
+// Whether this apartment's offer has followed the void of this entry, and no other has changed.
 spec fn keeps_offers(before: State, after: State, key: (Text, Text), apartment_id: Str) -> Bool {
   earlier = stake_in(before, key.0, apartment_id) else return false
   later = stake_in(after, key.0, apartment_id) else return false
   offer_follows(before, after, key, later, max(0, earlier.paid - earlier.share))
-}
-
-// The same, given the apartment's stake afterward, and the extra that it had.
-spec fn offer_follows(
-  before: State,
-  after: State,
-  key: (Text, Text),
-  later: Stake,
-  had_extra: Int,
-) -> Bool {
-  (repair_id, apartment_id) = (key.0, later.apartment_id)
-  lost = had_extra - max(0, later.paid - later.share)
-  after.offers.differs_only_at(before.offers, (repair_id, apartment_id))
-    and match (
-      access.offer_by(before, repair_id, apartment_id),
-      access.offer_by(after, repair_id, apartment_id),
-    ) {
-      (none, none) => true
-      (some(was), some(now)) => {
-        paid_toward = if key.1 < was.id { 0 } else { max(0, had_extra - was.extra_before) }
-        taken_back = if lost <= 0 { lost } else { max(0, lost - paid_toward) }
-        now.id == was.id
-          and now.amount == was.amount
-          and now.extra_before == max(0, was.extra_before - taken_back)
-      }
-      else => false
-    }
 }
 
 // ## Moving a payment

@@ -1,10 +1,11 @@
 // Offers of extra. An offer is a promise, and only counts as money once the treasurer records it.
 import calls { Seen }
 import server/backend { Tx, User }
-import ../share/values { Amount }
+import ../share/values { Amount, Pounds }
 import ./access
-import ./books { Account, Totals }
+import ./books { Account, Books, Totals }
 import ./forms { FormId }
+import ./fund { Stake }
 import ./pledge { Pledge }
 import ./state { State }
 
@@ -94,4 +95,50 @@ export mutation withdraw(user: User, edit db: State, _form_id: FormId, seen: See
   account = access.account(db, access.viewer(db, user), repair_id, apartment_id)
   seen.check_unchanged(Offer { repair_id, apartment_id, amount: account.offered })
   db.offers.remove((repair_id, apartment_id))
+}
+
+// Brings any offer up to date once a void has changed the stake at `at`, which had this much extra.
+pub fn follow_void(edit db: State, all: Books, at: Size, voided_id: Str, had_extra: Pounds) {
+  proved require at < all.fund.stakes.size
+  proved require every id: Text { all.offers.get(id) == access.offer_by(db, all.repair_id, id) }
+  claim identical(db, State { ..old db, offers: db.offers })
+  claim offer_follows(old db, db, (all.repair_id, voided_id), all.fund.stakes[at], had_extra)
+
+  stake = all.fund.stakes[at]
+  offer = all.offers.get(stake.apartment_id) else return
+  db.put_offer(
+    all.repair_id,
+    stake.apartment_id,
+    offer.after_void(voided_id, had_extra, stake.extra()),
+  )
+}
+
+// Whether the offers are as they were, but for the extra that this apartment had paid before
+// offering. That loses what the void of an earlier entry takes. The void of a later one first takes
+// what was paid toward the offer. So a void that only takes surplus leaves the offer alone. Extra
+// that's added back doesn't count toward the offer. `key` is the voided entry's.
+pub spec fn offer_follows(
+  before: State,
+  after: State,
+  key: (Text, Text),
+  later: Stake,
+  had_extra: Int,
+) -> Bool {
+  (repair_id, apartment_id) = (key.0, later.apartment_id)
+  lost = had_extra - max(0, later.paid - later.share)
+  after.offers.differs_only_at(before.offers, (repair_id, apartment_id))
+    and match (
+      access.offer_by(before, repair_id, apartment_id),
+      access.offer_by(after, repair_id, apartment_id),
+    ) {
+      (none, none) => true
+      (some(was), some(now)) => {
+        paid_toward = if key.1 < was.id { 0 } else { max(0, had_extra - was.extra_before) }
+        taken_back = if lost <= 0 { lost } else { max(0, lost - paid_toward) }
+        now.id == was.id
+          and now.amount == was.amount
+          and now.extra_before == max(0, was.extra_before - taken_back)
+      }
+      else => false
+    }
 }

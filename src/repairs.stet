@@ -174,6 +174,13 @@ export mutation set_fixed(
   db.repairs.put(id, Repair { ..access.repair(db, id), is_fixed })
 }
 
+// Only a funded repair counts as fixed. `money` is its fund after a void or a revision.
+pub fn unmark_if_short(edit db: State, id: Str, money: Fund) {
+  if money.needed() > 0 {
+    db.repairs.put(id, Repair { ..access.repair(db, id), is_fixed: false })
+  }
+}
+
 // What the treasurer saw when they chose to cancel or delete a repair.
 pub data Closing { id: Text, stage: Stage, received: Int }
 

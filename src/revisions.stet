@@ -5,10 +5,9 @@ import server/backend { Staff, Tx, User }
 import ../share/shares
 import ../share/shares { Work, agreed_parts }
 import ../share/values { Amount, Reason }
-import ./access
+import ./access { fund_in }
 import ./account
 import ./fund { Fund, RevisionRefusal, may_revise }
-import ./ledger { fund_in }
 import ./repairs { is_divided_for }
 import ./state { Repair, Revision, State }
 
@@ -120,11 +119,7 @@ export mutation revise(
 
   db.put_fund(repair_id, money)
   repairs.remove_offers(edit db, repair_id)
-
-  // Only a funded repair counts as fixed.
-  if money.needed() > 0 {
-    db.repairs.put(repair_id, Repair { ..repair, is_fixed: false })
-  }
+  repairs.unmark_if_short(edit db, repair_id, money)
 }
 
 // The stakes are still in the order that `new_fund` gave them, so the odd pounds go to the top.

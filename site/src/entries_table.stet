@@ -2,8 +2,9 @@
 import locale
 import messages { translate }
 import extra/data_table
-import ../../src/ledger { AccountHolder, Line, Voided }
+import ../../src/ledger { AccountHolder, Line }
 import ../../src/state { Method }
+import ../../src/voids { Voided }
 import ./money_forms { MovePayment, VoidEntry }
 import ./wording { apartment_name, method_name, pounds }
 
