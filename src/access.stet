@@ -5,8 +5,9 @@ import extra/text_order
 import server/backend { Staff, User }
 import server/private_rows
 import server/private_rows { Private }
+import ../share/accounts { Account }
 import ../share/joining { not_let_in }
-import ./books { Account, Books, Share, Totals }
+import ./books { Books, Share, Totals }
 import ./fund { Fund }
 import ./pledge { Pledge }
 import ./roles

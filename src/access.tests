@@ -2,10 +2,11 @@ import calls { Edit, ExportCall, Seen }
 import server/access_test { Customer }
 import server/scenarios { Reply, TestClient, anonymous }
 import server/two_worlds
+import ../share/forms { Balance }
 import ./account
 import ./apartments { Details }
 import ./homes
-import ./ledger { Balance, Money }
+import ./ledger { Money }
 import ./main { play }
 import ./offers { Offer }
 import ./people

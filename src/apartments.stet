@@ -3,11 +3,11 @@ import calls { Edit, Seen }
 import fields
 import unicode
 import server/backend { Staff, Tx }
+import ../share/forms { FormId }
 import ../share/values {
   ApartmentNumber, ApartmentsPerFloor, Floor, Name, Note, OptionalName, Phone, max_apartments,
 }
 import ./access
-import ./forms { FormId }
 import ./state { Apartment, Building, State, number_key }
 
 pub data Details {

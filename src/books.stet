@@ -2,7 +2,7 @@
 part books_promises
 
 import calls
-import fields
+import ../share/accounts { Account }
 import ./fund { Fund, Stake }
 import ./pledge { Pledge }
 
@@ -26,31 +26,6 @@ pub data Totals {
 
 // What an apartment is asked for, which says nothing of whether it has paid.
 pub data Share { key number: Text, floor: Int, amount: Int }
-
-// One apartment's account for one repair. `ready` is what it's due and hasn't been handed yet, and
-// `awaited` is the part of its extra that depends on latecomers. Only the figures that are named
-// for surplus include any. `deducted` has been taken out of both `paid` and `returned`.
-pub data Account {
-  repair_id: Text,
-  key apartment_id: Text,
-  number: Text,
-  floor: Int,
-  share: Int,
-  paid: Int,
-  unpaid: Int,
-  extra: Int,
-  returned: Int,
-  ready: Int,
-  awaited: Int,
-  surplus: Int,
-  surplus_returned: Int,
-  surplus_ready: Int,
-  deducted: Int,
-  offered: Int,
-  room_to_offer: Int,
-}
-
-pub Account is fields.Fields
 
 pub fn Books.totals(self) -> Totals {
   claim @has_totals(result)

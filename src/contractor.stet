@@ -4,10 +4,10 @@ part contractor_promises
 import calls { CallError, Seen }
 import fields
 import server/backend { Staff, Tx, User }
+import ../share/forms { FormId, Tally }
 import ../share/values { Amount, Name, Note, Reason }
 import ./access { fund_in }
 import ./account
-import ./forms { FormId }
 import ./fund { Fund, SpendingRefusal, may_have_spent }
 import ./state { ContractorEntry, Flow, Method, State, Voiding }
 import ./voids { Voided }
@@ -46,10 +46,6 @@ export query receipts(user: User, db: State, repair_id: Text) -> List<Receipt> {
 
 // ## Recording
 
-// How many receipts the treasurer saw, and how many of those were voided. Unlike what's spent,
-// these only go up, so a refund can't make a form that's out of date match again.
-pub data Tally { repair_id: Text, recorded: Int, voided: Int }
-
 pub data Payment { contractor: Name, amount: Amount, method: Method = :cash, note: Note = "" }
 
 export mutation record(
@@ -86,9 +82,8 @@ export mutation record(
   repair_id = seen.value.repair_id
   var money = access.books_of(db, treasurer, repair_id).fund
   earlier = db.spending.all().under(repair_id).values()
-  voided = earlier.count(it => it.voiding is not none)
   seen.check_unchanged(
-    Tally { repair_id, recorded: earlier.size, voided },
+    Tally(repair_id, earlier.map(it => it.voiding is not none)),
     message: "The contractor's receipts have just changed. Check that this money isn't recorded already. If it isn't, close this form and open it again.",
   )
 

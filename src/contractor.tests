@@ -77,7 +77,7 @@ test "a receipt keeps what was typed, and the names that its treasurers had" {
     (motor, amr) = (add_motor(hoda), resident("amr", ["G1"]))
     pay(hoda, motor, "301", 400)
     payment = Payment { contractor: "Nile Lifts", amount: 70, method: :bank, note: "Deposit" }
-    seen = Seen.of(Tally { repair_id: motor, recorded: 0, voided: 0 })
+    seen = Seen.of(Tally { repair_id: motor, changes: 0 })
     sami.send(Server.contractor.record(no_form, seen, :paid, payment))
     void_receipt(hoda, motor, 0)
     for treasurer in [copy hoda, copy sami] { rename(treasurer, "Nadia") }

@@ -11,7 +11,7 @@ spec fn added_to_spent(flow: Flow, amount: Int) -> Int {
 // Whether the treasurer saw the contractor's receipts as they are.
 spec fn is_current(db: State, seen: Tally) -> Bool {
   saved = db.spending.all().under(seen.repair_id).values()
-  seen.recorded == saved.size and seen.voided == saved.count(it => it.voiding is not none)
+  seen.changes == saved.size + saved.count(it => it.voiding is not none)
 }
 
 spec fn may_spend(db: State, repair_id: Str, change: Int) -> Bool {

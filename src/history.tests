@@ -3,12 +3,14 @@
 import calls { Edit, ExportCall, Seen }
 import random
 import server/scenarios { TestClient, kill, start }
+import ../share/accounts { Account }
+import ../share/forms { Balance, Tally }
 import ../share/shares { Work }
 import ../share/values { max_price }
-import ./books { Account, Totals }
+import ./books { Totals }
 import ./cash
-import ./contractor { Payment, Tally }
-import ./ledger { Balance, Line, Money, OtherEnd }
+import ./contractor { Payment }
+import ./ledger { Line, Money, OtherEnd }
 import ./main { play }
 import ./model { Model, Promise, Receipt, floors }
 import ./offers { Offer }
@@ -429,7 +431,7 @@ fn Tower.record(
 
 fn Tower.spend(self, edit model: Model, flow: Flow, amount: Int) -> Bool {
   voided = model.outlays.count(it => it.is_voided)
-  seen = Seen.of(Tally { repair_id: model.id, recorded: model.outlays.size, voided })
+  seen = Seen.of(Tally { repair_id: model.id, changes: model.outlays.size + voided })
   call = Server.contractor.record(no_form, seen, flow, Payment { contractor: "Sayed", amount })
   agree(@hoda, call, model.spend(flow, amount))
 }

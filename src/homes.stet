@@ -1,9 +1,9 @@
 // Who lives where. A newcomer says which apartment is theirs, and a treasurer decides.
 import calls { Seen }
 import server/backend { Staff, User }
+import ../share/forms { FormId }
 import ../share/values { Name }
 import ./access
-import ./forms { FormId }
 import ./state { State }
 
 export query my_request(user: User, db: State) -> Text? { db.requests.get(user.id) }

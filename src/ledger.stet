@@ -5,13 +5,15 @@ part ledger_receipts, ledger_voids, ledger_moves, ledger_refusals, ledger_promis
 import calls { CallError, Seen }
 import fields
 import server/backend { Staff, Tx, User }
+import ../share/accounts { AccountHolder }
+import ../share/forms { Balance, FormId }
 import ../share/values { Amount, Note, Pounds, Reason, max_price }
 import ./access { FoundEntry, fund_in }
 import ./account
-import ./books { Account, Books }
-import ./forms { FormId }
+import ./balances { is_as_seen }
+import ./books { Books }
 import ./fund {
-  Fund, Refusal, Adjustment, Stake, may_move_receipt, may_undo_receipt, payment_of, surplus_in,
+  Adjustment, Fund, Refusal, Stake, may_move_receipt, may_undo_receipt, payment_of, surplus_in,
   surplus_since,
 }
 import ./offers { offer_follows }
@@ -21,51 +23,17 @@ import ./voids { Voided }
 
 // ## The accounts
 
-// An apartment's account, with whom to ask about it. `changes` is as in Balance.
-pub data AccountHolder { account: Account, changes: Int, owner: Text, phone: Text, is_abroad: Bool }
-
-pub AccountHolder is fields.Fields
-
 export query accounts(treasurer: Staff, db: State, repair_id: Text) -> List<AccountHolder> {
-  var changes = Map<Text, Int>()
-  for found in access.entries(db, treasurer, repair_id) {
-    changes.get_or_insert(found.apartment_id, 0) += changes_by(found.entry)
-  }
-
+  counts = balances.count_changes(db, treasurer, repair_id)
   access.books_of(db, treasurer, repair_id).accounts().map(account => {
     Apartment { owner, phone, is_abroad, .. } =
       access.apartment(db, treasurer, account.apartment_id)
-    AccountHolder {
-      account,
-      changes: changes.get(account.apartment_id) else 0,
-      owner,
-      phone,
-      is_abroad,
-    }
+    changes = counts.get(account.apartment_id) else 0
+    AccountHolder { account, changes, owner, phone, is_abroad }
   })
 }
 
 // ## Recording
-
-// An account as the treasurer saw it. If a second treasurer or a second tab has recorded the same
-// money meanwhile, this no longer matches. Other apartments' payments don't disturb it. `changes`
-// counts the times that one of its entries has been added or voided. Unlike the figures, that only
-// goes up, so a void or a move can't make a form that's out of date match again.
-pub data Balance {
-  repair_id: Text,
-  apartment_id: Text,
-  share: Int,
-  paid: Int,
-  returned: Int,
-  surplus: Int = 0,
-  surplus_returned: Int = 0,
-  deducted: Int = 0,
-  changes: Int = 0,
-}
-
-fn changes_by(entry: Entry) -> Int {
-  if entry.voiding is none { 1 } else { 2 }
-}
 
 pub data Money {
   amount: Amount,
@@ -115,7 +83,7 @@ export mutation record(
 
   Balance { repair_id, apartment_id, .. } = seen.value
   var all = access.books_of(db, treasurer, repair_id)
-  at = checked_position(db, treasurer, all, seen)
+  at = balances.checked_position(db, treasurer, all, seen)
 
   Money { amount, method, note, is_correction } = money
   if is_correction and (direction is not :received or not takes_corrections(db, treasurer, all)) {
@@ -148,37 +116,6 @@ export mutation record(
   prove not (old db).entries.has((repair_id, id))
     and adjusts_just(old db, db, repair_id, apartment_id, :recorded(id, direction, money))
     and saves_just(old db, db, (repair_id, id), apartment_id, added)
-}
-
-// Where an apartment's stake is, so long as its account is as the treasurer saw it.
-fn checked_position(db: State, treasurer: Staff, all: Books, seen: Seen<Balance>) -> Size {
-  Balance { repair_id, apartment_id, .. } = seen.value
-  at = all.position_of(apartment_id)
-  Stake { share, paid, returned, surplus, surplus_returned, deducted, .. } = all.fund.stakes[at]
-  changes = changes_to(db, treasurer, repair_id, apartment_id)
-  seen.check_unchanged(
-    Balance {
-      repair_id,
-      apartment_id,
-      share,
-      paid,
-      returned,
-      surplus,
-      surplus_returned,
-      deducted,
-      changes,
-    },
-    message: "This apartment's account has just changed. Check that this money isn't recorded already. If it isn't, close this form and open it again.",
-  )
-
-  at
-}
-
-fn changes_to(db: State, treasurer: Staff, repair_id: Str, apartment_id: Str) -> Int {
-  claim result == changes_in(db, repair_id, apartment_id)
-
-  access.entries(db, treasurer, repair_id)
-    .sum(it => if it.apartment_id == apartment_id { changes_by(it.entry) } else { 0 })
 }
 
 // Once anything is spent, a payment may have to be replaced before it can be voided.

@@ -39,7 +39,7 @@ export mutation move(
 
   Balance { repair_id, apartment_id, .. } = seen.value
   var all = access.books_of(db, treasurer, repair_id)
-  to = checked_position(db, treasurer, all, seen)
+  to = balances.checked_position(db, treasurer, all, seen)
   found = access.entry(db, treasurer, repair_id, entry_id)
   entry = found.entry
   voids.check_not_voided(entry.voiding)

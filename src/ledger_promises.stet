@@ -8,23 +8,6 @@ spec fn position_in(fund: Fund, apartment_id: Str) -> Size? {
   fund.stakes.find_where(stake => stake.apartment_id == apartment_id)
 }
 
-// How many entries an apartment has for a repair, and how many of those are voided, added together.
-spec fn changes_in(db: State, repair_id: Str, apartment_id: Str) -> Int {
-  db.entries.all().under(repair_id).to_list().sum(((_, row)) => {
-    if row.owner != apartment_id { 0 } else if opened(row).voiding is none { 1 } else { 2 }
-  })
-}
-
-spec fn is_as_seen(db: State, stake: Stake, seen: Balance) -> Bool {
-  changes_in(db, seen.repair_id, seen.apartment_id) == seen.changes
-    and stake.share == seen.share
-    and stake.paid == seen.paid
-    and stake.returned == seen.returned
-    and stake.surplus == seen.surplus
-    and stake.surplus_returned == seen.surplus_returned
-    and stake.deducted == seen.deducted
-}
-
 // Whether the treasurer saw the account as it is, and NOTES.md lets this money be recorded.
 spec fn may_record(db: State, seen: Balance, direction: Direction, money: Money) -> Bool {
   amount = money.amount

@@ -4,8 +4,9 @@ import calls { ExportCall, Seen }
 import tasks
 import test_tabs { BrowserTab, css }
 import server/scenarios { TestClient, anonymous, becomes_true, kill, start, wait }
+import ../share/forms { Balance }
 import ./apartments { Details }
-import ./ledger { Balance, Money }
+import ./ledger { Money }
 import ./main { play }
 import ./repairs
 import ./helpers/actions {

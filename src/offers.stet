@@ -1,10 +1,11 @@
 // Offers of extra. An offer is a promise, and only counts as money once the treasurer records it.
 import calls { Seen }
 import server/backend { Tx, User }
+import ../share/accounts { Account }
+import ../share/forms { FormId }
 import ../share/values { Amount, Pounds }
 import ./access
-import ./books { Account, Books, Totals }
-import ./forms { FormId }
+import ./books { Books, Totals }
 import ./fund { Stake }
 import ./pledge { Pledge }
 import ./state { State }

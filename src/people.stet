@@ -6,10 +6,10 @@
 import server/backend { After, Staff, Tx }
 import server/members
 import server/password_reset
+import ../share/forms { FormId }
 import ./account
 import ../share/values { Name }
 import ./account_mail
-import ./forms { FormId }
 import ./homes
 import ./roles
 import ./roles { Role }

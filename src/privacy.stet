@@ -5,12 +5,13 @@ part privacy_lemmas
 
 import calls { Edit, Seen }
 import server/backend { Now, Tx, User }
+import ../share/accounts { Account }
+import ../share/forms { FormId }
 import ../share/values { Amount, Name }
 import ./access { Summary, are_books_of, is_summary_of, offer_by, summarizes }
 import ./account
-import ./books { Account, Books, unpaid_part }
+import ./books { Books, unpaid_part }
 import ./contractor
-import ./forms { FormId }
 import ./fund { Fund, Stake }
 import ./homes
 import ./ledger

@@ -3,12 +3,12 @@ import calls { Edit, Seen }
 import time
 import tzdata
 import server/backend { Now, Staff, Tx, User }
+import ../share/forms { FormId }
 import ../share/refusals { still_spent }
 import ../share/shares
 import ../share/shares { Work, agreed_parts }
 import ../share/values { Amount, Name, Note }
 import ./access { Summary, Viewer }
-import ./forms { FormId }
 import ./fund { Fund, Stake }
 import ./state { Repair, State, opened }
 

@@ -111,7 +111,7 @@ with tempfile.TemporaryDirectory() as parent:
         hoda.timed("ledger/void", repair_id=last, entry_id=repayment["id"], reason="A slip")
 
         for count in range(500):
-            seen = {"repair_id": last, "recorded": count, "voided": 0}
+            seen = {"repair_id": last, "changes": count}
             payment = {"contractor": "x" * 100, "amount": PRICE // 500, "method": "cash", "note": "x" * 1000}
             send = hoda.timed if count == 499 else hoda.call
             send("contractor/record", _form_id="", seen=seen, flow="paid", payment=payment)

@@ -5,8 +5,7 @@ import icons { Icon }
 import messages { translate }
 import page
 import extra/data_table { FilterOption }
-import ../../src/books { Account }
-import ../../src/ledger { AccountHolder }
+import ../../share/accounts { Account, AccountHolder }
 import ../../src/offers { Offer }
 import ../../src/repairs { Shown }
 import ../../src/state { Direction }
@@ -100,8 +99,7 @@ pub view AccountsTable(repair: Shown, holders: List<AccountHolder>, may_correct:
       and holders.first_where(it => it.account.apartment_id == id) is some(found) {
     <RecordMoney
       key={id}
-      account={found.account}
-      changes={found.changes}
+      holder={found}
       direction={direction}
       needed={@needed}
       may_correct={may_correct}

@@ -4,8 +4,9 @@ import editing { Draft }
 import messages { translate }
 import page
 import widgets/toasts
+import ../../share/forms { Tally }
 import ../../src/books { Totals }
-import ../../src/contractor { Payment, Receipt, Tally }
+import ../../src/contractor { Payment, Receipt }
 import ../../src/repairs { Shown }
 import ../../src/state { Flow }
 import ./funding { Figure }
@@ -23,11 +24,7 @@ pub view RecordSpending(repair: Shown, receipts: List<Receipt>, flow: Flow, on.c
   var form_id = page.uuid()
 
   // As in `RecordMoney`, this is kept from when the form opens.
-  var seen = Tally {
-    repair_id: repair.id,
-    recorded: receipts.size,
-    voided: receipts.count(it => it.voided is not none),
-  }
+  var seen = Tally(repair.id, receipts.map(it => it.voided is not none))
 
   // This is a var so that the name never changes while the treasurer is looking at it.
   var last_name = receipts.first_where(it => it.voided is none)?.contractor

@@ -2,7 +2,8 @@
 import locale
 import messages { translate }
 import extra/data_table
-import ../../src/ledger { AccountHolder, Line }
+import ../../share/accounts { AccountHolder }
+import ../../src/ledger { Line }
 import ../../src/state { Method }
 import ../../src/voids { Voided }
 import ./money_forms { MovePayment, VoidEntry }

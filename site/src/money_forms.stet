@@ -4,9 +4,10 @@ import editing { Draft }
 import messages { translate }
 import page
 import widgets/toasts
+import ../../share/accounts { Account, AccountHolder }
+import ../../share/forms { balance_of }
 import ../../share/values { Amount }
-import ../../src/books { Account }
-import ../../src/ledger { Balance, AccountHolder, Line, Money }
+import ../../src/ledger { Line, Money }
 import ../../src/state { Direction, Method }
 import ./funding { Figure }
 import ./layout { Field, FormButtons, FormDialog }
@@ -27,8 +28,7 @@ Say is translated
 
 // `needed` is what the whole repair still needs.
 pub view RecordMoney(
-  account: Account,
-  changes: Int,
+  holder: AccountHolder,
   direction: Direction,
   needed: Int,
   may_correct: Bool,
@@ -36,13 +36,14 @@ pub view RecordMoney(
   on.close,
 ) {
   var form_id = page.uuid()
-  live apartment = apartment_name(account.number)
+  live account = holder.account
+  live apartment = apartment_name(@account.number)
 
   // This doesn't follow the account, so a form that's out of date stays so at a second press.
-  var seen = balance_of(account, changes)
+  var seen = balance_of(holder)
 
   // This is a var so that the amount never changes while the treasurer is looking at it.
-  var suggested = Amount.of(suggestion(account, direction, needed))
+  var suggested = Amount.of(suggestion(@account, direction, needed))
   var draft = Draft<Money>.blank()
     .preset((edit new) => if @suggested is some(amount) { new.amount.set(amount) })
   live is_correction = @draft.is_correction.value() == true
@@ -61,7 +62,7 @@ pub view RecordMoney(
   >
     <form
       edits={edit @draft}
-      key={account.apartment_id}
+      key={@account.apartment_id}
       on.submit={
         // allow(unchecked-edit): it's what they saw when it opened, and the server checks that.
         await Server.ledger.record(@form_id, Seen.of(@seen), direction, form) catch error {
@@ -74,7 +75,7 @@ pub view RecordMoney(
       }
     >
       <p class="muted"><bdi>{repair}</bdi></p>
-      <AccountSoFar account={account} direction={direction}/>
+      <AccountSoFar account={@account} direction={direction}/>
       <div class="pair">
         <Field
           label={translate("Amount in pounds")}
@@ -105,7 +106,7 @@ pub view RecordMoney(
       } else if direction is :received and @draft.amount.value() is some(amount) {
         <Split
           amount={amount}
-          unpaid={account.unpaid}
+          unpaid={@account.unpaid}
           needed={needed}
           is_correction={@is_correction}
         />
@@ -149,32 +150,6 @@ view Split(amount: Int, unpaid: Int, needed: Int, is_correction: Bool) {
   }
   if amount > @used {
     <p class="alert warning surplus-hint">{say(:includes_surplus(pounds(amount - @used)))}</p>
-  }
-}
-
-fn balance_of(account: Account, changes: Int) -> Balance {
-  Account {
-    repair_id,
-    apartment_id,
-    share,
-    paid,
-    returned,
-    surplus,
-    surplus_returned,
-    deducted,
-    ..,
-  } = account
-
-  Balance {
-    repair_id,
-    apartment_id,
-    share,
-    paid,
-    returned,
-    surplus,
-    surplus_returned,
-    deducted,
-    changes,
   }
 }
 
@@ -257,12 +232,11 @@ pub view MovePayment(line: Line, holders: List<AccountHolder>, on.close) {
           }
         </select>
       </label>
-      for AccountHolder { account, changes, .. } in @others key account.apartment_id {
+      for holder in @others key holder.account.apartment_id {
         <MoveTo
           line={line}
-          account={account}
-          changes={changes}
-          is_chosen={account.apartment_id == @chosen_id}
+          holder={holder}
+          is_chosen={holder.account.apartment_id == @chosen_id}
           is_sending={edit @is_sending}
           is_locked={edit @is_locked}
           on.close={on.close()}
@@ -281,15 +255,14 @@ pub view MovePayment(line: Line, holders: List<AccountHolder>, on.close) {
 // change since then to the chosen one's, and by none to another's.
 view MoveTo(
   line: Line,
-  account: Account,
-  changes: Int,
+  holder: AccountHolder,
   is_chosen: Bool,
   edit is_sending: Bool,
   edit is_locked: Bool,
   on.close,
 ) {
   var form_id = page.uuid()
-  var seen = balance_of(account, changes)
+  var seen = balance_of(holder)
 
   if is_chosen {
     <form
@@ -306,7 +279,7 @@ view MoveTo(
         on.close()
       }
     >
-      <AccountSoFar account={account} direction={:received}/>
+      <AccountSoFar account={holder.account} direction={:received}/>
       if not line.note.is_blank() {
         <p class="muted moved-note">
           "{translate("Its residents will see the note too:")} "

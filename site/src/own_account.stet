@@ -3,7 +3,7 @@ import calls
 import icons { Icon }
 import messages { translate }
 import page
-import ../../src/books { Account }
+import ../../share/accounts { Account }
 import ../../src/offers { Offer }
 import ../../src/repairs { Stage }
 import ./funding { Figure, Segment }

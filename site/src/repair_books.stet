@@ -2,7 +2,8 @@
 import icons { Icon }
 import messages { translate }
 import widgets/tabs
-import ../../src/ledger { AccountHolder }
+import ../../share/accounts { AccountHolder }
+import ../../src/ledger
 import ../../src/repairs { Shown }
 import ./accounts_table { AccountsTable }
 import ./entries_table { EntriesTable }

@@ -1,8 +1,8 @@
 // One repair: what's still needed, and how it's divided.
 import locale
 import messages { translate }
+import ../../share/accounts { Account }
 import ../../src/account
-import ../../src/books { Account }
 import ../../src/contractor { Receipt }
 import ../../src/ledger
 import ../../src/repairs { Shown }

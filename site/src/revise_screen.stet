@@ -4,10 +4,11 @@ import editing { Draft }
 import messages { translate }
 import router
 import widgets/toasts
+import ../../share/accounts { Account }
 import ../../share/shares
 import ../../share/shares { Work }
 import ../../share/values { Amount }
-import ../../src/books { Account, Share }
+import ../../src/books { Share }
 import ../../src/ledger
 import ../../src/repairs { Shown }
 import ../../src/revisions { Bill, Quote }

@@ -2,8 +2,8 @@
 import fields
 import messages { translate }
 import extra/data_table
+import ../../share/accounts { Account }
 import ../../src/account
-import ../../src/books { Account }
 import ../../src/ledger
 import ../../src/repairs { Shown }
 import ./entries_table { EntriesTable }

@@ -1,7 +1,7 @@
 // An account's figures with its surplus included, which is what its receipts add up to, but for any
 // deduction.
 import messages
-import ../../src/books { Account }
+import ../../share/accounts { Account }
 import ./wording { pounds }
 
 table Say                  | text: Literal? {

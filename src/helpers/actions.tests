@@ -2,9 +2,9 @@
 // call, from a screen that's up to date, so that a test can send it later or as someone else.
 import calls { Edit, ExportCall, Seen }
 import server/scenarios { TestClient }
-import ../books { Account }
-import ../contractor { Payment, Tally }
-import ../ledger { Balance, AccountHolder, Money }
+import ../../share/forms { Balance, Tally, balance_of }
+import ../contractor { Payment }
+import ../ledger { Money }
 import ../offers { Offer }
 import ../repairs { Closing, Details }
 import ../revisions { Bill, Quote }
@@ -18,19 +18,7 @@ pub const no_form = ""
 
 // An account as a screen would show it now.
 pub fn seen_balance(treasurer: TestClient, repair_id: Str, number: Str) -> Seen<Balance> {
-  AccountHolder { account, changes, .. } = holder_of(treasurer, repair_id, number)
-  Account { apartment_id, share, paid, returned, surplus, surplus_returned, deducted, .. } = account
-  Seen.of(Balance {
-    repair_id,
-    apartment_id,
-    share,
-    paid,
-    returned,
-    surplus,
-    surplus_returned,
-    deducted,
-    changes,
-  })
+  Seen.of(balance_of(holder_of(treasurer, repair_id, number)))
 }
 
 // The call that records cash, from a screen that shows the account as it is now.
@@ -81,7 +69,7 @@ pub fn spending(
   flow: Flow = :paid,
 ) -> ExportCall<()> {
   all = client.send(Server.contractor.receipts(repair_id))
-  seen = Tally { repair_id, recorded: all.size, voided: all.count(it => it.voided is not none) }
+  seen = Tally(repair_id, all.map(it => it.voided is not none))
   Server.contractor.record(no_form, Seen.of(seen), flow, Payment { contractor: "Sayed", amount })
 }
 

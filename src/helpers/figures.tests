@@ -1,9 +1,10 @@
 // What the server says of the building and its money.
 import server/scenarios { TestClient }
+import ../../share/accounts { Account, AccountHolder }
 import ../apartments { Listed }
-import ../books { Account, Totals }
+import ../books { Totals }
 import ../cash
-import ../ledger { AccountHolder, Line }
+import ../ledger { Line }
 import ../repairs
 
 pub fn listed(treasurer: TestClient, number: Str) -> Listed {
