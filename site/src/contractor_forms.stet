@@ -11,7 +11,8 @@ import ../../src/repairs { Shown }
 import ../../src/state { Flow }
 import ./funding { Figure }
 import ./layout { Field, FormButtons, FormDialog }
-import ./money_forms { MethodField, PressAgain }
+import ./locking { PressAgain, locking }
+import ./money_forms { MethodField }
 import ./wording { pounds }
 
 table Say                                 | text: Literal? {
@@ -23,17 +24,14 @@ Say is translated
 pub view RecordSpending(repair: Shown, receipts: List<Receipt>, flow: Flow, on.close) {
   var form_id = page.uuid()
 
-  // As in `RecordMoney`, this is kept from when the form opens.
+  // This doesn't follow the receipts, so a form that's out of date stays so at a second press.
   var seen = Tally(repair.id, receipts.map(it => it.voided is not none))
 
   // This is a var so that the name never changes while the treasurer is looking at it.
   var last_name = receipts.first_where(it => it.voided is none)?.contractor
   var draft = Draft<Payment>.blank()
     .preset((edit new) => if @last_name is some(name) { new.contractor.set(name) })
-
-  // As in `RecordMoney`, a try that may have been saved locks the form, and is sent again as it
-  // was.
-  var is_locked = false
+  live lock = locking()
 
   <FormDialog
     title={
@@ -51,10 +49,9 @@ pub view RecordSpending(repair: Shown, receipts: List<Receipt>, flow: Flow, on.c
       on.submit={
         // allow(unchecked-edit): it's what they saw when it opened, and the server checks that.
         await Server.contractor.record(@form_id, Seen.of(@seen), flow, form) catch error {
-          if error.kind is :uncertain { @is_locked = true }
+          @lock.note(error)
           fail error
         }
-
         toasts.show(translate("Recorded."), kind: :success)
         on.close()
       }
@@ -65,7 +62,7 @@ pub view RecordSpending(repair: Shown, receipts: List<Receipt>, flow: Flow, on.c
         label={translate("Contractor's name")}
         value={edit @draft.contractor}
         dir="auto"
-        disabled={@is_locked}
+        disabled={@lock.is_locked}
         required
       />
       <div class="pair">
@@ -74,18 +71,18 @@ pub view RecordSpending(repair: Shown, receipts: List<Receipt>, flow: Flow, on.c
           value={edit @draft.amount}
           inputmode="numeric"
           autocomplete="off"
-          disabled={@is_locked}
+          disabled={@lock.is_locked}
           required
         />
-        <MethodField value={edit @draft.method} disabled={@is_locked}/>
+        <MethodField value={edit @draft.method} disabled={@lock.is_locked}/>
       </div>
-      if @is_locked { <PressAgain/> }
+      if @lock.is_locked { <PressAgain/> }
       <Field
         label={translate("Note (optional)")}
         hint={translate("Every resident sees this too.")}
         value={edit @draft.note}
         dir="auto"
-        disabled={@is_locked}
+        disabled={@lock.is_locked}
       />
       <FormButtons save={translate("Record it")} on.cancel={on.close()}/>
     </form>

@@ -11,6 +11,7 @@ import ../../src/ledger { Line, Money }
 import ../../src/state { Direction, Method }
 import ./funding { Figure }
 import ./layout { Field, FormButtons, FormDialog }
+import ./locking { PressAgain, locking }
 import ./whole_account { all_paid }
 import ./wording { apartment_name, method_name, pounds }
 
@@ -47,10 +48,7 @@ pub view RecordMoney(
   var draft = Draft<Money>.blank()
     .preset((edit new) => if @suggested is some(amount) { new.amount.set(amount) })
   live is_correction = @draft.is_correction.value() == true
-
-  // A try that may have been saved locks the form. From then on it sends that same call, which the
-  // server answers as a success without saving it again.
-  var is_locked = false
+  live lock = locking()
 
   <FormDialog
     title={match direction {
@@ -66,10 +64,9 @@ pub view RecordMoney(
       on.submit={
         // allow(unchecked-edit): it's what they saw when it opened, and the server checks that.
         await Server.ledger.record(@form_id, Seen.of(@seen), direction, form) catch error {
-          if error.kind is :uncertain { @is_locked = true }
+          @lock.note(error)
           fail error
         }
-
         toasts.show(translate("Recorded."), kind: :success)
         on.close()
       }
@@ -82,16 +79,16 @@ pub view RecordMoney(
           value={edit @draft.amount}
           inputmode="numeric"
           autocomplete="off"
-          disabled={@is_locked}
+          disabled={@lock.is_locked}
           required
         />
-        <MethodField value={edit @draft.method} disabled={@is_locked}/>
+        <MethodField value={edit @draft.method} disabled={@lock.is_locked}/>
       </div>
       // A box that's ticked stays, so that it can be unticked if the repair is canceled meanwhile.
       if direction is :received and (may_correct or @is_correction) {
         <div>
           <label>
-            <input type="checkbox" checked={edit @draft.is_correction} disabled={@is_locked}/>
+            <input type="checkbox" checked={edit @draft.is_correction} disabled={@lock.is_locked}/>
             {translate("This is a correction")}
           </label>
           <small class="muted">
@@ -101,7 +98,7 @@ pub view RecordMoney(
           </small>
         </div>
       }
-      if @is_locked {
+      if @lock.is_locked {
         <PressAgain/>
       } else if direction is :received and @draft.amount.value() is some(amount) {
         <Split
@@ -116,7 +113,7 @@ pub view RecordMoney(
         hint={translate("The apartment's residents see this too.")}
         value={edit @draft.note}
         dir="auto"
-        disabled={@is_locked}
+        disabled={@lock.is_locked}
       />
       <FormButtons save={translate("Record it")} on.cancel={on.close()}/>
     </form>
@@ -132,13 +129,6 @@ pub view MethodField(...select) {
       }
     </select>
   </label>
-}
-
-// What a form says while it's locked.
-pub view PressAgain() {
-  <p class="alert">
-    {translate("Press again to find out if this was saved. It won't be recorded twice.")}
-  </p>
 }
 
 // How much of a payment will be extra, and how much surplus.
@@ -205,13 +195,15 @@ pub view VoidEntry(line: Line, on.close) {
 
 // `holders` has every apartment that has a share in the repair.
 pub view MovePayment(line: Line, holders: List<AccountHolder>, on.close) {
+  var form_id = page.uuid()
   live others = holders.filter(it => it.account.number != line.number)
   var chosen_id = ""
   var is_sending = false
+  live lock = locking()
 
-  // As in `RecordMoney`, a try that may have been saved locks the form, and is sent again as it
-  // was.
-  var is_locked = false
+  // Every account is kept from when the dialog opens, so that a move is stopped by any change since
+  // then to the chosen one, and by none to another.
+  var at_opening = Map.of(holders, it => (it.account.apartment_id, balance_of(it)))
 
   <FormDialog
     title={say(:moving(pounds(line.amount), apartment_name(line.number)))}
@@ -225,69 +217,46 @@ pub view MovePayment(line: Line, holders: List<AccountHolder>, on.close) {
       </p>
       <label>
         {translate("Move it to")}
-        <select value={edit @chosen_id} disabled={@is_sending or @is_locked}>
+        <select value={edit @chosen_id} disabled={@is_sending or @lock.is_locked}>
           <option value="">{translate("Choose an apartment")}</option>
           for AccountHolder { account, .. } in @others key account.apartment_id {
             <option value={account.apartment_id}>{apartment_name(account.number)}</option>
           }
         </select>
       </label>
-      for holder in @others key holder.account.apartment_id {
-        <MoveTo
-          line={line}
-          holder={holder}
-          is_chosen={holder.account.apartment_id == @chosen_id}
-          is_sending={edit @is_sending}
-          is_locked={edit @is_locked}
-          on.close={on.close()}
-        />
-      }
-      if @chosen_id.is_empty() {
+      if @others.first_where(it => it.account.apartment_id == @chosen_id) is some(chosen) {
+        <form
+          key={@chosen_id}
+          on.submit={
+            // An apartment can only have gained a share since then if this payment is voided.
+            seen = @at_opening.get(@chosen_id) else balance_of(chosen)
+            @is_sending = true
+            // allow(unchecked-edit): it's what they saw when it opened, and the server checks that.
+            await Server.ledger.move(@form_id, line.id, Seen.of(seen)) catch error {
+              @is_sending = false
+              @lock.note(error)
+              fail error
+            }
+
+            toasts.show(translate("Moved."), kind: :success)
+            on.close()
+          }
+        >
+          <AccountSoFar account={chosen.account} direction={:received}/>
+          if not line.note.is_blank() {
+            <p class="muted moved-note">
+              "{translate("Its residents will see the note too:")} "
+              <bdi>{line.note}</bdi>
+            </p>
+          }
+          if @lock.is_locked { <PressAgain/> }
+          <FormButtons save={translate("Move it")} on.cancel={on.close()}/>
+        </form>
+      } else if @chosen_id.is_empty() {
         <footer>
           <button type="button" on.click={on.close()}>{translate("Cancel")}</button>
         </footer>
       }
     </div>
   </FormDialog>
-}
-
-// Each apartment's account is kept from when the dialog opens, so that a move is stopped by any
-// change since then to the chosen one's, and by none to another's.
-view MoveTo(
-  line: Line,
-  holder: AccountHolder,
-  is_chosen: Bool,
-  edit is_sending: Bool,
-  edit is_locked: Bool,
-  on.close,
-) {
-  var form_id = page.uuid()
-  var seen = balance_of(holder)
-
-  if is_chosen {
-    <form
-      on.submit={
-        @is_sending = true
-        // allow(unchecked-edit): it's what they saw when it opened, and the server checks that.
-        await Server.ledger.move(@form_id, line.id, Seen.of(@seen)) catch error {
-          @is_sending = false
-          if error.kind is :uncertain { @is_locked = true }
-          fail error
-        }
-
-        toasts.show(translate("Moved."), kind: :success)
-        on.close()
-      }
-    >
-      <AccountSoFar account={holder.account} direction={:received}/>
-      if not line.note.is_blank() {
-        <p class="muted moved-note">
-          "{translate("Its residents will see the note too:")} "
-          <bdi>{line.note}</bdi>
-        </p>
-      }
-      if @is_locked { <PressAgain/> }
-      <FormButtons save={translate("Move it")} on.cancel={on.close()}/>
-    </form>
-  }
 }

@@ -14,7 +14,7 @@ import ../../src/repairs { Shown }
 import ../../src/revisions { Bill, Quote }
 import ./funding { Figure, percent_of }
 import ./layout { Field, FormButtons, Heading }
-import ./money_forms { PressAgain }
+import ./locking { PressAgain, locking }
 import ./shell { Shell }
 import ./tower { Tower }
 import ./wording { pounds }
@@ -75,11 +75,10 @@ view ReviseForm(repair: Shown, accounts: List<Account>, revisions: Int) {
   var draft = Draft<Bill>.blank()
   live new_price = @draft.price.value() else @price
   live foreseen = forecast(@new_price, repair.details.work, accounts)
+  live lock = locking()
 
-  // As in `RecordMoney`, a try that may have been saved locks the form, and is sent again as it
-  // was.
+  // A locked form sends the price that it saw then, and not one that it has heard of since.
   var in_doubt: Quote? = none
-  live is_locked = @in_doubt is not none
 
   <form
     class="main-and-side revising"
@@ -89,7 +88,8 @@ view ReviseForm(repair: Shown, accounts: List<Account>, revisions: Int) {
       // allow(unchecked-edit): it's what they saw at that try, and the server still checks it.
       seen = if @in_doubt is some(earlier) { Seen.of(earlier) } else { @decision.seen }
       await Server.revisions.revise(seen, form) catch error {
-        if error.kind is :uncertain { @in_doubt = seen.value }
+        @lock.note(error)
+        if @lock.is_locked { @in_doubt = seen.value }
         fail error
       }
 
@@ -108,7 +108,7 @@ view ReviseForm(repair: Shown, accounts: List<Account>, revisions: Int) {
         value={edit @draft.price}
         inputmode="numeric"
         autocomplete="off"
-        disabled={@is_locked}
+        disabled={@lock.is_locked}
         required
       />
       <Field
@@ -116,10 +116,10 @@ view ReviseForm(repair: Shown, accounts: List<Account>, revisions: Int) {
         hint={translate("Every resident sees this too.")}
         value={edit @draft.reason}
         dir="auto"
-        disabled={@is_locked}
+        disabled={@lock.is_locked}
         required
       />
-      if @is_locked {
+      if @lock.is_locked {
         <PressAgain/>
       } else if @new_price != @price {
         <Consequences repair={repair} foreseen={@foreseen}/>
