@@ -143,6 +143,9 @@ test "a void of what someone else has just voided is refused, and keeps their na
     tab.click(opener)
     expect tab.has_text(css("dialog h2"), "{opener}?")
     expect tab.has_text(css("dialog"), "stays on the record with your reason, which {reader}")
+    tab.click("Void it")
+    expect tab.has_text(css(".field-error"), "Say why, in up to 200 characters.")
+
     if is_contractors { void_receipt(sami, motor, 0) } else { sami.send(voiding(sami, motor, 0)) }
     wait(each(0s, 15s))
     tab.type("What was wrong?", "It bounced")

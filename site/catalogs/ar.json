@@ -53,7 +53,7 @@
   "site/src/home_screen.Say.coming_back: {amount} is coming back to you": "سيعود إليك {amount}",
   "site/src/money_forms.Say.hand_back_to: Repayment to {apartment}": "ردّ مبلغ إلى {apartment}",
   "site/src/money_forms.Say.includes_extra: {amount} of this is extra, which comes back as latecomers pay.": "منه {amount} زيادة، تعود عندما يدفع المتأخرون.",
-  "site/src/money_forms.Say.voiding: Void {amount} for {apartment}?": "إلغاء قيد {amount} عن {apartment}؟",
+  "site/src/void_form.Say.for_apartment: Void {amount} for {apartment}?": "إلغاء قيد {amount} عن {apartment}؟",
   "site/src/own_account.Say.you_covered: You covered {amount} for your neighbors": "غطّيت {amount} عن جيرانك",
   "site/src/own_account.Say.you_offered: You've offered {amount} extra": "عرضت زيادة قدرها {amount}",
   "site/src/own_account.Say.up_to: Up to {amount}, on top of your share.": "حتى {amount} فوق حصتك.",
@@ -466,7 +466,7 @@
   "text: Without this refund, more than the price would be spent.": "دون هذا الاسترداد يزيد المصروف على التكلفة.",
   "text: Without this refund, more would be spent than has been received.": "دون هذا الاسترداد يزيد المصروف على المستلَم.",
   "text: The contractor's receipts have just changed. Check that this money isn't recorded already. If it isn't, close this form and open it again.": "تغيّرت إيصالات المقاول للتو. تأكد أن هذا المبلغ لم يُسجَّل من قبل. فإن لم يُسجَّل، فأغلق هذا النموذج وافتحه من جديد.",
-  "site/src/contractor_forms.Say.voiding: Void {amount} for {contractor}?": "إلغاء قيد {amount} عن {contractor}؟",
+  "site/src/void_form.Say.for_contractor: Void {amount} for {contractor}?": "إلغاء قيد {amount} عن {contractor}؟",
   "site/src/contractor_panel.Say.void: Void {amount} for {contractor}": "إلغاء قيد {amount} عن {contractor}",
   "text: Payment to the contractor": "دفعة للمقاول",
   "text: Refund from the contractor": "استرداد من المقاول",

@@ -1,4 +1,4 @@
-// The dialogs in which the treasurer records the contractor's money, or voids a mistake.
+// The dialog in which the treasurer records the contractor's money.
 import calls { Seen }
 import editing { Draft }
 import messages { translate }
@@ -12,14 +12,7 @@ import ../../src/state { Flow }
 import ./funding { Figure }
 import ./layout { Field, FormButtons, FormDialog }
 import ./locking { PressAgain, locking }
-import ./money_forms { MethodField }
-import ./wording { pounds }
-
-table Say                                 | text: Literal? {
-  voiding(amount: Text, contractor: Text) | `Void {amount} for {contractor}?`
-}
-
-Say is translated
+import ./money_forms { AmountAndMethod }
 
 pub view RecordSpending(repair: Shown, receipts: List<Receipt>, flow: Flow, on.close) {
   var form_id = page.uuid()
@@ -65,17 +58,11 @@ pub view RecordSpending(repair: Shown, receipts: List<Receipt>, flow: Flow, on.c
         disabled={@lock.is_locked}
         required
       />
-      <div class="pair">
-        <Field
-          label={translate("Amount in pounds")}
-          value={edit @draft.amount}
-          inputmode="numeric"
-          autocomplete="off"
-          disabled={@lock.is_locked}
-          required
-        />
-        <MethodField value={edit @draft.method} disabled={@lock.is_locked}/>
-      </div>
+      <AmountAndMethod
+        amount={edit @draft.amount}
+        method={edit @draft.method}
+        is_locked={@lock.is_locked}
+      />
       if @lock.is_locked { <PressAgain/> }
       <Field
         label={translate("Note (optional)")}
@@ -95,26 +82,4 @@ pub view SpendingFigures(totals: Totals, ...dl) {
     <Figure label={translate("Left to pay him")} amount={totals.left_to_spend}/>
     <Figure label={translate("With the treasurer")} amount={totals.with_treasurer}/>
   </dl>
-}
-
-pub view VoidReceipt(repair_id: Str, receipt: Receipt, on.close) {
-  <FormDialog
-    title={say(:voiding(pounds(receipt.amount), receipt.contractor))}
-    on.close={on.close()}
-  >
-    <form
-      on.submit={
-        await Server.contractor.void(repair_id, receipt.id, form)
-        on.close()
-      }
-    >
-      <p class="muted">
-        {translate(
-          "It stops counting, but stays on the record with your reason, which every resident sees."
-        )}
-      </p>
-      <Field label={translate("What was wrong?")} name="reason" dir="auto" required/>
-      <FormButtons save={translate("Void it")} on.cancel={on.close()}/>
-    </form>
-  </FormDialog>
 }

@@ -4,8 +4,9 @@ import extra/data_table
 import ../../src/contractor { Receipt }
 import ../../src/repairs { Shown }
 import ../../src/state { Flow }
-import ./contractor_forms { RecordSpending, SpendingFigures, VoidReceipt }
+import ./contractor_forms { RecordSpending, SpendingFigures }
 import ./entries_table { EntryAmount, Particulars, Recorded }
+import ./void_form { VoidForm }
 import ./wording { pounds }
 
 table Say                              | text: Literal? {
@@ -98,6 +99,12 @@ view Receipts(repair_id: Str, receipts: List<Receipt>, may_void: Bool) {
   </data_table.Table>
   if @table.page_count > 1 { <data_table.Footer table={@table}/> }
   if receipts.first_where(it => it.id == @voiding) is some(receipt) {
-    <VoidReceipt repair_id={repair_id} receipt={receipt} on.close={@voiding = none}/>
+    <VoidForm
+      repair_id={repair_id}
+      entry_id={receipt.id}
+      amount={receipt.amount}
+      party={:contractor(receipt.contractor)}
+      on.close={@voiding = none}
+    />
   }
 }

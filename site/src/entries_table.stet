@@ -6,7 +6,8 @@ import ../../share/accounts { AccountHolder }
 import ../../src/ledger { Line }
 import ../../src/state { Method }
 import ../../src/voids { Voided }
-import ./money_forms { MovePayment, VoidEntry }
+import ./money_forms { MovePayment }
+import ./void_form { VoidForm }
 import ./wording { apartment_name, method_name, pounds }
 
 table Say                                     | text: Literal? {
@@ -88,7 +89,13 @@ pub view EntriesTable(lines: List<Line>, purpose: Purpose, holders: List<Account
   </data_table.Table>
   if @table.page_count > 1 { <data_table.Footer table={@table}/> }
   if lines.first_where(line => line.id == @voiding) is some(line) {
-    <VoidEntry line={line} on.close={@voiding = none}/>
+    <VoidForm
+      repair_id={line.repair_id}
+      entry_id={line.id}
+      amount={line.amount}
+      party={:apartment(line.number)}
+      on.close={@voiding = none}
+    />
   }
   if lines.first_where(line => line.id == @moving) is some(line) {
     <MovePayment line={line} holders={holders} on.close={@moving = none}/>

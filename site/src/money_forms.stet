@@ -1,4 +1,4 @@
-// The dialogs in which the treasurer records money, or voids or moves a mistake.
+// The dialogs in which the treasurer records an apartment's money, or moves a payment.
 import calls { Seen }
 import editing { Draft }
 import messages { translate }
@@ -15,14 +15,13 @@ import ./locking { PressAgain, locking }
 import ./whole_account { all_paid }
 import ./wording { apartment_name, method_name, pounds }
 
-table Say                                | text: Literal? {
-  receive_from(apartment: Text)          | `Money from {apartment}`
-  hand_back_to(apartment: Text)          | `Repayment to {apartment}`
-  surplus_to(apartment: Text)            | `Surplus back to {apartment}`
-  includes_surplus(amount: Text)         | `{amount} of this is surplus, which is due straight back.`
-  includes_extra(amount: Text)           | `{amount} of this is extra, which comes back as latecomers pay.`
-  voiding(amount: Text, apartment: Text) | `Void {amount} for {apartment}?`
-  moving(amount: Text, apartment: Text)  | `Move {amount} from {apartment}`
+table Say                               | text: Literal? {
+  receive_from(apartment: Text)         | `Money from {apartment}`
+  hand_back_to(apartment: Text)         | `Repayment to {apartment}`
+  surplus_to(apartment: Text)           | `Surplus back to {apartment}`
+  includes_surplus(amount: Text)        | `{amount} of this is surplus, which is due straight back.`
+  includes_extra(amount: Text)          | `{amount} of this is extra, which comes back as latecomers pay.`
+  moving(amount: Text, apartment: Text) | `Move {amount} from {apartment}`
 }
 
 Say is translated
@@ -73,17 +72,11 @@ pub view RecordMoney(
     >
       <p class="muted"><bdi>{repair}</bdi></p>
       <AccountSoFar account={@account} direction={direction}/>
-      <div class="pair">
-        <Field
-          label={translate("Amount in pounds")}
-          value={edit @draft.amount}
-          inputmode="numeric"
-          autocomplete="off"
-          disabled={@lock.is_locked}
-          required
-        />
-        <MethodField value={edit @draft.method} disabled={@lock.is_locked}/>
-      </div>
+      <AmountAndMethod
+        amount={edit @draft.amount}
+        method={edit @draft.method}
+        is_locked={@lock.is_locked}
+      />
       // A box that's ticked stays, so that it can be unticked if the repair is canceled meanwhile.
       if direction is :received and (may_correct or @is_correction) {
         <div>
@@ -120,15 +113,25 @@ pub view RecordMoney(
   </FormDialog>
 }
 
-pub view MethodField(...select) {
-  <label>
-    {translate("Paid by")}
-    <select ...>
-      for method in Method.all {
-        <option value={method.name}>{method_name(method)}</option>
-      }
-    </select>
-  </label>
+pub view AmountAndMethod(edit amount: Draft<Amount>, edit method: Draft<Method>, is_locked: Bool) {
+  <div class="pair">
+    <Field
+      label={translate("Amount in pounds")}
+      value={edit @amount}
+      inputmode="numeric"
+      autocomplete="off"
+      disabled={is_locked}
+      required
+    />
+    <label>
+      {translate("Paid by")}
+      <select value={edit @method} disabled={is_locked}>
+        for choice in Method.all {
+          <option value={choice.name}>{method_name(choice)}</option>
+        }
+      </select>
+    </label>
+  </div>
 }
 
 // How much of a payment will be extra, and how much surplus.
@@ -169,28 +172,6 @@ view AccountSoFar(account: Account, direction: Direction) {
       <Figure label={translate("Due now")} amount={account.surplus_ready}/>
     }
   </dl>
-}
-
-pub view VoidEntry(line: Line, on.close) {
-  <FormDialog
-    title={say(:voiding(pounds(line.amount), apartment_name(line.number)))}
-    on.close={on.close()}
-  >
-    <form
-      on.submit={
-        await Server.ledger.void(line.repair_id, line.id, form)
-        on.close()
-      }
-    >
-      <p class="muted">
-        {translate(
-          "It stops counting, but stays on the record with your reason, which the apartment sees too."
-        )}
-      </p>
-      <Field label={translate("What was wrong?")} name="reason" dir="auto" required/>
-      <FormButtons save={translate("Void it")} on.cancel={on.close()}/>
-    </form>
-  </FormDialog>
 }
 
 // `holders` has every apartment that has a share in the repair.
