@@ -24,7 +24,14 @@ pub fn count_changes(db: State, treasurer: Staff, repair_id: Str) -> Map<Text, I
   claim every id: Text { (result.get(id) else 0) == changes_in(db, repair_id, id) }
 
   var changes = Map<Text, Int>()
-  for found in access.entries(db, treasurer, repair_id) {
+  entries = access.entries(db, treasurer, repair_id)
+  for done, found in entries {
+    invariant every id: Text {
+      (changes.get(id) else 0) == entries[..done].sum(it => {
+        if it.apartment_id == id { changes_by(it.entry.voiding is not none) } else { 0 }
+      })
+    }
+
     changes.get_or_insert(found.apartment_id, 0) += changes_by(found.entry.voiding is not none)
   }
 
