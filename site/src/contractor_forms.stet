@@ -45,6 +45,7 @@ pub view RecordSpending(repair: Shown, receipts: List<Receipt>, flow: Flow, on.c
           @lock.note(error)
           fail error
         }
+
         toasts.show(translate("Recorded."), kind: :success)
         on.close()
       }

@@ -66,6 +66,7 @@ pub view RecordMoney(
           @lock.note(error)
           fail error
         }
+
         toasts.show(translate("Recorded."), kind: :success)
         on.close()
       }
